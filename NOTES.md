@@ -1,0 +1,40 @@
+# Notes
+
+## Open questions
+The brief doesn't settle these. Each says what the app does today.
+- **Does a party that won a fallback move up when a better trip comes free?** No. Freed bunks go to parties that have nothing, and nobody's dates change after they've made plans.
+- **Does a party that declines wait for its other trips?** No. It leaves that season's lottery for good.
+- **May a warden draw before the last day for entries?** Yes, after a warning. The draw ends the entries.
+- **May a warden lead a party?** Yes. They can't steer the order, though they can see what others have asked for.
+- **What if a hut has to close after the draw?** The app never takes a trip away, so a warden has to ask the leaders to decline.
+
+## Rules that always hold
+### Who may see and do what
+- A **visitor** can only join, sign in or reset a password.
+- A **leader** is anyone with an account. They see the published seasons and their huts. They enter, change and withdraw their own party, and see and decline their own trip.
+- A leader never sees another party or its trips. They learn only how many parties there are, how many wait ahead of them, and which nights of their own trips have no room for them.
+- A **warden** also sets up seasons and huts, draws the order, and sees every party. Before the draw they can remove an entry, such as a duplicate. They can't change one, or decline for anyone.
+- An **admin** is a warden who also gives out roles.
+
+### The lottery
+- A party gets every night of one of its trips for all its members, or nothing.
+- No hut has more guests than bunks on any night.
+- A season's order is drawn once. It never changes, and a drawn season is never deleted.
+- Every party that entered has exactly one place in the order, and entries don't change after the draw.
+- In that order, each party gets the best of its trips that still fits.
+- Bunks that come free are offered to the waiting parties in that same order.
+- A party keeps its trip, or its place on the waiting list, until its own leader gives it up.
+- No two seasons share a night, so a second season can't give out the same bunks again.
+
+## Other rules
+- A leader has one party in a season, of up to 99 people. It ranks up to 5 different trips, each of up to 30 nights within the season. A trip may stay at a hut twice.
+- An entry is refused if it names a hut with fewer bunks than the party has people.
+- Entries are taken through their last day, which comes before the season's first night. An entry can be withdrawn until the draw.
+- "Today" is the date in the server's time zone.
+- A trip is only awarded if it starts tomorrow or later. It can be declined through the day that it starts.
+- A waiting party that doesn't fit is passed over and keeps its place, so a smaller one behind it may get a trip first.
+- A season has up to 366 nights and 100 huts, and a hut has from 1 to 999 bunks. A new season starts with the huts of the latest one.
+- Only wardens see a season until it's published, which takes at least one hut. The draw takes at least one party.
+- A season that has entries can't be deleted, a hut that an entry names can't be removed, and a season's dates can't leave out an entered trip.
+- After the draw, a season's dates and its list of huts are fixed, but a hut can still be edited. Added bunks go to the waiting parties, and bunks that are in use can't be taken away.
+- A leader gets an email with their result at the draw, when a trip comes free for them, and if a warden removes their entry.
