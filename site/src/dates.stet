@@ -1,0 +1,14 @@
+// How the page writes dates.
+import locale
+import time { Date }
+
+// As in "Sat, Jul 10".
+pub fn day(date: Date) -> Text {
+  "{locale.date(date, :short_weekday)}, {locale.date(date, :month_and_day)}"
+}
+
+// As in "Jul 1 – Aug 31, 2027".
+pub fn span(first: Date, last: Date) -> Text {
+  start = locale.date(first, if first.year == last.year { :month_and_day } else { :medium })
+  "{start} – {locale.date(last)}"
+}

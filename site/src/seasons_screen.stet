@@ -1,0 +1,47 @@
+// The first screen, which lists the seasons.
+import icons { Icon }
+import ../../src/account
+import ../../src/seasons { SeasonInfo }
+import ./dates
+import ./layout { Shell }
+import ./panorama { Panorama }
+import ./season_forms { NewSeasonDialog }
+
+view SeasonsScreen() at "/" in Shell {
+  live listed = await Server.seasons.list()
+  live is_warden = await Server.account.is_warden()
+  var is_adding = false
+
+  <title>"Seasons · Hut to Hut"</title>
+  <Panorama>
+    <h1>"Seasons"</h1>
+    <p>"A bunk for everyone in your party, on every night of the way."</p>
+  </Panorama>
+  if @listed.is_empty() {
+    <p class="empty">
+      if @is_warden {
+        "Start by adding a season. You'll enter its huts next."
+      } else {
+        "No season is open yet. Come back when the wardens have published one."
+      }
+    </p>
+  }
+  for season in @listed { <SeasonCard season={season}/> }
+  if @is_warden {
+    <div>
+      <button class="primary" on.click={@is_adding = true}>
+        <Icon name={icons.plus}/>"New season"
+      </button>
+    </div>
+  }
+  if @is_adding { <NewSeasonDialog on.close={@is_adding = false}/> }
+}
+
+view SeasonCard(season: SeasonInfo) {
+  <article class="card row season">
+    <hgroup>
+      <h2>{season.schedule.name}</h2>
+      <p>{dates.span(season.schedule.first_night, season.schedule.last_night)}</p>
+    </hgroup>
+  </article>
+}
