@@ -16,3 +16,9 @@ pub fn Schedule.night_count(self) -> Int {
 pub fn Schedule.overlaps(self, other: Schedule) -> Bool {
   @first_night <= other.last_night and other.first_night <= @last_night
 }
+
+pub table Stage | label: Str {
+  preparing     | "Not published"
+  open          | "Taking entries"
+  closed        | "Entries closed"
+}

@@ -4,15 +4,17 @@ import server/two_worlds
 import ./account { joined, signed_in }
 import ./main { play }
 import ./people { invited }
+import ./seasons { open_summer }
 
 // This fails if a leader can see or change what's another's, or use what's only for wardens. It
 // finds each export by itself.
 test "each route keeps users apart" with scenarios {
   set_time_limit(5m)
-  access_test.run(play, set_up_users, [
+  access_test.run(play_with_summer, set_up_users, [
     :shared("/_calls/account/join"),
     :shared("/_calls/reset/*"),
     :shared("/_calls/seasons/list"),
+    :shared("/_calls/seasons/get"),
   ])
 }
 
@@ -28,6 +30,13 @@ test "only wardens can tell what a leader's email address is" with scenarios {
       () => admin.post_call(Server.people.invite("Ann", "ann@example.com", :leader)),
       () => admin.post_call(Server.people.invite("Ann", "amy@example.com", :leader)),
     )
+  })
+}
+
+fn play_with_summer(scene: fn()) {
+  play(() => {
+    _ = open_summer(signed_in("admin"))
+    scene()
   })
 }
 
@@ -47,7 +56,10 @@ fn set_up_users(name: Str) -> Customer {
   Customer {
     people: [user],
     staff: [copy admin, copy clerk],  // They may see every user's data.
-    staff_only: ["/_calls/people/*", "/_calls/seasons/create"],
+    staff_only: [
+      "/_calls/people/*", "/_calls/huts/*", "/_calls/seasons/create", "/_calls/seasons/update",
+      "/_calls/seasons/publish", "/_calls/seasons/delete",
+    ],
     refused: [(signed_out, "/_calls/account/my_name"), (clerk, only_for_admins)],
     leavers: [(leaver, admin.new_call(Server.people.set_disabled(leaver_id, true)))],
   }

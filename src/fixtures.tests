@@ -1,6 +1,7 @@
 // What the tests share. A scene starts on 2027-03-01.
 import time { Date }
 import ../share/calendar { Schedule }
+import ../share/hiking { Hut, HutDetails }
 
 pub fn date(text: Str) -> Date { Date.parse(text) else panic("that isn't a date") }
 pub fn july(day: Int) -> Date { Date.of(2027, 7, day) else panic("that isn't in July") }
@@ -12,4 +13,16 @@ pub fn summer() -> Schedule {
     first_night: july(1),
     last_night: july(31),
   }
+}
+
+pub const lake = 1
+pub const pass = 2
+pub const ridge = 3
+
+pub fn three_huts() -> List<Hut> {
+  [
+    Hut { id: lake, details: HutDetails { name: "Lake", bunks: 10, altitude: 1_800 } },
+    Hut { id: pass, details: HutDetails { name: "Pass", bunks: 4, altitude: 2_600 } },
+    Hut { id: ridge, details: HutDetails { name: "Ridge", bunks: 6, altitude: 2_200 } },
+  ]
 }

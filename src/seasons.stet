@@ -1,20 +1,35 @@
 // Seasons, each of which has a lottery of its own.
-import calls
+import calls { Edit, Seen }
 import time { Date }
 import server/backend { Now, ServerZone, Staff, Tx, User }
-import ../share/calendar { Schedule, max_season_nights }
+import ../share/calendar { Schedule, Stage, max_season_nights }
+import ../share/hiking { Hut }
 import ./access
 import ./state { Season, State }
 
-pub data SeasonInfo { key id: Text, schedule: Schedule }
+pub data SeasonInfo { key id: Text, schedule: Schedule, huts: List<Hut>, stage: Stage }
+
+pub fn describe(id: Str, season: Season, today: Date) -> SeasonInfo {
+  SeasonInfo { id, schedule: season.schedule, huts: season.huts, stage: stage_of(season, today) }
+}
+
+pub fn stage_of(season: Season, today: Date) -> Stage {
+  if not season.is_published { return :preparing }
+  if today <= season.schedule.last_entry_day { :open } else { :closed }
+}
 
 // Gives the latest season first.
-export query list(user: User, db: State) -> List<SeasonInfo> {
+export query list(user: User, db: State, now: Now, zone: ServerZone) -> List<SeasonInfo> {
   access.seasons(db, user)
-    .map(((id, season)) => SeasonInfo { id, schedule: season.schedule })
+    .map(((id, season)) => describe(id, season, zone.to_local(now).date))
     .sorted_by(season => -season.schedule.first_night.day_number())
 }
 
+export query get(user: User, db: State, now: Now, zone: ServerZone, season_id: Text) -> SeasonInfo {
+  describe(season_id, access.season(db, user, season_id), zone.to_local(now).date)
+}
+
+// Huts seldom change from year to year, so a season starts with those of the latest one.
 export mutation create(
   _: Staff,
   edit db: State,
@@ -26,8 +41,57 @@ export mutation create(
   id = tx.new_id()
   check_not_past(schedule.last_entry_day, zone.to_local(now).date)
   check_schedule(db, id, schedule)
-  db.seasons.insert(id, Season { schedule })
+  latest = db.seasons.all().values().max_by(it => it.schedule.first_night) else Season { schedule }
+  db.seasons.insert(id, Season { schedule, huts: latest.huts, next_hut_id: latest.next_hut_id })
   id
+}
+
+export mutation update(
+  warden: Staff,
+  edit db: State,
+  now: Now,
+  zone: ServerZone,
+  season_id: Text,
+  change: Edit<Schedule>,
+) -> Schedule {
+  season = access.managed_season(db, warden, season_id)
+  schedule = change.over(season.schedule)
+  if schedule.last_entry_day != season.schedule.last_entry_day {
+    check_not_past(schedule.last_entry_day, zone.to_local(now).date)
+  }
+
+  check_schedule(db, season_id, schedule)
+  db.seasons.put(season_id, Season { ..season, schedule })
+  schedule
+}
+
+export mutation publish(
+  warden: Staff,
+  edit db: State,
+  now: Now,
+  zone: ServerZone,
+  season_id: Text,
+) {
+  season = access.managed_season(db, warden, season_id)
+  if season.huts.is_empty() {
+    fail calls.invalid("Add a hut before you publish the season.")
+  }
+
+  check_not_past(season.schedule.last_entry_day, zone.to_local(now).date)
+  db.seasons.put(season_id, Season { ..season, is_published: true })
+}
+
+export mutation delete(
+  warden: Staff,
+  edit db: State,
+  now: Now,
+  zone: ServerZone,
+  seen: Seen<SeasonInfo>,
+) {
+  id = seen.value.id
+  season = access.managed_season(db, warden, id)
+  seen.check_unchanged(describe(id, season, zone.to_local(now).date))
+  db.seasons.remove(id)
 }
 
 fn check_not_past(last_entry_day: Date, today: Date) {

@@ -1,8 +1,17 @@
 import test_tabs { css }
-import server/scenarios { anonymous }
+import server/scenarios { TestClient, anonymous, day, wait }
 import ./account { joined, signed_in }
-import ./fixtures { date, july, summer }
+import ./fixtures { date, july, summer, three_huts }
+import ./huts
 import ./main { play }
+
+// Publishes Summer with its three huts, and returns its id.
+pub fn open_summer(warden: TestClient) -> Text {
+  id = warden.send(Server.seasons.create(summer()))
+  for hut in three_huts() { warden.send(Server.huts.add(id, hut.details)) }
+  warden.send(Server.seasons.publish(id))
+  id
+}
 
 fn autumn() -> Schedule {
   Schedule {
@@ -40,6 +49,42 @@ test "a season's dates have to make sense, and can't share a night with another'
 
     _ = warden.send(Server.seasons.create(autumn()))
     expect warden.send(Server.seasons.list()).map(it => it.schedule.name) == ["Autumn", "Summer"]
+  })
+}
+
+test "leaders see a season once it's published, which takes a hut" with scenarios {
+  play(() => {
+    (warden, ann) = (signed_in("admin"), joined("ann"))
+    id = warden.send(Server.seasons.create(summer()))
+    expect warden.send(Server.seasons.publish(id)) fails e and e.message.contains("Add a hut")
+    warden.send(Server.huts.add(id, three_huts()[0].details))
+    expect ann.send(Server.seasons.list()).is_empty()
+    expect ann.send(Server.seasons.get(id)) fails e and e.kind is :not_found
+    expect ann.send(Server.seasons.publish(id)) fails e and e.kind is :forbidden
+    warden.send(Server.seasons.publish(id))
+    expect ann.send(Server.seasons.list()).map(it => it.stage) == [:open]
+  })
+}
+
+test "entries close when their last day ends in the server's time zone" with scenarios {
+  play(() => {
+    scenarios.start(["TZ=JST-9"])
+    id = open_summer(signed_in("admin"))
+    wait(day * 9 + 5h)  // It's now 23:00 on March 10 in Japan.
+    expect signed_in("admin").send(Server.seasons.get(id)).stage == :open
+    wait(1h)
+    expect signed_in("admin").send(Server.seasons.get(id)).stage == :closed
+  })
+}
+
+test "a new season has the latest one's huts, but isn't published" with scenarios {
+  play(() => {
+    warden = signed_in("admin")
+    _ = open_summer(warden)
+    next = warden.send(Server.seasons.get(warden.send(Server.seasons.create(autumn()))))
+    expect next.huts == three_huts() and next.stage == :preparing
+    warden.send(Server.seasons.delete(Seen.of(next)))
+    expect warden.send(Server.seasons.list()).size == 1
   })
 }
 

@@ -4,13 +4,19 @@ import server/members
 import server/saved_state
 import server/store
 import ../share/calendar { Schedule }
+import ../share/hiking { Hut }
 import ./roles { Role }
 
 // A form shows the message that follows each `where`.
 pub type UserName = Text
   where not it.is_blank() and it.char_count() <= 100, "Enter a name of up to 100 characters."
 
-pub data Season { schedule: Schedule }
+pub data Season {
+  schedule: Schedule,
+  huts: List<Hut> = [],
+  next_hut_id: Int = 1,  // An id isn't used twice, since an open screen may still have it.
+  is_published: Bool = false,
+}
 
 pub type State {
   // By user id. Show these to others, and not email addresses.

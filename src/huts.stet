@@ -1,0 +1,57 @@
+// How wardens keep a season's huts and bunks.
+import calls { Edit, Seen }
+import unicode
+import server/backend { Staff }
+import ../share/hiking { Hut, HutDetails }
+import ./access
+import ./state { Season, State }
+
+const max_huts = 100
+
+export mutation add(warden: Staff, edit db: State, season_id: Text, details: HutDetails) {
+  var season = access.managed_season(db, warden, season_id)
+  if season.huts.size >= max_huts {
+    fail calls.invalid("A season can have up to {max_huts} huts.")
+  }
+
+  hut = Hut { id: season.next_hut_id, details }
+  check_name_is_free(season, hut)
+  season.huts.push(hut)
+  season.next_hut_id += 1
+  db.seasons.put(season_id, season)
+}
+
+export mutation update(
+  warden: Staff,
+  edit db: State,
+  season_id: Text,
+  hut_id: Int,
+  change: Edit<HutDetails>,
+) -> HutDetails {
+  var season = access.managed_season(db, warden, season_id)
+  at = position_of(season, hut_id)
+  details = change.over(season.huts[at].details)
+  season.huts[at].details = details
+  check_name_is_free(season, season.huts[at])
+  db.seasons.put(season_id, season)
+  details
+}
+
+export mutation remove(warden: Staff, edit db: State, season_id: Text, seen: Seen<Hut>) {
+  var season = access.managed_season(db, warden, season_id)
+  hut = season.huts.remove(position_of(season, seen.value.id))
+  seen.check_unchanged(hut)
+  db.seasons.put(season_id, season)
+}
+
+fn position_of(season: Season, hut_id: Int) -> Size {
+  season.huts.find_where(hut => hut.id == hut_id)
+    else fail calls.not_found("That hut has been removed.")
+}
+
+fn check_name_is_free(season: Season, hut: Hut) {
+  name = unicode.name_key(hut.details.name)
+  if season.huts.any(other => other.id != hut.id and unicode.name_key(other.details.name) == name) {
+    fail calls.invalid("Another hut has that name.", field: "name")
+  }
+}
