@@ -22,3 +22,13 @@ h2 { font-size: 1.3rem }
 .sign-in-again > .row { order: -1 }
 .sign-in-again::backdrop { background: var(--background) }
 fieldset[name=code] { display: contents }
+
+.season { justify-content: space-between }
+.season hgroup { flex: 1 1 16rem }
+.next-step { align-items: start; justify-items: start; background: var(--selected) }
+.next-step p { max-width: 44rem }
+
+@media (min-width: 48rem) {
+  .new-hut { display: grid; grid-template-columns: 2fr 1fr 1fr auto; align-items: start }
+  .new-hut > button { margin-top: 1.7rem }
+}

@@ -1,6 +1,7 @@
+import test_tabs { css }
 import server/scenarios
 import ./account { signed_in }
-import ./fixtures { lake, ridge, three_huts }
+import ./fixtures { lake, ridge, summer, three_huts }
 import ./main { play }
 import ./seasons { open_summer }
 
@@ -32,5 +33,33 @@ test "an old screen can't undo a change to a hut, or reach one that has replaced
     warden.send(Server.huts.remove(id, Seen.of(Hut { id: ridge, details: renamed })))
     warden.send(Server.huts.add(id, seen.details))
     expect warden.send(resizing) fails e and e.message == "That hut has been removed."
+  })
+}
+
+test "a warden adds, edits and removes huts, and publishes the season" with scenarios, test_tabs {
+  play(() => {
+    warden = signed_in("admin")
+    id = warden.send(Server.seasons.create(summer()))
+    tab = warden.open_tab("/seasons/{id}/manage")
+    expect tab.is_disabled("Publish")
+    for (name, bunks, altitude) in [("Lake", "10", "1800"), ("Pass", "4", ""), ("Barn", "0", "")] {
+      tab.type("Hut's name", name)
+      tab.type("Bunks", bunks)
+      tab.type("Altitude in meters", altitude)
+      tab.click("Add hut")
+    }
+
+    expect tab.is_visible("Enter from 1 to 999 bunks.")
+    expect tab.texts(css(".huts small")) == ["10 bunks · 1,800 m", "4 bunks"]
+    expect tab.is_visible("14 bunks a night in all")
+
+    tab.click("Edit Pass")
+    tab.type(css("dialog input:not([type])"), "High Pass")
+    tab.click("Save")
+    tab.click("Remove Lake")
+    tab.click("Remove hut")
+    expect tab.texts(css(".huts strong")) == ["High Pass"]
+    tab.click("Publish")
+    expect tab.texts(css(".stage")) == ["Taking entries"]
   })
 }

@@ -29,6 +29,17 @@ export query get(user: User, db: State, now: Now, zone: ServerZone, season_id: T
   describe(season_id, access.season(db, user, season_id), zone.to_local(now).date)
 }
 
+// The wardens' screens ask for this, so that a leader who opens one is turned away.
+export query managed(
+  warden: Staff,
+  db: State,
+  now: Now,
+  zone: ServerZone,
+  season_id: Text,
+) -> SeasonInfo {
+  describe(season_id, access.managed_season(db, warden, season_id), zone.to_local(now).date)
+}
+
 // Huts seldom change from year to year, so a season starts with those of the latest one.
 export mutation create(
   _: Staff,

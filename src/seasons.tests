@@ -105,3 +105,19 @@ test "a warden adds a season, after mending its dates" with scenarios, test_tabs
     expect tab.has_text(css(".season"), "Jul 1 – Jul 31, 2027")
   })
 }
+
+test "a warden changes a season's dates, and then deletes it" with scenarios, test_tabs {
+  play(() => {
+    warden = signed_in("admin")
+    address = "/seasons/{open_summer(warden)}/manage"
+    expect joined("ann").open_tab(address).is_visible("You don't have permission to do that.")
+    tab = warden.open_tab(address)
+    tab.click("Change name or dates")
+    tab.type("Last night", "2027-08-15")
+    tab.click("Save")
+    expect tab.is_visible("Jul 1 – Aug 15, 2027 · 3 huts · Enter by Mar 10, 2027")
+    tab.click("Delete season")
+    tab.click("Delete")
+    expect tab.is_visible("Start by adding a season. You'll enter its huts next.")
+  })
+}

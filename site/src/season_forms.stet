@@ -1,8 +1,9 @@
 // The forms for a season's name and dates.
 import editing { Draft }
+import router
 import widgets/dialog { Dialog }
 import ../../share/calendar { Schedule }
-import ../../src/seasons
+import ../../src/seasons { SeasonInfo }
 import ./layout { Field }
 
 pub view NewSeasonDialog(on.close) {
@@ -13,8 +14,8 @@ pub view NewSeasonDialog(on.close) {
       edits={edit @draft}
       key="new-season"
       on.submit={
-        _ = await Server.seasons.create(form)
-        on.close()
+        id = await Server.seasons.create(form)
+        router.push("/seasons/{id}/manage")
       }
     >
       <h2>"Add a season"</h2>
@@ -22,6 +23,28 @@ pub view NewSeasonDialog(on.close) {
       <footer>
         <button type="button" on.click={on.close()}>"Cancel"</button>
         <button class="primary">"Add season"</button>
+      </footer>
+    </form>
+  </Dialog>
+}
+
+pub view EditSeasonDialog(season: SeasonInfo, on.close) {
+  var draft = Draft.of(season.schedule)
+
+  <Dialog aria-label="Change the season" on.close={on.close()}>
+    <form
+      edits={edit @draft}
+      key={season.id}
+      on.submit={
+        await Server.seasons.update(season.id, form)
+        on.close()
+      }
+    >
+      <h2>"Change the season"</h2>
+      <ScheduleFields schedule={edit @draft}/>
+      <footer>
+        <button type="button" on.click={on.close()}>"Cancel"</button>
+        <button class="primary">"Save"</button>
       </footer>
     </form>
   </Dialog>

@@ -2,10 +2,10 @@
 import icons { Icon }
 import ../../src/account
 import ../../src/seasons { SeasonInfo }
-import ./dates
 import ./layout { Shell }
 import ./panorama { Panorama }
 import ./season_forms { NewSeasonDialog }
+import ./season_layout { StageBadge, summary }
 
 view SeasonsScreen() at "/" in Shell {
   live listed = await Server.seasons.list()
@@ -26,7 +26,7 @@ view SeasonsScreen() at "/" in Shell {
       }
     </p>
   }
-  for season in @listed { <SeasonCard season={season}/> }
+  for season in @listed { <SeasonCard season={season} is_warden={@is_warden}/> }
   if @is_warden {
     <div>
       <button class="primary" on.click={@is_adding = true}>
@@ -37,11 +37,15 @@ view SeasonsScreen() at "/" in Shell {
   if @is_adding { <NewSeasonDialog on.close={@is_adding = false}/> }
 }
 
-view SeasonCard(season: SeasonInfo) {
+view SeasonCard(season: SeasonInfo, is_warden: Bool) {
   <article class="card row season">
     <hgroup>
       <h2>{season.schedule.name}</h2>
-      <p>{dates.span(season.schedule.first_night, season.schedule.last_night)}</p>
+      <p>{summary(season)}</p>
     </hgroup>
+    <StageBadge stage={season.stage}/>
+    if is_warden {
+      <a class="button" href="/seasons/{season.id}/manage">"Manage"</a>
+    }
   </article>
 }
