@@ -1,5 +1,10 @@
 // Huts, and the parties and trips that need their bunks.
-import ./calendar { Name }
+import json { Json }
+import time { Date }
+import ./calendar { Name, Schedule }
+
+pub const max_trips = 5
+pub const max_trip_nights = 30
 
 pub type Bunks = Int where 1 <= it <= 999, "Enter from 1 to 999 bunks."
 pub type Altitude = Int where 0 <= it <= 9_000, "Enter from 0 to 9,000 meters."
@@ -11,4 +16,46 @@ pub data Hut { key id: Int, details: HutDetails }
 
 pub fn find_hut(huts: [Hut], id: Int) -> HutDetails? {
   huts.first_where(hut => hut.id == id)?.details
+}
+
+// The id of the hut for each night, in order.
+pub type Route = List<Int> where 1 <= it.size <= max_trip_nights, "A trip has from 1 to 30 nights."
+
+// `start` is the date of the first night.
+pub data Trip { start: Date, huts: Route }
+
+// One night at one hut. `night` is a date's `day_number`.
+pub data Stay { hut_id: Int, night: Int }
+
+pub fn Trip.includes(self, stay: Stay) -> Bool {
+  first = @start.day_number()
+  first <= stay.night < first + @huts.size and @huts[stay.night - first] == stay.hut_id
+}
+
+pub fn Trip.is_within(self, schedule: Schedule) -> Bool {
+  schedule.first_night <= @start
+    and @start.day_number() + @huts.size - 1 <= schedule.last_night.day_number()
+}
+
+pub type PartySize = Int where 1 <= it <= 99, "Enter from 1 to 99 people."
+
+// The best trip comes first.
+pub type Ranking = List<Trip> where 1 <= it.size <= max_trips, "Add from 1 to 5 trips."
+
+// A leader may see and set all of this. Whose it is, and what it has won, are saved elsewhere.
+pub data Party { name: Name, size: PartySize, trips: Ranking }
+
+pub Party is Json
+
+// Says why a party of this size could never be given the trip, even with the huts empty.
+pub fn trip_problem(trip: Trip, size: Int, schedule: Schedule, huts: [Hut]) -> Text? {
+  if not trip.is_within(schedule) { return "Not all of its nights are in the season." }
+  for id in trip.huts {
+    hut = find_hut(huts, id) else return "One of its huts has been removed."
+    if hut.bunks < size {
+      return "{hut.name} has only {hut.bunks.with_noun("bunk", "bunks")}."
+    }
+  }
+
+  none
 }

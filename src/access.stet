@@ -2,6 +2,8 @@
 // test the user themselves. An export that takes `Staff` is only for wardens.
 import calls
 import server/backend { Staff, User }
+import server/private_rows { Private }
+import ../share/hiking { Party }
 import ./roles { Role }
 import ./state { Season, State }
 
@@ -23,4 +25,36 @@ pub fn season(db: State, user: User, id: Str) -> Season {
 
 pub fn managed_season(db: State, _warden: Staff, id: Str) -> Season {
   db.seasons.get(id) else fail calls.not_found("There's no such season.")
+}
+
+// ## Private rows
+// main.stet claims that no other code can look inside one.
+
+pub fn read_own<T>(user: User, stored: Private<T>) -> read T? {
+  from stored
+
+  claim if result is not none { stored.owner == user.id }
+
+  stored.read(private_rows.read_as(user.id))
+}
+
+pub fn read_as_warden<T>(_warden: Staff, stored: Private<T>) -> read T {
+  from stored
+
+  stored.read(private_rows.read_as(stored.owner)) else panic("its owner can read a row")
+}
+
+// ## Parties
+
+pub fn own_party(db: State, user: User, season_id: Str) -> Party? {
+  stored = try db.parties.get((season_id, user.id))
+  read_own(user, stored)
+}
+
+// All of a season's parties, each with its leader's id.
+pub fn parties(db: State, warden: Staff, season_id: Str) -> List<(Text, Party)> {
+  db.parties.all()
+    .under(season_id)
+    .values()
+    .map(stored => (copy stored.owner, copy read_as_warden(warden, stored)))
 }

@@ -2,7 +2,9 @@ import server/access_test { Customer }
 import server/scenarios { anonymous }
 import server/two_worlds
 import ./account { joined, signed_in }
+import ./fixtures { lake, party_of, trip_on }
 import ./main { play }
+import ./parties { enter }
 import ./people { invited }
 import ./seasons { open_summer }
 
@@ -15,6 +17,7 @@ test "each route keeps users apart" with scenarios {
     :shared("/_calls/reset/*"),
     :shared("/_calls/seasons/list"),
     :shared("/_calls/seasons/get"),
+    :shared_input("/_calls/parties/*", "season_id"),
   ])
 }
 
@@ -53,6 +56,8 @@ fn set_up_users(name: Str) -> Customer {
   expect signed_out.post("/_calls/sign_out", "").status() == 204
   ((clerk, _), (leaver, leaver_id)) =
     (invited("clerk-{name}", :warden), invited("left-{name}", :warden))
+  season_id = copy user.send(Server.seasons.list())[0].id
+  enter(user, season_id, party_of(2, [trip_on(5, [lake])], name: name))
   Customer {
     people: [user],
     staff: [copy admin, copy clerk],  // They may see every user's data.

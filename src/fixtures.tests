@@ -1,7 +1,7 @@
 // What the tests share. A scene starts on 2027-03-01.
 import time { Date }
-import ../share/calendar { Schedule }
-import ../share/hiking { Hut, HutDetails }
+import ../share/calendar { Name, Schedule }
+import ../share/hiking { Hut, HutDetails, Party, PartySize, Ranking, Route, Trip }
 
 pub fn date(text: Str) -> Date { Date.parse(text) else panic("that isn't a date") }
 pub fn july(day: Int) -> Date { Date.of(2027, 7, day) else panic("that isn't in July") }
@@ -25,4 +25,10 @@ pub fn three_huts() -> List<Hut> {
     Hut { id: pass, details: HutDetails { name: "Pass", bunks: 4, altitude: 2_600 } },
     Hut { id: ridge, details: HutDetails { name: "Ridge", bunks: 6, altitude: 2_200 } },
   ]
+}
+
+pub fn trip_on(day_in_july: Int, huts: Route) -> Trip { Trip { start: july(day_in_july), huts } }
+
+pub fn party_of(size: PartySize, trips: Ranking, name: Name = "Marmots") -> Party {
+  Party { name, size, trips }
 }

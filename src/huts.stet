@@ -41,6 +41,12 @@ export mutation remove(warden: Staff, edit db: State, season_id: Text, seen: See
   var season = access.managed_season(db, warden, season_id)
   hut = season.huts.remove(position_of(season, seen.value.id))
   seen.check_unchanged(hut)
+  for (_, party) in access.parties(db, warden, season_id) {
+    if party.trips.any(trip => trip.huts.has(hut.id)) {
+      fail calls.invalid("{party.name} asked for a night at this hut, so it can't be removed.")
+    }
+  }
+
   db.seasons.put(season_id, season)
 }
 

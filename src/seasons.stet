@@ -7,10 +7,22 @@ import ../share/hiking { Hut }
 import ./access
 import ./state { Season, State }
 
-pub data SeasonInfo { key id: Text, schedule: Schedule, huts: List<Hut>, stage: Stage }
+pub data SeasonInfo {
+  key id: Text,
+  schedule: Schedule,
+  huts: List<Hut>,
+  stage: Stage,
+  party_count: Int,
+}
 
-pub fn describe(id: Str, season: Season, today: Date) -> SeasonInfo {
-  SeasonInfo { id, schedule: season.schedule, huts: season.huts, stage: stage_of(season, today) }
+pub fn describe(db: State, id: Str, season: Season, today: Date) -> SeasonInfo {
+  SeasonInfo {
+    id,
+    schedule: season.schedule,
+    huts: season.huts,
+    stage: stage_of(season, today),
+    party_count: db.parties.count_under(id),
+  }
 }
 
 pub fn stage_of(season: Season, today: Date) -> Stage {
@@ -21,12 +33,12 @@ pub fn stage_of(season: Season, today: Date) -> Stage {
 // Gives the latest season first.
 export query list(user: User, db: State, now: Now, zone: ServerZone) -> List<SeasonInfo> {
   access.seasons(db, user)
-    .map(((id, season)) => describe(id, season, zone.to_local(now).date))
+    .map(((id, season)) => describe(db, id, season, zone.to_local(now).date))
     .sorted_by(season => -season.schedule.first_night.day_number())
 }
 
 export query get(user: User, db: State, now: Now, zone: ServerZone, season_id: Text) -> SeasonInfo {
-  describe(season_id, access.season(db, user, season_id), zone.to_local(now).date)
+  describe(db, season_id, access.season(db, user, season_id), zone.to_local(now).date)
 }
 
 // The wardens' screens ask for this, so that a leader who opens one is turned away.
@@ -37,7 +49,7 @@ export query managed(
   zone: ServerZone,
   season_id: Text,
 ) -> SeasonInfo {
-  describe(season_id, access.managed_season(db, warden, season_id), zone.to_local(now).date)
+  describe(db, season_id, access.managed_season(db, warden, season_id), zone.to_local(now).date)
 }
 
 // Huts seldom change from year to year, so a season starts with those of the latest one.
@@ -72,6 +84,12 @@ export mutation update(
   }
 
   check_schedule(db, season_id, schedule)
+  for (_, party) in access.parties(db, warden, season_id) {
+    if not party.trips.all(trip => trip.is_within(schedule)) {
+      fail calls.invalid("Those dates leave out a trip that {party.name} asked for.")
+    }
+  }
+
   db.seasons.put(season_id, Season { ..season, schedule })
   schedule
 }
@@ -101,7 +119,11 @@ export mutation delete(
 ) {
   id = seen.value.id
   season = access.managed_season(db, warden, id)
-  seen.check_unchanged(describe(id, season, zone.to_local(now).date))
+  if db.parties.count_under(id) > 0 {
+    fail calls.invalid("Parties have entered this season, so it can't be deleted.")
+  }
+
+  seen.check_unchanged(describe(db, id, season, zone.to_local(now).date))
   db.seasons.remove(id)
 }
 

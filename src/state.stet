@@ -1,10 +1,11 @@
 // What the server saves, and the rules that it follows. Rows are held in memory, and each change is
 // synced to a log on disk before the reply is sent.
 import server/members
+import server/private_rows { Private }
 import server/saved_state
 import server/store
 import ../share/calendar { Schedule }
-import ../share/hiking { Hut }
+import ../share/hiking { Hut, Party }
 import ./roles { Role }
 
 // A form shows the message that follows each `where`.
@@ -22,6 +23,9 @@ pub type State {
   // By user id. Show these to others, and not email addresses.
   pub names: store.Table<Text, UserName> = store.Table(),
   pub seasons: store.Table<Text, Season> = store.Table(),  // by id
+
+  // By season and leader, who owns the row.
+  pub parties: store.Table<(Text, Text), Private<Party>> = store.Table(),
 }
 
 pub State is store.Tables
@@ -47,7 +51,7 @@ pub State is saved_state.Stored {
   // This runs after every change, whichever mutation, job or sign-up made it. If a rule is broken,
   // nothing is saved. state.tests breaks each one on purpose.
   fn rules(before: State, after: State, edit tx: saved_state.Tx) {
-    State { names, seasons } = after
+    State { names, seasons, parties } = after
     is_warden = tx.role >= Role.warden.rank()
 
     only_own_name = names.all_changes(before.names, (member_id, _, _) => member_id == tx.user_id)
@@ -55,6 +59,17 @@ pub State is saved_state.Stored {
 
     only_wardens = seasons.all_changes(before.seasons, (_, _, _) => is_warden)
     tx.guard_rule("only a warden can change a season", only_wardens)
+
+    only_own_party = parties.all_changes(before.parties, (key, _, party) => {
+      is_leader = key.1 == tx.user_id
+      if party is some(saved) {
+        is_leader and saved.owner == tx.user_id
+      } else {
+        is_leader or is_warden
+      }
+    })
+
+    tx.guard_rule("only its leader changes a party, though a warden can remove it", only_own_party)
   }
 
   // These run after every change too, and on all the rows when a new release starts.

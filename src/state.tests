@@ -1,10 +1,22 @@
 // These tests break each rule on purpose. The mutations never do, so nothing else would notice if a
 // rule were weakened or removed.
-import ./fixtures { summer }
+import ./fixtures { lake, party_of, summer, three_huts, trip_on }
 
 fn with_season() -> State {
   var db = State {}
-  db.seasons.insert("summer", Season { schedule: summer() })
+  db.seasons.insert("summer", Season { schedule: summer(), huts: three_huts() })
+  db
+}
+
+// Lake has room for one of these.
+fn six_at_lake() -> Party { party_of(6, [trip_on(5, [lake])]) }
+
+fn with_parties() -> State {
+  var db = with_season()
+  for leader in ["ann", "bo"] {
+    db.parties.insert(("summer", leader), Private(leader, six_at_lake()))
+  }
+
   db
 }
 
@@ -33,4 +45,16 @@ test "no two seasons share a night" {
   again = Season { schedule: summer() }
   expect broken_rule(with_season(), "warden", db => db.seasons.put("again", again))
     == "no two seasons share a night"
+}
+
+test "only its leader changes a party, though a warden can remove it" {
+  rule = "only its leader changes a party, though a warden can remove it"
+  (before, smaller) = (with_parties(), party_of(2, [trip_on(5, [lake])]))
+  anns: (Text, Text) = ("summer", "ann")
+  expect broken_rule(before, "ann", db => db.parties.put(anns, Private("ann", smaller))) is none
+  expect broken_rule(before, "ann", db => db.parties.put(anns, Private("bo", smaller))) == rule
+  other = each("bo", "warden")
+  expect broken_rule(before, other, db => db.parties.put(anns, Private(other, smaller))) == rule
+  expect broken_rule(before, "warden", db => db.parties.remove(anns)) is none
+  expect broken_rule(before, "bo", db => db.parties.remove(anns)) == rule
 }

@@ -37,21 +37,23 @@ view SeasonButtons(season: SeasonInfo) {
 
   <div class="row">
     <button on.click={@is_editing = true}>"Change name or dates"</button>
-    <button
-      class="ghost danger"
-      on.click={
-        if await dialog.confirm(
-          "Delete {season.schedule.name}?",
-          accept: "Delete",
-          is_destructive: true,
-        ) {
-          await Server.seasons.delete(@decision.seen)
-          router.push("/")
+    if season.party_count == 0 {
+      <button
+        class="ghost danger"
+        on.click={
+          if await dialog.confirm(
+            "Delete {season.schedule.name}?",
+            accept: "Delete",
+            is_destructive: true,
+          ) {
+            await Server.seasons.delete(@decision.seen)
+            router.push("/")
+          }
         }
-      }
-    >
-      "Delete season"
-    </button>
+      >
+        "Delete season"
+      </button>
+    }
   </div>
   if @is_editing {
     <EditSeasonDialog season={season} on.close={@is_editing = false}/>

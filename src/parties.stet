@@ -1,0 +1,56 @@
+// How a leader enters a party, and changes or withdraws it.
+import calls { Edit, Seen }
+import time { Date }
+import server/backend { Now, ServerZone, User }
+import server/private_rows { Private }
+import ../share/hiking { Party, trip_problem }
+import ./access
+import ./seasons { SeasonInfo }
+import ./state { State }
+
+export query mine(user: User, db: State, season_id: Text) -> Party? {
+  access.own_party(db, user, season_id)
+}
+
+// The edit begins from none if the leader hasn't entered yet.
+// allow(mass-assignment): every field of a Party is its leader's to set.
+export mutation save(
+  user: User,
+  edit db: State,
+  now: Now,
+  zone: ServerZone,
+  season_id: Text,
+  change: Edit<Party?>,
+) -> Party? {
+  season = open_season(db, user, season_id, zone.to_local(now).date)
+  party = change.over(access.own_party(db, user, season_id))
+    else fail calls.invalid("Tell us about your party and its trips.")
+  check_trips(season, party)
+  db.parties.put((season_id, user.id), Private(user.id, party))
+  party
+}
+
+export mutation withdraw(user: User, edit db: State, season_id: Text, seen: Seen<Party>) {
+  party = access.own_party(db, user, season_id) else return
+  seen.check_unchanged(party)
+  db.parties.remove((season_id, user.id))
+}
+
+fn open_season(db: State, user: User, id: Str, today: Date) -> SeasonInfo {
+  season = seasons.describe(db, id, access.season(db, user, id), today)
+  match season.stage {
+    :open => season
+    :preparing => fail calls.invalid("This season hasn't been published yet.")
+    :closed => fail calls.invalid("The last day for entries has passed.")
+  }
+}
+
+fn check_trips(season: SeasonInfo, party: Party) {
+  for at, trip in party.trips {
+    if trip_problem(trip, party.size, season.schedule, season.huts) is some(problem) {
+      fail calls.invalid("Trip {at + 1}: {problem}")
+    }
+
+    if party.trips[..at].has(trip) { fail calls.invalid("Trip {at + 1} is on your list twice.") }
+  }
+}

@@ -1,0 +1,88 @@
+import server/scenarios { TestClient, day, wait }
+import ./account { joined, signed_in }
+import ./fixtures { date, july, lake, party_of, pass, summer, three_huts, trip_on }
+import ./huts
+import ./main { play }
+import ./seasons { open_summer }
+import ../share/hiking { Trip }
+
+pub fn enter(leader: TestClient, season_id: Str, party: Party) {
+  _ = leader.send(Server.parties.save(season_id, Edit<Party?>.of(none, party)))
+}
+
+fn pair() -> Party { party_of(2, [trip_on(5, [lake, pass])]) }
+
+test "a leader sees and withdraws only their own party" with scenarios {
+  play(() => {
+    (id, ann, bo) = (open_summer(signed_in("admin")), joined("ann"), joined("bo"))
+    enter(ann, id, pair())
+    expect bo.send(Server.parties.mine(id)) is none
+    bo.send(Server.parties.withdraw(id, Seen.of(pair())))
+    expect ann.send(Server.parties.mine(id)) == pair()
+    ann.send(Server.parties.withdraw(id, Seen.of(pair())))
+    expect ann.send(Server.parties.mine(id)) is none
+  })
+}
+
+test "an old screen can't enter a second party, or withdraw one that has changed" with scenarios {
+  play(() => {
+    (id, ann) = (open_summer(signed_in("admin")), joined("ann"))
+    trio = Party { ..pair(), size: 3 }
+    enter(ann, id, trio)
+    expect enter(ann, id, pair()) fails e and e.message.contains("changed")
+    expect ann.send(Server.parties.withdraw(id, Seen.of(pair()))) fails e
+      and e.message.contains("changed")
+    expect ann.send(Server.parties.mine(id)) == trio
+  })
+}
+
+test "a trip that could never be awarded is refused, with the reason" with scenarios {
+  play(() => {
+    (id, ann) = (open_summer(signed_in("admin")), joined("ann"))
+    outside = "Trip 2: Not all of its nights are in the season."
+    for (trip, reason) in [
+      (Trip { start: date("2027-06-30"), huts: [lake, lake] }, outside),
+      (Trip { start: date("9999-12-31"), huts: [lake, lake] }, outside),
+      (trip_on(31, [lake, lake]), outside),
+      (trip_on(5, [lake, 9]), "Trip 2: One of its huts has been removed."),
+      (trip_on(5, [lake, pass]), "Trip 2: Pass has only 4 bunks."),
+      (trip_on(1, [lake]), "Trip 2 is on your list twice."),
+    ] {
+      expect enter(ann, id, party_of(5, [trip_on(1, [lake]), trip])) fails e and e.message == reason
+    }
+
+    enter(ann, id, party_of(4, [trip_on(1, [pass]), trip_on(30, [lake, pass])]))
+  })
+}
+
+test "nobody enters before a season is published, or after its last day" with scenarios {
+  play(() => {
+    warden = signed_in("admin")
+    id = warden.send(Server.seasons.create(summer()))
+    for hut in three_huts() { warden.send(Server.huts.add(id, hut.details)) }
+    expect enter(warden, id, pair()) fails e and e.message.contains("hasn't been published")
+    warden.send(Server.seasons.publish(id))
+    wait(day * 9)
+    enter(joined("ann"), id, pair())
+    wait(day)
+    expect enter(joined("bo"), id, pair()) fails e and e.message.contains("has passed")
+  })
+}
+
+test "a warden can't take away a hut, a night or a season that a party has asked for"
+    with scenarios {
+  play(() => {
+    warden = signed_in("admin")
+    id = open_summer(warden)
+    enter(joined("ann"), id, pair())
+    var shorter = summer()
+    shorter.last_night = july(5)
+    expect warden.send(Server.seasons.update(id, Edit.of(summer(), shorter))) fails e
+      and e.message.contains("leave out a trip")
+    expect warden.send(Server.huts.remove(id, Seen.of(three_huts()[1]))) fails e
+      and e.message.contains("can't be removed")
+    season = warden.send(Server.seasons.get(id))
+    expect warden.send(Server.seasons.delete(Seen.of(season))) fails e
+      and e.message.contains("can't be deleted")
+  })
+}
