@@ -23,7 +23,10 @@ h2 { font-size: 1.3rem }
 .sign-in-again::backdrop { background: var(--background) }
 fieldset[name=code] { display: contents }
 
-.season { justify-content: space-between }
+.season { position: relative }
+.season:hover { border-color: var(--primary-text) }
+.season a { color: inherit; text-decoration: none }
+.season a::after { content: ""; position: absolute; inset: 0 }
 .season hgroup { flex: 1 1 16rem }
 .next-step { align-items: start; justify-items: start; background: var(--selected) }
 .next-step p { max-width: 44rem }
@@ -32,3 +35,15 @@ fieldset[name=code] { display: contents }
   .new-hut { display: grid; grid-template-columns: 2fr 1fr 1fr auto; align-items: start }
   .new-hut > button { margin-top: 1.7rem }
 }
+
+.season-nav { display: flex; gap: 1.5rem; border-bottom: 1px solid var(--border) }
+.season-nav a { padding-block: 0.5rem; color: var(--muted-foreground); font-weight: 550; text-decoration: none }
+.season-nav a[aria-current] { color: var(--foreground); box-shadow: 0 2px var(--waymark) }
+
+.hut-cards { display: grid; grid-template-columns: repeat(auto-fill, minmax(13rem, 1fr)); gap: 1rem }
+.entry { max-width: none }
+.entry .trip { flex: 1; min-width: 0; padding: 0.5rem }
+.trip-dialog { width: 44rem }
+.trip-dialog input { max-width: 14rem }
+.hut-picker { display: grid; grid-template-columns: repeat(auto-fill, minmax(8.5rem, 1fr)); gap: 0.5rem }
+.hut-picker button { flex-direction: column; gap: 0; height: auto; padding: 0.5rem; white-space: normal }

@@ -2,7 +2,7 @@ import server/access_test { Customer }
 import server/scenarios { anonymous }
 import server/two_worlds
 import ./account { joined, signed_in }
-import ./fixtures { lake, party_of, trip_on }
+import ./fixtures { lake, party_of, pass, trip_on }
 import ./main { play }
 import ./parties { enter }
 import ./people { invited }
@@ -57,7 +57,7 @@ fn set_up_users(name: Str) -> Customer {
   ((clerk, _), (leaver, leaver_id)) =
     (invited("clerk-{name}", :warden), invited("left-{name}", :warden))
   season_id = copy user.send(Server.seasons.list())[0].id
-  enter(user, season_id, party_of(2, [trip_on(5, [lake])], name: name))
+  enter(user, season_id, party_of(2, [trip_on(5, [lake, pass]), trip_on(6, [lake])], name: name))
   Customer {
     people: [user],
     staff: [copy admin, copy clerk],  // They may see every user's data.

@@ -30,6 +30,7 @@ export mutation save(
   party
 }
 
+// allow(mass-assignment): `seen` is only compared.
 export mutation withdraw(user: User, edit db: State, season_id: Text, seen: Seen<Party>) {
   party = access.own_party(db, user, season_id) else return
   seen.check_unchanged(party)

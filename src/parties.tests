@@ -1,6 +1,7 @@
+import test_tabs { BrowserTab, css }
 import server/scenarios { TestClient, day, wait }
 import ./account { joined, signed_in }
-import ./fixtures { date, july, lake, party_of, pass, summer, three_huts, trip_on }
+import ./fixtures { date, july, lake, party_of, pass, ridge, summer, three_huts, trip_on }
 import ./huts
 import ./main { play }
 import ./seasons { open_summer }
@@ -84,5 +85,62 @@ test "a warden can't take away a hut, a night or a season that a party has asked
     season = warden.send(Server.seasons.get(id))
     expect warden.send(Server.seasons.delete(Seen.of(season))) fails e
       and e.message.contains("can't be deleted")
+  })
+}
+
+// ## Through the page
+
+fn plan(tab: BrowserTab, start: Str, hut_names: [Str]) {
+  tab.click("Add a trip")
+  tab.type("First night", start)
+  for name in hut_names { tab.click("Sleep at {name}") }
+}
+
+test "a leader plans a trip and a fallback, enters, and withdraws" with scenarios, test_tabs {
+  play(() => {
+    (id, ann) = (open_summer(signed_in("admin")), joined("ann"))
+    tab = ann.open_tab("/")
+    tab.click("Summer")
+    tab.click("Enter a party")
+    tab.type("Party's name", "Marmots")
+    tab.type("People, including you", "5")
+    tab.click("Save entry")
+    expect tab.is_visible("Add from 1 to 5 trips.")
+
+    plan(tab, "2027-07-05", ["Lake", "Ridge", "Pass"])
+    expect tab.is_visible("Pass has only 4 bunks.") and tab.is_disabled("Keep trip")
+    tab.click("Remove last night")
+    tab.click("Keep trip")
+    tab.click("Copy 1st choice")
+    tab.click("Keep trip")
+    tab.click("Copy 1st choice")
+    expect tab.is_visible("That trip is already on your list.")
+    tab.click("Discard")
+    tab.click("Save entry")
+
+    expect tab.is_visible("Marmots · 5 people")
+    expect tab.texts(css(".trail span")) == ["Lake", "Ridge", "Lake", "Ridge"]
+    expect tab.texts(css(".trail small"))
+      == ["Mon, Jul 5", "Tue, Jul 6", "Tue, Jul 6", "Wed, Jul 7"]
+    tab.click("Withdraw")
+    tab.click("Withdraw party")
+    expect tab.is_visible("Enter a party") and ann.send(Server.parties.mine(id)) is none
+  })
+}
+
+test "a leader ranks, changes and removes trips" with scenarios, test_tabs {
+  play(() => {
+    (id, ann) = (open_summer(signed_in("admin")), joined("ann"))
+    enter(ann, id, party_of(2, [trip_on(5, [lake]), trip_on(6, [pass]), trip_on(7, [ridge])]))
+    tab = ann.open_tab("/seasons/{id}/entry")
+    tab.press_in(css(".entry > ul > li:first-child > button"), "space")
+    for key in ["down", "down", "space"] { tab.press(key) }
+    tab.click("Remove 1st choice")
+    tab.click("Change 2nd choice")
+    tab.click("Sleep at Pass")
+    tab.click("Keep trip")
+    tab.click("Save entry")
+    expect ann.send(Server.parties.mine(id))
+      == party_of(2, [trip_on(7, [ridge]), trip_on(5, [lake, pass])])
   })
 }

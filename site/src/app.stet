@@ -4,7 +4,9 @@ import calls { CallError }
 import site
 import ./layout { Layout }
 import ./account_screen
+import ./entry_screen
 import ./manage_screen
+import ./party_screen
 import ./people_screen
 import ./reset_screens
 import ./seasons_screen

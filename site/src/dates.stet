@@ -1,6 +1,7 @@
 // How the page writes dates.
 import locale
 import time { Date }
+import ../../share/hiking { Trip }
 
 // As in "Sat, Jul 10".
 pub fn day(date: Date) -> Text {
@@ -12,3 +13,6 @@ pub fn span(first: Date, last: Date) -> Text {
   start = locale.date(first, if first.year == last.year { :month_and_day } else { :medium })
   "{start} – {locale.date(last)}"
 }
+
+// The date of a trip's night, counting from 0. One that's being typed may run past the year 9999.
+pub fn night_of(trip: Trip, at: Int) -> Text { day(trip.start.plus_days(at) else return "") }

@@ -1,18 +1,32 @@
 // What goes around a season's screens.
 import locale
+import router
 import ../../share/calendar { Stage }
+import ../../src/account
 import ../../src/seasons { SeasonInfo }
 import ./dates
 import ./layout { Shell }
 
 pub view SeasonLayout(id: Text, children: view()) at "/seasons/{id}" in Shell {
   live season = await Server.seasons.get(id)
+  live is_warden = await Server.account.is_warden()
+  live screen = router.segments().get(2) else "entry"
 
   <title>"{@season.schedule.name} · Hut to Hut"</title>
   <header>
     <hgroup><h1>{@season.schedule.name}</h1><p>{summary(@season)}</p></hgroup>
     <StageBadge stage={@season.stage}/>
   </header>
+  if @is_warden {
+    <nav class="season-nav" aria-label="This season">
+      <a href="/seasons/{id}/manage" aria-current={if @screen == "manage" { "page" }}>
+        "Overview"
+      </a>
+      <a href="/seasons/{id}" aria-current={if @screen == "entry" { "page" }}>
+        "My party"
+      </a>
+    </nav>
+  }
   children()
 }
 

@@ -1,6 +1,7 @@
 // The first screen, which lists the seasons.
 import icons { Icon }
 import ../../src/account
+import ../../src/parties
 import ../../src/seasons { SeasonInfo }
 import ./layout { Shell }
 import ./panorama { Panorama }
@@ -38,14 +39,23 @@ view SeasonsScreen() at "/" in Shell {
 }
 
 view SeasonCard(season: SeasonInfo, is_warden: Bool) {
+  live party = Server.parties.mine(season.id)
+
   <article class="card row season">
     <hgroup>
-      <h2>{season.schedule.name}</h2>
+      <h2>
+        if is_warden {
+          <a href="/seasons/{season.id}/manage">{season.schedule.name}</a>
+        } else {
+          <a href="/seasons/{season.id}">{season.schedule.name}</a>
+        }
+      </h2>
       <p>{summary(season)}</p>
     </hgroup>
-    <StageBadge stage={season.stage}/>
-    if is_warden {
-      <a class="button" href="/seasons/{season.id}/manage">"Manage"</a>
+    if @party is some(some(party)) {
+      <span class="badge primary">"Your party: {party.name}"</span>
     }
+    <StageBadge stage={season.stage}/>
+    <Icon name={icons.chevron_right}/>
   </article>
 }

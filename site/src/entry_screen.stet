@@ -1,0 +1,158 @@
+// Where a leader enters a party and ranks its trips.
+import editing { Draft }
+import icons { Icon }
+import router
+import extra/sortable { Sortable }
+import widgets/toasts
+import ../../share/hiking { Hut, Party, Trip, max_trips }
+import ../../src/parties
+import ../../src/seasons { SeasonInfo }
+import ./layout { Field }
+import ./season_layout { SeasonLayout }
+import ./trail { Trail, choice_name, trip_summary }
+import ./trip_dialog { TripDialog }
+
+view EntryScreen(id: Text) at "/seasons/{id}/entry" in SeasonLayout {
+  live season = await Server.seasons.get(id)
+  live party = await Server.parties.mine(id)
+
+  if @season.stage is :open {
+    <EntryForm season={@season} party={@party}/>
+  } else {
+    <p class="empty">"This season isn't taking entries."</p>
+    <a href="/seasons/{id}">"Back to the season"</a>
+  }
+}
+
+// The trip that's open in the dialog. It either replaces the one at a position, or is added last.
+data Planning { model: Trip? = none, replaces: Int? = none }
+
+view EntryForm(season: SeasonInfo, party: Party?) {
+  var draft = Draft.of(party)
+  var planning: Planning? = none
+  live trips = @draft.trips.filter_map(trip => trip.value())
+
+  fn keep(trip: Trip, replaces: Int?) {
+    if replaces is some(at) and at < @draft.trips.size {
+      @draft.trips[at].set(trip)
+    } else {
+      @draft.trips.push(Draft.of(trip))
+    }
+
+    @planning = none
+  }
+
+  <form
+    class="entry"
+    edits={edit @draft}
+    key={season.id}
+    on.submit={
+      await Server.parties.save(season.id, form)
+      toasts.show("Your entry is saved.", kind: :success)
+      router.push("/seasons/{season.id}")
+    }
+  >
+    <div class="field-pair short-form">
+      <Field label="Party's name" value={edit @draft.name} required/>
+      <Field label="People, including you" type="number" value={edit @draft.size} required/>
+    </div>
+    <hgroup>
+      <h2>"Your trips, best first"</h2>
+      <p>
+        "List up to {max_trips}, and drag to rank them. A fallback never hurts your chance at a better choice."
+      </p>
+    </hgroup>
+    <Sortable
+      items={@trips}
+      id={trip => (trip.start.day_number(), copy trip.huts)}
+      name={trip => trip_summary(trip)}
+      label="Your trips"
+      on.move={
+        moved = @draft.trips.remove(value.from.index)
+        @draft.trips.insert(value.to.index, moved)
+      }
+    >
+      view row(trip) {
+        at = @trips.find(trip) else return
+        <RankedTrip
+          trip={trip}
+          choice={at}
+          huts={season.huts}
+          may_copy={@trips.size < max_trips}
+          on.change={@planning = Planning { model: trip, replaces: at }}
+          on.duplicate={@planning = Planning { model: a_day_later(trip) }}
+          on.remove={_ = @draft.trips.remove(at)}
+        />
+      }
+    </Sortable>
+    <div form-part={edit @draft.trips}>
+      <button type="button" disabled={@trips.size >= max_trips} on.click={@planning = Planning {}}>
+        <Icon name={icons.plus}/>"Add a trip"
+      </button>
+    </div>
+    <footer>
+      <button type="button" on.click={router.push("/seasons/{season.id}")}>"Cancel"</button>
+      <button class="primary">"Save entry"</button>
+    </footer>
+  </form>
+  if @planning is some(planning) {
+    <TripDialog
+      season={season}
+      party_size={@draft.size.value() else 1}
+      model={planning.model}
+      others={@trips.filter(trip => planning.replaces is none or planning.model != trip)}
+      on.keep={keep(value, planning.replaces)}
+      on.close={@planning = none}
+    />
+  }
+}
+
+// The usual fallback is the same route on another date.
+fn a_day_later(trip: Trip) -> Trip? { Trip { ..trip, start: try trip.start.plus_days(1) } }
+
+view RankedTrip(
+  trip: Trip,
+  choice: Int,
+  huts: List<Hut>,
+  may_copy: Bool,
+  on.change,
+  on.duplicate,
+  on.remove,
+) {
+  live name = choice_name(choice)
+
+  <div class="stack trip">
+    <div class="row">
+      <h3>{@name}</h3>
+      <span class="muted">{trip_summary(trip)}</span>
+      <div class="row end">
+        <button
+          type="button"
+          class="ghost small"
+          aria-label="Change {@name}"
+          on.click={on.change()}
+        >
+          "Change"
+        </button>
+        <button
+          type="button"
+          class="ghost small"
+          aria-label="Copy {@name}"
+          disabled={not may_copy}
+          on.click={on.duplicate()}
+        >
+          "Copy"
+        </button>
+        <button
+          type="button"
+          class="ghost small"
+          aria-label="Remove {@name}"
+          on.click={on.remove()}
+        >
+          "Remove"
+        </button>
+      </div>
+    </div>
+    <Trail trip={trip} huts={huts}/>
+  </div>
+}

@@ -1,0 +1,91 @@
+// A leader's own party in a season.
+import calls
+import locale
+import widgets/dialog
+import ../../share/hiking { Party, trip_problem }
+import ../../src/parties
+import ../../src/seasons { SeasonInfo }
+import ./hut_list { hut_facts }
+import ./season_layout { SeasonLayout }
+import ./trail { Trail, choice_name, trip_summary }
+
+view PartyScreen(id: Text) at "/seasons/{id}" in SeasonLayout {
+  live season = await Server.seasons.get(id)
+  live party = await Server.parties.mine(id)
+
+  if @party is some(party) {
+    <Entered season={@season} party={party}/>
+  } else {
+    <NotEntered season={@season}/>
+  }
+}
+
+view NotEntered(season: SeasonInfo) {
+  if season.stage is :open {
+    <div class="card stack next-step">
+      <h2>"Put your party in the draw"</h2>
+      <p>
+        "Every party has the same chance, whenever it enters. You'll get every night of one of your trips, or a place on the waiting list."
+      </p>
+      <a class="button primary" href="/seasons/{season.id}/entry">"Enter a party"</a>
+    </div>
+  } else {
+    <p class="empty">"You have no party in this season, and it isn't taking entries."</p>
+  }
+  <h2>"The huts"</h2>
+  <div class="hut-cards">
+    for hut in season.huts {
+      <hgroup class="card"><h3>{hut.details.name}</h3><p>{hut_facts(hut.details)}</p></hgroup>
+    }
+  </div>
+}
+
+view Entered(season: SeasonInfo, party: Party) {
+  live decision = calls.deciding_on(party)
+
+  <div class="card stack next-step">
+    <hgroup>
+      <h2>"Your party is in the draw"</h2>
+      <p>"{party.name} · {party.size.with_noun("person", "people")}"</p>
+    </hgroup>
+    <p>
+      "{season.party_count.with_noun("party has", "parties have")} entered. "
+      if season.stage is :open {
+        "You can change your entry through {locale.date(season.schedule.last_entry_day)}, unless the order is drawn sooner."
+      } else {
+        "The wardens will draw the order next."
+      }
+    </p>
+    <div class="row">
+      if season.stage is :open {
+        <a class="button primary" href="/seasons/{season.id}/entry">"Change entry"</a>
+      }
+      <button
+        on.click={
+          if await dialog.confirm(
+            "Take {party.name} out of the draw?",
+            accept: "Withdraw party",
+            is_destructive: true,
+          ) {
+            await Server.parties.withdraw(season.id, @decision.seen)
+          }
+        }
+      >
+        "Withdraw"
+      </button>
+    </div>
+  </div>
+  for choice, trip in party.trips key choice {
+    <article class="card stack trip">
+      <div class="row">
+        <h3>{choice_name(choice)}</h3><span class="muted">{trip_summary(trip)}</span>
+      </div>
+      <Trail trip={trip} huts={season.huts}/>
+
+      // A warden may have taken bunks away since the party entered.
+      if trip_problem(trip, party.size, season.schedule, season.huts) is some(problem) {
+        <p class="alert warning">"This trip can't be awarded. {problem}"</p>
+      }
+    </article>
+  }
+}

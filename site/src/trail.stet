@@ -1,0 +1,30 @@
+// How a trip is shown.
+import ../../share/hiking { Hut, Trip, find_hut }
+import ./dates
+
+pub fn hut_name(huts: [Hut], id: Int) -> Text { find_hut(huts, id)?.name else "A removed hut" }
+
+// `choice` counts from 0.
+pub table choice_name(choice: Int) -> Text {
+  0    => "1st choice"
+  1    => "2nd choice"
+  2    => "3rd choice"
+  else => "{choice + 1}th choice"
+}
+
+// As in "3 nights from Sat, Jul 10".
+pub fn trip_summary(trip: Trip) -> Text {
+  "{trip.huts.size.with_noun("night", "nights")} from {dates.day(trip.start)}"
+}
+
+// A line with a stop for each night.
+pub view Trail(trip: Trip, huts: List<Hut>) {
+  <ol class="trail">
+    for at, id in trip.huts key at {
+      <li>
+        <span>{hut_name(huts, id)}</span>
+        <small>{dates.night_of(trip, at)}</small>
+      </li>
+    }
+  </ol>
+}
