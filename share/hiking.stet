@@ -18,6 +18,8 @@ pub fn find_hut(huts: [Hut], id: Int) -> HutDetails? {
   huts.first_where(hut => hut.id == id)?.details
 }
 
+pub fn bunks_in(huts: [Hut], id: Int) -> Int { find_hut(huts, id)?.bunks else 0 }
+
 // The id of the hut for each night, in order.
 pub type Route = List<Int> where 1 <= it.size <= max_trip_nights, "A trip has from 1 to 30 nights."
 
@@ -26,6 +28,13 @@ pub data Trip { start: Date, huts: Route }
 
 // One night at one hut. `night` is a date's `day_number`.
 pub data Stay { hut_id: Int, night: Int }
+
+// Where the trip spends one of its nights, counting from 0.
+pub fn Trip.stay(self, at: Int) -> Stay {
+  require 0 <= at < @huts.size
+
+  Stay { hut_id: @huts[at], night: @start.day_number() + at }
+}
 
 pub fn Trip.includes(self, stay: Stay) -> Bool {
   first = @start.day_number()
@@ -58,4 +67,15 @@ pub fn trip_problem(trip: Trip, size: Int, schedule: Schedule, huts: [Hut]) -> T
   }
 
   none
+}
+
+// Where a party stands after the draw. `choice` is a position in its list of trips, and `left` is
+// for one that gave up waiting.
+pub type Outcome = waiting | awarded(choice: Size) | declined(choice: Size) | left
+
+pub fn Outcome.is_among(self, trip_count: Int) -> Bool {
+  match self {
+    :awarded(choice) | :declined(choice) => choice < trip_count
+    :waiting | :left => true
+  }
 }
