@@ -1,7 +1,7 @@
 // The heart of the lottery: given an order, who gets which trip. The draw, a decline and added
 // bunks all end in the same call of `allot`.
 import time { Date }
-import ../share/hiking { Hut, Outcome, Party, Trip }
+import ../share/hiking { Hut, Outcome, Party, Stay, Trip, bunks_in }
 import ./occupancy { Occupancy }
 
 // A party's place in the order. An award is only a position in the party's own list of trips, so
@@ -13,9 +13,67 @@ pub fn Place.held_trip(self) -> Trip? {
   if @outcome is :awarded(choice) { @party.trips[choice] } else { none }
 }
 
+// How many of the party's people sleep at that hut on that night.
+pub spec fn Place.guests_at(self, stay: Stay) -> Int {
+  if @outcome is :awarded(choice) and @party.trips[choice].includes(stay) { @party.size } else { 0 }
+}
+
+pub spec fn guests(places: [Place], stay: Stay) -> Int {
+  places.sum(place => place.guests_at(stay))
+}
+
+pub spec fn is_within_bunks(places: [Place], huts: [Hut]) -> Bool {
+  every stay: Stay { guests(places, stay) <= bunks_in(huts, stay.hut_id) }
+}
+
+// Whether a party could still take this trip, beside the parties ahead of it and behind it.
+spec fn fits(
+  trip: Trip,
+  size: Int,
+  ahead: [Place],
+  behind: [Place],
+  huts: [Hut],
+  today: Date,
+) -> Bool {
+  today < trip.start and every stay: Stay {
+    if trip.includes(stay) {
+      guests(ahead, stay) + guests(behind, stay) + size <= bunks_in(huts, stay.hut_id)
+    }
+  }
+}
+
+// Whether a waiting party got the best of its trips that fit, or still waits because none did.
+spec fn got_its_best(
+  place: Place,
+  ahead: [Place],
+  behind: [Place],
+  huts: [Hut],
+  today: Date,
+) -> Bool {
+  party = place.party
+  match place.outcome {
+    :awarded(choice) => fits(party.trips[choice], party.size, ahead, behind, huts, today)
+      and every better in 0..choice {
+        not fits(party.trips[better], party.size, ahead, behind, huts, today)
+      }
+    :waiting => every trip in party.trips { not fits(trip, party.size, ahead, behind, huts, today) }
+    else => false
+  }
+}
+
+pub spec fn is_kept(before: Place, after: Place) -> Bool {
+  after.leader_id == before.leader_id
+    and after.party == before.party
+    and (before.outcome is :waiting or after.outcome == before.outcome)
+}
+
 pub fn occupancy_of(places: [Place]) -> Occupancy {
+  claim every stay: Stay { result.at(stay) == guests(places, stay) }
+
   var taken = Occupancy()
-  for place in places {
+  for done, place in places {
+    invariant every stay: Stay { taken.at(stay) == guests(places[..done], stay) }
+
     if place.held_trip() is some(trip) { taken.add(trip, place.party.size) }
   }
 
@@ -24,8 +82,38 @@ pub fn occupancy_of(places: [Place]) -> Occupancy {
 
 // Goes down the order, and gives each waiting party its best trip that still fits.
 pub fn allot(places: [Place], huts: [Hut], today: Date) -> List<Place> {
+  // No hut is overfilled.
+  claim if is_within_bunks(places, huts) { is_within_bunks(result, huts) }
+
+  // The order stays as it is, and only a waiting party's outcome changes.
+  claim result.size == places.size
+  claim every i in 0..places.size { is_kept(places[i], result[i]) }
+
+  // A waiting party only has to fit around those ahead of it, and the trips that were held already.
+  claim every i in 0..places.size {
+    if places[i].outcome is :waiting {
+      got_its_best(result[i], result[..i], places[i..], huts, today)
+    }
+  }
+
   var taken = occupancy_of(places), served = List<Place>()
-  for place in places {
+  for turn, place in places {
+    invariant served.size == turn
+    invariant every stay: Stay {
+      taken.at(stay) == guests(served, stay) + guests(places[turn..], stay)
+    }
+
+    invariant if is_within_bunks(places, huts) {
+      every stay: Stay { taken.at(stay) <= bunks_in(huts, stay.hut_id) }
+    }
+
+    invariant every i in 0..turn { is_kept(places[i], served[i]) }
+    invariant every i in 0..turn {
+      if places[i].outcome is :waiting {
+        got_its_best(served[i], served[..i], places[i..], huts, today)
+      }
+    }
+
     if place.outcome is :waiting and best_choice(place.party, taken, huts, today) is some(choice) {
       taken.add(place.party.trips[choice], place.party.size)
       served.push(Place { ..place, outcome: :awarded(choice) })

@@ -8,7 +8,17 @@ pub fn Occupancy.new() -> Occupancy { Occupancy {} }
 pub fn Occupancy.at(self, stay: Stay) -> Int { @guests.get(stay) else 0 }
 
 pub fn Occupancy.add(edit self, trip: Trip, size: PartySize) {
+  // Every member gets a bunk on every night of the trip, and nowhere else.
+  claim every stay: Stay {
+    @at(stay) == (old self).at(stay) + if trip.includes(stay) { size } else { 0 }
+  }
+
   for at in 0..trip.huts.size {
+    invariant every other: Stay {
+      is_added = trip.includes(other) and other.night < trip.start.day_number() + at
+      @at(other) == (old self).at(other) + if is_added { size } else { 0 }
+    }
+
     stay = trip.stay(at)
     @guests[stay] = @at(stay) + size
   }
@@ -19,6 +29,10 @@ pub fn Occupancy.has_room_at(self, stay: Stay, size: PartySize, huts: [Hut]) -> 
 }
 
 pub fn Occupancy.has_room_for(self, trip: Trip, size: PartySize, huts: [Hut]) -> Bool {
+  claim result == every stay: Stay {
+    if trip.includes(stay) { @at(stay) + size <= bunks_in(huts, stay.hut_id) }
+  }
+
   for at in 0..trip.huts.size {
     if not @has_room_at(trip.stay(at), size, huts) { return false }
   }
@@ -27,5 +41,7 @@ pub fn Occupancy.has_room_for(self, trip: Trip, size: PartySize, huts: [Hut]) ->
 }
 
 pub fn Occupancy.is_within_bunks(self, huts: [Hut]) -> Bool {
+  claim result == every stay: Stay { @at(stay) <= bunks_in(huts, stay.hut_id) }
+
   @guests.all((stay, count) => count <= bunks_in(huts, stay.hut_id))
 }
