@@ -21,4 +21,5 @@ pub table Stage | label: Str {
   preparing     | "Not published"
   open          | "Taking entries"
   closed        | "Entries closed"
+  drawn         | "Drawn"
 }

@@ -4,6 +4,7 @@ import calls
 import server/backend { Staff, User }
 import server/private_rows { Private }
 import ../share/hiking { Party }
+import ./draws { Draw }
 import ./roles { Role }
 import ./state { Season, State }
 
@@ -57,4 +58,11 @@ pub fn parties(db: State, warden: Staff, season_id: Str) -> List<(Text, Party)> 
     .under(season_id)
     .values()
     .map(stored => (copy stored.owner, copy read_as_warden(warden, stored)))
+}
+
+// ## Draws
+
+pub fn whole_draw(db: State, warden: Staff, season_id: Str) -> Draw? {
+  stored = try db.draws.get(season_id)
+  read_as_warden(warden, stored)
 }

@@ -4,12 +4,15 @@ import unicode
 import server/backend { Staff }
 import ../share/hiking { Hut, HutDetails }
 import ./access
+import ./allotment
+import ./draws { Draw }
 import ./state { Season, State }
 
 const max_huts = 100
 
 export mutation add(warden: Staff, edit db: State, season_id: Text, details: HutDetails) {
   var season = access.managed_season(db, warden, season_id)
+  db.check_not_drawn(season_id, "no hut can be added")
   if season.huts.size >= max_huts {
     fail calls.invalid("A season can have up to {max_huts} huts.")
   }
@@ -33,12 +36,14 @@ export mutation update(
   details = change.over(season.huts[at].details)
   season.huts[at].details = details
   check_name_is_free(season, season.huts[at])
+  if access.whole_draw(db, warden, season_id) is some(draw) { check_bunks_suffice(draw, season) }
   db.seasons.put(season_id, season)
   details
 }
 
 export mutation remove(warden: Staff, edit db: State, season_id: Text, seen: Seen<Hut>) {
   var season = access.managed_season(db, warden, season_id)
+  db.check_not_drawn(season_id, "no hut can be removed")
   hut = season.huts.remove(position_of(season, seen.value.id))
   seen.check_unchanged(hut)
   for (_, party) in access.parties(db, warden, season_id) {
@@ -48,6 +53,12 @@ export mutation remove(warden: Staff, edit db: State, season_id: Text, seen: See
   }
 
   db.seasons.put(season_id, season)
+}
+
+fn check_bunks_suffice(draw: Draw, season: Season) {
+  if not allotment.occupancy_of(draw.places).is_within_bunks(season.huts) {
+    fail calls.invalid("On some nights, more bunks than that have been awarded.", field: "bunks")
+  }
 }
 
 fn position_of(season: Season, hut_id: Int) -> Size {

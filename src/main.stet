@@ -17,8 +17,13 @@ import ./people
 import ./routes
 import ./state { database }
 
-// Only these can look inside a saved party.
-claim never uses private_rows.read_as except [access.read_own, access.read_as_warden]
+// Only these can look inside a saved party or draw.
+claim never uses private_rows.read_as except [
+  access.read_own,
+  access.read_as_warden,
+  state.State.rules,
+  state.State.invariants,
+]
 
 fn main() {
   system.private_file_modes()  // so that this machine's other users can't read what it saves

@@ -33,6 +33,7 @@ export mutation save(
 // allow(mass-assignment): `seen` is only compared.
 export mutation withdraw(user: User, edit db: State, season_id: Text, seen: Seen<Party>) {
   party = access.own_party(db, user, season_id) else return
+  db.check_not_drawn(season_id, "decline your trip or leave the waiting list instead")
   seen.check_unchanged(party)
   db.parties.remove((season_id, user.id))
 }
@@ -43,6 +44,7 @@ fn open_season(db: State, user: User, id: Str, today: Date) -> SeasonInfo {
     :open => season
     :preparing => fail calls.invalid("This season hasn't been published yet.")
     :closed => fail calls.invalid("The last day for entries has passed.")
+    :drawn => fail calls.invalid("The order has been drawn, so entries are closed.")
   }
 }
 

@@ -4,6 +4,7 @@ import server/http
 import ./account
 import ./account_mail
 import ./huts
+import ./lottery
 import ./parties
 import ./people
 import ./reset
@@ -21,6 +22,7 @@ pub fn config() -> http.Config {
 pub fn add(edit router: backend.Router) {
   account.add_routes(edit router)
   huts.add_routes(edit router)
+  lottery.add_routes(edit router)
   parties.add_routes(edit router)
   people.add_routes(edit router)
   reset.add_routes(edit router)

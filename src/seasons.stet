@@ -20,12 +20,12 @@ pub fn describe(db: State, id: Str, season: Season, today: Date) -> SeasonInfo {
     id,
     schedule: season.schedule,
     huts: season.huts,
-    stage: stage_of(season, today),
+    stage: if db.draws.has(id) { :drawn } else { stage_before_draw(season, today) },
     party_count: db.parties.count_under(id),
   }
 }
 
-pub fn stage_of(season: Season, today: Date) -> Stage {
+fn stage_before_draw(season: Season, today: Date) -> Stage {
   if not season.is_published { return :preparing }
   if today <= season.schedule.last_entry_day { :open } else { :closed }
 }
@@ -78,6 +78,7 @@ export mutation update(
   change: Edit<Schedule>,
 ) -> Schedule {
   season = access.managed_season(db, warden, season_id)
+  db.check_not_drawn(season_id, "the season's name and dates are fixed")
   schedule = change.over(season.schedule)
   if schedule.last_entry_day != season.schedule.last_entry_day {
     check_not_past(schedule.last_entry_day, zone.to_local(now).date)
@@ -119,6 +120,7 @@ export mutation delete(
 ) {
   id = seen.value.id
   season = access.managed_season(db, warden, id)
+  db.check_not_drawn(id, "the season can't be deleted")
   if db.parties.count_under(id) > 0 {
     fail calls.invalid("Parties have entered this season, so it can't be deleted.")
   }

@@ -1,11 +1,16 @@
 // What the server saves, and the rules that it follows. Rows are held in memory, and each change is
 // synced to a log on disk before the reply is sent.
+part draw_rules
+
+import calls
 import server/members
 import server/private_rows { Private }
 import server/saved_state
 import server/store
 import ../share/calendar { Schedule }
 import ../share/hiking { Hut, Party }
+import ./allotment
+import ./draws { Draw }
 import ./roles { Role }
 
 // A form shows the message that follows each `where`.
@@ -26,6 +31,9 @@ pub type State {
 
   // By season and leader, who owns the row.
   pub parties: store.Table<(Text, Text), Private<Party>> = store.Table(),
+
+  // By season. A draw holds every party's trips, so its owner is the season, and not any user.
+  pub draws: store.Table<Text, Private<Draw>> = store.Table(),
 }
 
 pub State is store.Tables
@@ -51,7 +59,7 @@ pub State is saved_state.Stored {
   // This runs after every change, whichever mutation, job or sign-up made it. If a rule is broken,
   // nothing is saved. state.tests breaks each one on purpose.
   fn rules(before: State, after: State, edit tx: saved_state.Tx) {
-    State { names, seasons, parties } = after
+    State { names, seasons, parties, draws: orders } = after
     is_warden = tx.role >= Role.warden.rank()
 
     only_own_name = names.all_changes(before.names, (member_id, _, _) => member_id == tx.user_id)
@@ -70,6 +78,16 @@ pub State is saved_state.Stored {
     })
 
     tx.guard_rule("only its leader changes a party, though a warden can remove it", only_own_party)
+
+    are_fixed = parties.all_changes(before.parties, (key, _, _) => not orders.has(key.0))
+    tx.guard_rule("entries don't change after the draw", are_fixed)
+
+    is_drawn_once = orders.all_changes(before.draws, (_, old_draw, new_draw) => {
+      first = old_draw else return is_warden
+      new_draw is some(later) and has_same_order(opened(first), opened(later))
+    })
+
+    tx.guard_rule("a warden draws the order once, and it never changes", is_drawn_once)
   }
 
   // These run after every change too, and on all the rows when a new release starts.
@@ -80,6 +98,17 @@ pub State is saved_state.Stored {
     })
 
     checks.guard_rule("no two seasons share a night", are_apart)
+
+    is_complete = after.draws.all_changes(before.draws, (id, _, draw) => {
+      after.has_each_entry_once(id, opened(draw else return true))
+    })
+
+    checks.guard_rule("every party that entered has one place in the order", is_complete)
+
+    // Either a draw or a change to a hut could overfill it.
+    has_bunks = after.draws.all_changes(before.draws, (id, _, _) => after.has_enough_bunks(id))
+      and after.seasons.all_changes(before.seasons, (id, _, _) => after.has_enough_bunks(id))
+    checks.guard_rule("no hut has more guests than bunks", has_bunks)
   }
 }
 
@@ -90,4 +119,11 @@ pub fn State.overlapping_season(self, id: Str, schedule: Schedule) -> Season? {
   }
 
   none
+}
+
+// Refuses a change that's only possible before the draw.
+pub fn State.check_not_drawn(self, season_id: Str, consequence: Str) {
+  if @draws.has(season_id) {
+    fail calls.invalid("The order has been drawn, so {consequence}.")
+  }
 }

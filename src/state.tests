@@ -1,5 +1,7 @@
 // These tests break each rule on purpose. The mutations never do, so nothing else would notice if a
 // rule were weakened or removed.
+import ../share/hiking { Outcome }
+import ./allotment { Place }
 import ./fixtures { lake, party_of, summer, three_huts, trip_on }
 
 fn with_season() -> State {
@@ -17,6 +19,19 @@ fn with_parties() -> State {
     db.parties.insert(("summer", leader), Private(leader, six_at_lake()))
   }
 
+  db
+}
+
+fn set_order(edit db: State, order: [(Str, Outcome)]) {
+  places = order.map(((leader_id, outcome)) => Place { leader_id, party: six_at_lake(), outcome })
+  db.draws.put("summer", Private("summer", Draw { drawn_at: Moment.epoch(), places }))
+}
+
+fn draw_fairly(edit db: State) { set_order(edit db, [("ann", :awarded(0)), ("bo", :waiting)]) }
+
+fn with_draw() -> State {
+  var db = with_parties()
+  draw_fairly(edit db)
   db
 }
 
@@ -57,4 +72,47 @@ test "only its leader changes a party, though a warden can remove it" {
   expect broken_rule(before, other, db => db.parties.put(anns, Private(other, smaller))) == rule
   expect broken_rule(before, "warden", db => db.parties.remove(anns)) is none
   expect broken_rule(before, "bo", db => db.parties.remove(anns)) == rule
+}
+
+test "entries don't change after the draw" {
+  expect broken_rule(
+    with_draw(),
+    "cy",
+    db => db.parties.put(("summer", "cy"), Private("cy", six_at_lake())),
+  ) == "entries don't change after the draw"
+}
+
+test "a warden draws the order once, and it never changes" {
+  rule = "a warden draws the order once, and it never changes"
+  expect broken_rule(with_parties(), "warden", draw_fairly) is none
+  expect broken_rule(with_parties(), "ann", draw_fairly) == rule
+  expect broken_rule(with_draw(), "warden", db => db.draws.remove("summer")) == rule
+  expect broken_rule(with_draw(), "warden", db => set_order(edit db, [
+    ("bo", :awarded(0)), ("ann", :waiting),
+  ])) == rule
+}
+
+test "every party that entered has one place in the order" {
+  rule = "every party that entered has one place in the order"
+  second = each("ann", "cy")
+  expect broken_rule(with_parties(), "warden", db => set_order(edit db, [("ann", :awarded(0))]))
+    == rule
+  expect broken_rule(with_parties(), "warden", db => set_order(edit db, [
+    ("ann", :awarded(0)),
+    (second, :waiting),
+  ])) == rule
+}
+
+test "no hut has more guests than bunks" {
+  rule = "no hut has more guests than bunks"
+  both: List<(Str, Outcome)> = [("ann", :awarded(0)), ("bo", :awarded(0))]
+  expect broken_rule(each(with_parties(), with_draw()), "warden", db => set_order(edit db, both))
+    == rule
+  expect broken_rule(with_draw(), "warden", db => db.seasons.remove("summer")) == rule
+
+  var shrunk = Season { schedule: summer(), huts: three_huts() }
+  shrunk.huts[0].details.bunks = 6
+  expect broken_rule(with_draw(), "warden", db => db.seasons.put("summer", shrunk)) is none
+  shrunk.huts[0].details.bunks = 5
+  expect broken_rule(with_draw(), "warden", db => db.seasons.put("summer", shrunk)) == rule
 }

@@ -25,7 +25,7 @@ pub view HutList(season: SeasonInfo) {
     <ul class="list huts">
       for hut in season.huts { <HutRow season={season} hut={hut}/> }
     </ul>
-    <NewHutForm season_id={season.id}/>
+    if season.stage is not :drawn { <NewHutForm season_id={season.id}/> }
   </section>
 }
 
@@ -38,17 +38,19 @@ view HutRow(season: SeasonInfo, hut: Hut) {
     <Icon name={icons.house}/>
     <div><strong>{@name}</strong><small>{hut_facts(hut.details)}</small></div>
     <button class="ghost" aria-label="Edit {@name}" on.click={@is_editing = true}>"Edit"</button>
-    <button
-      class="ghost"
-      aria-label="Remove {@name}"
-      on.click={
-        if await dialog.confirm("Remove {@name}?", accept: "Remove hut", is_destructive: true) {
-          await Server.huts.remove(season.id, @decision.seen)
+    if season.stage is not :drawn {
+      <button
+        class="ghost"
+        aria-label="Remove {@name}"
+        on.click={
+          if await dialog.confirm("Remove {@name}?", accept: "Remove hut", is_destructive: true) {
+            await Server.huts.remove(season.id, @decision.seen)
+          }
         }
-      }
-    >
-      "Remove"
-    </button>
+      >
+        "Remove"
+      </button>
+    }
     if @is_editing {
       <HutEditor season_id={season.id} hut={hut} on.close={@is_editing = false}/>
     }

@@ -1,7 +1,10 @@
 // Where a warden takes a season from its first hut to its draw.
 import calls
+import icons { Icon }
+import locale
 import router
 import widgets/dialog
+import ../../src/lottery { Terms }
 import ../../src/seasons { SeasonInfo }
 import ./hut_list { HutList }
 import ./season_forms { EditSeasonDialog }
@@ -11,10 +14,14 @@ view ManageScreen(id: Text) at "/seasons/{id}/manage" in SeasonLayout {
   live season = await Server.seasons.managed(id)
 
   <div class="card stack next-step">
-    if @season.stage is :preparing { <Publishing season={@season}/> }
+    match @season.stage {
+      :preparing => <Publishing season={@season}/>
+      :open | :closed => <Drawing season={@season}/>
+      :drawn => <Drawn/>
+    }
   </div>
   <HutList season={@season}/>
-  <SeasonButtons season={@season}/>
+  if @season.stage is not :drawn { <SeasonButtons season={@season}/> }
 }
 
 view Publishing(season: SeasonInfo) {
@@ -29,6 +36,40 @@ view Publishing(season: SeasonInfo) {
   >
     "Publish"
   </button>
+}
+
+view Drawing(season: SeasonInfo) {
+  live decision = calls.deciding_on(Terms { schedule: season.schedule, huts: season.huts })
+
+  <h2>"{season.party_count.with_noun("party has", "parties have")} entered"</h2>
+  <p>
+    "The draw puts the parties in a random order, and gives each its best trip that still fits. Check the bunks first, because it only happens once."
+  </p>
+  <button
+    class="primary"
+    disabled={season.party_count == 0}
+    on.click={
+      if await dialog.confirm("Draw the order?", detail: warning(season), accept: "Draw now") {
+        await Server.lottery.draw(season.id, @decision.seen)
+      }
+    }
+  >
+    <Icon name={icons.dices}/>"Draw the order"
+  </button>
+}
+
+fn warning(season: SeasonInfo) -> Text {
+  finality = "The order can never be drawn again."
+  if season.stage is not :open { return finality }
+  last_day = locale.date(season.schedule.last_entry_day)
+  "Leaders have been told that they can enter through {last_day}, and drawing now ends that early. {finality}"
+}
+
+view Drawn() {
+  <h2>"The order is drawn"</h2>
+  <p>
+    "When a leader declines, or you add bunks to a hut, the waiting parties get them in that same order."
+  </p>
 }
 
 view SeasonButtons(season: SeasonInfo) {

@@ -1,0 +1,32 @@
+// What `State.rules` and `State.invariants` ask of a draw. These only answer yes or no, and the
+// mutations don't use them.
+part of state
+
+fn opened<T>(stored: Private<T>) -> read T {
+  from stored
+
+  stored.read(private_rows.read_as(stored.owner)) else panic("its owner can read a row")
+}
+
+fn has_same_order(before: Draw, after: Draw) -> Bool {
+  if after.drawn_at != before.drawn_at or after.places.size != before.places.size { return false }
+  every i in 0..before.places.size {
+    after.places[i].leader_id == before.places[i].leader_id
+      and after.places[i].party == before.places[i].party
+  }
+}
+
+fn State.has_each_entry_once(self, season_id: Str, draw: Draw) -> Bool {
+  leaders = Set.of(draw.places.map(place => copy place.leader_id))
+  leaders.size == draw.places.size
+    and leaders.size == @parties.count_under(season_id)
+    and draw.places.all(place => {
+      @parties.get((season_id, place.leader_id)) is some(entry) and opened(entry) == place.party
+    })
+}
+
+fn State.has_enough_bunks(self, season_id: Str) -> Bool {
+  draw = @draws.get(season_id) else return true
+  season = @seasons.get(season_id) else return false
+  allotment.occupancy_of(opened(draw).places).is_within_bunks(season.huts)
+}
