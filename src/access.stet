@@ -1,11 +1,13 @@
 // Who may see and do what. Queries and mutations get their rows from these functions, and don't
 // test the user themselves. An export that takes `Staff` is only for wardens.
 import calls
+import time { Date }
 import server/backend { Staff, User }
 import server/private_rows { Private }
 import ../share/hiking { Party }
 import ./draws { Draw }
 import ./roles { Role }
+import ./standings { Standing }
 import ./state { Season, State }
 
 // ## Seasons
@@ -65,4 +67,21 @@ pub fn parties(db: State, warden: Staff, season_id: Str) -> List<(Text, Party)> 
 pub fn whole_draw(db: State, warden: Staff, season_id: Str) -> Draw? {
   stored = try db.draws.get(season_id)
   read_as_warden(warden, stored)
+}
+
+// A leader never gets the draw itself, but only what it means for them.
+pub fn own_standing(db: State, user: User, season_id: Str, today: Date) -> Standing? {
+  draw = try open_draw(db, season_id)
+  standings.standing_of(draw.places, user.id, season(db, user, season_id).huts, today)
+}
+
+pub fn give_up_own_place(edit db: State, user: User, season_id: Str, today: Date) {
+  var draw = open_draw(db, season_id) else return
+  draw.give_up(user.id, season(db, user, season_id).huts, today)
+  db.draws.put(season_id, Private(season_id, draw))
+}
+
+fn open_draw(db: State, season_id: Str) -> Draw? {
+  stored = try db.draws.get(season_id)
+  stored.read(private_rows.read_as(stored.owner))
 }

@@ -18,6 +18,7 @@ test "each route keeps users apart" with scenarios {
     :shared("/_calls/seasons/list"),
     :shared("/_calls/seasons/get"),
     :shared_input("/_calls/parties/*", "season_id"),
+    :shared_input("/_calls/results/*", "season_id"),
   ])
 }
 

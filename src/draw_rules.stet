@@ -16,6 +16,21 @@ fn has_same_order(before: Draw, after: Draw) -> Bool {
   }
 }
 
+fn others_lose_nothing(before: Draw, after: Draw, user_id: Str) -> Bool {
+  every i in 0..min(before.places.size, after.places.size) {
+    place = before.places[i]
+    after.places[i].outcome == place.outcome
+      or may_become(place.outcome, after.places[i].outcome, is_own: place.leader_id == user_id)
+  }
+}
+
+table may_become(before: Outcome, after: Outcome, is_own: Bool) -> Bool {
+  :waiting    | :awarded(_)  | _    => true
+  :waiting    | :left        | true => true
+  :awarded(_) | :declined(_) | true => true
+  _           | _            | _    => false
+}
+
 fn State.has_each_entry_once(self, season_id: Str, draw: Draw) -> Bool {
   leaders = Set.of(draw.places.map(place => copy place.leader_id))
   leaders.size == draw.places.size

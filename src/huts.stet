@@ -1,7 +1,8 @@
 // How wardens keep a season's huts and bunks.
 import calls { Edit, Seen }
 import unicode
-import server/backend { Staff }
+import server/backend { Now, ServerZone, Staff }
+import server/private_rows { Private }
 import ../share/hiking { Hut, HutDetails }
 import ./access
 import ./allotment
@@ -27,6 +28,8 @@ export mutation add(warden: Staff, edit db: State, season_id: Text, details: Hut
 export mutation update(
   warden: Staff,
   edit db: State,
+  now: Now,
+  zone: ServerZone,
   season_id: Text,
   hut_id: Int,
   change: Edit<HutDetails>,
@@ -36,8 +39,12 @@ export mutation update(
   details = change.over(season.huts[at].details)
   season.huts[at].details = details
   check_name_is_free(season, season.huts[at])
-  if access.whole_draw(db, warden, season_id) is some(draw) { check_bunks_suffice(draw, season) }
   db.seasons.put(season_id, season)
+
+  var draw = access.whole_draw(db, warden, season_id) else return details
+  check_bunks_suffice(draw, season)
+  draw.offer_bunks(season.huts, zone.to_local(now).date)
+  db.draws.put(season_id, Private(season_id, draw))
   details
 }
 

@@ -20,6 +20,8 @@ import ./state { database }
 // Only these can look inside a saved party or draw.
 claim never uses private_rows.read_as except [
   access.read_own,
+  access.own_standing,
+  access.give_up_own_place,
   access.read_as_warden,
   state.State.rules,
   state.State.invariants,

@@ -8,7 +8,7 @@ import server/private_rows { Private }
 import server/saved_state
 import server/store
 import ../share/calendar { Schedule }
-import ../share/hiking { Hut, Party }
+import ../share/hiking { Hut, Outcome, Party }
 import ./allotment
 import ./draws { Draw }
 import ./roles { Role }
@@ -88,6 +88,13 @@ pub State is saved_state.Stored {
     })
 
     tx.guard_rule("a warden draws the order once, and it never changes", is_drawn_once)
+
+    only_own_trip = orders.all_changes(before.draws, (_, old_draw, new_draw) => {
+      (some(first), some(later)) = (old_draw, new_draw) else return true
+      others_lose_nothing(opened(first), opened(later), tx.user_id)
+    })
+
+    tx.guard_rule("only its leader gives up a trip or a place, and that's for good", only_own_trip)
   }
 
   // These run after every change too, and on all the rows when a new release starts.

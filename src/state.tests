@@ -1,6 +1,5 @@
 // These tests break each rule on purpose. The mutations never do, so nothing else would notice if a
 // rule were weakened or removed.
-import ../share/hiking { Outcome }
 import ./allotment { Place }
 import ./fixtures { lake, party_of, summer, three_huts, trip_on }
 
@@ -115,4 +114,19 @@ test "no hut has more guests than bunks" {
   expect broken_rule(with_draw(), "warden", db => db.seasons.put("summer", shrunk)) is none
   shrunk.huts[0].details.bunks = 5
   expect broken_rule(with_draw(), "warden", db => db.seasons.put("summer", shrunk)) == rule
+}
+
+test "only its leader gives up a trip or a place, and that's for good" {
+  rule = "only its leader gives up a trip or a place, and that's for good"
+  passed_on: List<(Str, Outcome)> = [("ann", :declined(0)), ("bo", :awarded(0))]
+  expect broken_rule(with_draw(), "ann", db => set_order(edit db, passed_on)) is none
+  expect broken_rule(with_draw(), each("bo", "warden"), db => set_order(edit db, passed_on)) == rule
+
+  without_bo: List<(Str, Outcome)> = [("ann", :awarded(0)), ("bo", :left)]
+  expect broken_rule(with_draw(), "bo", db => set_order(edit db, without_bo)) is none
+  expect broken_rule(with_draw(), "ann", db => set_order(edit db, without_bo)) == rule
+
+  var later = with_draw()
+  set_order(edit later, without_bo)
+  expect broken_rule(later, "bo", draw_fairly) == rule
 }

@@ -1,0 +1,36 @@
+// What a leader got in the draw, and how they give it up.
+import calls { Seen }
+import server/backend { Now, ServerZone, User }
+import ../share/hiking { Outcome }
+import ./access
+import ./standings { Standing }
+import ./state { State }
+
+export query mine(user: User, db: State, now: Now, zone: ServerZone, season_id: Text) -> Standing? {
+  access.own_standing(db, user, season_id, zone.to_local(now).date)
+}
+
+// Declines the leader's trip, or takes them off the waiting list. `seen` keeps someone who meant to
+// stop waiting from declining a trip that has just come free.
+export mutation give_up(
+  user: User,
+  edit db: State,
+  now: Now,
+  zone: ServerZone,
+  season_id: Text,
+  seen: Seen<Outcome>,
+) {
+  today = zone.to_local(now).date
+  standing = access.own_standing(db, user, season_id, today)
+    else fail calls.not_found("You have no place in that draw.")
+  if standing.outcome is :declined(_) | :left { return }
+  seen.check_unchanged(
+    standing.outcome,
+    message: "Your result has changed. Have another look first.",
+  )
+  if not standing.may_give_up {
+    fail calls.invalid("It's too late for that, since the first night has passed.")
+  }
+
+  access.give_up_own_place(edit db, user, season_id, today)
+}

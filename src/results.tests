@@ -1,0 +1,137 @@
+import tasks
+import server/scenarios { TestClient, day, kill, start, wait }
+import ../share/hiking { Bunks, HutDetails, Party }
+import ./account { joined, signed_in }
+import ./fixtures { lake, party_of, pass, ridge, trip_on }
+import ./huts
+import ./lottery { draw_order }
+import ./main { play }
+import ./parties { enter }
+import ./seasons { open_summer }
+
+// A season after its draw. `names` and `leaders` are in the drawn order.
+pub data Drawn { id: Text, warden: TestClient, names: List<Text>, leaders: List<TestClient> }
+
+// Four parties of three all want the same two trips. Pass only has room for one party a night, so
+// whatever the order, the first two get a trip each and the others wait.
+pub fn drawn_summer() -> Drawn {
+  warden = signed_in("admin")
+  id = open_summer(warden)
+  var entered = ["ann", "bo", "cy", "di"].map(name => (Text(name), joined(name)))
+  for (name, leader) in entered { enter(leader, id, rival(name)) }
+  draw_order(warden, id)
+  positions = Map.of(entered, ((name, leader)) => (copy name, standing(leader, id).position))
+  entered.sort_by(((name, _)) => positions.get(name) else panic("everyone has a place"))
+  Drawn { id, warden, names: entered.map(it => copy it.0), leaders: entered.map(it => copy it.1) }
+}
+
+fn rival(leader_name: Str) -> Party {
+  party_of(
+    3,
+    [trip_on(5, [lake, pass, ridge]), trip_on(7, [lake, pass])],
+    name: "Team {leader_name}",
+  )
+}
+
+fn standing(leader: TestClient, id: Str) -> Standing {
+  leader.send(Server.results.mine(id)) else panic("they have no place")
+}
+
+pub fn Drawn.outcomes(self) -> List<Outcome> {
+  @leaders.map(leader => standing(leader, @id).outcome)
+}
+
+pub fn Drawn.give_up(self, at: Int, seen: Outcome) {
+  @leaders[at].send(Server.results.give_up(@id, Seen.of(seen)))
+}
+
+pub fn Drawn.resize_pass(self, bunks: Bunks) {
+  details = copy @warden.send(Server.seasons.get(@id)).huts[1].details
+  _ = @warden.send(Server.huts.update(@id, pass, calls.Edit.of(details, HutDetails {
+    ..details,
+    bunks,
+  })))
+}
+
+// Sessions end meanwhile, so everyone signs in again.
+pub fn Drawn.wait_days(edit self, count: Int) {
+  wait(day * count)
+  @leaders = @names.map(name => signed_in(name))
+}
+
+test "a declined trip goes to the first waiting party, and lasts through a restart" with scenarios {
+  play(() => {
+    drawn = drawn_summer()
+    expect drawn.outcomes() == [:awarded(0), :awarded(1), :waiting, :waiting]
+    drawn.give_up(0, :awarded(0))
+    kill()
+    start([])
+    drawn.give_up(0, :awarded(0))
+    expect drawn.outcomes() == [:declined(0), :awarded(1), :awarded(0), :waiting]
+  })
+}
+
+test "a party that has left the waiting list is passed over" with scenarios {
+  play(() => {
+    drawn = drawn_summer()
+    drawn.give_up(2, :waiting)
+    expect standing(drawn.leaders[3], drawn.id).waiting_ahead == 0
+    drawn.give_up(1, :awarded(1))
+    expect drawn.outcomes() == [:awarded(0), :declined(1), :left, :awarded(1)]
+  })
+}
+
+test "when two leaders decline at once, each trip is passed on once" with scenarios {
+  play(() => {
+    drawn = drawn_summer()
+    tasks.all(() => drawn.give_up(0, :awarded(0)), () => drawn.give_up(1, :awarded(1)))
+    outcomes = drawn.outcomes()
+    expect outcomes[..2] == [:declined(0), :declined(1)]
+    expect outcomes[2..].has(:awarded(0)) and outcomes[2..].has(:awarded(1))
+  })
+}
+
+test "an old screen's wish to stop waiting doesn't decline a new trip" with scenarios {
+  play(() => {
+    drawn = drawn_summer()
+    drawn.give_up(0, :awarded(0))
+    expect drawn.give_up(2, :waiting) fails e and e.message.contains("Your result has changed")
+    expect drawn.outcomes()[2] == :awarded(0)
+  })
+}
+
+test "neither a stranger nor a warden has a trip to see or decline" with scenarios {
+  play(() => {
+    drawn = drawn_summer()
+    for other in [joined("eve"), copy drawn.warden] {
+      expect other.send(Server.results.mine(drawn.id)) is none
+      expect other.send(Server.results.give_up(drawn.id, Seen.of(Outcome.awarded(0)))) fails e
+        and e.kind is :not_found
+    }
+
+    expect drawn.outcomes() == [:awarded(0), :awarded(1), :waiting, :waiting]
+  })
+}
+
+test "added bunks go to the waiting parties, and awarded ones can't be taken away" with scenarios {
+  play(() => {
+    drawn = drawn_summer()
+    expect drawn.resize_pass(2) fails e and e.message.contains("have been awarded")
+    drawn.resize_pass(3)
+    drawn.resize_pass(5)
+    expect drawn.outcomes() == [:awarded(0), :awarded(1), :waiting, :waiting]
+    drawn.resize_pass(6)
+    expect drawn.outcomes() == [:awarded(0), :awarded(1), :awarded(0), :awarded(1)]
+  })
+}
+
+test "a trip can be declined on its first day, too late to pass on, but not after that"
+    with scenarios {
+  play(() => {
+    var drawn = drawn_summer()
+    drawn.wait_days(128)  // It's now July 7.
+    expect drawn.give_up(0, :awarded(0)) fails e and e.message.contains("too late")
+    drawn.give_up(1, :awarded(1))
+    expect drawn.outcomes() == [:awarded(0), :declined(1), :waiting, :waiting]
+  })
+}
