@@ -1,4 +1,5 @@
 import tasks
+import test_tabs { becomes_true, css }
 import server/scenarios { TestClient, day, kill, start, wait }
 import ../share/hiking { Bunks, HutDetails, Party }
 import ./account { joined, signed_in }
@@ -133,5 +134,65 @@ test "a trip can be declined on its first day, too late to pass on, but not afte
     expect drawn.give_up(0, :awarded(0)) fails e and e.message.contains("too late")
     drawn.give_up(1, :awarded(1))
     expect drawn.outcomes() == [:awarded(0), :declined(1), :waiting, :waiting]
+  })
+}
+
+// ## Through the page
+
+test "a leader sees the fallback that they won, and declines it though the reply is lost"
+    with scenarios, test_tabs {
+  play(() => {
+    drawn = drawn_summer()
+    tab = drawn.leaders[1].open_tab("/")
+    expect tab.is_visible("Has 2nd choice")
+    tab.click("Summer")
+    expect tab.is_visible("You're going! You have your 2nd choice")
+    expect tab.is_visible("2 nights from Wed, Jul 7, with 3 bunks on every night")
+    expect tab.texts(css(".stats dd")) == ["3 people", "2 of 4"]
+    expect tab.texts(css(".trip .badge")) == ["Didn't fit at your turn", "Yours"]
+
+    tab.click("Decline this trip")
+    tab.set_network(:lost_reply(1))
+    tab.click("Give it up")
+    expect becomes_true(30s, () => tab.is_visible("You declined your trip"))
+    expect drawn.outcomes() == [:awarded(0), :declined(1), :awarded(1), :waiting]
+  })
+}
+
+test "a waiting leader sees which nights are full, and then the trip that comes free"
+    with scenarios, test_tabs {
+  play(() => {
+    drawn = drawn_summer()
+    tab = drawn.leaders[2].open_tab("/seasons/{drawn.id}")
+    expect tab.texts(css(".stats dd")) == ["3 people", "3 of 4", "0 parties"]
+    expect tab.texts(css(".full span")) == ["Pass", "Pass"]
+    expect tab.texts(css(".full small")) == ["Tue, Jul 6", "Thu, Jul 8"]
+
+    drawn.give_up(0, :awarded(0))
+    expect becomes_true(10s, () => tab.is_visible("You're going! You have your 1st choice"))
+    expect tab.texts(css(".trip .badge")) == ["Yours", "Not needed"]
+    expect tab.texts(css(".profile strong")) == ["Lake", "Pass", "Ridge"]
+    expect tab.texts(css(".profile small")) == ["Mon, Jul 5", "Tue, Jul 6", "Wed, Jul 7"]
+    expect tab.texts(css(".profile text")) == ["1,800 m", "2,600 m", "2,200 m"]
+    expect tab.attribute(css(".profile polyline"), "points") == "100,135 300,55 500,95"
+  })
+}
+
+test "a leader can leave the waiting list, and is told when waiting is over"
+    with scenarios, test_tabs {
+  play(() => {
+    var drawn = drawn_summer()
+    tab = drawn.leaders[3].open_tab("/seasons/{drawn.id}")
+    expect tab.texts(css(".stats dd")) == ["3 people", "4 of 4", "1 party"]
+    tab.click("Leave the waiting list")
+    tab.click("Give it up")
+    expect tab.is_visible("You left the waiting list")
+    tab.close()
+
+    drawn.wait_days(128)
+    late = drawn.leaders[2].open_tab("/seasons/{drawn.id}")
+    expect late.is_visible("No trip came free in time")
+      and not late.is_visible("Leave the waiting list")
+    expect late.texts(css(".trip .badge")) == ["Too late now", "Too late now"]
   })
 }

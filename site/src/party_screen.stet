@@ -4,17 +4,23 @@ import locale
 import widgets/dialog
 import ../../share/hiking { Party, trip_problem }
 import ../../src/parties
+import ../../src/results
 import ../../src/seasons { SeasonInfo }
 import ./hut_list { hut_facts }
+import ./result { Result }
 import ./season_layout { SeasonLayout }
 import ./trail { Trail, choice_name, trip_summary }
 
 view PartyScreen(id: Text) at "/seasons/{id}" in SeasonLayout {
   live season = await Server.seasons.get(id)
   live party = await Server.parties.mine(id)
+  live standing = await Server.results.mine(id)
 
   if @party is some(party) {
-    <Entered season={@season} party={party}/>
+    match @standing {
+      some(standing) => <Result season={@season} party={party} standing={standing}/>
+      none => <Entered season={@season} party={party}/>
+    }
   } else {
     <NotEntered season={@season}/>
   }

@@ -2,9 +2,11 @@
 import icons { Icon }
 import ../../src/account
 import ../../src/parties
+import ../../src/results
 import ../../src/seasons { SeasonInfo }
 import ./layout { Shell }
 import ./panorama { Panorama }
+import ./result { OutcomeBadge }
 import ./season_forms { NewSeasonDialog }
 import ./season_layout { StageBadge, summary }
 
@@ -40,6 +42,7 @@ view SeasonsScreen() at "/" in Shell {
 
 view SeasonCard(season: SeasonInfo, is_warden: Bool) {
   live party = Server.parties.mine(season.id)
+  live standing = Server.results.mine(season.id)
 
   <article class="card row season">
     <hgroup>
@@ -53,8 +56,9 @@ view SeasonCard(season: SeasonInfo, is_warden: Bool) {
       <p>{summary(season)}</p>
     </hgroup>
     if @party is some(some(party)) {
-      <span class="badge primary">"Your party: {party.name}"</span>
+      <span>"Your party: " <strong>{party.name}</strong></span>
     }
+    if @standing is some(some(standing)) { <OutcomeBadge outcome={standing.outcome}/> }
     <StageBadge stage={season.stage}/>
     <Icon name={icons.chevron_right}/>
   </article>

@@ -13,6 +13,8 @@ li {
 }
 
 li > span { font-weight: 550 }
+li.full { --stop: var(--destructive) }
+em { color: var(--destructive); font-size: 0.85em; font-style: normal; font-weight: 550 }
 small { color: var(--muted-foreground) }
 
 /* The stop, and the path to the next one. */

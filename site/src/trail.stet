@@ -17,13 +17,14 @@ pub fn trip_summary(trip: Trip) -> Text {
   "{trip.huts.size.with_noun("night", "nights")} from {dates.day(trip.start)}"
 }
 
-// A line with a stop for each night.
-pub view Trail(trip: Trip, huts: List<Hut>) {
+// A line with a stop for each night. `full_nights` are those to mark as having no room.
+pub view Trail(trip: Trip, huts: List<Hut>, full_nights: List<Int> = []) {
   <ol class="trail">
     for at, id in trip.huts key at {
-      <li>
+      <li class.full={full_nights.has(at)}>
         <span>{hut_name(huts, id)}</span>
         <small>{dates.night_of(trip, at)}</small>
+        if full_nights.has(at) { <em>"No room"</em> }
       </li>
     }
   </ol>

@@ -1,0 +1,131 @@
+// What a leader sees after the draw.
+import calls
+import icons { Icon }
+import widgets/dialog
+import ../../share/hiking { Outcome, Party, Trip }
+import ../../src/results
+import ../../src/seasons { SeasonInfo }
+import ../../src/standings { Standing }
+import ./profile { Profile }
+import ./trail { Trail, choice_name, trip_summary }
+
+pub view Result(season: SeasonInfo, party: Party, standing: Standing) {
+  <div class="card stack next-step result" class.unlucky={standing.outcome is not :awarded(_)}>
+    match standing.outcome {
+      :awarded(choice) => <Awarded
+        season={season}
+        trip={party.trips[choice]}
+        choice={choice}
+        size={party.size}
+      />
+      :waiting => <Waiting standing={standing}/>
+      :declined(_) => <hgroup>
+        <h2>"You declined your trip"</h2><p>"Thank you for freeing its bunks."</p>
+      </hgroup>
+      :left => <hgroup>
+        <h2>"You left the waiting list"</h2><p>"We hope to see you another season."</p>
+      </hgroup>
+    }
+    if standing.may_give_up {
+      <GiveUpButton season_id={season.id} outcome={standing.outcome}/>
+    }
+  </div>
+  <dl class="stats">
+    <div><dt>{party.name}</dt><dd>{party.size.with_noun("person", "people")}</dd></div>
+    <div><dt>"Place in the draw"</dt><dd>"{standing.position} of {season.party_count}"</dd></div>
+    if standing.outcome is :waiting and standing.may_give_up {
+      <div>
+        <dt>"Waiting ahead of you"</dt>
+        <dd>{standing.waiting_ahead.with_noun("party", "parties")}</dd>
+      </div>
+    }
+  </dl>
+  <h2>"What you asked for"</h2>
+  for choice, trip in party.trips key choice {
+    <article class="card stack trip">
+      <div class="row">
+        <h3>{choice_name(choice)}</h3>
+        <span class="muted">{trip_summary(trip)}</span>
+        <span class="badge end" class.success={standing.outcome == :awarded(choice)}>
+          {verdict(standing, choice)}
+        </span>
+      </div>
+      <Trail trip={trip} huts={season.huts} full_nights={full_nights(standing, choice)}/>
+    </article>
+  }
+}
+
+pub view OutcomeBadge(outcome: Outcome) {
+  match outcome {
+    :awarded(choice) => <span class="badge success">"Has {choice_name(choice)}"</span>
+    :waiting => <span class="badge warning">"Waiting"</span>
+    :declined(_) => <span class="badge">"Declined"</span>
+    :left => <span class="badge">"Stopped waiting"</span>
+  }
+}
+
+view Awarded(season: SeasonInfo, trip: Trip, choice: Int, size: Int) {
+  <hgroup>
+    <h2>"You're going! You have your {choice_name(choice)}"</h2>
+    <p>"{trip_summary(trip)}, with {size.with_noun("bunk", "bunks")} on every night"</p>
+  </hgroup>
+  <Profile trip={trip} huts={season.huts}/>
+}
+
+view Waiting(standing: Standing) {
+  <hgroup>
+    if standing.may_give_up {
+      <h2>"You're on the waiting list"</h2>
+      <p>
+        "None of your trips has room on every night. When bunks come free, the waiting parties get them in the drawn order, and we'll email you if one of yours fits."
+      </p>
+    } else {
+      <h2>"No trip came free in time"</h2>
+      <p>"We're sorry, and hope to see you another season."</p>
+    }
+  </hgroup>
+}
+
+view GiveUpButton(season_id: Text, outcome: Outcome) {
+  live decision = calls.deciding_on(outcome)
+  live label = if outcome is :waiting { "Leave the waiting list" } else { "Decline this trip" }
+
+  <button
+    on.click={
+      detail = "Your party will be out of this season's lottery, and you can't undo that."
+      if await dialog.confirm(
+        "{@label}?",
+        detail: detail,
+        accept: "Give it up",
+        decline: "Keep it",
+        is_destructive: true,
+      ) {
+        await Server.results.give_up(season_id, @decision.seen)
+      }
+    }
+  >
+    <Icon name={icons.door_open}/>{@label}
+  </button>
+}
+
+fn verdict(standing: Standing, choice: Int) -> Text {
+  match standing.outcome {
+    :awarded(won) if won == choice => "Yours"
+    :declined(won) if won == choice => "Declined"
+    :awarded(won) | :declined(won) => if choice < won {
+      "Didn't fit at your turn"
+    } else {
+      "Not needed"
+    }
+    :waiting => if standing.obstacles.get(choice) is some(:too_late) {
+      "Too late now"
+    } else {
+      "Waiting for bunks"
+    }
+    :left => "Given up"
+  }
+}
+
+fn full_nights(standing: Standing, choice: Int) -> List<Int> {
+  if standing.obstacles.get(choice) is some(:full_on(nights)) { nights } else { [] }
+}
