@@ -42,8 +42,8 @@ fieldset[name=code] { display: contents }
 
 .hut-cards { display: grid; grid-template-columns: repeat(auto-fill, minmax(13rem, 1fr)); gap: 1rem }
 .entry { max-width: none }
-.entry .trip { flex: 1; min-width: 0; padding: 0.5rem }
-.trip-dialog { width: 44rem }
-.trip-dialog input { max-width: 14rem }
+.entry .trip { flex: 1; min-width: 0; padding: 0.5rem; border: 0; background: none; box-shadow: none }
+.wide-dialog { width: 44rem }
+.wide-dialog input { max-width: 14rem }
 .hut-picker { display: grid; grid-template-columns: repeat(auto-fill, minmax(8.5rem, 1fr)); gap: 0.5rem }
 .hut-picker button { flex-direction: column; gap: 0; height: auto; padding: 0.5rem; white-space: normal }

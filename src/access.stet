@@ -54,6 +54,11 @@ pub fn own_party(db: State, user: User, season_id: Str) -> Party? {
   read_own(user, stored)
 }
 
+pub fn party(db: State, warden: Staff, season_id: Str, leader_id: Str) -> Party? {
+  stored = try db.parties.get((season_id, leader_id))
+  read_as_warden(warden, stored)
+}
+
 // All of a season's parties, each with its leader's id.
 pub fn parties(db: State, warden: Staff, season_id: Str) -> List<(Text, Party)> {
   db.parties.all()

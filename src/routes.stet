@@ -9,6 +9,7 @@ import ./parties
 import ./people
 import ./reset
 import ./results
+import ./roster
 import ./seasons
 import ./state { database }
 
@@ -28,6 +29,7 @@ pub fn add(edit router: backend.Router) {
   people.add_routes(edit router)
   reset.add_routes(edit router)
   results.add_routes(edit router)
+  roster.add_routes(edit router)
   seasons.add_routes(edit router)
   backend.add_sign_out(edit router, database)
   router.background(() => account_mail.send_codes(database))

@@ -9,6 +9,7 @@ import ./manage_screen
 import ./party_screen
 import ./people_screen
 import ./reset_screens
+import ./roster_screen
 import ./seasons_screen
 import ./welcome { Welcome }
 

@@ -9,7 +9,7 @@ import ../../src/parties
 import ../../src/seasons { SeasonInfo }
 import ./layout { Field }
 import ./season_layout { SeasonLayout }
-import ./trail { Trail, choice_name, trip_summary }
+import ./trail { TripCard, choice_name, trip_summary }
 import ./trip_dialog { TripDialog }
 
 view EntryScreen(id: Text) at "/seasons/{id}/entry" in SeasonLayout {
@@ -121,38 +121,21 @@ view RankedTrip(
 ) {
   live name = choice_name(choice)
 
-  <div class="stack trip">
-    <div class="row">
-      <h3>{@name}</h3>
-      <span class="muted">{trip_summary(trip)}</span>
-      <div class="row end">
-        <button
-          type="button"
-          class="ghost small"
-          aria-label="Change {@name}"
-          on.click={on.change()}
-        >
-          "Change"
-        </button>
-        <button
-          type="button"
-          class="ghost small"
-          aria-label="Copy {@name}"
-          disabled={not may_copy}
-          on.click={on.duplicate()}
-        >
-          "Copy"
-        </button>
-        <button
-          type="button"
-          class="ghost small"
-          aria-label="Remove {@name}"
-          on.click={on.remove()}
-        >
-          "Remove"
-        </button>
-      </div>
-    </div>
-    <Trail trip={trip} huts={huts}/>
-  </div>
+  <TripCard trip={trip} choice={choice} huts={huts}>
+    <button type="button" class="ghost small" aria-label="Change {@name}" on.click={on.change()}>
+      "Change"
+    </button>
+    <button
+      type="button"
+      class="ghost small"
+      aria-label="Copy {@name}"
+      disabled={not may_copy}
+      on.click={on.duplicate()}
+    >
+      "Copy"
+    </button>
+    <button type="button" class="ghost small" aria-label="Remove {@name}" on.click={on.remove()}>
+      "Remove"
+    </button>
+  </TripCard>
 }

@@ -5,6 +5,7 @@ import locale
 import router
 import widgets/dialog
 import ../../src/lottery { Terms }
+import ../../src/roster { Entry }
 import ../../src/seasons { SeasonInfo }
 import ./hut_list { HutList }
 import ./season_forms { EditSeasonDialog }
@@ -12,6 +13,7 @@ import ./season_layout { SeasonLayout }
 
 view ManageScreen(id: Text) at "/seasons/{id}/manage" in SeasonLayout {
   live season = await Server.seasons.managed(id)
+  live entries = await Server.roster.list(id)
 
   <div class="card stack next-step">
     match @season.stage {
@@ -20,6 +22,9 @@ view ManageScreen(id: Text) at "/seasons/{id}/manage" in SeasonLayout {
       :drawn => <Drawn/>
     }
   </div>
+  if not @entries.is_empty() {
+    <Totals entries={@entries} is_drawn={@season.stage is :drawn}/>
+  }
   <HutList season={@season}/>
   if @season.stage is not :drawn { <SeasonButtons season={@season}/> }
 }
@@ -70,6 +75,23 @@ view Drawn() {
   <p>
     "When a leader declines, or you add bunks to a hut, the waiting parties get them in that same order."
   </p>
+}
+
+view Totals(entries: List<Entry>, is_drawn: Bool) {
+  live outcomes = entries.filter_map(entry => entry.outcome)
+
+  <dl class="stats">
+    <div><dt>"Parties"</dt><dd>{entries.size.with_commas()}</dd></div>
+    <div><dt>"Hikers"</dt><dd>{entries.sum(entry => entry.party.size).with_commas()}</dd></div>
+    if is_drawn {
+      <div>
+        <dt>"Have a trip"</dt>
+        <dd>{@outcomes.count(it => it is :awarded(_)).with_commas()}</dd>
+        <dd>"{@outcomes.count(it => it is :awarded(0)).with_commas()} with their 1st choice"</dd>
+      </div>
+      <div><dt>"Waiting"</dt><dd>{@outcomes.count(it => it is :waiting).with_commas()}</dd></div>
+    }
+  </dl>
 }
 
 view SeasonButtons(season: SeasonInfo) {

@@ -9,7 +9,7 @@ import ../../src/seasons { SeasonInfo }
 import ./hut_list { hut_facts }
 import ./result { Result }
 import ./season_layout { SeasonLayout }
-import ./trail { Trail, choice_name, trip_summary }
+import ./trail { TripCard }
 
 view PartyScreen(id: Text) at "/seasons/{id}" in SeasonLayout {
   live season = await Server.seasons.get(id)
@@ -82,16 +82,11 @@ view Entered(season: SeasonInfo, party: Party) {
     </div>
   </div>
   for choice, trip in party.trips key choice {
-    <article class="card stack trip">
-      <div class="row">
-        <h3>{choice_name(choice)}</h3><span class="muted">{trip_summary(trip)}</span>
-      </div>
-      <Trail trip={trip} huts={season.huts}/>
-
+    <TripCard trip={trip} choice={choice} huts={season.huts}>
       // A warden may have taken bunks away since the party entered.
       if trip_problem(trip, party.size, season.schedule, season.huts) is some(problem) {
-        <p class="alert warning">"This trip can't be awarded. {problem}"</p>
+        <span class="status warning">"This trip can't be awarded. {problem}"</span>
       }
-    </article>
+    </TripCard>
   }
 }

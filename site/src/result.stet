@@ -7,7 +7,7 @@ import ../../src/results
 import ../../src/seasons { SeasonInfo }
 import ../../src/standings { Standing }
 import ./profile { Profile }
-import ./trail { Trail, choice_name, trip_summary }
+import ./trail { Trail, TripCard, choice_name, trip_summary }
 
 pub view Result(season: SeasonInfo, party: Party, standing: Standing) {
   <div class="card stack next-step result" class.unlucky={standing.outcome is not :awarded(_)}>
@@ -42,25 +42,31 @@ pub view Result(season: SeasonInfo, party: Party, standing: Standing) {
   </dl>
   <h2>"What you asked for"</h2>
   for choice, trip in party.trips key choice {
-    <article class="card stack trip">
-      <div class="row">
-        <h3>{choice_name(choice)}</h3>
-        <span class="muted">{trip_summary(trip)}</span>
-        <span class="badge end" class.success={standing.outcome == :awarded(choice)}>
-          {verdict(standing, choice)}
-        </span>
-      </div>
-      <Trail trip={trip} huts={season.huts} full_nights={full_nights(standing, choice)}/>
-    </article>
+    <TripCard
+      trip={trip}
+      choice={choice}
+      huts={season.huts}
+      full_nights={full_nights(standing, choice)}
+    >
+      <span class="badge" class.success={standing.outcome == :awarded(choice)}>
+        {verdict(standing, choice)}
+      </span>
+    </TripCard>
   }
 }
 
 pub view OutcomeBadge(outcome: Outcome) {
+  <span class="badge" class.success={outcome is :awarded(_)} class.warning={outcome is :waiting}>
+    {outcome_label(outcome)}
+  </span>
+}
+
+pub fn outcome_label(outcome: Outcome) -> Text {
   match outcome {
-    :awarded(choice) => <span class="badge success">"Has {choice_name(choice)}"</span>
-    :waiting => <span class="badge warning">"Waiting"</span>
-    :declined(_) => <span class="badge">"Declined"</span>
-    :left => <span class="badge">"Stopped waiting"</span>
+    :awarded(choice) => "Has {choice_name(choice)}"
+    :waiting => "Waiting"
+    :declined(_) => "Declined"
+    :left => "Stopped waiting"
   }
 }
 

@@ -22,6 +22,9 @@ pub view SeasonLayout(id: Text, children: view()) at "/seasons/{id}" in Shell {
       <a href="/seasons/{id}/manage" aria-current={if @screen == "manage" { "page" }}>
         "Overview"
       </a>
+      <a href="/seasons/{id}/parties" aria-current={if @screen == "parties" { "page" }}>
+        "Parties"
+      </a>
       <a href="/seasons/{id}" aria-current={if @screen == "entry" { "page" }}>
         "My party"
       </a>

@@ -29,3 +29,21 @@ pub view Trail(trip: Trip, huts: List<Hut>, full_nights: List<Int> = []) {
     }
   </ol>
 }
+
+// One of a party's trips. `children` go at the end of its heading.
+pub view TripCard(
+  trip: Trip,
+  choice: Int,
+  huts: List<Hut>,
+  full_nights: List<Int> = [],
+  children: view(),
+) {
+  <article class="card stack trip">
+    <div class="row">
+      <h3>{choice_name(choice)}</h3>
+      <span class="muted">{trip_summary(trip)}</span>
+      <div class="row end">children()</div>
+    </div>
+    <Trail trip={trip} huts={huts} full_nights={full_nights}/>
+  </article>
+}

@@ -25,7 +25,7 @@ pub view TripDialog(
     none => none
   }
 
-  <AlertDialog aria-label="Plan a trip" class="trip-dialog" on.close={on.close()}>
+  <AlertDialog aria-label="Plan a trip" class="wide-dialog" on.close={on.close()}>
     <form on.submit={if @trip is some(trip) { on.keep(trip) }}>
       <h2>"Plan a trip"</h2>
       <label>

@@ -1,0 +1,124 @@
+// The wardens' table of parties.
+import calls
+import fields
+import locale
+import time
+import extra/data_table { Column, DataTable, column }
+import widgets/dialog { Dialog }
+import ../../share/hiking { Hut }
+import ../../src/roster { Entry }
+import ../../src/seasons { SeasonInfo }
+import ./result { OutcomeBadge, outcome_label }
+import ./season_layout { SeasonLayout }
+import ./trail { TripCard, hut_name }
+
+// The table sorts and searches by these fields. The trip is the party's own, or else its first
+// choice.
+data Line { entry: Entry, status: Text, start: time.Date, route: Text }
+
+Line is fields.Fields
+
+fn line_for(entry: Entry, huts: [Hut]) -> Line {
+  trip = entry.party.trips[
+    if entry.outcome is some(:awarded(choice) | :declined(choice)) { choice } else { 0 }
+  ]
+  Line {
+    entry,
+    status: entry.outcome.map(outcome_label) else "",
+    start: trip.start,
+    route: trip.huts.map(id => hut_name(huts, id)).join(" → "),
+  }
+}
+
+fn columns_for(is_drawn: Bool) -> List<Column> {
+  party: List<Column> = [
+    column("entry.party.name", "Party"),
+    column("entry.leader", "Leader"),
+    column("entry.party.size", "People"),
+  ]
+  trip: List<Column> = [
+    column("start", "Starts"),
+    column(
+      "route",
+      if is_drawn { "Trip, or 1st choice" } else { "1st choice" },
+      cell_class: "wrap",
+    ),
+  ]
+  if not is_drawn { return party + trip }
+  [column("entry.position", "Place")] + party + [column("status", "Result", filter: true)] + trip
+}
+
+view RosterScreen(id: Text) at "/seasons/{id}/parties" in SeasonLayout {
+  live season = await Server.seasons.managed(id)
+  live entries = await Server.roster.list(id)
+  live is_drawn = @season.stage is :drawn
+  live lines = @entries.map(entry => line_for(entry, @season.huts))
+  live columns = columns_for(@is_drawn)
+  live table = data_table.table(
+    @lines,
+    line => line.entry.leader_id,
+    @columns,
+    default_sort: if @is_drawn { "entry.position" } else { "entry.party.name" },
+  )
+  var open_id: Text? = none
+
+  <DataTable table={@table} label="Parties" empty="No party has entered yet.">
+    view cell(line, field) {
+      match field {
+        "entry.party.name" => <button class="link" on.click={@open_id = line.entry.leader_id}>
+          {line.entry.party.name}
+        </button>
+        "status" => if line.entry.outcome is some(outcome) { <OutcomeBadge outcome={outcome}/> }
+        "start" => "{locale.date(line.start)}"
+        else => "{@table.cell_text(line, field)}"
+      }
+    }
+  </DataTable>
+  if @entries.first_where(entry => entry.leader_id == @open_id) is some(entry) {
+    <EntryDialog season={@season} entry={entry} on.close={@open_id = none}/>
+  }
+}
+
+view EntryDialog(season: SeasonInfo, entry: Entry, on.close) {
+  live email = Server.roster.email_of(entry.leader_id)
+  live decision = calls.deciding_on(entry)
+
+  <Dialog aria-label="A party's entry" class="wide-dialog" on.close={on.close()}>
+    <div class="stack">
+      <hgroup>
+        <h2>{entry.party.name}</h2>
+        <p>
+          "{entry.party.size.with_noun("person", "people")}, led by {entry.leader}"
+          if @email is some(email) { " ({email})" }
+        </p>
+      </hgroup>
+      for choice, trip in entry.party.trips key choice {
+        <TripCard trip={trip} choice={choice} huts={season.huts}>
+          if entry.outcome == some(:awarded(choice)) {
+            <span class="badge success">"Awarded"</span>
+          }
+        </TripCard>
+      }
+      <footer class="row">
+        if season.stage is not :drawn {
+          <button
+            class="ghost danger"
+            on.click={
+              if await dialog.confirm(
+                "Take {entry.party.name} out of the draw?",
+                accept: "Remove",
+                is_destructive: true,
+              ) {
+                await Server.roster.remove(season.id, @decision.seen)
+                await on.close()
+              }
+            }
+          >
+            "Remove entry"
+          </button>
+        }
+        <button class="end" autofocus on.click={on.close()}>"Close"</button>
+      </footer>
+    </div>
+  </Dialog>
+}

@@ -1,0 +1,51 @@
+import test_tabs { css }
+import server/scenarios
+import ./account { joined, signed_in }
+import ./fixtures { lake, party_of, pass, trip_on }
+import ./main { play }
+import ./parties { enter }
+import ./results { drawn_summer }
+import ./seasons { open_summer }
+
+test "a warden looks at an entry and removes it, which a leader can't do"
+    with scenarios, test_tabs {
+  play(() => {
+    (warden, ann, bo) = (signed_in("admin"), joined("ann"), joined("bo"))
+    id = open_summer(warden)
+    enter(ann, id, party_of(2, [trip_on(5, [lake, pass]), trip_on(9, [pass])]))
+    removal = Server.roster.remove(id, Seen.of(warden.send(Server.roster.list(id))[0]))
+    expect bo.send(Server.roster.list(id)) fails e and e.kind is :forbidden
+    expect bo.send(removal) fails e and e.kind is :forbidden
+
+    tab = warden.open_tab("/seasons/{id}/parties")
+    expect tab.texts(css("tbody td")) == ["Marmots", "ann", "2", "Jul 5, 2027", "Lake → Pass"]
+    tab.click("Marmots")
+    expect tab.is_visible("2 people, led by ann (ann@example.com)")
+    expect tab.texts(css(".trail span")) == ["Lake", "Pass", "Pass"]
+    tab.click("Remove entry")
+    tab.click("Remove")
+    expect tab.is_visible("No party has entered yet.") and ann.send(Server.parties.mine(id)) is none
+  })
+}
+
+test "after the draw, a warden sees the order and each result, but removes nobody"
+    with scenarios, test_tabs {
+  play(() => {
+    drawn = drawn_summer()
+    drawn.give_up(0, :awarded(0))
+    tab = drawn.warden.open_tab("/seasons/{drawn.id}/parties")
+    expect tab.texts(css("tbody td:nth-child(1)")) == ["1", "2", "3", "4"]
+    expect tab.texts(css("tbody td:nth-child(3)")) == drawn.names
+    expect tab.texts(css("tbody .badge"))
+      == ["Declined", "Has 2nd choice", "Has 1st choice", "Waiting"]
+    expect tab.texts(css("tbody td:nth-child(6)"))[1..3] == ["Jul 7, 2027", "Jul 5, 2027"]
+
+    last = copy drawn.warden.send(Server.roster.list(drawn.id))[3]
+    expect drawn.warden.send(Server.roster.remove(drawn.id, Seen.of(last))) fails e
+      and e.message == "The order has been drawn, so no entry can be removed."
+
+    tab.click("Overview")
+    expect tab.texts(css(".stats dt")) == ["Parties", "Hikers", "Have a trip", "Waiting"]
+    expect tab.texts(css(".stats dd")) == ["4", "12", "2", "1 with their 1st choice", "1"]
+  })
+}
