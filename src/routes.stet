@@ -5,6 +5,7 @@ import ./account
 import ./account_mail
 import ./huts
 import ./lottery
+import ./nights
 import ./parties
 import ./people
 import ./reset
@@ -25,6 +26,7 @@ pub fn add(edit router: backend.Router) {
   account.add_routes(edit router)
   huts.add_routes(edit router)
   lottery.add_routes(edit router)
+  nights.add_routes(edit router)
   parties.add_routes(edit router)
   people.add_routes(edit router)
   reset.add_routes(edit router)

@@ -6,6 +6,7 @@ import ./layout { Layout }
 import ./account_screen
 import ./entry_screen
 import ./manage_screen
+import ./nights_screen
 import ./party_screen
 import ./people_screen
 import ./reset_screens

@@ -25,6 +25,9 @@ pub view SeasonLayout(id: Text, children: view()) at "/seasons/{id}" in Shell {
       <a href="/seasons/{id}/parties" aria-current={if @screen == "parties" { "page" }}>
         "Parties"
       </a>
+      <a href="/seasons/{id}/nights" aria-current={if @screen == "nights" { "page" }}>
+        "Nights"
+      </a>
       <a href="/seasons/{id}" aria-current={if @screen == "entry" { "page" }}>
         "My party"
       </a>

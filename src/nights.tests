@@ -1,0 +1,52 @@
+import test_tabs { css }
+import server/scenarios
+import ./account { joined, signed_in }
+import ./fixtures { july, lake, party_of, pass, ridge, trip_on }
+import ./main { play }
+import ./parties { enter }
+import ./results { drawn_summer }
+import ./seasons { open_summer }
+
+test "before the draw, the chart adds up first choices" with scenarios, test_tabs {
+  play(() => {
+    warden = signed_in("admin")
+    id = open_summer(warden)
+    enter(joined("ann"), id, party_of(2, [trip_on(30, [lake, pass]), trip_on(9, [ridge])]))
+    enter(joined("bo"), id, party_of(3, [trip_on(31, [pass])]))
+    tab = warden.open_tab("/seasons/{id}/nights")
+    expect tab.texts(css("tbody td:first-child")) == ["Fri, Jul 30", "Sat, Jul 31"]
+    expect tab.texts(css(".fill")) == ["2 / 10", "–", "–", "–", "5 / 4", "–"]
+    expect tab.texts(css(".over")) == ["5 / 4"]
+    tab.click("Show empty nights")
+    expect tab.texts(css("tbody td:first-child"))[0] == "Thu, Jul 1"
+  })
+}
+
+test "after the draw, the chart and the guest lists have just the trips that are held"
+    with scenarios, test_tabs {
+  play(() => {
+    drawn = drawn_summer()
+    drawn.give_up(0, :awarded(0))
+    drawn.resize_pass(3)
+    tab = drawn.warden.open_tab("/seasons/{drawn.id}/nights")
+    expect tab.texts(css("tbody td:nth-child(2)")) == ["3 / 10", "–", "3 / 10", "–"]
+    expect tab.texts(css("tbody td:nth-child(3)")) == ["–", "3 / 3", "–", "3 / 3"]
+    expect tab.texts(css("tbody td:nth-child(4)")) == ["–", "–", "3 / 6", "–"]
+    expect tab.count(css(".full")) == 2
+
+    name = drawn.names[2]
+    tab.click("Pass on Tue, Jul 6: 3 of 3")
+    expect tab.texts(css("dialog tbody td")) == ["Team {name}", name, "3", "Lake", "Ridge"]
+    tab.click("Close")
+    tab.click("Lake on Mon, Jul 5: 3 of 10")
+    expect tab.texts(css("dialog tbody td")) == ["Team {name}", name, "3", "Starts here", "Pass"]
+  })
+}
+
+test "a leader sees neither the chart nor a guest list" with scenarios {
+  play(() => {
+    (id, ann) = (open_summer(signed_in("admin")), joined("ann"))
+    expect ann.send(Server.nights.chart(id)) fails e and e.kind is :forbidden
+    expect ann.send(Server.nights.guest_list(id, lake, july(5))) fails e and e.kind is :forbidden
+  })
+}
