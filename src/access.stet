@@ -80,10 +80,12 @@ pub fn own_standing(db: State, user: User, season_id: Str, today: Date) -> Stand
   standings.standing_of(draw.places, user.id, season(db, user, season_id).huts, today)
 }
 
-pub fn give_up_own_place(edit db: State, user: User, season_id: Str, today: Date) {
-  var draw = open_draw(db, season_id) else return
-  draw.give_up(user.id, season(db, user, season_id).huts, today)
+// Returns the leaders who got a trip as a result, so that they can be told.
+pub fn give_up_own_place(edit db: State, user: User, season_id: Str, today: Date) -> List<Text> {
+  var draw = open_draw(db, season_id) else return []
+  winners = draw.give_up(user.id, season(db, user, season_id).huts, today)
   db.draws.put(season_id, Private(season_id, draw))
+  winners
 }
 
 fn open_draw(db: State, season_id: Str) -> Draw? {

@@ -12,14 +12,21 @@ pub fn shuffled(places: [Place], seed: [u8]) -> List<Place> {
   places.sorted_by(place => sha256.hmac_bytes(seed, place.leader_id))
 }
 
-// Gives whatever bunks are free to the waiting parties.
-pub fn Draw.offer_bunks(edit self, huts: [Hut], today: Date) {
-  @places = allot(@places, huts, today)
+// Gives whatever bunks are free to the waiting parties, and returns the leaders who got a trip.
+pub fn Draw.offer_bunks(edit self, huts: [Hut], today: Date) -> List<Text> {
+  served = allot(@places, huts, today)
+  var winners = List<Text>()
+  for at, place in served {
+    if place.outcome != @places[at].outcome { winners.push(place.leader_id) }
+  }
+
+  @places = served
+  winners
 }
 
-// Takes the leader's party out of the lottery, and passes on any bunks that it had.
-pub fn Draw.give_up(edit self, leader_id: Str, huts: [Hut], today: Date) {
-  at = @places.find_where(place => place.leader_id == leader_id) else return
+// Takes the leader's party out of the lottery, and offers any bunks that it had.
+pub fn Draw.give_up(edit self, leader_id: Str, huts: [Hut], today: Date) -> List<Text> {
+  at = @places.find_where(place => place.leader_id == leader_id) else return []
   @places[at].outcome = given_up(@places[at].outcome)
   @offer_bunks(huts, today)
 }

@@ -1,12 +1,13 @@
 // How wardens keep a season's huts and bunks.
 import calls { Edit, Seen }
 import unicode
-import server/backend { Now, ServerZone, Staff }
+import server/backend { Now, ServerZone, Staff, Tx }
 import server/private_rows { Private }
 import ../share/hiking { Hut, HutDetails }
 import ./access
 import ./allotment
 import ./draws { Draw }
+import ./letters
 import ./state { Season, State }
 
 const max_huts = 100
@@ -28,6 +29,7 @@ export mutation add(warden: Staff, edit db: State, season_id: Text, details: Hut
 export mutation update(
   warden: Staff,
   edit db: State,
+  edit tx: Tx,
   now: Now,
   zone: ServerZone,
   season_id: Text,
@@ -43,8 +45,9 @@ export mutation update(
 
   var draw = access.whole_draw(db, warden, season_id) else return details
   check_bunks_suffice(draw, season)
-  draw.offer_bunks(season.huts, zone.to_local(now).date)
+  winners = draw.offer_bunks(season.huts, zone.to_local(now).date)
   db.draws.put(season_id, Private(season_id, draw))
+  for winner in winners { letters.queue(edit tx, season_id, winner, :promoted) }
   details
 }
 

@@ -8,6 +8,7 @@ import ../share/hiking { Hut }
 import ./access
 import ./allotment { Place }
 import ./draws { Draw }
+import ./letters
 import ./state { State }
 
 // What the warden was looking at when they chose to draw. More parties may enter meanwhile.
@@ -39,7 +40,11 @@ Drawing is backend.Change {
     if entered.is_empty() { fail calls.invalid("No party has entered yet.") }
 
     var drawn = Draw { drawn_at: tx.now, places: draws.shuffled(entered, @seed) }
-    drawn.offer_bunks(season.huts, @today)
+    _ = drawn.offer_bunks(season.huts, @today)
     db.draws.insert(@season_id, Private(@season_id, drawn))
+    for place in drawn.places {
+      news: letters.News = if place.outcome is :waiting { :waitlisted } else { :won }
+      letters.queue(edit tx, @season_id, place.leader_id, news)
+    }
   }
 }

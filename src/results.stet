@@ -1,8 +1,9 @@
 // What a leader got in the draw, and how they give it up.
 import calls { Seen }
-import server/backend { Now, ServerZone, User }
+import server/backend { Now, ServerZone, Tx, User }
 import ../share/hiking { Outcome }
 import ./access
+import ./letters
 import ./standings { Standing }
 import ./state { State }
 
@@ -15,6 +16,7 @@ export query mine(user: User, db: State, now: Now, zone: ServerZone, season_id: 
 export mutation give_up(
   user: User,
   edit db: State,
+  edit tx: Tx,
   now: Now,
   zone: ServerZone,
   season_id: Text,
@@ -32,5 +34,7 @@ export mutation give_up(
     fail calls.invalid("It's too late for that, since the first night has passed.")
   }
 
-  access.give_up_own_place(edit db, user, season_id, today)
+  for winner in access.give_up_own_place(edit db, user, season_id, today) {
+    letters.queue(edit tx, season_id, winner, :promoted)
+  }
 }

@@ -1,9 +1,10 @@
 // The wardens' list of a season's parties.
 import calls { Seen }
-import server/backend { Staff }
+import server/backend { Staff, Tx }
 import ../share/hiking { Outcome, Party }
 import ./access
 import ./account
+import ./letters
 import ./state { database, State }
 
 // `position` and `outcome` are none until the draw.
@@ -38,10 +39,17 @@ export query email_of(_: Staff, leader_id: Text) -> Text {
 
 // For an entry that shouldn't be in the draw, such as a party's second one.
 // allow(mass-assignment): `seen` is only compared.
-export mutation remove(warden: Staff, edit db: State, season_id: Text, seen: Seen<Entry>) {
+export mutation remove(
+  warden: Staff,
+  edit db: State,
+  edit tx: Tx,
+  season_id: Text,
+  seen: Seen<Entry>,
+) {
   leader_id = seen.value.leader_id
   party = access.party(db, warden, season_id, leader_id) else return
   db.check_not_drawn(season_id, "no entry can be removed")
   seen.check_unchanged(entry(db, leader_id, party))
   db.parties.remove((season_id, leader_id))
+  letters.queue(edit tx, season_id, leader_id, :removed)
 }

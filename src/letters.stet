@@ -1,0 +1,54 @@
+// The emails that tell a leader what has happened to their party. Each is queued in the change that
+// causes it, so a crash or an outage can't lose it. The details stay behind the link.
+import error
+import json { Json }
+import smtp
+import server/jobs
+import server/mail
+import server/saved_state
+import ./mail_settings
+import ./state { database }
+
+pub table News | subject: Str                 | text: Str {
+  won          | "You have a trip"            | "The order has been drawn, and your party has one of its trips."
+  waitlisted   | "You're on the waiting list" | "None of your trips fitted in the draw."
+  promoted     | "A trip has come free"       | "Bunks came free, and one of your trips is now yours."
+  removed      | "Your entry was removed"     | "A warden has taken your party out of the draw."
+}
+
+data Letter { leader_id: Text, season_id: Text, news: News }
+
+Letter is Json { is_saved = true }
+
+data Outbox {}
+
+Outbox is jobs.Queue {
+  name = "letters"
+  Value = Letter
+}
+
+pub inline fn queue(edit tx: saved_state.Tx, season_id: Str, leader_id: Str, news: News) {
+  Outbox {}.add(edit tx, season_id, Letter { leader_id, season_id, news })
+}
+
+// Sends what's queued until the server stops.
+pub fn send_all() {
+  Outbox {}.run_calls(database, :one_peer, job => send(job.value))
+}
+
+fn send(letter: Letter) {
+  leader = database.members().get(letter.leader_id) else return
+  if leader.disabled { return }
+  address =
+    smtp.Address.parse_international(leader.name) else fail jobs.give_up(error.other("bad address"))
+  (mailer, site_url) = (mail_settings.mailer(), mail_settings.site_url())
+  link: Href = "{site_url}/seasons/{letter.season_id}"
+  message = smtp.Mail {
+    sender: smtp.Mailbox { name: "Hut to Hut", address: mailer.sender },
+    to: [smtp.Mailbox { name: "", address }],
+    subject: letter.news.subject,
+    text: "{letter.news.text}\n\nSee where you stand:\n{link}\n",
+  }
+
+  with mail.Transport = mailer.relay { jobs.require_sent(mail.try_send("", message)) }
+}
