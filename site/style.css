@@ -29,10 +29,14 @@ fieldset[name=code] { display: contents }
 .season a::after { content: ""; position: absolute; inset: 0 }
 .season hgroup { flex: 1 1 16rem }
 .next-step { align-items: start; justify-items: start; background: var(--selected) }
+.next-step.unlucky { background: var(--secondary) }
+.next-step button:not(.primary) { background: var(--card) }
+.next-step > p { margin: 0 }
 .next-step p { max-width: 44rem }
+.stats > div { border-top: 0 }
 
 @media (min-width: 48rem) {
-  .new-hut { display: grid; grid-template-columns: 2fr 1fr 1fr auto; align-items: start }
+  .new-hut { max-width: none; display: grid; grid-template-columns: 2fr 1fr 1fr auto; align-items: start }
   .new-hut > button { margin-top: 1.7rem }
 }
 
@@ -47,3 +51,6 @@ fieldset[name=code] { display: contents }
 .wide-dialog input { max-width: 14rem }
 .hut-picker { display: grid; grid-template-columns: repeat(auto-fill, minmax(8.5rem, 1fr)); gap: 0.5rem }
 .hut-picker button { flex-direction: column; gap: 0; height: auto; padding: 0.5rem; white-space: normal }
+
+td .link { white-space: nowrap }
+@media print { dialog footer, .next-step button { display: none } }

@@ -1,6 +1,7 @@
 // What wardens see of each hut on each night. Before the draw, that's what would happen if every
 // party had its first choice.
 import time { Date }
+import unicode
 import server/backend { Staff }
 import ../share/hiking { Hut, Stay }
 import ./access
@@ -34,7 +35,9 @@ export query guest_list(
   hut_id: Int,
   date: Date,
 ) -> List<Guest> {
-  places_to_count(db, warden, season_id).filter_map(place => {
+  places =
+    places_to_count(db, warden, season_id).sorted_by(place => unicode.lower(place.party.name))
+  places.filter_map(place => {
     trip = try place.held_trip()
     at = date.day_number() - trip.start.day_number()
     if trip.huts.get(at) != hut_id { return none }

@@ -59,7 +59,7 @@ view EntryForm(season: SeasonInfo, party: Party?) {
     <hgroup>
       <h2>"Your trips, best first"</h2>
       <p>
-        "List up to {max_trips}, and drag to rank them. A fallback never hurts your chance at a better choice."
+        "List up to {max_trips}, and drag to rank them. You'll get the first that fits, so only list trips that you'd gladly walk."
       </p>
     </hgroup>
     <Sortable

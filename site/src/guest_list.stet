@@ -2,7 +2,7 @@
 import fields
 import locale
 import time { Date }
-import extra/data_table { column }
+import extra/data_table { Query, column }
 import widgets/dialog { Dialog }
 import ../../share/hiking { Hut }
 import ../../src/nights { Chart, Guest }
@@ -11,6 +11,11 @@ import ./trail { hut_name }
 data Line { id: Text, guest: Guest, coming_from: Text, going_to: Text }
 
 Line is fields.Fields
+
+const headings: List<(Text, Text)> = [
+  ("guest.party", "Party"), ("guest.leader", "Leader"), ("guest.size", "People"),
+  ("coming_from", "Coming from"), ("going_to", "Going to"),
+]
 
 fn lines_for(guests: [Guest], huts: [Hut]) -> List<Line> {
   List.filled_by(guests.size, at => Line {
@@ -24,20 +29,11 @@ fn lines_for(guests: [Guest], huts: [Hut]) -> List<Line> {
 pub view GuestList(season_id: Text, hut: Hut, date: Date, chart: Chart, on.close) {
   live guests = Server.nights.guest_list(season_id, hut.id, date)
   live lines = @guests.map(loaded => lines_for(loaded, chart.huts))
-  live columns = [
-    column("guest.party", "Party"),
-    column("guest.leader", "Leader"),
-    column("guest.size", "People"),
-    column("coming_from", "Coming from"),
-    column("going_to", "Going to"),
-  ]
-  live table = data_table.table(
-    @lines,
-    line => line.id,
-    @columns,
-    default_sort: "guest.party",
-    is_paged: false,
-  )
+  live columns = headings.map(((field, label)) => column(field, label, sortable: false))
+
+  // One page holds them all, so that a printout is complete.
+  live one_page = Query { page_size: max(1, @lines?.size else 0) }
+  live table = data_table.table(@lines, line => line.id, @columns, @one_page)
 
   <Dialog aria-label="Guest list" class="wide-dialog" on.close={on.close()}>
     <div class="stack">
@@ -48,12 +44,7 @@ pub view GuestList(season_id: Text, hut: Hut, date: Date, chart: Chart, on.close
           {locale.date(date, :full)}
         </p>
       </hgroup>
-      <data_table.Table
-        table={@table}
-        label="Guests"
-        empty="Nobody sleeps here that night."
-        style.max-height="60vh"
-      />
+      <data_table.Table table={@table} label="Guests" empty="Nobody sleeps here that night."/>
       <footer class="row">
         <button on.click={Window.print()}>"Print"</button>
         <button autofocus on.click={on.close()}>"Close"</button>

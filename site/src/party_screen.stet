@@ -31,7 +31,7 @@ view NotEntered(season: SeasonInfo) {
     <div class="card stack next-step">
       <h2>"Put your party in the draw"</h2>
       <p>
-        "Every party has the same chance, whenever it enters. You'll get every night of one of your trips, or a place on the waiting list."
+        "The order is random, so entering early makes no difference. You'll get every night of one of your trips, or a place on the waiting list."
       </p>
       <a class="button primary" href="/seasons/{season.id}/entry">"Enter a party"</a>
     </div>

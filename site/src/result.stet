@@ -10,7 +10,7 @@ import ./profile { Profile }
 import ./trail { Trail, TripCard, choice_name, trip_summary }
 
 pub view Result(season: SeasonInfo, party: Party, standing: Standing) {
-  <div class="card stack next-step result" class.unlucky={standing.outcome is not :awarded(_)}>
+  <div class="card stack next-step" class.unlucky={standing.outcome is not :awarded(_)}>
     match standing.outcome {
       :awarded(choice) => <Awarded
         season={season}

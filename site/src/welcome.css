@@ -1,6 +1,6 @@
 ol { display: grid; align-content: start; gap: 2rem; padding: 1.5rem 0; list-style: none; counter-reset: step }
 li { display: grid; grid-template-columns: auto 1fr; gap: 0.25rem 1rem; counter-increment: step }
-li p { color: var(--muted-foreground) }
+li p { margin: 0; color: var(--muted-foreground) }
 
 li::before {
   content: counter(step);
