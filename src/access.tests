@@ -1,8 +1,12 @@
+import calls { Edit, Seen }
 import server/access_test { Customer }
-import server/scenarios { anonymous }
+import server/scenarios { TestClient, anonymous }
 import server/two_worlds
+import ../share/calendar { Schedule }
+import ../share/hiking { Trip }
 import ./account { joined, signed_in }
-import ./fixtures { lake, party_of, pass, trip_on }
+import ./fixtures { date, lake, party_of, pass, ridge, summer, three_huts, trip_on }
+import ./lottery { Terms, draw_order }
 import ./main { play }
 import ./parties { enter }
 import ./people { invited }
@@ -28,6 +32,7 @@ test "only wardens can tell what a leader's email address is" with scenarios {
   set_time_limit(5m)
   two_worlds.run(play, worlds => {
     (admin, (bo, _)) = (signed_in("admin"), invited("bo"))
+    enter(bo, open_summer(admin), party_of(2, [trip_on(5, [lake])]))
     _ = worlds.secretly_either(
       owner: admin,
       outsiders: [bo, anonymous()],
@@ -35,6 +40,35 @@ test "only wardens can tell what a leader's email address is" with scenarios {
       () => admin.post_call(Server.people.invite("Ann", "amy@example.com", :leader)),
     )
   })
+}
+
+test "a leader can't tell what another party asked for, or what it won" with scenarios {
+  set_time_limit(5m)
+  is_drawn = each(false, true)
+  two_worlds.run(play, worlds => {
+    (warden, ann, bo) = (signed_in("admin"), joined("ann"), joined("bo"))
+    id = open_summer(warden)
+    marmots = Edit<Party?>.of(none, party_of(2, [trip_on(5, [lake, pass])]))
+    goats = Edit<Party?>.of(none, party_of(5, [trip_on(9, [ridge])], name: "Goats"))
+    _ = worlds.secretly_either(
+      owner: ann,
+      outsiders: [copy bo, anonymous()],
+      () => ann.post_call(Server.parties.save(id, marmots)),
+      () => ann.post_call(Server.parties.save(id, goats)),
+    )
+    enter(bo, id, party_of(2, [trip_on(5, [lake, pass])], name: "Owls"))
+    if is_drawn { draw_order(warden, id) }
+  })
+}
+
+// Gives the leader a trip in a later season, so that the test has a result to look at.
+fn win_a_trip(leader: TestClient, warden: TestClient, name: Str) {
+  night = date("{2027 + warden.send(Server.seasons.list()).size}-07-01")
+  schedule = Schedule { ..summer(), first_night: night, last_night: night }
+  id = warden.send(Server.seasons.create(schedule))
+  warden.send(Server.seasons.publish(id))
+  enter(leader, id, party_of(2, [Trip { start: night, huts: [lake] }], name: name))
+  warden.send(Server.lottery.draw(id, Seen.of(Terms { schedule, huts: three_huts() })))
 }
 
 fn play_with_summer(scene: fn()) {
@@ -57,7 +91,8 @@ fn set_up_users(name: Str) -> Customer {
   expect signed_out.post("/_calls/sign_out", "").status() == 204
   ((clerk, _), (leaver, leaver_id)) =
     (invited("clerk-{name}", :warden), invited("left-{name}", :warden))
-  season_id = copy user.send(Server.seasons.list())[0].id
+  win_a_trip(user, admin, name)
+  season_id = copy user.send(Server.seasons.list()).reversed()[0].id
   enter(user, season_id, party_of(2, [trip_on(5, [lake, pass]), trip_on(6, [lake])], name: name))
   Customer {
     people: [user],
