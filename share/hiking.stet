@@ -18,7 +18,16 @@ pub fn find_hut(huts: [Hut], id: Int) -> HutDetails? {
   huts.first_where(hut => hut.id == id)?.details
 }
 
-pub fn bunks_in(huts: [Hut], id: Int) -> Int { find_hut(huts, id)?.bunks else 0 }
+pub fn bunks_in(huts: [Hut], id: Int) -> Int {
+  // Both the code and its claims call this, so only this claim would notice a mistake in it.
+  claim if result == 0 {
+    every hut in huts { hut.id != id }
+  } else {
+    any hut in huts { hut.id == id and hut.details.bunks == result }
+  }
+
+  find_hut(huts, id)?.bunks else 0
+}
 
 // The id of the hut for each night, in order.
 pub type Route = List<Int> where 1 <= it.size <= max_trip_nights, "A trip has from 1 to 30 nights."
@@ -36,7 +45,8 @@ pub fn Trip.stay(self, at: Int) -> Stay {
   Stay { hut_id: @huts[at], night: @start.day_number() + at }
 }
 
-pub fn Trip.includes(self, stay: Stay) -> Bool {
+// The claims go by this, and the code by `stay`, so that a slip in either is caught.
+pub spec fn Trip.includes(self, stay: Stay) -> Bool {
   first = @start.day_number()
   first <= stay.night < first + @huts.size and @huts[stay.night - first] == stay.hut_id
 }

@@ -61,10 +61,12 @@ spec fn got_its_best(
   }
 }
 
+// Whether it's the same party, and nothing has happened to it but that it may have got a trip.
 pub spec fn is_kept(before: Place, after: Place) -> Bool {
   after.leader_id == before.leader_id
     and after.party == before.party
-    and (before.outcome is :waiting or after.outcome == before.outcome)
+    and (after.outcome == before.outcome
+      or (before.outcome is :waiting and after.outcome is :awarded(_)))
 }
 
 pub fn occupancy_of(places: [Place]) -> Occupancy {

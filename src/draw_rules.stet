@@ -40,8 +40,21 @@ fn State.has_each_entry_once(self, season_id: Str, draw: Draw) -> Bool {
     })
 }
 
+// Whether no hut is overfilled on any night of the season.
+pub spec fn State.is_within_bunks(self, season_id: Str) -> Bool {
+  draw = @draws.row(season_id) else return true
+  @seasons.row(season_id) is some(season)
+    and allotment.is_within_bunks(opened(draw).places, season.huts)
+}
+
 fn State.has_enough_bunks(self, season_id: Str) -> Bool {
+  claim result == @is_within_bunks(season_id)
+
   draw = @draws.get(season_id) else return true
   season = @seasons.get(season_id) else return false
   allotment.occupancy_of(opened(draw).places).is_within_bunks(season.huts)
+}
+
+fn keeps_enough_bunks(before: State, after: State, season_id: Str) -> Bool {
+  after.has_enough_bunks(season_id) or not before.has_enough_bunks(season_id)
 }

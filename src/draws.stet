@@ -1,19 +1,42 @@
 // A season's drawn order, and what happens to it afterward.
 import sha256
 import time { Date }
-import ../share/hiking { Hut, Outcome }
-import ./allotment { Place, allot }
+import ../share/hiking { Hut, Outcome, Party, Stay }
+import ./allotment { Place, allot, guests, is_kept, is_within_bunks }
 
 pub data Draw { drawn_at: Moment, places: List<Place> }
 
+// Draws an order for the parties, each of which comes with its leader's id, and awards the trips.
+pub fn Draw.new(
+  entries: [(Text, Party)],
+  seed: [u8],
+  huts: [Hut],
+  now: Moment,
+  today: Date,
+) -> Draw {
+  claim is_within_bunks(result.places, huts)
+
+  waiting = entries.map(((leader_id, party)) => Place { leader_id, party })
+  order = shuffled(waiting, seed)
+  prove every place in order { place.outcome is :waiting }
+  prove every stay: Stay { guests(order, stay) == 0 }
+  Draw { drawn_at: now, places: allot(order, huts, today) }
+}
+
 // Sorts by a hash of fresh random bytes and the leader's id. So every order is equally likely,
 // and neither a party's details nor when it entered make a difference.
-pub fn shuffled(places: [Place], seed: [u8]) -> List<Place> {
+fn shuffled(places: [Place], seed: [u8]) -> List<Place> {
+  claim is_permutation(result, places)
+
   places.sorted_by(place => sha256.hmac_bytes(seed, place.leader_id))
 }
 
 // Gives whatever bunks are free to the waiting parties, and returns the leaders who got a trip.
 pub fn Draw.offer_bunks(edit self, huts: [Hut], today: Date) -> List<Text> {
+  claim if is_within_bunks(old @places, huts) { is_within_bunks(@places, huts) }
+  claim @drawn_at == old @drawn_at and @places.size == (old @places).size
+  claim every i, before in old @places { is_kept(before, @places[i]) }
+
   served = allot(@places, huts, today)
   var winners = List<Text>()
   for at, place in served {
@@ -26,8 +49,17 @@ pub fn Draw.offer_bunks(edit self, huts: [Hut], today: Date) -> List<Text> {
 
 // Takes the leader's party out of the lottery, and offers any bunks that it had.
 pub fn Draw.give_up(edit self, leader_id: Str, huts: [Hut], today: Date) -> List<Text> {
+  claim if is_within_bunks(old @places, huts) { is_within_bunks(@places, huts) }
+  claim @drawn_at == old @drawn_at and @places.size == (old @places).size
+  claim every i, before in old @places {
+    is_kept(before, @places[i])
+      or (before.leader_id == leader_id
+        and @places[i] == Place { ..before, outcome: given_up(before.outcome) })
+  }
+
   at = @places.find_where(place => place.leader_id == leader_id) else return []
   @places[at].outcome = given_up(@places[at].outcome)
+  prove every stay: Stay { guests(@places, stay) <= guests(old @places, stay) }
   @offer_bunks(huts, today)
 }
 

@@ -1,5 +1,6 @@
 // How wardens keep a season's huts and bunks.
 import calls { Edit, Seen }
+import time { Date }
 import unicode
 import server/backend { Now, ServerZone, Staff, Tx }
 import server/private_rows { Private }
@@ -37,17 +38,30 @@ export mutation update(
   change: Edit<HutDetails>,
 ) -> HutDetails {
   var season = access.managed_season(db, warden, season_id)
+  details = edit_hut(edit season, hut_id, change)
+  db.seasons.put(season_id, season)
+  winners = apply_to_draw(edit db, warden, season_id, zone.to_local(now).date)
+  prove db.is_within_bunks(season_id)
+  for winner in winners { letters.queue(edit tx, season_id, winner, :promoted) }
+  details
+}
+
+// After the draw, this refuses to take away bunks that are in use, and offers any new ones. It
+// returns the leaders who got a trip.
+fn apply_to_draw(edit db: State, warden: Staff, season_id: Str, today: Date) -> List<Text> {
+  var draw = access.whole_draw(db, warden, season_id) else return []
+  season = access.managed_season(db, warden, season_id)
+  check_bunks_suffice(draw, season)
+  winners = draw.offer_bunks(season.huts, today)
+  db.draws.put(season_id, Private(season_id, draw))
+  winners
+}
+
+fn edit_hut(edit season: Season, hut_id: Int, change: Edit<HutDetails>) -> HutDetails {
   at = position_of(season, hut_id)
   details = change.over(season.huts[at].details)
   season.huts[at].details = details
   check_name_is_free(season, season.huts[at])
-  db.seasons.put(season_id, season)
-
-  var draw = access.whole_draw(db, warden, season_id) else return details
-  check_bunks_suffice(draw, season)
-  winners = draw.offer_bunks(season.huts, zone.to_local(now).date)
-  db.draws.put(season_id, Private(season_id, draw))
-  for winner in winners { letters.queue(edit tx, season_id, winner, :promoted) }
   details
 }
 
@@ -66,6 +80,8 @@ export mutation remove(warden: Staff, edit db: State, season_id: Text, seen: See
 }
 
 fn check_bunks_suffice(draw: Draw, season: Season) {
+  claim succeeds == allotment.is_within_bunks(draw.places, season.huts)
+
   if not allotment.occupancy_of(draw.places).is_within_bunks(season.huts) {
     fail calls.invalid("On some nights, more bunks than that have been awarded.", field: "bunks")
   }

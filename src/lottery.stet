@@ -6,7 +6,6 @@ import server/private_rows { Private }
 import ../share/calendar { Schedule }
 import ../share/hiking { Hut }
 import ./access
-import ./allotment { Place }
 import ./draws { Draw }
 import ./letters
 import ./state { State }
@@ -35,12 +34,10 @@ Drawing is backend.Change {
     }
 
     @seen.check_unchanged(Terms { schedule: season.schedule, huts: season.huts })
-    entered =
-      access.parties(db, warden, @season_id).map(((leader_id, party)) => Place { leader_id, party })
-    if entered.is_empty() { fail calls.invalid("No party has entered yet.") }
+    entries = access.parties(db, warden, @season_id)
+    if entries.is_empty() { fail calls.invalid("No party has entered yet.") }
 
-    var drawn = Draw { drawn_at: tx.now, places: draws.shuffled(entered, @seed) }
-    _ = drawn.offer_bunks(season.huts, @today)
+    drawn = Draw(entries, @seed, season.huts, tx.now, @today)
     db.draws.insert(@season_id, Private(@season_id, drawn))
     for place in drawn.places {
       news: letters.News = if place.outcome is :waiting { :waitlisted } else { :won }

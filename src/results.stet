@@ -37,4 +37,6 @@ export mutation give_up(
   for winner in access.give_up_own_place(edit db, user, season_id, today) {
     letters.queue(edit tx, season_id, winner, :promoted)
   }
+
+  prove if (old db).is_within_bunks(season_id) { db.is_within_bunks(season_id) }
 }

@@ -45,8 +45,7 @@ pub const store_options: saved_state.Options = saved_state.Options {
   members: members.Options {
     token_transport: :cookie,
     names: :confirmed_emails,
-    // So that an admin who leaves can be removed by another. Any admin can then demote or disable
-    // the rest, so say that in your README.
+    // So that an admin who leaves can be removed by another.
     top_role: Role.admin.rank(),
   },
 }
@@ -66,7 +65,8 @@ pub State is saved_state.Stored {
     tx.guard_rule("only a warden can set someone else's name", only_own_name or is_warden)
 
     only_wardens = seasons.all_changes(before.seasons, (_, _, _) => is_warden)
-    tx.guard_rule("only a warden can change a season", only_wardens)
+    kept_only_wardens = tx.keeps_rule("only a warden can change a season", only_wardens)
+    proved require kept_only_wardens
 
     only_own_party = parties.all_changes(before.parties, (key, _, party) => {
       is_leader = key.1 == tx.user_id
@@ -77,24 +77,44 @@ pub State is saved_state.Stored {
       }
     })
 
-    tx.guard_rule("only its leader changes a party, though a warden can remove it", only_own_party)
+    kept_only_own_party = tx.keeps_rule(
+      "only its leader changes a party, though a warden can remove it",
+      only_own_party,
+    )
+    proved require kept_only_own_party
 
     are_fixed = parties.all_changes(before.parties, (key, _, _) => not orders.has(key.0))
-    tx.guard_rule("entries don't change after the draw", are_fixed)
+    kept_are_fixed = tx.keeps_rule("entries don't change after the draw", are_fixed)
+    proved require kept_are_fixed
 
     is_drawn_once = orders.all_changes(before.draws, (_, old_draw, new_draw) => {
       first = old_draw else return is_warden
       new_draw is some(later) and has_same_order(opened(first), opened(later))
     })
 
-    tx.guard_rule("a warden draws the order once, and it never changes", is_drawn_once)
+    kept_is_drawn_once =
+      tx.keeps_rule("a warden draws the order once, and it never changes", is_drawn_once)
+    proved require kept_is_drawn_once
 
     only_own_trip = orders.all_changes(before.draws, (_, old_draw, new_draw) => {
       (some(first), some(later)) = (old_draw, new_draw) else return true
       others_lose_nothing(opened(first), opened(later), tx.user_id)
     })
 
-    tx.guard_rule("only its leader gives up a trip or a place, and that's for good", only_own_trip)
+    kept_only_own_trip = tx.keeps_rule(
+      "only its leader gives up a trip or a place, and that's for good",
+      only_own_trip,
+    )
+    proved require kept_only_own_trip
+
+    // A proof starts from any rows at all, so this is the part of the invariant below that's
+    // proved.
+    never_overfills = orders.all_changes(
+      before.draws,
+      (id, _, _) => keeps_enough_bunks(before, after, id),
+    ) and seasons.all_changes(before.seasons, (id, _, _) => keeps_enough_bunks(before, after, id))
+    kept_never_overfills = tx.keeps_rule("no hut has more guests than bunks", never_overfills)
+    proved require kept_never_overfills
   }
 
   // These run after every change too, and on all the rows when a new release starts.
