@@ -3,13 +3,14 @@ import server/access_test { Customer }
 import server/scenarios { TestClient, anonymous }
 import server/two_worlds
 import ../share/calendar { Schedule }
-import ../share/hiking { Trip }
+import ../share/hiking { Outcome, Trip }
 import ./account { joined, signed_in }
 import ./fixtures { date, lake, party_of, pass, ridge, summer, three_huts, trip_on }
 import ./lottery { Terms, draw_order }
 import ./main { play }
 import ./parties { enter }
 import ./people { invited }
+import ./results
 import ./seasons { open_summer }
 
 // This fails if a leader can see or change what's another's, or use what's only for wardens. It
@@ -61,14 +62,15 @@ test "a leader can't tell what another party asked for, or what it won" with sce
   })
 }
 
-// Gives the leader a trip in a later season, so that the test has a result to look at.
-fn win_a_trip(leader: TestClient, warden: TestClient, name: Str) {
+// Gives the leader a trip in a later season, and returns that season's id.
+fn win_a_trip(leader: TestClient, warden: TestClient, name: Str) -> Text {
   night = date("{2027 + warden.send(Server.seasons.list()).size}-07-01")
   schedule = Schedule { ..summer(), first_night: night, last_night: night }
   id = warden.send(Server.seasons.create(schedule))
   warden.send(Server.seasons.publish(id))
   enter(leader, id, party_of(2, [Trip { start: night, huts: [lake] }], name: name))
   warden.send(Server.lottery.draw(id, Seen.of(Terms { schedule, huts: three_huts() })))
+  id
 }
 
 fn play_with_summer(scene: fn()) {
@@ -91,7 +93,9 @@ fn set_up_users(name: Str) -> Customer {
   expect signed_out.post("/_calls/sign_out", "").status() == 204
   ((clerk, _), (leaver, leaver_id)) =
     (invited("clerk-{name}", :warden), invited("left-{name}", :warden))
-  win_a_trip(user, admin, name)
+  won_season = win_a_trip(user, admin, name)
+  user.send(Server.results.give_up(won_season, Seen.of(Outcome.awarded(0))))
+  admin.send(Server.people.invite("new-{name}", "new-{name}@example.com", :leader))
   season_id = copy user.send(Server.seasons.list()).reversed()[0].id
   enter(user, season_id, party_of(2, [trip_on(5, [lake, pass]), trip_on(6, [lake])], name: name))
   Customer {
