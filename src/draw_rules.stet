@@ -1,5 +1,5 @@
 // What `State.rules` and `State.invariants` ask of a draw. These only answer yes or no, and the
-// mutations don't use them.
+// mutations only use them in claims.
 part of state
 
 fn opened<T>(stored: Private<T>) -> read T {
@@ -8,7 +8,7 @@ fn opened<T>(stored: Private<T>) -> read T {
   stored.read(private_rows.read_as(stored.owner)) else panic("its owner can read a row")
 }
 
-fn has_same_order(before: Draw, after: Draw) -> Bool {
+pub fn has_same_order(before: Draw, after: Draw) -> Bool {
   if after.drawn_at != before.drawn_at or after.places.size != before.places.size { return false }
   every i in 0..before.places.size {
     after.places[i].leader_id == before.places[i].leader_id
@@ -16,7 +16,7 @@ fn has_same_order(before: Draw, after: Draw) -> Bool {
   }
 }
 
-fn others_lose_nothing(before: Draw, after: Draw, user_id: Str) -> Bool {
+pub fn others_lose_nothing(before: Draw, after: Draw, user_id: Str) -> Bool {
   every i in 0..min(before.places.size, after.places.size) {
     place = before.places[i]
     after.places[i].outcome == place.outcome

@@ -3,6 +3,7 @@ import sha256
 import time { Date }
 import ../share/hiking { Hut, Outcome, Party, Stay }
 import ./allotment { Place, allot, guests, is_kept, is_within_bunks }
+import ./state { has_same_order, others_lose_nothing }
 
 pub data Draw { drawn_at: Moment, places: List<Place> }
 
@@ -50,12 +51,7 @@ pub fn Draw.offer_bunks(edit self, huts: [Hut], today: Date) -> List<Text> {
 // Takes the leader's party out of the lottery, and offers any bunks that it had.
 pub fn Draw.give_up(edit self, leader_id: Str, huts: [Hut], today: Date) -> List<Text> {
   claim if is_within_bunks(old @places, huts) { is_within_bunks(@places, huts) }
-  claim @drawn_at == old @drawn_at and @places.size == (old @places).size
-  claim every i, before in old @places {
-    is_kept(before, @places[i])
-      or (before.leader_id == leader_id
-        and @places[i] == Place { ..before, outcome: given_up(before.outcome) })
-  }
+  claim has_same_order(old self, self) and others_lose_nothing(old self, self, leader_id)
 
   at = @places.find_where(place => place.leader_id == leader_id) else return []
   @places[at].outcome = given_up(@places[at].outcome)
