@@ -17,6 +17,7 @@ test "before the draw, the chart adds up first choices" with scenarios, test_tab
     expect tab.texts(css("tbody td:first-child")) == ["Fri, Jul 30", "Sat, Jul 31"]
     expect tab.texts(css(".fill")) == ["2 / 10", "–", "–", "–", "5 / 4", "–"]
     expect tab.texts(css(".over")) == ["5 / 4"]
+    expect (tab.attribute("Lake on Fri, Jul 30: 2 of 10", "style") else "").contains("20%")
     tab.click("Show empty nights")
     expect tab.texts(css("tbody td:first-child"))[0] == "Thu, Jul 1"
   })

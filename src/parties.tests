@@ -144,3 +144,29 @@ test "a leader ranks, changes and removes trips" with scenarios, test_tabs {
       == party_of(2, [trip_on(7, [ridge]), trip_on(5, [lake, pass])])
   })
 }
+
+test "a leader's screen follows the season until its entries close" with scenarios, test_tabs {
+  play(() => {
+    (warden, ann) = (signed_in("admin"), joined("ann"))
+    id = open_summer(warden)
+    tab = ann.open_tab("/seasons/{id}")
+    expect tab.texts(css(".hut-cards p"))
+      == ["10 bunks · 1,800 m", "4 bunks · 2,600 m", "6 bunks · 2,200 m"]
+
+    for leader in [ann, joined("bo")] { enter(leader, id, pair()) }
+    var shrunk = copy three_huts()[1].details
+    shrunk.bunks = 1
+    _ = warden.send(Server.huts.update(id, pass, Edit.of(three_huts()[1].details, shrunk)))
+    tab.reload()
+    expect tab.is_visible("This trip can't be awarded. Pass has only 1 bunk.")
+    expect tab.is_visible("Change entry")
+    tab.close()
+
+    wait(day * 10)
+    late = signed_in("ann").open_tab("/seasons/{id}")
+    expect late.is_visible("2 parties have entered. The wardens will draw the order next.")
+    expect not late.is_visible("Change entry")
+    late.visit("/seasons/{id}/entry")
+    expect late.is_visible("This season isn't taking entries.")
+  })
+}

@@ -196,3 +196,16 @@ test "a leader can leave the waiting list, and is told when waiting is over"
     expect late.texts(css(".trip .badge")) == ["Too late now", "Too late now"]
   })
 }
+
+test "a trip that comes free while a leader is asked about leaving isn't given up"
+    with scenarios, test_tabs {
+  play(() => {
+    drawn = drawn_summer()
+    tab = drawn.leaders[2].open_tab("/seasons/{drawn.id}")
+    tab.click("Leave the waiting list")
+    drawn.give_up(0, :awarded(0))
+    wait(5s)
+    tab.click("Give it up")
+    expect drawn.outcomes() == [:declined(0), :awarded(1), :awarded(0), :waiting]
+  })
+}
