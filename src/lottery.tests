@@ -1,13 +1,14 @@
 import tasks
 import test_tabs { becomes_true, css }
 import server/scenarios { TestClient, kill, start }
-import ../share/hiking { HutDetails, Party }
+import ../share/hiking { HutDetails, Party, Trip }
 import ./account { joined, signed_in }
-import ./fixtures { lake, party_of, pass, summer, three_huts, trip_on }
+import ./fixtures { date, lake, party_of, pass, summer, three_huts, trip_on }
 import ./huts
 import ./main { play }
 import ./parties { enter }
 import ./people { invited }
+import ./results
 import ./seasons { open_summer }
 
 pub fn summer_terms() -> Seen<Terms> { Seen.of(Terms { schedule: summer(), huts: three_huts() }) }
@@ -41,6 +42,30 @@ test "the order is drawn once, though two wardens try at once, and again after a
     kill()
     start([])
     expect draw_order(wardens[0], id) fails e and e.message.contains("can't be drawn again")
+  })
+}
+
+test "the same leader doesn't come first in every season" with scenarios {
+  play(() => {
+    (warden, leaders) = (signed_in("admin"), [joined("ann"), joined("bo")])
+    _ = open_summer(warden)
+    var positions = Set<Int>()
+    for year in 2028..2058 {
+      night = date("{year}-07-01")
+      schedule = Schedule { ..summer(), first_night: night, last_night: night }
+      id = warden.send(Server.seasons.create(schedule))
+      warden.send(Server.seasons.publish(id))
+      for leader in leaders {
+        enter(leader, id, party_of(2, [Trip { start: night, huts: [lake] }]))
+      }
+
+      warden.send(Server.lottery.draw(id, Seen.of(Terms { schedule, huts: three_huts() })))
+      positions.add(
+        leaders[0].send(Server.results.mine(id))?.position else panic("Ann has a place")
+      )
+    }
+
+    expect positions.size == 2
   })
 }
 

@@ -47,5 +47,8 @@ test "after the draw, a warden sees the order and each result, but removes nobod
     tab.click("Overview")
     expect tab.texts(css(".stats dt")) == ["Parties", "Hikers", "Have a trip", "Waiting"]
     expect tab.texts(css(".stats dd")) == ["4", "12", "2", "1 with their 1st choice", "1"]
+    drawn.resize_pass(6)
+    tab.reload()
+    expect tab.texts(css(".stats dd")) == ["4", "12", "3", "2 with their 1st choice", "0"]
   })
 }
