@@ -69,6 +69,64 @@ pub spec fn is_kept(before: Place, after: Place) -> Bool {
       or (before.outcome is :waiting and after.outcome is :awarded(_)))
 }
 
+// Whether, going down the order, each waiting party got its best trip that still fit, and nothing
+// else changed. A party only has to fit around those ahead of it, and the trips that were held
+// already.
+pub spec fn is_served_in_order(before: [Place], after: [Place], huts: [Hut], today: Date) -> Bool {
+  after.size == before.size
+    and every i in 0..before.size { is_kept(before[i], after[i]) }
+    and every i in 0..before.size {
+      if before[i].outcome is :waiting {
+        got_its_best(after[i], after[..i], before[i..], huts, today)
+      }
+    }
+}
+
+// Whether each trip that a waiting party could still set out on has a night with too few bunks.
+pub spec fn nobody_waits_needlessly(places: [Place], huts: [Hut], today: Date) -> Bool {
+  every place in places {
+    every trip in place.party.trips {
+      if place.outcome is :waiting and today < trip.start {
+        any stay: Stay {
+          trip.includes(stay)
+            and bunks_in(huts, stay.hut_id) - guests(places, stay) < place.party.size
+        }
+      }
+    }
+  }
+}
+
+pub proof fn serving_leaves_nobody_beside_free_bunks(
+  before: [Place],
+  after: [Place],
+  huts: [Hut],
+  today: Date,
+) {
+  require is_served_in_order(before, after, huts, today)
+  claim nobody_waits_needlessly(after, huts, today)
+
+  // A night that was full at a party's turn stays full, since those behind it only take more bunks.
+  prove every i in 0..after.size {
+    every stay: Stay {
+      guests(after[..i], stay) + guests(before[i..], stay) <= guests(after, stay)
+    }
+  } by {
+    guests_only_grow(before, after, i)
+  }
+}
+
+proof fn guests_only_grow(before: [Place], after: [Place], turn: Int) {
+  require 0 <= turn <= before.size and after.size == before.size
+  require every i in 0..before.size { is_kept(before[i], after[i]) }
+  claim every stay: Stay {
+    guests(after[..turn], stay) + guests(before[turn..], stay) <= guests(after, stay)
+  }
+
+  decreases before.size - turn
+
+  if turn < before.size { guests_only_grow(before, after, turn + 1) }
+}
+
 pub fn occupancy_of(places: [Place]) -> Occupancy {
   claim every stay: Stay { result.at(stay) == guests(places, stay) }
 
@@ -86,17 +144,7 @@ pub fn occupancy_of(places: [Place]) -> Occupancy {
 pub fn allot(places: [Place], huts: [Hut], today: Date) -> List<Place> {
   // No hut is overfilled.
   claim if is_within_bunks(places, huts) { is_within_bunks(result, huts) }
-
-  // The order stays as it is, and only a waiting party's outcome changes.
-  claim result.size == places.size
-  claim every i in 0..places.size { is_kept(places[i], result[i]) }
-
-  // A waiting party only has to fit around those ahead of it, and the trips that were held already.
-  claim every i in 0..places.size {
-    if places[i].outcome is :waiting {
-      got_its_best(result[i], result[..i], places[i..], huts, today)
-    }
-  }
+  claim is_served_in_order(places, result, huts, today)
 
   var taken = occupancy_of(places), served = List<Place>()
   for turn, place in places {

@@ -2,10 +2,21 @@
 import sha256
 import time { Date }
 import ../share/hiking { Hut, Outcome, Party, Stay }
-import ./allotment { Place, allot, guests, is_kept, is_within_bunks }
+import ./allotment { Place, allot, guests, is_kept, is_served_in_order, is_within_bunks }
 import ./state { has_same_order, others_lose_nothing }
 
 pub data Draw { drawn_at: Moment, places: List<Place> }
+
+pub spec fn all_waiting(places: [Place]) -> [Place] {
+  places.map(place => Place { ..place, outcome: :waiting })
+}
+
+// The places as they were `before`, except that those who have given up `after` hold nothing.
+pub spec fn with_departures(before: [Place], after: [Place]) -> [Place] {
+  range_list(0, before.size).map(i => {
+    if i < after.size and after[i].outcome is :declined(_) | :left { after[i] } else { before[i] }
+  })
+}
 
 // Draws an order for the parties, each of which comes with its leader's id, and awards the trips.
 pub fn Draw.new(
@@ -17,11 +28,20 @@ pub fn Draw.new(
 ) -> Draw {
   claim is_within_bunks(result.places, huts)
 
+  // Every party gets one place, and starts out waiting, so none has declined or left.
+  claim is_permutation(
+    all_waiting(result.places),
+    entries.map(((leader_id, party)) => Place { leader_id, party, outcome: :waiting }),
+  )
+  claim is_served_in_order(all_waiting(result.places), result.places, huts, today)
+
   waiting = entries.map(((leader_id, party)) => Place { leader_id, party })
   order = shuffled(waiting, seed)
   prove every place in order { place.outcome is :waiting }
   prove every stay: Stay { guests(order, stay) == 0 }
-  Draw { drawn_at: now, places: allot(order, huts, today) }
+  places = allot(order, huts, today)
+  prove all_waiting(places) == order
+  Draw { drawn_at: now, places }
 }
 
 // Sorts by a hash of fresh random bytes and the leader's id. So every order is equally likely,
@@ -35,8 +55,8 @@ fn shuffled(places: [Place], seed: [u8]) -> List<Place> {
 // Gives whatever bunks are free to the waiting parties, and returns the leaders who got a trip.
 pub fn Draw.offer_bunks(edit self, huts: [Hut], today: Date) -> List<Text> {
   claim if is_within_bunks(old @places, huts) { is_within_bunks(@places, huts) }
-  claim @drawn_at == old @drawn_at and @places.size == (old @places).size
-  claim every i, before in old @places { is_kept(before, @places[i]) }
+  claim @drawn_at == old @drawn_at
+  claim is_served_in_order(old @places, @places, huts, today)
 
   served = allot(@places, huts, today)
   var winners = List<Text>()
@@ -52,6 +72,17 @@ pub fn Draw.offer_bunks(edit self, huts: [Hut], today: Date) -> List<Text> {
 pub fn Draw.give_up(edit self, leader_id: Str, huts: [Hut], today: Date) -> List<Text> {
   claim if is_within_bunks(old @places, huts) { is_within_bunks(@places, huts) }
   claim has_same_order(old self, self) and others_lose_nothing(old self, self, leader_id)
+
+  // The leader's party is out, and then the waiting parties are served.
+  claim if (old @places).find_where(place => place.leader_id == leader_id) is some(own) {
+    match (old @places)[own].outcome {
+      :awarded(choice) => @places[own].outcome == :declined(choice)
+      :waiting => @places[own].outcome is :left
+      else => @places[own].outcome == (old @places)[own].outcome
+    } and is_served_in_order(with_departures(old @places, @places), @places, huts, today)
+  } else {
+    self == old self
+  }
 
   at = @places.find_where(place => place.leader_id == leader_id) else return []
   @places[at].outcome = given_up(@places[at].outcome)
