@@ -5,7 +5,7 @@ import time { Date }
 import server/backend { Staff, User }
 import server/private_rows { Private }
 import ../share/hiking { Party }
-import ./draws { Draw }
+import ./draws { Draw, promoted }
 import ./roles { Role }
 import ./standings { Standing }
 import ./state { Season, State }
@@ -82,6 +82,10 @@ pub fn own_standing(db: State, user: User, season_id: Str, today: Date) -> Stand
 
 // Returns the leaders who got a trip as a result, so that they can be told.
 pub fn give_up_own_place(edit db: State, user: User, season_id: Str, today: Date) -> List<Text> {
+  claim if succeeds {
+    result == promoted((old db).places_in(season_id), db.places_in(season_id))
+  }
+
   var draw = open_draw(db, season_id) else return []
   winners = draw.give_up(user.id, season(db, user, season_id).huts, today)
   db.draws.put(season_id, Private(season_id, draw))

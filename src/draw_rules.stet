@@ -40,6 +40,11 @@ fn State.has_each_entry_once(self, season_id: Str, draw: Draw) -> Bool {
     })
 }
 
+// The season's order, which is empty until it's drawn.
+pub spec fn State.places_in(self, season_id: Str) -> [Place] {
+  if @draws.row(season_id) is some(draw) { opened(draw).places } else { [] }
+}
+
 // Whether no hut is overfilled on any night of the season.
 pub spec fn State.is_within_bunks(self, season_id: Str) -> Bool {
   draw = @draws.row(season_id) else return true

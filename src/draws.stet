@@ -18,6 +18,17 @@ pub spec fn with_departures(before: [Place], after: [Place]) -> [Place] {
   })
 }
 
+// The leaders who were waiting and now have a trip, in the drawn order.
+pub spec fn promoted(before: [Place], after: [Place]) -> [Text] {
+  range_list(0, before.size).flat_map(i => {
+    if i < after.size and before[i].outcome is :waiting and after[i].outcome is :awarded(_) {
+      [before[i].leader_id]
+    } else {
+      []
+    }
+  })
+}
+
 // Draws an order for the parties, each of which comes with its leader's id, and awards the trips.
 pub fn Draw.new(
   entries: [(Text, Party)],
@@ -57,6 +68,7 @@ pub fn Draw.offer_bunks(edit self, huts: [Hut], today: Date) -> List<Text> {
   claim if is_within_bunks(old @places, huts) { is_within_bunks(@places, huts) }
   claim @drawn_at == old @drawn_at
   claim is_served_in_order(old @places, @places, huts, today)
+  claim result == promoted(old @places, @places)
 
   served = allot(@places, huts, today)
   var winners = List<Text>()
@@ -72,6 +84,7 @@ pub fn Draw.offer_bunks(edit self, huts: [Hut], today: Date) -> List<Text> {
 pub fn Draw.give_up(edit self, leader_id: Str, huts: [Hut], today: Date) -> List<Text> {
   claim if is_within_bunks(old @places, huts) { is_within_bunks(@places, huts) }
   claim has_same_order(old self, self) and others_lose_nothing(old self, self, leader_id)
+  claim result == promoted(old @places, @places)
 
   // The leader's party is out, and then the waiting parties are served.
   claim if (old @places).find_where(place => place.leader_id == leader_id) is some(own) {

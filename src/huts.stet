@@ -7,7 +7,7 @@ import server/private_rows { Private }
 import ../share/hiking { Hut, HutDetails }
 import ./access
 import ./allotment
-import ./draws { Draw }
+import ./draws { Draw, promoted }
 import ./letters
 import ./state { Season, State }
 
@@ -37,18 +37,27 @@ export mutation update(
   hut_id: Int,
   change: Edit<HutDetails>,
 ) -> HutDetails {
+  claim if succeeds {
+    lucky = promoted((old db).places_in(season_id), db.places_in(season_id))
+    letters.has_told_just(lucky, season_id)
+  }
+
   var season = access.managed_season(db, warden, season_id)
   details = edit_hut(edit season, hut_id, change)
   db.seasons.put(season_id, season)
   winners = apply_to_draw(edit db, warden, season_id, zone.to_local(now).date)
   prove db.is_within_bunks(season_id)
-  for winner in winners { letters.queue(edit tx, season_id, winner, :promoted) }
+  letters.queue_promotions(edit tx, season_id, winners)
   details
 }
 
 // After the draw, this refuses to take away bunks that are in use, and offers any new ones. It
 // returns the leaders who got a trip.
 fn apply_to_draw(edit db: State, warden: Staff, season_id: Str, today: Date) -> List<Text> {
+  claim if succeeds {
+    result == promoted((old db).places_in(season_id), db.places_in(season_id))
+  }
+
   var draw = access.whole_draw(db, warden, season_id) else return []
   season = access.managed_season(db, warden, season_id)
   check_bunks_suffice(draw, season)

@@ -1,9 +1,17 @@
 import test_tabs { css }
-import server/scenarios
+import server/scenarios { TestClient }
+import ../share/hiking { Bunks, find_hut }
 import ./account { signed_in }
 import ./fixtures { lake, ridge, summer, three_huts }
 import ./main { play }
 import ./seasons { open_summer }
+
+pub fn resize(warden: TestClient, season_id: Str, hut_id: Int, bunks: Bunks) {
+  season = warden.send(Server.seasons.get(season_id))
+  details = find_hut(season.huts, hut_id) else panic("there's no such hut")
+  change = Edit.of(details, HutDetails { ..details, bunks })
+  _ = warden.send(Server.huts.update(season_id, hut_id, change))
+}
 
 test "two huts can't have the same name" with scenarios {
   play(() => {

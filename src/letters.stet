@@ -31,6 +31,28 @@ pub inline fn queue(edit tx: saved_state.Tx, season_id: Str, leader_id: Str, new
   Outbox {}.add(edit tx, season_id, Letter { leader_id, season_id, news })
 }
 
+pub fn queue_promotions(edit tx: saved_state.Tx, season_id: Str, winners: [Text]) {
+  claim has_told_just(winners, season_id)
+
+  for done, winner in winners {
+    invariant every i in 0..done { has_queued(season_id, winners[i], :promoted) }
+
+    queue(edit tx, season_id, winner, :promoted)
+  }
+}
+
+pub spec fn has_queued(season_id: Str, leader_id: Str, news: News) -> Bool {
+  any queue(_, season, leader, told) returned _ {
+    season == season_id and leader == leader_id and told == news
+  }
+}
+
+// Whether these winners have been told that a trip has come free, and nobody else has.
+pub spec fn has_told_just(winners: [Text], season_id: Str) -> Bool {
+  queue.calls.size == winners.size
+    and every winner in winners { has_queued(season_id, winner, :promoted) }
+}
+
 // Sends what's queued until the server stops.
 pub fn send_all() {
   Outbox {}.run_calls(database, :one_peer, job => send(job.value))

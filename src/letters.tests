@@ -1,7 +1,10 @@
 import calls { Seen }
 import server/scenarios { Checkpoint, checkpoint, kill, set_peer, start, wait }
+import ../share/hiking { Outcome }
 import ./account { joined, signed_in }
-import ./fixtures { lake, party_of, trip_on }
+import ./fixtures { lake, party_of, pass, ridge, trip_on }
+import ./huts { resize }
+import ./lottery { draw_as_it_stands }
 import ./main { play }
 import ./parties { enter }
 import ./results { drawn_summer }
@@ -28,6 +31,49 @@ test "each leader hears their result, and only the lucky one hears of freed bunk
     before_growth = checkpoint()
     drawn.resize_pass(6)
     expect drawn.names.map(name => news_for(name, before_growth)) == [[], [], [], [:promoted]]
+  })
+}
+
+test "when one change gives several parties a trip, each hears once, even after an outage"
+    with scenarios {
+  play(() => {
+    drawn = drawn_summer()
+    wait(5s)
+    set_peer("smtp", :down)
+    drawn.resize_pass(6)
+    drawn.resize_pass(7)  // This gives nobody anything new.
+    wait(1m)
+    kill()
+    since = checkpoint()
+    set_peer("smtp", :ok)
+    start([])
+    wait(10m)
+    expect drawn.names.map(name => news_for(name, since)) == [[], [], [:promoted], [:promoted]]
+  })
+}
+
+test "a large party's decline is news to each of the small ones that take its bunks"
+    with scenarios {
+  play(() => {
+    (warden, ann) = (signed_in("admin"), joined("ann"))
+    id = open_summer(warden)
+    enter(ann, id, party_of(10, [trip_on(5, [lake])]))
+    for name in ["bo", "cy"] {
+      enter(joined(name), id, party_of(2, [trip_on(5, [lake, pass])]))
+    }
+
+    enter(joined("di"), id, party_of(6, [trip_on(5, [lake, ridge])]))
+
+    // Whatever the order, Ann's party is the only one that fits at the draw.
+    for hut_id in [pass, ridge] { resize(warden, id, hut_id, 1) }
+    draw_as_it_stands(warden, id)
+    resize(warden, id, pass, 4)
+    wait(5s)
+
+    since = checkpoint()
+    ann.send(Server.results.give_up(id, Seen.of(Outcome.awarded(0))))
+    expect ["ann", "bo", "cy", "di"].map(name => news_for(name, since))
+      == [[], [:promoted], [:promoted], []]
   })
 }
 

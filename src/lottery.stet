@@ -6,6 +6,7 @@ import server/private_rows { Private }
 import ../share/calendar { Schedule }
 import ../share/hiking { Hut }
 import ./access
+import ./allotment { Place }
 import ./draws { Draw }
 import ./letters
 import ./state { State }
@@ -28,6 +29,12 @@ data Drawing { season_id: Text, seen: Seen<Terms>, seed: List<u8>, today: Date }
 
 Drawing is backend.Change {
   fn save(self, warden: Staff, edit db: State, edit tx: Tx) {
+    // Each leader is sent one letter, which says whether they won.
+    claim if succeeds {
+      letters.queue.calls.size == db.places_in(@season_id).size
+        and every place in db.places_in(@season_id) { has_told_result(place, @season_id) }
+    }
+
     season = access.managed_season(db, warden, @season_id)
     if db.draws.has(@season_id) {
       fail calls.invalid("The order has already been drawn, and can't be drawn again.")
@@ -39,9 +46,16 @@ Drawing is backend.Change {
 
     drawn = Draw(entries, @seed, season.huts, tx.now, @today)
     db.draws.insert(@season_id, Private(@season_id, drawn))
-    for place in drawn.places {
+    for done, place in drawn.places {
+      invariant every i in 0..done { has_told_result(drawn.places[i], @season_id) }
+
       news: letters.News = if place.outcome is :waiting { :waitlisted } else { :won }
       letters.queue(edit tx, @season_id, place.leader_id, news)
     }
   }
+}
+
+spec fn has_told_result(place: Place, season_id: Str) -> Bool {
+  news: letters.News = if place.outcome is :awarded(_) { :won } else { :waitlisted }
+  letters.has_queued(season_id, place.leader_id, news)
 }

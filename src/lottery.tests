@@ -17,6 +17,13 @@ pub fn draw_order(warden: TestClient, season_id: Str) {
   warden.send(Server.lottery.draw(season_id, summer_terms()))
 }
 
+// For a season whose dates or huts aren't the usual ones.
+pub fn draw_as_it_stands(warden: TestClient, season_id: Str) {
+  season = warden.send(Server.seasons.get(season_id))
+  terms = Terms { schedule: season.schedule, huts: season.huts }
+  warden.send(Server.lottery.draw(season_id, Seen.of(terms)))
+}
+
 fn trio() -> Party { party_of(3, [trip_on(5, [lake, pass])]) }
 
 test "a draw takes a warden, a party, and the huts that the warden saw" with scenarios {

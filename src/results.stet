@@ -3,6 +3,7 @@ import calls { Seen }
 import server/backend { Now, ServerZone, Tx, User }
 import ../share/hiking { Outcome }
 import ./access
+import ./draws { promoted }
 import ./letters
 import ./standings { Standing }
 import ./state { State }
@@ -22,6 +23,11 @@ export mutation give_up(
   season_id: Text,
   seen: Seen<Outcome>,
 ) {
+  claim if succeeds {
+    lucky = promoted((old db).places_in(season_id), db.places_in(season_id))
+    letters.has_told_just(lucky, season_id)
+  }
+
   today = zone.to_local(now).date
   standing = access.own_standing(db, user, season_id, today)
     else fail calls.not_found("You have no place in that draw.")
@@ -34,9 +40,7 @@ export mutation give_up(
     fail calls.invalid("It's too late for that, since the first night has passed.")
   }
 
-  for winner in access.give_up_own_place(edit db, user, season_id, today) {
-    letters.queue(edit tx, season_id, winner, :promoted)
-  }
-
+  winners = access.give_up_own_place(edit db, user, season_id, today)
+  letters.queue_promotions(edit tx, season_id, winners)
   prove if (old db).is_within_bunks(season_id) { db.is_within_bunks(season_id) }
 }

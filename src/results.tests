@@ -1,10 +1,10 @@
 import tasks
 import test_tabs { becomes_true, css }
 import server/scenarios { TestClient, day, kill, start, wait }
-import ../share/hiking { Bunks, HutDetails, Party }
+import ../share/hiking { Bunks, Party }
 import ./account { joined, signed_in }
 import ./fixtures { lake, party_of, pass, ridge, trip_on }
-import ./huts
+import ./huts { resize }
 import ./lottery { draw_order }
 import ./main { play }
 import ./parties { enter }
@@ -46,13 +46,7 @@ pub fn Drawn.give_up(self, at: Int, seen: Outcome) {
   @leaders[at].send(Server.results.give_up(@id, Seen.of(seen)))
 }
 
-pub fn Drawn.resize_pass(self, bunks: Bunks) {
-  details = copy @warden.send(Server.seasons.get(@id)).huts[1].details
-  _ = @warden.send(Server.huts.update(@id, pass, calls.Edit.of(details, HutDetails {
-    ..details,
-    bunks,
-  })))
-}
+pub fn Drawn.resize_pass(self, bunks: Bunks) { resize(@warden, @id, pass, bunks) }
 
 // Sessions end meanwhile, so everyone signs in again.
 pub fn Drawn.wait_days(edit self, count: Int) {

@@ -9,7 +9,7 @@ import server/saved_state
 import server/store
 import ../share/calendar { Schedule }
 import ../share/hiking { Hut, Outcome, Party }
-import ./allotment
+import ./allotment { Place }
 import ./draws { Draw }
 import ./roles { Role }
 

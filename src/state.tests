@@ -1,6 +1,5 @@
 // These tests break each rule on purpose. The mutations never do, so nothing else would notice if a
 // rule were weakened or removed.
-import ./allotment { Place }
 import ./fixtures { lake, party_of, summer, three_huts, trip_on }
 
 fn with_season() -> State {
