@@ -1,7 +1,6 @@
 // How a warden draws a season's order.
 import calls { Seen }
-import time { Date }
-import server/backend { After, Now, ServerZone, Staff, Tx }
+import server/backend { After, ServerZone, Staff, Tx }
 import server/private_rows { Private }
 import ../share/calendar { Schedule }
 import ../share/hiking { Hut }
@@ -14,18 +13,18 @@ import ./state { State }
 // What the warden was looking at when they chose to draw. More parties may enter meanwhile.
 pub data Terms { schedule: Schedule, huts: List<Hut> }
 
-// A transaction can't use a port, so the random bytes are fetched before it.
+// A transaction can't use a port, so the random bytes are fetched before it. The date isn't, since
+// the day may end while the change waits its turn.
 export mutation draw(
   _: Staff,
-  now: Now,
   zone: ServerZone,
   season_id: Text,
   seen: Seen<Terms>,
 ) -> After<Drawing, ()> {
-  After(Drawing { season_id, seen, seed: Random.bytes(32), today: zone.to_local(now).date })
+  After(Drawing { season_id, seen, seed: Random.bytes(32), zone })
 }
 
-data Drawing { season_id: Text, seen: Seen<Terms>, seed: List<u8>, today: Date }
+data Drawing { season_id: Text, seen: Seen<Terms>, seed: List<u8>, zone: ServerZone }
 
 Drawing is backend.Change {
   fn save(self, warden: Staff, edit db: State, edit tx: Tx) {
@@ -44,7 +43,7 @@ Drawing is backend.Change {
     entries = access.parties(db, warden, @season_id)
     if entries.is_empty() { fail calls.invalid("No party has entered yet.") }
 
-    drawn = Draw(entries, @seed, season.huts, tx.now, @today)
+    drawn = Draw(entries, @seed, season.huts, tx.now, @zone.to_local(tx.now).date)
     db.draws.insert(@season_id, Private(@season_id, drawn))
     for done, place in drawn.places {
       invariant every i in 0..done { has_told_result(drawn.places[i], @season_id) }

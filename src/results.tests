@@ -48,9 +48,14 @@ pub fn Drawn.give_up(self, at: Int, seen: Outcome) {
 
 pub fn Drawn.resize_pass(self, bunks: Bunks) { resize(@warden, @id, pass, bunks) }
 
-// Sessions end meanwhile, so everyone signs in again.
 pub fn Drawn.wait_days(edit self, count: Int) {
   wait(day * count)
+  @sign_in_again()
+}
+
+// Sessions end during a long wait.
+pub fn Drawn.sign_in_again(edit self) {
+  @warden = signed_in("admin")
   @leaders = @names.map(name => signed_in(name))
 }
 

@@ -1,0 +1,120 @@
+// A draw, a decline and added bunks each go by the date at the huts. These try each on both sides
+// of a midnight, in one zone where UTC is still on the day before, and one where it's on the next.
+import tasks
+import server/scenarios { TestClient, day, set_disk_fault, start, wait }
+import ../share/hiking { Outcome }
+import ./account { joined, signed_in }
+import ./fixtures { july, lake, party_of, trip_on }
+import ./huts { resize }
+import ./lottery { draw_order }
+import ./main { play }
+import ./parties { enter }
+import ./results { drawn_summer }
+import ./seasons { open_summer }
+
+table Region | setting: Str | hours_ahead: Int {
+  japan      | "TZ=JST-9"   | 9
+  hawaii     | "TZ=HST10"   | -10
+}
+
+// Call this within minutes of a scene's start, at 09:00 UTC on March 1. It waits until about half
+// an hour before that day in July begins, or until half an hour after.
+fn Region.wait_for_july(self, day_in_july: Int, has_begun: Bool) {
+  midnight = day * (121 + day_in_july) - 1h * (9 + @hours_ahead)
+  wait(if has_begun { midnight + 30m } else { midnight - 30m })
+}
+
+fn enter_with_fallback(leader: TestClient, season_id: Str) {
+  enter(leader, season_id, party_of(2, [
+    trip_on(2, [lake]),
+    trip_on(5, [lake]),
+    trip_on(6, [lake]),
+  ]))
+}
+
+fn outcome_of(name: Str, season_id: Str) -> Outcome? {
+  signed_in(name).send(Server.results.mine(season_id))?.outcome
+}
+
+test "a draw in mid-season only awards trips that start tomorrow or later" with scenarios {
+  (region, has_begun) = (each(Region.japan, Region.hawaii), each(false, true))
+  play(() => {
+    start([Text(region.setting)])
+    id = open_summer(signed_in("admin"))
+    enter_with_fallback(joined("ann"), id)
+    region.wait_for_july(5, has_begun)
+    draw_order(signed_in("admin"), id)
+    expect outcome_of("ann", id) == :awarded(if has_begun { 2 } else { 1 })
+  })
+}
+
+test "a draw that's asked for before midnight and saved after it goes by the new day"
+    with scenarios {
+  play(() => {
+    id = open_summer(signed_in("admin"))
+    enter_with_fallback(joined("ann"), id)
+    wait(day * 125)
+    warden = signed_in("admin")
+    wait(july(5).start_of_day() - Clock.now() - 1s)
+
+    // The draw has to wait its turn behind another change.
+    set_disk_fault(:slow(2s))
+    tasks.all(
+      () => resize(warden, id, lake, 10),
+      () => {
+        wait(200ms)
+        draw_order(warden, id)
+      },
+    )
+    set_disk_fault(:ok)
+    expect outcome_of("ann", id) == :awarded(2)
+  })
+}
+
+test "a trip that's declined on its eve is passed on, and one declined on its day isn't"
+    with scenarios {
+  (region, has_begun) = (each(Region.japan, Region.hawaii), each(false, true))
+  play(() => {
+    start([Text(region.setting)])
+    var drawn = drawn_summer()
+    region.wait_for_july(5, has_begun)
+    drawn.sign_in_again()
+    obstacles = drawn.leaders[2].send(Server.results.mine(drawn.id))?.obstacles
+    expect obstacles == some([if has_begun { :too_late } else { :full_on([1]) }, :full_on([1])])
+    drawn.give_up(0, :awarded(0))
+    heir: Outcome = if has_begun { :waiting } else { :awarded(0) }
+    expect drawn.outcomes() == [:declined(0), :awarded(1), heir, :waiting]
+  })
+}
+
+test "a trip can be declined until its first day ends" with scenarios {
+  (region, has_begun) = (each(Region.japan, Region.hawaii), each(false, true))
+  play(() => {
+    start([Text(region.setting)])
+    var drawn = drawn_summer()
+    region.wait_for_july(6, has_begun)
+    drawn.sign_in_again()
+    if has_begun {
+      expect drawn.give_up(0, :awarded(0)) fails e and e.message.contains("too late")
+    } else {
+      drawn.give_up(0, :awarded(0))
+    }
+
+    own: Outcome = if has_begun { :awarded(0) } else { :declined(0) }
+    expect drawn.outcomes() == [own, :awarded(1), :waiting, :waiting]
+  })
+}
+
+test "bunks that are added in mid-season only go to trips that start tomorrow or later"
+    with scenarios {
+  (region, has_begun) = (each(Region.japan, Region.hawaii), each(false, true))
+  play(() => {
+    start([Text(region.setting)])
+    var drawn = drawn_summer()
+    region.wait_for_july(5, has_begun)
+    drawn.sign_in_again()
+    drawn.resize_pass(6)
+    expect drawn.outcomes()[2..]
+      == if has_begun { [:awarded(1), :waiting] } else { [:awarded(0), :awarded(1)] }
+  })
+}
