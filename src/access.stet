@@ -8,7 +8,7 @@ import ../share/hiking { Party }
 import ./draws { Draw, promoted }
 import ./roles { Role }
 import ./standings { Standing }
-import ./state { Season, State }
+import ./state { Season, State, is_served_on, only_outcomes_changed }
 
 // ## Seasons
 
@@ -76,12 +76,22 @@ pub fn whole_draw(db: State, warden: Staff, season_id: Str) -> Draw? {
 
 // A leader never gets the draw itself, but only what it means for them.
 pub fn own_standing(db: State, user: User, season_id: Str, today: Date) -> Standing? {
+  claim if succeeds {
+    (result is not none) == db.places_in(season_id).any(place => place.leader_id == user.id)
+  }
+
   draw = try open_draw(db, season_id)
   standings.standing_of(draw.places, user.id, season(db, user, season_id).huts, today)
 }
 
 // Returns the leaders who got a trip as a result, so that they can be told.
 pub fn give_up_own_place(edit db: State, user: User, season_id: Str, today: Date) -> List<Text> {
+  claim if succeeds { only_outcomes_changed(old db, db, season_id, user.id) }
+  claim if succeeds and (old db).is_within_bunks(season_id) { db.is_within_bunks(season_id) }
+  claim if succeeds and (old db).places_in(season_id).any(place => place.leader_id == user.id) {
+    is_served_on(today, old db, db, season_id)
+  }
+
   claim if succeeds {
     result == promoted((old db).places_in(season_id), db.places_in(season_id))
   }

@@ -1,5 +1,7 @@
 // The heart of the lottery: given an order, who gets which trip. The draw, a decline and added
 // bunks all end in the same call of `allot`.
+part allotment_proofs
+
 import time { Date }
 import ../share/hiking { Hut, Outcome, Party, Stay, Trip, bunks_in }
 import ./occupancy { Occupancy }
@@ -96,37 +98,6 @@ pub spec fn nobody_waits_needlessly(places: [Place], huts: [Hut], today: Date) -
   }
 }
 
-pub proof fn serving_leaves_nobody_beside_free_bunks(
-  before: [Place],
-  after: [Place],
-  huts: [Hut],
-  today: Date,
-) {
-  require is_served_in_order(before, after, huts, today)
-  claim nobody_waits_needlessly(after, huts, today)
-
-  // A night that was full at a party's turn stays full, since those behind it only take more bunks.
-  prove every i in 0..after.size {
-    every stay: Stay {
-      guests(after[..i], stay) + guests(before[i..], stay) <= guests(after, stay)
-    }
-  } by {
-    guests_only_grow(before, after, i)
-  }
-}
-
-proof fn guests_only_grow(before: [Place], after: [Place], turn: Int) {
-  require 0 <= turn <= before.size and after.size == before.size
-  require every i in 0..before.size { is_kept(before[i], after[i]) }
-  claim every stay: Stay {
-    guests(after[..turn], stay) + guests(before[turn..], stay) <= guests(after, stay)
-  }
-
-  decreases before.size - turn
-
-  if turn < before.size { guests_only_grow(before, after, turn + 1) }
-}
-
 pub fn occupancy_of(places: [Place]) -> Occupancy {
   claim every stay: Stay { result.at(stay) == guests(places, stay) }
 
@@ -173,6 +144,18 @@ pub fn allot(places: [Place], huts: [Hut], today: Date) -> List<Place> {
   }
 
   served
+}
+
+// Tests `is_served_in_order`, for the rules on saved data.
+pub fn follows_the_order(before: [Place], after: [Place], huts: [Hut], today: Date) -> Bool {
+  claim result == is_served_in_order(before, after, huts, today)
+
+  fair = allot(before, huts, today)
+  prove if is_served_in_order(before, after, huts, today) { after == fair } by {
+    serving_has_one_result(before, after, fair, huts, today, before.size)
+  }
+
+  after == fair
 }
 
 fn best_choice(party: Party, taken: Occupancy, huts: [Hut], today: Date) -> Size? {

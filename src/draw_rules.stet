@@ -2,6 +2,8 @@
 // mutations only use them in claims.
 part of state
 
+import ./fairness
+
 fn opened<T>(stored: Private<T>) -> read T {
   from stored
 
@@ -62,4 +64,66 @@ fn State.has_enough_bunks(self, season_id: Str) -> Bool {
 
 fn keeps_enough_bunks(before: State, after: State, season_id: Str) -> Bool {
   after.has_enough_bunks(season_id) or not before.has_enough_bunks(season_id)
+}
+
+// Whether a change on this day has served the season's waiting parties in order.
+pub spec fn is_served_on(today: Date, before: State, after: State, season_id: Str) -> Bool {
+  season = after.seasons.row(season_id) else return true
+  draw = after.draws.row(season_id) else return true
+  if before.draws.row(season_id) is some(earlier) {
+    fairness.is_fair_change(opened(earlier).places, opened(draw).places, season.huts, today)
+  } else {
+    fairness.is_fair_start(opened(draw).places, season.huts, today)
+  }
+}
+
+fn serves_on(today: Date, before: State, after: State, season_id: Str) -> Bool {
+  claim result == is_served_on(today, before, after, season_id)
+
+  season = after.seasons.get(season_id) else return true
+  draw = after.draws.get(season_id) else return true
+  if before.draws.get(season_id) is some(earlier) {
+    fairness.changes_fairly(opened(earlier).places, opened(draw).places, season.huts, today)
+  } else {
+    fairness.starts_fairly(opened(draw).places, season.huts, today)
+  }
+}
+
+// The same for a change at this time, in whichever time zone.
+pub spec fn is_served_at(now: Moment, before: State, after: State, season_id: Str) -> Bool {
+  any today: Date {
+    local_date.is_possible(today, now) and is_served_on(today, before, after, season_id)
+  }
+}
+
+fn serves_in_order(now: Moment, before: State, after: State, season_id: Str) -> Bool {
+  claim result == is_served_at(now, before, after, season_id)
+
+  (yesterday, today, tomorrow) = (time.date(now - 24h), time.date(now), time.date(now + 24h))
+  prove local_date.is_possible(today, now)
+    and local_date.is_possible(tomorrow, now)
+    and local_date.is_possible(yesterday, now)
+  serves_on(today, before, after, season_id)
+    or serves_on(tomorrow, before, after, season_id)
+    or serves_on(yesterday, before, after, season_id)
+}
+
+// Whether nothing has changed but outcomes in this season's draw, and only this user has lost by
+// it.
+pub spec fn only_outcomes_changed(
+  before: State,
+  after: State,
+  season_id: Str,
+  user_id: Str,
+) -> Bool {
+  identical(after.names, before.names)
+    and identical(after.seasons, before.seasons)
+    and identical(after.parties, before.parties)
+    and after.draws.differs_only_at(before.draws, season_id)
+    and match (before.draws.row(season_id), after.draws.row(season_id)) {
+      (some(first), some(later)) => has_same_order(opened(first), opened(later))
+        and others_lose_nothing(opened(first), opened(later), user_id)
+      (none, none) => true
+      else => false
+    }
 }

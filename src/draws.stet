@@ -3,20 +3,10 @@ import sha256
 import time { Date }
 import ../share/hiking { Hut, Outcome, Party, Stay }
 import ./allotment { Place, allot, guests, is_kept, is_served_in_order, is_within_bunks }
+import ./fairness { all_waiting, is_fair_change, is_fair_start, with_departures }
 import ./state { has_same_order, others_lose_nothing }
 
 pub data Draw { drawn_at: Moment, places: List<Place> }
-
-pub spec fn all_waiting(places: [Place]) -> [Place] {
-  places.map(place => Place { ..place, outcome: :waiting })
-}
-
-// The places as they were `before`, except that those who have given up `after` hold nothing.
-pub spec fn with_departures(before: [Place], after: [Place]) -> [Place] {
-  range_list(0, before.size).map(i => {
-    if i < after.size and after[i].outcome is :declined(_) | :left { after[i] } else { before[i] }
-  })
-}
 
 // The leaders who were waiting and now have a trip, in the drawn order.
 pub spec fn promoted(before: [Place], after: [Place]) -> [Text] {
@@ -39,12 +29,12 @@ pub fn Draw.new(
 ) -> Draw {
   claim is_within_bunks(result.places, huts)
 
-  // Every party gets one place, and starts out waiting, so none has declined or left.
+  // Every party gets exactly one place.
   claim is_permutation(
     all_waiting(result.places),
     entries.map(((leader_id, party)) => Place { leader_id, party, outcome: :waiting }),
   )
-  claim is_served_in_order(all_waiting(result.places), result.places, huts, today)
+  claim is_fair_start(result.places, huts, today)
 
   waiting = entries.map(((leader_id, party)) => Place { leader_id, party })
   order = shuffled(waiting, seed)
@@ -68,9 +58,11 @@ pub fn Draw.offer_bunks(edit self, huts: [Hut], today: Date) -> List<Text> {
   claim if is_within_bunks(old @places, huts) { is_within_bunks(@places, huts) }
   claim @drawn_at == old @drawn_at
   claim is_served_in_order(old @places, @places, huts, today)
+  claim is_fair_change(old @places, @places, huts, today)
   claim result == promoted(old @places, @places)
 
   served = allot(@places, huts, today)
+  prove with_departures(@places, served) == @places
   var winners = List<Text>()
   for at, place in served {
     if place.outcome != @places[at].outcome { winners.push(place.leader_id) }
@@ -92,7 +84,7 @@ pub fn Draw.give_up(edit self, leader_id: Str, huts: [Hut], today: Date) -> List
       :awarded(choice) => @places[own].outcome == :declined(choice)
       :waiting => @places[own].outcome is :left
       else => @places[own].outcome == (old @places)[own].outcome
-    } and is_served_in_order(with_departures(old @places, @places), @places, huts, today)
+    } and is_fair_change(old @places, @places, huts, today)
   } else {
     self == old self
   }

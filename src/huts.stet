@@ -2,14 +2,15 @@
 import calls { Edit, Seen }
 import time { Date }
 import unicode
-import server/backend { Now, ServerZone, Staff, Tx }
+import server/backend { ServerZone, Staff, Tx }
 import server/private_rows { Private }
 import ../share/hiking { Hut, HutDetails }
 import ./access
 import ./allotment
 import ./draws { Draw, promoted }
 import ./letters
-import ./state { Season, State }
+import ./local_date
+import ./state { Season, State, is_served_on, only_outcomes_changed }
 
 const max_huts = 100
 
@@ -31,12 +32,15 @@ export mutation update(
   warden: Staff,
   edit db: State,
   edit tx: Tx,
-  now: Now,
   zone: ServerZone,
   season_id: Text,
   hut_id: Int,
   change: Edit<HutDetails>,
 ) -> HutDetails {
+  claim if succeeds {
+    is_served_on(zone.to_local(tx.now).date, old db, db, season_id)
+  }
+
   claim if succeeds {
     lucky = promoted((old db).places_in(season_id), db.places_in(season_id))
     letters.has_told_just(lucky, season_id)
@@ -45,15 +49,25 @@ export mutation update(
   var season = access.managed_season(db, warden, season_id)
   details = edit_hut(edit season, hut_id, change)
   db.seasons.put(season_id, season)
-  winners = apply_to_draw(edit db, warden, season_id, zone.to_local(now).date)
-  prove db.is_within_bunks(season_id)
+  winners = apply_to_draw(edit db, warden, season_id, local_date.at(tx.now, zone))
   letters.queue_promotions(edit tx, season_id, winners)
+
+  // This is the form that `State.rules` needs.
+  prove state.is_served_at(tx.now, old db, db, season_id)
   details
 }
 
 // After the draw, this refuses to take away bunks that are in use, and offers any new ones. It
 // returns the leaders who got a trip.
 fn apply_to_draw(edit db: State, warden: Staff, season_id: Str, today: Date) -> List<Text> {
+  claim if succeeds {
+    db.is_within_bunks(season_id) and is_served_on(today, old db, db, season_id)
+  }
+
+  claim if succeeds {
+    every user_id: Text { only_outcomes_changed(old db, db, season_id, user_id) }
+  }
+
   claim if succeeds {
     result == promoted((old db).places_in(season_id), db.places_in(season_id))
   }

@@ -8,7 +8,8 @@ import ./access
 import ./allotment { Place }
 import ./draws { Draw }
 import ./letters
-import ./state { State }
+import ./local_date
+import ./state { State, is_served_on }
 
 // What the warden was looking at when they chose to draw. More parties may enter meanwhile.
 pub data Terms { schedule: Schedule, huts: List<Hut> }
@@ -28,11 +29,12 @@ data Drawing { season_id: Text, seen: Seen<Terms>, seed: List<u8>, zone: ServerZ
 
 Drawing is backend.Change {
   fn save(self, warden: Staff, edit db: State, edit tx: Tx) {
-    // Each leader is sent one letter, which says whether they won.
     claim if succeeds {
-      letters.queue.calls.size == db.places_in(@season_id).size
-        and every place in db.places_in(@season_id) { has_told_result(place, @season_id) }
+      db.draws.has(@season_id) and is_served_on(@zone.to_local(tx.now).date, old db, db, @season_id)
     }
+
+    claim if succeeds { db.is_within_bunks(@season_id) }
+    claim if succeeds { has_told_results(db.places_in(@season_id), @season_id) }
 
     season = access.managed_season(db, warden, @season_id)
     if db.draws.has(@season_id) {
@@ -43,15 +45,28 @@ Drawing is backend.Change {
     entries = access.parties(db, warden, @season_id)
     if entries.is_empty() { fail calls.invalid("No party has entered yet.") }
 
-    drawn = Draw(entries, @seed, season.huts, tx.now, @zone.to_local(tx.now).date)
+    drawn = Draw(entries, @seed, season.huts, tx.now, local_date.at(tx.now, @zone))
     db.draws.insert(@season_id, Private(@season_id, drawn))
-    for done, place in drawn.places {
-      invariant every i in 0..done { has_told_result(drawn.places[i], @season_id) }
-
-      news: letters.News = if place.outcome is :waiting { :waitlisted } else { :won }
-      letters.queue(edit tx, @season_id, place.leader_id, news)
-    }
+    prove db.places_in(@season_id) == drawn.places
+    queue_results(edit tx, @season_id, drawn.places)
   }
+}
+
+fn queue_results(edit tx: Tx, season_id: Str, places: [Place]) {
+  claim has_told_results(places, season_id)
+
+  for done, place in places {
+    invariant every i in 0..done { has_told_result(places[i], season_id) }
+
+    news: letters.News = if place.outcome is :awarded(_) { :won } else { :waitlisted }
+    letters.queue(edit tx, season_id, place.leader_id, news)
+  }
+}
+
+// Whether each leader has been sent one letter, which says whether they won.
+spec fn has_told_results(places: [Place], season_id: Str) -> Bool {
+  letters.queue.calls.size == places.size
+    and every place in places { has_told_result(place, season_id) }
 }
 
 spec fn has_told_result(place: Place, season_id: Str) -> Bool {

@@ -5,8 +5,9 @@ import ../share/hiking { Outcome }
 import ./access
 import ./draws { promoted }
 import ./letters
+import ./local_date
 import ./standings { Standing }
-import ./state { State }
+import ./state { State, is_served_on }
 
 export query mine(user: User, db: State, now: Now, zone: ServerZone, season_id: Text) -> Standing? {
   access.own_standing(db, user, season_id, zone.to_local(now).date)
@@ -18,17 +19,20 @@ export mutation give_up(
   user: User,
   edit db: State,
   edit tx: Tx,
-  now: Now,
   zone: ServerZone,
   season_id: Text,
   seen: Seen<Outcome>,
 ) {
+  claim if succeeds and not identical(db, old db) {
+    is_served_on(zone.to_local(tx.now).date, old db, db, season_id)
+  }
+
   claim if succeeds {
     lucky = promoted((old db).places_in(season_id), db.places_in(season_id))
     letters.has_told_just(lucky, season_id)
   }
 
-  today = zone.to_local(now).date
+  today = local_date.at(tx.now, zone)
   standing = access.own_standing(db, user, season_id, today)
     else fail calls.not_found("You have no place in that draw.")
   if standing.outcome is :declined(_) | :left { return }
@@ -42,5 +46,7 @@ export mutation give_up(
 
   winners = access.give_up_own_place(edit db, user, season_id, today)
   letters.queue_promotions(edit tx, season_id, winners)
-  prove if (old db).is_within_bunks(season_id) { db.is_within_bunks(season_id) }
+
+  // This is the form that `State.rules` needs.
+  prove state.is_served_at(tx.now, old db, db, season_id)
 }

@@ -3,6 +3,7 @@
 part draw_rules
 
 import calls
+import time { Date }
 import server/members
 import server/private_rows { Private }
 import server/saved_state
@@ -11,6 +12,7 @@ import ../share/calendar { Schedule }
 import ../share/hiking { Hut, Outcome, Party }
 import ./allotment { Place }
 import ./draws { Draw }
+import ./local_date
 import ./roles { Role }
 
 // A form shows the message that follows each `where`.
@@ -115,6 +117,23 @@ pub State is saved_state.Stored {
     ) and seasons.all_changes(before.seasons, (id, _, _) => keeps_enough_bunks(before, after, id))
     kept_never_overfills = tx.keeps_rule("no hut has more guests than bunks", never_overfills)
     proved require kept_never_overfills
+
+    // Added bunks have to be offered too, so a change to the huts counts even if the draw is left
+    // alone.
+    now = tx.now
+    is_fair = orders.all_changes(
+      before.draws,
+      (id, _, _) => serves_in_order(now, before, after, id),
+    )
+      and seasons.all_changes(before.seasons, (id, old_season, season) => {
+        old_season is none
+          or season?.huts == old_season?.huts
+          or serves_in_order(now, before, after, id)
+      })
+
+    kept_is_fair =
+      tx.keeps_rule("in the drawn order, each waiting party gets its best trip that fits", is_fair)
+    proved require kept_is_fair
   }
 
   // These run after every change too, and on all the rows when a new release starts.

@@ -1,6 +1,6 @@
 // These tests break each rule on purpose. The mutations never do, so nothing else would notice if a
 // rule were weakened or removed.
-import ./fixtures { lake, party_of, summer, three_huts, trip_on }
+import ./fixtures { july, lake, party_of, summer, three_huts, trip_on }
 
 fn with_season() -> State {
   var db = State {}
@@ -11,17 +11,17 @@ fn with_season() -> State {
 // Lake has room for one of these.
 fn six_at_lake() -> Party { party_of(6, [trip_on(5, [lake])]) }
 
-fn with_parties() -> State {
+fn with_parties(party: Party = six_at_lake()) -> State {
   var db = with_season()
   for leader in ["ann", "bo"] {
-    db.parties.insert(("summer", leader), Private(leader, six_at_lake()))
+    db.parties.insert(("summer", leader), Private(leader, party))
   }
 
   db
 }
 
-fn set_order(edit db: State, order: [(Str, Outcome)]) {
-  places = order.map(((leader_id, outcome)) => Place { leader_id, party: six_at_lake(), outcome })
+fn set_order(edit db: State, order: [(Str, Outcome)], party: Party = six_at_lake()) {
+  places = order.map(((leader_id, outcome)) => Place { leader_id, party, outcome })
   db.draws.put("summer", Private("summer", Draw { drawn_at: Moment.epoch(), places }))
 }
 
@@ -34,9 +34,14 @@ fn with_draw() -> State {
 }
 
 // Returns the name of the rule that this edit breaks, if any. The user "warden" has that role.
-fn broken_rule(before: State, user_id: Str, make_edit: fn(edit State)) -> Text? {
+fn broken_rule(
+  before: State,
+  user_id: Str,
+  make_edit: fn(edit State),
+  now: Moment = Moment.epoch(),
+) -> Text? {
   role = if user_id == "warden" { Role.warden } else { Role.leader }
-  var after = copy before, tx = saved_state.fake_tx(user_id, Moment.epoch(), role.rank())
+  var after = copy before, tx = saved_state.fake_tx(user_id, now, role.rank())
   make_edit(edit after)
   saved_state.run_rules(before, after, edit tx)
   tx.broken_rule.map(rule => "{rule.text()}")
@@ -128,4 +133,59 @@ test "only its leader gives up a trip or a place, and that's for good" {
   var later = with_draw()
   set_order(edit later, without_bo)
   expect broken_rule(later, "bo", draw_fairly) == rule
+}
+
+const in_order = "in the drawn order, each waiting party gets its best trip that fits"
+
+fn with_fallback() -> Party { party_of(6, [trip_on(5, [lake]), trip_on(9, [lake])]) }
+
+test "of all the outcomes that a new draw could have, only the fair one is accepted" {
+  outcomes: List<Outcome> = [:waiting, :awarded(0), :awarded(1), :declined(0), :declined(1), :left]
+  for first in outcomes {
+    for second in outcomes {
+      order: List<(Str, Outcome)> = [("ann", first), ("bo", second)]
+      broken = broken_rule(
+        with_parties(party: with_fallback()),
+        "warden",
+        db => set_order(edit db, order, party: with_fallback()),
+      )
+      match (first, second) {
+        (:awarded(0), :awarded(1)) => expect broken is none
+        (:awarded(a), :awarded(b)) if a == b => expect broken == "no hut has more guests than bunks"
+        else => expect broken == in_order
+      }
+    }
+  }
+}
+
+test "declined bunks have to go to the first waiting party" {
+  var before = with_parties()
+  before.parties.insert(("summer", "cy"), Private("cy", six_at_lake()))
+  set_order(edit before, [("ann", :awarded(0)), ("bo", :waiting), ("cy", :waiting)])
+  cases: List<(Outcome, Outcome, Str?)> = [
+    (:awarded(0), :waiting, none),
+    (:waiting, :awarded(0), in_order),
+    (:waiting, :waiting, in_order),
+  ]
+  for (second, third, rule) in cases {
+    order: List<(Str, Outcome)> = [("ann", :declined(0)), ("bo", second), ("cy", third)]
+    expect broken_rule(before, "ann", db => set_order(edit db, order)) == rule
+  }
+}
+
+fn enlarge_lake(edit db: State) {
+  _ = db.seasons.update("summer", season => { season.huts[0].details.bunks = 12 })
+}
+
+fn enlarge_and_offer(edit db: State) {
+  enlarge_lake(edit db)
+  set_order(edit db, [("ann", :awarded(0)), ("bo", :awarded(0))])
+}
+
+test "added bunks have to be offered, unless the trip's day has come in every time zone" {
+  (early, late) = (july(4).start_of_day() - 1s, july(6).start_of_day())
+  expect broken_rule(with_draw(), "warden", enlarge_and_offer, now: early) is none
+  expect broken_rule(with_draw(), "warden", enlarge_lake, now: early) == in_order
+  expect broken_rule(with_draw(), "warden", enlarge_and_offer, now: late) == in_order
+  expect broken_rule(with_draw(), "warden", enlarge_lake, now: late) is none
 }

@@ -1,0 +1,48 @@
+// What a fair draw is, and a fair change to one. The claims use the spec functions, and
+// `State.rules` runs the tests below them before it saves a draw.
+import time { Date }
+import ../share/hiking { Hut }
+import ./allotment { Place, follows_the_order, is_served_in_order }
+
+// In a new draw every party starts out waiting, so none has declined or left.
+pub spec fn is_fair_start(places: [Place], huts: [Hut], today: Date) -> Bool {
+  opaque
+
+  is_served_in_order(all_waiting(places), places, huts, today)
+}
+
+// Later, the waiting parties are served with the bunks that are free once those who gave up are
+// gone.
+pub spec fn is_fair_change(before: [Place], after: [Place], huts: [Hut], today: Date) -> Bool {
+  opaque
+
+  is_served_in_order(with_departures(before, after), after, huts, today)
+}
+
+pub spec fn all_waiting(places: [Place]) -> [Place] {
+  places.map(place => Place { ..place, outcome: :waiting })
+}
+
+// The places as they were `before`, except that those who have given up `after` hold nothing.
+pub spec fn with_departures(before: [Place], after: [Place]) -> [Place] {
+  range_list(0, before.size).map(i => {
+    if i < after.size and after[i].outcome is :declined(_) | :left { after[i] } else { before[i] }
+  })
+}
+
+pub fn starts_fairly(places: [Place], huts: [Hut], today: Date) -> Bool {
+  claim result == is_fair_start(places, huts, today)
+
+  follows_the_order(places.map(place => Place { ..place, outcome: :waiting }), places, huts, today)
+}
+
+pub fn changes_fairly(before: [Place], after: [Place], huts: [Hut], today: Date) -> Bool {
+  claim result == is_fair_change(before, after, huts, today)
+
+  released = List.filled_by(before.size, at => {
+    if after.get(at)?.outcome is some(:declined(_) | :left) { after[at] } else { before[at] }
+  })
+
+  prove released == with_departures(before, after)
+  follows_the_order(released, after, huts, today)
+}
