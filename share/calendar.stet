@@ -13,6 +13,11 @@ pub fn Schedule.night_count(self) -> Int {
   @last_night.day_number() - @first_night.day_number() + 1
 }
 
+// `night` is a date's `day_number`.
+pub spec fn Schedule.has_night(self, night: Int) -> Bool {
+  @first_night.day_number() <= night <= @last_night.day_number()
+}
+
 pub fn Schedule.overlaps(self, other: Schedule) -> Bool {
   @first_night <= other.last_night and other.first_night <= @last_night
 }

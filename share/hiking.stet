@@ -52,6 +52,9 @@ pub spec fn Trip.includes(self, stay: Stay) -> Bool {
 }
 
 pub fn Trip.is_within(self, schedule: Schedule) -> Bool {
+  // Both the code and the rules call this, so only this claim would notice a mistake in it.
+  claim result == every at in 0..@huts.size { schedule.has_night(@start.day_number() + at) }
+
   schedule.first_night <= @start
     and @start.day_number() + @huts.size - 1 <= schedule.last_night.day_number()
 }
@@ -65,6 +68,10 @@ pub type Ranking = List<Trip> where 1 <= it.size <= max_trips, "Add from 1 to 5 
 pub data Party { name: Name, size: PartySize, trips: Ranking }
 
 pub Party is Json
+
+pub fn Party.is_within(self, schedule: Schedule) -> Bool {
+  @trips.all(trip => trip.is_within(schedule))
+}
 
 // Says why a party of this size could never be given the trip, even with the huts empty.
 pub fn trip_problem(trip: Trip, size: Int, schedule: Schedule, huts: [Hut]) -> Text? {

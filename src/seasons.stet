@@ -86,7 +86,7 @@ export mutation update(
 
   check_schedule(db, season_id, schedule)
   for (_, party) in access.parties(db, warden, season_id) {
-    if not party.trips.all(trip => trip.is_within(schedule)) {
+    if not party.is_within(schedule) {
       fail calls.invalid("Those dates leave out a trip that {party.name} asked for.")
     }
   }

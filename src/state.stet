@@ -1,6 +1,7 @@
 // What the server saves, and the rules that it follows. Rows are held in memory, and each change is
 // synced to a log on disk before the reply is sent.
 part draw_rules
+part season_rules
 
 import calls
 import time { Date }
@@ -138,12 +139,27 @@ pub State is saved_state.Stored {
 
   // These run after every change too, and on all the rows when a new release starts.
   fn invariants(before: State, after: State, edit checks: saved_state.Checks) {
-    are_apart = after.seasons.all_changes(before.seasons, (id, _, changed) => {
+    are_apart = after.seasons.all_changes(before.seasons, (id, earlier, changed) => {
       season = changed else return true
-      after.overlapping_season(id, season.schedule) is none
+      earlier?.schedule == season.schedule or after.overlapping_season(id, season.schedule) is none
     })
 
-    checks.guard_rule("no two seasons share a night", are_apart)
+    kept_are_apart = checks.keeps_rule("no two seasons share a night", are_apart)
+    proved require kept_are_apart
+
+    // Either an entry or a change to its season could leave a trip outside.
+    are_in_season = after.parties.all_changes(before.parties, (key, _, entry) => {
+      after.has_nights_for(key.0, opened(entry else return true))
+    })
+      and after.seasons.all_changes(before.seasons, (id, earlier, changed) => {
+        earlier is none
+          or changed?.schedule == earlier?.schedule
+          or after.has_nights_for_entries(id)
+      })
+
+    kept_are_in_season =
+      checks.keeps_rule("every entered trip lies within its season", are_in_season)
+    proved require kept_are_in_season
 
     is_complete = after.draws.all_changes(before.draws, (id, _, draw) => {
       after.has_each_entry_once(id, opened(draw else return true))
@@ -160,6 +176,12 @@ pub State is saved_state.Stored {
 
 // Finds a season, other than the one with this id, that has one of the schedule's nights.
 pub fn State.overlapping_season(self, id: Str, schedule: Schedule) -> Season? {
+  claim (result is none) == every other_id: Text {
+    if other_id != id and @seasons.row(other_id) is some(other) {
+      not other.schedule.overlaps(schedule)
+    }
+  }
+
   for row in @seasons.all() {
     if row.key() != id and row.value().schedule.overlaps(schedule) { return row.value() }
   }

@@ -1,6 +1,7 @@
 // These tests break each rule on purpose. The mutations never do, so nothing else would notice if a
 // rule were weakened or removed.
-import ./fixtures { july, lake, party_of, summer, three_huts, trip_on }
+import ../share/hiking { Trip }
+import ./fixtures { date, july, lake, party_of, summer, three_huts, trip_on }
 
 fn with_season() -> State {
   var db = State {}
@@ -63,6 +64,36 @@ test "no two seasons share a night" {
   again = Season { schedule: summer() }
   expect broken_rule(with_season(), "warden", db => db.seasons.put("again", again))
     == "no two seasons share a night"
+}
+
+test "every entered trip lies within its season" {
+  rule = "every entered trip lies within its season"
+  cases: List<(Str, Trip, Str?)> = [
+    ("summer", trip_on(1, [lake]), none),
+    ("summer", trip_on(30, [lake, lake]), none),
+    ("summer", trip_on(31, [lake, lake]), rule),
+    ("summer", Trip { start: date("2027-06-30"), huts: [lake, lake] }, rule),
+    ("summer", Trip { start: date("9999-12-31"), huts: [lake, lake] }, rule),
+    ("no such season", trip_on(1, [lake]), rule),
+  ]
+  for (season_id, fallback, broken) in cases {
+    entry = Private("ann", party_of(2, [trip_on(5, [lake]), fallback]))
+    expect broken_rule(with_season(), "ann", db => db.parties.put((season_id, "ann"), entry))
+      == broken
+  }
+
+  before = each(with_parties(), with_draw())
+  expect broken_rule(before, "warden", db => set_nights(edit db, 5, 5)) is none
+  expect broken_rule(before, "warden", db => set_nights(edit db, 1, 4)) == rule
+  expect broken_rule(before, "warden", db => set_nights(edit db, 6, 31)) == rule
+  expect broken_rule(with_parties(), "warden", db => db.seasons.remove("summer")) == rule
+}
+
+fn set_nights(edit db: State, first: Int, last: Int) {
+  _ = db.seasons.update("summer", season => {
+    season.schedule.first_night = july(first)
+    season.schedule.last_night = july(last)
+  })
 }
 
 test "only its leader changes a party, though a warden can remove it" {
