@@ -61,6 +61,8 @@ pub fn party(db: State, warden: Staff, season_id: Str, leader_id: Str) -> Party?
 
 // All of a season's parties, each with its leader's id.
 pub fn parties(db: State, warden: Staff, season_id: Str) -> List<(Text, Party)> {
+  claim every entry in result { db.has_entry(season_id, entry.1) }
+
   db.parties.all()
     .under(season_id)
     .values()

@@ -34,6 +34,7 @@ pub fn Draw.new(
     all_waiting(result.places),
     entries.map(((leader_id, party)) => Place { leader_id, party, outcome: :waiting }),
   )
+  claim every place in result.places { entries.has((place.leader_id, place.party)) }
   claim is_fair_start(result.places, huts, today)
 
   waiting = entries.map(((leader_id, party)) => Place { leader_id, party })

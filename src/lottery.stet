@@ -33,6 +33,10 @@ Drawing is backend.Change {
       db.draws.has(@season_id) and is_served_on(@zone.to_local(tx.now).date, old db, db, @season_id)
     }
 
+    claim if succeeds {
+      every place in db.places_in(@season_id) { db.has_entry(@season_id, place.party) }
+    }
+
     claim if succeeds { db.is_within_bunks(@season_id) }
     claim if succeeds { has_told_results(db.places_in(@season_id), @season_id) }
 

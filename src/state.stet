@@ -10,8 +10,8 @@ import server/private_rows { Private }
 import server/saved_state
 import server/store
 import ../share/calendar { Schedule }
-import ../share/hiking { Hut, Outcome, Party }
-import ./allotment { Place }
+import ../share/hiking { Hut, Outcome, Party, Stay, bunks_in }
+import ./allotment { Place, guests }
 import ./draws { Draw }
 import ./local_date
 import ./roles { Role }
@@ -135,6 +135,14 @@ pub State is saved_state.Stored {
     kept_is_fair =
       tx.keeps_rule("in the drawn order, each waiting party gets its best trip that fits", is_fair)
     proved require kept_is_fair
+
+    // `invariants` tests the rows that changed. These prove that all the rows stay valid.
+    if not tx.skips_proof {
+      proved require if before.seasons_are_apart() { after.seasons_are_apart() }
+      proved require if before.entries_are_in_season() { after.entries_are_in_season() }
+      proved require if before.places_are_entries() { after.places_are_entries() }
+      proved require if before.no_season_overfills() { after.no_season_overfills() }
+    }
   }
 
   // These run after every change too, and on all the rows when a new release starts.
