@@ -12,7 +12,7 @@ The brief doesn't settle these. Each says what the app does today.
 ### Who may see and do what
 - A **visitor** can only join, sign in or reset a password.
 - A **leader** is anyone with an account. They see the published seasons and their huts. They enter, change and withdraw their own party, and see and decline their own trip.
-- A leader never sees another party or its trips. They learn only how many parties there are, how many wait ahead of them, and which nights of their own trips have no room for them.
+- A leader never sees another party or its trips. They learn only how many parties there are, and their own place and result. While they wait, they also learn how many wait ahead of them, and which nights of their own trips have no room for them.
 - A **warden** also sets up seasons and huts, draws the order, and sees every party. Before the draw they can remove an entry, such as a duplicate. They can't change one, or decline for anyone.
 - An **admin** is a warden who also gives out roles.
 

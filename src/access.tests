@@ -10,6 +10,7 @@ import ./lottery { Terms, draw_order }
 import ./main { play }
 import ./parties { enter }
 import ./people { invited }
+import ./privacy { pry }
 import ./results
 import ./seasons { open_summer }
 
@@ -33,13 +34,15 @@ test "only wardens can tell what a leader's email address is" with scenarios {
   set_time_limit(5m)
   two_worlds.run(play, worlds => {
     (admin, (bo, _)) = (signed_in("admin"), invited("bo"))
-    enter(bo, open_summer(admin), party_of(2, [trip_on(5, [lake])]))
+    id = open_summer(admin)
+    enter(bo, id, party_of(2, [trip_on(5, [lake])]))
     _ = worlds.secretly_either(
       owner: admin,
-      outsiders: [bo, anonymous()],
+      outsiders: [copy bo, anonymous()],
       () => admin.post_call(Server.people.invite("Ann", "ann@example.com", :leader)),
       () => admin.post_call(Server.people.invite("Ann", "amy@example.com", :leader)),
     )
+    pry([bo, anonymous()], id)
   })
 }
 
@@ -59,6 +62,7 @@ test "a leader can't tell what another party asked for, or what it won" with sce
     )
     enter(bo, id, party_of(2, [trip_on(5, [lake, pass])], name: "Owls"))
     if is_drawn { draw_order(warden, id) }
+    pry([bo, anonymous()], id)
   })
 }
 

@@ -34,7 +34,7 @@ fn rival(leader_name: Str) -> Party {
   )
 }
 
-fn standing(leader: TestClient, id: Str) -> Standing {
+pub fn standing(leader: TestClient, id: Str) -> Standing {
   leader.send(Server.results.mine(id)) else panic("they have no place")
 }
 

@@ -6,6 +6,9 @@ import ./allotment { Place }
 pub data Standing {
   position: Int,  // The first party's is 1.
   outcome: Outcome,
+
+  // This is 0 unless the party is still waiting. Otherwise a leader could decline, and see from the
+  // count that a party ahead had asked for one of their nights.
   waiting_ahead: Int,
   may_give_up: Bool,
   obstacles: List<Obstacle>,  // There's one for each trip, while the party is waiting.
@@ -20,7 +23,11 @@ pub fn standing_of(places: [Place], leader_id: Str, huts: [Hut], today: Date) ->
   Standing {
     position: at + 1,
     outcome: own.outcome,
-    waiting_ahead: places[..at].count(place => has_hope(place, today)),
+    waiting_ahead: if has_hope(own, today) {
+      places[..at].count(place => has_hope(place, today))
+    } else {
+      0
+    },
     may_give_up: has_hope(own, today) or (own.held_trip() is some(trip) and today <= trip.start),
     obstacles: if own.outcome is :waiting {
       obstacles_for(own.party, places, huts, today)

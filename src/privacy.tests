@@ -1,0 +1,96 @@
+// What a leader can tell of other parties after the draw. Each scene is played in two worlds that
+// differ only in Ann's party, and fails if any route then sends an outsider something different.
+import calls { Edit, Seen }
+import server/scenarios { TestClient, anonymous, checkpoint }
+import server/two_worlds
+import ../share/hiking { Bunks, Outcome, Party }
+import ./account { joined, mailed_code, signed_in }
+import ./fixtures { july, lake, party_of, pass, ridge, trip_on }
+import ./huts { resize }
+import ./lottery { draw_as_it_stands, summer_terms }
+import ./main { play }
+import ./nights
+import ./parties { enter }
+import ./reset
+import ./results { standing }
+import ./seasons { open_summer }
+
+// Makes the calls that two_worlds can't find all the arguments for. It compares the replies.
+pub fn pry(outsiders: [TestClient], season_id: Str) {
+  for outsider in outsiders {
+    for hut_id in [lake, pass, ridge] {
+      for day in [5, 6, 9] {
+        _ = outsider.post_call(Server.nights.guest_list(season_id, hut_id, july(day)))
+      }
+    }
+
+    _ = outsider.post_call(Server.lottery.draw(season_id, summer_terms()))
+  }
+
+  // A new password signs its owner out, so this is for an account that nothing else uses.
+  _ = joined("eve")
+  since = checkpoint()
+  outsiders[0].send(Server.reset.send_link("eve@example.com"))
+  outsiders[0].send(Server.reset.set_password(mailed_code("eve", since), "another-password"))
+}
+
+test "a waiting leader can tell that a night is full, but not who fills it or by how much"
+    with scenarios {
+  set_time_limit(5m)
+  two_worlds.run(play, worlds => {
+    (warden, ann, bo) = (signed_in("admin"), joined("ann"), joined("bo"))
+    id = open_summer(warden)
+    marmots = Edit<Party?>.of(none, party_of(2, [trip_on(5, [lake, pass])]))
+    goats = Edit<Party?>.of(
+      none,
+      party_of(3, [trip_on(6, [pass, lake]), trip_on(9, [ridge])], name: "Goats"),
+    )
+    _ = worlds.secretly_either(
+      owner: ann,
+      outsiders: [copy bo, anonymous()],
+      () => ann.post_call(Server.parties.save(id, marmots)),
+      () => ann.post_call(Server.parties.save(id, goats)),
+    )
+    enter(bo, id, party_of(4, [trip_on(5, [lake, pass, ridge])], name: "Owls"))
+    draw_with_small_pass(warden, id, 3)
+    expect standing(bo, id).obstacles == [:full_on([1])]
+    pry([copy bo, anonymous()], id)
+    expect bo.send(Server.results.give_up(id, Seen.of(Outcome.awarded(0)))) fails e
+      and e.message.contains("changed")
+  })
+}
+
+// Whatever the order, a party that's larger than this has to wait.
+fn draw_with_small_pass(warden: TestClient, season_id: Str, bunks: Bunks) {
+  resize(warden, season_id, pass, bunks)
+  draw_as_it_stands(warden, season_id)
+  resize(warden, season_id, pass, 4)
+}
+
+test "a leader who declines can't tell whether a party ahead was waiting for those bunks"
+    with scenarios {
+  set_time_limit(5m)
+  two_worlds.run(play, worlds => {
+    (warden, bo, ann, cy) = (signed_in("admin"), joined("bo"), joined("ann"), joined("cy"))
+    id = open_summer(warden)
+    wishes = [5, 9].map(day => Edit<Party?>.of(none, party_of(3, [trip_on(day, [pass])])))
+    _ = worlds.secretly_either(
+      owner: ann,
+      outsiders: [copy bo, copy cy],
+      () => ann.post_call(Server.parties.save(id, wishes[0])),
+      () => ann.post_call(Server.parties.save(id, wishes[1])),
+    )
+    enter(bo, id, party_of(2, [trip_on(5, [pass])], name: "Owls"))
+    enter(cy, id, party_of(2, [trip_on(9, [pass])], name: "Goats"))
+    draw_with_small_pass(warden, id, 2)
+
+    // A scene's draw is the same on every run. If a change to it puts Ann last, join in another
+    // order.
+    expect standing(ann, id).position < 3 and standing(ann, id).outcome is :waiting
+    (last, freed_day) = if standing(bo, id).position == 3 { (copy bo, 5) } else { (copy cy, 9) }
+    last.send(Server.results.give_up(id, Seen.of(Outcome.awarded(0))))
+    is_wanted = ann.send(Server.parties.mine(id))?.trips == some([trip_on(freed_day, [pass])])
+    expect standing(ann, id).outcome == if is_wanted { :awarded(0) } else { :waiting }
+    pry([bo, cy], id)
+  })
+}
