@@ -1,0 +1,115 @@
+// Proves that a leader can't tell what another party asked for or won. Each function here makes a
+// call twice, on data that differs only in what's hidden. Nothing runs this code.
+import calls { CallError, Edit, Seen }
+import error
+import server/backend { Now, ServerZone, User }
+import server/private_rows { Private }
+import ../share/hiking { Party }
+import ./account
+import ./parties
+import ./results
+import ./seasons { SeasonInfo }
+import ./standings { Standing }
+import ./state { State }
+
+// Every query that reads the store and doesn't take `Staff`. Add a case for each new one.
+pub type Query =
+  | my_name
+  | seasons
+  | season(id: Text)
+  | party(season_id: Text)
+  | standing(season_id: Text)
+
+type Reply =
+  | name(Text)
+  | seasons(List<SeasonInfo>)
+  | season(SeasonInfo)
+  | party(Party?)
+  | standing(Standing?)
+  | done
+  | refused(CallError)
+  | broken(error.Error)
+
+fn ask(db: State, user: User, now: Now, zone: ServerZone, query: Query) -> Reply {
+  reply_of(() => match query {
+    :my_name => Reply.name(account.my_name(user, db))
+    :seasons => Reply.seasons(seasons.list(user, db, now, zone))
+    :season(id) => Reply.season(seasons.get(user, db, now, zone, id))
+    :party(id) => Reply.party(parties.mine(user, db, id))
+    :standing(id) => Reply.standing(results.mine(user, db, now, zone, id))
+  })
+}
+
+// A refusal can give something away too, so it's compared like any other reply.
+fn reply_of(call: fn() -> Reply fails CallError | error.Error) -> Reply {
+  call() catch failure {
+    match failure {
+      CallError(refusal) => Reply.refused(refusal)
+      error.Error(problem) => Reply.broken(problem)
+    }
+  }
+}
+
+// Another party's name, size and trips make no difference to any query.
+pub fn another_entry_changes_no_answer(
+  edit db: State,
+  user: User,
+  now: Now,
+  zone: ServerZone,
+  query: Query,
+  key: (Text, Text),
+  other: Private<Party>,
+) -> ProofOnly<Bool> fails nothing {
+  claim result
+
+  if key.1 == user.id or not db.parties.has(key) { return proof_only(true) }
+  before = ask(db, user, now, zone, query)
+  db.parties.put(key, other)
+  after = ask(db, user, now, zone, query)
+  proof_only(identical(before, after))
+}
+
+pub type EntryChange = save(Edit<Party?>) | withdraw(Seen<Party>)
+
+// Returns the reply, and the party that the leader then sees.
+fn change_entry(
+  edit db: State,
+  user: User,
+  now: Now,
+  zone: ServerZone,
+  season_id: Text,
+  change: EntryChange,
+) -> (Reply, Reply) {
+  reply = reply_of(() => match change {
+    :save(party) => Reply.party(parties.save(user, edit db, now, zone, season_id, party))
+    :withdraw(seen) => {
+      parties.withdraw(user, edit db, season_id, seen)
+      Reply.done
+    }
+  })
+
+  (reply, reply_of(() => Reply.party(parties.mine(user, db, season_id))))
+}
+
+// Nor do they make a difference to entering a party, or to changing or withdrawing it.
+pub fn another_entry_changes_no_refusal(
+  edit db: State,
+  user: User,
+  now: Now,
+  zone: ServerZone,
+  season_id: Text,
+  change: EntryChange,
+  key: (Text, Text),
+  other: Private<Party>,
+) -> ProofOnly<Bool> fails nothing {
+  claim result
+
+  if key.1 == user.id or not db.parties.has(key) { return proof_only(true) }
+  var altered = copy db
+
+  // allow(lost-edit): the second world is only compared.
+  altered.parties.put(key, other)
+  first = change_entry(edit db, user, now, zone, season_id, change)
+  second = change_entry(edit altered, user, now, zone, season_id, change)
+  proof_only(identical(first, second))
+}
