@@ -82,6 +82,10 @@ pub fn own_standing(db: State, user: User, season_id: Str, today: Date) -> Stand
     (result is not none) == db.places_in(season_id).any(place => place.leader_id == user.id)
   }
 
+  claim if succeeds and db.seasons.row(season_id) is some(saved) {
+    standings.describes(result, db.places_in(season_id), user.id, saved.huts, today)
+  }
+
   draw = try open_draw(db, season_id)
   standings.standing_of(draw.places, user.id, season(db, user, season_id).huts, today)
 }

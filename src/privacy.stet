@@ -2,14 +2,17 @@
 // call twice, on data that differs only in what's hidden. Nothing runs this code.
 import calls { CallError, Edit, Seen }
 import error
-import server/backend { Now, ServerZone, User }
+import time { Date }
+import server/backend { Now, ServerZone, Tx, User }
 import server/private_rows { Private }
-import ../share/hiking { Party }
+import ../share/hiking { Hut, Outcome, Party }
 import ./account
+import ./allotment { Place }
+import ./draws { Draw }
 import ./parties
 import ./results
 import ./seasons { SeasonInfo }
-import ./standings { Standing }
+import ./standings { Standing, describes, full_nights, still_waits, waiting_count }
 import ./state { State }
 
 // Every query that reads the store and doesn't take `Staff`. Add a case for each new one.
@@ -112,4 +115,71 @@ pub fn another_entry_changes_no_refusal(
   first = change_entry(edit db, user, now, zone, season_id, change)
   second = change_entry(edit altered, user, now, zone, season_id, change)
   proof_only(identical(first, second))
+}
+
+// ## After the draw
+
+// Whether two orders agree on all that this leader may know, as NOTES.md lists it. The other
+// parties' leaders, names, sizes, trips and outcomes can differ in any other way.
+spec fn look_alike(a: [Place], b: [Place], leader_id: Str, huts: [Hut], today: Date) -> Bool {
+  opaque
+
+  position = a.find_where(place => place.leader_id == leader_id)
+  if b.find_where(place => place.leader_id == leader_id) != position { return false }
+  at = position else return true
+  own = a[at]
+  b[at] == own
+    and if still_waits(own, today) {
+      waiting_count(a[..at], today) == waiting_count(b[..at], today)
+        and every trip in own.party.trips {
+          if today < trip.start {
+            full_nights(trip, own.party.size, a, huts) == full_nights(trip, own.party.size, b, huts)
+          }
+        }
+    }
+}
+
+proof fn alike_orders_give_one_standing(
+  one: Standing?,
+  other: Standing?,
+  a: [Place],
+  b: [Place],
+  leader_id: Str,
+  huts: [Hut],
+  today: Date,
+) {
+  about describes(one, a, leader_id, huts, today),
+    describes(other, b, leader_id, huts, today),
+    look_alike(a, b, leader_id, huts, today)
+  claim if look_alike(a, b, leader_id, huts, today)
+      and describes(one, a, leader_id, huts, today)
+      and describes(other, b, leader_id, huts, today) {
+    one == other
+  }
+}
+
+spec fn draws_look_alike(a: State, b: State, season_id: Str, user: User, today: Date) -> Bool {
+  a.seasons.row(season_id) is some(season)
+    and look_alike(a.places_in(season_id), b.places_in(season_id), user.id, season.huts, today)
+}
+
+// Putting such a draw in place of the real one makes no difference to any query.
+pub fn another_draw_changes_no_answer(
+  edit db: State,
+  user: User,
+  now: Now,
+  zone: ServerZone,
+  query: Query,
+  season_id: Text,
+  other: Private<Draw>,
+) -> ProofOnly<Bool> fails nothing {
+  claim result
+
+  if not db.draws.has(season_id) { return proof_only(true) }
+  before = ask(db, user, now, zone, query)
+  db.draws.put(season_id, other)
+  after = ask(db, user, now, zone, query)
+  proof_only(
+    if draws_look_alike(old db, db, season_id, user, zone.to_local(now).date) { before == after }
+  )
 }
