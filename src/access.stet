@@ -5,7 +5,7 @@ import time { Date }
 import server/backend { Staff, User }
 import server/private_rows { Private }
 import ../share/hiking { Party }
-import ./draws { Draw, promoted }
+import ./draws { Draw, has_given_up, promoted }
 import ./roles { Role }
 import ./standings { Standing }
 import ./state { Season, State, is_served_on, only_outcomes_changed }
@@ -92,10 +92,12 @@ pub fn own_standing(db: State, user: User, season_id: Str, today: Date) -> Stand
 
 // Returns the leaders who got a trip as a result, so that they can be told.
 pub fn give_up_own_place(edit db: State, user: User, season_id: Str, today: Date) -> List<Text> {
+  claim if season(old db, user, season_id) succeeds { succeeds }
   claim if succeeds { only_outcomes_changed(old db, db, season_id, user.id) }
   claim if succeeds and (old db).is_within_bunks(season_id) { db.is_within_bunks(season_id) }
   claim if succeeds and (old db).places_in(season_id).any(place => place.leader_id == user.id) {
-    is_served_on(today, old db, db, season_id)
+    has_given_up((old db).places_in(season_id), db.places_in(season_id), user.id)
+      and is_served_on(today, old db, db, season_id)
   }
 
   claim if succeeds {

@@ -19,6 +19,16 @@ pub spec fn promoted(before: [Place], after: [Place]) -> [Text] {
   })
 }
 
+// Whether the leader has the same position, but has declined their trip or left the waiting list.
+pub spec fn has_given_up(before: [Place], after: [Place], leader_id: Str) -> Bool {
+  own = before.find_where(place => place.leader_id == leader_id) else return false
+  after.find_where(place => place.leader_id == leader_id) == own and match before[own].outcome {
+    :awarded(choice) => after[own].outcome == :declined(choice)
+    :waiting => after[own].outcome is :left
+    else => after[own].outcome == before[own].outcome
+  }
+}
+
 // Draws an order for the parties, each of which comes with its leader's id, and awards the trips.
 pub fn Draw.new(
   entries: [(Text, Party)],
@@ -80,12 +90,9 @@ pub fn Draw.give_up(edit self, leader_id: Str, huts: [Hut], today: Date) -> List
   claim result == promoted(old @places, @places)
 
   // The leader's party is out, and then the waiting parties are served.
-  claim if (old @places).find_where(place => place.leader_id == leader_id) is some(own) {
-    match (old @places)[own].outcome {
-      :awarded(choice) => @places[own].outcome == :declined(choice)
-      :waiting => @places[own].outcome is :left
-      else => @places[own].outcome == (old @places)[own].outcome
-    } and is_fair_change(old @places, @places, huts, today)
+  claim if (old @places).any(place => place.leader_id == leader_id) {
+    has_given_up(old @places, @places, leader_id)
+      and is_fair_change(old @places, @places, huts, today)
   } else {
     self == old self
   }

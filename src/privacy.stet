@@ -183,3 +183,69 @@ pub fn another_draw_changes_no_answer(
     if draws_look_alike(old db, db, season_id, user, zone.to_local(now).date) { before == after }
   )
 }
+
+// Nor does it make a difference to whether the leader may give up, or to why not.
+pub fn another_draw_changes_no_refusal(
+  edit db: State,
+  edit tx: Tx,
+  edit other_tx: Tx,
+  user: User,
+  zone: ServerZone,
+  season_id: Text,
+  seen: Seen<Outcome>,
+  other: Private<Draw>,
+) -> ProofOnly<Bool> fails nothing {
+  claim result
+
+  if not db.draws.has(season_id) or tx.now != other_tx.now { return proof_only(true) }
+  var altered = copy db
+
+  // allow(lost-edit): the second world is only compared.
+  altered.draws.put(season_id, other)
+  spec are_alike = draws_look_alike(db, altered, season_id, user, zone.to_local(tx.now).date)
+  first = give_up(edit db, edit tx, user, zone, season_id, seen)
+  second = give_up(edit altered, edit other_tx, user, zone, season_id, seen)
+  proof_only(if are_alike { first == second })
+}
+
+// A leader who has given up learns nothing more at any later time, whoever gets their bunks.
+pub fn giving_up_reveals_nothing(
+  edit db: State,
+  edit tx: Tx,
+  edit other_tx: Tx,
+  user: User,
+  zone: ServerZone,
+  season_id: Text,
+  seen: Seen<Outcome>,
+  other: Private<Draw>,
+  later: Now,
+) -> ProofOnly<Bool> fails nothing {
+  claim result
+
+  if not db.draws.has(season_id) or tx.now != other_tx.now { return proof_only(true) }
+  var altered = copy db
+
+  // allow(lost-edit): the second world is only compared.
+  altered.draws.put(season_id, other)
+  spec are_alike = draws_look_alike(db, altered, season_id, user, zone.to_local(tx.now).date)
+  first = give_up(edit db, edit tx, user, zone, season_id, seen)
+  second = give_up(edit altered, edit other_tx, user, zone, season_id, seen)
+  if first is not :done or second is not :done { return proof_only(true) }
+  first_standing = ask(db, user, later, zone, :standing(season_id))
+  second_standing = ask(altered, user, later, zone, :standing(season_id))
+  proof_only(if are_alike { first_standing == second_standing })
+}
+
+fn give_up(
+  edit db: State,
+  edit tx: Tx,
+  user: User,
+  zone: ServerZone,
+  season_id: Text,
+  seen: Seen<Outcome>,
+) -> Reply {
+  reply_of(() => {
+    results.give_up(user, edit db, edit tx, zone, season_id, seen)
+    Reply.done
+  })
+}

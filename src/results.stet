@@ -3,7 +3,7 @@ import calls { Seen }
 import server/backend { Now, ServerZone, Tx, User }
 import ../share/hiking { Outcome }
 import ./access
-import ./draws { promoted }
+import ./draws { has_given_up, promoted }
 import ./letters
 import ./local_date
 import ./standings { Standing }
@@ -23,12 +23,23 @@ export mutation give_up(
   season_id: Text,
   seen: Seen<Outcome>,
 ) {
+  spec before = (old db).places_in(season_id)
+
+  // A leader who asks in time is never refused, unless their screen is out of date.
+  claim if before.first_where(place => place.leader_id == user.id) is some(own)
+      and (old db).seasons.row(season_id)?.is_published == true
+      and standings.can_give_up(own, zone.to_local(tx.now).date)
+      and seen.check_unchanged(own.outcome) succeeds {
+    succeeds
+  }
+
+  claim if succeeds { has_given_up(before, db.places_in(season_id), user.id) }
   claim if succeeds and not identical(db, old db) {
     is_served_on(zone.to_local(tx.now).date, old db, db, season_id)
   }
 
   claim if succeeds {
-    lucky = promoted((old db).places_in(season_id), db.places_in(season_id))
+    lucky = promoted(before, db.places_in(season_id))
     letters.has_told_just(lucky, season_id)
   }
 
