@@ -11,7 +11,7 @@ import ./results { drawn_summer }
 import ./roster
 import ./seasons { open_summer }
 
-fn news_for(name: Str, since: Checkpoint) -> List<News> {
+pub fn news_for(name: Str, since: Checkpoint) -> List<News> {
   wait(5s)
   since.outgoing_calls("MAIL {name}@example.com")
     .filter_map(sent => News.all.first_where(news => sent.body.contains(news.text)))

@@ -1,0 +1,169 @@
+// Plays generated seasons on the real server and on a plain model, which shares no code with it.
+// After each step, it compares what each leader is shown and who has been sent a letter.
+import calls { Seen }
+import server/scenarios { TestClient, checkpoint, day, kill, start, wait }
+import ../share/hiking { Outcome, Party, Ranking, Route }
+import ./account { joined, signed_in }
+import ./fixtures { party_of, trip_on }
+import ./huts { resize }
+import ./letters { News, news_for }
+import ./lottery { draw_as_it_stands }
+import ./main { play }
+import ./parties { enter }
+import ./results { standing }
+import ./seasons { open_summer }
+import ./standings { Obstacle, Standing }
+
+// Five parties crowd into two small huts on the first nights of July, so that most of them clash.
+type Few = Int where 1 <= it <= 3
+type HutId = Int where 1 <= it <= 2
+type Short<T> = List<T> where 1 <= it.size <= 2
+data Wish { day: Few, huts: Short<HutId> }
+data Entrant { size: Few, wishes: Short<Wish> }
+
+type Turn = Int where 0 <= it < 5
+type Capacity = Int where 1 <= it <= 8
+type Step = give_up(Turn) | resize(HutId, Capacity) | next_day | crash
+type Steps = List<Step> where 6 <= it.size <= 12
+
+data Walker { name: Text, entrant: Entrant, outcome: Outcome = :waiting }
+
+// `today` is the day in July, and starts on June 30.
+data Model { order: List<Walker>, bunks: List<Int> = [3, 3], today: Int = 0 }
+
+fn Model.sleepers(self, hut: Int, night: Int) -> Int {
+  @order.sum(walker => {
+    :awarded(choice) = walker.outcome else return 0
+    wish = walker.entrant.wishes[choice]
+    if wish.huts.get(night - wish.day) == hut { Int(walker.entrant.size) } else { 0 }
+  })
+}
+
+fn Model.obstacle(self, wish: Wish, size: Int) -> Obstacle {
+  if wish.day <= @today { return :too_late }
+  var full = List<Int>()
+  for night, hut in wish.huts {
+    if @sleepers(hut, wish.day + night) + size > @bunks[hut - 1] { full.push(night) }
+  }
+
+  :full_on(full)
+}
+
+// Returns the names of those who got a trip.
+fn Model.serve(edit self) -> List<Text> {
+  var winners = List<Text>()
+  for turn in 0..@order.size {
+    walker = copy @order[turn]
+    if walker.outcome is not :waiting { continue }
+    size = walker.entrant.size
+    choice =
+      walker.entrant.wishes.find_where(wish => @obstacle(wish, size) == :full_on([])) else continue
+    @order[turn].outcome = :awarded(choice)
+    winners.push(walker.name)
+  }
+
+  winners
+}
+
+fn Model.is_hoping(self, walker: Walker) -> Bool {
+  walker.outcome is :waiting and walker.entrant.wishes.any(wish => wish.day > @today)
+}
+
+fn Model.standing(self, turn: Int) -> Standing {
+  walker = @order[turn]
+  (wishes, is_hoping) = (walker.entrant.wishes, @is_hoping(walker))
+  Standing {
+    position: turn + 1,
+    outcome: walker.outcome,
+    waiting_ahead: @order[..turn].count(other => is_hoping and @is_hoping(other)),
+    may_give_up: is_hoping or (walker.outcome is :awarded(choice) and wishes[choice].day >= @today),
+    obstacles: if walker.outcome is :waiting {
+      wishes.map(wish => @obstacle(wish, walker.entrant.size))
+    } else {
+      []
+    },
+  }
+}
+
+// The server refuses a trip that's listed twice, which parties.tests tries.
+fn without_repeat(entrant: Entrant) -> Entrant {
+  if entrant.wishes.get(1) == entrant.wishes[0] {
+    Entrant { ..entrant, wishes: [entrant.wishes[0]] }
+  } else {
+    entrant
+  }
+}
+
+fn as_party(entrant: Entrant) -> Party {
+  trips = entrant.wishes.map(wish => trip_on(wish.day, Route(wish.huts.map(id => Int(id)))))
+  party_of(entrant.size, Ranking(trips))
+}
+
+// Takes the step on both sides. The server has to refuse it just when the model does.
+fn take_step(edit model: Model, step: Step, id: Str, warden: TestClient, leaders: [TestClient]) {
+  match step {
+    :give_up(turn) => {
+      (seen, may_give_up) = (copy model.order[turn].outcome, model.standing(turn).may_give_up)
+      is_accepted = leaders[turn].send(Server.results.give_up(id, Seen.of(seen))) succeeds
+      expect is_accepted == (may_give_up or seen is :declined(_) | :left)
+      if may_give_up {
+        model.order[turn].outcome = if seen is :awarded(choice) { :declined(choice) } else { :left }
+      }
+    }
+    :resize(hut, bunks) => if [1, 2, 3, 4].any(night => model.sleepers(hut, night) > bunks) {
+      expect resize(warden, id, hut, bunks) fails e and e.message.contains("have been awarded")
+    } else {
+      resize(warden, id, hut, bunks)
+      model.bunks[hut - 1] = bunks
+    }
+    :next_day => {
+      wait(day)
+      model.today += 1
+    }
+    :crash => {
+      kill()
+      start([])
+    }
+  }
+}
+
+test "a season on the server agrees with a plain model" (entrants: [Entrant; 5], steps: Steps)
+    with scenarios {
+  set_time_limit(5m)
+  play(() => {
+    id = open_summer(signed_in("admin"))
+    var entered = List<Walker>()
+    for at, entrant in entrants {
+      entered.push(Walker { name: "leader{at}", entrant: without_repeat(entrant) })
+      enter(joined(entered[at].name), id, as_party(entered[at].entrant))
+    }
+
+    wait(day * 121)
+    warden = signed_in("admin")
+    for hut in 1..=2 { resize(warden, id, hut, 3) }
+    before_draw = checkpoint()
+    draw_as_it_stands(warden, id)
+
+    // The order is all that the model takes from the server.
+    positions = Map.of(entered, it => (copy it.name, standing(signed_in(it.name), id).position))
+    var model = Model { order: entered.sorted_by(it => positions.get(it.name) else 0) }
+    leaders = model.order.map(it => signed_in(it.name))
+    winners = model.serve()
+    for turn, walker in model.order {
+      expect standing(leaders[turn], id) == model.standing(turn)
+      news: News = if winners.has(walker.name) { :won } else { :waitlisted }
+      expect news_for(walker.name, before_draw) == [news]
+    }
+
+    for step in steps {
+      since = checkpoint()
+      take_step(edit model, step, id, warden, leaders)
+      promoted = model.serve()
+      for turn, walker in model.order {
+        expect standing(leaders[turn], id) == model.standing(turn)
+        news: List<News> = if promoted.has(walker.name) { [:promoted] } else { [] }
+        expect news_for(walker.name, since) == news
+      }
+    }
+  })
+}
