@@ -155,7 +155,8 @@ test "a season on the server agrees with a plain model" (entrants: [Entrant; 5],
       expect news_for(walker.name, before_draw) == [news]
     }
 
-    for step in steps {
+    // At the end each party gives up in turn, so that every run tries declines.
+    for step in steps + List.filled_by(5, turn => Step.give_up(Turn(turn))) {
       since = checkpoint()
       take_step(edit model, step, id, warden, leaders)
       promoted = model.serve()
