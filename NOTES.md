@@ -6,6 +6,7 @@ The brief doesn't settle these. Each says what the app does today.
 - **Does a party that declines wait for its other trips?** No. It leaves that season's lottery for good.
 - **May a warden draw before the last day for entries?** Yes, after a warning. The draw ends the entries.
 - **May a warden lead a party?** Yes. They can't steer the order, though they can see what others have asked for.
+- **May a waiting leader see how many wait ahead, and which of their nights are full?** Yes. Neither names a party, but in a small draw they hint at others' trips. A full night is one that somebody holds, and the count falls on the day that the last trip of a party ahead starts.
 - **What if a hut has to close after the draw?** The app never takes a trip away, so a warden has to ask the leaders to decline.
 
 ## Rules that always hold
@@ -24,7 +25,7 @@ The brief doesn't settle these. Each says what the app does today.
 - In that order, each party gets the best of its trips that still fits.
 - Bunks that come free are offered to the waiting parties in that same order.
 - A party keeps its trip, or its place on the waiting list, until its own leader gives it up.
-- No two seasons share a night, so a second season can't give out the same bunks again.
+- No two seasons share a night, and every entered trip lies within its own season. So a second season can't give out the same bunks again.
 
 ## Other rules
 - A leader has one party in a season, of up to 99 people. It ranks up to 5 different trips, each of up to 30 nights within the season. A trip may stay at a hut twice.

@@ -12,23 +12,36 @@ Open http://127.0.0.1:8081, sign in with those, add a season and its huts, and p
 NOTES.md has all the rules, and the open questions.
 
 **Proved of every change that the server can make,** and checked again before each is saved:
-- No change gives a season's hut more guests than bunks on any night.
+- No change gives a hut more guests than bunks on any night. Bunks are counted season by season, but no two seasons share a night, and every entered trip lies within its own.
+- Going down the order, each waiting party gets the best of its trips that hasn't begun and has room for all its members on every night. So no change leaves a party waiting beside free bunks, and nobody in a new draw has declined or left. This rule isn't given the time zone, so it only knows the date to within a day.
 - Only a warden draws an order, and once it's drawn, it's never changed or deleted.
 - Nobody loses a trip or a place on the waiting list, unless their own leader gives it up.
 - Only its leader changes a party, though a warden can remove it. Neither happens after the draw.
 - Only a warden changes a season or its huts.
 
-**Proved of the function that hands out trips:** going down the order, each waiting party gets the best of its trips that starts after today and has room for all its members on every night. It goes on waiting only if there's none. That a draw, a decline and added bunks each call that function, with the right date, is only tested.
+**Proved of the draw, a decline and a change to a hut,** but not of a mutation that's added later:
+- Each goes by the exact date in the server's time zone, and only awards trips that start after it.
+- The draw queues one letter for each leader, which says whether they won. The other two queue one for each party that got a trip, and no others.
+- In a published season, a leader who gives up in time isn't refused, unless their screen is out of date. Their party is then out.
 
-**Checked before each change is saved, and tested:** every party that entered has one place in the order, and no two seasons share a night.
+**Proved of what a leader is told,** by the calls that src/privacy.stet lists:
+- No answer or refusal depends on what another party entered, except by way of the draw. A leader can tell how many parties there are.
+- Of a draw, they learn only their own place and result, and while they wait, how many wait ahead and which nights of their own trips have no room for them. NOTES.md says what those can hint at.
+- Giving up tells them nothing more, whoever gets their bunks.
+- This leaves out timing, mail, the signal that refreshes a page, and the calls for joining and signing in. It trusts sign-in to say who is calling.
 
-**Only tested:** that a leader can't see another's party or trip, that the orders come up evenly, the deadlines, the emails, and all that the page shows. Parties and draws are private rows, and the compiler checks which functions can open them.
+The proofs assume that Stet's store works as documented, and don't cover rows that another release saved. A new release tests those as it starts, against the first rule above and the one on places below.
+
+**Checked at run time:** before a draw is saved, that every party that entered has exactly one place in it. The shuffle is proved to lose and repeat nobody, but not that it's handed every entry. Each draw, decline and change to a hut also checks that the local date is within a day of UTC's.
+
+**Only tested:** that leaders are refused the wardens' calls, that the calls outside src/privacy.stet give nothing away, that a valid entry, draw or change to a hut is accepted, that the orders come up evenly, that a late entry or decline is refused, that letters are delivered and a removed party gets one, the other rules in NOTES.md, and all that the page shows. Generated seasons are also played on the server and compared with a plain model. Parties and draws are private rows, and the compiler checks which functions can open them.
 
 Nothing stops one party from entering under two email addresses, so wardens should look over the entries before they draw.
 
 ## Where things are
 - src/allotment.stet decides who gets which trip. Start there.
 - src/state.stet has the saved data and its rules, and src/access.stet says who may see what. The files that src/routes.stet lists export what the page calls.
+- src/fairness.stet says what a fair change to a draw is, and src/privacy.stet proves what a leader can't tell.
 - site/src/ is the page, and share/ has the types that both sides use.
 - The .tests files are the tests. Run `stet accept` after changing a saved type.
 

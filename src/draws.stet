@@ -2,7 +2,7 @@
 import sha256
 import time { Date }
 import ../share/hiking { Hut, Outcome, Party, Stay }
-import ./allotment { Place, allot, guests, is_kept, is_served_in_order, is_within_bunks }
+import ./allotment { Place, allot, guests, is_served_in_order, is_within_bunks }
 import ./fairness { all_waiting, is_fair_change, is_fair_start, with_departures }
 import ./state { has_same_order, others_lose_nothing }
 
