@@ -1,5 +1,6 @@
 // How a warden draws a season's order.
 import calls { Seen }
+import time { Date }
 import server/backend { After, ServerZone, Staff, Tx }
 import server/private_rows { Private }
 import ../share/calendar { Schedule }
@@ -33,27 +34,40 @@ Drawing is backend.Change {
       db.draws.has(@season_id) and is_served_on(@zone.to_local(tx.now).date, old db, db, @season_id)
     }
 
-    claim if succeeds {
-      every place in db.places_in(@season_id) { db.has_entry(@season_id, place.party) }
-    }
-
-    claim if succeeds { db.is_within_bunks(@season_id) }
     claim if succeeds { has_told_results(db.places_in(@season_id), @season_id) }
 
-    season = access.managed_season(db, warden, @season_id)
-    if db.draws.has(@season_id) {
-      fail calls.invalid("The order has already been drawn, and can't be drawn again.")
-    }
+    places = @add_order(edit db, warden, tx.now, local_date.at(tx.now, @zone))
+    queue_results(edit tx, @season_id, places)
 
-    @seen.check_unchanged(Terms { schedule: season.schedule, huts: season.huts })
-    entries = access.parties(db, warden, @season_id)
-    if entries.is_empty() { fail calls.invalid("No party has entered yet.") }
-
-    drawn = Draw(entries, @seed, season.huts, tx.now, local_date.at(tx.now, @zone))
-    db.draws.insert(@season_id, Private(@season_id, drawn))
-    prove db.places_in(@season_id) == drawn.places
-    queue_results(edit tx, @season_id, drawn.places)
+    // This is the form that `State.rules` needs.
+    prove state.is_served_at(tx.now, old db, db, @season_id)
   }
+}
+
+fn Drawing.add_order(self, edit db: State, warden: Staff, now: Moment, today: Date) -> List<Place> {
+  claim identical(db.seasons, old db.seasons) and identical(db.parties, old db.parties)
+  claim db.draws.differs_only_at(old db.draws, @season_id)
+  claim if succeeds {
+    not (old db).draws.has(@season_id)
+      and db.draws.has(@season_id)
+      and result == db.places_in(@season_id)
+      and db.is_within_bunks(@season_id)
+      and is_served_on(today, old db, db, @season_id)
+      and every place in result { db.has_entry(@season_id, place.party) }
+  }
+
+  season = access.managed_season(db, warden, @season_id)
+  if db.draws.has(@season_id) {
+    fail calls.invalid("The order has already been drawn, and can't be drawn again.")
+  }
+
+  @seen.check_unchanged(Terms { schedule: season.schedule, huts: season.huts })
+  entries = access.parties(db, warden, @season_id)
+  if entries.is_empty() { fail calls.invalid("No party has entered yet.") }
+
+  drawn = Draw(entries, @seed, season.huts, now, today)
+  db.draws.insert(@season_id, Private(@season_id, drawn))
+  drawn.places
 }
 
 fn queue_results(edit tx: Tx, season_id: Str, places: [Place]) {
