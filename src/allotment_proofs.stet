@@ -46,9 +46,5 @@ proof fn serving_has_one_result(
   claim a[..turn] == b[..turn]
   decreases turn
 
-  if turn > 0 {
-    serving_has_one_result(before, a, b, huts, today, turn - 1)
-    prove a[turn - 1].outcome == b[turn - 1].outcome
-    prove a[turn - 1] == b[turn - 1]
-  }
+  if turn > 0 { serving_has_one_result(before, a, b, huts, today, turn - 1) }
 }

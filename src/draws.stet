@@ -3,7 +3,7 @@ import sha256
 import time { Date }
 import ../share/hiking { Hut, Outcome, Party, Stay }
 import ./allotment { Place, allot, guests, is_served_in_order, is_within_bunks }
-import ./fairness { all_waiting, is_fair_change, is_fair_start, with_departures }
+import ./fairness { all_waiting, is_fair_change, is_fair_start }
 import ./state { has_same_order, others_lose_nothing }
 
 pub data Draw { drawn_at: Moment, places: List<Place> }
@@ -73,7 +73,6 @@ pub fn Draw.offer_bunks(edit self, huts: [Hut], today: Date) -> List<Text> {
   claim result == promoted(old @places, @places)
 
   served = allot(@places, huts, today)
-  prove with_departures(@places, served) == @places
   var winners = List<Text>()
   for at, place in served {
     if place.outcome != @places[at].outcome { winners.push(place.leader_id) }

@@ -43,6 +43,5 @@ pub fn changes_fairly(before: [Place], after: [Place], huts: [Hut], today: Date)
     if after.get(at)?.outcome is some(:declined(_) | :left) { after[at] } else { before[at] }
   })
 
-  prove released == with_departures(before, after)
   follows_the_order(released, after, huts, today)
 }

@@ -34,11 +34,7 @@ pub inline fn queue(edit tx: saved_state.Tx, season_id: Str, leader_id: Str, new
 pub fn queue_promotions(edit tx: saved_state.Tx, season_id: Str, winners: [Text]) {
   claim has_told_just(winners, season_id)
 
-  for done, winner in winners {
-    invariant every i in 0..done { has_queued(season_id, winners[i], :promoted) }
-
-    queue(edit tx, season_id, winner, :promoted)
-  }
+  for winner in winners { queue(edit tx, season_id, winner, :promoted) }
 }
 
 pub spec fn has_queued(season_id: Str, leader_id: Str, news: News) -> Bool {

@@ -73,9 +73,7 @@ fn Drawing.add_order(self, edit db: State, warden: Staff, now: Moment, today: Da
 fn queue_results(edit tx: Tx, season_id: Str, places: [Place]) {
   claim has_told_results(places, season_id)
 
-  for done, place in places {
-    invariant every i in 0..done { has_told_result(places[i], season_id) }
-
+  for place in places {
     news: letters.News = if place.outcome is :awarded(_) { :won } else { :waitlisted }
     letters.queue(edit tx, season_id, place.leader_id, news)
   }

@@ -81,6 +81,7 @@ pub proof fn no_bunk_is_given_twice(
     and guests(db.places_in(season_id), stay) <= bunks_in(season.huts, stay.hut_id)
   claim guests(db.places_in(other_id), Stay { hut_id, night: stay.night }) == 0
 
+  // The night would have to be in both seasons.
   guests_come_in_season(db, season_id, stay)
   guests_come_in_season(db, other_id, Stay { hut_id, night: stay.night })
 }
