@@ -12,7 +12,7 @@ import ./draws { Draw }
 import ./parties
 import ./results
 import ./seasons { SeasonInfo }
-import ./standings { Standing, describes, full_nights, still_waits, waiting_count }
+import ./standings { Standing, describes, still_waits }
 import ./state { State }
 
 // Every query that reads the store and doesn't take `Staff`. Add a case for each new one.
@@ -119,9 +119,9 @@ pub fn another_entry_changes_no_refusal(
 
 // ## After the draw
 
-// Whether two orders agree on all that this leader may know, as NOTES.md lists it. The other
-// parties' leaders, names, sizes, trips and outcomes can differ in any other way.
-spec fn look_alike(a: [Place], b: [Place], leader_id: Str, huts: [Hut], today: Date) -> Bool {
+// Whether two orders agree on all that this leader may know, as NOTES.md lists it. This never looks
+// at another party's leader, name, size or trips, so those can differ in any way at all.
+spec fn look_alike(a: [Place], b: [Place], leader_id: Str, today: Date) -> Bool {
   opaque
 
   position = a.find_where(place => place.leader_id == leader_id)
@@ -130,12 +130,8 @@ spec fn look_alike(a: [Place], b: [Place], leader_id: Str, huts: [Hut], today: D
   own = a[at]
   b[at] == own
     and if still_waits(own, today) {
-      waiting_count(a[..at], today) == waiting_count(b[..at], today)
-        and every trip in own.party.trips {
-          if today < trip.start {
-            full_nights(trip, own.party.size, a, huts) == full_nights(trip, own.party.size, b, huts)
-          }
-        }
+      a[..at].count(place => place.outcome is :waiting)
+        == b[..at].count(place => place.outcome is :waiting)
     }
 }
 
@@ -150,8 +146,8 @@ proof fn alike_orders_give_one_standing(
 ) {
   about describes(one, a, leader_id, huts, today),
     describes(other, b, leader_id, huts, today),
-    look_alike(a, b, leader_id, huts, today)
-  claim if look_alike(a, b, leader_id, huts, today)
+    look_alike(a, b, leader_id, today)
+  claim if look_alike(a, b, leader_id, today)
       and describes(one, a, leader_id, huts, today)
       and describes(other, b, leader_id, huts, today) {
     one == other
@@ -159,8 +155,8 @@ proof fn alike_orders_give_one_standing(
 }
 
 spec fn draws_look_alike(a: State, b: State, season_id: Str, user: User, today: Date) -> Bool {
-  a.seasons.row(season_id) is some(season)
-    and look_alike(a.places_in(season_id), b.places_in(season_id), user.id, season.huts, today)
+  a.seasons.has(season_id)
+    and look_alike(a.places_in(season_id), b.places_in(season_id), user.id, today)
 }
 
 // Putting such a draw in place of the real one makes no difference to any query.

@@ -34,8 +34,7 @@ pub fn pry(outsiders: [TestClient], season_id: Str) {
   outsiders[0].send(Server.reset.set_password(mailed_code("eve", since), "another-password"))
 }
 
-test "a waiting leader can tell that a night is full, but not who fills it or by how much"
-    with scenarios {
+test "a waiting leader can't tell which night is full, who fills it or by how much" with scenarios {
   set_time_limit(5m)
   two_worlds.run(play, worlds => {
     (warden, ann, bo) = (signed_in("admin"), joined("ann"), joined("bo"))
@@ -43,7 +42,7 @@ test "a waiting leader can tell that a night is full, but not who fills it or by
     marmots = Edit<Party?>.of(none, party_of(2, [trip_on(5, [lake, pass])]))
     goats = Edit<Party?>.of(
       none,
-      party_of(3, [trip_on(6, [pass, lake]), trip_on(9, [ridge])], name: "Goats"),
+      party_of(3, [trip_on(7, [pass, lake]), trip_on(9, [ridge])], name: "Goats"),
     )
     _ = worlds.secretly_either(
       owner: ann,
@@ -51,9 +50,9 @@ test "a waiting leader can tell that a night is full, but not who fills it or by
       () => ann.post_call(Server.parties.save(id, marmots)),
       () => ann.post_call(Server.parties.save(id, goats)),
     )
-    enter(bo, id, party_of(4, [trip_on(5, [lake, pass, ridge])], name: "Owls"))
+    enter(bo, id, party_of(4, [trip_on(5, [lake, pass, pass, ridge])], name: "Owls"))
     draw_with_small_pass(warden, id, 3)
-    expect standing(bo, id).obstacles == [:full_on([1])]
+    expect standing(bo, id).outcome is :waiting
     pry([copy bo, anonymous()], id)
     expect bo.send(Server.results.give_up(id, Seen.of(Outcome.awarded(0)))) fails e
       and e.message.contains("changed")
