@@ -6,14 +6,14 @@ The brief doesn't settle these. Each says what the app does today.
 - **Does a party that declines wait for its other trips?** No. It leaves that season's lottery for good.
 - **May a warden draw before the last day for entries?** Yes, after a warning. The draw ends the entries.
 - **May a warden lead a party?** Yes. They can't steer the order, though they can see what others have asked for.
-- **May a waiting leader see how many wait ahead, and which of their nights are full?** Yes. Neither names a party, but in a small draw they hint at others' trips. A full night is one that somebody holds, and the count falls on the day that the last trip of a party ahead starts.
+- **May a waiting leader see which of their nights are full?** No. A leader who asked for whole huts could read other parties' dates and routes from that. If you count a hut's bookings as public, it could be shown.
 - **What if a hut has to close after the draw?** The app never takes a trip away, so a warden has to ask the leaders to decline.
 
 ## Rules that always hold
 ### Who may see and do what
 - A **visitor** can only join, sign in or reset a password.
 - A **leader** is anyone with an account. They see the published seasons and their huts. They enter, change and withdraw their own party, and see and decline their own trip.
-- A leader never sees another party or its trips. They learn only how many parties there are, and their own place and result. While they wait, they also learn how many wait ahead of them, and which nights of their own trips have no room for them.
+- A leader never sees another party or its trips. They learn only how many parties there are, and their own place and result. While they wait, they also learn how many ahead of them are on the waiting list, counting those whose trips have all begun.
 - A **warden** also sets up seasons and huts, draws the order, and sees every party. Before the draw they can remove an entry, such as a duplicate. They can't change one, or decline for anyone.
 - An **admin** is a warden who also gives out roles.
 

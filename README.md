@@ -26,7 +26,7 @@ NOTES.md has all the rules, and the open questions.
 
 **Proved of what a leader is told,** by the calls that src/privacy.stet lists:
 - No answer or refusal depends on what another party entered, except by way of the draw. A leader can tell how many parties there are.
-- Of a draw, they learn only their own place and result, and while they wait, how many wait ahead and which nights of their own trips have no room for them. NOTES.md says what those can hint at.
+- Of a draw, they learn only their own place and result, and while they wait, how many ahead of them are waiting too. Their own result still shows whether others took bunks that they wanted.
 - Giving up tells them nothing more, whoever gets their bunks.
 - This leaves out timing, mail, the signal that refreshes a page, and the calls for joining and signing in. It trusts sign-in to say who is calling.
 

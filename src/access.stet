@@ -78,16 +78,11 @@ pub fn whole_draw(db: State, warden: Staff, season_id: Str) -> Draw? {
 
 // A leader never gets the draw itself, but only what it means for them.
 pub fn own_standing(db: State, user: User, season_id: Str, today: Date) -> Standing? {
-  claim if succeeds {
-    (result is not none) == db.places_in(season_id).any(place => place.leader_id == user.id)
-  }
-
-  claim if succeeds and db.seasons.row(season_id) is some(saved) {
-    standings.describes(result, db.places_in(season_id), user.id, saved.huts, today)
-  }
+  claim (result is not none) == db.places_in(season_id).any(place => place.leader_id == user.id)
+  claim standings.describes(result, db.places_in(season_id), user.id, today)
 
   draw = try open_draw(db, season_id)
-  standings.standing_of(draw.places, user.id, season(db, user, season_id).huts, today)
+  standings.standing_of(draw.places, user.id, today)
 }
 
 // Returns the leaders who got a trip as a result, so that they can be told.

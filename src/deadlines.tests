@@ -80,7 +80,7 @@ test "a trip that's declined on its eve is passed on, and one declined on its da
     region.wait_for_july(5, has_begun)
     drawn.sign_in_again()
     obstacles = drawn.leaders[2].send(Server.results.mine(drawn.id))?.obstacles
-    expect obstacles == some([if has_begun { :too_late } else { :full_on([1]) }, :full_on([1])])
+    expect obstacles == some([if has_begun { :too_late } else { :no_room }, :no_room])
     drawn.give_up(0, :awarded(0))
     heir: Outcome = if has_begun { :waiting } else { :awarded(0) }
     expect drawn.outcomes() == [:declined(0), :awarded(1), heir, :waiting]

@@ -24,7 +24,7 @@ pub fn Occupancy.add(edit self, trip: Trip, size: PartySize) {
   }
 }
 
-pub fn Occupancy.has_room_at(self, stay: Stay, size: PartySize, huts: [Hut]) -> Bool {
+fn Occupancy.has_room_at(self, stay: Stay, size: PartySize, huts: [Hut]) -> Bool {
   @at(stay) <= bunks_in(huts, stay.hut_id) - size
 }
 

@@ -5,7 +5,7 @@ import error
 import time { Date }
 import server/backend { Now, ServerZone, Tx, User }
 import server/private_rows { Private }
-import ../share/hiking { Hut, Outcome, Party }
+import ../share/hiking { Outcome, Party }
 import ./account
 import ./allotment { Place }
 import ./draws { Draw }
@@ -141,22 +141,20 @@ proof fn alike_orders_give_one_standing(
   a: [Place],
   b: [Place],
   leader_id: Str,
-  huts: [Hut],
   today: Date,
 ) {
-  about describes(one, a, leader_id, huts, today),
-    describes(other, b, leader_id, huts, today),
+  about describes(one, a, leader_id, today),
+    describes(other, b, leader_id, today),
     look_alike(a, b, leader_id, today)
   claim if look_alike(a, b, leader_id, today)
-      and describes(one, a, leader_id, huts, today)
-      and describes(other, b, leader_id, huts, today) {
+      and describes(one, a, leader_id, today)
+      and describes(other, b, leader_id, today) {
     one == other
   }
 }
 
 spec fn draws_look_alike(a: State, b: State, season_id: Str, user: User, today: Date) -> Bool {
-  a.seasons.has(season_id)
-    and look_alike(a.places_in(season_id), b.places_in(season_id), user.id, today)
+  look_alike(a.places_in(season_id), b.places_in(season_id), user.id, today)
 }
 
 // Putting such a draw in place of the real one makes no difference to any query.

@@ -158,14 +158,13 @@ test "a leader sees the fallback that they won, and declines it though the reply
   })
 }
 
-test "a waiting leader sees which nights are full, and then the trip that comes free"
+test "a waiting leader sees that they wait for bunks, and then the trip that comes free"
     with scenarios, test_tabs {
   play(() => {
     drawn = drawn_summer()
     tab = drawn.leaders[2].open_tab("/seasons/{drawn.id}")
     expect tab.texts(css(".stats dd")) == ["3 people", "3 of 4", "0 parties"]
-    expect tab.texts(css(".full span")) == ["Pass", "Pass"]
-    expect tab.texts(css(".full small")) == ["Tue, Jul 6", "Thu, Jul 8"]
+    expect tab.texts(css(".trip .badge")) == ["Waiting for bunks", "Waiting for bunks"]
 
     drawn.give_up(0, :awarded(0))
     expect becomes_true(10s, () => tab.is_visible("You're going! You have your 1st choice"))

@@ -1,31 +1,26 @@
-// All that a leader is told about a draw. None of it names another party.
+// All that a leader is told about a draw. None of it comes from another party's trips. Even the
+// nights that are full would show where and when the others sleep.
 import time { Date }
-import ../share/hiking { Hut, Outcome, Party, PartySize, Stay, Trip, bunks_in }
-import ./allotment { Place, guests }
-import ./occupancy { Occupancy }
+import ../share/hiking { Outcome, Trip }
+import ./allotment { Place }
 
 pub data Standing {
   position: Int,  // The first party's is 1.
   outcome: Outcome,
 
   // This is 0 unless the party is still waiting. Otherwise a leader could decline, and see from the
-  // count that a party ahead had asked for one of their nights.
+  // count that a party ahead had asked for one of their nights. It includes parties whose trips
+  // have all begun, or it would fall on their dates.
   waiting_ahead: Int,
   may_give_up: Bool,
   obstacles: List<Obstacle>,  // There's one for each trip, while the party is waiting.
 }
 
-// Why a waiting party can't have a trip now. A trip's nights count from 0.
-pub type Obstacle = too_late | full_on(nights: List<Int>)
+// Why a waiting party can't have a trip now.
+pub type Obstacle = too_late | no_room
 
 // Whether the standing is the truth about this leader's place, and is none only if they have none.
-pub spec fn describes(
-  standing: Standing?,
-  places: [Place],
-  leader_id: Str,
-  huts: [Hut],
-  today: Date,
-) -> Bool {
+pub spec fn describes(standing: Standing?, places: [Place], leader_id: Str, today: Date) -> Bool {
   opaque
 
   at = places.find_where(place => place.leader_id == leader_id) else return standing is none
@@ -34,10 +29,10 @@ pub spec fn describes(
   told.position == at + 1
     and told.outcome == own.outcome
     and told.waiting_ahead
-      == (if still_waits(own, today) { waiting_count(places[..at], today) } else { 0 })
+      == (if still_waits(own, today) { waiting_count(places[..at]) } else { 0 })
     and told.may_give_up == can_give_up(own, today)
     and if own.outcome is :waiting {
-      explains(told.obstacles, own.party, places, huts, today)
+      explains(told.obstacles, own.party.trips, today)
     } else {
       told.obstacles.is_empty()
     }
@@ -47,9 +42,7 @@ pub spec fn still_waits(place: Place, today: Date) -> Bool {
   place.outcome is :waiting and any trip in place.party.trips { today < trip.start }
 }
 
-pub spec fn waiting_count(places: [Place], today: Date) -> Int {
-  places.count(place => still_waits(place, today))
-}
+spec fn waiting_count(places: [Place]) -> Int { places.count(place => place.outcome is :waiting) }
 
 pub spec fn can_give_up(place: Place, today: Date) -> Bool {
   if place.outcome is :awarded(choice) {
@@ -59,32 +52,13 @@ pub spec fn can_give_up(place: Place, today: Date) -> Bool {
   }
 }
 
-spec fn explains(
-  obstacles: [Obstacle],
-  party: Party,
-  places: [Place],
-  huts: [Hut],
-  today: Date,
-) -> Bool {
-  obstacles.size == party.trips.size and every i, trip in party.trips {
-    match obstacles[i] {
-      :too_late => trip.start <= today
-      :full_on(nights) =>
-        today < trip.start and nights == full_nights(trip, party.size, places, huts)
-    }
-  }
+spec fn explains(obstacles: [Obstacle], trips: [Trip], today: Date) -> Bool {
+  obstacles.size == trips.size
+    and every i, trip in trips { (obstacles[i] is :no_room) == (today < trip.start) }
 }
 
-// The trip's nights that have no room for a party of this size.
-pub spec fn full_nights(trip: Trip, size: Int, places: [Place], huts: [Hut]) -> [Int] {
-  range_list(0, trip.huts.size).filter(at => {
-    0 <= at < trip.huts.size
-      and guests(places, trip.stay(at)) + size > bunks_in(huts, trip.huts[at])
-  })
-}
-
-pub fn standing_of(places: [Place], leader_id: Str, huts: [Hut], today: Date) -> Standing? {
-  claim describes(result, places, leader_id, huts, today)
+pub fn standing_of(places: [Place], leader_id: Str, today: Date) -> Standing? {
+  claim describes(result, places, leader_id, today)
 
   at = try places.find_where(place => place.leader_id == leader_id)
   own = places[at]
@@ -92,13 +66,13 @@ pub fn standing_of(places: [Place], leader_id: Str, huts: [Hut], today: Date) ->
     position: at + 1,
     outcome: own.outcome,
     waiting_ahead: if has_hope(own, today) {
-      places[..at].count(place => has_hope(place, today))
+      places[..at].count(place => place.outcome is :waiting)
     } else {
       0
     },
     may_give_up: has_hope(own, today) or (own.held_trip() is some(trip) and today <= trip.start),
     obstacles: if own.outcome is :waiting {
-      obstacles_for(own.party, places, huts, today)
+      own.party.trips.map(trip => obstacle_to(trip, today))
     } else {
       []
     },
@@ -111,27 +85,7 @@ fn has_hope(place: Place, today: Date) -> Bool {
   place.outcome is :waiting and place.party.trips.any(trip => today < trip.start)
 }
 
-fn obstacles_for(party: Party, places: [Place], huts: [Hut], today: Date) -> List<Obstacle> {
-  claim explains(result, party, places, huts, today)
-
-  taken = allotment.occupancy_of(places)
-  party.trips.map(trip => {
-    if trip.start <= today { return Obstacle.too_late }
-    Obstacle.full_on(nights_without_room(trip, party.size, taken, huts))
-  })
-}
-
-fn nights_without_room(trip: Trip, size: PartySize, taken: Occupancy, huts: [Hut]) -> List<Int> {
-  claim every places: List<Place> {
-    if every stay: Stay { taken.at(stay) == guests(places, stay) } {
-      result == full_nights(trip, size, places, huts)
-    }
-  }
-
-  var nights = List<Int>()
-  for at in 0..trip.huts.size {
-    if not taken.has_room_at(trip.stay(at), size, huts) { nights.push(at) }
-  }
-
-  nights
+// No party is left waiting beside free bunks, so a trip that hasn't begun can only lack room.
+fn obstacle_to(trip: Trip, today: Date) -> Obstacle {
+  if trip.start <= today { :too_late } else { :no_room }
 }

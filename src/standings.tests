@@ -1,5 +1,5 @@
 import ../share/hiking { Route }
-import ./fixtures { july, lake, party_of, pass, three_huts, trip_on }
+import ./fixtures { july, lake, party_of, pass, trip_on }
 
 // Bo asks for every bunk at Pass on 30 nights, so any other guest there leaves him waiting.
 fn bo_behind(anns_trip: Trip, anns_outcome: Outcome, today: Date) -> Standing? {
@@ -9,7 +9,7 @@ fn bo_behind(anns_trip: Trip, anns_outcome: Outcome, today: Date) -> Standing? {
     Place { leader_id: "ann", party: party_of(1, [anns_trip]), outcome: anns_outcome },
     Place { leader_id: "bo", party: party_of(4, [whole_month, later]) },
   ]
-  standing_of(places, "bo", three_huts(), today)
+  standing_of(places, "bo", today)
 }
 
 test "a waiting leader can't read off where and when another party sleeps" {

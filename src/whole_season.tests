@@ -39,14 +39,13 @@ fn Model.sleepers(self, hut: Int, night: Int) -> Int {
   })
 }
 
-fn Model.obstacle(self, wish: Wish, size: Int) -> Obstacle {
-  if wish.day <= @today { return :too_late }
-  var full = List<Int>()
+fn Model.can_award(self, wish: Wish, size: Int) -> Bool {
+  if wish.day <= @today { return false }
   for night, hut in wish.huts {
-    if @sleepers(hut, wish.day + night) + size > @bunks[hut - 1] { full.push(night) }
+    if @sleepers(hut, wish.day + night) + size > @bunks[hut - 1] { return false }
   }
 
-  :full_on(full)
+  true
 }
 
 // Returns the names of those who got a trip.
@@ -56,8 +55,7 @@ fn Model.serve(edit self) -> List<Text> {
     walker = copy @order[turn]
     if walker.outcome is not :waiting { continue }
     size = walker.entrant.size
-    choice =
-      walker.entrant.wishes.find_where(wish => @obstacle(wish, size) == :full_on([])) else continue
+    choice = walker.entrant.wishes.find_where(wish => @can_award(wish, size)) else continue
     @order[turn].outcome = :awarded(choice)
     winners.push(walker.name)
   }
@@ -75,10 +73,10 @@ fn Model.standing(self, turn: Int) -> Standing {
   Standing {
     position: turn + 1,
     outcome: walker.outcome,
-    waiting_ahead: @order[..turn].count(other => is_hoping and @is_hoping(other)),
+    waiting_ahead: @order[..turn].count(other => is_hoping and other.outcome is :waiting),
     may_give_up: is_hoping or (walker.outcome is :awarded(choice) and wishes[choice].day >= @today),
     obstacles: if walker.outcome is :waiting {
-      wishes.map(wish => @obstacle(wish, walker.entrant.size))
+      wishes.map(wish => if wish.day > @today { Obstacle.no_room } else { Obstacle.too_late })
     } else {
       []
     },

@@ -42,12 +42,7 @@ pub view Result(season: SeasonInfo, party: Party, standing: Standing) {
   </dl>
   <h2>"What you asked for"</h2>
   for choice, trip in party.trips key choice {
-    <TripCard
-      trip={trip}
-      choice={choice}
-      huts={season.huts}
-      full_nights={full_nights(standing, choice)}
-    >
+    <TripCard trip={trip} choice={choice} huts={season.huts}>
       <span class="badge" class.success={standing.outcome == :awarded(choice)}>
         {verdict(standing, choice)}
       </span>
@@ -130,8 +125,4 @@ fn verdict(standing: Standing, choice: Int) -> Text {
     }
     :left => "Given up"
   }
-}
-
-fn full_nights(standing: Standing, choice: Int) -> List<Int> {
-  if standing.obstacles.get(choice) is some(:full_on(nights)) { nights } else { [] }
 }

@@ -1,7 +1,6 @@
 ol { display: flex; flex-wrap: wrap; row-gap: 1rem; margin: 0; padding: 0; list-style: none }
 
 li {
-  --stop: var(--primary-text);
   position: relative;
   display: grid;
   align-content: start;
@@ -13,13 +12,11 @@ li {
 }
 
 li > span { font-weight: 550 }
-li.full { --stop: var(--destructive) }
-em { color: var(--destructive); font-size: 0.85em; font-style: normal; font-weight: 550 }
 small { color: var(--muted-foreground) }
 
 /* The stop, and the path to the next one. */
 li::before, li:not(:last-child)::after { content: ""; position: absolute }
-li::before { top: 0; left: 0; width: 14px; height: 14px; border: 3px solid var(--stop); border-radius: 50% }
+li::before { top: 0; left: 0; width: 14px; height: 14px; border: 3px solid var(--primary-text); border-radius: 50% }
 li::after { top: 6px; left: 19px; right: 5px; border-top: 2px dotted var(--input) }
 
 @media (max-width: 40rem) {

@@ -17,33 +17,26 @@ pub fn trip_summary(trip: Trip) -> Text {
   "{trip.huts.size.with_noun("night", "nights")} from {dates.day(trip.start)}"
 }
 
-// A line with a stop for each night. `full_nights` are those to mark as having no room.
-pub view Trail(trip: Trip, huts: List<Hut>, full_nights: List<Int> = []) {
+// A line with a stop for each night.
+pub view Trail(trip: Trip, huts: List<Hut>) {
   <ol class="trail">
     for at, id in trip.huts key at {
-      <li class.full={full_nights.has(at)}>
+      <li>
         <span>{hut_name(huts, id)}</span>
         <small>{dates.night_of(trip, at)}</small>
-        if full_nights.has(at) { <em>"No room"</em> }
       </li>
     }
   </ol>
 }
 
 // One of a party's trips. `children` go at the end of its heading.
-pub view TripCard(
-  trip: Trip,
-  choice: Int,
-  huts: List<Hut>,
-  full_nights: List<Int> = [],
-  children: view(),
-) {
+pub view TripCard(trip: Trip, choice: Int, huts: List<Hut>, children: view()) {
   <article class="card stack trip">
     <div class="row">
       <h3>{choice_name(choice)}</h3>
       <span class="muted">{trip_summary(trip)}</span>
       <div class="row end">children()</div>
     </div>
-    <Trail trip={trip} huts={huts} full_nights={full_nights}/>
+    <Trail trip={trip} huts={huts}/>
   </article>
 }
