@@ -1,5 +1,5 @@
 import calls { Seen }
-import server/scenarios { Checkpoint, checkpoint, kill, set_peer, start, wait }
+import server/scenarios { Checkpoint, PeerResponse, checkpoint, day, kill, set_peer, start, wait }
 import ../share/hiking { Outcome }
 import ./account { joined, signed_in }
 import ./fixtures { lake, party_of, pass, ridge, trip_on }
@@ -93,5 +93,21 @@ test "a removed party's leader is told, even after an outage and a restart" with
     expect news_for("ann", since) == [:removed]
     expect since.outgoing_calls("MAIL ann@example.com")[0].body
       .contains("https://app.example/seasons/{id}")
+  })
+}
+
+test "a leader hears of a freed trip, however long the relay is down or refuses mail"
+    with scenarios {
+  trouble = each(PeerResponse.down, PeerResponse.status(552))
+  play(() => {
+    drawn = drawn_summer()
+    wait(5s)
+    set_peer("smtp", trouble)
+    drawn.give_up(0, :awarded(0))
+    wait(day * 4)
+    since = checkpoint()
+    set_peer("smtp", :ok)
+    wait(1h)
+    expect news_for(drawn.names[2], since) == [:promoted]
   })
 }
