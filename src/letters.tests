@@ -7,7 +7,7 @@ import ./huts { resize }
 import ./lottery { draw_as_it_stands }
 import ./main { play }
 import ./parties { enter }
-import ./results { drawn_summer }
+import ./results { Drawn, drawn_summer }
 import ./roster
 import ./seasons { open_summer }
 
@@ -109,5 +109,58 @@ test "a leader hears of a freed trip, however long the relay is down or refuses 
     set_peer("smtp", :ok)
     wait(1h)
     expect news_for(drawn.names[2], since) == [:promoted]
+  })
+}
+
+type Turn = Int where 0 <= it < 4
+type Relay = working | down | refusing
+type Pause = minutes | half_hour | days
+type Event = give_up(Turn) | add_bunks | crash
+data Round { relay: Relay, pause: Pause, event: Event }
+type Rounds = List<Round> where 1 <= it.size <= 4
+
+table Relay.response(self) -> PeerResponse {
+  :working  => :ok
+  :down     => :down
+  :refusing => :status(552)
+}
+
+fn play_round(drawn: Drawn, round: Round) {
+  wait(match round.pause {
+    :minutes => 2m
+    :half_hour => 33m
+    :days => day * 4
+  })
+
+  set_peer("smtp", round.relay.response(), optional: true)
+  match round.event {
+    :give_up(turn) => drawn.give_up(turn, drawn.outcomes()[turn])
+    :add_bunks => drawn.resize_pass(6)
+    :crash => {
+      kill()
+      start([])
+    }
+  }
+}
+
+test "once the relay works again, each leader has heard where they stand" (
+  at_draw: Relay,
+  rounds: Rounds,
+) with scenarios {
+  set_time_limit(5m)
+  play(() => {
+    since = checkpoint()
+    drawn = drawn_summer(relay: at_draw.response())
+    for round in rounds { play_round(drawn, round) }
+    set_peer("smtp", :ok)
+    wait(1h)
+    for turn, outcome in drawn.outcomes() {
+      heard = news_for(drawn.names[turn], since)
+      match outcome {
+        :awarded(_) => expect heard.has(if turn < 2 { :won } else { :promoted })
+        :waiting => expect heard.has(:waitlisted)
+        :declined(_) | :left => {}
+      }
+    }
   })
 }

@@ -1,6 +1,6 @@
 import tasks
 import test_tabs { becomes_true, css }
-import server/scenarios { TestClient, day, kill, start, wait }
+import server/scenarios { PeerResponse, TestClient, day, kill, set_peer, start, wait }
 import ../share/hiking { Bunks, Party }
 import ./account { joined, signed_in }
 import ./fixtures { lake, party_of, pass, ridge, trip_on }
@@ -14,12 +14,14 @@ import ./seasons { open_summer }
 pub data Drawn { id: Text, warden: TestClient, names: List<Text>, leaders: List<TestClient> }
 
 // Four parties of three all want the same two trips. Pass only has room for one party a night, so
-// whatever the order, the first two get a trip each and the others wait.
-pub fn drawn_summer() -> Drawn {
+// whatever the order, the first two get a trip each and the others wait. `relay` is how the
+// mail relay behaves from the draw on.
+pub fn drawn_summer(relay: PeerResponse = :ok) -> Drawn {
   warden = signed_in("admin")
   id = open_summer(warden)
   var entered = ["ann", "bo", "cy", "di"].map(name => (Text(name), joined(name)))
   for (name, leader) in entered { enter(leader, id, rival(name)) }
+  set_peer("smtp", relay)
   draw_order(warden, id)
   positions = Map.of(entered, ((name, leader)) => (copy name, standing(leader, id).position))
   entered.sort_by(((name, _)) => positions.get(name) else panic("everyone has a place"))
