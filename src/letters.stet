@@ -49,9 +49,11 @@ pub spec fn has_told_just(winners: [Text], season_id: Str) -> Bool {
     and every winner in winners { has_queued(season_id, winner, :promoted) }
 }
 
-// Sends what's queued until the server stops.
+// Sends what's queued until the server stops. It never gives up, since a refusal may only mean a
+// full mailbox, and a party that isn't told would hold bunks without knowing it.
 pub fn send_all() {
-  Outbox {}.run_calls(database, :one_peer, job => send(job.value))
+  options = jobs.Options { give_up: :not_ever }
+  Outbox {}.run_calls(database, :one_peer, job => send(job.value), options: options)
 }
 
 fn send(letter: Letter) {
