@@ -112,6 +112,19 @@ test "a leader hears of a freed trip, however long the relay is down or refuses 
   })
 }
 
+test "a letter that was held up doesn't tell a party with a trip that it's waiting" with scenarios {
+  play(() => {
+    since = checkpoint()
+    drawn = drawn_summer(relay: :down)
+    wait(33m)
+    set_peer("smtp", :ok)
+    drawn.give_up(0, :awarded(0))
+    wait(1h)
+    expect news_for(drawn.names[2], since).last() == :promoted
+    expect news_for(drawn.names[3], since) == [:waitlisted]
+  })
+}
+
 type Turn = Int where 0 <= it < 4
 type Relay = working | down | refusing
 type Pause = minutes | half_hour | days
