@@ -156,7 +156,7 @@ fn play_round(drawn: Drawn, round: Round) {
   }
 }
 
-test "once the relay works again, each leader has heard where they stand" (
+test "once the relay works again, each leader's last letter says where they stand" (
   at_draw: Relay,
   rounds: Rounds,
 ) with scenarios {
@@ -170,8 +170,8 @@ test "once the relay works again, each leader has heard where they stand" (
     for turn, outcome in drawn.outcomes() {
       heard = news_for(drawn.names[turn], since)
       match outcome {
-        :awarded(_) => expect heard.has(if turn < 2 { :won } else { :promoted })
-        :waiting => expect heard.has(:waitlisted)
+        :awarded(_) => expect heard.last() == if turn < 2 { :won } else { :promoted }
+        :waiting => expect heard.last() == :waitlisted
         :declined(_) | :left => {}
       }
     }
