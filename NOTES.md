@@ -38,4 +38,4 @@ The brief doesn't settle these. Each says what the app does today.
 - Only wardens see a season until it's published, which takes at least one hut. The draw takes at least one party.
 - A season that has entries can't be deleted, a hut that an entry names can't be removed, and a season's dates can't leave out an entered trip.
 - After the draw, a season's dates and its list of huts are fixed, but a hut can still be edited. Added bunks go to the waiting parties, and bunks that are in use can't be taken away.
-- A leader gets an email with their result at the draw, when a trip comes free for them, and if a warden removes their entry. If it can't be sent, it's tried about every ten minutes until it goes. A disabled account's emails are dropped, which is how to stop trying a dead address.
+- A leader gets an email with their result at the draw, when a trip comes free for them, and if a warden removes their entry. If it can't be sent, it's tried about every ten minutes until it goes, or until newer news of that season replaces it. A disabled account's emails are dropped, which is how to stop trying a dead address.

@@ -27,8 +27,12 @@ Outbox is jobs.Queue {
   Value = Letter
 }
 
+// This replaces any of the leader's letters about the season that's still unsent, since jobs run in
+// any order and old news mustn't arrive last.
 pub inline fn queue(edit tx: saved_state.Tx, season_id: Str, leader_id: Str, news: News) {
-  Outbox {}.add(edit tx, season_id, Letter { leader_id, season_id, news })
+  owner: Text = "{season_id}/{leader_id}"
+  Outbox {}.remove_for(edit tx, owner)
+  Outbox {}.add(edit tx, owner, Letter { leader_id, season_id, news })
 }
 
 pub fn queue_promotions(edit tx: saved_state.Tx, season_id: Str, winners: [Text]) {

@@ -1,8 +1,9 @@
 import calls { Seen }
 import server/scenarios { Checkpoint, PeerResponse, checkpoint, day, kill, set_peer, start, wait }
-import ../share/hiking { Outcome }
+import ../share/calendar { Schedule }
+import ../share/hiking { Outcome, Trip }
 import ./account { joined, signed_in }
-import ./fixtures { lake, party_of, pass, ridge, trip_on }
+import ./fixtures { date, lake, party_of, pass, ridge, summer, trip_on }
 import ./huts { resize }
 import ./lottery { draw_as_it_stands }
 import ./main { play }
@@ -122,6 +123,26 @@ test "a letter that was held up doesn't tell a party with a trip that it's waiti
     wait(1h)
     expect news_for(drawn.names[2], since).last() == :promoted
     expect news_for(drawn.names[3], since) == [:waitlisted]
+  })
+}
+
+test "news of one season doesn't replace a held-up letter about another" with scenarios {
+  play(() => {
+    (warden, ann) = (signed_in("admin"), joined("ann"))
+    summer_id = open_summer(warden)
+    night = date("2028-07-01")
+    schedule = Schedule { ..summer(), first_night: night, last_night: night }
+    next_id = warden.send(Server.seasons.create(schedule))
+    warden.send(Server.seasons.publish(next_id))
+    enter(ann, summer_id, party_of(2, [trip_on(5, [lake])]))
+    enter(ann, next_id, party_of(2, [Trip { start: night, huts: [lake] }]))
+    since = checkpoint()
+    set_peer("smtp", :down)
+    for id in [summer_id, next_id] { draw_as_it_stands(warden, id) }
+    wait(1m)
+    set_peer("smtp", :ok)
+    wait(10m)
+    expect news_for("ann", since) == [:won, :won]
   })
 }
 
