@@ -145,6 +145,29 @@ test "a leader ranks, changes and removes trips" with scenarios, test_tabs {
   })
 }
 
+test "an entry that isn't saved yet lasts through a reload, or a look at another screen"
+    with scenarios, test_tabs {
+  is_reloaded = each(true, false)
+  play(() => {
+    (id, ann) = (open_summer(signed_in("admin")), joined("ann"))
+    tab = ann.open_tab("/seasons/{id}/entry")
+    tab.type("Party's name", "Marmots")
+    tab.type("People, including you", "2")
+    plan(tab, "2027-07-05", ["Lake", "Pass"])
+    tab.click("Keep trip")
+    if is_reloaded {
+      tab.reload()
+    } else {
+      tab.click("Seasons")
+      tab.back()
+    }
+
+    expect tab.texts(css(".trail span")) == ["Lake", "Pass"]
+    tab.click("Save entry")
+    expect ann.send(Server.parties.mine(id)) == pair()
+  })
+}
+
 test "a leader's screen follows the season until its entries close" with scenarios, test_tabs {
   play(() => {
     (warden, ann) = (signed_in("admin"), joined("ann"))
