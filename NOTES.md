@@ -30,6 +30,7 @@ The brief doesn't settle these. Each says what the app does today.
 ## Other rules
 - A leader has one party in a season, of up to 99 people. It ranks up to 5 different trips, each of up to 30 nights within the season. A trip may stay at a hut twice.
 - An entry is refused if it names a hut with fewer bunks than the party has people.
+- An unsaved entry is kept on the leader's device, for their account alone, until they save or cancel it. A trip is part of it once they've pressed Keep trip.
 - Entries are taken through their last day, which comes before the season's first night. An entry can be withdrawn until the draw.
 - "Today" is the date in the server's time zone.
 - A trip is only awarded if it starts tomorrow or later. It can be declined through the day that it starts.

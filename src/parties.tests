@@ -168,6 +168,27 @@ test "an entry that isn't saved yet lasts through a reload, or a look at another
   })
 }
 
+test "changes to an entry are kept until they're canceled or saved" with scenarios, test_tabs {
+  play(() => {
+    (id, ann) = (open_summer(signed_in("admin")), joined("ann"))
+    enter(ann, id, party_of(2, [trip_on(5, [lake]), trip_on(6, [pass])]))
+    tab = ann.open_tab("/seasons/{id}/entry")
+    tab.click("Remove 1st choice")
+    tab.reload()
+    expect tab.texts(css(".trail span")) == ["Pass"]
+    tab.click("Cancel")
+    tab.click("Change entry")
+    expect tab.texts(css(".trail span")) == ["Lake", "Pass"]
+
+    tab.click("Remove 2nd choice")
+    tab.click("Save entry")
+    tab.click("Withdraw")
+    tab.click("Withdraw party")
+    tab.click("Enter a party")
+    expect tab.value("Party's name") == "" and tab.count(css(".trail")) == 0
+  })
+}
+
 test "a leader's screen follows the season until its entries close" with scenarios, test_tabs {
   play(() => {
     (warden, ann) = (signed_in("admin"), joined("ann"))

@@ -1,4 +1,5 @@
 // Where a leader enters a party and ranks its trips.
+import drafts
 import editing { Draft }
 import icons { Icon }
 import router
@@ -90,8 +91,17 @@ view EntryForm(season: SeasonInfo, party: Party?) {
         <Icon name={icons.plus}/>"Add a trip"
       </button>
     </div>
+    <drafts.Autosave name="entry"/>
     <footer>
-      <button type="button" on.click={router.push("/seasons/{season.id}")}>"Cancel"</button>
+      <button
+        type="button"
+        on.click={
+          form.reset()
+          router.push("/seasons/{season.id}")
+        }
+      >
+        "Cancel"
+      </button>
       <button class="primary">"Save entry"</button>
     </footer>
   </form>
