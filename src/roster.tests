@@ -1,5 +1,6 @@
 import test_tabs { css }
 import server/scenarios
+import ../share/calendar { Name }
 import ./account { joined, signed_in }
 import ./fixtures { lake, party_of, pass, trip_on }
 import ./main { play }
@@ -25,6 +26,20 @@ test "a warden looks at an entry and removes it, which a leader can't do"
     tab.click("Remove entry")
     tab.click("Remove")
     expect tab.is_visible("No party has entered yet.") and ann.send(Server.parties.mine(id)) is none
+  })
+}
+
+test "a warden can click on an entry whose name is invisible" with scenarios, test_tabs {
+  name: Name = each("\u{200E}", "\u{AD}", "\u{FE0F}")
+  play(() => {
+    warden = signed_in("admin")
+    id = open_summer(warden)
+    enter(joined("ann"), id, party_of(2, [trip_on(5, [lake])], name: name))
+    tab = warden.open_tab("/seasons/{id}/parties")
+    target = tab.bounding_box(css("tbody button"))
+    expect target.width >= 24 and target.height >= 16
+    tab.click(css("tbody button"))
+    expect tab.is_visible("Remove entry")
   })
 }
 
