@@ -1,6 +1,7 @@
 // The wardens' table of parties.
 import calls
 import fields
+import icons { Icon }
 import locale
 import time
 import extra/data_table { Column, DataTable, column }
@@ -66,7 +67,8 @@ view RosterScreen(id: Text) at "/seasons/{id}/parties" in SeasonLayout {
     view cell(line, field) {
       match field {
         "entry.party.name" => <button class="link" on.click={@open_id = line.entry.leader_id}>
-          {line.entry.party.name}
+          // The icon is there to click on even if the name is invisible.
+          <Icon name={icons.users}/>{line.entry.party.name}
         </button>
         "status" => if line.entry.outcome is some(outcome) { <OutcomeBadge outcome={outcome}/> }
         "start" => "{locale.date(line.start)}"
