@@ -52,5 +52,5 @@ fieldset[name=code] { display: contents }
 .hut-picker { display: grid; grid-template-columns: repeat(auto-fill, minmax(8.5rem, 1fr)); gap: 0.5rem }
 .hut-picker button { flex-direction: column; gap: 0; height: auto; padding: 0.5rem; white-space: normal }
 
-td .link { display: inline-flex; align-items: center; gap: 0.5rem; min-width: 1.5rem; white-space: nowrap }
+td .link { display: inline-flex; align-items: center; gap: 0.5rem; min-width: 1.5rem; vertical-align: middle; white-space: nowrap }
 @media print { dialog footer, .next-step button { display: none } }

@@ -45,6 +45,7 @@ view EntryForm(season: SeasonInfo, party: Party?) {
 
   <form
     class="entry"
+    aria-label="Your entry"
     edits={edit @draft}
     key={season.id}
     on.submit={
