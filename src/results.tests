@@ -1,9 +1,14 @@
+import sim
 import tasks
 import test_tabs { becomes_true, css }
+import server/backend
+import server/private_rows { Private }
 import server/scenarios { PeerResponse, TestClient, day, kill, set_peer, start, wait }
 import ../share/hiking { Bunks, Party }
 import ./account { joined, signed_in }
-import ./fixtures { lake, party_of, pass, ridge, trip_on }
+import ./allotment { Place }
+import ./draws { Draw }
+import ./fixtures { july, lake, party_of, pass, ridge, trip_on }
 import ./huts { resize }
 import ./lottery { draw_order }
 import ./main { play }
@@ -136,6 +141,23 @@ test "a trip can be declined on its first day, too late to pass on, but not afte
     drawn.give_up(1, :awarded(1))
     expect drawn.outcomes() == [:awarded(0), :declined(1), :waiting, :waiting]
   })
+}
+
+// The bytes that it takes to answer the last leader in a draw of this size.
+fn cost_of_standing(party_count: Int) -> Int {
+  places = List.filled_by(party_count, at => Place { leader_id: "{at}", party: rival("ann") })
+  var db = State {}
+  db.draws.insert("summer", Private("summer", Draw { drawn_at: Moment.epoch(), places }))
+  leader = backend.fake_user("{party_count - 1}")
+  sim.bytes_allocated(() => {
+    expect access.own_standing(db, leader, "summer", july(1))?.position == party_count
+  })
+}
+
+// Each open page asks for this every two seconds, and the draw's letters bring every leader at
+// once.
+test "looking up one leader's result doesn't copy the other parties" {
+  expect cost_of_standing(5_000) < cost_of_standing(5) + 5_000
 }
 
 // ## Through the page
