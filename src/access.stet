@@ -81,8 +81,8 @@ pub fn own_standing(db: State, user: User, season_id: Str, today: Date) -> Stand
   claim (result is not none) == db.places_in(season_id).any(place => place.leader_id == user.id)
   claim standings.describes(result, db.places_in(season_id), user.id, today)
 
-  draw = try open_draw(db, season_id)
-  standings.standing_of(draw.places, user.id, today)
+  // Every open page keeps asking for this, so it reads the draw in place, where `get` would copy it.
+  try db.draws.read(season_id, stored => standings.standing_of(open_draw(stored).places, user.id, today))
 }
 
 // Returns the leaders who got a trip as a result, so that they can be told.
@@ -99,13 +99,15 @@ pub fn give_up_own_place(edit db: State, user: User, season_id: Str, today: Date
     result == promoted((old db).places_in(season_id), db.places_in(season_id))
   }
 
-  var draw = open_draw(db, season_id) else return []
+  stored = db.draws.get(season_id) else return []
+  var draw = copy open_draw(stored)
   winners = draw.give_up(user.id, season(db, user, season_id).huts, today)
   db.draws.put(season_id, Private(season_id, draw))
   winners
 }
 
-fn open_draw(db: State, season_id: Str) -> Draw? {
-  stored = try db.draws.get(season_id)
-  stored.read(private_rows.read_as(stored.owner))
+fn open_draw(stored: Private<Draw>) -> read Draw {
+  from stored
+
+  stored.read(private_rows.read_as(stored.owner)) else panic("its owner can read a row")
 }
