@@ -21,6 +21,7 @@ NOTES.md has all the rules, and the open questions.
 
 **Proved of the draw, a decline and a change to a hut,** but not of a mutation that's added later:
 - Each goes by the exact date in the server's time zone, and only awards trips that start after it.
+- The draw sorts the parties by a hash of fresh random bytes and each leader's id, and by nothing that they entered.
 - The draw queues one letter for each leader, which says whether they won. The other two queue one for each party that got a trip, and no others.
 - In a published season, a leader who gives up in time isn't refused, unless their screen is out of date. Their party is then out.
 

@@ -81,8 +81,12 @@ pub fn own_standing(db: State, user: User, season_id: Str, today: Date) -> Stand
   claim (result is not none) == db.places_in(season_id).any(place => place.leader_id == user.id)
   claim standings.describes(result, db.places_in(season_id), user.id, today)
 
-  // Every open page keeps asking for this, so it reads the draw in place, where `get` would copy it.
-  try db.draws.read(season_id, stored => standings.standing_of(open_draw(stored).places, user.id, today))
+  // Every open page keeps asking for this, so it reads the draw in place, where `get` would copy
+  // it.
+  try db.draws.read(
+    season_id,
+    stored => standings.standing_of(open_draw(stored).places, user.id, today),
+  )
 }
 
 // Returns the leaders who got a trip as a result, so that they can be told.

@@ -29,6 +29,16 @@ pub spec fn has_given_up(before: [Place], after: [Place], leader_id: Str) -> Boo
   }
 }
 
+// Whether the order comes from the seed and the leaders' ids, and from nothing that a party
+// entered.
+pub spec fn follows_seed(places: [Place], seed: [u8]) -> Bool {
+  opaque
+
+  every i in 1..places.size {
+    sha256.hmac_bytes(seed, places[i - 1].leader_id) <= sha256.hmac_bytes(seed, places[i].leader_id)
+  }
+}
+
 // Draws an order for the parties, each of which comes with its leader's id, and awards the trips.
 pub fn Draw.new(
   entries: [(Text, Party)],
@@ -46,6 +56,7 @@ pub fn Draw.new(
   )
   claim every place in result.places { entries.has((place.leader_id, place.party)) }
   claim is_fair_start(result.places, huts, today)
+  claim follows_seed(result.places, seed)
 
   waiting = entries.map(((leader_id, party)) => Place { leader_id, party })
   order = shuffled(waiting, seed)

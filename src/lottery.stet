@@ -7,7 +7,7 @@ import ../share/calendar { Schedule }
 import ../share/hiking { Hut }
 import ./access
 import ./allotment { Place }
-import ./draws { Draw }
+import ./draws { Draw, follows_seed }
 import ./letters
 import ./local_date
 import ./state { State, is_served_on }
@@ -23,6 +23,11 @@ export mutation draw(
   season_id: Text,
   seen: Seen<Terms>,
 ) -> After<Drawing, ()> {
+  // Nobody can choose the seed, or work it out beforehand.
+  claim if succeeds {
+    any Random.bytes(size) returned seed { size >= 32 and result.value.seed == seed }
+  }
+
   After(Drawing { season_id, seen, seed: Random.bytes(32), zone })
 }
 
@@ -34,6 +39,7 @@ Drawing is backend.Change {
       db.draws.has(@season_id) and is_served_on(@zone.to_local(tx.now).date, old db, db, @season_id)
     }
 
+    claim if succeeds { follows_seed(db.places_in(@season_id), @seed) }
     claim if succeeds { has_told_results(db.places_in(@season_id), @season_id) }
 
     places = @add_order(edit db, warden, tx.now, local_date.at(tx.now, @zone))
@@ -51,6 +57,7 @@ fn Drawing.add_order(self, edit db: State, warden: Staff, now: Moment, today: Da
     not (old db).draws.has(@season_id)
       and db.draws.has(@season_id)
       and result == db.places_in(@season_id)
+      and follows_seed(result, @seed)
       and db.is_within_bunks(@season_id)
       and is_served_on(today, old db, db, @season_id)
       and every place in result { db.has_entry(@season_id, place.party) }
