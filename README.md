@@ -13,7 +13,7 @@ NOTES.md has all the rules, and the open questions.
 
 **Proved of every change that the server can make,** and checked again before each is saved:
 - No change gives a hut more guests than bunks on any night. Bunks are counted season by season, but no two seasons share a night, and every entered trip lies within its own.
-- Going down the order, each waiting party gets the best of its trips that hasn't begun and has room for all its members on every night. So no change leaves a party waiting beside free bunks, and nobody in a new draw has declined or left. This rule isn't given the time zone, so it only knows the date to within a day.
+- Going down the order, each waiting party gets the best of its trips that hasn't begun and has room for all its members on every night. So no change leaves a party waiting beside free bunks, and nobody in a new draw has declined or left. This rule isn't given the time zone, so it only knows the date to within a day. It judges each change by itself, with the bunks that the huts have then.
 - Only a warden draws an order, and once it's drawn, it's never changed or deleted.
 - Nobody loses a trip or a place on the waiting list, unless their own leader gives it up.
 - Only its leader changes a party, though a warden can remove it. Neither happens after the draw.
@@ -35,9 +35,9 @@ The proofs assume that Stet's store works as documented, and don't cover rows th
 
 **Checked at run time:** before a draw is saved, that every party that entered has exactly one place in it. The shuffle is proved to lose and repeat nobody, but not that it's handed every entry. Each draw, decline and change to a hut also checks that the local date is within a day of UTC's.
 
-**Only tested:** that leaders are refused the wardens' calls, that the calls outside src/privacy.stet give nothing away, that a valid entry, draw or change to a hut is accepted, that the orders come up evenly, that a late entry or decline is refused, that letters are delivered and a removed party gets one, the other rules in NOTES.md, and all that the page shows. Generated seasons are also played on the server and compared with a plain model. Parties and draws are private rows, and the compiler checks which functions can open them.
+**Only tested:** that leaders are refused the wardens' calls, that the calls outside src/privacy.stet give nothing away, that a valid entry, draw or change to a hut is accepted, that the orders come up evenly, that a late entry or decline is refused, that letters are delivered, that a newer one replaces one that's unsent, that a removed party gets one, the other rules in NOTES.md, and all that the page shows. Generated seasons are also played on the server, against a plain model and through trouble with the mail. Parties and draws are private rows, and the compiler checks which functions can open them.
 
-Nothing stops one party from entering under two email addresses, so wardens should look over the entries before they draw.
+Two letters that are on their way at the same moment can still arrive in either order.
 
 ## Where things are
 - src/allotment.stet decides who gets which trip. Start there.
@@ -46,15 +46,17 @@ Nothing stops one party from entering under two email addresses, so wardens shou
 - site/src/ is the page, and share/ has the types that both sides use.
 - The .tests files are the tests. Run `stet accept` after changing a saved type.
 
-The page uses Stet's look, data_table, sortable, dialog, toasts and icons. It leaves out tabs, since each of a season's sections has an address and so is a link. It leaves out combobox's MultiSelect, since a route is in order and can repeat a hut.
+The page uses Stet's look, data_table, sortable, dialog, toasts, drafts and icons. It leaves out tabs, since each of a season's sections has an address and so is a link. It leaves out combobox's MultiSelect, since a route is in order and can repeat a hut.
 
 ## Putting it online
+A season has been tried with 10,000 parties of the largest kind. Its draw, a decline and a change to a hut each took under a second, during which other changes wait.
+
 Stet's pages are experimental, and `stet doc KNOWN.pages` lists their known bugs.
 
 For a hosting service, run `stet release --verify --target x86_64-linux-gnu` and then `stet deploy docker`, which adds a Dockerfile and out/backup. Ship everything in out/, and give it these settings. `stet doc DEPLOY BACKUPS` has the rest.
 - HOST=0.0.0.0 serves other machines, and PORT is 8080 by default. HOSTS lists the names that people call it by, separated by commas, such as notes.example.com or a router's nas.lan or nas.fritz.box. The server refuses any other, apart from an address or a local name such as localhost.
 - STET_BEHIND_PROXY=https says that a proxy in front of it handles TLS. With no proxy, as on a local network, set it to `none`. Passwords and cookies then travel unencrypted.
-- DATA is the folder that it saves in, which has to be on a disk that lasts. After the first start, set DATA_THERE=1, so that it won't start empty if that disk is missing. Back it up with `out/backup --from FOLDER --to NEW_FOLDER`, and never with cp.
+- DATA is the folder that it saves in, which has to be on a disk that lasts. After the first start, set DATA_THERE=1, so that it won't start empty if that disk is missing. Back it up with `out/backup --from FOLDER --to NEW_FOLDER`, and never with cp. Take a backup straight after a draw, since restoring an earlier one would let the order be drawn again.
 - ADMIN_EMAIL and ADMIN_PASSWORD add an admin. Use an address that's yours, since its mail can reset the password. If no admin can sign in, a new address adds another.
 - TZ is the huts' time zone, such as Europe/Zurich. It decides when a day ends.
 - SMTP is the mail relay's HOST:PORT, and SMTP_LOGIN is user:password@HOST if it needs a login. MAIL_FROM is the sender's address, and SITE_URL is where a mail's links lead.
