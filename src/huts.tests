@@ -1,16 +1,40 @@
 import test_tabs { css }
-import server/scenarios { TestClient }
+import server/scenarios { TestClient, checkpoint }
 import ../share/hiking { Bunks, find_hut }
 import ./account { signed_in }
-import ./fixtures { lake, ridge, summer, three_huts }
-import ./main { play }
+import ./fixtures { lake, ridge, summer, three_huts, trip_on }
+import ./main { play, play_staged }
 import ./seasons { open_summer }
+import ./staged { July, hut_a, hut_b, july_with }
 
 pub fn resize(warden: TestClient, season_id: Str, hut_id: Int, bunks: Bunks) {
   season = warden.send(Server.seasons.get(season_id))
   details = find_hut(season.huts, hut_id) else panic("there's no such hut")
   change = Edit.of(details, HutDetails { ..details, bunks })
   _ = warden.send(Server.huts.update(season_id, hut_id, change))
+}
+
+// Sets the bunks of the season's first huts.
+pub fn resize_together(warden: TestClient, season_id: Str, bunks: [Bunks]) {
+  for at, count in bunks { resize(warden, season_id, at + 1, count) }
+}
+
+// S has both huts. P waits for both, and Q, behind it, for A alone.
+fn two_waiting() -> July {
+  both = trip_on(10, [hut_a, hut_b])
+  season = july_with([("s", [both]), ("p", [both]), ("q", [trip_on(10, [hut_a])])])
+  season.draw()
+  season
+}
+
+test "bunks that are added at two huts go to the first party that waits for them" with scenarios {
+  play_staged(() => {
+    season = two_waiting()
+    since = checkpoint()
+    resize_together(season.warden, season.id, [4, 4])
+    expect season.outcomes() == [:awarded(0), :awarded(0), :waiting]
+    expect season.news(since) == [[], [:promoted], []]
+  })
 }
 
 test "two huts can't have the same name" with scenarios {

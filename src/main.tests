@@ -2,15 +2,36 @@
 import server/scenarios
 import ./account { joined }  // so that stet eval has it
 
-// Starts the server and runs a scene. Put any settings that the server needs here, as in "LIMIT=5".
-pub fn play(scene: fn()) {
-  settings: [Str] = [
+// Starts the server and runs a scene.
+pub fn play(scene: fn()) { scenarios.run(main, settings: usual_settings(), scene) }
+
+// Put any settings that the server needs here, as in "LIMIT=5".
+fn usual_settings() -> List<Text> {
+  [
     "ADMIN_EMAIL=admin@example.com",
     "ADMIN_PASSWORD=a-password",
     "SMTP={scenarios.mail_relay_address("smtp")}",
     "MAIL_FROM=app@example.com",
     "SITE_URL=https://app.example",
   ]
+}
 
-  scenarios.run(main, settings: settings, scene)
+// The same, but the setting SEED takes the place of the server's random bytes, so that the scene
+// can choose the order. staged.tests does that.
+pub fn play_staged(scene: fn()) {
+  scenarios.run(main_with_seed, settings: usual_settings(), scene)
+}
+
+fn main_with_seed() -> u8 {
+  seed = Env.get("SEED") else ""
+  if seed.is_empty() { return main() }
+  with Random = LoadedDice { seed: copy Str(seed) } { main() }
+}
+
+shared type LoadedDice { seed: Text }
+
+LoadedDice is Random {
+  fn below(self, n: Int) -> Int { Random.below(n) }
+
+  fn bytes(self, n: Int) -> List<u8> { if n == @seed.size { @seed.bytes } else { Random.bytes(n) } }
 }

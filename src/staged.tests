@@ -1,0 +1,60 @@
+// For scenes that need a certain order, and so run in `play_staged`. Their July has two huts, A and
+// B, of 2 bunks each. Every party has 2 people, and the same name as its leader.
+import calls { Seen }
+import sha256
+import server/scenarios { Checkpoint, TestClient, checkpoint, kill, start, wait }
+import ../share/hiking { HutDetails, Outcome, Ranking }
+import ./account { joined, signed_in }
+import ./fixtures { party_of, summer, trip_on }
+import ./letters { News, news_for }
+import ./lottery { draw_as_it_stands }
+import ./parties { enter }
+import ./roster { Entry }
+import ./seasons
+import ./huts
+
+pub const hut_a = 1
+pub const hut_b = 2
+
+// `names` are in the order that the draw will give them.
+pub data July { id: Text, warden: TestClient, names: List<Text> }
+
+pub fn july_with(entries: [(Text, Ranking)]) -> July {
+  warden = signed_in("admin")
+  id = warden.send(Server.seasons.create(summer()))
+  warden.send(Server.huts.add(id, HutDetails { name: "A", bunks: 2 }))
+  warden.send(Server.huts.add(id, HutDetails { name: "B", bunks: 2 }))
+  warden.send(Server.seasons.publish(id))
+  for (name, trips) in entries { enter(joined(name), id, party_of(2, trips, name: name)) }
+  July { id, warden, names: entries.map(it => copy it.0) }
+}
+
+// Finds a seed that gives the order, and has the server use it for this one call.
+pub fn July.draw(self) {
+  ids = @names.map(name => copy @entry(name).leader_id)
+  seed = List.filled_by(200, n => n.zero_pad(32))
+    .first_where(tried => ids.sorted_by(id => sha256.hmac_bytes(tried, id)) == ids)
+    else panic("no seed gives that order")
+  restart_with("SEED={seed}")
+  draw_as_it_stands(@warden, @id)
+  wait(5s)  // The results go out.
+  restart_with("SEED=")
+  expect @entries().map(it => copy it.leader) == @names
+}
+
+fn restart_with(setting: Text) {
+  kill()
+  start([setting])
+}
+
+pub fn July.entries(self) -> List<Entry> { @warden.send(Server.roster.list(@id)) }
+
+pub fn July.entry(self, name: Str) -> Entry {
+  @entries().first_where(it => it.leader == name) else panic("they haven't entered")
+}
+
+pub fn July.outcomes(self) -> List<Outcome> { @entries().filter_map(it => it.outcome) }
+
+pub fn July.news(self, since: Checkpoint) -> List<List<News>> {
+  @names.map(name => news_for(name, since))
+}
