@@ -5,7 +5,7 @@ import server/scenarios { TestClient, checkpoint, day, kill, start, wait }
 import ../share/hiking { Outcome, Party, Ranking, Route }
 import ./account { joined, signed_in }
 import ./fixtures { party_of, trip_on }
-import ./huts { resize }
+import ./huts { resize, resize_together }
 import ./letters { News, news_for }
 import ./lottery { draw_as_it_stands }
 import ./main { play }
@@ -23,7 +23,14 @@ data Entrant { size: Few, wishes: Short<Wish> }
 
 type Turn = Int where 0 <= it < 5
 type Capacity = Int where 1 <= it <= 8
-type Step = give_up(Turn) | resize(HutId, Capacity) | next_day | crash
+
+type Step =
+  | give_up(Turn)
+  | resize(HutId, Capacity)
+  | resize_both(Capacity, Capacity)
+  | next_day
+  | crash
+
 type Steps = List<Step> where 6 <= it.size <= 12
 
 data Walker { name: Text, entrant: Entrant, outcome: Outcome = :waiting }
@@ -37,6 +44,10 @@ fn Model.sleepers(self, hut: Int, night: Int) -> Int {
     wish = walker.entrant.wishes[choice]
     if wish.huts.get(night - wish.day) == hut { Int(walker.entrant.size) } else { 0 }
   })
+}
+
+fn Model.would_overfill(self, hut: Int, bunks: Int) -> Bool {
+  [1, 2, 3, 4].any(night => @sleepers(hut, night) > bunks)
 }
 
 fn Model.can_award(self, wish: Wish, size: Int) -> Bool {
@@ -108,11 +119,17 @@ fn take_step(edit model: Model, step: Step, id: Str, warden: TestClient, leaders
         model.order[turn].outcome = if seen is :awarded(choice) { :declined(choice) } else { :left }
       }
     }
-    :resize(hut, bunks) => if [1, 2, 3, 4].any(night => model.sleepers(hut, night) > bunks) {
+    :resize(hut, bunks) => if model.would_overfill(hut, bunks) {
       expect resize(warden, id, hut, bunks) fails e and e.message.contains("have been awarded")
     } else {
       resize(warden, id, hut, bunks)
       model.bunks[hut - 1] = bunks
+    }
+    :resize_both(a, b) => if model.would_overfill(1, a) or model.would_overfill(2, b) {
+      expect resize_together(warden, id, [a, b]) fails e and e.message.contains("have been awarded")
+    } else {
+      resize_together(warden, id, [a, b])
+      model.bunks = [a, b]
     }
     :next_day => {
       wait(day)
@@ -158,6 +175,8 @@ test "a season on the server agrees with a plain model" (entrants: [Entrant; 5],
       since = checkpoint()
       take_step(edit model, step, id, warden, leaders)
       promoted = model.serve()
+      huts = warden.send(Server.seasons.get(id)).huts
+      expect huts[..2].map(hut => Int(hut.details.bunks)) == model.bunks
       for turn, walker in model.order {
         expect standing(leaders[turn], id) == model.standing(turn)
         news: List<News> = if promoted.has(walker.name) { [:promoted] } else { [] }
