@@ -1,9 +1,8 @@
 # Notes
 
 ## Open questions
-The brief doesn't settle these. Each says what the app does today. The first four can cost a party its trip, so settle them before a real draw.
+The brief doesn't settle these. Each says what the app does today. The first three can cost a party its trip, so settle them before a real draw.
 - **May one person enter several times?** Nothing stops it. Even ann@, ann+1@ and ann+2@example.com get a place each, and wardens see only one entry's address at a time. Taking invited leaders only (share/joining.stet) would leave that to the wardens.
-- **May a warden's changes to bunks decide who wins?** They can. Bunks are offered as each hut is saved, so a party that needs added bunks at two huts can lose them to a later party that needs only the first. A warden who sees the entries can also shrink a hut for the draw, to shut out larger parties, and restore it afterward. The alternative is to fix the bunks once entries open, and save later additions together.
 - **What if a hut has to close after the draw?** The app can't close one. It never takes a trip away, and asking leaders to decline only passes their bunks to the waiting parties, who are emailed that they have a trip. It would take a way to mark a hut's nights as closed.
 - **What becomes of a disabled leader's party?** It stays in, and can win or be passed a trip. The leader gets no email, even if they're enabled later, and can't decline, so nobody can free those bunks. Before the draw, a warden can remove the entry. Afterward, the app could pass over such a party, or let a warden decline for it.
 - **Does a party that won a fallback move up when a better trip comes free?** No. Freed bunks go to parties that have nothing, and nobody's dates change after they've made plans.
@@ -43,4 +42,5 @@ The brief doesn't settle these. Each says what the app does today. The first fou
 - Only wardens see a season until it's published, which takes at least one hut. The draw takes at least one party.
 - A season that has entries can't be deleted, a hut that an entry names can't be removed, and a season's dates can't leave out an entered trip.
 - After the draw, a season's dates and its list of huts are fixed, but a hut can still be edited, and its guests aren't told of a new name. Added bunks go to the waiting parties, and bunks that are in use can't be taken away.
+- A warden can save several huts' bunks as one change, with one offer afterward. If any number is refused, nothing is saved.
 - A leader gets an email with their result at the draw, when a trip comes free for them, and if a warden removes their entry. If it can't be sent, it's tried about every ten minutes until it goes, or until newer news of that season replaces it. A disabled account's emails are dropped, which is how to stop trying a dead address.

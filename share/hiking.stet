@@ -14,9 +14,18 @@ pub data HutDetails { name: Name, bunks: Bunks, altitude: Altitude? = none }
 // The id tells a hut from the others in its season.
 pub data Hut { key id: Int, details: HutDetails }
 
+// One line of the form that changes several huts' bunks at once.
+pub data HutBunks { key hut_id: Int, bunks: Bunks }
+
+pub fn bunks_by_hut(huts: [Hut]) -> List<HutBunks> {
+  huts.map(hut => HutBunks { hut_id: hut.id, bunks: hut.details.bunks })
+}
+
 pub fn find_hut(huts: [Hut], id: Int) -> HutDetails? {
   huts.first_where(hut => hut.id == id)?.details
 }
+
+pub fn hut_name(huts: [Hut], id: Int) -> Text { find_hut(huts, id)?.name else "A removed hut" }
 
 pub fn bunks_in(huts: [Hut], id: Int) -> Int {
   // Both the code and its claims call this, so only this claim would notice a mistake in it.

@@ -47,6 +47,10 @@ pub spec fn State.places_in(self, season_id: Str) -> [Place] {
   if @draws.row(season_id) is some(draw) { opened(draw).places } else { [] }
 }
 
+pub spec fn State.huts_in(self, season_id: Str) -> [Hut] {
+  if @seasons.row(season_id) is some(season) { season.huts } else { [] }
+}
+
 // Whether no hut is overfilled on any night of the season.
 pub spec fn State.is_within_bunks(self, season_id: Str) -> Bool {
   draw = @draws.row(season_id) else return true
@@ -59,7 +63,7 @@ fn State.has_enough_bunks(self, season_id: Str) -> Bool {
 
   draw = @draws.get(season_id) else return true
   season = @seasons.get(season_id) else return false
-  allotment.occupancy_of(opened(draw).places).is_within_bunks(season.huts)
+  allotment.occupancy_of(opened(draw).places).overfilled_stay(season.huts) is none
 }
 
 fn keeps_enough_bunks(before: State, after: State, season_id: Str) -> Bool {

@@ -4,7 +4,7 @@ import time { Date }
 import unicode
 import server/backend { ServerZone, Staff, Tx }
 import server/private_rows { Private }
-import ../share/hiking { Hut, HutDetails }
+import ../share/hiking { Hut, HutBunks, HutDetails, bunks_by_hut, hut_name }
 import ./access
 import ./allotment
 import ./draws { Draw, promoted }
@@ -38,23 +38,79 @@ export mutation update(
   change: Edit<HutDetails>,
 ) -> HutDetails {
   claim if succeeds {
-    is_served_on(zone.to_local(tx.now).date, old db, db, season_id)
-  }
-
-  claim if succeeds {
-    lucky = promoted((old db).places_in(season_id), db.places_in(season_id))
-    letters.has_told_just(lucky, season_id)
+    has_served_and_told(zone.to_local(tx.now).date, old db, db, season_id)
   }
 
   var season = access.managed_season(db, warden, season_id)
   details = edit_hut(edit season, hut_id, change)
-  db.seasons.put(season_id, season)
+  save_huts(edit db, edit tx, warden, zone, season_id, season.huts)
+  details
+}
+
+// If each hut were saved by itself, its bunks could go to a party that only needs that hut, ahead
+// of an earlier one that needs them all.
+export mutation set_bunks(
+  warden: Staff,
+  edit db: State,
+  edit tx: Tx,
+  zone: ServerZone,
+  season_id: Text,
+  change: Edit<List<HutBunks>>,
+) -> List<HutBunks> {
+  claim if succeeds {
+    has_served_and_told(zone.to_local(tx.now).date, old db, db, season_id)
+  }
+
+  claim if succeeds { bunks_by_hut(db.huts_in(season_id)) == result }
+
+  huts = access.managed_season(db, warden, season_id).huts
+  wanted = change.over(bunks_by_hut(huts))
+  save_huts(edit db, edit tx, warden, zone, season_id, with_bunks(huts, wanted))
+  wanted
+}
+
+fn with_bunks(huts: [Hut], wanted: [HutBunks]) -> List<Hut> {
+  claim if succeeds { bunks_by_hut(result) == wanted }
+
+  if wanted.map(line => line.hut_id) != huts.map(hut => hut.id) {
+    fail calls.invalid("Give a number for each of the season's huts.")
+  }
+
+  List.filled_by(huts.size, at => {
+    Hut { ..huts[at], details: HutDetails { ..huts[at].details, bunks: wanted[at].bunks } }
+  })
+}
+
+// Whether the waiting parties were served once, by that date, and those who got a trip were told.
+spec fn has_served_and_told(today: Date, before: State, after: State, season_id: Str) -> Bool {
+  is_served_on(today, before, after, season_id)
+    and letters.has_told_just(
+      promoted(before.places_in(season_id), after.places_in(season_id)),
+      season_id,
+    )
+}
+
+// Every change to the huts that's possible after the draw ends here.
+fn save_huts(
+  edit db: State,
+  edit tx: Tx,
+  warden: Staff,
+  zone: ServerZone,
+  season_id: Text,
+  huts: List<Hut>,
+) {
+  claim if succeeds {
+    has_served_and_told(zone.to_local(tx.now).date, old db, db, season_id)
+  }
+
+  claim if succeeds { db.huts_in(season_id) == huts }
+
+  db.seasons.put(season_id, Season { ..access.managed_season(db, warden, season_id), huts })
   winners = apply_to_draw(edit db, warden, season_id, local_date.at(tx.now, zone))
   letters.queue_promotions(edit tx, season_id, winners)
 
   // This is the form that `State.rules` needs.
   prove state.is_served_at(tx.now, old db, db, season_id)
-  details
 }
 
 // After the draw, this refuses to take away bunks that are in use, and offers any new ones. It
@@ -105,9 +161,12 @@ export mutation remove(warden: Staff, edit db: State, season_id: Text, seen: See
 fn check_bunks_suffice(draw: Draw, season: Season) {
   claim succeeds == allotment.is_within_bunks(draw.places, season.huts)
 
-  if not allotment.occupancy_of(draw.places).is_within_bunks(season.huts) {
-    fail calls.invalid("On some nights, more bunks than that have been awarded.", field: "bunks")
-  }
+  stay = allotment.occupancy_of(draw.places).overfilled_stay(season.huts) else return
+  name = hut_name(season.huts, stay.hut_id)
+  fail calls.invalid(
+    "On some nights, more bunks than that have been awarded at {name}.",
+    field: "bunks",
+  )
 }
 
 fn position_of(season: Season, hut_id: Int) -> Size {

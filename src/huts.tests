@@ -16,7 +16,10 @@ pub fn resize(warden: TestClient, season_id: Str, hut_id: Int, bunks: Bunks) {
 
 // Sets the bunks of the season's first huts.
 pub fn resize_together(warden: TestClient, season_id: Str, bunks: [Bunks]) {
-  for at, count in bunks { resize(warden, season_id, at + 1, count) }
+  saved = bunks_by_hut(warden.send(Server.seasons.get(season_id)).huts)
+  var wanted = copy saved
+  for at, count in bunks { wanted[at].bunks = count }
+  _ = warden.send(Server.huts.set_bunks(season_id, Edit.of(saved, wanted)))
 }
 
 // S has both huts. P waits for both, and Q, behind it, for A alone.
@@ -34,6 +37,47 @@ test "bunks that are added at two huts go to the first party that waits for them
     resize_together(season.warden, season.id, [4, 4])
     expect season.outcomes() == [:awarded(0), :awarded(0), :waiting]
     expect season.news(since) == [[], [:promoted], []]
+  })
+}
+
+test "a warden is told why to change bunks together, and a refused number saves nothing"
+    with scenarios, test_tabs {
+  play_staged(() => {
+    season = two_waiting()
+    tab = season.warden.open_tab("/seasons/{season.id}/manage")
+    tab.click("Edit A")
+    expect tab.has_text(css("dialog"), "use Change bunks. Added bunks are offered as soon as")
+    tab.click("Cancel")
+    tab.click("Change bunks")
+    expect tab.has_text(css("dialog"), "can lose them to a later party that needs just one.")
+    tab.type("Bunks at A", "4")
+    tab.type("Bunks at B", "1")
+    tab.click("Save")
+    expect tab.is_visible("On some nights, more bunks than that have been awarded at B.")
+    huts = season.warden.send(Server.seasons.get(season.id)).huts
+    expect huts.map(hut => hut.details.bunks) == [2, 2]
+    expect season.outcomes() == [:awarded(0), :waiting, :waiting]
+
+    tab.type("Bunks at B", "4")
+    tab.click("Save")
+    expect tab.texts(css(".huts small")) == ["4 bunks", "4 bunks"]
+    expect season.outcomes() == [:awarded(0), :awarded(0), :waiting]
+  })
+}
+
+test "a list of bunks can't undo a newer change, or name other huts" with scenarios {
+  play(() => {
+    warden = signed_in("admin")
+    id = open_summer(warden)
+    seen = bunks_by_hut(three_huts())
+    for wrong in [[], seen.reversed(), seen + seen] {
+      expect warden.send(Server.huts.set_bunks(id, Edit.of(seen, wrong))) fails e
+        and e.message == "Give a number for each of the season's huts."
+    }
+
+    resize(warden, id, ridge, 8)
+    expect warden.send(Server.huts.set_bunks(id, Edit.of(seen, seen))) fails e
+      and e.message.contains("changed")
   })
 }
 

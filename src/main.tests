@@ -33,5 +33,7 @@ shared type LoadedDice { seed: Text }
 LoadedDice is Random {
   fn below(self, n: Int) -> Int { Random.below(n) }
 
-  fn bytes(self, n: Int) -> List<u8> { if n == @seed.size { @seed.bytes } else { Random.bytes(n) } }
+  fn bytes(self, n: Int) -> List<u8> {
+    if n == @seed.size { @seed.bytes } else { Random.bytes(n) }
+  }
 }

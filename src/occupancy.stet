@@ -40,8 +40,13 @@ pub fn Occupancy.has_room_for(self, trip: Trip, size: PartySize, huts: [Hut]) ->
   true
 }
 
-pub fn Occupancy.is_within_bunks(self, huts: [Hut]) -> Bool {
-  claim result == every stay: Stay { @at(stay) <= bunks_in(huts, stay.hut_id) }
+// Finds a night on which a hut has more guests than bunks.
+pub fn Occupancy.overfilled_stay(self, huts: [Hut]) -> Stay? {
+  claim (result is none) == every stay: Stay { @at(stay) <= bunks_in(huts, stay.hut_id) }
 
-  @guests.all((stay, count) => count <= bunks_in(huts, stay.hut_id))
+  for stay, count in @guests {
+    if count > bunks_in(huts, stay.hut_id) { return stay }
+  }
+
+  none
 }

@@ -32,8 +32,9 @@ pub fn july_with(entries: [(Text, Ranking)]) -> July {
 // Finds a seed that gives the order, and has the server use it for this one call.
 pub fn July.draw(self) {
   ids = @names.map(name => copy @entry(name).leader_id)
-  seed = List.filled_by(200, n => n.zero_pad(32))
-    .first_where(tried => ids.sorted_by(id => sha256.hmac_bytes(tried, id)) == ids)
+  seed = List
+      .filled_by(200, n => n.zero_pad(32))
+      .first_where(tried => ids.sorted_by(id => sha256.hmac_bytes(tried, id)) == ids)
     else panic("no seed gives that order")
   restart_with("SEED={seed}")
   draw_as_it_stands(@warden, @id)

@@ -4,9 +4,8 @@ import locale
 import time { Date }
 import extra/data_table { Query, column }
 import widgets/dialog { Dialog }
-import ../../share/hiking { Hut }
+import ../../share/hiking { Hut, hut_name }
 import ../../src/nights { Chart, Guest }
-import ./trail { hut_name }
 
 data Line { id: Text, guest: Guest, coming_from: Text, going_to: Text }
 

@@ -3,7 +3,7 @@ import calls
 import editing { Draft }
 import icons { Icon }
 import widgets/dialog { Dialog }
-import ../../share/hiking { Hut, HutDetails }
+import ../../share/hiking { Hut, HutDetails, bunks_by_hut, hut_name }
 import ../../src/huts
 import ../../src/seasons { SeasonInfo }
 import ./layout { Field }
@@ -16,9 +16,15 @@ pub fn hut_facts(hut: HutDetails) -> Text {
 
 pub view HutList(season: SeasonInfo) {
   live bunks = season.huts.sum(hut => hut.details.bunks)
+  var is_changing_bunks = false
 
   <section>
-    <hgroup><h2>"Huts"</h2><p>"{@bunks.with_noun("bunk", "bunks")} a night in all"</p></hgroup>
+    <header>
+      <hgroup><h2>"Huts"</h2><p>"{@bunks.with_noun("bunk", "bunks")} a night in all"</p></hgroup>
+      if not season.huts.is_empty() {
+        <button on.click={@is_changing_bunks = true}>"Change bunks"</button>
+      }
+    </header>
     if season.huts.is_empty() {
       <p class="empty">"Add the huts in the order that hikers reach them."</p>
     }
@@ -27,6 +33,9 @@ pub view HutList(season: SeasonInfo) {
     </ul>
     if season.stage is not :drawn { <NewHutForm season_id={season.id}/> }
   </section>
+  if @is_changing_bunks {
+    <BunksEditor season={season} on.close={@is_changing_bunks = false}/>
+  }
 }
 
 view HutRow(season: SeasonInfo, hut: Hut) {
@@ -52,7 +61,7 @@ view HutRow(season: SeasonInfo, hut: Hut) {
       </button>
     }
     if @is_editing {
-      <HutEditor season_id={season.id} hut={hut} on.close={@is_editing = false}/>
+      <HutEditor season={season} hut={hut} on.close={@is_editing = false}/>
     }
   </li>
 }
@@ -74,7 +83,7 @@ view NewHutForm(season_id: Text) {
   </form>
 }
 
-view HutEditor(season_id: Text, hut: Hut, on.close) {
+view HutEditor(season: SeasonInfo, hut: Hut, on.close) {
   var draft = Draft.of(hut.details)
 
   <Dialog aria-label="Edit a hut" on.close={on.close()}>
@@ -82,12 +91,47 @@ view HutEditor(season_id: Text, hut: Hut, on.close) {
       edits={edit @draft}
       key={hut.id}
       on.submit={
-        await Server.huts.update(season_id, hut.id, form)
+        await Server.huts.update(season.id, hut.id, form)
         on.close()
       }
     >
       <h2>"Edit {hut.details.name}"</h2>
+      if season.stage is :drawn {
+        <p class="alert">"To add bunks at several huts, use Change bunks. {why_together}"</p>
+      }
       <HutFields hut={edit @draft}/>
+      <footer>
+        <button type="button" on.click={on.close()}>"Cancel"</button>
+        <button class="primary">"Save"</button>
+      </footer>
+    </form>
+  </Dialog>
+}
+
+const why_together = "Added bunks are offered as soon as you save. If you save one hut at a time, a party that needs several can lose them to a later party that needs just one."
+
+view BunksEditor(season: SeasonInfo, on.close) {
+  var draft = Draft.of(bunks_by_hut(season.huts))
+
+  <Dialog aria-label="Change bunks" on.close={on.close()}>
+    <form
+      edits={edit @draft}
+      key={season.id}
+      on.submit={
+        await Server.huts.set_bunks(season.id, form)
+        on.close()
+      }
+    >
+      <h2>"Change bunks"</h2>
+      if season.stage is :drawn {
+        <p class="alert">"Save all your changes together. {why_together}"</p>
+      }
+      <div class="field-pair">
+        for at, line in @draft {
+          name = hut_name(season.huts, line.hut_id.value() else continue)
+          <Field label="Bunks at {name}" type="number" value={edit @draft[at].bunks} required/>
+        }
+      </div>
       <footer>
         <button type="button" on.click={on.close()}>"Cancel"</button>
         <button class="primary">"Save"</button>

@@ -1,7 +1,7 @@
 // A trip's huts, drawn at their altitudes.
-import ../../share/hiking { Hut, Trip, find_hut }
+import ../../share/hiking { Hut, Trip, find_hut, hut_name }
 import ./dates
-import ./trail { Trail, hut_name }
+import ./trail { Trail }
 
 // These are in the drawing's own units, where y grows downward.
 const night_width = 200

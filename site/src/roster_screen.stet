@@ -6,12 +6,12 @@ import locale
 import time
 import extra/data_table { Column, DataTable, column }
 import widgets/dialog { Dialog }
-import ../../share/hiking { Hut }
+import ../../share/hiking { Hut, hut_name }
 import ../../src/roster { Entry }
 import ../../src/seasons { SeasonInfo }
 import ./result { OutcomeBadge, outcome_label }
 import ./season_layout { SeasonLayout }
-import ./trail { TripCard, hut_name }
+import ./trail { TripCard }
 
 // The table sorts and searches by these fields. The trip is the party's own, or else its first
 // choice.

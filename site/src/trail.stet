@@ -1,8 +1,6 @@
 // How a trip is shown.
-import ../../share/hiking { Hut, Trip, find_hut }
+import ../../share/hiking { Hut, Trip, hut_name }
 import ./dates
-
-pub fn hut_name(huts: [Hut], id: Int) -> Text { find_hut(huts, id)?.name else "A removed hut" }
 
 // `choice` counts from 0.
 pub table choice_name(choice: Int) -> Text {
