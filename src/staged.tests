@@ -59,3 +59,17 @@ pub fn July.outcomes(self) -> List<Outcome> { @entries().filter_map(it => it.out
 pub fn July.news(self, since: Checkpoint) -> List<List<News>> {
   @names.map(name => news_for(name, since))
 }
+
+pub fn p_trips() -> Ranking { [trip_on(10, [hut_a, hut_b]), trip_on(20, [hut_a, hut_b])] }
+
+pub fn usual_entries() -> July {
+  july_with([("p", p_trips()), ("q", [trip_on(10, [hut_a])]), ("r", [trip_on(11, [hut_b])])])
+}
+
+// P wins its first choice, which leaves Q waiting for A and R for B.
+pub fn usual_draw() -> July {
+  season = usual_entries()
+  season.draw()
+  expect season.outcomes() == [:awarded(0), :waiting, :waiting]
+  season
+}
