@@ -11,8 +11,11 @@ pub type Altitude = Int where 0 <= it <= 9_000, "Enter from 0 to 9,000 meters."
 
 pub data HutDetails { name: Name, bunks: Bunks, altitude: Altitude? = none }
 
-// The id tells a hut from the others in its season.
-pub data Hut { key id: Int, details: HutDetails }
+// A hut is closed on both of these nights, and on those between.
+pub data Closure { first_night: Date, last_night: Date }
+
+// The id tells a hut from the others in its season. Its closures may overlap.
+pub data Hut { key id: Int, details: HutDetails, closures: List<Closure> = [] }
 
 // One line of the form that changes several huts' bunks at once.
 pub data HutBunks { key hut_id: Int, bunks: Bunks }
@@ -46,6 +49,14 @@ pub data Trip { start: Date, huts: Route }
 
 // One night at one hut. `night` is a date's `day_number`.
 pub data Stay { hut_id: Int, night: Int }
+
+pub spec fn is_closed(huts: [Hut], stay: Stay) -> Bool {
+  any hut in huts {
+    hut.id == stay.hut_id and any closure in hut.closures {
+      closure.first_night.day_number() <= stay.night <= closure.last_night.day_number()
+    }
+  }
+}
 
 // Where the trip spends one of its nights, counting from 0.
 pub fn Trip.stay(self, at: Int) -> Stay {

@@ -131,3 +131,24 @@ pub spec fn only_outcomes_changed(
       else => false
     }
 }
+
+// `State.rules` asks `is_served_on` of every change to a draw or to its huts. So whoever has a
+// closed night afterward had that same trip before, and if the change closed that night, they had
+// already set out.
+pub proof fn nobody_is_sent_to_a_closed_hut(
+  today: Date,
+  before: State,
+  after: State,
+  season_id: Text,
+  at: Size,
+  stay: Stay,
+) {
+  require is_served_on(today, before, after, season_id)
+  require is_closed(after.huts_in(season_id), stay)
+  claim if after.places_in(season_id).get(at) is some(place)
+      and place.held_trip() is some(trip)
+      and trip.includes(stay) {
+    before.places_in(season_id).get(at) == place
+      and (trip.start <= today or is_closed(before.huts_in(season_id), stay))
+  }
+}

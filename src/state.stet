@@ -10,7 +10,7 @@ import server/private_rows { Private }
 import server/saved_state
 import server/store
 import ../share/calendar { Schedule }
-import ../share/hiking { Hut, Outcome, Party, Stay, bunks_in }
+import ../share/hiking { Hut, Outcome, Party, Stay, bunks_in, is_closed }
 import ./allotment { Place, guests }
 import ./draws { Draw }
 import ./local_date
