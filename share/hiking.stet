@@ -14,6 +14,24 @@ pub data HutDetails { name: Name, bunks: Bunks, altitude: Altitude? = none }
 // A hut is closed on both of these nights, and on those between.
 pub data Closure { first_night: Date, last_night: Date }
 
+// `night` is a date's `day_number`.
+pub fn Closure.has_night(self, night: Int) -> Bool {
+  @first_night.day_number() <= night <= @last_night.day_number()
+}
+
+// Says why a hut can't be closed on those nights.
+pub fn closure_problem(closure: Closure, schedule: Schedule) -> Text? {
+  if closure.last_night < closure.first_night {
+    return "The last night can't come before the first."
+  }
+
+  if closure.first_night < schedule.first_night or schedule.last_night < closure.last_night {
+    return "Not all of those nights are in the season."
+  }
+
+  none
+}
+
 // The id tells a hut from the others in its season. Its closures may overlap.
 pub data Hut { key id: Int, details: HutDetails, closures: List<Closure> = [] }
 
@@ -58,6 +76,12 @@ pub spec fn is_closed(huts: [Hut], stay: Stay) -> Bool {
   }
 }
 
+fn Stay.is_closed_in(self, huts: [Hut]) -> Bool {
+  claim result == is_closed(huts, self)
+
+  huts.any(hut => hut.id == @hut_id and hut.closures.any(closure => closure.has_night(@night)))
+}
+
 // Where the trip spends one of its nights, counting from 0.
 pub fn Trip.stay(self, at: Int) -> Stay {
   require 0 <= at < @huts.size
@@ -69,6 +93,38 @@ pub fn Trip.stay(self, at: Int) -> Stay {
 pub spec fn Trip.includes(self, stay: Stay) -> Bool {
   first = @start.day_number()
   first <= stay.night < first + @huts.size and @huts[stay.night - first] == stay.hut_id
+}
+
+// Finds the first of the trip's nights on which its hut is closed, counting from 0.
+pub fn Trip.closed_night(self, huts: [Hut]) -> Size? {
+  claim (result is none) == every stay: Stay {
+    if @includes(stay) { not is_closed(huts, stay) }
+  }
+
+  claim if result is some(at) { at < @huts.size }
+
+  for at in 0..@huts.size {
+    if @stay(at).is_closed_in(huts) { return at }
+  }
+
+  none
+}
+
+// Whether a change from the `earlier` huts has closed one of the trip's nights.
+pub spec fn Trip.is_hit(self, earlier: [Hut], huts: [Hut]) -> Bool {
+  any stay: Stay {
+    @includes(stay) and is_closed(huts, stay) and not is_closed(earlier, stay)
+  }
+}
+
+pub fn Trip.has_newly_closed_night(self, earlier: [Hut], huts: [Hut]) -> Bool {
+  claim result == @is_hit(earlier, huts)
+
+  for at in 0..@huts.size {
+    if @stay(at).is_closed_in(huts) and not @stay(at).is_closed_in(earlier) { return true }
+  }
+
+  false
 }
 
 pub fn Trip.is_within(self, schedule: Schedule) -> Bool {

@@ -5,10 +5,11 @@ import time { Date }
 import server/backend { Staff, User }
 import server/private_rows { Private }
 import ../share/hiking { Party }
-import ./draws { Draw, has_given_up, promoted }
+import ./draws { Draw, has_given_up }
+import ./letters { Notice, notices_between, notices_due }
 import ./roles { Role }
 import ./standings { Standing }
-import ./state { Season, State, is_served_on, only_outcomes_changed }
+import ./state { Season, State, is_served_on, keeps_the_order }
 
 // ## Seasons
 
@@ -89,10 +90,11 @@ pub fn own_standing(db: State, user: User, season_id: Str, today: Date) -> Stand
   )
 }
 
-// Returns the leaders who got a trip as a result, so that they can be told.
-pub fn give_up_own_place(edit db: State, user: User, season_id: Str, today: Date) -> List<Text> {
+// Returns what the leaders who got a trip as a result have to be told.
+pub fn give_up_own_place(edit db: State, user: User, season_id: Str, today: Date) -> List<Notice> {
   claim if season(old db, user, season_id) succeeds { succeeds }
-  claim if succeeds { only_outcomes_changed(old db, db, season_id, user.id) }
+  claim identical(db.seasons, old db.seasons)
+  claim if succeeds { keeps_the_order(old db, db, season_id, user.id) }
   claim if succeeds and (old db).is_within_bunks(season_id) { db.is_within_bunks(season_id) }
   claim if succeeds and (old db).places_in(season_id).any(place => place.leader_id == user.id) {
     has_given_up((old db).places_in(season_id), db.places_in(season_id), user.id)
@@ -100,14 +102,15 @@ pub fn give_up_own_place(edit db: State, user: User, season_id: Str, today: Date
   }
 
   claim if succeeds {
-    result == promoted((old db).places_in(season_id), db.places_in(season_id))
+    result == notices_due((old db).places_in(season_id), db.places_in(season_id))
   }
 
   stored = db.draws.get(season_id) else return []
   var draw = copy open_draw(stored)
-  winners = draw.give_up(user.id, season(db, user, season_id).huts, today)
+  draw.give_up(user.id, season(db, user, season_id).huts, today)
+  notices = notices_between(open_draw(stored).places, draw.places)
   db.draws.put(season_id, Private(season_id, draw))
-  winners
+  notices
 }
 
 fn open_draw(stored: Private<Draw>) -> read Draw {

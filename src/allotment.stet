@@ -1,9 +1,9 @@
-// The heart of the lottery: given an order, who gets which trip. The draw, a decline and added
-// bunks all end in the same call of `allot`.
+// The heart of the lottery: given an order, who gets which trip. The draw, a decline and a change
+// to the huts all end in the same call of `allot`.
 part allotment_proofs
 
 import time { Date }
-import ../share/hiking { Hut, Outcome, Party, Stay, Trip, bunks_in }
+import ../share/hiking { Hut, Outcome, Party, Stay, Trip, bunks_in, is_closed }
 import ./occupancy { Occupancy }
 
 // A party's place in the order. An award is only a position in the party's own list of trips, so
@@ -39,7 +39,8 @@ spec fn fits(
 ) -> Bool {
   today < trip.start and every stay: Stay {
     if trip.includes(stay) {
-      guests(ahead, stay) + guests(behind, stay) + size <= bunks_in(huts, stay.hut_id)
+      not is_closed(huts, stay)
+        and guests(ahead, stay) + guests(behind, stay) + size <= bunks_in(huts, stay.hut_id)
     }
   }
 }
@@ -84,18 +85,34 @@ pub spec fn is_served_in_order(before: [Place], after: [Place], huts: [Hut], tod
     }
 }
 
-// Whether each trip that a waiting party could still set out on has a night with too few bunks.
+// Whether each trip that a waiting party could still set out on has a night that's closed or has
+// too few bunks.
 pub spec fn nobody_waits_needlessly(places: [Place], huts: [Hut], today: Date) -> Bool {
   every place in places {
     every trip in place.party.trips {
       if place.outcome is :waiting and today < trip.start {
         any stay: Stay {
           trip.includes(stay)
-            and bunks_in(huts, stay.hut_id) - guests(places, stay) < place.party.size
+            and (is_closed(huts, stay)
+              or bunks_in(huts, stay.hut_id) - guests(places, stay) < place.party.size)
         }
       }
     }
   }
+}
+
+// Whether a change from the `earlier` huts takes back the party's trip. One that has begun is left
+// alone.
+pub spec fn Place.is_shut_out(self, earlier: [Hut], huts: [Hut], today: Date) -> Bool {
+  @outcome is :awarded(choice)
+    and today < @party.trips[choice].start
+    and @party.trips[choice].is_hit(earlier, huts)
+}
+
+pub fn Place.loses_its_trip(self, earlier: [Hut], huts: [Hut], today: Date) -> Bool {
+  claim result == @is_shut_out(earlier, huts, today)
+
+  @held_trip() is some(trip) and today < trip.start and trip.has_newly_closed_night(earlier, huts)
 }
 
 pub fn occupancy_of(places: [Place]) -> Occupancy {
@@ -159,5 +176,9 @@ pub fn follows_the_order(before: [Place], after: [Place], huts: [Hut], today: Da
 }
 
 fn best_choice(party: Party, taken: Occupancy, huts: [Hut], today: Date) -> Size? {
-  party.trips.find_where(trip => today < trip.start and taken.has_room_for(trip, party.size, huts))
+  party.trips.find_where(trip => {
+    today < trip.start
+      and taken.has_room_for(trip, party.size, huts)
+      and trip.closed_night(huts) is none
+  })
 }

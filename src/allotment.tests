@@ -1,5 +1,5 @@
 import ../share/hiking { HutDetails, Ranking, Route }
-import ./fixtures { date, lake, party_of, pass, ridge, three_huts, trip_on }
+import ./fixtures { closed, date, july, lake, party_of, pass, ridge, three_huts, trip_on }
 
 fn in_order(parties: [Party]) -> List<Place> {
   parties.map(party => Place { leader_id: "", party })
@@ -108,5 +108,16 @@ test "a draw and its declines match the model" (
     places = allot(places, huts, date("2027-03-01"))
     allot_by_trial(entrants, edit expected, huts)
     expect places.map(place => place.outcome) == expected
+  }
+}
+
+// ## Closures
+
+test "a trip is passed over just if one of its nights is closed at that night's hut" {
+  places = in_order([party_of(2, [trip_on(5, [lake, pass, ridge]), trip_on(20, [lake])])])
+  for (first, last, choice) in [(1, 5, 0), (1, 6, 1), (6, 6, 1), (6, 31, 1), (7, 31, 0)] {
+    var huts = three_huts()
+    huts[1].closures = [closed(30, 30), closed(first, last)]
+    expect allot(places, huts, july(1))[0].outcome == :awarded(choice)
   }
 }

@@ -18,11 +18,22 @@ pub fn has_same_order(before: Draw, after: Draw) -> Bool {
   }
 }
 
-pub fn others_lose_nothing(before: Draw, after: Draw, user_id: Str) -> Bool {
+// Whether each party that lost its trip or its place either gave it up, or had one of its nights
+// closed. `earlier` is the huts before the change.
+pub fn loses_only_for_cause(
+  before: Draw,
+  after: Draw,
+  user_id: Str,
+  earlier: [Hut],
+  huts: [Hut],
+) -> Bool {
   every i in 0..min(before.places.size, after.places.size) {
-    place = before.places[i]
-    after.places[i].outcome == place.outcome
-      or may_become(place.outcome, after.places[i].outcome, is_own: place.leader_id == user_id)
+    (place, outcome) = (before.places[i], after.places[i].outcome)
+    outcome == place.outcome
+      or may_become(place.outcome, outcome, is_own: place.leader_id == user_id)
+      or (outcome is :waiting | :awarded(_)
+        and place.held_trip() is some(trip)
+        and trip.has_newly_closed_night(earlier, huts))
   }
 }
 
@@ -47,9 +58,7 @@ pub spec fn State.places_in(self, season_id: Str) -> [Place] {
   if @draws.row(season_id) is some(draw) { opened(draw).places } else { [] }
 }
 
-pub spec fn State.huts_in(self, season_id: Str) -> [Hut] {
-  if @seasons.row(season_id) is some(season) { season.huts } else { [] }
-}
+pub fn State.huts_in(self, season_id: Str) -> List<Hut> { @seasons.get(season_id)?.huts else [] }
 
 // Whether no hut is overfilled on any night of the season.
 pub spec fn State.is_within_bunks(self, season_id: Str) -> Bool {
@@ -75,7 +84,13 @@ pub spec fn is_served_on(today: Date, before: State, after: State, season_id: St
   season = after.seasons.row(season_id) else return true
   draw = after.draws.row(season_id) else return true
   if before.draws.row(season_id) is some(earlier) {
-    fairness.is_fair_change(opened(earlier).places, opened(draw).places, season.huts, today)
+    fairness.is_fair_change(
+      opened(earlier).places,
+      opened(draw).places,
+      before.huts_in(season_id),
+      season.huts,
+      today,
+    )
   } else {
     fairness.is_fair_start(opened(draw).places, season.huts, today)
   }
@@ -87,7 +102,13 @@ fn serves_on(today: Date, before: State, after: State, season_id: Str) -> Bool {
   season = after.seasons.get(season_id) else return true
   draw = after.draws.get(season_id) else return true
   if before.draws.get(season_id) is some(earlier) {
-    fairness.changes_fairly(opened(earlier).places, opened(draw).places, season.huts, today)
+    fairness.changes_fairly(
+      opened(earlier).places,
+      opened(draw).places,
+      before.huts_in(season_id),
+      season.huts,
+      today,
+    )
   } else {
     fairness.starts_fairly(opened(draw).places, season.huts, today)
   }
@@ -112,21 +133,18 @@ fn serves_in_order(now: Moment, before: State, after: State, season_id: Str) -> 
     or serves_on(yesterday, before, after, season_id)
 }
 
-// Whether nothing has changed but outcomes in this season's draw, and only this user has lost by
-// it.
-pub spec fn only_outcomes_changed(
-  before: State,
-  after: State,
-  season_id: Str,
-  user_id: Str,
-) -> Bool {
+// Whether nothing has changed but this season's huts and the outcomes in its draw, and each loss
+// has its cause.
+pub spec fn keeps_the_order(before: State, after: State, season_id: Str, user_id: Str) -> Bool {
+  (earlier, huts) = (before.huts_in(season_id), after.huts_in(season_id))
   identical(after.names, before.names)
-    and identical(after.seasons, before.seasons)
     and identical(after.parties, before.parties)
+    and after.seasons.differs_only_at(before.seasons, season_id)
+    and after.seasons.row(season_id)?.schedule == before.seasons.row(season_id)?.schedule
     and after.draws.differs_only_at(before.draws, season_id)
     and match (before.draws.row(season_id), after.draws.row(season_id)) {
       (some(first), some(later)) => has_same_order(opened(first), opened(later))
-        and others_lose_nothing(opened(first), opened(later), user_id)
+        and loses_only_for_cause(opened(first), opened(later), user_id, earlier, huts)
       (none, none) => true
       else => false
     }

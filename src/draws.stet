@@ -2,22 +2,11 @@
 import sha256
 import time { Date }
 import ../share/hiking { Hut, Outcome, Party, Stay }
-import ./allotment { Place, allot, guests, is_served_in_order, is_within_bunks }
+import ./allotment { Place, allot, guests, is_within_bunks }
 import ./fairness { all_waiting, is_fair_change, is_fair_start }
-import ./state { has_same_order, others_lose_nothing }
+import ./state { has_same_order, loses_only_for_cause }
 
 pub data Draw { drawn_at: Moment, places: List<Place> }
-
-// The leaders who were waiting and now have a trip, in the drawn order.
-pub spec fn promoted(before: [Place], after: [Place]) -> [Text] {
-  range_list(0, before.size).flat_map(i => {
-    if i < after.size and before[i].outcome is :waiting and after[i].outcome is :awarded(_) {
-      [before[i].leader_id]
-    } else {
-      []
-    }
-  })
-}
 
 // Whether the leader has the same position, but has declined their trip or left the waiting list.
 pub spec fn has_given_up(before: [Place], after: [Place], leader_id: Str) -> Bool {
@@ -75,42 +64,43 @@ fn shuffled(places: [Place], seed: [u8]) -> List<Place> {
   places.sorted_by(place => sha256.hmac_bytes(seed, place.leader_id))
 }
 
-// Gives whatever bunks are free to the waiting parties, and returns the leaders who got a trip.
-pub fn Draw.offer_bunks(edit self, huts: [Hut], today: Date) -> List<Text> {
+// Takes back the trips that a change from the `earlier` huts has closed, and then offers the bunks
+// that are free.
+pub fn Draw.follow_huts(edit self, earlier: [Hut], huts: [Hut], today: Date) {
   claim if is_within_bunks(old @places, huts) { is_within_bunks(@places, huts) }
-  claim @drawn_at == old @drawn_at
-  claim is_served_in_order(old @places, @places, huts, today)
-  claim is_fair_change(old @places, @places, huts, today)
-  claim result == promoted(old @places, @places)
+  claim has_same_order(old self, self)
+  claim every user_id: Text { loses_only_for_cause(old self, self, user_id, earlier, huts) }
+  claim is_fair_change(old @places, @places, earlier, huts, today)
 
-  served = allot(@places, huts, today)
-  var winners = List<Text>()
-  for at, place in served {
-    if place.outcome != @places[at].outcome { winners.push(place.leader_id) }
-  }
+  freed = @places.map(place => {
+    if place.loses_its_trip(earlier, huts, today) {
+      Place { ..place, outcome: :waiting }
+    } else {
+      copy place
+    }
+  })
 
-  @places = served
-  winners
+  @places = allot(freed, huts, today)
 }
 
 // Takes the leader's party out of the lottery, and offers any bunks that it had.
-pub fn Draw.give_up(edit self, leader_id: Str, huts: [Hut], today: Date) -> List<Text> {
+pub fn Draw.give_up(edit self, leader_id: Str, huts: [Hut], today: Date) {
   claim if is_within_bunks(old @places, huts) { is_within_bunks(@places, huts) }
-  claim has_same_order(old self, self) and others_lose_nothing(old self, self, leader_id)
-  claim result == promoted(old @places, @places)
+  claim has_same_order(old self, self)
+    and loses_only_for_cause(old self, self, leader_id, huts, huts)
 
   // The leader's party is out, and then the waiting parties are served.
   claim if (old @places).any(place => place.leader_id == leader_id) {
     has_given_up(old @places, @places, leader_id)
-      and is_fair_change(old @places, @places, huts, today)
+      and is_fair_change(old @places, @places, huts, huts, today)
   } else {
     self == old self
   }
 
-  at = @places.find_where(place => place.leader_id == leader_id) else return []
+  at = @places.find_where(place => place.leader_id == leader_id) else return
   @places[at].outcome = given_up(@places[at].outcome)
   prove every stay: Stay { guests(@places, stay) <= guests(old @places, stay) }
-  @offer_bunks(huts, today)
+  @places = allot(@places, huts, today)
 }
 
 fn given_up(outcome: Outcome) -> Outcome {

@@ -12,21 +12,40 @@ pub spec fn is_fair_start(places: [Place], huts: [Hut], today: Date) -> Bool {
 }
 
 // Later, the waiting parties are served with the bunks that are free once those who gave up are
-// gone.
-pub spec fn is_fair_change(before: [Place], after: [Place], huts: [Hut], today: Date) -> Bool {
+// gone, and those who are shut out are waiting again. `earlier` is the huts before the change.
+pub spec fn is_fair_change(
+  before: [Place],
+  after: [Place],
+  earlier: [Hut],
+  huts: [Hut],
+  today: Date,
+) -> Bool {
   opaque
 
-  is_served_in_order(with_departures(before, after), after, huts, today)
+  is_served_in_order(with_bunks_freed(before, after, earlier, huts, today), after, huts, today)
 }
 
 pub spec fn all_waiting(places: [Place]) -> [Place] {
   places.map(place => Place { ..place, outcome: :waiting })
 }
 
-// The places as they were `before`, except that those who have given up `after` hold nothing.
-pub spec fn with_departures(before: [Place], after: [Place]) -> [Place] {
+// The places as they were `before`, except that those who have given up `after` or are shut out
+// hold nothing.
+pub spec fn with_bunks_freed(
+  before: [Place],
+  after: [Place],
+  earlier: [Hut],
+  huts: [Hut],
+  today: Date,
+) -> [Place] {
   range_list(0, before.size).map(i => {
-    if i < after.size and after[i].outcome is :declined(_) | :left { after[i] } else { before[i] }
+    if i < after.size and after[i].outcome is :declined(_) | :left {
+      after[i]
+    } else if before[i].is_shut_out(earlier, huts, today) {
+      Place { ..before[i], outcome: :waiting }
+    } else {
+      before[i]
+    }
   })
 }
 
@@ -36,11 +55,24 @@ pub fn starts_fairly(places: [Place], huts: [Hut], today: Date) -> Bool {
   follows_the_order(places.map(place => Place { ..place, outcome: :waiting }), places, huts, today)
 }
 
-pub fn changes_fairly(before: [Place], after: [Place], huts: [Hut], today: Date) -> Bool {
-  claim result == is_fair_change(before, after, huts, today)
+pub fn changes_fairly(
+  before: [Place],
+  after: [Place],
+  earlier: [Hut],
+  huts: [Hut],
+  today: Date,
+) -> Bool {
+  claim result == is_fair_change(before, after, earlier, huts, today)
 
+  has_new_huts = huts != earlier
   released = List.filled_by(before.size, at => {
-    if after.get(at)?.outcome is some(:declined(_) | :left) { after[at] } else { before[at] }
+    if after.get(at)?.outcome is some(:declined(_) | :left) {
+      after[at]
+    } else if has_new_huts and before[at].loses_its_trip(earlier, huts, today) {
+      Place { ..before[at], outcome: :waiting }
+    } else {
+      before[at]
+    }
   })
 
   follows_the_order(released, after, huts, today)

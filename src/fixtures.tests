@@ -1,7 +1,7 @@
 // What the tests share. A scene starts on 2027-03-01.
 import time { Date }
 import ../share/calendar { Name, Schedule }
-import ../share/hiking { Hut, HutDetails, Party, PartySize, Ranking, Route, Trip }
+import ../share/hiking { Closure, Hut, HutDetails, Party, PartySize, Ranking, Route, Trip }
 
 pub fn date(text: Str) -> Date { Date.parse(text) else panic("that isn't a date") }
 pub fn july(day: Int) -> Date { Date.of(2027, 7, day) else panic("that isn't in July") }
@@ -31,4 +31,8 @@ pub fn trip_on(day_in_july: Int, huts: Route) -> Trip { Trip { start: july(day_i
 
 pub fn party_of(size: PartySize, trips: Ranking, name: Name = "Marmots") -> Party {
   Party { name, size, trips }
+}
+
+pub fn closed(first_in_july: Int, last_in_july: Int) -> Closure {
+  Closure { first_night: july(first_in_july), last_night: july(last_in_july) }
 }

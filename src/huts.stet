@@ -7,10 +7,10 @@ import server/private_rows { Private }
 import ../share/hiking { Hut, HutBunks, HutDetails, bunks_by_hut, hut_name }
 import ./access
 import ./allotment
-import ./draws { Draw, promoted }
-import ./letters
+import ./draws { Draw }
+import ./letters { Notice, notices_between, notices_due }
 import ./local_date
-import ./state { Season, State, is_served_on, only_outcomes_changed }
+import ./state { Season, State, is_served_on, keeps_the_order }
 
 const max_huts = 100
 
@@ -81,17 +81,15 @@ fn with_bunks(huts: [Hut], wanted: [HutBunks]) -> List<Hut> {
   })
 }
 
-// Whether the waiting parties were served once, by that date, and those who got a trip were told.
-spec fn has_served_and_told(today: Date, before: State, after: State, season_id: Str) -> Bool {
-  is_served_on(today, before, after, season_id)
-    and letters.has_told_just(
-      promoted(before.places_in(season_id), after.places_in(season_id)),
-      season_id,
-    )
+// Whether the waiting parties were served once, by that date, and each leader whose result changed
+// was told.
+pub spec fn has_served_and_told(today: Date, before: State, after: State, season_id: Str) -> Bool {
+  due = notices_due(before.places_in(season_id), after.places_in(season_id))
+  is_served_on(today, before, after, season_id) and letters.has_told_just(due, season_id)
 }
 
 // Every change to the huts that's possible after the draw ends here.
-fn save_huts(
+pub fn save_huts(
   edit db: State,
   edit tx: Tx,
   warden: Staff,
@@ -105,35 +103,42 @@ fn save_huts(
 
   claim if succeeds { db.huts_in(season_id) == huts }
 
-  db.seasons.put(season_id, Season { ..access.managed_season(db, warden, season_id), huts })
-  winners = apply_to_draw(edit db, warden, season_id, local_date.at(tx.now, zone))
-  letters.queue_promotions(edit tx, season_id, winners)
+  notices = apply_huts(edit db, warden, season_id, huts, local_date.at(tx.now, zone))
+  letters.queue_all(edit tx, season_id, notices)
 
   // This is the form that `State.rules` needs.
   prove state.is_served_at(tx.now, old db, db, season_id)
 }
 
-// After the draw, this refuses to take away bunks that are in use, and offers any new ones. It
-// returns the leaders who got a trip.
-fn apply_to_draw(edit db: State, warden: Staff, season_id: Str, today: Date) -> List<Text> {
+// After the draw, this refuses to take away bunks that are in use, and returns what the leaders
+// have to be told.
+fn apply_huts(
+  edit db: State,
+  warden: Staff,
+  season_id: Str,
+  huts: List<Hut>,
+  today: Date,
+) -> List<Notice> {
   claim if succeeds {
-    db.is_within_bunks(season_id) and is_served_on(today, old db, db, season_id)
+    db.huts_in(season_id) == huts
+      and db.is_within_bunks(season_id)
+      and is_served_on(today, old db, db, season_id)
+      and every user_id: Text { keeps_the_order(old db, db, season_id, user_id) }
   }
 
   claim if succeeds {
-    every user_id: Text { only_outcomes_changed(old db, db, season_id, user_id) }
+    result == notices_due((old db).places_in(season_id), db.places_in(season_id))
   }
 
-  claim if succeeds {
-    result == promoted((old db).places_in(season_id), db.places_in(season_id))
-  }
-
-  var draw = access.whole_draw(db, warden, season_id) else return []
-  season = access.managed_season(db, warden, season_id)
-  check_bunks_suffice(draw, season)
-  winners = draw.offer_bunks(season.huts, today)
+  earlier = access.managed_season(db, warden, season_id)
+  db.seasons.put(season_id, Season { ..earlier, huts })
+  before = access.whole_draw(db, warden, season_id) else return []
+  check_bunks_suffice(before, huts)
+  var draw = copy before
+  draw.follow_huts(earlier.huts, huts, today)
+  notices = notices_between(before.places, draw.places)
   db.draws.put(season_id, Private(season_id, draw))
-  winners
+  notices
 }
 
 fn edit_hut(edit season: Season, hut_id: Int, change: Edit<HutDetails>) -> HutDetails {
@@ -158,18 +163,18 @@ export mutation remove(warden: Staff, edit db: State, season_id: Text, seen: See
   db.seasons.put(season_id, season)
 }
 
-fn check_bunks_suffice(draw: Draw, season: Season) {
-  claim succeeds == allotment.is_within_bunks(draw.places, season.huts)
+fn check_bunks_suffice(draw: Draw, huts: [Hut]) {
+  claim succeeds == allotment.is_within_bunks(draw.places, huts)
 
-  stay = allotment.occupancy_of(draw.places).overfilled_stay(season.huts) else return
-  name = hut_name(season.huts, stay.hut_id)
+  stay = allotment.occupancy_of(draw.places).overfilled_stay(huts) else return
+  name = hut_name(huts, stay.hut_id)
   fail calls.invalid(
     "On some nights, more bunks than that have been awarded at {name}.",
     field: "bunks",
   )
 }
 
-fn position_of(season: Season, hut_id: Int) -> Size {
+pub fn position_of(season: Season, hut_id: Int) -> Size {
   season.huts.find_where(hut => hut.id == hut_id)
     else fail calls.not_found("That hut has been removed.")
 }

@@ -6,14 +6,18 @@ import smtp
 import server/jobs
 import server/mail
 import server/saved_state
+import ../share/hiking { Outcome }
+import ./allotment { Place }
 import ./mail_settings
 import ./state { database }
 
-pub table News | subject: Str                 | text: Str {
-  won          | "You have a trip"            | "The order has been drawn, and your party has one of its trips."
-  waitlisted   | "You're on the waiting list" | "None of your trips fitted in the draw."
-  promoted     | "A trip has come free"       | "Bunks came free, and one of your trips is now yours."
-  removed      | "Your entry was removed"     | "A warden has taken your party out of the draw."
+pub table News | subject: Str                                  | text: Str {
+  won          | "You have a trip"                             | "The order has been drawn, and your party has one of its trips."
+  waitlisted   | "You're on the waiting list"                  | "None of your trips fitted in the draw."
+  promoted     | "A trip has come free"                        | "Bunks came free, and one of your trips is now yours."
+  removed      | "Your entry was removed"                      | "A warden has taken your party out of the draw."
+  rerouted     | "A hut has closed, and you have another trip" | "A hut has closed on one of your nights, so your trip was taken back. You now have another of your trips."
+  displaced    | "A hut has closed, and you have no trip now"  | "A hut has closed on one of your nights, so your trip was taken back. You have no other trip now, and are waiting in your own place in the order."
 }
 
 data Letter { leader_id: Text, season_id: Text, news: News }
@@ -35,10 +39,53 @@ pub inline fn queue(edit tx: saved_state.Tx, season_id: Str, leader_id: Str, new
   Outbox {}.add(edit tx, owner, Letter { leader_id, season_id, news })
 }
 
-pub fn queue_promotions(edit tx: saved_state.Tx, season_id: Str, winners: [Text]) {
-  claim has_told_just(winners, season_id)
+pub data Notice { leader_id: Text, news: News }
 
-  for winner in winners { queue(edit tx, season_id, winner, :promoted) }
+// What the leaders have to be told of a change to a draw, in the drawn order.
+pub spec fn notices_due(before: [Place], after: [Place]) -> [Notice] {
+  range_list(0, before.size).flat_map(i => {
+    if i < after.size and news_of(before[i].outcome, after[i].outcome) is some(news) {
+      [Notice { leader_id: before[i].leader_id, news }]
+    } else {
+      []
+    }
+  })
+}
+
+fn news_of(before: Outcome, after: Outcome) -> News? {
+  // Both the code and its claims call this, so only these claims would notice a mistake in it.
+  claim (result == :promoted) == (before is :waiting and after is :awarded(_))
+  claim (result == :rerouted)
+    == (before is :awarded(_) and after is :awarded(_) and after != before)
+  claim (result == :displaced) == (before is :awarded(_) and after is :waiting)
+  claim result is none | some(:promoted | :rerouted | :displaced)
+
+  if after == before { return none }
+  match (before, after) {
+    (:waiting, :awarded(_)) => :promoted
+    (:awarded(_), :awarded(_)) => :rerouted
+    (:awarded(_), :waiting) => :displaced
+    else => none
+  }
+}
+
+pub fn notices_between(before: [Place], after: [Place]) -> List<Notice> {
+  claim result == notices_due(before, after)
+
+  var notices = List<Notice>()
+  for at, place in before {
+    if at < after.size and news_of(place.outcome, after[at].outcome) is some(news) {
+      notices.push(Notice { leader_id: place.leader_id, news })
+    }
+  }
+
+  notices
+}
+
+pub fn queue_all(edit tx: saved_state.Tx, season_id: Str, notices: [Notice]) {
+  claim has_told_just(notices, season_id)
+
+  for notice in notices { queue(edit tx, season_id, notice.leader_id, notice.news) }
 }
 
 pub spec fn has_queued(season_id: Str, leader_id: Str, news: News) -> Bool {
@@ -47,10 +94,10 @@ pub spec fn has_queued(season_id: Str, leader_id: Str, news: News) -> Bool {
   }
 }
 
-// Whether these winners have been told that a trip has come free, and nobody else has.
-pub spec fn has_told_just(winners: [Text], season_id: Str) -> Bool {
-  queue.calls.size == winners.size
-    and every winner in winners { has_queued(season_id, winner, :promoted) }
+// Whether each of these notices has been queued, and nothing else has.
+pub spec fn has_told_just(notices: [Notice], season_id: Str) -> Bool {
+  queue.calls.size == notices.size
+    and every notice in notices { has_queued(season_id, notice.leader_id, notice.news) }
 }
 
 // Sends what's queued until the server stops. It never gives up, since a refusal may only mean a

@@ -3,7 +3,7 @@ import calls { Seen }
 import server/backend { Now, ServerZone, Tx, User }
 import ../share/hiking { Outcome }
 import ./access
-import ./draws { has_given_up, promoted }
+import ./draws { has_given_up }
 import ./letters
 import ./local_date
 import ./standings { Standing }
@@ -39,8 +39,7 @@ export mutation give_up(
   }
 
   claim if succeeds {
-    lucky = promoted(before, db.places_in(season_id))
-    letters.has_told_just(lucky, season_id)
+    letters.has_told_just(letters.notices_due(before, db.places_in(season_id)), season_id)
   }
 
   today = local_date.at(tx.now, zone)
@@ -55,8 +54,8 @@ export mutation give_up(
     fail calls.invalid("It's too late for that, since the first night has passed.")
   }
 
-  winners = access.give_up_own_place(edit db, user, season_id, today)
-  letters.queue_promotions(edit tx, season_id, winners)
+  notices = access.give_up_own_place(edit db, user, season_id, today)
+  letters.queue_all(edit tx, season_id, notices)
 
   // This is the form that `State.rules` needs.
   prove state.is_served_at(tx.now, old db, db, season_id)

@@ -85,7 +85,8 @@ fn has_hope(place: Place, today: Date) -> Bool {
   place.outcome is :waiting and place.party.trips.any(trip => today < trip.start)
 }
 
-// No party is left waiting beside free bunks, so a trip that hasn't begun can only lack room.
+// No party is left waiting beside free bunks, so a trip that hasn't begun can only lack room, or
+// have a night that's closed. The page tells those apart, since anyone may see the closures.
 fn obstacle_to(trip: Trip, today: Date) -> Obstacle {
   if trip.start <= today { :too_late } else { :no_room }
 }

@@ -99,16 +99,22 @@ pub State is saved_state.Stored {
       tx.keeps_rule("a warden draws the order once, and it never changes", is_drawn_once)
     proved require kept_is_drawn_once
 
-    only_own_trip = orders.all_changes(before.draws, (_, old_draw, new_draw) => {
+    has_cause = orders.all_changes(before.draws, (id, old_draw, new_draw) => {
       (some(first), some(later)) = (old_draw, new_draw) else return true
-      others_lose_nothing(opened(first), opened(later), tx.user_id)
+      loses_only_for_cause(
+        opened(first),
+        opened(later),
+        tx.user_id,
+        before.huts_in(id),
+        after.huts_in(id),
+      )
     })
 
-    kept_only_own_trip = tx.keeps_rule(
-      "only its leader gives up a trip or a place, and that's for good",
-      only_own_trip,
+    kept_has_cause = tx.keeps_rule(
+      "a trip or a place is only lost to its leader's choice or a closure on that trip",
+      has_cause,
     )
-    proved require kept_only_own_trip
+    proved require kept_has_cause
 
     // A proof starts from any rows at all, so this is the part of the invariant below that's
     // proved.
@@ -119,8 +125,8 @@ pub State is saved_state.Stored {
     kept_never_overfills = tx.keeps_rule("no hut has more guests than bunks", never_overfills)
     proved require kept_never_overfills
 
-    // Added bunks have to be offered too, so a change to the huts counts even if the draw is left
-    // alone.
+    // Added bunks have to be offered too, and closed nights taken back, so a change to the huts
+    // counts even if the draw is left alone.
     now = tx.now
     is_fair = orders.all_changes(
       before.draws,

@@ -1,7 +1,7 @@
 // These tests break each rule on purpose. The mutations never do, so nothing else would notice if a
 // rule were weakened or removed.
 import ../share/hiking { Trip }
-import ./fixtures { date, july, lake, party_of, summer, three_huts, trip_on }
+import ./fixtures { closed, date, july, lake, party_of, summer, three_huts, trip_on }
 
 fn with_season() -> State {
   var db = State {}
@@ -151,8 +151,10 @@ test "no hut has more guests than bunks" {
   expect broken_rule(with_draw(), "warden", db => db.seasons.put("summer", shrunk)) == rule
 }
 
+const for_cause = "a trip or a place is only lost to its leader's choice or a closure on that trip"
+
 test "only its leader gives up a trip or a place, and that's for good" {
-  rule = "only its leader gives up a trip or a place, and that's for good"
+  rule = for_cause
   passed_on: List<(Str, Outcome)> = [("ann", :declined(0)), ("bo", :awarded(0))]
   expect broken_rule(with_draw(), "ann", db => set_order(edit db, passed_on)) is none
   expect broken_rule(with_draw(), each("bo", "warden"), db => set_order(edit db, passed_on)) == rule
@@ -219,4 +221,29 @@ test "added bunks have to be offered, unless the trip's day has come in every ti
   expect broken_rule(with_draw(), "warden", enlarge_lake, now: early) == in_order
   expect broken_rule(with_draw(), "warden", enlarge_and_offer, now: late) == in_order
   expect broken_rule(with_draw(), "warden", enlarge_lake, now: late) is none
+}
+
+fn close_lake(edit db: State, day_in_july: Int) {
+  _ = db.seasons.update("summer", season => {
+    season.huts[0].closures.push(closed(day_in_july, day_in_july))
+  })
+}
+
+// Returns the rule that's broken if Lake is closed on that day, and Ann and Bo end up like this.
+fn broken_by_closing(day_in_july: Int, ann: Outcome, bo: Outcome, now: Moment) -> Text? {
+  broken_rule(with_draw(), "warden", db => {
+    close_lake(edit db, day_in_july)
+    set_order(edit db, [("ann", ann), ("bo", bo)])
+  }, now: now)
+}
+
+test "a closure has to take back the trips that it hits and that haven't begun, and no others" {
+  (early, late) = (july(4).start_of_day() - 1s, july(6).start_of_day())
+  expect broken_by_closing(5, :waiting, :waiting, early) is none
+  expect broken_by_closing(5, :awarded(0), :waiting, early) == in_order
+  expect broken_by_closing(5, :waiting, :awarded(0), early) == in_order
+  expect broken_by_closing(5, :declined(0), :waiting, early) == for_cause
+  expect broken_by_closing(6, :waiting, :awarded(0), early) == for_cause
+  expect broken_by_closing(5, :awarded(0), :waiting, late) is none
+  expect broken_by_closing(5, :waiting, :waiting, late) == in_order
 }
