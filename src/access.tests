@@ -107,8 +107,9 @@ fn set_up_users(name: Str) -> Customer {
     staff: [copy admin, copy clerk],  // They may see every user's data.
     staff_only: [
       "/_calls/people/*", "/_calls/huts/*", "/_calls/nights/*", "/_calls/roster/*",
-      "/_calls/lottery/*", "/_calls/seasons/managed", "/_calls/seasons/create",
-      "/_calls/seasons/update", "/_calls/seasons/publish", "/_calls/seasons/delete",
+      "/_calls/closures/*", "/_calls/lottery/*", "/_calls/seasons/managed",
+      "/_calls/seasons/create", "/_calls/seasons/update", "/_calls/seasons/publish",
+      "/_calls/seasons/delete",
     ],
     refused: [(signed_out, "/_calls/account/my_name"), (clerk, only_for_admins)],
     leavers: [(leaver, admin.new_call(Server.people.set_disabled(leaver_id, true)))],

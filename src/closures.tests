@@ -1,18 +1,193 @@
+import tasks
 import test_tabs { css }
-import server/scenarios { checkpoint }
+import server/scenarios { TestClient, checkpoint, kill, start, wait }
+import ../share/calendar { Schedule }
+import ./account { signed_in }
+import ./fixtures { closed, date, july, summer, trip_on }
 import ./main { play_staged }
-import ./staged { usual_draw }
+import ./seasons
+import ./staged { hut_a, hut_b, july_with, p_trips, usual_draw }
 
-test "a warden sees who will lose a trip, and closes the hut" with scenarios, test_tabs {
+pub fn close_hut(warden: TestClient, season_id: Str, hut_id: Int, closure: Closure) -> Impact {
+  shown = warden.send(Server.closures.impact(season_id, hut_id, closure))
+  warden.send(Server.closures.close(season_id, hut_id, closure, Seen.of(shown)))
+  shown
+}
+
+test "a closure moves a party to its fallback, where it stays when the closure is lifted"
+    with scenarios {
+  play_staged(() => {
+    season = usual_draw()
+    before_closing = checkpoint()
+    expect season.close(hut_b, 11, 12) == Impact { losing: [1] }
+    expect season.news(before_closing) == [[:rerouted], [:promoted], []]
+    kill()
+    start([])
+    expect season.outcomes() == [:awarded(1), :awarded(0), :waiting]
+
+    before_lifting = checkpoint()
+    season.lift(hut_b, 11, 12)
+    expect season.outcomes() == [:awarded(1), :awarded(0), :awarded(0)]
+    expect season.news(before_lifting) == [[], [], [:promoted]]
+  })
+}
+
+test "a party whose trips are all closed waits in its own place" with scenarios {
+  play_staged(() => {
+    season = usual_draw()
+    since = checkpoint()
+    season.close(hut_b, 11, 21)
+    expect season.outcomes() == [:waiting, :awarded(0), :waiting]
+    expect season.entry("p").position == 1
+    expect season.news(since) == [[:displaced], [:promoted], []]
+    season.lift(hut_b, 11, 21)
+    expect season.outcomes() == [:awarded(1), :awarded(0), :awarded(0)]
+  })
+}
+
+test "a closure leaves alone a trip that it misses, and one that has begun" with scenarios {
+  play_staged(() => {
+    var season = usual_draw()
+    since = checkpoint()
+    expect season.close(hut_b, 12, 13) == Impact {}
+    season.go_to(10)
+    expect season.close(hut_b, 11, 11) == Impact { walking: [1] }
+    expect season.outcomes() == [:awarded(0), :waiting, :waiting]
+    season.give_up("p")
+    expect season.outcomes() == [:declined(0), :waiting, :waiting]
+    expect season.news(since) == [[], [], []]
+  })
+}
+
+test "a party is walking toward tonight's hut, but not toward last night's" with scenarios {
+  play_staged(() => {
+    var season = usual_draw()
+    season.go_to(11)
+    expect season.close(hut_a, 1, 31) == Impact {}
+    expect season.close(hut_b, 1, 31) == Impact { walking: [1] }
+  })
+}
+
+test "a hut can be closed before the draw, by a warden, for nights of the season" with scenarios {
+  play_staged(() => {
+    season = july_with([("p", p_trips())])
+    try_closing = Server.closures.close(season.id, hut_b, closed(11, 11), Seen.of(Impact {}))
+    expect signed_in("p").send(try_closing) fails e and e.kind is :forbidden
+    outside = "Not all of those nights are in the season."
+    for (closure, reason) in [
+      (closed(12, 11), "The last night can't come before the first."),
+      (Closure { first_night: july(11), last_night: date("2027-08-01") }, outside),
+      (Closure { first_night: date("2027-06-30"), last_night: july(1) }, outside),
+    ] {
+      closing = Server.closures.close(season.id, hut_b, closure, Seen.of(Impact {}))
+      expect season.warden.send(closing) fails e and e.message == reason
+    }
+
+    season.warden.send(try_closing)
+    expect signed_in("p").send(Server.closures.lift(season.id, hut_b, closed(11, 11))) fails e
+      and e.kind is :forbidden
+    season.draw()
+    expect season.outcomes() == [:awarded(1)]
+  })
+}
+
+test "a night stays closed until each closure on it is lifted" with scenarios {
+  play_staged(() => {
+    season = usual_draw()
+    for (first, last) in [(11, 12), (9, 11), (11, 12)] { season.close(hut_b, first, last) }
+    season.lift(hut_b, 11, 12)
+    expect season.outcomes()[2] == :waiting
+    season.lift(hut_b, 9, 11)
+    expect season.outcomes()[2] == :awarded(0)
+  })
+}
+
+test "a warden can't take a trip from a party that they weren't shown" with scenarios {
+  play_staged(() => {
+    season = usual_draw()
+    shown = season.warden.send(Server.closures.impact(season.id, hut_b, closed(11, 11)))
+    season.give_up("p")
+    closing = Server.closures.close(season.id, hut_b, closed(11, 11), Seen.of(shown))
+    expect season.warden.send(closing) fails e and e.message.contains("Have another look")
+    expect season.outcomes() == [:declined(0), :awarded(0), :awarded(0)]
+  })
+}
+
+test "if a leader declines while a warden closes the hut, nobody ends up going there"
+    with scenarios {
+  play_staged(() => {
+    season = usual_draw()
+    tasks.all(
+      () => {
+        if season.give_up("p") fails _ { season.give_up("p") }
+      },
+      () => {
+        if season.close(hut_b, 11, 11) fails _ { season.close(hut_b, 11, 11) }
+      },
+    )
+    expect season.outcomes()[0] is :declined(_)
+    expect season.outcomes()[1..] == [:awarded(0), :waiting]
+  })
+}
+
+test "a new season has the latest one's huts, but not its closures" with scenarios {
+  play_staged(() => {
+    season = july_with([])
+    season.close(hut_b, 11, 11)
+    night = date("2028-07-01")
+    schedule = Schedule { ..summer(), first_night: night, last_night: night }
+    next_id = season.warden.send(Server.seasons.create(schedule))
+    huts = season.warden.send(Server.seasons.get(next_id)).huts
+    expect huts.map(hut => hut.closures.size) == [0, 0]
+  })
+}
+
+// ## Through the page
+
+test "a warden sees who will lose a trip, closes the hut, and lifts the closure"
+    with scenarios, test_tabs {
   play_staged(() => {
     season = usual_draw()
     (tab, since) = (season.warden.open_tab("/seasons/{season.id}/manage"), checkpoint())
     tab.click("Close B")
-    tab.type("First closed night", "2027-07-11")
+    tab.type("First closed night", "2027-07-12")
+    tab.type("Last closed night", "2027-07-11")
+    expect tab.is_visible("The last night can't come before the first.")
+    expect not tab.is_visible("Close hut")
     tab.type("Last closed night", "2027-07-12")
-    expect tab.texts(css(".losing strong")) == ["p"]
+    expect tab.is_visible("Nobody will lose a trip.")
+    tab.type("First closed night", "2027-07-11")
+    expect tab.is_visible("1 party will lose its trip")
+    expect tab.texts(css(".losing strong")) == ["p"] and tab.count(css(".walking")) == 0
     tab.click("Close hut")
     expect season.outcomes() == [:awarded(1), :awarded(0), :waiting]
-    expect season.news(since).map(letters => letters.size) == [1, 1, 0]
+    expect season.news(since) == [[:rerouted], [:promoted], []]
+
+    expect tab.texts(css(".closure span")) == ["Closed Jul 11 – Jul 12, 2027"]
+    tab.click("Lift B's closure for Jul 11 – Jul 12, 2027")
+    tab.click("Lift closure")
+    expect tab.count(css(".closure")) == 0 and season.outcomes()[2] == :awarded(0)
+  })
+}
+
+test "a warden sees who is already walking, and is stopped if the parties change"
+    with scenarios, test_tabs {
+  play_staged(() => {
+    var season = usual_draw()
+    season.go_to(10)
+    tab = season.warden.open_tab("/seasons/{season.id}/manage")
+    tab.click("Close B")
+    tab.type("First closed night", "2027-07-11")
+    tab.type("Last closed night", "2027-07-11")
+    expect tab.is_visible("Nobody will lose a trip.")
+    expect tab.is_visible("1 party is already walking there")
+    expect tab.texts(css(".walking small")) == ["Led by p · 2 nights from Sat, Jul 10"]
+
+    season.give_up("p")
+    wait(5s)
+    tab.click("Close hut")
+    expect season.outcomes()[2] == :awarded(0) and tab.texts(css(".losing strong")) == ["r"]
+    tab.click("Close hut")
+    expect season.outcomes()[2] == :waiting
   })
 }

@@ -65,7 +65,8 @@ export mutation create(
   check_not_past(schedule.last_entry_day, zone.to_local(now).date)
   check_schedule(db, id, schedule)
   latest = db.seasons.all().values().max_by(it => it.schedule.first_night) else Season { schedule }
-  db.seasons.insert(id, Season { schedule, huts: latest.huts, next_hut_id: latest.next_hut_id })
+  huts = latest.huts.map(hut => Hut { ..hut, closures: [] })
+  db.seasons.insert(id, Season { schedule, huts, next_hut_id: latest.next_hut_id })
   id
 }
 

@@ -5,7 +5,9 @@ import sha256
 import server/scenarios { Checkpoint, TestClient, checkpoint, kill, start, wait }
 import ../share/hiking { HutDetails, Outcome, Ranking }
 import ./account { joined, signed_in }
-import ./fixtures { party_of, summer, trip_on }
+import ./closures { Impact, close_hut }
+import ./results
+import ./fixtures { closed, july, party_of, summer, trip_on }
 import ./letters { News, news_for }
 import ./lottery { draw_as_it_stands }
 import ./parties { enter }
@@ -46,6 +48,30 @@ pub fn July.draw(self) {
 fn restart_with(setting: Text) {
   kill()
   start([setting])
+}
+
+// Moves the clock on to noon, UTC, on that day.
+pub fn July.go_to(edit self, day_in_july: Int) {
+  @go_to_moment(july(day_in_july).start_of_day() + 12h)
+}
+
+pub fn July.go_to_moment(edit self, moment: Moment) {
+  wait(moment - Clock.now())
+  @warden = signed_in("admin")  // Sessions end during a long wait.
+}
+
+pub fn July.give_up(self, name: Str) {
+  seen = @entry(name).outcome else panic("there's been no draw")
+  signed_in(name).send(Server.results.give_up(@id, Seen.of(seen)))
+}
+
+// Returns what the warden was shown first.
+pub fn July.close(self, hut_id: Int, first: Int, last: Int) -> ignorable Impact {
+  close_hut(@warden, @id, hut_id, closed(first, last))
+}
+
+pub fn July.lift(self, hut_id: Int, first: Int, last: Int) {
+  @warden.send(Server.closures.lift(@id, hut_id, closed(first, last)))
 }
 
 pub fn July.entries(self) -> List<Entry> { @warden.send(Server.roster.list(@id)) }

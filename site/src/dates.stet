@@ -1,7 +1,7 @@
 // How the page writes dates.
 import locale
 import time { Date }
-import ../../share/hiking { Trip }
+import ../../share/hiking { Closure, Trip }
 
 // As in "Sat, Jul 10".
 pub fn day(date: Date) -> Text {
@@ -12,6 +12,12 @@ pub fn day(date: Date) -> Text {
 pub fn span(first: Date, last: Date) -> Text {
   start = locale.date(first, if first.year == last.year { :month_and_day } else { :medium })
   "{start} – {locale.date(last)}"
+}
+
+// As in "Jul 11 – Jul 12, 2027", or "Jul 11, 2027" for one night.
+pub fn closed_nights(closure: Closure) -> Text {
+  if closure.first_night == closure.last_night { return locale.date(closure.first_night) }
+  span(closure.first_night, closure.last_night)
 }
 
 // The date of a trip's night, counting from 0. One that's being typed may run past the year 9999.

@@ -3,9 +3,13 @@ import calls
 import editing { Draft }
 import icons { Icon }
 import widgets/dialog { Dialog }
-import ../../share/hiking { Hut, HutDetails, bunks_by_hut, hut_name }
+import ../../share/hiking { Closure, Hut, HutDetails, bunks_by_hut, hut_name }
+import ../../src/closures
 import ../../src/huts
+import ../../src/roster { Entry }
 import ../../src/seasons { SeasonInfo }
+import ./closing { ClosingDialog }
+import ./dates
 import ./layout { Field }
 
 // As in "24 bunks · 2,310 m".
@@ -14,7 +18,7 @@ pub fn hut_facts(hut: HutDetails) -> Text {
   if hut.altitude is some(meters) { "{bunks} · {meters.with_commas()} m" } else { bunks }
 }
 
-pub view HutList(season: SeasonInfo) {
+pub view HutList(season: SeasonInfo, entries: List<Entry>) {
   live bunks = season.huts.sum(hut => hut.details.bunks)
   var is_changing_bunks = false
 
@@ -29,7 +33,7 @@ pub view HutList(season: SeasonInfo) {
       <p class="empty">"Add the huts in the order that hikers reach them."</p>
     }
     <ul class="list huts">
-      for hut in season.huts { <HutRow season={season} hut={hut}/> }
+      for hut in season.huts { <HutRow season={season} hut={hut} entries={entries}/> }
     </ul>
     if season.stage is not :drawn { <NewHutForm season_id={season.id}/> }
   </section>
@@ -38,15 +42,24 @@ pub view HutList(season: SeasonInfo) {
   }
 }
 
-view HutRow(season: SeasonInfo, hut: Hut) {
+view HutRow(season: SeasonInfo, hut: Hut, entries: List<Entry>) {
   live name = hut.details.name
   live decision = calls.deciding_on(hut)
   var is_editing = false
+  var is_closing = false
 
   <li tabindex="-1">
     <Icon name={icons.house}/>
-    <div><strong>{@name}</strong><small>{hut_facts(hut.details)}</small></div>
+    <div>
+      <strong>{@name}</strong>
+      <small>{hut_facts(hut.details)}</small>
+      for closure in hut.closures.sorted_by(it => it.first_night)
+          key (closure.first_night, closure.last_night) {
+        <ClosureRow season_id={season.id} hut={hut} closure={closure}/>
+      }
+    </div>
     <button class="ghost" aria-label="Edit {@name}" on.click={@is_editing = true}>"Edit"</button>
+    <button class="ghost" aria-label="Close {@name}" on.click={@is_closing = true}>"Close"</button>
     if season.stage is not :drawn {
       <button
         class="ghost"
@@ -63,7 +76,30 @@ view HutRow(season: SeasonInfo, hut: Hut) {
     if @is_editing {
       <HutEditor season={season} hut={hut} on.close={@is_editing = false}/>
     }
+    if @is_closing {
+      <ClosingDialog season={season} hut={hut} entries={entries} on.close={@is_closing = false}/>
+    }
   </li>
+}
+
+view ClosureRow(season_id: Text, hut: Hut, closure: Closure) {
+  live nights = dates.closed_nights(closure)
+
+  <div class="row closure">
+    <span class="status warning">"Closed {@nights}"</span>
+    <button
+      class="ghost small"
+      aria-label="Lift {hut.details.name}'s closure for {@nights}"
+      on.click={
+        detail = "After the draw, its bunks go straight to the waiting parties, in the drawn order."
+        if await dialog.confirm("Lift this closure?", detail: detail, accept: "Lift closure") {
+          await Server.closures.lift(season_id, hut.id, closure)
+        }
+      }
+    >
+      "Lift"
+    </button>
+  </div>
 }
 
 view NewHutForm(season_id: Text) {

@@ -25,7 +25,7 @@ view ManageScreen(id: Text) at "/seasons/{id}/manage" in SeasonLayout {
   if not @entries.is_empty() {
     <Totals entries={@entries} is_drawn={@season.stage is :drawn}/>
   }
-  <HutList season={@season}/>
+  <HutList season={@season} entries={@entries}/>
   if @season.stage is not :drawn { <SeasonButtons season={@season}/> }
 }
 
@@ -73,7 +73,7 @@ fn warning(season: SeasonInfo) -> Text {
 view Drawn() {
   <h2>"The order is drawn"</h2>
   <p>
-    "When a leader declines, or you add bunks to a hut, the waiting parties get them in that same order."
+    "When bunks come free, as when a leader declines or you add some, the waiting parties get them in that same order."
   </p>
 }
 

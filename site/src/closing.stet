@@ -1,0 +1,109 @@
+// Where a warden closes a hut, after seeing whom that affects.
+import calls
+import time { Date }
+import widgets/dialog { Dialog }
+import ../../share/hiking { Closure, Hut, closure_problem }
+import ../../src/closures { Impact }
+import ../../src/roster { Entry }
+import ../../src/seasons { SeasonInfo }
+import ./trail { trip_summary }
+
+pub view ClosingDialog(season: SeasonInfo, hut: Hut, entries: List<Entry>, on.close) {
+  var first_night: Date? = none
+  var last_night: Date? = none
+
+  <Dialog aria-label="Close a hut" on.close={on.close()}>
+    <div class="stack">
+      <h2>"Close {hut.details.name}"</h2>
+      <div class="field-pair">
+        <NightField label="First closed night" season={season} night={edit @first_night}/>
+        <NightField label="Last closed night" season={season} night={edit @last_night}/>
+      </div>
+      if (@first_night, @last_night) is (some(first), some(last)) {
+        closure = Closure { first_night: first, last_night: last }
+        if closure_problem(closure, season.schedule) is some(problem) {
+          <p class="alert warning" role="alert">{problem}</p>
+        } else {
+          <Preview
+            key={(first, last)}
+            season={season}
+            hut_id={hut.id}
+            closure={closure}
+            entries={entries}
+            on.close={on.close()}
+          />
+        }
+      } else {
+        <p class="empty">"Pick the nights, to see whom this affects."</p>
+      }
+      <button on.click={on.close()}>"Cancel"</button>
+    </div>
+  </Dialog>
+}
+
+view NightField(label: Str, season: SeasonInfo, edit night: Date?) {
+  <label>
+    {label}
+    <input
+      type="date"
+      min="{season.schedule.first_night}"
+      max="{season.schedule.last_night}"
+      value={edit @night}
+    />
+  </label>
+}
+
+view Preview(season: SeasonInfo, hut_id: Int, closure: Closure, entries: List<Entry>, on.close) {
+  live impact = Server.closures.impact(season.id, hut_id, closure)
+
+  if @impact is some(impact) {
+    if impact.losing.is_empty() {
+      <p>"Nobody will lose a trip."</p>
+    } else {
+      <Parties class="losing" places={impact.losing} entries={entries}>
+        <h3>
+          "{impact.losing.size.with_noun("party will lose its trip", "parties will lose their trips")}"
+        </h3>
+        <p>"They'll wait again in their own places, and be told by email."</p>
+      </Parties>
+    }
+    if not impact.walking.is_empty() {
+      <Parties class="walking" places={impact.walking} entries={entries}>
+        <h3>"{impact.walking.size.with_noun("party is", "parties are")} already walking there"</h3>
+        <p>"They keep their trips and get no email, so you'll have to reach them yourself."</p>
+      </Parties>
+    }
+    <CloseButton
+      impact={impact}
+      on.confirm={
+        await Server.closures.close(season.id, hut_id, closure, value)
+        await on.close()
+      }
+    />
+  }
+}
+
+// `places` count from 1. After the draw, `entries` are in the drawn order.
+view Parties(places: List<Int>, entries: List<Entry>, children: view(), ...div) {
+  <div ...>
+    <hgroup>children()</hgroup>
+    <ul class="list">
+      for place in places {
+        entry = entries.get(place - 1) else continue
+        some(:awarded(choice)) = entry.outcome else continue
+        <li>
+          <div>
+            <strong>{entry.party.name}</strong>
+            <small>"Led by {entry.leader} · {trip_summary(entry.party.trips[choice])}"</small>
+          </div>
+        </li>
+      }
+    </ul>
+  </div>
+}
+
+view CloseButton(impact: Impact, on.confirm: calls.Seen<Impact>) {
+  live decision = calls.deciding_on(impact)
+
+  <button class="danger" on.click={await on.confirm(@decision.seen)}>"Close hut"</button>
+}

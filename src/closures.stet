@@ -1,0 +1,108 @@
+// How a warden closes a hut for some nights, and opens it again.
+import calls { Seen }
+import time { Date }
+import server/backend { Now, ServerZone, Staff, Tx }
+import ../share/hiking { Closure, Hut, Trip, closure_problem }
+import ./access
+import ./allotment { Place }
+import ./huts { has_served_and_told, position_of, save_huts }
+import ./state { Season, State }
+
+// The parties that would lose their trips to a closure, and those that are already on their way to
+// one of its nights. Each is given by its place in the order, where the first is 1.
+pub data Impact { losing: List<Int> = [], walking: List<Int> = [] }
+
+export query impact(
+  warden: Staff,
+  db: State,
+  now: Now,
+  zone: ServerZone,
+  season_id: Text,
+  hut_id: Int,
+  closure: Closure,
+) -> Impact {
+  impact_on(db, warden, season_id, hut_id, closure, zone.to_local(now).date)
+}
+
+// `seen` keeps the warden from taking a trip from a party that they weren't shown.
+export mutation close(
+  warden: Staff,
+  edit db: State,
+  edit tx: Tx,
+  zone: ServerZone,
+  season_id: Text,
+  hut_id: Int,
+  closure: Closure,
+  seen: Seen<Impact>,
+) {
+  claim if succeeds {
+    has_served_and_told(zone.to_local(tx.now).date, old db, db, season_id)
+  }
+
+  claim if succeeds {
+    any hut in db.huts_in(season_id) { hut.id == hut_id and hut.closures.has(closure) }
+  }
+
+  closed = with_closure(access.managed_season(db, warden, season_id), hut_id, closure)
+  seen.check_unchanged(
+    impact_on(db, warden, season_id, hut_id, closure, zone.to_local(tx.now).date),
+    message: "The parties that this affects have changed. Have another look first.",
+  )
+  save_huts(edit db, edit tx, warden, zone, season_id, closed)
+}
+
+export mutation lift(
+  warden: Staff,
+  edit db: State,
+  edit tx: Tx,
+  zone: ServerZone,
+  season_id: Text,
+  hut_id: Int,
+  closure: Closure,
+) {
+  claim if succeeds {
+    has_served_and_told(zone.to_local(tx.now).date, old db, db, season_id)
+  }
+
+  var season = access.managed_season(db, warden, season_id)
+  at = position_of(season, hut_id)
+  season.huts[at].closures.retain(other => other != closure)
+  save_huts(edit db, edit tx, warden, zone, season_id, season.huts)
+}
+
+fn with_closure(season: Season, hut_id: Int, closure: Closure) -> List<Hut> {
+  if closure_problem(closure, season.schedule) is some(problem) { fail calls.invalid(problem) }
+  at = position_of(season, hut_id)
+  var closed = copy season.huts
+  if not closed[at].closures.has(closure) { closed[at].closures.push(closure) }
+  closed
+}
+
+fn impact_on(
+  db: State,
+  warden: Staff,
+  season_id: Str,
+  hut_id: Int,
+  closure: Closure,
+  today: Date,
+) -> Impact {
+  season = access.managed_season(db, warden, season_id)
+  closed = with_closure(season, hut_id, closure)
+  draw = access.whole_draw(db, warden, season_id) else return Impact {}
+  var found = Impact {}
+  for at, place in draw.places {
+    if place.loses_its_trip(season.huts, closed, today) { found.losing.push(at + 1) }
+    if is_walking_toward(place, hut_id, closure, today) { found.walking.push(at + 1) }
+  }
+
+  found
+}
+
+// Tonight still lies ahead, but a party that has passed the hut isn't affected.
+fn is_walking_toward(place: Place, hut_id: Int, closure: Closure, today: Date) -> Bool {
+  trip = place.held_trip() else return false
+  trip.start <= today and any at in 0..trip.huts.size {
+    stay = trip.stay(at)
+    stay.hut_id == hut_id and closure.has_night(stay.night) and today.day_number() <= stay.night
+  }
+}
