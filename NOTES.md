@@ -1,9 +1,8 @@
 # Notes
 
 ## Open questions
-The brief doesn't settle these. Each says what the app does today. The first three can cost a party its trip, so settle them before a real draw.
+The brief doesn't settle these. Each says what the app does today. The first two can cost a party its trip, so settle them before a real draw.
 - **May one person enter several times?** Nothing stops it. Even ann@, ann+1@ and ann+2@example.com get a place each, and wardens see only one entry's address at a time. Taking invited leaders only (share/joining.stet) would leave that to the wardens.
-- **What if a hut has to close after the draw?** The app can't close one. It never takes a trip away, and asking leaders to decline only passes their bunks to the waiting parties, who are emailed that they have a trip. It would take a way to mark a hut's nights as closed.
 - **What becomes of a disabled leader's party?** It stays in, and can win or be passed a trip. The leader gets no email, even if they're enabled later, and can't decline, so nobody can free those bunks. Before the draw, a warden can remove the entry. Afterward, the app could pass over such a party, or let a warden decline for it.
 - **Does a party that won a fallback move up when a better trip comes free?** No. Freed bunks go to parties that have nothing, and nobody's dates change after they've made plans.
 - **Does a party that declines wait for its other trips?** No. It leaves that season's lottery for good.
@@ -15,9 +14,9 @@ The brief doesn't settle these. Each says what the app does today. The first thr
 ## Rules that always hold
 ### Who may see and do what
 - A **visitor** can only join, sign in or reset a password.
-- A **leader** is anyone with an account. They see the published seasons and their huts. They enter, change and withdraw their own party, and see and decline their own trip.
+- A **leader** is anyone with an account. They see the published seasons, their huts and the huts' closures. They enter, change and withdraw their own party, and see and decline their own trip.
 - A leader never sees another party or its trips. They learn only how many parties there are, and their own place and result. While they wait, they also learn how many ahead of them are on the waiting list, counting those whose trips have all begun.
-- A **warden** also sets up seasons and huts, draws the order, and sees every party. Before the draw they can remove an entry, such as a duplicate. They can't change one, or decline for anyone.
+- A **warden** also sets up seasons and huts, closes huts, draws the order, and sees every party. Before the draw they can remove an entry, such as a duplicate. They can't change one, or decline for anyone.
 - An **admin** is a warden who also gives out roles.
 
 ### The lottery
@@ -27,7 +26,8 @@ The brief doesn't settle these. Each says what the app does today. The first thr
 - Every party that entered has exactly one place in the order, and entries don't change after the draw.
 - In that order, each party gets the best of its trips that still fits.
 - Bunks that come free are offered to the waiting parties in that same order.
-- A party keeps its trip, or its place on the waiting list, until its own leader gives it up.
+- No party is awarded a closed night, or keeps one in a trip that hadn't begun when the hut was closed.
+- A party loses its trip only by its leader's decline or a closure on that trip, and never keeps part of one. It keeps its place on the waiting list until its leader gives it up.
 - No two seasons share a night, and every entered trip lies within its own season. So a second season can't give out the same bunks again.
 
 ## Other rules
@@ -38,9 +38,17 @@ The brief doesn't settle these. Each says what the app does today. The first thr
 - "Today" is the date in the server's time zone.
 - A trip is only awarded if it starts tomorrow or later. It can be declined through the day that it starts.
 - A waiting party that doesn't fit is passed over and keeps its place, so a smaller one behind it may get a trip first.
-- A season has up to 366 nights and 100 huts, and a hut has from 1 to 999 bunks. A new season starts with the huts of the latest one.
+- A season has up to 366 nights and 100 huts, and a hut has from 1 to 999 bunks. A new season starts with the huts of the latest one, but not their closures.
 - Only wardens see a season until it's published, which takes at least one hut. The draw takes at least one party.
 - A season that has entries can't be deleted, a hut that an entry names can't be removed, and a season's dates can't leave out an entered trip.
 - After the draw, a season's dates and its list of huts are fixed, but a hut can still be edited, and its guests aren't told of a new name. Added bunks go to the waiting parties, and bunks that are in use can't be taken away.
 - A warden can save several huts' bunks as one change, with one offer afterward. If any number is refused, nothing is saved.
 - A leader gets an email with their result at the draw, when a trip comes free for them, and if a warden removes their entry. If it can't be sent, it's tried about every ten minutes until it goes, or until newer news of that season replaces it. A disabled account's emails are dropped, which is how to stop trying a dead address.
+
+### Closures
+- A warden can close a hut from one night through another, within the season, before or after the draw, and can lift a closure. A hut may have several, and a night is closed while any of them covers it. Changing the season's dates leaves them as they are.
+- No trip with a closed night is newly entered. One that's entered already stays, even if its leader changes the rest of the entry, and its screens say that it's closed.
+- Closing takes back every held trip that has a closed night and starts tomorrow or later. Those parties wait again in their own places, and then the free bunks are offered. Each of their leaders gets one email, which says that a hut has closed and whether they now have another trip.
+- A trip that has begun is left alone, and its leader gets no email.
+- Before confirming, the warden sees who will lose a trip, and who is already walking toward one of those nights, counting tonight. If that changes before it's saved, they have to confirm again.
+- Lifting a closure offers its bunks as adding bunks does. So a party that it moved to another trip stays there.

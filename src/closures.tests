@@ -1,10 +1,13 @@
+import calls { Edit }
 import tasks
 import test_tabs { css }
 import server/scenarios { TestClient, checkpoint, kill, start, wait }
 import ../share/calendar { Schedule }
-import ./account { signed_in }
-import ./fixtures { closed, date, july, summer, trip_on }
+import ./account { joined, signed_in }
+import ./fixtures { closed, date, july, party_of, summer, trip_on }
 import ./main { play_staged }
+import ../share/hiking { Party }
+import ./parties { enter }
 import ./seasons
 import ./staged { hut_a, hut_b, july_with, p_trips, usual_draw }
 
@@ -88,6 +91,23 @@ test "a hut can be closed before the draw, by a warden, for nights of the season
       and e.kind is :forbidden
     season.draw()
     expect season.outcomes() == [:awarded(1)]
+  })
+}
+
+test "a closed trip can't be newly entered, but one that's entered can stay" with scenarios {
+  play_staged(() => {
+    season = july_with([("p", p_trips())])
+    season.close(hut_b, 11, 11)
+    expect enter(joined("r"), season.id, party_of(2, [trip_on(11, [hut_b])])) fails e
+      and e.message == "Trip 1: B is closed on night 1."
+
+    (p, entered) = (signed_in("p"), copy season.entry("p").party)
+    expect entered.trips == p_trips()
+    longer = Party { ..entered, trips: [trip_on(9, [hut_a, hut_a, hut_b])] }
+    expect p.send(Server.parties.save(season.id, Edit<Party?>.of(entered, longer))) fails e
+      and e.message == "Trip 1: B is closed on night 3."
+    renamed = Party { ..entered, name: "Marmots" }
+    expect p.send(Server.parties.save(season.id, Edit<Party?>.of(entered, renamed))) == renamed
   })
 }
 
@@ -189,5 +209,37 @@ test "a warden sees who is already walking, and is stopped if the parties change
     expect season.outcomes()[2] == :awarded(0) and tab.texts(css(".losing strong")) == ["r"]
     tab.click("Close hut")
     expect season.outcomes()[2] == :waiting
+  })
+}
+
+test "a leader sees the closures and their closed trips, and can't plan another"
+    with scenarios, test_tabs {
+  play_staged(() => {
+    season = july_with([("p", p_trips())])
+    season.close(hut_b, 25, 25)
+    season.close(hut_b, 11, 12)
+    tab = signed_in("p").open_tab("/seasons/{season.id}")
+    expect tab.texts(css(".closed-huts strong")) == ["B"]
+    expect tab.texts(css(".closed-huts small")) == ["Jul 11 – Jul 12, 2027 · Jul 25, 2027"]
+    expect tab.texts(css(".trip .warning")) == ["B is closed on Sun, Jul 11."]
+
+    tab.click("Change entry")
+    expect tab.texts(css(".trip .warning")) == ["B is closed on Sun, Jul 11."]
+    tab.click("Change 1st choice")
+    tab.click("Keep trip")
+    tab.click("Copy 1st choice")
+    expect tab.texts(css("dialog .alert")) == ["B is closed on Mon, Jul 12."]
+    expect tab.is_disabled("Keep trip")
+  })
+}
+
+test "a waiting leader sees that their hut is closed" with scenarios, test_tabs {
+  play_staged(() => {
+    season = usual_draw()
+    season.close(hut_b, 11, 12)
+    tab = signed_in("r").open_tab("/seasons/{season.id}")
+    expect tab.is_visible("You're on the waiting list")
+    expect tab.texts(css(".trip .badge")) == ["Hut closed"]
+    expect tab.texts(css(".trip .warning")) == ["B is closed on Sun, Jul 11."]
   })
 }

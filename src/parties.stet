@@ -3,7 +3,7 @@ import calls { Edit, Seen }
 import time { Date }
 import server/backend { Now, ServerZone, User }
 import server/private_rows { Private }
-import ../share/hiking { Party, trip_problem }
+import ../share/hiking { Party, Trip, hut_name, trip_problem }
 import ./access
 import ./seasons { SeasonInfo }
 import ./state { State }
@@ -23,9 +23,9 @@ export mutation save(
   change: Edit<Party?>,
 ) -> Party? {
   season = open_season(db, user, season_id, zone.to_local(now).date)
-  party = change.over(access.own_party(db, user, season_id))
-    else fail calls.invalid("Tell us about your party and its trips.")
-  check_trips(season, party)
+  saved = access.own_party(db, user, season_id)
+  party = change.over(saved) else fail calls.invalid("Tell us about your party and its trips.")
+  check_trips(season, party, saved?.trips else [])
   db.parties.put((season_id, user.id), Private(user.id, party))
   party
 }
@@ -48,10 +48,18 @@ fn open_season(db: State, user: User, id: Str, today: Date) -> SeasonInfo {
   }
 }
 
-fn check_trips(season: SeasonInfo, party: Party) {
+// A trip that was `entered` before its hut closed may stay, since the closure may be lifted.
+fn check_trips(season: SeasonInfo, party: Party, entered: [Trip]) {
+  claim if succeeds { state.adds_no_closed_trip(party, entered, season.huts) }
+
   for at, trip in party.trips {
     if trip_problem(trip, party.size, season.schedule, season.huts) is some(problem) {
       fail calls.invalid("Trip {at + 1}: {problem}")
+    }
+
+    if not entered.has(trip) and trip.closed_night(season.huts) is some(night) {
+      name = hut_name(season.huts, trip.huts[night])
+      fail calls.invalid("Trip {at + 1}: {name} is closed on night {night + 1}.")
     }
 
     if party.trips[..at].has(trip) { fail calls.invalid("Trip {at + 1} is on your list twice.") }

@@ -10,7 +10,7 @@ import server/private_rows { Private }
 import server/saved_state
 import server/store
 import ../share/calendar { Schedule }
-import ../share/hiking { Hut, Outcome, Party, Stay, bunks_in, is_closed }
+import ../share/hiking { Hut, Outcome, Party, Stay, Trip, bunks_in, is_closed }
 import ./allotment { Place, guests }
 import ./draws { Draw }
 import ./local_date
@@ -89,6 +89,15 @@ pub State is saved_state.Stored {
     are_fixed = parties.all_changes(before.parties, (key, _, _) => not orders.has(key.0))
     kept_are_fixed = tx.keeps_rule("entries don't change after the draw", are_fixed)
     proved require kept_are_fixed
+
+    are_open = parties.all_changes(before.parties, (key, old_entry, entry) => {
+      party = opened(entry else return true)
+      entered: List<Trip> = if old_entry is some(earlier) { opened(earlier).trips } else { [] }
+      adds_no_closed_trip(party, entered, after.huts_in(key.0))
+    })
+
+    kept_are_open = tx.keeps_rule("no trip with a closed night is newly entered", are_open)
+    proved require kept_are_open
 
     is_drawn_once = orders.all_changes(before.draws, (_, old_draw, new_draw) => {
       first = old_draw else return is_warden
@@ -186,6 +195,10 @@ pub State is saved_state.Stored {
       and after.seasons.all_changes(before.seasons, (id, _, _) => after.has_enough_bunks(id))
     checks.guard_rule("no hut has more guests than bunks", has_bunks)
   }
+}
+
+pub fn adds_no_closed_trip(party: Party, entered: [Trip], huts: [Hut]) -> Bool {
+  party.trips.all(trip => entered.has(trip) or trip.closed_night(huts) is none)
 }
 
 // Finds a season, other than the one with this id, that has one of the schedule's nights.

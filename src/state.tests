@@ -247,3 +247,16 @@ test "a closure has to take back the trips that it hits and that haven't begun, 
   expect broken_by_closing(5, :awarded(0), :waiting, late) is none
   expect broken_by_closing(5, :waiting, :waiting, late) == in_order
 }
+
+test "no trip with a closed night is newly entered" {
+  var before = with_parties()
+  close_lake(edit before, 5)
+  smaller = party_of(2, [trip_on(5, [lake])])
+  expect broken_rule(
+    before,
+    "ann",
+    db => db.parties.put(("summer", "ann"), Private("ann", smaller)),
+  ) is none
+  expect broken_rule(before, "cy", db => db.parties.put(("summer", "cy"), Private("cy", smaller)))
+    == "no trip with a closed night is newly entered"
+}

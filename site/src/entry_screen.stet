@@ -8,6 +8,7 @@ import widgets/toasts
 import ../../share/hiking { Hut, Party, Trip, max_trips }
 import ../../src/parties
 import ../../src/seasons { SeasonInfo }
+import ./hut_list { ClosedHuts }
 import ./layout { Field }
 import ./season_layout { SeasonLayout }
 import ./trail { TripCard, choice_name, trip_summary }
@@ -19,6 +20,7 @@ view EntryScreen(id: Text) at "/seasons/{id}/entry" in SeasonLayout {
 
   if @season.stage is :open {
     <EntryForm season={@season} party={@party}/>
+    <ClosedHuts huts={@season.huts}/>
   } else {
     <p class="empty">"This season isn't taking entries."</p>
     <a href="/seasons/{id}">"Back to the season"</a>
@@ -112,6 +114,7 @@ view EntryForm(season: SeasonInfo, party: Party?) {
       party_size={@draft.size.value() else 1}
       model={planning.model}
       others={@trips.filter(trip => planning.replaces is none or planning.model != trip)}
+      entered={party?.trips else []}
       on.keep={keep(value, planning.replaces)}
       on.close={@planning = none}
     />

@@ -1,4 +1,4 @@
-// A warden's list of a season's huts, and the forms that add and edit one.
+// A season's huts, and the wardens' forms that add and edit them.
 import calls
 import editing { Draft }
 import icons { Icon }
@@ -16,6 +16,21 @@ import ./layout { Field }
 pub fn hut_facts(hut: HutDetails) -> Text {
   bunks = hut.bunks.with_noun("bunk", "bunks")
   if hut.altitude is some(meters) { "{bunks} · {meters.with_commas()} m" } else { bunks }
+}
+
+// What leaders see of the closures.
+pub view ClosedHuts(huts: List<Hut>) {
+  live closed = huts.filter(hut => not hut.closures.is_empty())
+
+  if not @closed.is_empty() {
+    <h2>"Closed huts"</h2>
+    <ul class="list closed-huts">
+      for hut in @closed {
+        nights = hut.closures.sorted_by(it => it.first_night).map(dates.closed_nights)
+        <li><div><strong>{hut.details.name}</strong><small>{nights.join(" · ")}</small></div></li>
+      }
+    </ul>
+  }
 }
 
 pub view HutList(season: SeasonInfo, entries: List<Entry>) {

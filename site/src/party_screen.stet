@@ -6,7 +6,7 @@ import ../../share/hiking { Party, trip_problem }
 import ../../src/parties
 import ../../src/results
 import ../../src/seasons { SeasonInfo }
-import ./hut_list { hut_facts }
+import ./hut_list { ClosedHuts, hut_facts }
 import ./result { Result }
 import ./season_layout { SeasonLayout }
 import ./trail { TripCard }
@@ -24,6 +24,7 @@ view PartyScreen(id: Text) at "/seasons/{id}" in SeasonLayout {
   } else {
     <NotEntered season={@season}/>
   }
+  <ClosedHuts huts={@season.huts}/>
 }
 
 view NotEntered(season: SeasonInfo) {

@@ -44,7 +44,7 @@ pub view Result(season: SeasonInfo, party: Party, standing: Standing) {
   for choice, trip in party.trips key choice {
     <TripCard trip={trip} choice={choice} huts={season.huts}>
       <span class="badge" class.success={standing.outcome == :awarded(choice)}>
-        {verdict(standing, choice)}
+        {verdict(standing, choice, is_closed: trip.closed_night(season.huts) is not none)}
       </span>
     </TripCard>
   }
@@ -78,7 +78,7 @@ view Waiting(standing: Standing) {
     if standing.may_give_up {
       <h2>"You're on the waiting list"</h2>
       <p>
-        "None of your trips has room on every night. When bunks come free, the waiting parties get them in the drawn order, and we'll email you if one of yours fits."
+        "Each of your trips has a night that's full or closed. When bunks come free, the waiting parties get them in the drawn order, and we'll email you if one of yours fits."
       </p>
     } else {
       <h2>"No trip came free in time"</h2>
@@ -109,7 +109,7 @@ view GiveUpButton(season_id: Text, outcome: Outcome) {
   </button>
 }
 
-fn verdict(standing: Standing, choice: Int) -> Text {
+fn verdict(standing: Standing, choice: Int, is_closed: Bool) -> Text {
   match standing.outcome {
     :awarded(won) if won == choice => "Yours"
     :declined(won) if won == choice => "Declined"
@@ -120,6 +120,8 @@ fn verdict(standing: Standing, choice: Int) -> Text {
     }
     :waiting => if standing.obstacles.get(choice) is some(:too_late) {
       "Too late now"
+    } else if is_closed {
+      "Hut closed"
     } else {
       "Waiting for bunks"
     }

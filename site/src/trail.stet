@@ -15,6 +15,12 @@ pub fn trip_summary(trip: Trip) -> Text {
   "{trip.huts.size.with_noun("night", "nights")} from {dates.day(trip.start)}"
 }
 
+// Says so if one of the trip's nights is closed.
+pub fn closed_notice(trip: Trip, huts: [Hut]) -> Text? {
+  at = try trip.closed_night(huts)
+  "{hut_name(huts, trip.huts[at])} is closed on {dates.night_of(trip, at)}."
+}
+
 // A line with a stop for each night.
 pub view Trail(trip: Trip, huts: List<Hut>) {
   <ol class="trail">
@@ -36,5 +42,6 @@ pub view TripCard(trip: Trip, choice: Int, huts: List<Hut>, children: view()) {
       <div class="row end">children()</div>
     </div>
     <Trail trip={trip} huts={huts}/>
+    if closed_notice(trip, huts) is some(notice) { <p class="status warning">{notice}</p> }
   </article>
 }

@@ -5,14 +5,16 @@ import widgets/dialog { AlertDialog }
 import ../../share/hiking { Route, Trip, max_trip_nights, trip_problem }
 import ../../src/seasons { SeasonInfo }
 import ./dates
-import ./trail { Trail }
+import ./trail { Trail, closed_notice }
 
-// It starts as a copy of `model`, and can't end up the same as one of `others`.
+// It starts as a copy of `model`, and can't end up the same as one of `others`. It can only have a
+// closed night if it's one of those that are `entered` already.
 pub view TripDialog(
   season: SeasonInfo,
   party_size: Int,
   model: Trip?,
   others: List<Trip>,
+  entered: List<Trip>,
   on.keep: Trip,
   on.close,
 ) {
@@ -21,6 +23,9 @@ pub view TripDialog(
   live trip = planned_trip(@start, @route)
   live problem = match @trip {
     some(planned) if others.has(planned) => some(Text("That trip is already on your list."))
+    some(planned)
+      if not entered.has(planned) and closed_notice(planned, season.huts) is some(notice) =>
+        some(notice)
     some(planned) => trip_problem(planned, party_size, season.schedule, season.huts)
     none => none
   }
