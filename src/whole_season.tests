@@ -4,7 +4,8 @@ import calls { Seen }
 import server/scenarios { TestClient, checkpoint, day, kill, start, wait }
 import ../share/hiking { Outcome, Party, Ranking, Route }
 import ./account { joined, signed_in }
-import ./fixtures { party_of, trip_on }
+import ./closures { Impact, close_hut }
+import ./fixtures { closed, party_of, trip_on }
 import ./huts { resize, resize_together }
 import ./letters { News, news_for }
 import ./lottery { draw_as_it_stands }
@@ -24,10 +25,14 @@ data Entrant { size: Few, wishes: Short<Wish> }
 type Turn = Int where 0 <= it < 5
 type Capacity = Int where 1 <= it <= 8
 
+data Shutdown { hut: HutId, first: Few, is_two_nights: Bool }
+
 type Step =
   | give_up(Turn)
   | resize(HutId, Capacity)
   | resize_both(Capacity, Capacity)
+  | close(Shutdown)
+  | lift_oldest
   | next_day
   | crash
 
@@ -36,7 +41,12 @@ type Steps = List<Step> where 6 <= it.size <= 12
 data Walker { name: Text, entrant: Entrant, outcome: Outcome = :waiting }
 
 // `today` is the day in July, and starts on June 30.
-data Model { order: List<Walker>, bunks: List<Int> = [3, 3], today: Int = 0 }
+data Model {
+  order: List<Walker>,
+  bunks: List<Int> = [3, 3],
+  shutdowns: List<Shutdown> = [],
+  today: Int = 0,
+}
 
 fn Model.sleepers(self, hut: Int, night: Int) -> Int {
   @order.sum(walker => {
@@ -50,8 +60,37 @@ fn Model.would_overfill(self, hut: Int, bunks: Int) -> Bool {
   [1, 2, 3, 4].any(night => @sleepers(hut, night) > bunks)
 }
 
+fn Shutdown.last(self) -> Int {
+  if @is_two_nights { @first + 1 } else { @first }
+}
+
+// The days on which the wish would bring a party to the closed hut.
+fn Shutdown.days_in(self, wish: Wish) -> List<Int> {
+  [1, 2, 3, 4].filter(
+    night => @first <= night <= @last() and wish.huts.get(night - wish.day) == @hut
+  )
+}
+
+fn Model.close(edit self, shutdown: Shutdown) -> Impact {
+  if not @shutdowns.has(shutdown) { @shutdowns.push(shutdown) }
+  var impact = Impact {}
+  for turn in 0..@order.size {
+    :awarded(choice) = copy @order[turn].outcome else continue
+    wish = copy @order[turn].entrant.wishes[choice]
+    if not shutdown.days_in(wish).any(night => night >= @today) { continue }
+    if wish.day > @today {
+      impact.losing.push(turn + 1)
+      @order[turn].outcome = :waiting
+    } else {
+      impact.walking.push(turn + 1)
+    }
+  }
+
+  impact
+}
+
 fn Model.can_award(self, wish: Wish, size: Int) -> Bool {
-  if wish.day <= @today { return false }
+  if wish.day <= @today or @shutdowns.any(it => not it.days_in(wish).is_empty()) { return false }
   for night, hut in wish.huts {
     if @sleepers(hut, wish.day + night) + size > @bunks[hut - 1] { return false }
   }
@@ -108,8 +147,15 @@ fn as_party(entrant: Entrant) -> Party {
   party_of(entrant.size, Ranking(trips))
 }
 
-// Takes the step on both sides. The server has to refuse it just when the model does.
-fn take_step(edit model: Model, step: Step, id: Str, warden: TestClient, leaders: [TestClient]) {
+// Takes the step on both sides. The server has to refuse it just when the model does. Returns
+// the places of those whose trips were taken back.
+fn take_step(
+  edit model: Model,
+  step: Step,
+  id: Str,
+  warden: TestClient,
+  leaders: [TestClient],
+) -> List<Int> {
   match step {
     :give_up(turn) => {
       (seen, may_give_up) = (copy model.order[turn].outcome, model.standing(turn).may_give_up)
@@ -131,6 +177,15 @@ fn take_step(edit model: Model, step: Step, id: Str, warden: TestClient, leaders
       resize_together(warden, id, [a, b])
       model.bunks = [a, b]
     }
+    :close(shutdown) => {
+      impact = model.close(shutdown)
+      expect close_hut(warden, id, shutdown.hut, closed(shutdown.first, shutdown.last())) == impact
+      return impact.losing
+    }
+    :lift_oldest => if not model.shutdowns.is_empty() {
+      oldest = model.shutdowns.remove(0)
+      warden.send(Server.closures.lift(id, oldest.hut, closed(oldest.first, oldest.last())))
+    }
     :next_day => {
       wait(day)
       model.today += 1
@@ -140,6 +195,8 @@ fn take_step(edit model: Model, step: Step, id: Str, warden: TestClient, leaders
       start([])
     }
   }
+
+  []
 }
 
 test "a season on the server agrees with a plain model" (entrants: [Entrant; 5], steps: Steps)
@@ -173,13 +230,19 @@ test "a season on the server agrees with a plain model" (entrants: [Entrant; 5],
     // At the end each party gives up in turn, so that every run tries declines.
     for step in steps + List.filled_by(5, turn => Step.give_up(Turn(turn))) {
       since = checkpoint()
-      take_step(edit model, step, id, warden, leaders)
+      shut_out = take_step(edit model, step, id, warden, leaders)
       promoted = model.serve()
       huts = warden.send(Server.seasons.get(id)).huts
       expect huts[..2].map(hut => Int(hut.details.bunks)) == model.bunks
       for turn, walker in model.order {
         expect standing(leaders[turn], id) == model.standing(turn)
-        news: List<News> = if promoted.has(walker.name) { [:promoted] } else { [] }
+        news: List<News> = match (shut_out.has(turn + 1), promoted.has(walker.name)) {
+          (false, false) => []
+          (false, true) => [:promoted]
+          (true, false) => [:displaced]
+          (true, true) => [:rerouted]
+        }
+
         expect news_for(walker.name, since) == news
       }
     }
