@@ -48,7 +48,7 @@ The brief doesn't settle these. Each says what the app does today. The first two
 ### Closures
 - A warden can close a hut from one night through another, within the season, before or after the draw, and can lift a closure. A hut may have several, and a night is closed while any of them covers it. Changing the season's dates leaves them as they are.
 - No trip with a closed night is newly entered. One that's entered already stays, even if its leader changes the rest of the entry, and its screens say that it's closed.
-- Closing takes back every held trip that has a closed night and starts tomorrow or later. Those parties wait again in their own places, and then the free bunks are offered. Each of their leaders gets one email, which says that a hut has closed and whether they now have another trip.
+- Closing takes back every held trip that has a closed night and starts tomorrow or later. Those parties wait again in their own places, and then the free bunks are offered. Each of their leaders gets one email, which says that a hut has closed and whether they now have another trip. If one comes free before that email has gone, the one that replaces it tells them both things.
 - A trip that has begun is left alone, and its leader gets no email.
 - Before confirming, the warden sees who will lose a trip, and who is already walking toward one of those nights, counting tonight. If that changes before it's saved, they have to confirm again.
 - Lifting a closure offers its bunks as adding bunks does. So a party that it moved to another trip stays there.

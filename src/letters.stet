@@ -18,6 +18,7 @@ pub table News | subject: Str                                  | text: Str {
   removed      | "Your entry was removed"                      | "A warden has taken your party out of the draw."
   rerouted     | "A hut has closed, and you have another trip" | "A hut has closed on one of your nights, so your trip was taken back. You now have another of your trips."
   displaced    | "A hut has closed, and you have no trip now"  | "A hut has closed on one of your nights, so your trip was taken back. You have no other trip now, and are waiting in your own place in the order."
+  restored     | "A hut closed, but you have a trip again"     | "A hut closed on one of your nights, so your trip was taken back. Bunks have since come free, and one of your trips is now yours."
 }
 
 data Letter { leader_id: Text, season_id: Text, news: News }
@@ -35,8 +36,16 @@ Outbox is jobs.Queue {
 // any order and old news mustn't arrive last.
 pub inline fn queue(edit tx: saved_state.Tx, season_id: Str, leader_id: Str, news: News) {
   owner: Text = "{season_id}/{leader_id}"
+  told: News = if news is :promoted and has_unsent_loss(tx, owner) { :restored } else { news }
   Outbox {}.remove_for(edit tx, owner)
-  Outbox {}.add(edit tx, owner, Letter { leader_id, season_id, news })
+  Outbox {}.add(edit tx, owner, Letter { leader_id, season_id, news: told })
+}
+
+// A leader who never heard that their trip was taken back could still set out on it.
+fn has_unsent_loss(tx: saved_state.Tx, owner: Str) -> Bool {
+  // Only a later release could have saved a letter that can't be read, and it's replaced anyway.
+  unsent = Outbox {}.first_for(tx, owner) catch _ { return false }
+  unsent?.value.news == :displaced
 }
 
 pub data Notice { leader_id: Text, news: News }

@@ -6,11 +6,12 @@ import ./account { joined, signed_in }
 import ./fixtures { date, lake, party_of, pass, ridge, summer, trip_on }
 import ./huts { resize }
 import ./lottery { draw_as_it_stands }
-import ./main { play }
+import ./main { play, play_staged }
 import ./parties { enter }
 import ./results { Drawn, drawn_summer }
 import ./roster
 import ./seasons { open_summer }
+import ./staged { hut_b, usual_draw }
 
 pub fn news_for(name: Str, since: Checkpoint) -> List<News> {
   wait(5s)
@@ -123,6 +124,21 @@ test "a letter that was held up doesn't tell a party with a trip that it's waiti
     wait(1h)
     expect news_for(drawn.names[2], since).last() == :promoted
     expect news_for(drawn.names[3], since) == [:waitlisted]
+  })
+}
+
+test "a letter that replaces held-up news of a closure still says that a hut closed"
+    with scenarios {
+  play_staged(() => {
+    season = usual_draw()
+    since = checkpoint()
+    set_peer("smtp", :down)
+    season.close(hut_b, 11, 21)
+    wait(1m)
+    season.lift(hut_b, 11, 21)
+    set_peer("smtp", :ok)
+    wait(10m)
+    expect season.news(since) == [[:restored], [:promoted], [:promoted]]
   })
 }
 
