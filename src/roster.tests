@@ -1,12 +1,13 @@
 import test_tabs { css }
-import server/scenarios
+import server/scenarios { checkpoint }
 import ../share/calendar { Name }
 import ./account { joined, signed_in }
 import ./fixtures { lake, party_of, pass, trip_on }
-import ./main { play }
+import ./main { play, play_staged }
 import ./parties { enter }
 import ./results { drawn_summer }
 import ./seasons { open_summer }
+import ./staged { usual_draw }
 
 test "a warden looks at an entry and removes it, which a leader can't do"
     with scenarios, test_tabs {
@@ -65,5 +66,23 @@ test "after the draw, a warden sees the order and each result, but removes nobod
     drawn.resize_pass(6)
     tab.reload()
     expect tab.texts(css(".stats dd")) == ["4", "12", "3", "2 with their 1st choice", "0"]
+  })
+}
+
+// ## Absent leaders
+
+test "a party can be removed after the draw once its leader is disabled, and its bunks are offered"
+    with scenarios {
+  play_staged(() => {
+    season = usual_draw()
+    expect season.remove("p") fails e and e.kind is :invalid
+    season.set_disabled("p", true)
+    expect season.outcomes() == [:awarded(0), :waiting, :waiting]
+
+    since = checkpoint()
+    season.remove("p")
+    expect season.outcomes()[1..] == [:awarded(0), :awarded(0)]
+    expect season.news(since) == [[], [:promoted], [:promoted]]
+    expect ["q", "r"].map(name => season.entry(name).position) == [2, 3]
   })
 }

@@ -6,6 +6,7 @@ import server/scenarios { Checkpoint, TestClient, checkpoint, kill, start, wait 
 import ../share/hiking { HutDetails, Outcome, Ranking }
 import ./account { joined, signed_in }
 import ./closures { Impact, close_hut }
+import ./people
 import ./results
 import ./fixtures { closed, july, party_of, summer, trip_on }
 import ./letters { News, news_for }
@@ -72,6 +73,14 @@ pub fn July.close(self, hut_id: Int, first: Int, last: Int) -> ignorable Impact 
 
 pub fn July.lift(self, hut_id: Int, first: Int, last: Int) {
   @warden.send(Server.closures.lift(@id, hut_id, closed(first, last)))
+}
+
+pub fn July.set_disabled(self, name: Str, is_disabled: Bool) {
+  @warden.send(Server.people.set_disabled(@entry(name).leader_id, is_disabled))
+}
+
+pub fn July.remove(self, name: Str) {
+  @warden.send(Server.roster.remove(@id, Seen.of(@entry(name))))
 }
 
 pub fn July.entries(self) -> List<Entry> { @warden.send(Server.roster.list(@id)) }
