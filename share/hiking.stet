@@ -162,13 +162,16 @@ pub fn trip_problem(trip: Trip, size: Int, schedule: Schedule, huts: [Hut]) -> T
   none
 }
 
-// Where a party stands after the draw. `choice` is a position in its list of trips, and `left` is
-// for one that gave up waiting.
-pub type Outcome = waiting | awarded(choice: Size) | declined(choice: Size) | left
+// Where a party stands after the draw. `choice` is a position in its list of trips, `left` is for
+// one that gave up waiting, and `removed` for one that a warden took out.
+pub type Outcome = waiting | awarded(choice: Size) | declined(choice: Size) | left | removed
 
 pub fn Outcome.is_among(self, trip_count: Int) -> Bool {
   match self {
     :awarded(choice) | :declined(choice) => choice < trip_count
-    :waiting | :left => true
+    :waiting | :left | :removed => true
   }
 }
+
+// Whether the party is out of the lottery for good.
+pub fn Outcome.is_final(self) -> Bool { self is :declined(_) | :left | :removed }

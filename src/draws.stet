@@ -107,5 +107,6 @@ fn given_up(outcome: Outcome) -> Outcome {
   match outcome {
     :awarded(choice) | :declined(choice) => :declined(choice)
     :waiting | :left => :left
+    :removed => :removed
   }
 }

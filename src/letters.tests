@@ -209,7 +209,7 @@ test "once the relay works again, each leader's last letter says where they stan
       match outcome {
         :awarded(_) => expect heard.last() == if turn < 2 { :won } else { :promoted }
         :waiting => expect heard.last() == :waitlisted
-        :declined(_) | :left => {}
+        :declined(_) | :left | :removed => {}
       }
     }
   })

@@ -45,7 +45,7 @@ export mutation give_up(
   today = local_date.at(tx.now, zone)
   standing = access.own_standing(db, user, season_id, today)
     else fail calls.not_found("You have no place in that draw.")
-  if standing.outcome is :declined(_) | :left { return }
+  if standing.outcome.is_final() { return }
   seen.check_unchanged(
     standing.outcome,
     message: "Your result has changed. Have another look first.",

@@ -11,6 +11,8 @@ import ./letters { News, news_for }
 import ./lottery { draw_as_it_stands }
 import ./main { play }
 import ./parties { enter }
+import ./people
+import ./roster
 import ./results { standing }
 import ./seasons { open_summer }
 import ./standings { Obstacle, Standing }
@@ -33,6 +35,7 @@ type Step =
   | resize_both(Capacity, Capacity)
   | close(Shutdown)
   | lift_oldest
+  | remove(Turn, is_disabled: Bool)
   | next_day
   | crash
 
@@ -147,6 +150,17 @@ fn as_party(entrant: Entrant) -> Party {
   party_of(entrant.size, Ranking(trips))
 }
 
+// The leader is enabled again afterward, so that the test can go on asking what they see.
+fn try_removing(warden: TestClient, id: Str, turn: Turn, is_disabled: Bool) -> Bool {
+  leader_id = copy warden.send(Server.roster.list(id))[turn].leader_id
+  warden.send(Server.people.set_disabled(leader_id, is_disabled))
+  seen = Seen.of(warden.send(Server.roster.list(id))[turn])
+  is_accepted = warden.send(Server.roster.remove(id, seen)) succeeds
+  wait(5s)
+  warden.send(Server.people.set_disabled(leader_id, false))
+  is_accepted
+}
+
 // Takes the step on both sides. The server has to refuse it just when the model does. Returns
 // the places of those whose trips were taken back.
 fn take_step(
@@ -154,13 +168,13 @@ fn take_step(
   step: Step,
   id: Str,
   warden: TestClient,
-  leaders: [TestClient],
+  edit leaders: List<TestClient>,
 ) -> List<Int> {
   match step {
     :give_up(turn) => {
       (seen, may_give_up) = (copy model.order[turn].outcome, model.standing(turn).may_give_up)
       is_accepted = leaders[turn].send(Server.results.give_up(id, Seen.of(seen))) succeeds
-      expect is_accepted == (may_give_up or seen is :declined(_) | :left)
+      expect is_accepted == (may_give_up or seen is :declined(_) | :left | :removed)
       if may_give_up {
         model.order[turn].outcome = if seen is :awarded(choice) { :declined(choice) } else { :left }
       }
@@ -185,6 +199,12 @@ fn take_step(
     :lift_oldest => if not model.shutdowns.is_empty() {
       oldest = model.shutdowns.remove(0)
       warden.send(Server.closures.lift(id, oldest.hut, closed(oldest.first, oldest.last())))
+    }
+    :remove(turn, is_disabled) => {
+      may_remove = is_disabled and model.standing(turn).may_give_up
+      expect try_removing(warden, id, turn, is_disabled) == may_remove
+      if may_remove { model.order[turn].outcome = :removed }
+      if is_disabled { leaders[turn] = signed_in(model.order[turn].name) }
     }
     :next_day => {
       wait(day)
@@ -219,7 +239,7 @@ test "a season on the server agrees with a plain model" (entrants: [Entrant; 5],
     // The order is all that the model takes from the server.
     positions = Map.of(entered, it => (copy it.name, standing(signed_in(it.name), id).position))
     var model = Model { order: entered.sorted_by(it => positions.get(it.name) else 0) }
-    leaders = model.order.map(it => signed_in(it.name))
+    var leaders = model.order.map(it => signed_in(it.name))
     winners = model.serve()
     for turn, walker in model.order {
       expect standing(leaders[turn], id) == model.standing(turn)
@@ -230,7 +250,7 @@ test "a season on the server agrees with a plain model" (entrants: [Entrant; 5],
     // At the end each party gives up in turn, so that every run tries declines.
     for step in steps + List.filled_by(5, turn => Step.give_up(Turn(turn))) {
       since = checkpoint()
-      shut_out = take_step(edit model, step, id, warden, leaders)
+      shut_out = take_step(edit model, step, id, warden, edit leaders)
       promoted = model.serve()
       huts = warden.send(Server.seasons.get(id)).huts
       expect huts[..2].map(hut => Int(hut.details.bunks)) == model.bunks

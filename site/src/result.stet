@@ -25,6 +25,10 @@ pub view Result(season: SeasonInfo, party: Party, standing: Standing) {
       :left => <hgroup>
         <h2>"You left the waiting list"</h2><p>"We hope to see you another season."</p>
       </hgroup>
+      :removed => <hgroup>
+        <h2>"A warden removed your party"</h2>
+        <p>"It has no trip, and isn't on the waiting list."</p>
+      </hgroup>
     }
     if standing.may_give_up {
       <GiveUpButton season_id={season.id} outcome={standing.outcome}/>
@@ -62,6 +66,7 @@ pub fn outcome_label(outcome: Outcome) -> Text {
     :waiting => "Waiting"
     :declined(_) => "Declined"
     :left => "Stopped waiting"
+    :removed => "Removed by a warden"
   }
 }
 
@@ -126,5 +131,6 @@ fn verdict(standing: Standing, choice: Int, is_closed: Bool) -> Text {
       "Waiting for bunks"
     }
     :left => "Given up"
+    :removed => "Removed"
   }
 }
