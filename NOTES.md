@@ -1,9 +1,8 @@
 # Notes
 
 ## Open questions
-The brief doesn't settle these. Each says what the app does today. The first two can cost a party its trip, so settle them before a real draw.
+The brief doesn't settle these. Each says what the app does today. The first can cost a party its trip, so settle it before a real draw.
 - **May one person enter several times?** Nothing stops it. Even ann@, ann+1@ and ann+2@example.com get a place each, and wardens see only one entry's address at a time. Taking invited leaders only (share/joining.stet) would leave that to the wardens.
-- **What becomes of a disabled leader's party?** It stays in, and can win or be passed a trip. The leader gets no email, even if they're enabled later, and can't decline, so nobody can free those bunks. Before the draw, a warden can remove the entry. Afterward, the app could pass over such a party, or let a warden decline for it.
 - **Does a party that won a fallback move up when a better trip comes free?** No. Freed bunks go to parties that have nothing, and nobody's dates change after they've made plans.
 - **Does a party that declines wait for its other trips?** No. It leaves that season's lottery for good.
 - **May a warden draw before the last day for entries?** Yes, after a warning. The draw ends the entries.
@@ -16,7 +15,7 @@ The brief doesn't settle these. Each says what the app does today. The first two
 - A **visitor** can only join, sign in or reset a password.
 - A **leader** is anyone with an account. They see the published seasons, their huts and the huts' closures. They enter, change and withdraw their own party, and see and decline their own trip.
 - A leader never sees another party or its trips. They learn only how many parties there are, and their own place and result. While they wait, they also learn how many ahead of them are on the waiting list, counting those whose trips have all begun.
-- A **warden** also sets up seasons and huts, closes huts, draws the order, and sees every party. Before the draw they can remove an entry, such as a duplicate. They can't change one, or decline for anyone.
+- A **warden** also sets up seasons and huts, closes huts, draws the order, and sees every party. Before the draw they can remove an entry, such as a duplicate. Afterward they can only remove a party whose leader is disabled. They can't change an entry.
 - An **admin** is a warden who also gives out roles.
 
 ### The lottery
@@ -27,7 +26,7 @@ The brief doesn't settle these. Each says what the app does today. The first two
 - In that order, each party gets the best of its trips that still fits.
 - Bunks that come free are offered to the waiting parties in that same order.
 - No party is awarded a closed night, or keeps one in a trip that hadn't begun when the hut was closed.
-- A party loses its trip only by its leader's decline or a closure on that trip, and never keeps part of one. It keeps its place on the waiting list until its leader gives it up.
+- A party loses its trip only by its leader's decline, a closure on that trip, or removal while its leader is disabled. It never keeps part of one. It keeps its place on the waiting list until its leader gives it up, or it's removed in that same way.
 - No two seasons share a night, and every entered trip lies within its own season. So a second season can't give out the same bunks again.
 
 ## Other rules
@@ -52,3 +51,7 @@ The brief doesn't settle these. Each says what the app does today. The first two
 - A trip that has begun is left alone, and its leader gets no email.
 - Before confirming, the warden sees who will lose a trip, and who is already walking toward one of those nights, counting tonight. If that changes before it's saved, they have to confirm again.
 - Lifting a closure offers its bunks as adding bunks does. So a party that it moved to another trip stays there.
+
+### Disabled leaders
+- A disabled leader's party stays in and may still win, and the wardens' list marks it.
+- After the draw, a warden can remove it for as long as its leader could have given up. That works as a decline does, is final, and is shown as a warden's removal.

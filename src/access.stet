@@ -55,11 +55,6 @@ pub fn own_party(db: State, user: User, season_id: Str) -> Party? {
   read_own(user, stored)
 }
 
-pub fn party(db: State, warden: Staff, season_id: Str, leader_id: Str) -> Party? {
-  stored = try db.parties.get((season_id, leader_id))
-  read_as_warden(warden, stored)
-}
-
 // All of a season's parties, each with its leader's id.
 pub fn parties(db: State, warden: Staff, season_id: Str) -> List<(Text, Party)> {
   claim every entry in result { db.has_entry(season_id, entry.1) }
@@ -94,6 +89,7 @@ pub fn own_standing(db: State, user: User, season_id: Str, today: Date) -> Stand
 pub fn give_up_own_place(edit db: State, user: User, season_id: Str, today: Date) -> List<Notice> {
   claim if season(old db, user, season_id) succeeds { succeeds }
   claim identical(db.seasons, old db.seasons)
+  claim state.removes_nobody((old db).places_in(season_id), db.places_in(season_id))
   claim if succeeds { keeps_the_order(old db, db, season_id, user.id) }
   claim if succeeds and (old db).is_within_bunks(season_id) { db.is_within_bunks(season_id) }
   claim if succeeds and (old db).places_in(season_id).any(place => place.leader_id == user.id) {

@@ -18,8 +18,8 @@ pub fn has_same_order(before: Draw, after: Draw) -> Bool {
   }
 }
 
-// Whether each party that lost its trip or its place either gave it up, or had one of its nights
-// closed. `earlier` is the huts before the change.
+// Whether each party that lost its trip or its place gave it up, was removed, or had one of its
+// nights closed. `earlier` is the huts before the change.
 pub fn loses_only_for_cause(
   before: Draw,
   after: Draw,
@@ -38,10 +38,30 @@ pub fn loses_only_for_cause(
 }
 
 table may_become(before: Outcome, after: Outcome, is_own: Bool) -> Bool {
-  :waiting    | :awarded(_)  | _    => true
-  :waiting    | :left        | true => true
-  :awarded(_) | :declined(_) | true => true
-  _           | _            | _    => false
+  :waiting                | :awarded(_)  | _    => true
+  :waiting                | :left        | true => true
+  :awarded(_)             | :declined(_) | true => true
+  :waiting or :awarded(_) | :removed     | _    => true
+  _                       | _            | _    => false
+}
+
+pub fn is_disabled(accounts: members.Members, user_id: Str) -> Bool {
+  accounts.get(user_id)?.disabled == true
+}
+
+// Whether each party that the change removed has a leader who's disabled.
+fn removes_only_absent(before: [Place], after: [Place], accounts: members.Members) -> Bool {
+  every i in 0..min(before.size, after.size) {
+    after[i].outcome is not :removed
+      or before[i].outcome is :removed
+      or is_disabled(accounts, before[i].leader_id)
+  }
+}
+
+pub fn removes_nobody(before: [Place], after: [Place]) -> Bool {
+  every i in 0..min(before.size, after.size) {
+    after[i].outcome is not :removed or before[i].outcome is :removed
+  }
 }
 
 fn State.has_each_entry_once(self, season_id: Str, draw: Draw) -> Bool {

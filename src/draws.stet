@@ -4,7 +4,8 @@ import time { Date }
 import ../share/hiking { Hut, Outcome, Party, Stay }
 import ./allotment { Place, allot, guests, is_within_bunks }
 import ./fairness { all_waiting, is_fair_change, is_fair_start }
-import ./state { has_same_order, loses_only_for_cause }
+import ./standings { can_give_up }
+import ./state { has_same_order, loses_only_for_cause, removes_nobody }
 
 pub data Draw { drawn_at: Moment, places: List<Place> }
 
@@ -15,6 +16,14 @@ pub spec fn has_given_up(before: [Place], after: [Place], leader_id: Str) -> Boo
     :awarded(choice) => after[own].outcome == :declined(choice)
     :waiting => after[own].outcome is :left
     else => after[own].outcome == before[own].outcome
+  }
+}
+
+// Whether this leader's party was removed while they could still have given up, and no other was.
+pub spec fn has_removed(before: [Place], after: [Place], leader_id: Str, today: Date) -> Bool {
+  own = before.find_where(place => place.leader_id == leader_id) else return false
+  after.size == before.size and can_give_up(before[own], today) and every i in 0..before.size {
+    (after[i].outcome is :removed) == (i == own or before[i].outcome is :removed)
   }
 }
 
@@ -68,7 +77,7 @@ fn shuffled(places: [Place], seed: [u8]) -> List<Place> {
 // that are free.
 pub fn Draw.follow_huts(edit self, earlier: [Hut], huts: [Hut], today: Date) {
   claim if is_within_bunks(old @places, huts) { is_within_bunks(@places, huts) }
-  claim has_same_order(old self, self)
+  claim has_same_order(old self, self) and removes_nobody(old @places, @places)
   claim every user_id: Text { loses_only_for_cause(old self, self, user_id, earlier, huts) }
   claim is_fair_change(old @places, @places, earlier, huts, today)
 
@@ -88,6 +97,7 @@ pub fn Draw.give_up(edit self, leader_id: Str, huts: [Hut], today: Date) {
   claim if is_within_bunks(old @places, huts) { is_within_bunks(@places, huts) }
   claim has_same_order(old self, self)
     and loses_only_for_cause(old self, self, leader_id, huts, huts)
+  claim removes_nobody(old @places, @places)
 
   // The leader's party is out, and then the waiting parties are served.
   claim if (old @places).any(place => place.leader_id == leader_id) {
@@ -98,8 +108,28 @@ pub fn Draw.give_up(edit self, leader_id: Str, huts: [Hut], today: Date) {
   }
 
   at = @places.find_where(place => place.leader_id == leader_id) else return
-  @places[at].outcome = given_up(@places[at].outcome)
-  prove every stay: Stay { guests(@places, stay) <= guests(old @places, stay) }
+  @take_out(at, given_up(@places[at].outcome), huts, today)
+}
+
+// Takes out the party in that position for a warden, just as if its leader had given up.
+pub fn Draw.remove(edit self, at: Size, huts: [Hut], today: Date) {
+  require at < @places.size and not @places[at].outcome.is_final()
+  claim if is_within_bunks(old @places, huts) { is_within_bunks(@places, huts) }
+  claim has_same_order(old self, self) and is_fair_change(old @places, @places, huts, huts, today)
+  claim every user_id: Text { loses_only_for_cause(old self, self, user_id, huts, huts) }
+  claim every i in 0..@places.size {
+    (@places[i].outcome is :removed) == (i == at or (old @places)[i].outcome is :removed)
+  }
+
+  @take_out(at, :removed, huts, today)
+}
+
+fn Draw.take_out(edit self, at: Size, outcome: Outcome, huts: [Hut], today: Date) {
+  @places[at].outcome = outcome
+  prove if outcome.is_final() {
+    every stay: Stay { guests(@places, stay) <= guests(old @places, stay) }
+  }
+
   @places = allot(@places, huts, today)
 }
 

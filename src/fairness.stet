@@ -4,14 +4,14 @@ import time { Date }
 import ../share/hiking { Hut }
 import ./allotment { Place, follows_the_order, is_served_in_order }
 
-// In a new draw every party starts out waiting, so none has declined or left.
+// In a new draw every party starts out waiting, so none has given up or been removed.
 pub spec fn is_fair_start(places: [Place], huts: [Hut], today: Date) -> Bool {
   opaque
 
   is_served_in_order(all_waiting(places), places, huts, today)
 }
 
-// Later, the waiting parties are served with the bunks that are free once those who gave up are
+// Later, the waiting parties are served with the bunks that are free once those who are out are
 // gone, and those who are shut out are waiting again. `earlier` is the huts before the change.
 pub spec fn is_fair_change(
   before: [Place],
@@ -29,7 +29,7 @@ pub spec fn all_waiting(places: [Place]) -> [Place] {
   places.map(place => Place { ..place, outcome: :waiting })
 }
 
-// The places as they were `before`, except that those who have given up `after` or are shut out
+// The places as they were `before`, except that those who are out `after` or are shut out
 // hold nothing.
 pub spec fn with_bunks_freed(
   before: [Place],
@@ -39,7 +39,7 @@ pub spec fn with_bunks_freed(
   today: Date,
 ) -> [Place] {
   range_list(0, before.size).map(i => {
-    if i < after.size and after[i].outcome is :declined(_) | :left {
+    if i < after.size and after[i].outcome is :declined(_) | :left | :removed {
       after[i]
     } else if before[i].is_shut_out(earlier, huts, today) {
       Place { ..before[i], outcome: :waiting }
@@ -66,7 +66,7 @@ pub fn changes_fairly(
 
   has_new_huts = huts != earlier
   released = List.filled_by(before.size, at => {
-    if after.get(at)?.outcome is some(:declined(_) | :left) {
+    if after.get(at) is some(place) and place.outcome.is_final() {
       after[at]
     } else if has_new_huts and before[at].loses_its_trip(earlier, huts, today) {
       Place { ..before[at], outcome: :waiting }

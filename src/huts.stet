@@ -122,6 +122,7 @@ fn apply_huts(
   claim if succeeds {
     db.huts_in(season_id) == huts
       and db.is_within_bunks(season_id)
+      and state.removes_nobody((old db).places_in(season_id), db.places_in(season_id))
       and is_served_on(today, old db, db, season_id)
       and every user_id: Text { keeps_the_order(old db, db, season_id, user_id) }
   }

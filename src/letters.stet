@@ -67,13 +67,17 @@ fn news_of(before: Outcome, after: Outcome) -> News? {
   claim (result == :rerouted)
     == (before is :awarded(_) and after is :awarded(_) and after != before)
   claim (result == :displaced) == (before is :awarded(_) and after is :waiting)
-  claim result is none | some(:promoted | :rerouted | :displaced)
+  claim (result == :removed) == (after is :removed and after != before)
+  claim result is none | some(:promoted | :rerouted | :displaced | :removed)
 
   if after == before { return none }
   match (before, after) {
     (:waiting, :awarded(_)) => :promoted
     (:awarded(_), :awarded(_)) => :rerouted
     (:awarded(_), :waiting) => :displaced
+
+    // A disabled leader isn't sent this, but it replaces any older news that's still unsent.
+    (_, :removed) => :removed
     else => none
   }
 }

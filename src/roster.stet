@@ -1,55 +1,134 @@
 // The wardens' list of a season's parties.
 import calls { Seen }
-import server/backend { Staff, Tx }
+import time { Date }
+import server/backend { Now, ServerZone, Staff, Tx }
+import server/http
+import server/members { Members }
+import server/private_rows { Private }
 import ../share/hiking { Outcome, Party }
 import ./access
 import ./account
-import ./letters
-import ./state { database, State }
+import ./draws { has_removed }
+import ./letters { Notice, notices_between, notices_due }
+import ./local_date
+import ./standings { is_in_time }
+import ./state { database, State, is_disabled, is_served_on, keeps_the_order }
 
 // `position` and `outcome` are none until the draw.
 pub data Entry {
   key leader_id: Text,
   leader: Text,
+  is_disabled: Bool,
   party: Party,
   position: Int? = none,
   outcome: Outcome? = none,
+  may_remove: Bool = true,
 }
 
-fn entry(db: State, leader_id: Str, party: Party) -> Entry {
-  Entry { leader_id, leader: account.name_of(db, leader_id), party }
+export query list(
+  warden: Staff,
+  request: http.Request,
+  now: Now,
+  zone: ServerZone,
+  season_id: Text,
+) -> List<Entry> {
+  accounts = database.members()
+  database.read(request, db => entries(db, accounts, warden, season_id, zone.to_local(now).date))
 }
 
-export query list(warden: Staff, db: State, season_id: Text) -> List<Entry> {
+fn entries(
+  db: State,
+  accounts: Members,
+  warden: Staff,
+  season_id: Str,
+  today: Date,
+) -> List<Entry> {
   draw = access.whole_draw(db, warden, season_id)
-    else return access.parties(db, warden, season_id).map(((id, party)) => entry(db, id, party))
+    else return access.parties(db, warden, season_id)
+      .map(((id, party)) => entry(db, accounts, id, party))
 
-  var entries = List<Entry>()
-  for at, place in draw.places {
-    entered = entry(db, place.leader_id, place.party)
-    entries.push(Entry { ..entered, position: at + 1, outcome: place.outcome })
-  }
+  List.filled_by(draw.places.size, at => {
+    place = draw.places[at]
+    entered = entry(db, accounts, place.leader_id, place.party)
+    may_remove = entered.is_disabled and is_in_time(place, today)
+    Entry { ..entered, position: at + 1, outcome: place.outcome, may_remove }
+  })
+}
 
-  entries
+fn entry(db: State, accounts: Members, leader_id: Str, party: Party) -> Entry {
+  leader = account.name_of(db, leader_id)
+  Entry { leader_id, leader, is_disabled: is_disabled(accounts, leader_id), party }
 }
 
 export query email_of(_: Staff, leader_id: Text) -> Text {
   database.members().get(leader_id)?.name else fail calls.not_found("There's no such leader.")
 }
 
-// For an entry that shouldn't be in the draw, such as a party's second one.
+// Before the draw, this is for an entry that shouldn't be in it, such as a party's second one.
+// Afterward it's for a party whose leader is disabled, and so can't give up.
 // allow(mass-assignment): `seen` is only compared.
 export mutation remove(
   warden: Staff,
   edit db: State,
   edit tx: Tx,
+  zone: ServerZone,
   season_id: Text,
   seen: Seen<Entry>,
 ) {
-  leader_id = seen.value.leader_id
-  party = access.party(db, warden, season_id, leader_id) else return
-  db.check_not_drawn(season_id, "no entry can be removed")
-  seen.check_unchanged(entry(db, leader_id, party))
-  db.parties.remove((season_id, leader_id))
-  letters.queue(edit tx, season_id, leader_id, :removed)
+  spec before = (old db).places_in(season_id)
+  claim if succeeds and not identical(db, old db) and (old db).draws.has(season_id) {
+    today = zone.to_local(tx.now).date
+    has_removed(before, db.places_in(season_id), seen.value.leader_id, today)
+      and is_served_on(today, old db, db, season_id)
+      and letters.has_told_just(notices_due(before, db.places_in(season_id)), season_id)
+  }
+
+  (leader_id, today) = (seen.value.leader_id, local_date.at(tx.now, zone))
+  listed = entries(db, tx.members, warden, season_id, today)
+  seen.check_unchanged(listed.first_where(it => it.leader_id == leader_id) else return)
+  if not db.draws.has(season_id) {
+    db.parties.remove((season_id, leader_id))
+    return letters.queue(edit tx, season_id, leader_id, :removed)
+  }
+
+  if not is_disabled(tx.members, leader_id) {
+    fail calls.invalid("After the draw, a party can only be removed if its leader is disabled.")
+  }
+
+  notices = remove_from_draw(edit db, warden, season_id, leader_id, today)
+  letters.queue_all(edit tx, season_id, notices)
+
+  // This is the form that `State.rules` needs.
+  prove state.is_served_at(tx.now, old db, db, season_id)
+}
+
+// Returns what the leaders have to be told.
+fn remove_from_draw(
+  edit db: State,
+  warden: Staff,
+  season_id: Str,
+  leader_id: Str,
+  today: Date,
+) -> List<Notice> {
+  spec before = (old db).places_in(season_id)
+  claim identical(db.seasons, old db.seasons)
+  claim if succeeds and (old db).is_within_bunks(season_id) { db.is_within_bunks(season_id) }
+  claim if succeeds {
+    has_removed(before, db.places_in(season_id), leader_id, today)
+      and is_served_on(today, old db, db, season_id)
+      and result == notices_due(before, db.places_in(season_id))
+      and every user_id: Text { keeps_the_order(old db, db, season_id, user_id) }
+  }
+
+  earlier = access.whole_draw(db, warden, season_id) else fail calls.not_found()
+  at = earlier.places.find_where(place => place.leader_id == leader_id) else fail calls.not_found()
+  if not is_in_time(earlier.places[at], today) {
+    fail calls.invalid("It's too late for that, since its leader could no longer give it up.")
+  }
+
+  var draw = copy earlier
+  draw.remove(at, access.managed_season(db, warden, season_id).huts, today)
+  notices = notices_between(earlier.places, draw.places)
+  db.draws.put(season_id, Private(season_id, draw))
+  notices
 }

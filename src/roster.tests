@@ -1,5 +1,5 @@
 import test_tabs { css }
-import server/scenarios { checkpoint }
+import server/scenarios { becomes_true, checkpoint }
 import ../share/calendar { Name }
 import ./account { joined, signed_in }
 import ./fixtures { lake, party_of, pass, trip_on }
@@ -7,7 +7,7 @@ import ./main { play, play_staged }
 import ./parties { enter }
 import ./results { drawn_summer }
 import ./seasons { open_summer }
-import ./staged { usual_draw }
+import ./staged { usual_draw, usual_entries }
 
 test "a warden looks at an entry and removes it, which a leader can't do"
     with scenarios, test_tabs {
@@ -44,7 +44,7 @@ test "a warden can click on an entry whose name is invisible" with scenarios, te
   })
 }
 
-test "after the draw, a warden sees the order and each result, but removes nobody"
+test "after the draw, a warden sees the order and each result, but can't remove just anyone"
     with scenarios, test_tabs {
   play(() => {
     drawn = drawn_summer()
@@ -58,7 +58,7 @@ test "after the draw, a warden sees the order and each result, but removes nobod
 
     last = copy drawn.warden.send(Server.roster.list(drawn.id))[3]
     expect drawn.warden.send(Server.roster.remove(drawn.id, Seen.of(last))) fails e
-      and e.message == "The order has been drawn, so no entry can be removed."
+      and e.message == "After the draw, a party can only be removed if its leader is disabled."
 
     tab.click("Overview")
     expect tab.texts(css(".stats dt")) == ["Parties", "Hikers", "Have a trip", "Waiting"]
@@ -84,5 +84,57 @@ test "a party can be removed after the draw once its leader is disabled, and its
     expect season.outcomes()[1..] == [:awarded(0), :awarded(0)]
     expect season.news(since) == [[], [:promoted], [:promoted]]
     expect ["q", "r"].map(name => season.entry(name).position) == [2, 3]
+  })
+}
+
+test "a disabled leader's party can still win, and is marked" with scenarios {
+  play_staged(() => {
+    season = usual_entries()
+    season.set_disabled("p", true)
+    expect season.names.map(name => season.entry(name).is_disabled) == [true, false, false]
+    season.draw()
+    expect season.outcomes() == [:awarded(0), :waiting, :waiting]
+    expect season.names.map(name => season.entry(name).may_remove) == [true, false, false]
+  })
+}
+
+test "a party isn't removed once it has declined, or its leader has been enabled again"
+    with scenarios {
+  play_staged(() => {
+    season = usual_draw()
+    season.set_disabled("p", true)
+    removal = Server.roster.remove(season.id, Seen.of(season.entry("p")))
+    season.set_disabled("p", false)
+    expect season.warden.send(removal) fails e and e.message.contains("changed")
+
+    season.give_up("p")
+    season.set_disabled("p", true)
+    expect season.remove("p") fails e and e.message.contains("too late")
+    expect season.outcomes()[0] == :declined(0)
+  })
+}
+
+test "a warden removes an absent leader's party, and the leader later sees that"
+    with scenarios, test_tabs {
+  play_staged(() => {
+    season = usual_draw()
+    tab = season.warden.open_tab("/seasons/{season.id}/parties")
+    tab.click(css("tbody button", text: "p"))
+    expect not tab.is_visible("Remove entry")
+    season.set_disabled("p", true)
+    expect becomes_true(10s, () => tab.is_visible("Remove entry"))
+    expect tab.texts(css("tbody td:nth-child(3)")) == ["p Disabled", "q", "r"]
+    tab.click("Remove entry")
+    tab.click("Remove")
+    expect tab.texts(css("tbody td:nth-child(5)"))
+      == ["Removed by a warden", "Has 1st choice", "Has 1st choice"]
+
+    season.set_disabled("p", false)
+    season.give_up("p")  // This changes nothing.
+    own = signed_in("p").open_tab("/seasons/{season.id}")
+    expect own.is_visible("A warden removed your party")
+    expect own.is_visible("It has no trip, and isn't on the waiting list.")
+    expect own.texts(css(".trip .badge")) == ["Removed", "Removed"]
+    expect own.count(css(".next-step button")) == 0
   })
 }

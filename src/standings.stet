@@ -70,13 +70,20 @@ pub fn standing_of(places: [Place], leader_id: Str, today: Date) -> Standing? {
     } else {
       0
     },
-    may_give_up: has_hope(own, today) or (own.held_trip() is some(trip) and today <= trip.start),
+    may_give_up: is_in_time(own, today),
     obstacles: if own.outcome is :waiting {
       own.party.trips.map(trip => obstacle_to(trip, today))
     } else {
       []
     },
   }
+}
+
+// Whether the party still has a trip or a place that it could give up.
+pub fn is_in_time(place: Place, today: Date) -> Bool {
+  claim result == can_give_up(place, today)
+
+  has_hope(place, today) or (place.held_trip() is some(trip) and today <= trip.start)
 }
 
 fn has_hope(place: Place, today: Date) -> Bool {

@@ -120,10 +120,23 @@ pub State is saved_state.Stored {
     })
 
     kept_has_cause = tx.keeps_rule(
-      "a trip or a place is only lost to its leader's choice or a closure on that trip",
+      "a trip or a place is only lost to its leader's choice, a closure or a removal",
       has_cause,
     )
     proved require kept_has_cause
+
+    only_absent = orders.all_changes(before.draws, (_, old_draw, new_draw) => {
+      (some(first), some(later)) = (old_draw, new_draw) else return true
+      (earlier, places) = (opened(first).places, opened(later).places)
+      removes_nobody(earlier, places)
+        or (is_warden and removes_only_absent(earlier, places, tx.members))
+    })
+
+    kept_only_absent = tx.keeps_rule(
+      "only a warden removes a party, and only while its leader is disabled",
+      only_absent,
+    )
+    proved require kept_only_absent
 
     // A proof starts from any rows at all, so this is the part of the invariant below that's
     // proved.

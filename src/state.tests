@@ -151,7 +151,7 @@ test "no hut has more guests than bunks" {
   expect broken_rule(with_draw(), "warden", db => db.seasons.put("summer", shrunk)) == rule
 }
 
-const for_cause = "a trip or a place is only lost to its leader's choice or a closure on that trip"
+const for_cause = "a trip or a place is only lost to its leader's choice, a closure or a removal"
 
 test "only its leader gives up a trip or a place, and that's for good" {
   rule = for_cause
@@ -168,12 +168,26 @@ test "only its leader gives up a trip or a place, and that's for good" {
   expect broken_rule(later, "bo", draw_fairly) == rule
 }
 
+test "a party isn't removed from the order while its leader has an account that works" {
+  removal: List<(Str, Outcome)> = [("ann", :removed), ("bo", :awarded(0))]
+  expect broken_rule(with_draw(), each("ann", "bo", "warden"), db => set_order(edit db, removal))
+    == "only a warden removes a party, and only while its leader is disabled"
+}
+
+test "a removal is for good" {
+  var before = with_parties()
+  set_order(edit before, [("ann", :awarded(0)), ("bo", :removed)])
+  expect broken_rule(before, each("bo", "warden"), draw_fairly) == for_cause
+}
+
 const in_order = "in the drawn order, each waiting party gets its best trip that fits"
 
 fn with_fallback() -> Party { party_of(6, [trip_on(5, [lake]), trip_on(9, [lake])]) }
 
 test "of all the outcomes that a new draw could have, only the fair one is accepted" {
-  outcomes: List<Outcome> = [:waiting, :awarded(0), :awarded(1), :declined(0), :declined(1), :left]
+  outcomes: List<Outcome> = [
+    :waiting, :awarded(0), :awarded(1), :declined(0), :declined(1), :left, :removed,
+  ]
   for first in outcomes {
     for second in outcomes {
       order: List<(Str, Outcome)> = [("ann", first), ("bo", second)]

@@ -70,6 +70,10 @@ view RosterScreen(id: Text) at "/seasons/{id}/parties" in SeasonLayout {
           // The icon is there to click on even if the name is invisible.
           <Icon name={icons.users}/>{line.entry.party.name}
         </button>
+        "entry.leader" => {
+          "{line.entry.leader} "
+          if line.entry.is_disabled { <span class="badge danger">"Disabled"</span> }
+        }
         "status" => if line.entry.outcome is some(outcome) { <OutcomeBadge outcome={outcome}/> }
         "start" => "{locale.date(line.start)}"
         else => "{@table.cell_text(line, field)}"
@@ -102,12 +106,17 @@ view EntryDialog(season: SeasonInfo, entry: Entry, on.close) {
         </TripCard>
       }
       <footer class="row">
-        if season.stage is not :drawn {
+        if entry.may_remove {
           <button
             class="ghost danger"
             on.click={
               if await dialog.confirm(
                 "Take {entry.party.name} out of the draw?",
+                detail: if season.stage is :drawn {
+                  "Its leader's account is disabled. Any bunks that it has go to the waiting parties, and you can't undo that."
+                } else {
+                  ""
+                },
                 accept: "Remove",
                 is_destructive: true,
               ) {
