@@ -1,13 +1,14 @@
 import test_tabs { css }
 import server/scenarios { becomes_true, checkpoint }
 import ../share/calendar { Name }
+import ../share/hiking { Ranking }
 import ./account { joined, signed_in }
 import ./fixtures { lake, party_of, pass, trip_on }
 import ./main { play, play_staged }
 import ./parties { enter }
 import ./results { drawn_summer }
 import ./seasons { open_summer }
-import ./staged { usual_draw, usual_entries }
+import ./staged { hut_a, july_with, usual_draw, usual_entries }
 
 test "a warden looks at an entry and removes it, which a leader can't do"
     with scenarios, test_tabs {
@@ -136,5 +137,33 @@ test "a warden removes an absent leader's party, and the leader later sees that"
     expect own.is_visible("It has no trip, and isn't on the waiting list.")
     expect own.texts(css(".trip .badge")) == ["Removed", "Removed"]
     expect own.count(css(".next-step button")) == 0
+  })
+}
+
+// ## Second entries
+
+fn one_night() -> Ranking { [trip_on(10, [hut_a])] }
+
+test "a warden is shown the entries that share a mailbox, and is reminded at the draw"
+    with scenarios, test_tabs {
+  play(() => {
+    names: List<Text> = ["ann", "ann+1", "anna", "ann@example.org"]
+    season = july_with(names.map(name => (copy name, one_night())))
+    tab = season.warden.open_tab("/seasons/{season.id}/parties")
+    expect tab.texts(css("tbody td:nth-child(3)")).sorted() == [
+      "ann+1@example.com Same mailbox",
+      "ann@example.com Same mailbox",
+      "ann@example.org",
+      "anna@example.com",
+    ]
+
+    tab.click("Overview")
+    tab.click("Draw the order")
+    expect tab.has_text(css("dialog"), "2 entries are marked")
+    tab.click("Cancel")
+    season.remove("ann+1")
+    tab.click("Parties")
+    expect tab.texts(css("tbody td:nth-child(3)")).sorted()
+      == ["ann@example.com", "ann@example.org", "anna@example.com"]
   })
 }
