@@ -19,6 +19,7 @@ pub data Entry {
   key leader_id: Text,
   leader: Text,
   is_disabled: Bool,
+  shares_mailbox: Bool = false,
   party: Party,
   position: Int? = none,
   outcome: Outcome? = none,

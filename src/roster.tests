@@ -167,3 +167,32 @@ test "a warden is shown the entries that share a mailbox, and is reminded at the
       == ["ann@example.com", "ann@example.org", "anna@example.com"]
   })
 }
+
+type Owner = ann | anna | an
+type Domain = com | org
+data Mailbox { owner: Owner, domain: Domain }
+data Spelling { mailbox: Mailbox, is_tagged: Bool, is_capitals: Bool }
+
+fn Spelling.address(self, tag: Str) -> Text {
+  plain = "{@mailbox.owner.name}{tag}@example.{@mailbox.domain.name}"
+  if @is_capitals { plain.upper_ascii() } else { plain }
+}
+
+test "an entry is marked just if another comes from its mailbox, however it's spelled" (
+  spellings: [Spelling; 4],
+) with scenarios {
+  set_time_limit(5m)
+  play(() => {
+    // Two accounts can't have the very same address, so only a mailbox's first may go untagged.
+    names = List.filled_by(4, at => {
+      is_repeat = spellings[..at].any(other => other.mailbox == spellings[at].mailbox)
+      spellings[at].address(if is_repeat or spellings[at].is_tagged { "+{at}+x" } else { "" })
+    })
+
+    season = july_with(names.map(name => (copy name, one_night())))
+    for at, spelling in spellings {
+      count = spellings.count(other => other.mailbox == spelling.mailbox)
+      expect season.entry(names[at]).shares_mailbox == (count > 1)
+    }
+  })
+}
