@@ -1,8 +1,7 @@
 # Notes
 
 ## Open questions
-The brief doesn't settle these. Each says what the app does today. The first can cost a party its trip, so settle it before a real draw.
-- **May one person enter several times?** Nothing stops it. Even ann@, ann+1@ and ann+2@example.com get a place each, and wardens see only one entry's address at a time. Taking invited leaders only (share/joining.stet) would leave that to the wardens.
+The brief doesn't settle these. Each says what the app does today.
 - **Does a party that won a fallback move up when a better trip comes free?** No. Freed bunks go to parties that have nothing, and nobody's dates change after they've made plans.
 - **Does a party that declines wait for its other trips?** No. It leaves that season's lottery for good.
 - **May a warden draw before the last day for entries?** Yes, after a warning. The draw ends the entries.
@@ -55,3 +54,8 @@ The brief doesn't settle these. Each says what the app does today. The first can
 ### Disabled leaders
 - A disabled leader's party stays in and may still win, and the wardens' list marks it.
 - After the draw, a warden can remove it for as long as its leader could have given up. That works as a decline does, is final, and is shown as a warden's removal.
+
+### Second entries
+- The wardens' list shows each leader's address. It marks entries whose addresses match once case is ignored, along with any "+" and what follows it before the "@". A warden is told how many are marked when they confirm the draw.
+- Nothing is refused for that, and leaders are told nothing of it.
+- A party that a warden has removed doesn't count as a match. One that has declined or stopped waiting does, since it had a place.

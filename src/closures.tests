@@ -201,7 +201,8 @@ test "a warden sees who is already walking, and is stopped if the parties change
     tab.type("Last closed night", "2027-07-11")
     expect tab.is_visible("Nobody will lose a trip.")
     expect tab.is_visible("1 party is already walking there")
-    expect tab.texts(css(".walking small")) == ["Led by p · 2 nights from Sat, Jul 10"]
+    expect tab.texts(css(".walking small"))
+      == ["Led by p (p@example.com) · 2 nights from Sat, Jul 10"]
 
     season.give_up("p")
     wait(5s)

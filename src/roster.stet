@@ -1,6 +1,7 @@
 // The wardens' list of a season's parties.
 import calls { Seen }
 import time { Date }
+import unicode
 import server/backend { Now, ServerZone, Staff, Tx }
 import server/http
 import server/members { Members }
@@ -18,6 +19,7 @@ import ./state { database, State, is_disabled, is_served_on, keeps_the_order }
 pub data Entry {
   key leader_id: Text,
   leader: Text,
+  email: Text,
   is_disabled: Bool,
   shares_mailbox: Bool = false,
   party: Party,
@@ -44,25 +46,48 @@ fn entries(
   season_id: Str,
   today: Date,
 ) -> List<Entry> {
-  draw = access.whole_draw(db, warden, season_id)
-    else return access.parties(db, warden, season_id)
-      .map(((id, party)) => entry(db, accounts, id, party))
+  var listed = match access.whole_draw(db, warden, season_id) {
+    none =>
+      access.parties(db, warden, season_id).map(((id, party)) => entry(db, accounts, id, party))
+    some(draw) => List.filled_by(draw.places.size, at => {
+      place = draw.places[at]
+      entered = entry(db, accounts, place.leader_id, place.party)
+      may_remove = entered.is_disabled and is_in_time(place, today)
+      Entry { ..entered, position: at + 1, outcome: place.outcome, may_remove }
+    })
+  }
 
-  List.filled_by(draw.places.size, at => {
-    place = draw.places[at]
-    entered = entry(db, accounts, place.leader_id, place.party)
-    may_remove = entered.is_disabled and is_in_time(place, today)
-    Entry { ..entered, position: at + 1, outcome: place.outcome, may_remove }
-  })
+  mark_shared_mailboxes(edit listed)
+  listed
 }
 
 fn entry(db: State, accounts: Members, leader_id: Str, party: Party) -> Entry {
-  leader = account.name_of(db, leader_id)
-  Entry { leader_id, leader, is_disabled: is_disabled(accounts, leader_id), party }
+  Entry {
+    leader_id,
+    leader: account.name_of(db, leader_id),
+    email: accounts.get(leader_id)?.name
+      else panic("an account that has been used is never deleted"),
+    is_disabled: is_disabled(accounts, leader_id),
+    party,
+  }
 }
 
-export query email_of(_: Staff, leader_id: Text) -> Text {
-  database.members().get(leader_id)?.name else fail calls.not_found("There's no such leader.")
+// A party that a warden has removed no longer counts, before the draw or after it.
+fn mark_shared_mailboxes(edit listed: List<Entry>) {
+  var firsts = Map<Text, Size>()
+  for at in 0..listed.size {
+    if listed[at].outcome is some(:removed) { continue }
+    first = firsts.get_or_insert(mailbox_of(listed[at].email), at)
+    if first != at {
+      listed[first].shares_mailbox = true
+      listed[at].shares_mailbox = true
+    }
+  }
+}
+
+fn mailbox_of(address: Str) -> Text {
+  (name, domain) = address.cut_last('@')
+  unicode.fold_simple("{name.cut('+').0}@{domain else ""}")
 }
 
 // Before the draw, this is for an entry that shouldn't be in it, such as a party's second one.

@@ -1,3 +1,4 @@
+import tasks
 import test_tabs { css }
 import server/scenarios { becomes_true, checkpoint }
 import ../share/calendar { Name }
@@ -21,7 +22,8 @@ test "a warden looks at an entry and removes it, which a leader can't do"
     expect bo.send(removal) fails e and e.kind is :forbidden
 
     tab = warden.open_tab("/seasons/{id}/parties")
-    expect tab.texts(css("tbody td")) == ["Marmots", "ann", "2", "Jul 5, 2027", "Lake → Pass"]
+    expect tab.texts(css("tbody td"))
+      == ["Marmots", "ann", "ann@example.com", "2", "Jul 5, 2027", "Lake → Pass"]
     tab.click("Marmots")
     expect tab.is_visible("2 people, led by ann (ann@example.com)")
     expect tab.texts(css(".trail span")) == ["Lake", "Pass", "Pass"]
@@ -55,7 +57,7 @@ test "after the draw, a warden sees the order and each result, but can't remove 
     expect tab.texts(css("tbody td:nth-child(3)")) == drawn.names
     expect tab.texts(css("tbody .badge"))
       == ["Declined", "Has 2nd choice", "Has 1st choice", "Waiting"]
-    expect tab.texts(css("tbody td:nth-child(6)"))[1..3] == ["Jul 7, 2027", "Jul 5, 2027"]
+    expect tab.texts(css("tbody td:nth-child(7)"))[1..3] == ["Jul 7, 2027", "Jul 5, 2027"]
 
     last = copy drawn.warden.send(Server.roster.list(drawn.id))[3]
     expect drawn.warden.send(Server.roster.remove(drawn.id, Seen.of(last))) fails e
@@ -127,7 +129,7 @@ test "a warden removes an absent leader's party, and the leader later sees that"
     expect tab.texts(css("tbody td:nth-child(3)")) == ["p Disabled", "q", "r"]
     tab.click("Remove entry")
     tab.click("Remove")
-    expect tab.texts(css("tbody td:nth-child(5)"))
+    expect tab.texts(css("tbody td:nth-child(6)"))
       == ["Removed by a warden", "Has 1st choice", "Has 1st choice"]
 
     season.set_disabled("p", false)
@@ -168,6 +170,28 @@ test "a warden is shown the entries that share a mailbox, and is reminded at the
   })
 }
 
+test "after the draw, a second entry stays marked until a warden removes it" with scenarios {
+  play_staged(() => {
+    season = july_with([("ann", one_night()), ("ann+1", one_night())])
+    season.draw()
+    season.set_disabled("ann+1", true)
+    expect season.entries().map(it => it.shares_mailbox) == [true, true]
+    season.remove("ann+1")
+    expect season.entries().map(it => it.shares_mailbox) == [false, false]
+  })
+}
+
+test "two wardens who each remove a different twin at once leave one in" with scenarios {
+  play(() => {
+    season = july_with([("ann", one_night()), ("ann+1", one_night())])
+    refused = tasks.map(season.entries(), seen => {
+      season.warden.send(Server.roster.remove(season.id, Seen.of(seen))) fails _
+    })
+
+    expect refused.count(it => it) == 1 and season.entries().size == 1
+  })
+}
+
 type Owner = ann | anna | an
 type Domain = com | org
 data Mailbox { owner: Owner, domain: Domain }
@@ -195,4 +219,10 @@ test "an entry is marked just if another comes from its mailbox, however it's sp
       expect season.entry(names[at]).shares_mailbox == (count > 1)
     }
   })
+}
+
+test mailbox_of {
+  "Ann+1+2@Example.COM" => "ann@example.com"
+  "ÄNN@example.com"     => "änn@example.com"
+  "a.nn@example.com"    => "a.nn@example.com"
 }

@@ -94,7 +94,9 @@ view Parties(places: List<Int>, entries: List<Entry>, children: view(), ...div) 
         <li>
           <div>
             <strong>{entry.party.name}</strong>
-            <small>"Led by {entry.leader} · {trip_summary(entry.party.trips[choice])}"</small>
+            <small>
+              "Led by {entry.leader} ({entry.email}) · {trip_summary(entry.party.trips[choice])}"
+            </small>
           </div>
         </li>
       }

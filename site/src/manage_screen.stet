@@ -18,7 +18,10 @@ view ManageScreen(id: Text) at "/seasons/{id}/manage" in SeasonLayout {
   <div class="card stack next-step">
     match @season.stage {
       :preparing => <Publishing season={@season}/>
-      :open | :closed => <Drawing season={@season}/>
+      :open | :closed => <Drawing
+        season={@season}
+        marked={@entries.count(entry => entry.shares_mailbox)}
+      />
       :drawn => <Drawn/>
     }
   </div>
@@ -43,7 +46,8 @@ view Publishing(season: SeasonInfo) {
   </button>
 }
 
-view Drawing(season: SeasonInfo) {
+// `marked` is how many entries share a mailbox with another.
+view Drawing(season: SeasonInfo, marked: Int) {
   live decision = calls.deciding_on(Terms { schedule: season.schedule, huts: season.huts })
 
   <h2>"{season.party_count.with_noun("party has", "parties have")} entered"</h2>
@@ -54,13 +58,19 @@ view Drawing(season: SeasonInfo) {
     class="primary"
     disabled={season.party_count == 0}
     on.click={
-      if await dialog.confirm("Draw the order?", detail: warning(season), accept: "Draw now") {
+      detail: Text = "{marks_notice(marked)} {warning(season)}"
+      if await dialog.confirm("Draw the order?", detail: detail, accept: "Draw now") {
         await Server.lottery.draw(season.id, @decision.seen)
       }
     }
   >
     <Icon name={icons.dices}/>"Draw the order"
   </button>
+}
+
+table marks_notice(marked: Int) -> Text {
+  0    => "No entries are marked as sharing a mailbox."
+  else => "{marked.with_commas()} entries are marked under Parties, because each shares a mailbox with another."
 }
 
 fn warning(season: SeasonInfo) -> Text {

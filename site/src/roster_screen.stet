@@ -35,6 +35,7 @@ fn columns_for(is_drawn: Bool) -> List<Column> {
   party: List<Column> = [
     column("entry.party.name", "Party"),
     column("entry.leader", "Leader"),
+    column("entry.email", "Email"),
     column("entry.party.size", "People"),
   ]
   trip: List<Column> = [
@@ -74,6 +75,10 @@ view RosterScreen(id: Text) at "/seasons/{id}/parties" in SeasonLayout {
           "{line.entry.leader} "
           if line.entry.is_disabled { <span class="badge danger">"Disabled"</span> }
         }
+        "entry.email" => {
+          "{line.entry.email} "
+          if line.entry.shares_mailbox { <span class="badge warning">"Same mailbox"</span> }
+        }
         "status" => if line.entry.outcome is some(outcome) { <OutcomeBadge outcome={outcome}/> }
         "start" => "{locale.date(line.start)}"
         else => "{@table.cell_text(line, field)}"
@@ -86,7 +91,6 @@ view RosterScreen(id: Text) at "/seasons/{id}/parties" in SeasonLayout {
 }
 
 view EntryDialog(season: SeasonInfo, entry: Entry, on.close) {
-  live email = Server.roster.email_of(entry.leader_id)
   live decision = calls.deciding_on(entry)
 
   <Dialog aria-label="A party's entry" class="wide-dialog" on.close={on.close()}>
@@ -94,8 +98,7 @@ view EntryDialog(season: SeasonInfo, entry: Entry, on.close) {
       <hgroup>
         <h2>{entry.party.name}</h2>
         <p>
-          "{entry.party.size.with_noun("person", "people")}, led by {entry.leader}"
-          if @email is some(email) { " ({email})" }
+          "{entry.party.size.with_noun("person", "people")}, led by {entry.leader} ({entry.email})"
         </p>
       </hgroup>
       for choice, trip in entry.party.trips key choice {
