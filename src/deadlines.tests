@@ -1,16 +1,18 @@
-// A draw, a decline and added bunks each go by the date at the huts. These try each on both sides
+// Whatever awards or takes back a trip goes by the date at the huts. These try each on both sides
 // of a midnight, in one zone where UTC is still on the day before, and one where it's on the next.
 import tasks
 import server/scenarios { TestClient, day, set_disk_fault, start, wait }
 import ../share/hiking { Outcome }
 import ./account { joined, signed_in }
+import ./closures { Impact }
 import ./fixtures { july, lake, party_of, trip_on }
-import ./huts { resize }
+import ./huts { resize, resize_together }
 import ./lottery { draw_order }
-import ./main { play }
+import ./main { play, play_staged }
 import ./parties { enter }
 import ./results { drawn_summer }
 import ./seasons { open_summer }
+import ./staged { hut_a, hut_b, usual_draw, usual_entries }
 
 table Region | setting: Str | hours_ahead: Int {
   japan      | "TZ=JST-9"   | 9
@@ -116,5 +118,58 @@ test "bunks that are added in mid-season only go to trips that start tomorrow or
     drawn.resize_pass(6)
     expect drawn.outcomes()[2..]
       == if has_begun { [:awarded(1), :waiting] } else { [:awarded(0), :awarded(1)] }
+  })
+}
+
+type Release = bunks_added | party_removed | hut_closed | closure_lifted
+
+test "however bunks come free, a trip is awarded late on its eve, and not early on its day"
+    with scenarios {
+  set_time_limit(5m)
+  release =
+    each(Release.bunks_added, Release.party_removed, Release.hut_closed, Release.closure_lifted)
+  (region, has_begun) = (each(Region.japan, Region.hawaii), each(false, true))
+  play_staged(() => {
+    start([Text(region.setting)])
+    var season = usual_entries()
+    if release is :closure_lifted { season.close(hut_a, 10, 10) }
+    season.draw()
+    region.wait_for_july(10, has_begun)
+    season.sign_in_again()
+    expect season.entry("q").outcome == :waiting
+    match release {
+      :bunks_added => resize_together(season.warden, season.id, [4, 4])
+      :party_removed => {
+        season.set_disabled("p", true)
+        season.remove("p")
+      }
+      :hut_closed => {
+        shown = if has_begun { Impact { walking: [1] } } else { Impact { losing: [1] } }
+        expect season.close(hut_b, 11, 11) == shown
+        expect season.entry("p").outcome == :awarded(if has_begun { 0 } else { 1 })
+      }
+      :closure_lifted => season.lift(hut_a, 10, 10)
+    }
+
+    expect season.entry("q").outcome == if has_begun { :waiting } else { :awarded(0) }
+  })
+}
+
+test "an absent leader's party can be removed until its first day ends" with scenarios {
+  (region, has_begun) = (each(Region.japan, Region.hawaii), each(false, true))
+  play_staged(() => {
+    start([Text(region.setting)])
+    var season = usual_draw()
+    season.set_disabled("p", true)
+    region.wait_for_july(11, has_begun)
+    season.sign_in_again()
+    expect season.entry("p").may_remove != has_begun
+    if has_begun {
+      expect season.remove("p") fails e and e.message.contains("too late")
+    } else {
+      season.remove("p")
+    }
+
+    expect season.entry("p").outcome == if has_begun { :awarded(0) } else { :removed }
   })
 }

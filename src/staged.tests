@@ -53,13 +53,12 @@ fn restart_with(setting: Text) {
 
 // Moves the clock on to noon, UTC, on that day.
 pub fn July.go_to(edit self, day_in_july: Int) {
-  @go_to_moment(july(day_in_july).start_of_day() + 12h)
+  wait(july(day_in_july).start_of_day() + 12h - Clock.now())
+  @sign_in_again()
 }
 
-pub fn July.go_to_moment(edit self, moment: Moment) {
-  wait(moment - Clock.now())
-  @warden = signed_in("admin")  // Sessions end during a long wait.
-}
+// Sessions end during a long wait.
+pub fn July.sign_in_again(edit self) { @warden = signed_in("admin") }
 
 pub fn July.give_up(self, name: Str) {
   seen = @entry(name).outcome else panic("there's been no draw")
