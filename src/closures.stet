@@ -5,8 +5,9 @@ import server/backend { Now, ServerZone, Staff, Tx }
 import ../share/hiking { Closure, Hut, Trip, closure_problem }
 import ./access
 import ./allotment { Place }
-import ./huts { has_served_and_told, position_of, save_huts }
-import ./state { Season, State }
+import ./huts { position_of, save_huts }
+import ./letters
+import ./state { Season, State, is_served_on }
 
 // The parties that would lose their trips to a closure, and those that are already on their way to
 // one of its nights. Each is given by its place in the order, where the first is 1.
@@ -36,8 +37,10 @@ export mutation close(
   seen: Seen<Impact>,
 ) {
   claim if succeeds {
-    has_served_and_told(zone.to_local(tx.now).date, old db, db, season_id)
+    is_served_on(zone.to_local(tx.now).date, old db, db, season_id)
   }
+
+  claim if succeeds { letters.has_told_changes(old db, db, season_id) }
 
   claim if succeeds {
     any hut in db.huts_in(season_id) { hut.id == hut_id and hut.closures.has(closure) }
@@ -61,8 +64,10 @@ export mutation lift(
   closure: Closure,
 ) {
   claim if succeeds {
-    has_served_and_told(zone.to_local(tx.now).date, old db, db, season_id)
+    is_served_on(zone.to_local(tx.now).date, old db, db, season_id)
   }
+
+  claim if succeeds { letters.has_told_changes(old db, db, season_id) }
 
   var season = access.managed_season(db, warden, season_id)
   at = position_of(season, hut_id)

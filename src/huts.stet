@@ -38,8 +38,10 @@ export mutation update(
   change: Edit<HutDetails>,
 ) -> HutDetails {
   claim if succeeds {
-    has_served_and_told(zone.to_local(tx.now).date, old db, db, season_id)
+    is_served_on(zone.to_local(tx.now).date, old db, db, season_id)
   }
+
+  claim if succeeds { letters.has_told_changes(old db, db, season_id) }
 
   var season = access.managed_season(db, warden, season_id)
   details = edit_hut(edit season, hut_id, change)
@@ -58,8 +60,10 @@ export mutation set_bunks(
   change: Edit<List<HutBunks>>,
 ) -> List<HutBunks> {
   claim if succeeds {
-    has_served_and_told(zone.to_local(tx.now).date, old db, db, season_id)
+    is_served_on(zone.to_local(tx.now).date, old db, db, season_id)
   }
+
+  claim if succeeds { letters.has_told_changes(old db, db, season_id) }
 
   claim if succeeds { bunks_by_hut(db.huts_in(season_id)) == result }
 
@@ -81,13 +85,6 @@ fn with_bunks(huts: [Hut], wanted: [HutBunks]) -> List<Hut> {
   })
 }
 
-// Whether the waiting parties were served once, by that date, and each leader whose result changed
-// was told.
-pub spec fn has_served_and_told(today: Date, before: State, after: State, season_id: Str) -> Bool {
-  due = notices_due(before.places_in(season_id), after.places_in(season_id))
-  is_served_on(today, before, after, season_id) and letters.has_told_just(due, season_id)
-}
-
 // Every change to the huts that's possible after the draw ends here.
 pub fn save_huts(
   edit db: State,
@@ -98,8 +95,10 @@ pub fn save_huts(
   huts: List<Hut>,
 ) {
   claim if succeeds {
-    has_served_and_told(zone.to_local(tx.now).date, old db, db, season_id)
+    is_served_on(zone.to_local(tx.now).date, old db, db, season_id)
   }
+
+  claim if succeeds { letters.has_told_changes(old db, db, season_id) }
 
   claim if succeeds { db.huts_in(season_id) == huts }
 

@@ -9,7 +9,7 @@ import server/saved_state
 import ../share/hiking { Outcome }
 import ./allotment { Place }
 import ./mail_settings
-import ./state { database }
+import ./state { State, database }
 
 pub table News | subject: Str                                  | text: Str {
   won          | "You have a trip"                             | "The order has been drawn, and your party has one of its trips."
@@ -111,6 +111,11 @@ pub spec fn has_queued(season_id: Str, leader_id: Str, news: News) -> Bool {
 pub spec fn has_told_just(notices: [Notice], season_id: Str) -> Bool {
   queue.calls.size == notices.size
     and every notice in notices { has_queued(season_id, notice.leader_id, notice.news) }
+}
+
+// Whether each leader whose result changed has been told, and nobody else has.
+pub spec fn has_told_changes(before: State, after: State, season_id: Str) -> Bool {
+  has_told_just(notices_due(before.places_in(season_id), after.places_in(season_id)), season_id)
 }
 
 // Sends what's queued until the server stops. It never gives up, since a refusal may only mean a

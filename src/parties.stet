@@ -50,6 +50,7 @@ fn open_season(db: State, user: User, id: Str, today: Date) -> SeasonInfo {
 
 // A trip that was `entered` before its hut closed may stay, since the closure may be lifted.
 fn check_trips(season: SeasonInfo, party: Party, entered: [Trip]) {
+  claim if succeeds { party.is_within(season.schedule) }
   claim if succeeds { state.adds_no_closed_trip(party, entered, season.huts) }
 
   for at, trip in party.trips {

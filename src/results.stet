@@ -38,9 +38,7 @@ export mutation give_up(
     is_served_on(zone.to_local(tx.now).date, old db, db, season_id)
   }
 
-  claim if succeeds {
-    letters.has_told_just(letters.notices_due(before, db.places_in(season_id)), season_id)
-  }
+  claim if succeeds { letters.has_told_changes(old db, db, season_id) }
 
   today = local_date.at(tx.now, zone)
   standing = access.own_standing(db, user, season_id, today)

@@ -101,13 +101,14 @@ export mutation remove(
   season_id: Text,
   seen: Seen<Entry>,
 ) {
-  spec before = (old db).places_in(season_id)
-  claim if succeeds and not identical(db, old db) and (old db).draws.has(season_id) {
+  spec was_drawn = (old db).draws.has(season_id)
+  claim if succeeds and was_drawn and not identical(db, old db) {
     today = zone.to_local(tx.now).date
-    has_removed(before, db.places_in(season_id), seen.value.leader_id, today)
+    has_removed((old db).places_in(season_id), db.places_in(season_id), seen.value.leader_id, today)
       and is_served_on(today, old db, db, season_id)
-      and letters.has_told_just(notices_due(before, db.places_in(season_id)), season_id)
   }
+
+  claim if succeeds and was_drawn { letters.has_told_changes(old db, db, season_id) }
 
   (leader_id, today) = (seen.value.leader_id, local_date.at(tx.now, zone))
   listed = entries(db, tx.members, warden, season_id, today)
