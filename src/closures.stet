@@ -69,6 +69,10 @@ export mutation lift(
 
   claim if succeeds { letters.has_told_changes(old db, db, season_id) }
 
+  claim if succeeds {
+    any hut in db.huts_in(season_id) { hut.id == hut_id and not hut.closures.has(closure) }
+  }
+
   var season = access.managed_season(db, warden, season_id)
   at = position_of(season, hut_id)
   season.huts[at].closures.retain(other => other != closure)

@@ -174,6 +174,20 @@ test "a party isn't removed from the order while its leader has an account that 
     == "only a warden removes a party, and only while its leader is disabled"
 }
 
+test "only a warden removes a disabled leader's party" {
+  role = each(Role.leader, Role.warden)
+  var tx = saved_state.fake_tx("bo", Moment.epoch(), role.rank())
+  ann = members.add_account(edit tx, "ann@example.com", members.no_password(), database).to_member()
+  members.disable(edit tx, ann.id, members.allowed_by_app(), database)
+  var before = with_season()
+  before.parties.insert(("summer", ann.id), Private(ann.id, six_at_lake()))
+  set_order(edit before, [(ann.id, :awarded(0))])
+  var after = copy before
+  set_order(edit after, [(ann.id, :removed)])
+  saved_state.run_rules(before, after, edit tx)
+  expect (tx.broken_rule is none) == (role is :warden)
+}
+
 test "a removal is for good" {
   var before = with_parties()
   set_order(edit before, [("ann", :awarded(0)), ("bo", :removed)])
