@@ -1,5 +1,5 @@
 import tasks
-import test_tabs { css }
+import test_tabs { BrowserTab, css }
 import server/scenarios { becomes_true, checkpoint }
 import ../share/calendar { Name }
 import ../share/hiking { Ranking }
@@ -23,7 +23,7 @@ test "a warden looks at an entry and removes it, which a leader can't do"
 
     tab = warden.open_tab("/seasons/{id}/parties")
     expect tab.texts(css("tbody td"))
-      == ["Marmots", "ann", "ann@example.com", "2", "Jul 5, 2027", "Lake → Pass"]
+      == ["Marmots", "ann", "ann@example.com", "", "2", "Jul 5, 2027", "Lake → Pass"]
     tab.click("Marmots")
     expect tab.is_visible("2 people, led by ann (ann@example.com)")
     expect tab.texts(css(".trail span")) == ["Lake", "Pass", "Pass"]
@@ -57,7 +57,7 @@ test "after the draw, a warden sees the order and each result, but can't remove 
     expect tab.texts(css("tbody td:nth-child(3)")) == drawn.names
     expect tab.texts(css("tbody .badge"))
       == ["Declined", "Has 2nd choice", "Has 1st choice", "Waiting"]
-    expect tab.texts(css("tbody td:nth-child(7)"))[1..3] == ["Jul 7, 2027", "Jul 5, 2027"]
+    expect tab.texts(css("tbody td:nth-child(8)"))[1..3] == ["Jul 7, 2027", "Jul 5, 2027"]
 
     last = copy drawn.warden.send(Server.roster.list(drawn.id))[3]
     expect drawn.warden.send(Server.roster.remove(drawn.id, Seen.of(last))) fails e
@@ -126,10 +126,10 @@ test "a warden removes an absent leader's party, and the leader later sees that"
     expect not tab.is_visible("Remove entry")
     season.set_disabled("p", true)
     expect becomes_true(10s, () => tab.is_visible("Remove entry"))
-    expect tab.texts(css("tbody td:nth-child(3)")) == ["p Disabled", "q", "r"]
+    expect tab.texts(css("tbody td:nth-child(5)")) == ["Leader disabled", "", ""]
     tab.click("Remove entry")
     tab.click("Remove")
-    expect tab.texts(css("tbody td:nth-child(6)"))
+    expect tab.texts(css("tbody td:nth-child(7)"))
       == ["Removed by a warden", "Has 1st choice", "Has 1st choice"]
 
     season.set_disabled("p", false)
@@ -146,17 +146,22 @@ test "a warden removes an absent leader's party, and the leader later sees that"
 
 fn one_night() -> Ranking { [trip_on(10, [hut_a])] }
 
+fn addresses_and_marks(tab: BrowserTab) -> List<(Text, Text)> {
+  (addresses, marks) = (tab.texts(css("td:nth-child(3)")), tab.texts(css("td:nth-child(4)")))
+  List.filled_by(addresses.size, at => (copy addresses[at], copy marks[at])).sorted()
+}
+
 test "a warden is shown the entries that share a mailbox, and is reminded at the draw"
     with scenarios, test_tabs {
   play(() => {
     names: List<Text> = ["ann", "ann+1", "anna", "ann@example.org"]
     season = july_with(names.map(name => (copy name, one_night())))
     tab = season.warden.open_tab("/seasons/{season.id}/parties")
-    expect tab.texts(css("tbody td:nth-child(3)")).sorted() == [
-      "ann+1@example.com Same mailbox",
-      "ann@example.com Same mailbox",
-      "ann@example.org",
-      "anna@example.com",
+    expect addresses_and_marks(tab) == [
+      ("ann+1@example.com", "Same mailbox"),
+      ("ann@example.com", "Same mailbox"),
+      ("ann@example.org", ""),
+      ("anna@example.com", ""),
     ]
 
     tab.click("Overview")
@@ -165,8 +170,8 @@ test "a warden is shown the entries that share a mailbox, and is reminded at the
     tab.click("Cancel")
     season.remove("ann+1")
     tab.click("Parties")
-    expect tab.texts(css("tbody td:nth-child(3)")).sorted()
-      == ["ann@example.com", "ann@example.org", "anna@example.com"]
+    expect addresses_and_marks(tab)
+      == [("ann@example.com", ""), ("ann@example.org", ""), ("anna@example.com", "")]
   })
 }
 

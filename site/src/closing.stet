@@ -23,6 +23,7 @@ pub view ClosingDialog(season: SeasonInfo, hut: Hut, entries: List<Entry>, on.cl
         closure = Closure { first_night: first, last_night: last }
         if closure_problem(closure, season.schedule) is some(problem) {
           <p class="alert warning" role="alert">{problem}</p>
+          <Buttons on.cancel={on.close()}/>
         } else {
           <Preview
             key={(first, last)}
@@ -35,8 +36,8 @@ pub view ClosingDialog(season: SeasonInfo, hut: Hut, entries: List<Entry>, on.cl
         }
       } else {
         <p class="empty">"Pick the nights, to see whom this affects."</p>
+        <Buttons on.cancel={on.close()}/>
       }
-      <button on.click={on.close()}>"Cancel"</button>
     </div>
   </Dialog>
 }
@@ -73,14 +74,24 @@ view Preview(season: SeasonInfo, hut_id: Int, closure: Closure, entries: List<En
         <p>"They keep their trips and get no email, so you'll have to reach them yourself."</p>
       </Parties>
     }
-    <CloseButton
-      impact={impact}
-      on.confirm={
-        await Server.closures.close(season.id, hut_id, closure, value)
-        await on.close()
-      }
-    />
   }
+  <Buttons on.cancel={on.close()}>
+    if @impact is some(impact) {
+      <CloseButton
+        impact={impact}
+        on.confirm={
+          await Server.closures.close(season.id, hut_id, closure, value)
+          await on.close()
+        }
+      />
+    }
+  </Buttons>
+}
+
+view Buttons(children: view() = view() {}, on.cancel) {
+  <footer class="row">
+    <button class="end" on.click={on.cancel()}>"Cancel"</button>children()
+  </footer>
 }
 
 // `places` count from 1. After the draw, `entries` are in the drawn order.

@@ -15,9 +15,16 @@ import ./trail { TripCard }
 
 // The table sorts and searches by these fields. The trip is the party's own, or else its first
 // choice.
-data Line { entry: Entry, status: Text, start: time.Date, route: Text }
+data Line { entry: Entry, marks: Text, status: Text, start: time.Date, route: Text }
 
 Line is fields.Fields
+
+table marks_for(is_disabled: Bool, shares_mailbox: Bool) -> Text {
+  false | false => ""
+  true  | false => "Leader disabled"
+  false | true  => "Same mailbox"
+  true  | true  => "Leader disabled, same mailbox"
+}
 
 fn line_for(entry: Entry, huts: [Hut]) -> Line {
   trip = entry.party.trips[
@@ -25,6 +32,7 @@ fn line_for(entry: Entry, huts: [Hut]) -> Line {
   ]
   Line {
     entry,
+    marks: marks_for(entry.is_disabled, entry.shares_mailbox),
     status: entry.outcome.map(outcome_label) else "",
     start: trip.start,
     route: trip.huts.map(id => hut_name(huts, id)).join(" → "),
@@ -36,6 +44,7 @@ fn columns_for(is_drawn: Bool) -> List<Column> {
     column("entry.party.name", "Party"),
     column("entry.leader", "Leader"),
     column("entry.email", "Email"),
+    column("marks", "Marks", filter: true),
     column("entry.party.size", "People"),
   ]
   trip: List<Column> = [
@@ -71,14 +80,7 @@ view RosterScreen(id: Text) at "/seasons/{id}/parties" in SeasonLayout {
           // The icon is there to click on even if the name is invisible.
           <Icon name={icons.users}/>{line.entry.party.name}
         </button>
-        "entry.leader" => {
-          "{line.entry.leader} "
-          if line.entry.is_disabled { <span class="badge danger">"Disabled"</span> }
-        }
-        "entry.email" => {
-          "{line.entry.email} "
-          if line.entry.shares_mailbox { <span class="badge warning">"Same mailbox"</span> }
-        }
+        "marks" => if not line.marks.is_empty() { <span class="badge warning">{line.marks}</span> }
         "status" => if line.entry.outcome is some(outcome) { <OutcomeBadge outcome={outcome}/> }
         "start" => "{locale.date(line.start)}"
         else => "{@table.cell_text(line, field)}"

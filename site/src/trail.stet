@@ -42,6 +42,6 @@ pub view TripCard(trip: Trip, choice: Int, huts: List<Hut>, children: view()) {
       <div class="row end">children()</div>
     </div>
     <Trail trip={trip} huts={huts}/>
-    if closed_notice(trip, huts) is some(notice) { <p class="status warning">{notice}</p> }
+    if closed_notice(trip, huts) is some(notice) { <span class="status warning">{notice}</span> }
   </article>
 }
