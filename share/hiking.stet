@@ -82,6 +82,19 @@ fn Stay.is_closed_in(self, huts: [Hut]) -> Bool {
   huts.any(hut => hut.id == @hut_id and hut.closures.any(closure => closure.has_night(@night)))
 }
 
+// A quick test, which saves looking through every party's trip when only bunks have changed.
+pub fn adds_a_closure(earlier: [Hut], huts: [Hut]) -> Bool {
+  claim if not result {
+    every stay: Stay {
+      if is_closed(huts, stay) { is_closed(earlier, stay) }
+    }
+  }
+
+  huts.any(hut => hut.closures.any(closure => {
+    not earlier.any(other => other.id == hut.id and other.closures.has(closure))
+  }))
+}
+
 // Where the trip spends one of its nights, counting from 0.
 pub fn Trip.stay(self, at: Int) -> Stay {
   require 0 <= at < @huts.size

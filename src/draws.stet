@@ -1,7 +1,7 @@
 // A season's drawn order, and what happens to it afterward.
 import sha256
 import time { Date }
-import ../share/hiking { Hut, Outcome, Party, Stay }
+import ../share/hiking { Hut, Outcome, Party, Stay, adds_a_closure }
 import ./allotment { Place, allot, guests, is_within_bunks }
 import ./fairness { all_waiting, is_fair_change, is_fair_start }
 import ./standings { can_give_up }
@@ -81,8 +81,9 @@ pub fn Draw.follow_huts(edit self, earlier: [Hut], huts: [Hut], today: Date) {
   claim every user_id: Text { loses_only_for_cause(old self, self, user_id, earlier, huts) }
   claim is_fair_change(old @places, @places, earlier, huts, today)
 
+  is_closing = adds_a_closure(earlier, huts)
   freed = @places.map(place => {
-    if place.loses_its_trip(earlier, huts, today) {
+    if is_closing and place.loses_its_trip(earlier, huts, today) {
       Place { ..place, outcome: :waiting }
     } else {
       copy place

@@ -1,7 +1,7 @@
 // What a fair draw is, and a fair change to one. The claims use the spec functions, and
 // `State.rules` runs the tests below them before it saves a draw.
 import time { Date }
-import ../share/hiking { Hut }
+import ../share/hiking { Hut, adds_a_closure }
 import ./allotment { Place, follows_the_order, is_served_in_order }
 
 // In a new draw every party starts out waiting, so none has given up or been removed.
@@ -64,11 +64,11 @@ pub fn changes_fairly(
 ) -> Bool {
   claim result == is_fair_change(before, after, earlier, huts, today)
 
-  has_new_huts = huts != earlier
+  is_closing = adds_a_closure(earlier, huts)
   released = List.filled_by(before.size, at => {
     if after.get(at) is some(place) and place.outcome.is_final() {
       after[at]
-    } else if has_new_huts and before[at].loses_its_trip(earlier, huts, today) {
+    } else if is_closing and before[at].loses_its_trip(earlier, huts, today) {
       Place { ..before[at], outcome: :waiting }
     } else {
       before[at]
