@@ -49,7 +49,7 @@ The brief doesn't settle these. Each says what the app does today.
 - Closing takes back every held trip that has a closed night and starts tomorrow or later. Those parties wait again in their own places, and then the free bunks are offered. Each of their leaders gets one email, which says that a hut has closed and whether they now have another trip. If one comes free before that email has gone, the one that replaces it tells them both things.
 - A trip that has begun is left alone, and its leader gets no email.
 - Before confirming, the warden sees who will lose a trip, and who is already walking toward one of those nights, counting tonight. If that changes before it's saved, they have to confirm again.
-- Lifting a closure offers its bunks as adding bunks does. So a party that it moved to another trip stays there.
+- Lifting a closure offers its bunks as adding bunks does, and several can be lifted as one change. A party that it moved to another trip stays there.
 
 ### Disabled leaders
 - A disabled leader's party stays in and may still win, and the wardens' list marks it.

@@ -54,29 +54,38 @@ export mutation close(
   save_huts(edit db, edit tx, warden, zone, season_id, closed)
 }
 
+pub data HutClosure { hut_id: Int, closure: Closure }
+
+// This takes several for the reason that `huts.set_bunks` does. One that has been lifted already is
+// passed over.
 export mutation lift(
   warden: Staff,
   edit db: State,
   edit tx: Tx,
   zone: ServerZone,
   season_id: Text,
-  hut_id: Int,
-  closure: Closure,
+  lifted: List<HutClosure>,
 ) {
   claim if succeeds {
     is_served_on(zone.to_local(tx.now).date, old db, db, season_id)
   }
 
   claim if succeeds { letters.has_told_changes(old db, db, season_id) }
-
   claim if succeeds {
-    any hut in db.huts_in(season_id) { hut.id == hut_id and not hut.closures.has(closure) }
+    every hut in db.huts_in(season_id) {
+      every closure in hut.closures { not lifted.has(HutClosure { hut_id: hut.id, closure }) }
+    }
   }
 
-  var season = access.managed_season(db, warden, season_id)
-  at = position_of(season, hut_id)
-  season.huts[at].closures.retain(other => other != closure)
-  save_huts(edit db, edit tx, warden, zone, season_id, season.huts)
+  opened = access.managed_season(db, warden, season_id).huts.map(hut => Hut {
+    ..hut,
+    closures: hut.closures.filter(closure => not lifted.has(HutClosure {
+      hut_id: hut.id,
+      closure,
+    })),
+  })
+
+  save_huts(edit db, edit tx, warden, zone, season_id, opened)
 }
 
 fn with_closure(season: Season, hut_id: Int, closure: Closure) -> List<Hut> {

@@ -87,8 +87,9 @@ test "a hut can be closed before the draw, by a warden, for nights of the season
     }
 
     season.warden.send(try_closing)
-    expect signed_in("p").send(Server.closures.lift(season.id, hut_b, closed(11, 11))) fails e
-      and e.kind is :forbidden
+    lifting =
+      Server.closures.lift(season.id, [HutClosure { hut_id: hut_b, closure: closed(11, 11) }])
+    expect signed_in("p").send(lifting) fails e and e.kind is :forbidden
     season.draw()
     expect season.outcomes() == [:awarded(1)]
   })
@@ -185,8 +186,26 @@ test "a warden sees who will lose a trip, closes the hut, and lifts the closure"
 
     expect tab.texts(css(".closure span")) == ["Closed Jul 11 – Jul 12, 2027"]
     tab.click("Lift B's closure for Jul 11 – Jul 12, 2027")
-    tab.click("Lift closure")
+    tab.click("Lift the ticked closures")
     expect tab.count(css(".closure")) == 0 and season.outcomes()[2] == :awarded(0)
+  })
+}
+
+test "closures that are lifted together go to the first party that waits for them"
+    with scenarios, test_tabs {
+  play_staged(() => {
+    season = july_with([("p", [trip_on(10, [hut_a, hut_b])]), ("q", [trip_on(10, [hut_a])])])
+    season.close(hut_a, 10, 11)
+    season.close(hut_b, 10, 11)
+    season.close(hut_b, 30, 30)
+    season.draw()
+    tab = season.warden.open_tab("/seasons/{season.id}/manage")
+    tab.click("Lift A's closure for Jul 10 – Jul 11, 2027")
+    expect tab.has_text(css("dialog"), "Tick all that you mean to lift.")
+    tab.click("B, Jul 10 – Jul 11, 2027")
+    tab.click("Lift the ticked closures")
+    expect season.outcomes() == [:awarded(0), :waiting]
+    expect tab.texts(css(".closure span")) == ["Closed Jul 30, 2027"]
   })
 }
 

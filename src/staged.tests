@@ -5,7 +5,7 @@ import sha256
 import server/scenarios { Checkpoint, TestClient, checkpoint, kill, start, wait }
 import ../share/hiking { HutDetails, Outcome, Ranking }
 import ./account { joined, signed_in }
-import ./closures { Impact, close_hut }
+import ./closures { HutClosure, Impact, close_hut }
 import ./people
 import ./results
 import ./fixtures { closed, july, party_of, summer, trip_on }
@@ -71,7 +71,7 @@ pub fn July.close(self, hut_id: Int, first: Int, last: Int) -> ignorable Impact 
 }
 
 pub fn July.lift(self, hut_id: Int, first: Int, last: Int) {
-  @warden.send(Server.closures.lift(@id, hut_id, closed(first, last)))
+  @warden.send(Server.closures.lift(@id, [HutClosure { hut_id, closure: closed(first, last) }]))
 }
 
 pub fn July.set_disabled(self, name: Str, is_disabled: Bool) {

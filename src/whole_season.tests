@@ -4,7 +4,7 @@ import calls { Seen }
 import server/scenarios { TestClient, checkpoint, day, kill, start, wait }
 import ../share/hiking { Outcome, Party, Ranking, Route }
 import ./account { joined, signed_in }
-import ./closures { Impact, close_hut }
+import ./closures { HutClosure, Impact, close_hut }
 import ./fixtures { closed, party_of, trip_on }
 import ./huts { resize, resize_together }
 import ./letters { News, news_for }
@@ -34,7 +34,7 @@ type Step =
   | resize(HutId, Capacity)
   | resize_both(Capacity, Capacity)
   | close(Shutdown)
-  | lift_oldest
+  | lift_oldest(count: Few)
   | remove(Turn, is_disabled: Bool)
   | next_day
   | crash
@@ -196,9 +196,15 @@ fn take_step(
       expect close_hut(warden, id, shutdown.hut, closed(shutdown.first, shutdown.last())) == impact
       return impact.losing
     }
-    :lift_oldest => if not model.shutdowns.is_empty() {
-      oldest = model.shutdowns.remove(0)
-      warden.send(Server.closures.lift(id, oldest.hut, closed(oldest.first, oldest.last())))
+    :lift_oldest(most) => {
+      count = min(Int(most), model.shutdowns.size)
+      lifted = model.shutdowns[..count].map(it => HutClosure {
+        hut_id: it.hut,
+        closure: closed(it.first, it.last()),
+      })
+
+      warden.send(Server.closures.lift(id, lifted))
+      model.shutdowns.remove_range(0, count)
     }
     :remove(turn, is_disabled) => {
       may_remove = is_disabled and model.standing(turn).may_give_up

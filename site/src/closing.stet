@@ -1,11 +1,12 @@
-// Where a warden closes a hut, after seeing whom that affects.
+// Where a warden closes a hut, after seeing whom that affects, and lifts closures.
 import calls
 import time { Date }
 import widgets/dialog { Dialog }
 import ../../share/hiking { Closure, Hut, closure_problem }
-import ../../src/closures { Impact }
+import ../../src/closures { HutClosure, Impact }
 import ../../src/roster { Entry }
 import ../../src/seasons { SeasonInfo }
+import ./dates
 import ./trail { trip_summary }
 
 pub view ClosingDialog(season: SeasonInfo, hut: Hut, entries: List<Entry>, on.close) {
@@ -119,4 +120,45 @@ view CloseButton(impact: Impact, on.confirm: calls.Seen<Impact>) {
   live decision = calls.deciding_on(impact)
 
   <button class="danger" on.click={await on.confirm(@decision.seen)}>"Close hut"</button>
+}
+
+// `first` starts out ticked.
+pub view LiftingDialog(season: SeasonInfo, first: HutClosure, on.close) {
+  var ticked: List<HutClosure> = [first]
+
+  <Dialog aria-label="Lift closures" on.close={on.close()}>
+    <div class="stack">
+      <h2>"Lift closures"</h2>
+      if season.stage is :drawn {
+        <p class="alert">
+          "Tick all that you mean to lift. Their bunks are offered at once, so if you lift one at a time, a party that needs several can lose them to a later party that needs just one."
+        </p>
+      }
+      for hut in season.huts {
+        for closure in hut.closures key (closure.first_night, closure.last_night) {
+          own = HutClosure { hut_id: hut.id, closure }
+          <label>
+            <input
+              type="checkbox"
+              checked={@ticked.has(own)}
+              on.change={if checked { @ticked.push(own) } else { @ticked.retain(it => it != own) }}
+            />
+            "{hut.details.name}, {dates.closed_nights(closure)}"
+          </label>
+        }
+      }
+      <Buttons on.cancel={on.close()}>
+        <button
+          class="primary"
+          disabled={@ticked.is_empty()}
+          on.click={
+            await Server.closures.lift(season.id, @ticked)
+            await on.close()
+          }
+        >
+          "Lift the ticked closures"
+        </button>
+      </Buttons>
+    </div>
+  </Dialog>
 }

@@ -4,11 +4,11 @@ import editing { Draft }
 import icons { Icon }
 import widgets/dialog { Dialog }
 import ../../share/hiking { Closure, Hut, HutDetails, bunks_by_hut, hut_name }
-import ../../src/closures
+import ../../src/closures { HutClosure }
 import ../../src/huts
 import ../../src/roster { Entry }
 import ../../src/seasons { SeasonInfo }
-import ./closing { ClosingDialog }
+import ./closing { ClosingDialog, LiftingDialog }
 import ./dates
 import ./layout { Field }
 
@@ -70,7 +70,7 @@ view HutRow(season: SeasonInfo, hut: Hut, entries: List<Entry>) {
       <small>{hut_facts(hut.details)}</small>
       for closure in hut.closures.sorted_by(it => it.first_night)
           key (closure.first_night, closure.last_night) {
-        <ClosureRow season_id={season.id} hut={hut} closure={closure}/>
+        <ClosureRow season={season} hut={hut} closure={closure}/>
       }
     </div>
     <button class="ghost" aria-label="Edit {@name}" on.click={@is_editing = true}>"Edit"</button>
@@ -97,24 +97,27 @@ view HutRow(season: SeasonInfo, hut: Hut, entries: List<Entry>) {
   </li>
 }
 
-view ClosureRow(season_id: Text, hut: Hut, closure: Closure) {
+view ClosureRow(season: SeasonInfo, hut: Hut, closure: Closure) {
   live nights = dates.closed_nights(closure)
+  var is_lifting = false
 
   <div class="row closure">
     <span class="status warning">"Closed {@nights}"</span>
     <button
       class="ghost small"
       aria-label="Lift {hut.details.name}'s closure for {@nights}"
-      on.click={
-        detail = "After the draw, its bunks go straight to the waiting parties, in the drawn order."
-        if await dialog.confirm("Lift this closure?", detail: detail, accept: "Lift closure") {
-          await Server.closures.lift(season_id, hut.id, closure)
-        }
-      }
+      on.click={@is_lifting = true}
     >
       "Lift"
     </button>
   </div>
+  if @is_lifting {
+    <LiftingDialog
+      season={season}
+      first={HutClosure { hut_id: hut.id, closure }}
+      on.close={@is_lifting = false}
+    />
+  }
 }
 
 view NewHutForm(season_id: Text) {
