@@ -1,20 +1,17 @@
 # Notes
 
 ## Open questions
-The brief doesn't settle these. Each says what the app does today.
-- **Does a party that won a fallback move up when a better trip comes free?** No. Freed bunks go to parties that have nothing, and nobody's dates change after they've made plans.
-- **Does a party that declines wait for its other trips?** No. It leaves that season's lottery for good.
-- **May a warden draw before the last day for entries?** Yes, after a warning. The draw ends the entries.
-- **May a warden lead a party?** Yes. They can't steer the order, but they see what others have asked for, and they set the bunks.
-- **May a waiting leader see which of their nights are full?** No. A leader who asked for whole huts could read other parties' dates and routes from that. If you count a hut's bookings as public, it could be shown.
-- **May a waiting leader see how many wait ahead?** Yes. It shows no dates or huts, but two leaders who compare notes can tell that a party ahead took up some of the bunks that one of them declined.
+Each says what the app does today.
+- **Should several huts be closed as one change?** They're closed one at a time, each with its own offer. So if a storm shuts two, closing the first can give a party a trip at the second, which closing that one then takes back. Its leader gets both emails.
+- **Should a party that lost its trip to a closure get it back when that's lifted?** Only if it's still waiting, and the trip still fits at its turn. So a closure that's made by mistake can't always be undone.
 
 ## Rules that always hold
 ### Who may see and do what
 - A **visitor** can only join, sign in or reset a password.
 - A **leader** is anyone with an account. They see the published seasons, their huts and the huts' closures. They enter, change and withdraw their own party, and see and decline their own trip.
-- A leader never sees another party or its trips. They learn only how many parties there are, and their own place and result. While they wait, they also learn how many ahead of them are on the waiting list, counting those whose trips have all begun.
+- A leader never sees another party or its trips. They learn only how many parties there are, and their own place and result. While they wait, they also learn how many ahead of them are on the waiting list, counting those whose trips have all begun. They aren't told which nights are full.
 - A **warden** also sets up seasons and huts, closes huts, draws the order, and sees every party. Before the draw they can remove an entry, such as a duplicate. Afterward they can only remove a party whose leader is disabled. They can't change an entry.
+- Wardens are trusted. They may lead a party, set the bunks after seeing the entries, and draw before the last day for entries after a warning. The draw ends the entries.
 - An **admin** is a warden who also gives out roles.
 
 ### The lottery
@@ -23,7 +20,8 @@ The brief doesn't settle these. Each says what the app does today.
 - A season's order is drawn once. It never changes, and a drawn season is never deleted.
 - Every party that entered has exactly one place in the order, and entries don't change after the draw.
 - In that order, each party gets the best of its trips that still fits.
-- Bunks that come free are offered to the waiting parties in that same order.
+- However bunks come free, they're offered to the waiting parties in that same order. Nobody moves up from a fallback.
+- A decline is final. The party leaves that season's lottery, and doesn't wait for its other trips.
 - No party is awarded a closed night, or keeps one in a trip that hadn't begun when the hut was closed.
 - A party loses its trip only by its leader's decline, a closure on that trip, or removal while its leader is disabled. It never keeps part of one. It keeps its place on the waiting list until its leader gives it up, or it's removed in that same way.
 - No two seasons share a night, and every entered trip lies within its own season. So a second season can't give out the same bunks again.
@@ -48,6 +46,7 @@ The brief doesn't settle these. Each says what the app does today.
 - No trip with a closed night is newly entered. One that's entered already stays, even if its leader changes the rest of the entry, and its screens say that it's closed.
 - Closing takes back every held trip that has a closed night and starts tomorrow or later. Those parties wait again in their own places, and then the free bunks are offered. Each of their leaders gets one email, which says that a hut has closed and whether they now have another trip. If one comes free before that email has gone, the one that replaces it tells them both things.
 - A trip that has begun is left alone, and its leader gets no email.
+- A party that's waiting again counts toward how many wait ahead of others. So a leader can see that count rise when a hut closes, though not whose trip it was.
 - Before confirming, the warden sees who will lose a trip, and who is already walking toward one of those nights, counting tonight. If that changes before it's saved, they have to confirm again.
 - Lifting a closure offers its bunks as adding bunks does, and several can be lifted as one change. A party that it moved to another trip stays there.
 

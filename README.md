@@ -1,6 +1,8 @@
 # Hut to Hut
 
-A lottery for scarce mountain bunks that awards whole walking trips. Wardens set up a season's huts, and each party's leader ranks a few trips. The order is drawn once, and each party gets its best trip that still fits. Declined bunks go to the waiting parties in that same order, who are told by email. Wardens also get a chart of each hut's nights, and guest lists to print.
+A lottery for scarce mountain bunks that awards whole walking trips. Wardens set up a season's huts, and each party's leader ranks a few trips. The order is drawn once, and each party gets its best trip that still fits. Declined bunks go to the waiting parties in that same order, who are told by email. Wardens can close a hut for some nights, and remove a party whose leader is disabled. They also get a chart of each hut's nights, and guest lists to print.
+
+The wardens' list marks entries that come from one mailbox, such as ann@ and ann+1@example.com. One person's separate mailboxes can't be detected.
 
     ADMIN_EMAIL=you@example.com ADMIN_PASSWORD=a-long-password stet run --watch
 
@@ -13,16 +15,19 @@ NOTES.md has all the rules, and the open questions.
 
 **Proved of every change that the server can make,** and checked again before each is saved:
 - No change gives a hut more guests than bunks on any night. Bunks are counted season by season, but no two seasons share a night, and every entered trip lies within its own.
-- Going down the order, each waiting party gets the best of its trips that hasn't begun and has room for all its members on every night. So no change leaves a party waiting beside free bunks, and nobody in a new draw has declined or left. This rule isn't given the time zone, so it only knows the date to within a day. It judges each change by itself, with the bunks that the huts have then.
+- Going down the order, each waiting party gets the best of its trips that hasn't begun, has no closed night and has room for all its members on every night. So no change leaves a party waiting beside free bunks, and nobody in a new draw is out. It judges each change by itself, with the bunks that the huts have then.
+- Closing a night takes back each trip that has it and hasn't begun, and that party then waits in its own place. This rule and the one above aren't given the time zone, so they only know the date to within a day.
+- No trip with a closed night is newly entered.
 - Only a warden draws an order, and once it's drawn, it's never changed or deleted.
-- Nobody loses a trip or a place on the waiting list, unless their own leader gives it up.
-- Only its leader changes a party, though a warden can remove it. Neither happens after the draw.
-- Only a warden changes a season or its huts.
+- Nobody loses a trip or a place on the waiting list, unless their own leader gives it up, the change closes one of that trip's nights, or a warden removes the party while its leader is disabled. Giving up and being removed are final.
+- Only its leader changes an entry, though a warden can delete it. Neither happens after the draw.
+- Only a warden changes a season, its huts or their closures.
 
-**Proved of the draw, a decline and a change to a hut,** but not of a mutation that's added later:
-- Each goes by the exact date in the server's time zone, and only awards trips that start after it.
+**Proved of the draw, a decline, a removal after the draw, editing a hut, changing several huts' bunks, closing and lifting,** but not of a mutation that's added later:
+- Each goes by the exact date in the server's time zone, and only awards trips that start after it. A closure takes back just the trips that start after it, and a party is only removed while its leader could have given up.
+- Several huts' bunks, or several lifted closures, get one offer between them.
 - The draw sorts the parties by a hash of fresh random bytes and each leader's id, and by nothing that they entered.
-- The draw queues one letter for each leader, which says whether they won. The other two queue one for each party that got a trip, and no others.
+- The draw queues one letter for each leader, which says whether they won. The rest queue one for each party that got a trip, lost one to a closure or was removed, and no others. After a closure, it says whether the party has another trip.
 - In a published season, a leader who gives up in time isn't refused, unless their screen is out of date. Their party is then out.
 
 **Proved of what a leader is told,** by the calls that src/privacy.stet lists:
@@ -33,9 +38,9 @@ NOTES.md has all the rules, and the open questions.
 
 The proofs assume that Stet's store works as documented, and don't cover rows that another release saved. A new release tests those as it starts, against the first rule above and the one on places below.
 
-**Checked at run time:** before a draw is saved, that every party that entered has exactly one place in it. The shuffle is proved to lose and repeat nobody, but not that it's handed every entry. Each draw, decline and change to a hut also checks that the local date is within a day of UTC's.
+**Checked at run time:** before a draw is saved, that every party that entered has exactly one place in it. The shuffle is proved to lose and repeat nobody, but not that it's handed every entry. Each change that can award a trip also checks that the local date is within a day of UTC's.
 
-**Only tested:** that leaders are refused the wardens' calls, that the calls outside src/privacy.stet give nothing away, that a valid entry, draw or change to a hut is accepted, that the orders come up evenly, that a late entry or decline is refused, that letters are delivered, that a newer one replaces one that's unsent, that a removed party gets one, the other rules in NOTES.md, and all that the page shows. Generated seasons are also played on the server, against a plain model and through trouble with the mail. Parties and draws are private rows, and the compiler checks which functions can open them.
+**Only tested:** that leaders are refused the wardens' calls, that the calls outside src/privacy.stet give nothing away, that a valid entry, draw, removal, closure or change to a hut is accepted, that a closure lies within its season, whom a warden is shown before closing, which entries are marked, that the orders come up evenly, that a late entry or decline is refused, that letters are delivered, that a newer one replaces one that's unsent and keeps its news of a closure, that an entry that's removed before the draw gets one, the other rules in NOTES.md, and all that the page shows. Generated seasons are also played on the server, against a plain model and through trouble with the mail. Parties and draws are private rows, and the compiler checks which functions can open them.
 
 Two letters that are on their way at the same moment can still arrive in either order.
 
@@ -44,12 +49,12 @@ Two letters that are on their way at the same moment can still arrive in either 
 - src/state.stet has the saved data and its rules, and src/access.stet says who may see what. The files that src/routes.stet lists export what the page calls.
 - src/fairness.stet says what a fair change to a draw is, and src/privacy.stet proves what a leader can't tell.
 - site/src/ is the page, and share/ has the types that both sides use.
-- The .tests files are the tests. Run `stet accept` after changing a saved type.
+- The .tests files are the tests. src/staged.tests lets a scene choose the drawn order. Run `stet accept` after changing a saved type.
 
-The page uses Stet's look, data_table, sortable, dialog, toasts, drafts and icons. It leaves out tabs, since each of a season's sections has an address and so is a link. It leaves out combobox's MultiSelect, since a route is in order and can repeat a hut.
+The page uses Stet's look, data_table, sortable, dialog, toasts, drafts and icons. It leaves out tabs, since each of a season's sections has an address and so is a link. It leaves out combobox's MultiSelect, since a route is in order and can repeat a hut, and the closures to lift are a few checkboxes.
 
 ## Putting it online
-A season has been tried with 10,000 parties of the largest kind. Its draw, a decline and a change to a hut each took under a second, during which other changes wait.
+A season has been tried with 10,000 parties of the largest kind. Its draw, a decline, a removal and a change to the bunks each took up to a second, and closing or reopening a hut 1.3 s. Other changes wait meanwhile.
 
 Stet's pages are experimental, and `stet doc KNOWN.pages` lists their known bugs.
 

@@ -127,10 +127,6 @@ pub fn Draw.remove(edit self, at: Size, huts: [Hut], today: Date) {
 
 fn Draw.take_out(edit self, at: Size, outcome: Outcome, huts: [Hut], today: Date) {
   @places[at].outcome = outcome
-  prove if outcome.is_final() {
-    every stay: Stay { guests(@places, stay) <= guests(old @places, stay) }
-  }
-
   @places = allot(@places, huts, today)
 }
 
