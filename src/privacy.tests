@@ -3,9 +3,9 @@
 import calls { Edit, Seen }
 import server/scenarios { TestClient, anonymous, checkpoint }
 import server/two_worlds
-import ../share/hiking { Bunks, Outcome, Party }
+import ../share/hiking { Bunks, Outcome, Party, bunks_by_hut }
 import ./account { joined, mailed_code, signed_in }
-import ./fixtures { july, lake, party_of, pass, ridge, trip_on }
+import ./fixtures { july, lake, party_of, pass, ridge, three_huts, trip_on }
 import ./huts { resize }
 import ./lottery { draw_as_it_stands, summer_terms }
 import ./main { play }
@@ -25,6 +25,8 @@ pub fn pry(outsiders: [TestClient], season_id: Str) {
     }
 
     _ = outsider.post_call(Server.lottery.draw(season_id, summer_terms()))
+    bunks = bunks_by_hut(three_huts())
+    _ = outsider.post_call(Server.huts.set_bunks(season_id, Edit.of(bunks, bunks)))
   }
 
   // A new password signs its owner out, so this is for an account that nothing else uses.
