@@ -54,7 +54,7 @@ Two letters that are on their way at the same moment can still arrive in either 
 The page uses Stet's look, data_table, sortable, dialog, toasts, drafts and icons. It leaves out tabs, since each of a season's sections has an address and so is a link. It leaves out combobox's MultiSelect, since a route is in order and can repeat a hut, and the closures to lift are a few checkboxes.
 
 ## Putting it online
-A season has been tried with 10,000 parties of the largest kind. Its draw, a decline, a removal and a change to the bunks each took up to a second, and closing or reopening a hut 1.3 s. Other changes wait meanwhile.
+A season has been tried with 10,000 parties of the largest kind. Its draw, a decline, a removal and a change to the bunks each took up to a second, and closing or reopening huts up to 1.5 s. Other changes wait meanwhile.
 
 Stet's pages are experimental, and `stet doc KNOWN.pages` lists their known bugs.
 
