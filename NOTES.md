@@ -2,29 +2,31 @@
 
 ## Open questions
 Each says what the app does today.
-- **Should several huts be closed as one change?** They're closed one at a time, each with its own offer. So if a storm shuts two, closing the first can give a party a trip at the second, which closing that one then takes back. Its leader gets both emails.
-- **Should a party that lost its trip to a closure get it back when that's lifted?** Only if it's still waiting, and the trip still fits at its turn. So a closure that's made by mistake can't always be undone.
+- **Should a leader whose entry a warden removed before the draw be able to enter late?** They can, since they have no party in the season. The wardens' list checks their mailbox again, and disabling the account keeps them out.
+- **Should there be a limit on how often a leader changes trips?** There's none, as the ticket asks. So a patient leader can try many trips, and in a very large season each try holds up other changes (README.md has the times).
 
 ## Rules that always hold
 ### Who may see and do what
 - A **visitor** can only join, sign in or reset a password.
 - A **leader** is anyone with an account. They see the published seasons, their huts and the huts' closures. They enter, change and withdraw their own party, and see and decline their own trip.
-- A leader never sees another party or its trips. They learn only how many parties there are, and their own place and result. While they wait, they also learn how many ahead of them are on the waiting list, counting those whose trips have all begun. They aren't told which nights are full.
-- A **warden** also sets up seasons and huts, closes huts, draws the order, and sees every party. Before the draw they can remove an entry, such as a duplicate. Afterward they can only remove a party whose leader is disabled. They can't change an entry.
-- Wardens are trusted. They may lead a party, set the bunks after seeing the entries, and draw before the last day for entries after a warning. The draw ends the entries.
+- A leader never sees another party or its trips. They learn only how many parties there are, and their own place and result. While they wait, they also learn how many ahead of them are on the waiting list, counting those whose trips have all begun. They aren't told which nights are full. Changing trips or entering late tells them nothing more, though their result shows whether the trips that they tried fitted.
+- A **warden** also sets up seasons and huts, closes huts, draws the order, opens and shuts late entries, and sees every party. Before the draw they can remove an entry, such as a duplicate. Afterward they can only remove a party whose leader is disabled. They can't change an entry.
+- Wardens are trusted. They may lead a party, set the bunks after seeing the entries, and draw before the last day for entries after a warning. The draw ends the entries, apart from late ones.
 - An **admin** is a warden who also gives out roles.
 
 ### The lottery
-- A party gets every night of one of its trips for all its members, or nothing.
+- A party gets every night of one of its trips, from one date in that trip's range, for all its members, or nothing.
 - No hut has more guests than bunks on any night.
-- A season's order is drawn once. It never changes, and a drawn season is never deleted.
-- Every party that entered has exactly one place in the order, and entries don't change after the draw.
-- In that order, each party gets the best of its trips that still fits.
-- However bunks come free, they're offered to the waiting parties in that same order. Nobody moves up from a fallback.
+- A season's order is drawn once. No party's place ever changes, a late party is behind all who entered before it, and a drawn season is never deleted.
+- Every party that entered has exactly one place in the order, and its name and size don't change after the draw. Nor do its trips, unless its own leader changes them while it's waiting.
+- In that order, each party gets the best of its trips that still fits on any of its start dates, on the earliest that fits.
+- However bunks come free, they're offered to the waiting parties in that same order. Nobody moves up from a fallback, or to an earlier date.
+- Changing trips or entering late takes nothing from another party.
+- Lifting a closure gives no trip back out of turn. A party that lost one only gets it again if it's still waiting, and the trip still fits at its turn. So a closure that's made by mistake can't always be undone.
 - A decline is final. The party leaves that season's lottery, and doesn't wait for its other trips.
 - No party is awarded a closed night, or keeps one in a trip that hadn't begun when the hut was closed.
 - A party loses its trip only by its leader's decline, a closure on that trip, or removal while its leader is disabled. It never keeps part of one. It keeps its place on the waiting list until its leader gives it up, or it's removed in that same way.
-- No two seasons share a night, and every entered trip lies within its own season. So a second season can't give out the same bunks again.
+- No two seasons share a night, and every entered trip lies within its own season, from each of its start dates. So a second season can't give out the same bunks again.
 
 ## Other rules
 - A leader has one party in a season, of up to 99 people. It ranks up to 5 different trips, each of up to 30 nights within the season. A trip may stay at a hut twice.
@@ -32,23 +34,41 @@ Each says what the app does today.
 - An unsaved entry is kept on the leader's device, for their account alone, until they save or cancel it. A trip is part of it once they've pressed Keep trip.
 - Entries are taken through their last day, which comes before the season's first night. An entry can be withdrawn until the draw.
 - "Today" is the date in the server's time zone.
-- A trip is only awarded if it starts tomorrow or later. It can be declined through the day that it starts.
+- A trip is only awarded from tomorrow or later. It can be declined through its awarded start date.
 - A waiting party that doesn't fit is passed over and keeps its place, so a smaller one behind it may get a trip first.
 - A season has up to 366 nights and 100 huts, and a hut has from 1 to 999 bunks. A new season starts with the huts of the latest one, but not their closures.
 - Only wardens see a season until it's published, which takes at least one hut. The draw takes at least one party.
 - A season that has entries can't be deleted, a hut that an entry names can't be removed, and a season's dates can't leave out an entered trip.
 - After the draw, a season's dates and its list of huts are fixed, but a hut can still be edited, and its guests aren't told of a new name. Added bunks go to the waiting parties, and bunks that are in use can't be taken away.
 - A warden can save several huts' bunks as one change, with one offer afterward. If any number is refused, nothing is saved.
-- A leader gets an email with their result at the draw, when a trip comes free for them, and if a warden removes their entry. If it can't be sent, it's tried about every ten minutes until it goes, or until newer news of that season replaces it. A disabled account's emails are dropped, which is how to stop trying a dead address.
+- A leader gets an email with their result at the draw, when a trip comes free for them, and if a warden removes their entry. Each that awards a trip names the season, the start date and the huts. If it can't be sent, it's tried about every ten minutes until it goes, or until newer news of that season replaces it. A disabled account's emails are dropped, which is how to stop trying a dead address.
+
+### Flexible dates
+- A trip has from 1 to 31 consecutive start dates. Those before tomorrow, and those that would give it a closed night, are skipped.
+- A new trip needs one start that wouldn't be skipped. One that's entered already may stay while its leader changes the rest, and changing its range makes it a new one.
+- Two of a party's trips may overlap, but can't have both the same huts and the same range.
+- Declines, removals, closures, charts and guest lists go by the awarded date. Before the draw, the chart and its lists count each first choice on its first date, even if that's closed.
+- Leaders and wardens see the range, and the awarded date. A party is shown as waiting until the last start of all its trips has come.
+
+### New trips while waiting
+- A waiting party's leader can change its trips as often as they like, even if they have all passed, and whether or not late entries are open. The rules for entering trips apply.
+- If one fits, it's awarded at once, with an email. Otherwise there's no email.
+- A party that holds a trip, has given up or was removed can't change its trips. So if a trip comes free while its leader is editing, the save is refused and the party keeps that trip.
+
+### Late entries
+- They start shut. After the draw, a warden can open and shut them any number of times, and nobody is emailed about that.
+- While they're open, a leader with no party in the season can enter, after being told that they join the back. One whose party declined, stopped waiting or was removed after the draw still has a party.
+- A late party takes the next place, gets a trip at once or waits, and is emailed either way. From then on it's like any other, so it can't be withdrawn. The wardens' list marks it as late.
 
 ### Closures
-- A warden can close a hut from one night through another, within the season, before or after the draw, and can lift a closure. A hut may have several, and a night is closed while any of them covers it. Changing the season's dates leaves them as they are.
-- No trip with a closed night is newly entered. One that's entered already stays, even if its leader changes the rest of the entry, and its screens say that it's closed.
-- Closing takes back every held trip that has a closed night and starts tomorrow or later. Those parties wait again in their own places, and then the free bunks are offered. Each of their leaders gets one email, which says that a hut has closed and whether they now have another trip. If one comes free before that email has gone, the one that replaces it tells them both things.
+- A warden can close one or several huts from one night through another, within the season, before or after the draw, and can lift a closure. Several huts are closed as one change, with one offer afterward. A hut may have several, and a night is closed while any of them covers it. Changing the season's dates leaves them as they are.
+- An entered trip's screens say if a closure rules out some or all of its start dates.
+- The wardens' chart marks each closed night, and lists it even if it has no guests.
+- Closing takes back every held trip that has a closed night and starts tomorrow or later. Those parties wait again in their own places, and then the free bunks are offered, so one may get another date in the same range. Each of their leaders gets one email, which says that a hut has closed and whether they now have another trip. If one comes free before that email has gone, the one that replaces it tells them both things.
 - A trip that has begun is left alone, and its leader gets no email.
 - A party that's waiting again counts toward how many wait ahead of others. So a leader can see that count rise when a hut closes, though not whose trip it was.
 - Before confirming, the warden sees who will lose a trip, and who is already walking toward one of those nights, counting tonight. If that changes before it's saved, they have to confirm again.
-- Lifting a closure offers its bunks as adding bunks does, and several can be lifted as one change. A party that it moved to another trip stays there.
+- Lifting a closure offers its bunks as adding bunks does, and several can be lifted as one change. A party that it moved to another trip or date stays there.
 
 ### Disabled leaders
 - A disabled leader's party stays in and may still win, and the wardens' list marks it.
