@@ -1,4 +1,4 @@
-// How a warden closes a hut for some nights, and opens it again.
+// How a warden closes huts for some nights, and opens them again.
 import calls { Seen }
 import time { Date }
 import server/backend { Now, ServerZone, Staff, Tx }
@@ -19,20 +19,21 @@ export query impact(
   now: Now,
   zone: ServerZone,
   season_id: Text,
-  hut_id: Int,
+  hut_ids: List<Int>,
   closure: Closure,
 ) -> Impact {
-  impact_on(db, warden, season_id, hut_id, closure, zone.to_local(now).date)
+  impact_on(db, warden, season_id, hut_ids, closure, zone.to_local(now).date)
 }
 
-// `seen` keeps the warden from taking a trip from a party that they weren't shown.
+// If each hut were closed by itself, closing the first could award a trip that closing the next
+// takes back. `seen` keeps the warden from taking a trip from a party that they weren't shown.
 export mutation close(
   warden: Staff,
   edit db: State,
   edit tx: Tx,
   zone: ServerZone,
   season_id: Text,
-  hut_id: Int,
+  hut_ids: List<Int>,
   closure: Closure,
   seen: Seen<Impact>,
 ) {
@@ -43,12 +44,14 @@ export mutation close(
   claim if succeeds { letters.has_told_changes(old db, db, season_id) }
 
   claim if succeeds {
-    any hut in db.huts_in(season_id) { hut.id == hut_id and hut.closures.has(closure) }
+    every id in hut_ids {
+      any hut in db.huts_in(season_id) { hut.id == id and hut.closures.has(closure) }
+    }
   }
 
-  closed = with_closure(access.managed_season(db, warden, season_id), hut_id, closure)
+  closed = with_closure(access.managed_season(db, warden, season_id), hut_ids, closure)
   seen.check_unchanged(
-    impact_on(db, warden, season_id, hut_id, closure, zone.to_local(tx.now).date),
+    impact_on(db, warden, season_id, hut_ids, closure, zone.to_local(tx.now).date),
     message: "The parties that this affects have changed. Have another look first.",
   )
   save_huts(edit db, edit tx, warden, zone, season_id, closed)
@@ -88,11 +91,15 @@ export mutation lift(
   save_huts(edit db, edit tx, warden, zone, season_id, opened)
 }
 
-fn with_closure(season: Season, hut_id: Int, closure: Closure) -> List<Hut> {
+fn with_closure(season: Season, hut_ids: [Int], closure: Closure) -> List<Hut> {
   if closure_problem(closure, season.schedule) is some(problem) { fail calls.invalid(problem) }
-  at = position_of(season, hut_id)
+  if hut_ids.is_empty() { fail calls.invalid("Pick at least one hut.") }
   var closed = copy season.huts
-  if not closed[at].closures.has(closure) { closed[at].closures.push(closure) }
+  for id in hut_ids {
+    at = position_of(season, id)
+    if not closed[at].closures.has(closure) { closed[at].closures.push(closure) }
+  }
+
   closed
 }
 
@@ -100,27 +107,27 @@ fn impact_on(
   db: State,
   warden: Staff,
   season_id: Str,
-  hut_id: Int,
+  hut_ids: [Int],
   closure: Closure,
   today: Date,
 ) -> Impact {
   season = access.managed_season(db, warden, season_id)
-  closed = with_closure(season, hut_id, closure)
+  closed = with_closure(season, hut_ids, closure)
   draw = access.whole_draw(db, warden, season_id) else return Impact {}
   var found = Impact {}
   for at, place in draw.places {
     if place.loses_its_trip(season.huts, closed, today) { found.losing.push(at + 1) }
-    if is_walking_toward(place, hut_id, closure, today) { found.walking.push(at + 1) }
+    if is_walking_toward(place, hut_ids, closure, today) { found.walking.push(at + 1) }
   }
 
   found
 }
 
 // Tonight still lies ahead, but a party that has passed the hut isn't affected.
-fn is_walking_toward(place: Place, hut_id: Int, closure: Closure, today: Date) -> Bool {
+fn is_walking_toward(place: Place, hut_ids: [Int], closure: Closure, today: Date) -> Bool {
   trip = place.held_trip() else return false
   trip.start <= today and any at in 0..trip.huts.size {
     stay = trip.stay(at)
-    stay.hut_id == hut_id and closure.has_night(stay.night) and today.day_number() <= stay.night
+    hut_ids.has(stay.hut_id) and closure.has_night(stay.night) and today.day_number() <= stay.night
   }
 }

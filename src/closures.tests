@@ -9,11 +9,11 @@ import ./main { play_staged }
 import ../share/hiking { Party }
 import ./parties { enter }
 import ./seasons
-import ./staged { hut_a, hut_b, july_with, p_trips, usual_draw }
+import ./staged { July, hut_a, hut_b, july_with, p_trips, usual_draw }
 
-pub fn close_hut(warden: TestClient, season_id: Str, hut_id: Int, closure: Closure) -> Impact {
-  shown = warden.send(Server.closures.impact(season_id, hut_id, closure))
-  warden.send(Server.closures.close(season_id, hut_id, closure, Seen.of(shown)))
+pub fn close_huts(warden: TestClient, season_id: Str, hut_ids: [Int], closure: Closure) -> Impact {
+  shown = warden.send(Server.closures.impact(season_id, hut_ids, closure))
+  warden.send(Server.closures.close(season_id, hut_ids, closure, Seen.of(shown)))
   shown
 }
 
@@ -74,7 +74,7 @@ test "a party is walking toward tonight's hut, but not toward last night's" with
 test "a hut can be closed before the draw, by a warden, for nights of the season" with scenarios {
   play_staged(() => {
     season = july_with([("p", p_trips())])
-    try_closing = Server.closures.close(season.id, hut_b, closed(11, 11), Seen.of(Impact {}))
+    try_closing = Server.closures.close(season.id, [hut_b], closed(11, 11), Seen.of(Impact {}))
     expect signed_in("p").send(try_closing) fails e and e.kind is :forbidden
     outside = "Not all of those nights are in the season."
     for (closure, reason) in [
@@ -82,7 +82,7 @@ test "a hut can be closed before the draw, by a warden, for nights of the season
       (Closure { first_night: july(11), last_night: date("2027-08-01") }, outside),
       (Closure { first_night: date("2027-06-30"), last_night: july(1) }, outside),
     ] {
-      closing = Server.closures.close(season.id, hut_b, closure, Seen.of(Impact {}))
+      closing = Server.closures.close(season.id, [hut_b], closure, Seen.of(Impact {}))
       expect season.warden.send(closing) fails e and e.message == reason
     }
 
@@ -126,9 +126,9 @@ test "a night stays closed until each closure on it is lifted" with scenarios {
 test "a warden can't take a trip from a party that they weren't shown" with scenarios {
   play_staged(() => {
     season = usual_draw()
-    shown = season.warden.send(Server.closures.impact(season.id, hut_b, closed(11, 11)))
+    shown = season.warden.send(Server.closures.impact(season.id, [hut_b], closed(11, 11)))
     season.give_up("p")
-    closing = Server.closures.close(season.id, hut_b, closed(11, 11), Seen.of(shown))
+    closing = Server.closures.close(season.id, [hut_b], closed(11, 11), Seen.of(shown))
     expect season.warden.send(closing) fails e and e.message.contains("Have another look")
     expect season.outcomes() == [:declined(0), :awarded(0), :awarded(0)]
   })
@@ -163,7 +163,75 @@ test "a new season has the latest one's huts, but not its closures" with scenari
   })
 }
 
+// If A were closed by itself, P would get B for July 10, and Q would take July 20 ahead of it.
+fn before_the_storm() -> July {
+  season = july_with([
+    ("p", [trip_on(10, [hut_a]), trip_on(10, [hut_b]), trip_on(20, [hut_a])]),
+    ("q", [trip_on(11, [hut_a]), trip_on(20, [hut_a])]),
+  ])
+  season.draw()
+  expect season.outcomes() == [:awarded(0), :awarded(0)]
+  season
+}
+
+test "huts that are closed together get one offer, and each leader one letter" with scenarios {
+  play_staged(() => {
+    (season, since) = (before_the_storm(), checkpoint())
+    expect close_huts(season.warden, season.id, [hut_a, hut_b], closed(10, 11))
+      == Impact { losing: [1, 2] }
+    expect season.outcomes() == [:awarded(2), :waiting]
+    expect season.news(since) == [[:rerouted], [:displaced]]
+  })
+}
+
+test "nothing is closed unless the list of huts has some, and each is the season's" with scenarios {
+  play_staged(() => {
+    season = july_with([])
+    cases: List<(List<Int>, Text)> = [
+      ([], "Pick at least one hut."),
+      ([hut_a, 9], "That hut has been removed."),
+    ]
+    for (hut_ids, reason) in cases {
+      closing = Server.closures.close(season.id, hut_ids, closed(10, 11), Seen.of(Impact {}))
+      expect season.warden.send(closing) fails e and e.message == reason
+    }
+
+    _ = close_huts(season.warden, season.id, [hut_b, hut_b], closed(10, 11))
+    huts = season.warden.send(Server.seasons.get(season.id)).huts
+    expect huts.map(hut => hut.closures.size) == [0, 1]
+  })
+}
+
+test "lifting a closure doesn't give a trip back if its bunks have gone to another" with scenarios {
+  play_staged(() => {
+    season = july_with([("p", [trip_on(10, [hut_a, hut_b])]), ("q", [trip_on(10, [hut_a])])])
+    season.draw()
+    season.close(hut_b, 11, 11)
+    season.lift(hut_b, 11, 11)
+    expect season.outcomes() == [:waiting, :awarded(0)]
+  })
+}
+
 // ## Through the page
+
+test "a warden picks a second hut, is shown both parties, and closes the two"
+    with scenarios, test_tabs {
+  play_staged(() => {
+    season = before_the_storm()
+    tab = season.warden.open_tab("/seasons/{season.id}/manage")
+    tab.click("Close B")
+    tab.type("First closed night", "2027-07-10")
+    tab.type("Last closed night", "2027-07-11")
+    expect tab.is_visible("Nobody will lose a trip.")
+    tab.type("Huts to close", "A")
+    tab.click(css("[role=option]", text: "A"))
+    expect tab.texts(css(".losing strong")) == ["p", "q"]
+    tab.click("Close 2 huts")
+    expect season.outcomes() == [:awarded(2), :waiting]
+    expect tab.texts(css(".closure span"))
+      == ["Closed Jul 10 – Jul 11, 2027", "Closed Jul 10 – Jul 11, 2027"]
+  })
+}
 
 test "a warden sees who will lose a trip, closes the hut, and lifts the closure"
     with scenarios, test_tabs {

@@ -5,7 +5,7 @@ import sha256
 import server/scenarios { Checkpoint, TestClient, checkpoint, kill, start, wait }
 import ../share/hiking { HutDetails, Outcome, Ranking }
 import ./account { joined, signed_in }
-import ./closures { HutClosure, Impact, close_hut }
+import ./closures { HutClosure, Impact, close_huts }
 import ./people
 import ./results
 import ./fixtures { closed, july, party_of, summer, trip_on }
@@ -67,7 +67,7 @@ pub fn July.give_up(self, name: Str) {
 
 // Returns what the warden was shown first.
 pub fn July.close(self, hut_id: Int, first: Int, last: Int) -> ignorable Impact {
-  close_hut(@warden, @id, hut_id, closed(first, last))
+  close_huts(@warden, @id, [hut_id], closed(first, last))
 }
 
 pub fn July.lift(self, hut_id: Int, first: Int, last: Int) {

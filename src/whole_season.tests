@@ -4,7 +4,7 @@ import calls { Seen }
 import server/scenarios { TestClient, checkpoint, day, kill, start, wait }
 import ../share/hiking { Outcome, Party, Ranking, Route }
 import ./account { joined, signed_in }
-import ./closures { HutClosure, Impact, close_hut }
+import ./closures { HutClosure, Impact, close_huts }
 import ./fixtures { closed, party_of, trip_on }
 import ./huts { resize, resize_together }
 import ./letters { News, news_for }
@@ -33,7 +33,7 @@ type Step =
   | give_up(Turn)
   | resize(HutId, Capacity)
   | resize_both(Capacity, Capacity)
-  | close(Shutdown)
+  | close(Shutdown, is_both_huts: Bool)
   | lift_oldest(count: Few)
   | remove(Turn, is_disabled: Bool)
   | next_day
@@ -74,13 +74,16 @@ fn Shutdown.days_in(self, wish: Wish) -> List<Int> {
   )
 }
 
-fn Model.close(edit self, shutdown: Shutdown) -> Impact {
-  if not @shutdowns.has(shutdown) { @shutdowns.push(shutdown) }
+fn Model.close(edit self, shutdowns: [Shutdown]) -> Impact {
+  for shutdown in shutdowns {
+    if not @shutdowns.has(shutdown) { @shutdowns.push(shutdown) }
+  }
+
   var impact = Impact {}
   for turn in 0..@order.size {
     :awarded(choice) = copy @order[turn].outcome else continue
     wish = copy @order[turn].entrant.wishes[choice]
-    if not shutdown.days_in(wish).any(night => night >= @today) { continue }
+    if not shutdowns.flat_map(it => it.days_in(wish)).any(night => night >= @today) { continue }
     if wish.day > @today {
       impact.losing.push(turn + 1)
       @order[turn].outcome = :waiting
@@ -191,9 +194,10 @@ fn take_step(
       resize_together(warden, id, [a, b])
       model.bunks = [a, b]
     }
-    :close(shutdown) => {
-      impact = model.close(shutdown)
-      expect close_hut(warden, id, shutdown.hut, closed(shutdown.first, shutdown.last())) == impact
+    :close(shutdown, is_both_huts) => {
+      huts: List<Int> = if is_both_huts { [1, 2] } else { [shutdown.hut] }
+      impact = model.close(huts.map(hut => Shutdown { ..shutdown, hut: HutId(hut) }))
+      expect close_huts(warden, id, huts, closed(shutdown.first, shutdown.last())) == impact
       return impact.losing
     }
     :lift_oldest(most) => {

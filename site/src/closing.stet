@@ -1,6 +1,8 @@
-// Where a warden closes a hut, after seeing whom that affects, and lifts closures.
+// Where a warden closes huts, after seeing whom that affects, and lifts closures.
 import calls
+import text_search
 import time { Date }
+import widgets/combobox { MultiSelect, Option }
 import widgets/dialog { Dialog }
 import ../../share/hiking { Closure, Hut, closure_problem }
 import ../../src/closures { HutClosure, Impact }
@@ -9,39 +11,62 @@ import ../../src/seasons { SeasonInfo }
 import ./dates
 import ./trail { trip_summary }
 
-pub view ClosingDialog(season: SeasonInfo, hut: Hut, entries: List<Entry>, on.close) {
+// `first` starts out chosen.
+pub view ClosingDialog(season: SeasonInfo, first: Hut, entries: List<Entry>, on.close) {
+  var chosen: List<Option> = [option_for(first)]
+  var search = ""
   var first_night: Date? = none
   var last_night: Date? = none
+  live hut_ids = @chosen.filter_map(option => option.value.to_int())
+  live options =
+    season.huts.filter(hut => text_search.contains(hut.details.name, @search)).map(option_for)
 
-  <Dialog aria-label="Close a hut" on.close={on.close()}>
+  <Dialog aria-label="Close huts" on.close={on.close()}>
     <div class="stack">
-      <h2>"Close {hut.details.name}"</h2>
+      <h2>"Close huts"</h2>
+      if season.stage is :drawn {
+        <p class="alert">
+          "Pick all the huts that close on these nights. If you close one at a time, a party can be given a trip that the next closure takes back."
+        </p>
+      }
+      <div>
+        <label for="huts-to-close">"Huts to close"</label>
+        <MultiSelect
+          id="huts-to-close"
+          chosen={@chosen}
+          options={@options}
+          on.search={@search = value}
+          on.change={@chosen = value}
+        />
+      </div>
       <div class="field-pair">
         <NightField label="First closed night" season={season} night={edit @first_night}/>
         <NightField label="Last closed night" season={season} night={edit @last_night}/>
       </div>
-      if (@first_night, @last_night) is (some(first), some(last)) {
-        closure = Closure { first_night: first, last_night: last }
+      if not @hut_ids.is_empty() and (@first_night, @last_night) is (some(start), some(end)) {
+        closure = Closure { first_night: start, last_night: end }
         if closure_problem(closure, season.schedule) is some(problem) {
           <p class="alert warning" role="alert">{problem}</p>
           <Buttons on.cancel={on.close()}/>
         } else {
           <Preview
-            key={(first, last)}
+            key={(@hut_ids, start, end)}
             season={season}
-            hut_id={hut.id}
+            hut_ids={@hut_ids}
             closure={closure}
             entries={entries}
             on.close={on.close()}
           />
         }
       } else {
-        <p class="empty">"Pick the nights, to see whom this affects."</p>
+        <p class="empty">"Pick the huts and the nights, to see whom this affects."</p>
         <Buttons on.cancel={on.close()}/>
       }
     </div>
   </Dialog>
 }
+
+fn option_for(hut: Hut) -> Option { Option { value: "{hut.id}", label: hut.details.name } }
 
 view NightField(label: Str, season: SeasonInfo, edit night: Date?) {
   <label>
@@ -55,8 +80,14 @@ view NightField(label: Str, season: SeasonInfo, edit night: Date?) {
   </label>
 }
 
-view Preview(season: SeasonInfo, hut_id: Int, closure: Closure, entries: List<Entry>, on.close) {
-  live impact = Server.closures.impact(season.id, hut_id, closure)
+view Preview(
+  season: SeasonInfo,
+  hut_ids: List<Int>,
+  closure: Closure,
+  entries: List<Entry>,
+  on.close,
+) {
+  live impact = Server.closures.impact(season.id, hut_ids, closure)
 
   if @impact is some(impact) {
     if impact.losing.is_empty() {
@@ -80,8 +111,9 @@ view Preview(season: SeasonInfo, hut_id: Int, closure: Closure, entries: List<En
     if @impact is some(impact) {
       <CloseButton
         impact={impact}
+        hut_count={hut_ids.size}
         on.confirm={
-          await Server.closures.close(season.id, hut_id, closure, value)
+          await Server.closures.close(season.id, hut_ids, closure, value)
           await on.close()
         }
       />
@@ -116,10 +148,12 @@ view Parties(places: List<Int>, entries: List<Entry>, children: view(), ...div) 
   </div>
 }
 
-view CloseButton(impact: Impact, on.confirm: calls.Seen<Impact>) {
+view CloseButton(impact: Impact, hut_count: Int, on.confirm: calls.Seen<Impact>) {
   live decision = calls.deciding_on(impact)
 
-  <button class="danger" on.click={await on.confirm(@decision.seen)}>"Close hut"</button>
+  <button class="danger" on.click={await on.confirm(@decision.seen)}>
+    if hut_count == 1 { "Close hut" } else { "Close {hut_count} huts" }
+  </button>
 }
 
 // `first` starts out ticked.

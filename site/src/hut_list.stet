@@ -92,7 +92,7 @@ view HutRow(season: SeasonInfo, hut: Hut, entries: List<Entry>) {
       <HutEditor season={season} hut={hut} on.close={@is_editing = false}/>
     }
     if @is_closing {
-      <ClosingDialog season={season} hut={hut} entries={entries} on.close={@is_closing = false}/>
+      <ClosingDialog season={season} first={hut} entries={entries} on.close={@is_closing = false}/>
     }
   </li>
 }
