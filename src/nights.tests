@@ -2,10 +2,11 @@ import test_tabs { css }
 import server/scenarios
 import ./account { joined, signed_in }
 import ./fixtures { july, lake, party_of, pass, ridge, trip_on }
-import ./main { play }
+import ./main { play, play_staged }
 import ./parties { enter }
 import ./results { drawn_summer }
 import ./seasons { open_summer }
+import ./staged { hut_a, hut_b, usual_draw }
 
 test "before the draw, the chart adds up first choices" with scenarios, test_tabs {
   play(() => {
@@ -41,6 +42,30 @@ test "after the draw, the chart and the guest lists have just the trips that are
     tab.click("Close")
     tab.click("Lake on Mon, Jul 5: 3 of 10")
     expect tab.texts(css("dialog tbody td")) == ["Team {name}", name, "3", "Starts here", "Pass"]
+  })
+}
+
+test "the chart marks each closed night, with any guests who had set out"
+    with scenarios, test_tabs {
+  play_staged(() => {
+    var season = usual_draw()
+    season.go_to(10)
+    season.close(hut_b, 11, 12)
+    season.close(hut_a, 31, 31)
+    tab = season.warden.open_tab("/seasons/{season.id}/nights")
+    expect tab.texts(css("tbody td")).chunks(3).map(row => row.join(" | ")) == [
+      "Sat, Jul 10 | 2 / 2 | –",
+      "Sun, Jul 11 | – | Closed · 2 / 2",
+      "Mon, Jul 12 | – | Closed",
+      "Sat, Jul 31 | Closed | –",
+    ]
+
+    tab.click("B on Sun, Jul 11: 2 of 2, closed")
+    expect tab.texts(css("dialog tbody td"))[0] == "p"
+    tab.click("Close")
+    season.lift(hut_b, 11, 12)
+    tab.reload()
+    expect tab.texts(css(".closed")) == ["Closed"]
   })
 }
 

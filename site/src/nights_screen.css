@@ -14,3 +14,12 @@ button.fill:hover { outline: 2px solid var(--ring) }
 .vacant { background: none; color: var(--muted-foreground) }
 .full { --bar: var(--primary); color: var(--primary-foreground) }
 .over { --bar: var(--destructive-fill); color: var(--destructive-foreground) }
+
+.closed {
+  --bar: transparent;
+  background: var(--secondary);
+  box-shadow: inset 0 0 0 2px var(--waymark);
+  color: var(--foreground);
+  font-weight: 550;
+  white-space: nowrap;
+}

@@ -17,13 +17,17 @@ fn columns_for(huts: [Hut]) -> List<Column> {
     + huts.map(hut => column("{hut.id}", hut.details.name, has_data: false))
 }
 
+fn is_closed_on(date: Date, hut: Hut) -> Bool {
+  hut.closures.any(closure => closure.has_night(date.day_number()))
+}
+
 view NightsScreen(
   id: Text,
   edit all_nights: Bool = false,
 ) at "/seasons/{id}/nights" in SeasonLayout {
   live chart = await Server.nights.chart(id)
   live lines = @chart.nights
-    .filter(night => @all_nights or night.guests.sum() > 0)
+    .filter(night => @all_nights or night.guests.sum() > 0 or @chart.huts.any(hut => is_closed_on(night.date, hut)))
     .map(night => Line { night })
   live columns = columns_for(@chart.huts)
   live table = data_table.table(@lines, line => "{line.night.date}", @columns)
@@ -70,21 +74,27 @@ view NightsScreen(
   }
 }
 
-// A bar that's as long as the hut is full.
+// A bar that's as long as the hut is full. A closed night can still have guests who had already set
+// out, or before the draw, first choices.
 view Fill(hut: Hut, date: Date, guests: Int, on.open) {
   live bunks = hut.details.bunks
+  live is_closed = is_closed_on(date, hut)
 
-  if guests == 0 {
+  if guests == 0 and @is_closed {
+    <span class="fill closed">"Closed"</span>
+  } else if guests == 0 {
     <span class="fill vacant">"–"</span>
   } else {
     <button
       class="plain fill"
       class.full={guests == @bunks}
       class.over={guests > @bunks}
+      class.closed={@is_closed}
       style.background-size="{min(100, guests * 100 / @bunks)}%"
-      aria-label="{hut.details.name} on {dates.day(date)}: {guests} of {@bunks}"
+      aria-label="{hut.details.name} on {dates.day(date)}: {guests} of {@bunks}{if @is_closed { ", closed" } else { "" }}"
       on.click={on.open()}
     >
+      if @is_closed { "Closed · " }
       "{guests} / {@bunks}"
     </button>
   }
