@@ -5,6 +5,7 @@ import ./calendar { Name, Schedule }
 
 pub const max_trips = 5
 pub const max_trip_nights = 30
+pub const max_start_dates = 31
 
 pub type Bunks = Int where 1 <= it <= 999, "Enter from 1 to 999 bunks."
 pub type Altitude = Int where 0 <= it <= 9_000, "Enter from 0 to 9,000 meters."
@@ -62,8 +63,29 @@ pub fn bunks_in(huts: [Hut], id: Int) -> Int {
 // The id of the hut for each night, in order.
 pub type Route = List<Int> where 1 <= it.size <= max_trip_nights, "A trip has from 1 to 30 nights."
 
-// `start` is the date of the first night.
-pub data Trip { start: Date, huts: Route }
+// How many days after a trip's first start date another one comes.
+pub type Delay = Int where 0 <= it < max_start_dates, "A trip has from 1 to 31 start dates."
+
+// What a party asks for. Its first night can be on `start`, or up to `max_delay` days later.
+pub data Trip { start: Date, huts: Route, max_delay: Delay = 0 }
+
+// A trip from one of its start dates, which is what a party is awarded. `first_night` is a date's
+// `day_number`.
+pub data Walk { first_night: Int, huts: Route }
+
+pub fn Trip.walk(self, delay: Int) -> Walk {
+  Walk { first_night: @start.day_number() + delay, huts: @huts }
+}
+
+pub fn Trip.starts_after(self, today: Date) -> Bool {
+  today.day_number() < @start.day_number() + @max_delay
+}
+
+// The date of one of its nights, counting from 0. One that's being typed may run past the year
+// 9999.
+pub fn Walk.date(self, at: Int) -> Date? {
+  Date.from_day_number(try time.DayNumber.of(@first_night + at))
+}
 
 // One night at one hut. `night` is a date's `day_number`.
 pub data Stay { hut_id: Int, night: Int }
@@ -82,6 +104,19 @@ fn Stay.is_closed_in(self, huts: [Hut]) -> Bool {
   huts.any(hut => hut.id == @hut_id and hut.closures.any(closure => closure.has_night(@night)))
 }
 
+pub fn closures_at(huts: [Hut], hut_id: Int) -> List<Closure> {
+  claim every night: Int {
+    result.any(closure => closure.has_night(night)) == is_closed(huts, Stay { hut_id, night })
+  }
+
+  var found = List<Closure>()
+  for hut in huts {
+    if hut.id == hut_id { found.extend(hut.closures) }
+  }
+
+  found
+}
+
 // A quick test, which saves looking through every party's trip when only bunks have changed.
 pub fn adds_a_closure(earlier: [Hut], huts: [Hut]) -> Bool {
   claim if not result {
@@ -95,25 +130,28 @@ pub fn adds_a_closure(earlier: [Hut], huts: [Hut]) -> Bool {
   }))
 }
 
-// Where the trip spends one of its nights, counting from 0.
-pub fn Trip.stay(self, at: Int) -> Stay {
+// Where the walk spends one of its nights, counting from 0.
+pub fn Walk.stay(self, at: Int) -> Stay {
   require 0 <= at < @huts.size
 
-  Stay { hut_id: @huts[at], night: @start.day_number() + at }
+  Stay { hut_id: @huts[at], night: @first_night + at }
 }
 
 // The claims go by this, and the code by `stay`, so that a slip in either is caught.
-pub spec fn Trip.includes(self, stay: Stay) -> Bool {
-  first = @start.day_number()
-  first <= stay.night < first + @huts.size and @huts[stay.night - first] == stay.hut_id
+pub spec fn Walk.includes(self, stay: Stay) -> Bool {
+  @first_night <= stay.night < @first_night + @huts.size
+    and @huts[stay.night - @first_night] == stay.hut_id
 }
 
-// Finds the first of the trip's nights on which its hut is closed, counting from 0.
-pub fn Trip.closed_night(self, huts: [Hut]) -> Size? {
-  claim (result is none) == every stay: Stay {
+pub spec fn Walk.is_open(self, huts: [Hut]) -> Bool {
+  every stay: Stay {
     if @includes(stay) { not is_closed(huts, stay) }
   }
+}
 
+// Finds the first of the walk's nights on which its hut is closed, counting from 0.
+pub fn Walk.closed_night(self, huts: [Hut]) -> Size? {
+  claim (result is none) == @is_open(huts)
   claim if result is some(at) { at < @huts.size }
 
   for at in 0..@huts.size {
@@ -123,14 +161,14 @@ pub fn Trip.closed_night(self, huts: [Hut]) -> Size? {
   none
 }
 
-// Whether a change from the `earlier` huts has closed one of the trip's nights.
-pub spec fn Trip.is_hit(self, earlier: [Hut], huts: [Hut]) -> Bool {
+// Whether a change from the `earlier` huts has closed one of the walk's nights.
+pub spec fn Walk.is_hit(self, earlier: [Hut], huts: [Hut]) -> Bool {
   any stay: Stay {
     @includes(stay) and is_closed(huts, stay) and not is_closed(earlier, stay)
   }
 }
 
-pub fn Trip.has_newly_closed_night(self, earlier: [Hut], huts: [Hut]) -> Bool {
+pub fn Walk.has_newly_closed_night(self, earlier: [Hut], huts: [Hut]) -> Bool {
   claim result == @is_hit(earlier, huts)
 
   for at in 0..@huts.size {
@@ -142,10 +180,12 @@ pub fn Trip.has_newly_closed_night(self, earlier: [Hut], huts: [Hut]) -> Bool {
 
 pub fn Trip.is_within(self, schedule: Schedule) -> Bool {
   // Both the code and the rules call this, so only this claim would notice a mistake in it.
-  claim result == every at in 0..@huts.size { schedule.has_night(@start.day_number() + at) }
+  claim result == every delay in 0..=@max_delay {
+    every at in 0..@huts.size { schedule.has_night(@start.day_number() + delay + at) }
+  }
 
   schedule.first_night <= @start
-    and @start.day_number() + @huts.size - 1 <= schedule.last_night.day_number()
+    and @start.day_number() + @max_delay + @huts.size - 1 <= schedule.last_night.day_number()
 }
 
 pub type PartySize = Int where 1 <= it <= 99, "Enter from 1 to 99 people."
@@ -175,16 +215,42 @@ pub fn trip_problem(trip: Trip, size: Int, schedule: Schedule, huts: [Hut]) -> T
   none
 }
 
-// Where a party stands after the draw. `choice` is a position in its list of trips, `left` is for
-// one that gave up waiting, and `removed` for one that a warden took out.
-pub type Outcome = waiting | awarded(choice: Size) | declined(choice: Size) | left | removed
+// Says why the trip can't be newly entered, if each of its start dates would be skipped.
+pub fn start_problem(trip: Trip, huts: [Hut], today: Date) -> Text? {
+  claim (result is none) == any delay in 0..=trip.max_delay {
+    today.day_number() < trip.walk(delay).first_night and trip.walk(delay).is_open(huts)
+  }
 
-pub fn Outcome.is_among(self, trip_count: Int) -> Bool {
+  if not trip.starts_after(today) { return "It has to start tomorrow or later." }
+  for delay in 0..=trip.max_delay {
+    walk = trip.walk(delay)
+    if walk.first_night <= today.day_number() { continue }
+    at = walk.closed_night(huts) else return none
+    if trip.max_delay == 0 {
+      return "{hut_name(huts, trip.huts[at])} is closed on night {at + 1}."
+    }
+  }
+
+  "Each start date from tomorrow on gives it a closed night."
+}
+
+// Where a party stands after the draw. `choice` is a position in its list of trips, and `delay`
+// picks one of that trip's start dates. `left` is for one that gave up waiting, and `removed` for
+// one that a warden took out.
+pub type Outcome =
+  | waiting
+  | awarded(choice: Size, delay: Delay)
+  | declined(choice: Size, delay: Delay)
+  | left
+  | removed
+
+pub fn Outcome.is_among(self, trips: [Trip]) -> Bool {
   match self {
-    :awarded(choice) | :declined(choice) => choice < trip_count
+    :awarded(choice, delay) | :declined(choice, delay) =>
+      choice < trips.size and delay <= trips[choice].max_delay
     :waiting | :left | :removed => true
   }
 }
 
 // Whether the party is out of the lottery for good.
-pub fn Outcome.is_final(self) -> Bool { self is :declined(_) | :left | :removed }
+pub fn Outcome.is_final(self) -> Bool { self is :declined(_, _) | :left | :removed }

@@ -98,7 +98,7 @@ fn set_up_users(name: Str) -> Customer {
   ((clerk, _), (leaver, leaver_id)) =
     (invited("clerk-{name}", :warden), invited("left-{name}", :warden))
   won_season = win_a_trip(user, admin, name)
-  user.send(Server.results.give_up(won_season, Seen.of(Outcome.awarded(0))))
+  user.send(Server.results.give_up(won_season, Seen.of(Outcome.awarded(0, 0))))
   admin.send(Server.people.invite("new-{name}", "new-{name}@example.com", :leader))
   season_id = copy user.send(Server.seasons.list()).reversed()[0].id
   enter(user, season_id, party_of(2, [trip_on(5, [lake, pass]), trip_on(6, [lake])], name: name))

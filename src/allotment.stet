@@ -3,21 +3,50 @@
 part allotment_proofs
 
 import time { Date }
-import ../share/hiking { Hut, Outcome, Party, Stay, Trip, bunks_in, is_closed }
+import server/store
+import ../share/hiking { Hut, Outcome, Party, Stay, Trip, Walk, bunks_in, is_closed }
 import ./occupancy { Occupancy }
 
-// A party's place in the order. An award is only a position in the party's own list of trips, so
-// there's no way to write down part of a trip, or bunks for part of a party.
+// A party's place in the order. An award is only a position in the party's own list of trips, and
+// one in that trip's range. So there's no way to write down part of a trip, a date that wasn't
+// asked for, or bunks for part of a party.
 pub data Place { leader_id: Text, party: Party, outcome: Outcome = :waiting }
-  where outcome.is_among(party.trips.size)
+  where outcome.is_among(party.trips)
 
-pub fn Place.held_trip(self) -> Trip? {
-  if @outcome is :awarded(choice) { @party.trips[choice] } else { none }
+pub Place is store.Row {
+  version = 2
+
+  fn upgrade(take old: PlaceV1) -> Place {
+    Place { leader_id: old.leader_id, party: old.party, outcome: old.outcome.on_first_date() }
+  }
+}
+
+// This is how a place was saved while each trip had one start date.
+data PlaceV1 { leader_id: Text, party: Party, outcome: OutcomeV1 = :waiting }
+  where outcome.on_first_date().is_among(party.trips)
+
+pub PlaceV1 is store.Row
+
+type OutcomeV1 = waiting | awarded(choice: Size) | declined(choice: Size) | left | removed
+
+fn OutcomeV1.on_first_date(self) -> Outcome {
+  match self {
+    :waiting => :waiting
+    :awarded(choice) => :awarded(choice, 0)
+    :declined(choice) => :declined(choice, 0)
+    :left => :left
+    :removed => :removed
+  }
+}
+
+pub fn Place.held_walk(self) -> Walk? {
+  if @outcome is :awarded(choice, delay) { @party.trips[choice].walk(delay) } else { none }
 }
 
 // How many of the party's people sleep at that hut on that night.
 pub spec fn Place.guests_at(self, stay: Stay) -> Int {
-  if @outcome is :awarded(choice) and @party.trips[choice].includes(stay) { @party.size } else { 0 }
+  :awarded(choice, delay) = @outcome else return 0
+  if @party.trips[choice].walk(delay).includes(stay) { @party.size } else { 0 }
 }
 
 pub spec fn guests(places: [Place], stay: Stay) -> Int {
@@ -28,8 +57,24 @@ pub spec fn is_within_bunks(places: [Place], huts: [Hut]) -> Bool {
   every stay: Stay { guests(places, stay) <= bunks_in(huts, stay.hut_id) }
 }
 
-// Whether a party could still take this trip, beside the parties ahead of it and behind it.
+// Whether a party could still take this walk, beside the parties ahead of it and behind it.
 spec fn fits(
+  walk: Walk,
+  size: Int,
+  ahead: [Place],
+  behind: [Place],
+  huts: [Hut],
+  today: Date,
+) -> Bool {
+  today.day_number() < walk.first_night and every stay: Stay {
+    if walk.includes(stay) {
+      not is_closed(huts, stay)
+        and guests(ahead, stay) + guests(behind, stay) + size <= bunks_in(huts, stay.hut_id)
+    }
+  }
+}
+
+spec fn fits_on_no_date(
   trip: Trip,
   size: Int,
   ahead: [Place],
@@ -37,15 +82,11 @@ spec fn fits(
   huts: [Hut],
   today: Date,
 ) -> Bool {
-  today < trip.start and every stay: Stay {
-    if trip.includes(stay) {
-      not is_closed(huts, stay)
-        and guests(ahead, stay) + guests(behind, stay) + size <= bunks_in(huts, stay.hut_id)
-    }
-  }
+  every delay in 0..=trip.max_delay { not fits(trip.walk(delay), size, ahead, behind, huts, today) }
 }
 
-// Whether a waiting party got the best of its trips that fit, or still waits because none did.
+// Whether a waiting party got the best of its trips that fit, on the earliest date that did, or
+// still waits because none did.
 spec fn got_its_best(
   place: Place,
   ahead: [Place],
@@ -53,13 +94,16 @@ spec fn got_its_best(
   huts: [Hut],
   today: Date,
 ) -> Bool {
-  party = place.party
+  (trips, size) = (place.party.trips, place.party.size)
   match place.outcome {
-    :awarded(choice) => fits(party.trips[choice], party.size, ahead, behind, huts, today)
-      and every better in 0..choice {
-        not fits(party.trips[better], party.size, ahead, behind, huts, today)
+    :awarded(choice, delay) => fits(trips[choice].walk(delay), size, ahead, behind, huts, today)
+      and every sooner in 0..delay {
+        not fits(trips[choice].walk(sooner), size, ahead, behind, huts, today)
       }
-    :waiting => every trip in party.trips { not fits(trip, party.size, ahead, behind, huts, today) }
+      and every better in 0..choice {
+        fits_on_no_date(trips[better], size, ahead, behind, huts, today)
+      }
+    :waiting => every trip in trips { fits_on_no_date(trip, size, ahead, behind, huts, today) }
     else => false
   }
 }
@@ -69,7 +113,7 @@ pub spec fn is_kept(before: Place, after: Place) -> Bool {
   after.leader_id == before.leader_id
     and after.party == before.party
     and (after.outcome == before.outcome
-      or (before.outcome is :waiting and after.outcome is :awarded(_)))
+      or (before.outcome is :waiting and after.outcome is :awarded(_, _)))
 }
 
 // Whether, going down the order, each waiting party got its best trip that still fit, and nothing
@@ -85,16 +129,18 @@ pub spec fn is_served_in_order(before: [Place], after: [Place], huts: [Hut], tod
     }
 }
 
-// Whether each trip that a waiting party could still set out on has a night that's closed or has
+// Whether each walk that a waiting party could still set out on has a night that's closed or has
 // too few bunks.
 pub spec fn nobody_waits_needlessly(places: [Place], huts: [Hut], today: Date) -> Bool {
   every place in places {
     every trip in place.party.trips {
-      if place.outcome is :waiting and today < trip.start {
-        any stay: Stay {
-          trip.includes(stay)
-            and (is_closed(huts, stay)
-              or bunks_in(huts, stay.hut_id) - guests(places, stay) < place.party.size)
+      every delay in 0..=trip.max_delay {
+        if place.outcome is :waiting and today.day_number() < trip.walk(delay).first_night {
+          any stay: Stay {
+            trip.walk(delay).includes(stay)
+              and (is_closed(huts, stay)
+                or bunks_in(huts, stay.hut_id) - guests(places, stay) < place.party.size)
+          }
         }
       }
     }
@@ -104,15 +150,16 @@ pub spec fn nobody_waits_needlessly(places: [Place], huts: [Hut], today: Date) -
 // Whether a change from the `earlier` huts takes back the party's trip. One that has begun is left
 // alone.
 pub spec fn Place.is_shut_out(self, earlier: [Hut], huts: [Hut], today: Date) -> Bool {
-  @outcome is :awarded(choice)
-    and today < @party.trips[choice].start
-    and @party.trips[choice].is_hit(earlier, huts)
+  :awarded(choice, delay) = @outcome else return false
+  walk = @party.trips[choice].walk(delay)
+  today.day_number() < walk.first_night and walk.is_hit(earlier, huts)
 }
 
 pub fn Place.loses_its_trip(self, earlier: [Hut], huts: [Hut], today: Date) -> Bool {
   claim result == @is_shut_out(earlier, huts, today)
 
-  @held_trip() is some(trip) and today < trip.start and trip.has_newly_closed_night(earlier, huts)
+  walk = @held_walk() else return false
+  today.day_number() < walk.first_night and walk.has_newly_closed_night(earlier, huts)
 }
 
 pub fn occupancy_of(places: [Place]) -> Occupancy {
@@ -122,7 +169,7 @@ pub fn occupancy_of(places: [Place]) -> Occupancy {
   for done, place in places {
     invariant every stay: Stay { taken.at(stay) == guests(places[..done], stay) }
 
-    if place.held_trip() is some(trip) { taken.add(trip, place.party.size) }
+    if place.held_walk() is some(walk) { taken.add(walk, place.party.size) }
   }
 
   taken
@@ -152,9 +199,10 @@ pub fn allot(places: [Place], huts: [Hut], today: Date) -> List<Place> {
       }
     }
 
-    if place.outcome is :waiting and best_choice(place.party, taken, huts, today) is some(choice) {
-      taken.add(place.party.trips[choice], place.party.size)
-      served.push(Place { ..place, outcome: :awarded(choice) })
+    if place.outcome is :waiting
+        and best_outcome(place.party, taken, huts, today) is :awarded(choice, delay) {
+      taken.add(place.party.trips[choice].walk(delay), place.party.size)
+      served.push(Place { ..place, outcome: :awarded(choice, delay) })
     } else {
       served.push(place)
     }
@@ -175,10 +223,12 @@ pub fn follows_the_order(before: [Place], after: [Place], huts: [Hut], today: Da
   after == fair
 }
 
-fn best_choice(party: Party, taken: Occupancy, huts: [Hut], today: Date) -> Size? {
-  party.trips.find_where(trip => {
-    today < trip.start
-      and taken.has_room_for(trip, party.size, huts)
-      and trip.closed_night(huts) is none
-  })
+fn best_outcome(party: Party, taken: Occupancy, huts: [Hut], today: Date) -> Outcome {
+  for choice, trip in party.trips {
+    if taken.earliest_start(trip, party.size, huts, today) is some(delay) {
+      return :awarded(choice, delay)
+    }
+  }
+
+  :waiting
 }

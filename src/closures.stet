@@ -2,7 +2,7 @@
 import calls { Seen }
 import time { Date }
 import server/backend { Now, ServerZone, Staff, Tx }
-import ../share/hiking { Closure, Hut, Trip, closure_problem }
+import ../share/hiking { Closure, Hut, closure_problem }
 import ./access
 import ./allotment { Place }
 import ./huts { position_of, save_huts }
@@ -125,9 +125,9 @@ fn impact_on(
 
 // Tonight still lies ahead, but a party that has passed the hut isn't affected.
 fn is_walking_toward(place: Place, hut_ids: [Int], closure: Closure, today: Date) -> Bool {
-  trip = place.held_trip() else return false
-  trip.start <= today and any at in 0..trip.huts.size {
-    stay = trip.stay(at)
+  walk = place.held_walk() else return false
+  walk.first_night <= today.day_number() and any at in 0..walk.huts.size {
+    stay = walk.stay(at)
     hut_ids.has(stay.hut_id) and closure.has_night(stay.night) and today.day_number() <= stay.night
   }
 }

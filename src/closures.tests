@@ -26,11 +26,11 @@ test "a closure moves a party to its fallback, where it stays when the closure i
     expect season.news(before_closing) == [[:rerouted], [:promoted], []]
     kill()
     start([])
-    expect season.outcomes() == [:awarded(1), :awarded(0), :waiting]
+    expect season.outcomes() == [:awarded(1, 0), :awarded(0, 0), :waiting]
 
     before_lifting = checkpoint()
     season.lift(hut_b, 11, 12)
-    expect season.outcomes() == [:awarded(1), :awarded(0), :awarded(0)]
+    expect season.outcomes() == [:awarded(1, 0), :awarded(0, 0), :awarded(0, 0)]
     expect season.news(before_lifting) == [[], [], [:promoted]]
   })
 }
@@ -40,11 +40,11 @@ test "a party whose trips are all closed waits in its own place" with scenarios 
     season = usual_draw()
     since = checkpoint()
     season.close(hut_b, 11, 21)
-    expect season.outcomes() == [:waiting, :awarded(0), :waiting]
+    expect season.outcomes() == [:waiting, :awarded(0, 0), :waiting]
     expect season.entry("p").position == 1
     expect season.news(since) == [[:displaced], [:promoted], []]
     season.lift(hut_b, 11, 21)
-    expect season.outcomes() == [:awarded(1), :awarded(0), :awarded(0)]
+    expect season.outcomes() == [:awarded(1, 0), :awarded(0, 0), :awarded(0, 0)]
   })
 }
 
@@ -55,9 +55,9 @@ test "a closure leaves alone a trip that it misses, and one that has begun" with
     expect season.close(hut_b, 12, 13) == Impact {}
     season.go_to(10)
     expect season.close(hut_b, 11, 11) == Impact { walking: [1] }
-    expect season.outcomes() == [:awarded(0), :waiting, :waiting]
+    expect season.outcomes() == [:awarded(0, 0), :waiting, :waiting]
     season.give_up("p")
-    expect season.outcomes() == [:declined(0), :waiting, :waiting]
+    expect season.outcomes() == [:declined(0, 0), :waiting, :waiting]
     expect season.news(since) == [[], [], []]
   })
 }
@@ -91,7 +91,7 @@ test "a hut can be closed before the draw, by a warden, for nights of the season
       Server.closures.lift(season.id, [HutClosure { hut_id: hut_b, closure: closed(11, 11) }])
     expect signed_in("p").send(lifting) fails e and e.kind is :forbidden
     season.draw()
-    expect season.outcomes() == [:awarded(1)]
+    expect season.outcomes() == [:awarded(1, 0)]
   })
 }
 
@@ -119,7 +119,7 @@ test "a night stays closed until each closure on it is lifted" with scenarios {
     season.lift(hut_b, 11, 12)
     expect season.outcomes()[2] == :waiting
     season.lift(hut_b, 9, 11)
-    expect season.outcomes()[2] == :awarded(0)
+    expect season.outcomes()[2] == :awarded(0, 0)
   })
 }
 
@@ -130,7 +130,7 @@ test "a warden can't take a trip from a party that they weren't shown" with scen
     season.give_up("p")
     closing = Server.closures.close(season.id, [hut_b], closed(11, 11), Seen.of(shown))
     expect season.warden.send(closing) fails e and e.message.contains("Have another look")
-    expect season.outcomes() == [:declined(0), :awarded(0), :awarded(0)]
+    expect season.outcomes() == [:declined(0, 0), :awarded(0, 0), :awarded(0, 0)]
   })
 }
 
@@ -146,8 +146,8 @@ test "if a leader declines while a warden closes the hut, nobody ends up going t
         if season.close(hut_b, 11, 11) fails _ { season.close(hut_b, 11, 11) }
       },
     )
-    expect season.outcomes()[0] is :declined(_)
-    expect season.outcomes()[1..] == [:awarded(0), :waiting]
+    expect season.outcomes()[0] is :declined(_, _)
+    expect season.outcomes()[1..] == [:awarded(0, 0), :waiting]
   })
 }
 
@@ -170,7 +170,7 @@ fn before_the_storm() -> July {
     ("q", [trip_on(11, [hut_a]), trip_on(20, [hut_a])]),
   ])
   season.draw()
-  expect season.outcomes() == [:awarded(0), :awarded(0)]
+  expect season.outcomes() == [:awarded(0, 0), :awarded(0, 0)]
   season
 }
 
@@ -179,7 +179,7 @@ test "huts that are closed together get one offer, and each leader one letter" w
     (season, since) = (before_the_storm(), checkpoint())
     expect close_huts(season.warden, season.id, [hut_a, hut_b], closed(10, 11))
       == Impact { losing: [1, 2] }
-    expect season.outcomes() == [:awarded(2), :waiting]
+    expect season.outcomes() == [:awarded(2, 0), :waiting]
     expect season.news(since) == [[:rerouted], [:displaced]]
   })
 }
@@ -208,7 +208,7 @@ test "lifting a closure doesn't give a trip back if its bunks have gone to anoth
     season.draw()
     season.close(hut_b, 11, 11)
     season.lift(hut_b, 11, 11)
-    expect season.outcomes() == [:waiting, :awarded(0)]
+    expect season.outcomes() == [:waiting, :awarded(0, 0)]
   })
 }
 
@@ -227,7 +227,7 @@ test "a warden picks a second hut, is shown both parties, and closes the two"
     tab.click(css("[role=option]", text: "A"))
     expect tab.texts(css(".losing strong")) == ["p", "q"]
     tab.click("Close 2 huts")
-    expect season.outcomes() == [:awarded(2), :waiting]
+    expect season.outcomes() == [:awarded(2, 0), :waiting]
     expect tab.texts(css(".closure span"))
       == ["Closed Jul 10 – Jul 11, 2027", "Closed Jul 10 – Jul 11, 2027"]
   })
@@ -249,13 +249,13 @@ test "a warden sees who will lose a trip, closes the hut, and lifts the closure"
     expect tab.is_visible("1 party will lose its trip")
     expect tab.texts(css(".losing strong")) == ["p"] and tab.count(css(".walking")) == 0
     tab.click("Close hut")
-    expect season.outcomes() == [:awarded(1), :awarded(0), :waiting]
+    expect season.outcomes() == [:awarded(1, 0), :awarded(0, 0), :waiting]
     expect season.news(since) == [[:rerouted], [:promoted], []]
 
     expect tab.texts(css(".closure span")) == ["Closed Jul 11 – Jul 12, 2027"]
     tab.click("Lift B's closure for Jul 11 – Jul 12, 2027")
     tab.click("Lift the ticked closures")
-    expect tab.count(css(".closure")) == 0 and season.outcomes()[2] == :awarded(0)
+    expect tab.count(css(".closure")) == 0 and season.outcomes()[2] == :awarded(0, 0)
   })
 }
 
@@ -272,7 +272,7 @@ test "closures that are lifted together go to the first party that waits for the
     expect tab.has_text(css("dialog"), "Tick all that you mean to lift.")
     tab.click("B, Jul 10 – Jul 11, 2027")
     tab.click("Lift the ticked closures")
-    expect season.outcomes() == [:awarded(0), :waiting]
+    expect season.outcomes() == [:awarded(0, 0), :waiting]
     expect tab.texts(css(".closure span")) == ["Closed Jul 30, 2027"]
   })
 }
@@ -294,7 +294,7 @@ test "a warden sees who is already walking, and is stopped if the parties change
     season.give_up("p")
     wait(5s)
     tab.click("Close hut")
-    expect season.outcomes()[2] == :awarded(0) and tab.texts(css(".losing strong")) == ["r"]
+    expect season.outcomes()[2] == :awarded(0, 0) and tab.texts(css(".losing strong")) == ["r"]
     tab.click("Close hut")
     expect season.outcomes()[2] == :waiting
   })

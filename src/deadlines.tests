@@ -46,7 +46,7 @@ test "a draw in mid-season only awards trips that start tomorrow or later" with 
     enter_with_fallback(joined("ann"), id)
     region.wait_for_july(5, has_begun)
     draw_order(signed_in("admin"), id)
-    expect outcome_of("ann", id) == :awarded(if has_begun { 2 } else { 1 })
+    expect outcome_of("ann", id) == :awarded(if has_begun { 2 } else { 1 }, 0)
   })
 }
 
@@ -69,7 +69,7 @@ test "a draw that's asked for before midnight and saved after it goes by the new
       },
     )
     set_disk_fault(:ok)
-    expect outcome_of("ann", id) == :awarded(2)
+    expect outcome_of("ann", id) == :awarded(2, 0)
   })
 }
 
@@ -83,9 +83,9 @@ test "a trip that's declined on its eve is passed on, and one declined on its da
     drawn.sign_in_again()
     obstacles = drawn.leaders[2].send(Server.results.mine(drawn.id))?.obstacles
     expect obstacles == some([if has_begun { :too_late } else { :no_room }, :no_room])
-    drawn.give_up(0, :awarded(0))
-    heir: Outcome = if has_begun { :waiting } else { :awarded(0) }
-    expect drawn.outcomes() == [:declined(0), :awarded(1), heir, :waiting]
+    drawn.give_up(0, :awarded(0, 0))
+    heir: Outcome = if has_begun { :waiting } else { :awarded(0, 0) }
+    expect drawn.outcomes() == [:declined(0, 0), :awarded(1, 0), heir, :waiting]
   })
 }
 
@@ -97,13 +97,13 @@ test "a trip can be declined until its first day ends" with scenarios {
     region.wait_for_july(6, has_begun)
     drawn.sign_in_again()
     if has_begun {
-      expect drawn.give_up(0, :awarded(0)) fails e and e.message.contains("too late")
+      expect drawn.give_up(0, :awarded(0, 0)) fails e and e.message.contains("too late")
     } else {
-      drawn.give_up(0, :awarded(0))
+      drawn.give_up(0, :awarded(0, 0))
     }
 
-    own: Outcome = if has_begun { :awarded(0) } else { :declined(0) }
-    expect drawn.outcomes() == [own, :awarded(1), :waiting, :waiting]
+    own: Outcome = if has_begun { :awarded(0, 0) } else { :declined(0, 0) }
+    expect drawn.outcomes() == [own, :awarded(1, 0), :waiting, :waiting]
   })
 }
 
@@ -117,7 +117,7 @@ test "bunks that are added in mid-season only go to trips that start tomorrow or
     drawn.sign_in_again()
     drawn.resize_pass(6)
     expect drawn.outcomes()[2..]
-      == if has_begun { [:awarded(1), :waiting] } else { [:awarded(0), :awarded(1)] }
+      == if has_begun { [:awarded(1, 0), :waiting] } else { [:awarded(0, 0), :awarded(1, 0)] }
   })
 }
 
@@ -146,12 +146,12 @@ test "however bunks come free, a trip is awarded late on its eve, and not early 
       :hut_closed => {
         shown = if has_begun { Impact { walking: [1] } } else { Impact { losing: [1] } }
         expect season.close(hut_b, 11, 11) == shown
-        expect season.entry("p").outcome == :awarded(if has_begun { 0 } else { 1 })
+        expect season.entry("p").outcome == :awarded(if has_begun { 0 } else { 1 }, 0)
       }
       :closure_lifted => season.lift(hut_a, 10, 10)
     }
 
-    expect season.entry("q").outcome == if has_begun { :waiting } else { :awarded(0) }
+    expect season.entry("q").outcome == if has_begun { :waiting } else { :awarded(0, 0) }
   })
 }
 
@@ -170,6 +170,6 @@ test "an absent leader's party can be removed until its first day ends" with sce
       season.remove("p")
     }
 
-    expect season.entry("p").outcome == if has_begun { :awarded(0) } else { :removed }
+    expect season.entry("p").outcome == if has_begun { :awarded(0, 0) } else { :removed }
   })
 }

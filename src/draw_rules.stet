@@ -31,18 +31,18 @@ pub fn loses_only_for_cause(
     (place, outcome) = (before.places[i], after.places[i].outcome)
     outcome == place.outcome
       or may_become(place.outcome, outcome, is_own: place.leader_id == user_id)
-      or (outcome is :waiting | :awarded(_)
-        and place.held_trip() is some(trip)
-        and trip.has_newly_closed_night(earlier, huts))
+      or (outcome is :waiting | :awarded(_, _)
+        and place.held_walk() is some(walk)
+        and walk.has_newly_closed_night(earlier, huts))
   }
 }
 
 table may_become(before: Outcome, after: Outcome, is_own: Bool) -> Bool {
-  :waiting                | :awarded(_)  | _    => true
-  :waiting                | :left        | true => true
-  :awarded(_)             | :declined(_) | true => true
-  :waiting or :awarded(_) | :removed     | _    => true
-  _                       | _            | _    => false
+  :waiting                   | :awarded(_, _)  | _    => true
+  :waiting                   | :left           | true => true
+  :awarded(_, _)             | :declined(_, _) | true => true
+  :waiting or :awarded(_, _) | :removed        | _    => true
+  _                          | _               | _    => false
 }
 
 pub fn is_disabled(accounts: members.Members, user_id: Str) -> Bool {
@@ -184,9 +184,9 @@ pub proof fn nobody_is_sent_to_a_closed_hut(
   require is_served_on(today, before, after, season_id)
   require is_closed(after.huts_in(season_id), stay)
   claim if after.places_in(season_id).get(at) is some(place)
-      and place.held_trip() is some(trip)
-      and trip.includes(stay) {
+      and place.held_walk() is some(walk)
+      and walk.includes(stay) {
     before.places_in(season_id).get(at) == place
-      and (trip.start <= today or is_closed(before.huts_in(season_id), stay))
+      and (walk.first_night <= today.day_number() or is_closed(before.huts_in(season_id), stay))
   }
 }

@@ -13,7 +13,7 @@ pub data Draw { drawn_at: Moment, places: List<Place> }
 pub spec fn has_given_up(before: [Place], after: [Place], leader_id: Str) -> Bool {
   own = before.find_where(place => place.leader_id == leader_id) else return false
   after.find_where(place => place.leader_id == leader_id) == own and match before[own].outcome {
-    :awarded(choice) => after[own].outcome == :declined(choice)
+    :awarded(choice, delay) => after[own].outcome == :declined(choice, delay)
     :waiting => after[own].outcome is :left
     else => after[own].outcome == before[own].outcome
   }
@@ -132,7 +132,7 @@ fn Draw.take_out(edit self, at: Size, outcome: Outcome, huts: [Hut], today: Date
 
 fn given_up(outcome: Outcome) -> Outcome {
   match outcome {
-    :awarded(choice) | :declined(choice) => :declined(choice)
+    :awarded(choice, delay) | :declined(choice, delay) => :declined(choice, delay)
     :waiting | :left => :left
     :removed => :removed
   }

@@ -23,11 +23,11 @@ fn Draw.outcomes(self) -> List<Outcome> { @places.map(place => place.outcome) }
 
 test "giving up twice, or with no place in the draw, changes nothing more" {
   var draw = four_pairs()
-  expect draw.outcomes() == [:awarded(0), :awarded(0), :waiting, :waiting]
+  expect draw.outcomes() == [:awarded(0, 0), :awarded(0, 0), :waiting, :waiting]
   (first, third) = (copy draw.places[0].leader_id, copy draw.places[2].leader_id)
   for leader_id in [third, first, third, first, "stranger"] {
     draw.give_up(leader_id, three_huts(), july(1))
   }
 
-  expect draw.outcomes() == [:declined(0), :awarded(0), :left, :awarded(0)]
+  expect draw.outcomes() == [:declined(0, 0), :awarded(0, 0), :left, :awarded(0, 0)]
 }

@@ -39,7 +39,7 @@ pub spec fn with_bunks_freed(
   today: Date,
 ) -> [Place] {
   range_list(0, before.size).map(i => {
-    if i < after.size and after[i].outcome is :declined(_) | :left | :removed {
+    if i < after.size and after[i].outcome is :declined(_, _) | :left | :removed {
       after[i]
     } else if before[i].is_shut_out(earlier, huts, today) {
       Place { ..before[i], outcome: :waiting }

@@ -1,7 +1,7 @@
 // What the tests share. A scene starts on 2027-03-01.
 import time { Date }
 import ../share/calendar { Name, Schedule }
-import ../share/hiking { Closure, Hut, HutDetails, Party, PartySize, Ranking, Route, Trip }
+import ../share/hiking { Closure, Delay, Hut, HutDetails, Party, PartySize, Ranking, Route, Trip }
 
 pub fn date(text: Str) -> Date { Date.parse(text) else panic("that isn't a date") }
 pub fn july(day: Int) -> Date { Date.of(2027, 7, day) else panic("that isn't in July") }
@@ -28,6 +28,11 @@ pub fn three_huts() -> List<Hut> {
 }
 
 pub fn trip_on(day_in_july: Int, huts: Route) -> Trip { Trip { start: july(day_in_july), huts } }
+
+// The trip can start on either of those days in July, or on any between.
+pub fn trip_between(first: Int, last: Int, huts: Route) -> Trip {
+  Trip { start: july(first), huts, max_delay: Delay(last - first) }
+}
 
 pub fn party_of(size: PartySize, trips: Ranking, name: Name = "Marmots") -> Party {
   Party { name, size, trips }

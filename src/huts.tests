@@ -35,7 +35,7 @@ test "bunks that are added at two huts go to the first party that waits for them
     season = two_waiting()
     since = checkpoint()
     resize_together(season.warden, season.id, [4, 4])
-    expect season.outcomes() == [:awarded(0), :awarded(0), :waiting]
+    expect season.outcomes() == [:awarded(0, 0), :awarded(0, 0), :waiting]
     expect season.news(since) == [[], [:promoted], []]
   })
 }
@@ -56,12 +56,12 @@ test "a warden is told why to change bunks together, and a refused number saves 
     expect tab.is_visible("On some nights, more bunks than that have been awarded at B.")
     huts = season.warden.send(Server.seasons.get(season.id)).huts
     expect huts.map(hut => hut.details.bunks) == [2, 2]
-    expect season.outcomes() == [:awarded(0), :waiting, :waiting]
+    expect season.outcomes() == [:awarded(0, 0), :waiting, :waiting]
 
     tab.type("Bunks at B", "4")
     tab.click("Save")
     expect tab.texts(css(".huts small")) == ["4 bunks", "4 bunks"]
-    expect season.outcomes() == [:awarded(0), :awarded(0), :waiting]
+    expect season.outcomes() == [:awarded(0, 0), :awarded(0, 0), :waiting]
   })
 }
 

@@ -63,18 +63,18 @@ pub spec fn notices_due(before: [Place], after: [Place]) -> [Notice] {
 
 fn news_of(before: Outcome, after: Outcome) -> News? {
   // Both the code and its claims call this, so only these claims would notice a mistake in it.
-  claim (result == :promoted) == (before is :waiting and after is :awarded(_))
+  claim (result == :promoted) == (before is :waiting and after is :awarded(_, _))
   claim (result == :rerouted)
-    == (before is :awarded(_) and after is :awarded(_) and after != before)
-  claim (result == :displaced) == (before is :awarded(_) and after is :waiting)
+    == (before is :awarded(_, _) and after is :awarded(_, _) and after != before)
+  claim (result == :displaced) == (before is :awarded(_, _) and after is :waiting)
   claim (result == :removed) == (after is :removed and after != before)
   claim result is none | some(:promoted | :rerouted | :displaced | :removed)
 
   if after == before { return none }
   match (before, after) {
-    (:waiting, :awarded(_)) => :promoted
-    (:awarded(_), :awarded(_)) => :rerouted
-    (:awarded(_), :waiting) => :displaced
+    (:waiting, :awarded(_, _)) => :promoted
+    (:awarded(_, _), :awarded(_, _)) => :rerouted
+    (:awarded(_, _), :waiting) => :displaced
 
     // A disabled leader isn't sent this, but it replaces any older news that's still unsent.
     (_, :removed) => :removed

@@ -27,7 +27,7 @@ test "each leader hears their result, and only the lucky one hears of freed bunk
       == [[:won], [:won], [:waitlisted], [:waitlisted]]
 
     before_decline = checkpoint()
-    drawn.give_up(0, :awarded(0))
+    drawn.give_up(0, :awarded(0, 0))
     expect drawn.names.map(name => news_for(name, before_decline)) == [[], [], [:promoted], []]
 
     before_growth = checkpoint()
@@ -73,7 +73,7 @@ test "a large party's decline is news to each of the small ones that take its bu
     wait(5s)
 
     since = checkpoint()
-    ann.send(Server.results.give_up(id, Seen.of(Outcome.awarded(0))))
+    ann.send(Server.results.give_up(id, Seen.of(Outcome.awarded(0, 0))))
     expect ["ann", "bo", "cy", "di"].map(name => news_for(name, since))
       == [[], [:promoted], [:promoted], []]
   })
@@ -105,7 +105,7 @@ test "a leader hears of a freed trip, however long the relay is down or refuses 
     drawn = drawn_summer()
     wait(5s)
     set_peer("smtp", trouble)
-    drawn.give_up(0, :awarded(0))
+    drawn.give_up(0, :awarded(0, 0))
     wait(day * 4)
     since = checkpoint()
     set_peer("smtp", :ok)
@@ -120,7 +120,7 @@ test "a letter that was held up doesn't tell a party with a trip that it's waiti
     drawn = drawn_summer(relay: :down)
     wait(33m)
     set_peer("smtp", :ok)
-    drawn.give_up(0, :awarded(0))
+    drawn.give_up(0, :awarded(0, 0))
     wait(1h)
     expect news_for(drawn.names[2], since).last() == :promoted
     expect news_for(drawn.names[3], since) == [:waitlisted]
@@ -207,9 +207,9 @@ test "once the relay works again, each leader's last letter says where they stan
     for turn, outcome in drawn.outcomes() {
       heard = news_for(drawn.names[turn], since)
       match outcome {
-        :awarded(_) => expect heard.last() == if turn < 2 { :won } else { :promoted }
+        :awarded(_, _) => expect heard.last() == if turn < 2 { :won } else { :promoted }
         :waiting => expect heard.last() == :waitlisted
-        :declined(_) | :left | :removed => {}
+        :declined(_, _) | :left | :removed => {}
       }
     }
   })

@@ -81,7 +81,7 @@ fn queue_results(edit tx: Tx, season_id: Str, places: [Place]) {
   claim has_told_results(places, season_id)
 
   for place in places {
-    news: letters.News = if place.outcome is :awarded(_) { :won } else { :waitlisted }
+    news: letters.News = if place.outcome is :awarded(_, _) { :won } else { :waitlisted }
     letters.queue(edit tx, season_id, place.leader_id, news)
   }
 }
@@ -93,6 +93,6 @@ spec fn has_told_results(places: [Place], season_id: Str) -> Bool {
 }
 
 spec fn has_told_result(place: Place, season_id: Str) -> Bool {
-  news: letters.News = if place.outcome is :awarded(_) { :won } else { :waitlisted }
+  news: letters.News = if place.outcome is :awarded(_, _) { :won } else { :waitlisted }
   letters.has_queued(season_id, place.leader_id, news)
 }

@@ -1,5 +1,5 @@
 // What wardens see of each hut on each night. Before the draw, that's what would happen if every
-// party had its first choice.
+// party had its first choice, on its first date.
 import time { Date }
 import unicode
 import server/backend { Staff }
@@ -38,15 +38,15 @@ export query guest_list(
   places =
     places_to_count(db, warden, season_id).sorted_by(place => unicode.lower(place.party.name))
   places.filter_map(place => {
-    trip = try place.held_trip()
-    at = date.day_number() - trip.start.day_number()
-    if trip.huts.get(at) != hut_id { return none }
+    walk = try place.held_walk()
+    at = date.day_number() - walk.first_night
+    if walk.huts.get(at) != hut_id { return none }
     some(Guest {
       party: place.party.name,
       leader: account.name_of(db, place.leader_id),
       size: place.party.size,
-      previous_hut: trip.huts.get(at - 1),
-      next_hut: trip.huts.get(at + 1),
+      previous_hut: walk.huts.get(at - 1),
+      next_hut: walk.huts.get(at + 1),
     })
   })
 }
@@ -54,5 +54,5 @@ export query guest_list(
 fn places_to_count(db: State, warden: Staff, season_id: Str) -> List<Place> {
   if access.whole_draw(db, warden, season_id) is some(draw) { return draw.places }
   access.parties(db, warden, season_id)
-    .map(((leader_id, party)) => Place { leader_id, party, outcome: :awarded(0) })
+    .map(((leader_id, party)) => Place { leader_id, party, outcome: :awarded(0, 0) })
 }

@@ -28,7 +28,7 @@ test "after the draw, the chart and the guest lists have just the trips that are
     with scenarios, test_tabs {
   play(() => {
     drawn = drawn_summer()
-    drawn.give_up(0, :awarded(0))
+    drawn.give_up(0, :awarded(0, 0))
     drawn.resize_pass(3)
     tab = drawn.warden.open_tab("/seasons/{drawn.id}/nights")
     expect tab.texts(css("tbody td:nth-child(2)")) == ["3 / 10", "–", "3 / 10", "–"]

@@ -3,7 +3,7 @@ import calls { Edit, Seen }
 import time { Date }
 import server/backend { Now, ServerZone, User }
 import server/private_rows { Private }
-import ../share/hiking { Party, Trip, hut_name, trip_problem }
+import ../share/hiking { Party, Trip, start_problem, trip_problem }
 import ./access
 import ./seasons { SeasonInfo }
 import ./state { State }
@@ -58,9 +58,8 @@ fn check_trips(season: SeasonInfo, party: Party, entered: [Trip]) {
       fail calls.invalid("Trip {at + 1}: {problem}")
     }
 
-    if not entered.has(trip) and trip.closed_night(season.huts) is some(night) {
-      name = hut_name(season.huts, trip.huts[night])
-      fail calls.invalid("Trip {at + 1}: {name} is closed on night {night + 1}.")
+    if not entered.has(trip) and start_problem(trip, season.huts, season.today) is some(problem) {
+      fail calls.invalid("Trip {at + 1}: {problem}")
     }
 
     if party.trips[..at].has(trip) { fail calls.invalid("Trip {at + 1} is on your list twice.") }

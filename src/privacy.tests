@@ -56,7 +56,7 @@ test "a waiting leader can't tell which night is full, who fills it or by how mu
     draw_with_small_pass(warden, id, 3)
     expect standing(bo, id).outcome is :waiting
     pry([copy bo, anonymous()], id)
-    expect bo.send(Server.results.give_up(id, Seen.of(Outcome.awarded(0)))) fails e
+    expect bo.send(Server.results.give_up(id, Seen.of(Outcome.awarded(0, 0)))) fails e
       and e.message.contains("changed")
   })
 }
@@ -89,9 +89,9 @@ test "a leader who declines can't tell whether a party ahead was waiting for tho
     // order.
     expect standing(ann, id).position < 3 and standing(ann, id).outcome is :waiting
     (last, freed_day) = if standing(bo, id).position == 3 { (copy bo, 5) } else { (copy cy, 9) }
-    last.send(Server.results.give_up(id, Seen.of(Outcome.awarded(0))))
+    last.send(Server.results.give_up(id, Seen.of(Outcome.awarded(0, 0))))
     is_wanted = ann.send(Server.parties.mine(id))?.trips == some([trip_on(freed_day, [pass])])
-    expect standing(ann, id).outcome == if is_wanted { :awarded(0) } else { :waiting }
+    expect standing(ann, id).outcome == if is_wanted { :awarded(0, 0) } else { :waiting }
     pry([bo, cy], id)
   })
 }

@@ -69,12 +69,12 @@ pub fn Drawn.sign_in_again(edit self) {
 test "a declined trip goes to the first waiting party, and lasts through a restart" with scenarios {
   play(() => {
     drawn = drawn_summer()
-    expect drawn.outcomes() == [:awarded(0), :awarded(1), :waiting, :waiting]
-    drawn.give_up(0, :awarded(0))
+    expect drawn.outcomes() == [:awarded(0, 0), :awarded(1, 0), :waiting, :waiting]
+    drawn.give_up(0, :awarded(0, 0))
     kill()
     start([])
-    drawn.give_up(0, :awarded(0))
-    expect drawn.outcomes() == [:declined(0), :awarded(1), :awarded(0), :waiting]
+    drawn.give_up(0, :awarded(0, 0))
+    expect drawn.outcomes() == [:declined(0, 0), :awarded(1, 0), :awarded(0, 0), :waiting]
   })
 }
 
@@ -83,27 +83,27 @@ test "a party that has left the waiting list is passed over" with scenarios {
     drawn = drawn_summer()
     drawn.give_up(2, :waiting)
     expect standing(drawn.leaders[3], drawn.id).waiting_ahead == 0
-    drawn.give_up(1, :awarded(1))
-    expect drawn.outcomes() == [:awarded(0), :declined(1), :left, :awarded(1)]
+    drawn.give_up(1, :awarded(1, 0))
+    expect drawn.outcomes() == [:awarded(0, 0), :declined(1, 0), :left, :awarded(1, 0)]
   })
 }
 
 test "when two leaders decline at once, each trip is passed on once" with scenarios {
   play(() => {
     drawn = drawn_summer()
-    tasks.all(() => drawn.give_up(0, :awarded(0)), () => drawn.give_up(1, :awarded(1)))
+    tasks.all(() => drawn.give_up(0, :awarded(0, 0)), () => drawn.give_up(1, :awarded(1, 0)))
     outcomes = drawn.outcomes()
-    expect outcomes[..2] == [:declined(0), :declined(1)]
-    expect outcomes[2..].has(:awarded(0)) and outcomes[2..].has(:awarded(1))
+    expect outcomes[..2] == [:declined(0, 0), :declined(1, 0)]
+    expect outcomes[2..].has(:awarded(0, 0)) and outcomes[2..].has(:awarded(1, 0))
   })
 }
 
 test "an old screen's wish to stop waiting doesn't decline a new trip" with scenarios {
   play(() => {
     drawn = drawn_summer()
-    drawn.give_up(0, :awarded(0))
+    drawn.give_up(0, :awarded(0, 0))
     expect drawn.give_up(2, :waiting) fails e and e.message.contains("Your result has changed")
-    expect drawn.outcomes()[2] == :awarded(0)
+    expect drawn.outcomes()[2] == :awarded(0, 0)
   })
 }
 
@@ -112,11 +112,11 @@ test "neither a stranger nor a warden has a trip to see or decline" with scenari
     drawn = drawn_summer()
     for other in [joined("eve"), copy drawn.warden] {
       expect other.send(Server.results.mine(drawn.id)) is none
-      expect other.send(Server.results.give_up(drawn.id, Seen.of(Outcome.awarded(0)))) fails e
+      expect other.send(Server.results.give_up(drawn.id, Seen.of(Outcome.awarded(0, 0)))) fails e
         and e.kind is :not_found
     }
 
-    expect drawn.outcomes() == [:awarded(0), :awarded(1), :waiting, :waiting]
+    expect drawn.outcomes() == [:awarded(0, 0), :awarded(1, 0), :waiting, :waiting]
   })
 }
 
@@ -126,9 +126,9 @@ test "added bunks go to the waiting parties, and awarded ones can't be taken awa
     expect drawn.resize_pass(2) fails e and e.message.contains("have been awarded")
     drawn.resize_pass(3)
     drawn.resize_pass(5)
-    expect drawn.outcomes() == [:awarded(0), :awarded(1), :waiting, :waiting]
+    expect drawn.outcomes() == [:awarded(0, 0), :awarded(1, 0), :waiting, :waiting]
     drawn.resize_pass(6)
-    expect drawn.outcomes() == [:awarded(0), :awarded(1), :awarded(0), :awarded(1)]
+    expect drawn.outcomes() == [:awarded(0, 0), :awarded(1, 0), :awarded(0, 0), :awarded(1, 0)]
   })
 }
 
@@ -137,9 +137,9 @@ test "a trip can be declined on its first day, too late to pass on, but not afte
   play(() => {
     var drawn = drawn_summer()
     drawn.wait_days(128)  // It's now July 7.
-    expect drawn.give_up(0, :awarded(0)) fails e and e.message.contains("too late")
-    drawn.give_up(1, :awarded(1))
-    expect drawn.outcomes() == [:awarded(0), :declined(1), :waiting, :waiting]
+    expect drawn.give_up(0, :awarded(0, 0)) fails e and e.message.contains("too late")
+    drawn.give_up(1, :awarded(1, 0))
+    expect drawn.outcomes() == [:awarded(0, 0), :declined(1, 0), :waiting, :waiting]
   })
 }
 
@@ -178,7 +178,7 @@ test "a leader sees the fallback that they won, and declines it though the reply
     tab.set_network(:lost_reply(1))
     tab.click("Give it up")
     expect becomes_true(30s, () => tab.is_visible("You declined your trip"))
-    expect drawn.outcomes() == [:awarded(0), :declined(1), :awarded(1), :waiting]
+    expect drawn.outcomes() == [:awarded(0, 0), :declined(1, 0), :awarded(1, 0), :waiting]
   })
 }
 
@@ -190,7 +190,7 @@ test "a waiting leader sees that they wait for bunks, and then the trip that com
     expect tab.texts(css(".stats dd")) == ["3 people", "3 of 4", "0 parties"]
     expect tab.texts(css(".trip .badge")) == ["Waiting for bunks", "Waiting for bunks"]
 
-    drawn.give_up(0, :awarded(0))
+    drawn.give_up(0, :awarded(0, 0))
     expect becomes_true(10s, () => tab.is_visible("You're going! You have your 1st choice"))
     expect tab.texts(css(".trip .badge")) == ["Yours", "Not needed"]
     expect tab.texts(css(".profile strong")) == ["Lake", "Pass", "Ridge"]
@@ -225,9 +225,9 @@ test "a trip that comes free while a leader is asked about leaving isn't given u
     drawn = drawn_summer()
     tab = drawn.leaders[2].open_tab("/seasons/{drawn.id}")
     tab.click("Leave the waiting list")
-    drawn.give_up(0, :awarded(0))
+    drawn.give_up(0, :awarded(0, 0))
     wait(5s)
     tab.click("Give it up")
-    expect drawn.outcomes() == [:declined(0), :awarded(1), :awarded(0), :waiting]
+    expect drawn.outcomes() == [:declined(0, 0), :awarded(1, 0), :awarded(0, 0), :waiting]
   })
 }

@@ -51,7 +51,7 @@ test "after the draw, a warden sees the order and each result, but can't remove 
     with scenarios, test_tabs {
   play(() => {
     drawn = drawn_summer()
-    drawn.give_up(0, :awarded(0))
+    drawn.give_up(0, :awarded(0, 0))
     tab = drawn.warden.open_tab("/seasons/{drawn.id}/parties")
     expect tab.texts(css("tbody td:nth-child(1)")) == ["1", "2", "3", "4"]
     expect tab.texts(css("tbody td:nth-child(3)")) == drawn.names
@@ -80,11 +80,11 @@ test "a party can be removed after the draw once its leader is disabled, and its
     season = usual_draw()
     expect season.remove("p") fails e and e.kind is :invalid
     season.set_disabled("p", true)
-    expect season.outcomes() == [:awarded(0), :waiting, :waiting]
+    expect season.outcomes() == [:awarded(0, 0), :waiting, :waiting]
 
     since = checkpoint()
     season.remove("p")
-    expect season.outcomes()[1..] == [:awarded(0), :awarded(0)]
+    expect season.outcomes()[1..] == [:awarded(0, 0), :awarded(0, 0)]
     expect season.news(since) == [[], [:promoted], [:promoted]]
     expect ["q", "r"].map(name => season.entry(name).position) == [2, 3]
   })
@@ -96,7 +96,7 @@ test "a disabled leader's party can still win, and is marked" with scenarios {
     season.set_disabled("p", true)
     expect season.names.map(name => season.entry(name).is_disabled) == [true, false, false]
     season.draw()
-    expect season.outcomes() == [:awarded(0), :waiting, :waiting]
+    expect season.outcomes() == [:awarded(0, 0), :waiting, :waiting]
     expect season.names.map(name => season.entry(name).may_remove) == [true, false, false]
   })
 }
@@ -113,7 +113,7 @@ test "a party isn't removed once it has declined, or its leader has been enabled
     season.give_up("p")
     season.set_disabled("p", true)
     expect season.remove("p") fails e and e.message.contains("too late")
-    expect season.outcomes()[0] == :declined(0)
+    expect season.outcomes()[0] == :declined(0, 0)
   })
 }
 

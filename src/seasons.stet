@@ -13,6 +13,7 @@ pub data SeasonInfo {
   huts: List<Hut>,
   stage: Stage,
   party_count: Int,
+  today: Date,  // at the huts, which a leader's own clock may not agree with
 }
 
 pub fn describe(db: State, id: Str, season: Season, today: Date) -> SeasonInfo {
@@ -22,6 +23,7 @@ pub fn describe(db: State, id: Str, season: Season, today: Date) -> SeasonInfo {
     huts: season.huts,
     stage: if db.draws.has(id) { :drawn } else { stage_before_draw(season, today) },
     party_count: db.parties.count_under(id),
+    today,
   }
 }
 

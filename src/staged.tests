@@ -104,6 +104,6 @@ pub fn usual_entries() -> July {
 pub fn usual_draw() -> July {
   season = usual_entries()
   season.draw()
-  expect season.outcomes() == [:awarded(0), :waiting, :waiting]
+  expect season.outcomes() == [:awarded(0, 0), :waiting, :waiting]
   season
 }

@@ -38,15 +38,19 @@ pub spec fn describes(standing: Standing?, places: [Place], leader_id: Str, toda
     }
 }
 
+spec fn has_start_ahead(trip: Trip, today: Date) -> Bool {
+  today.day_number() < trip.walk(trip.max_delay).first_night
+}
+
 pub spec fn still_waits(place: Place, today: Date) -> Bool {
-  place.outcome is :waiting and any trip in place.party.trips { today < trip.start }
+  place.outcome is :waiting and any trip in place.party.trips { has_start_ahead(trip, today) }
 }
 
 spec fn waiting_count(places: [Place]) -> Int { places.count(place => place.outcome is :waiting) }
 
 pub spec fn can_give_up(place: Place, today: Date) -> Bool {
-  if place.outcome is :awarded(choice) {
-    today <= place.party.trips[choice].start
+  if place.outcome is :awarded(choice, delay) {
+    today.day_number() <= place.party.trips[choice].start.day_number() + delay
   } else {
     still_waits(place, today)
   }
@@ -54,7 +58,7 @@ pub spec fn can_give_up(place: Place, today: Date) -> Bool {
 
 spec fn explains(obstacles: [Obstacle], trips: [Trip], today: Date) -> Bool {
   obstacles.size == trips.size
-    and every i, trip in trips { (obstacles[i] is :no_room) == (today < trip.start) }
+    and every i, trip in trips { (obstacles[i] is :no_room) == has_start_ahead(trip, today) }
 }
 
 pub fn standing_of(places: [Place], leader_id: Str, today: Date) -> Standing? {
@@ -83,17 +87,18 @@ pub fn standing_of(places: [Place], leader_id: Str, today: Date) -> Standing? {
 pub fn is_in_time(place: Place, today: Date) -> Bool {
   claim result == can_give_up(place, today)
 
-  has_hope(place, today) or (place.held_trip() is some(trip) and today <= trip.start)
+  has_hope(place, today)
+    or (place.held_walk() is some(walk) and today.day_number() <= walk.first_night)
 }
 
 fn has_hope(place: Place, today: Date) -> Bool {
   claim result == still_waits(place, today)
 
-  place.outcome is :waiting and place.party.trips.any(trip => today < trip.start)
+  place.outcome is :waiting and place.party.trips.any(trip => trip.starts_after(today))
 }
 
-// No party is left waiting beside free bunks, so a trip that hasn't begun can only lack room, or
+// No party is left waiting beside free bunks, so a start that's still ahead can only lack room, or
 // have a night that's closed. The page tells those apart, since anyone may see the closures.
 fn obstacle_to(trip: Trip, today: Date) -> Obstacle {
-  if trip.start <= today { :too_late } else { :no_room }
+  if trip.starts_after(today) { :no_room } else { :too_late }
 }

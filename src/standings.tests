@@ -13,8 +13,8 @@ fn bo_behind(anns_trip: Trip, anns_outcome: Outcome, today: Date) -> Standing? {
 }
 
 test "a waiting leader can't read off where and when another party sleeps" {
-  expect bo_behind(trip_on(20, [pass, lake]), :awarded(0), july(1))
-    == bo_behind(trip_on(17, [lake, pass, pass, pass]), :awarded(0), july(1))
+  expect bo_behind(trip_on(20, [pass, lake]), :awarded(0, 0), july(1))
+    == bo_behind(trip_on(17, [lake, pass, pass, pass]), :awarded(0, 0), july(1))
 }
 
 test "a waiting leader can't tell on which day another party wanted to start" {

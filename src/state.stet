@@ -96,7 +96,7 @@ pub State is saved_state.Stored {
       adds_no_closed_trip(party, entered, after.huts_in(key.0))
     })
 
-    kept_are_open = tx.keeps_rule("no trip with a closed night is newly entered", are_open)
+    kept_are_open = tx.keeps_rule("a new trip has a start with no closed night", are_open)
     proved require kept_are_open
 
     is_drawn_once = orders.all_changes(before.draws, (_, old_draw, new_draw) => {
@@ -211,7 +211,10 @@ pub State is saved_state.Stored {
 }
 
 pub fn adds_no_closed_trip(party: Party, entered: [Trip], huts: [Hut]) -> Bool {
-  party.trips.all(trip => entered.has(trip) or trip.closed_night(huts) is none)
+  party.trips.all(trip => {
+    entered.has(trip)
+      or any delay in 0..=trip.max_delay { trip.walk(delay).closed_night(huts) is none }
+  })
 }
 
 // Finds a season, other than the one with this id, that has one of the schedule's nights.

@@ -1,7 +1,7 @@
 // These tests break each rule on purpose. The mutations never do, so nothing else would notice if a
 // rule were weakened or removed.
-import ../share/hiking { Trip }
-import ./fixtures { closed, date, july, lake, party_of, summer, three_huts, trip_on }
+import ../share/hiking { Delay, Trip }
+import ./fixtures { closed, date, july, lake, party_of, summer, three_huts, trip_between, trip_on }
 
 fn with_season() -> State {
   var db = State {}
@@ -26,7 +26,9 @@ fn set_order(edit db: State, order: [(Str, Outcome)], party: Party = six_at_lake
   db.draws.put("summer", Private("summer", Draw { drawn_at: Moment.epoch(), places }))
 }
 
-fn draw_fairly(edit db: State) { set_order(edit db, [("ann", :awarded(0)), ("bo", :waiting)]) }
+fn draw_fairly(edit db: State) {
+  set_order(edit db, [("ann", :awarded(0, 0)), ("bo", :waiting)])
+}
 
 fn with_draw() -> State {
   var db = with_parties()
@@ -72,6 +74,8 @@ test "every entered trip lies within its season" {
     ("summer", trip_on(1, [lake]), none),
     ("summer", trip_on(30, [lake, lake]), none),
     ("summer", trip_on(31, [lake, lake]), rule),
+    ("summer", trip_between(28, 30, [lake, lake]), none),
+    ("summer", trip_between(28, 31, [lake, lake]), rule),
     ("summer", Trip { start: date("2027-06-30"), huts: [lake, lake] }, rule),
     ("summer", Trip { start: date("9999-12-31"), huts: [lake, lake] }, rule),
     ("no such season", trip_on(1, [lake]), rule),
@@ -122,24 +126,24 @@ test "a warden draws the order once, and it never changes" {
   expect broken_rule(with_parties(), "ann", draw_fairly) == rule
   expect broken_rule(with_draw(), "warden", db => db.draws.remove("summer")) == rule
   expect broken_rule(with_draw(), "warden", db => set_order(edit db, [
-    ("bo", :awarded(0)), ("ann", :waiting),
+    ("bo", :awarded(0, 0)), ("ann", :waiting),
   ])) == rule
 }
 
 test "every party that entered has one place in the order" {
   rule = "every party that entered has one place in the order"
   second = each("ann", "cy")
-  expect broken_rule(with_parties(), "warden", db => set_order(edit db, [("ann", :awarded(0))]))
+  expect broken_rule(with_parties(), "warden", db => set_order(edit db, [("ann", :awarded(0, 0))]))
     == rule
   expect broken_rule(with_parties(), "warden", db => set_order(edit db, [
-    ("ann", :awarded(0)),
+    ("ann", :awarded(0, 0)),
     (second, :waiting),
   ])) == rule
 }
 
 test "no hut has more guests than bunks" {
   rule = "no hut has more guests than bunks"
-  both: List<(Str, Outcome)> = [("ann", :awarded(0)), ("bo", :awarded(0))]
+  both: List<(Str, Outcome)> = [("ann", :awarded(0, 0)), ("bo", :awarded(0, 0))]
   expect broken_rule(each(with_parties(), with_draw()), "warden", db => set_order(edit db, both))
     == rule
   expect broken_rule(with_draw(), "warden", db => db.seasons.remove("summer")) == rule
@@ -155,11 +159,11 @@ const for_cause = "a trip or a place is only lost to its leader's choice, a clos
 
 test "only its leader gives up a trip or a place, and that's for good" {
   rule = for_cause
-  passed_on: List<(Str, Outcome)> = [("ann", :declined(0)), ("bo", :awarded(0))]
+  passed_on: List<(Str, Outcome)> = [("ann", :declined(0, 0)), ("bo", :awarded(0, 0))]
   expect broken_rule(with_draw(), "ann", db => set_order(edit db, passed_on)) is none
   expect broken_rule(with_draw(), each("bo", "warden"), db => set_order(edit db, passed_on)) == rule
 
-  without_bo: List<(Str, Outcome)> = [("ann", :awarded(0)), ("bo", :left)]
+  without_bo: List<(Str, Outcome)> = [("ann", :awarded(0, 0)), ("bo", :left)]
   expect broken_rule(with_draw(), "bo", db => set_order(edit db, without_bo)) is none
   expect broken_rule(with_draw(), "ann", db => set_order(edit db, without_bo)) == rule
 
@@ -169,7 +173,7 @@ test "only its leader gives up a trip or a place, and that's for good" {
 }
 
 test "a party isn't removed from the order while its leader has an account that works" {
-  removal: List<(Str, Outcome)> = [("ann", :removed), ("bo", :awarded(0))]
+  removal: List<(Str, Outcome)> = [("ann", :removed), ("bo", :awarded(0, 0))]
   expect broken_rule(with_draw(), each("ann", "bo", "warden"), db => set_order(edit db, removal))
     == "only a warden removes a party, and only while its leader is disabled"
 }
@@ -181,7 +185,7 @@ test "only a warden removes a disabled leader's party" {
   members.disable(edit tx, ann.id, members.allowed_by_app(), database)
   var before = with_season()
   before.parties.insert(("summer", ann.id), Private(ann.id, six_at_lake()))
-  set_order(edit before, [(ann.id, :awarded(0))])
+  set_order(edit before, [(ann.id, :awarded(0, 0))])
   var after = copy before
   set_order(edit after, [(ann.id, :removed)])
   saved_state.run_rules(before, after, edit tx)
@@ -190,7 +194,7 @@ test "only a warden removes a disabled leader's party" {
 
 test "a removal is for good" {
   var before = with_parties()
-  set_order(edit before, [("ann", :awarded(0)), ("bo", :removed)])
+  set_order(edit before, [("ann", :awarded(0, 0)), ("bo", :removed)])
   expect broken_rule(before, each("bo", "warden"), draw_fairly) == for_cause
 }
 
@@ -200,7 +204,7 @@ fn with_fallback() -> Party { party_of(6, [trip_on(5, [lake]), trip_on(9, [lake]
 
 test "of all the outcomes that a new draw could have, only the fair one is accepted" {
   outcomes: List<Outcome> = [
-    :waiting, :awarded(0), :awarded(1), :declined(0), :declined(1), :left, :removed,
+    :waiting, :awarded(0, 0), :awarded(1, 0), :declined(0, 0), :declined(1, 0), :left, :removed,
   ]
   for first in outcomes {
     for second in outcomes {
@@ -211,25 +215,43 @@ test "of all the outcomes that a new draw could have, only the fair one is accep
         db => set_order(edit db, order, party: with_fallback()),
       )
       match (first, second) {
-        (:awarded(0), :awarded(1)) => expect broken is none
-        (:awarded(a), :awarded(b)) if a == b => expect broken == "no hut has more guests than bunks"
+        (:awarded(0, 0), :awarded(1, 0)) => expect broken is none
+        (:awarded(a, _), :awarded(b, _)) if a == b =>
+          expect broken == "no hut has more guests than bunks"
         else => expect broken == in_order
       }
     }
   }
 }
 
+test "a party has to be given the earliest date that fits, and can't be moved to another" {
+  flexible = party_of(6, [trip_between(5, 7, [lake])])
+  var db = with_parties(party: flexible)
+  for (first, second) in [(0, 2), (1, 0), (1, 2)] {
+    order: List<(Str, Outcome)> = [
+      ("ann", :awarded(0, Delay(first))),
+      ("bo", :awarded(0, Delay(second))),
+    ]
+    expect broken_rule(db, "warden", it => set_order(edit it, order, party: flexible)) == in_order
+  }
+
+  set_order(edit db, [("ann", :awarded(0, 0)), ("bo", :awarded(0, 1))], party: flexible)
+  expect broken_rule(db, "ann", it => {
+    set_order(edit it, [("ann", :declined(0, 0)), ("bo", :awarded(0, 0))], party: flexible)
+  }) == for_cause
+}
+
 test "declined bunks have to go to the first waiting party" {
   var before = with_parties()
   before.parties.insert(("summer", "cy"), Private("cy", six_at_lake()))
-  set_order(edit before, [("ann", :awarded(0)), ("bo", :waiting), ("cy", :waiting)])
+  set_order(edit before, [("ann", :awarded(0, 0)), ("bo", :waiting), ("cy", :waiting)])
   cases: List<(Outcome, Outcome, Str?)> = [
-    (:awarded(0), :waiting, none),
-    (:waiting, :awarded(0), in_order),
+    (:awarded(0, 0), :waiting, none),
+    (:waiting, :awarded(0, 0), in_order),
     (:waiting, :waiting, in_order),
   ]
   for (second, third, rule) in cases {
-    order: List<(Str, Outcome)> = [("ann", :declined(0)), ("bo", second), ("cy", third)]
+    order: List<(Str, Outcome)> = [("ann", :declined(0, 0)), ("bo", second), ("cy", third)]
     expect broken_rule(before, "ann", db => set_order(edit db, order)) == rule
   }
 }
@@ -240,7 +262,7 @@ fn enlarge_lake(edit db: State) {
 
 fn enlarge_and_offer(edit db: State) {
   enlarge_lake(edit db)
-  set_order(edit db, [("ann", :awarded(0)), ("bo", :awarded(0))])
+  set_order(edit db, [("ann", :awarded(0, 0)), ("bo", :awarded(0, 0))])
 }
 
 test "added bunks have to be offered, unless the trip's day has come in every time zone" {
@@ -268,15 +290,15 @@ fn broken_by_closing(day_in_july: Int, ann: Outcome, bo: Outcome, now: Moment) -
 test "a closure has to take back the trips that it hits and that haven't begun, and no others" {
   (early, late) = (july(4).start_of_day() - 1s, july(6).start_of_day())
   expect broken_by_closing(5, :waiting, :waiting, early) is none
-  expect broken_by_closing(5, :awarded(0), :waiting, early) == in_order
-  expect broken_by_closing(5, :waiting, :awarded(0), early) == in_order
-  expect broken_by_closing(5, :declined(0), :waiting, early) == for_cause
-  expect broken_by_closing(6, :waiting, :awarded(0), early) == for_cause
-  expect broken_by_closing(5, :awarded(0), :waiting, late) is none
+  expect broken_by_closing(5, :awarded(0, 0), :waiting, early) == in_order
+  expect broken_by_closing(5, :waiting, :awarded(0, 0), early) == in_order
+  expect broken_by_closing(5, :declined(0, 0), :waiting, early) == for_cause
+  expect broken_by_closing(6, :waiting, :awarded(0, 0), early) == for_cause
+  expect broken_by_closing(5, :awarded(0, 0), :waiting, late) is none
   expect broken_by_closing(5, :waiting, :waiting, late) == in_order
 }
 
-test "no trip with a closed night is newly entered" {
+test "a new trip has a start with no closed night" {
   var before = with_parties()
   close_lake(edit before, 5)
   smaller = party_of(2, [trip_on(5, [lake])])
@@ -286,5 +308,8 @@ test "no trip with a closed night is newly entered" {
     db => db.parties.put(("summer", "ann"), Private("ann", smaller)),
   ) is none
   expect broken_rule(before, "cy", db => db.parties.put(("summer", "cy"), Private("cy", smaller)))
-    == "no trip with a closed night is newly entered"
+    == "a new trip has a start with no closed night"
+  flexible = party_of(2, [trip_between(5, 6, [lake])])
+  expect broken_rule(before, "cy", db => db.parties.put(("summer", "cy"), Private("cy", flexible)))
+    is none
 }

@@ -2,10 +2,10 @@
 // After each step, it compares what each leader is shown and who has been sent a letter.
 import calls { Seen }
 import server/scenarios { TestClient, checkpoint, day, kill, start, wait }
-import ../share/hiking { Outcome, Party, Ranking, Route }
+import ../share/hiking { Delay, Outcome, Party, Ranking, Route }
 import ./account { joined, signed_in }
 import ./closures { HutClosure, Impact, close_huts }
-import ./fixtures { closed, party_of, trip_on }
+import ./fixtures { closed, party_of, trip_between }
 import ./huts { resize, resize_together }
 import ./letters { News, news_for }
 import ./lottery { draw_as_it_stands }
@@ -21,7 +21,7 @@ import ./standings { Obstacle, Standing }
 type Few = Int where 1 <= it <= 3
 type HutId = Int where 1 <= it <= 2
 type Short<T> = List<T> where 1 <= it.size <= 2
-data Wish { day: Few, huts: Short<HutId> }
+data Wish { day: Few, date_count: Few, huts: Short<HutId> }
 data Entrant { size: Few, wishes: Short<Wish> }
 
 type Turn = Int where 0 <= it < 5
@@ -51,26 +51,39 @@ data Model {
   today: Int = 0,
 }
 
+const nights: List<Int> = [1, 2, 3, 4, 5, 6]
+
+data Booking { day: Int, huts: Short<HutId> }
+
+// The earliest comes first.
+fn Wish.bookings(self) -> List<Booking> {
+  List.filled_by(@date_count, later => Booking { day: @day + later, huts: @huts })
+}
+
+fn Walker.booking(self) -> Booking? {
+  :awarded(choice, delay) = @outcome else return none
+  @entrant.wishes[choice].bookings()[delay]
+}
+
 fn Model.sleepers(self, hut: Int, night: Int) -> Int {
   @order.sum(walker => {
-    :awarded(choice) = walker.outcome else return 0
-    wish = walker.entrant.wishes[choice]
-    if wish.huts.get(night - wish.day) == hut { Int(walker.entrant.size) } else { 0 }
+    booking = walker.booking() else return 0
+    if booking.huts.get(night - booking.day) == hut { Int(walker.entrant.size) } else { 0 }
   })
 }
 
 fn Model.would_overfill(self, hut: Int, bunks: Int) -> Bool {
-  [1, 2, 3, 4].any(night => @sleepers(hut, night) > bunks)
+  nights.any(night => @sleepers(hut, night) > bunks)
 }
 
 fn Shutdown.last(self) -> Int {
   if @is_two_nights { @first + 1 } else { @first }
 }
 
-// The days on which the wish would bring a party to the closed hut.
-fn Shutdown.days_in(self, wish: Wish) -> List<Int> {
-  [1, 2, 3, 4].filter(
-    night => @first <= night <= @last() and wish.huts.get(night - wish.day) == @hut
+// The days on which the booking would bring a party to the closed hut.
+fn Shutdown.days_in(self, booking: Booking) -> List<Int> {
+  nights.filter(
+    night => @first <= night <= @last() and booking.huts.get(night - booking.day) == @hut
   )
 }
 
@@ -81,10 +94,9 @@ fn Model.close(edit self, shutdowns: [Shutdown]) -> Impact {
 
   var impact = Impact {}
   for turn in 0..@order.size {
-    :awarded(choice) = copy @order[turn].outcome else continue
-    wish = copy @order[turn].entrant.wishes[choice]
-    if not shutdowns.flat_map(it => it.days_in(wish)).any(night => night >= @today) { continue }
-    if wish.day > @today {
+    booking = @order[turn].booking() else continue
+    if not shutdowns.flat_map(it => it.days_in(booking)).any(night => night >= @today) { continue }
+    if booking.day > @today {
       impact.losing.push(turn + 1)
       @order[turn].outcome = :waiting
     } else {
@@ -95,10 +107,13 @@ fn Model.close(edit self, shutdowns: [Shutdown]) -> Impact {
   impact
 }
 
-fn Model.can_award(self, wish: Wish, size: Int) -> Bool {
-  if wish.day <= @today or @shutdowns.any(it => not it.days_in(wish).is_empty()) { return false }
-  for night, hut in wish.huts {
-    if @sleepers(hut, wish.day + night) + size > @bunks[hut - 1] { return false }
+fn Model.can_award(self, booking: Booking, size: Int) -> Bool {
+  if booking.day <= @today or @shutdowns.any(it => not it.days_in(booking).is_empty()) {
+    return false
+  }
+
+  for night, hut in booking.huts {
+    if @sleepers(hut, booking.day + night) + size > @bunks[hut - 1] { return false }
   }
 
   true
@@ -111,16 +126,20 @@ fn Model.serve(edit self) -> List<Text> {
     walker = copy @order[turn]
     if walker.outcome is not :waiting { continue }
     size = walker.entrant.size
-    choice = walker.entrant.wishes.find_where(wish => @can_award(wish, size)) else continue
-    @order[turn].outcome = :awarded(choice)
+    fitting =
+      walker.entrant.wishes.map(wish => wish.bookings().find_where(it => @can_award(it, size)))
+    choice = fitting.find_where(delay => delay is not none) else continue
+    @order[turn].outcome = :awarded(choice, Delay(fitting[choice] else panic("that one fits")))
     winners.push(walker.name)
   }
 
   winners
 }
 
+fn Model.is_ahead(self, wish: Wish) -> Bool { wish.bookings().any(it => it.day > @today) }
+
 fn Model.is_hoping(self, walker: Walker) -> Bool {
-  walker.outcome is :waiting and walker.entrant.wishes.any(wish => wish.day > @today)
+  walker.outcome is :waiting and walker.entrant.wishes.any(wish => @is_ahead(wish))
 }
 
 fn Model.standing(self, turn: Int) -> Standing {
@@ -130,9 +149,9 @@ fn Model.standing(self, turn: Int) -> Standing {
     position: turn + 1,
     outcome: walker.outcome,
     waiting_ahead: @order[..turn].count(other => is_hoping and other.outcome is :waiting),
-    may_give_up: is_hoping or (walker.outcome is :awarded(choice) and wishes[choice].day >= @today),
+    may_give_up: is_hoping or (walker.booking() is some(booking) and booking.day >= @today),
     obstacles: if walker.outcome is :waiting {
-      wishes.map(wish => if wish.day > @today { Obstacle.no_room } else { Obstacle.too_late })
+      wishes.map(wish => if @is_ahead(wish) { Obstacle.no_room } else { Obstacle.too_late })
     } else {
       []
     },
@@ -149,7 +168,13 @@ fn without_repeat(entrant: Entrant) -> Entrant {
 }
 
 fn as_party(entrant: Entrant) -> Party {
-  trips = entrant.wishes.map(wish => trip_on(wish.day, Route(wish.huts.map(id => Int(id)))))
+  trips = entrant.wishes.map(
+    wish => trip_between(
+      wish.day,
+      wish.day + wish.date_count - 1,
+      Route(wish.huts.map(id => Int(id))),
+    )
+  )
   party_of(entrant.size, Ranking(trips))
 }
 
@@ -177,9 +202,13 @@ fn take_step(
     :give_up(turn) => {
       (seen, may_give_up) = (copy model.order[turn].outcome, model.standing(turn).may_give_up)
       is_accepted = leaders[turn].send(Server.results.give_up(id, Seen.of(seen))) succeeds
-      expect is_accepted == (may_give_up or seen is :declined(_) | :left | :removed)
+      expect is_accepted == (may_give_up or seen is :declined(_, _) | :left | :removed)
       if may_give_up {
-        model.order[turn].outcome = if seen is :awarded(choice) { :declined(choice) } else { :left }
+        model.order[turn].outcome = if seen is :awarded(choice, delay) {
+          :declined(choice, delay)
+        } else {
+          :left
+        }
       }
     }
     :resize(hut, bunks) => if model.would_overfill(hut, bunks) {

@@ -9,7 +9,7 @@ import ../../src/closures { HutClosure, Impact }
 import ../../src/roster { Entry }
 import ../../src/seasons { SeasonInfo }
 import ./dates
-import ./trail { trip_summary }
+import ./trail { walk_summary }
 
 // `first` starts out chosen.
 pub view ClosingDialog(season: SeasonInfo, first: Hut, entries: List<Entry>, on.close) {
@@ -134,12 +134,12 @@ view Parties(places: List<Int>, entries: List<Entry>, children: view(), ...div) 
     <ul class="list">
       for place in places {
         entry = entries.get(place - 1) else continue
-        some(:awarded(choice)) = entry.outcome else continue
+        some(:awarded(choice, delay)) = entry.outcome else continue
         <li>
           <div>
             <strong>{entry.party.name}</strong>
             <small>
-              "Led by {entry.leader} ({entry.email}) · {trip_summary(entry.party.trips[choice])}"
+              "Led by {entry.leader} ({entry.email}) · {walk_summary(entry.party.trips[choice].walk(delay))}"
             </small>
           </div>
         </li>

@@ -1,7 +1,7 @@
 // How the page writes dates.
 import locale
 import time { Date }
-import ../../share/hiking { Closure, Trip }
+import ../../share/hiking { Closure, Walk }
 
 // As in "Sat, Jul 10".
 pub fn day(date: Date) -> Text {
@@ -20,5 +20,5 @@ pub fn closed_nights(closure: Closure) -> Text {
   span(closure.first_night, closure.last_night)
 }
 
-// The date of a trip's night, counting from 0. One that's being typed may run past the year 9999.
-pub fn night_of(trip: Trip, at: Int) -> Text { day(trip.start.plus_days(at) else return "") }
+// The date of a walk's night, counting from 0.
+pub fn night_of(walk: Walk, at: Int) -> Text { day(walk.date(at) else return "") }

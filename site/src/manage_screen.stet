@@ -96,8 +96,8 @@ view Totals(entries: List<Entry>, is_drawn: Bool) {
     if is_drawn {
       <div>
         <dt>"Have a trip"</dt>
-        <dd>{@outcomes.count(it => it is :awarded(_)).with_commas()}</dd>
-        <dd>"{@outcomes.count(it => it is :awarded(0)).with_commas()} with their 1st choice"</dd>
+        <dd>{@outcomes.count(it => it is :awarded(_, _)).with_commas()}</dd>
+        <dd>"{@outcomes.count(it => it is :awarded(0, _)).with_commas()} with their 1st choice"</dd>
       </div>
       <div><dt>"Waiting"</dt><dd>{@outcomes.count(it => it is :waiting).with_commas()}</dd></div>
     }

@@ -27,7 +27,11 @@ view NightsScreen(
 ) at "/seasons/{id}/nights" in SeasonLayout {
   live chart = await Server.nights.chart(id)
   live lines = @chart.nights
-    .filter(night => @all_nights or night.guests.sum() > 0 or @chart.huts.any(hut => is_closed_on(night.date, hut)))
+    .filter(
+      night => @all_nights
+        or night.guests.sum() > 0
+        or @chart.huts.any(hut => is_closed_on(night.date, hut))
+    )
     .map(night => Line { night })
   live columns = columns_for(@chart.huts)
   live table = data_table.table(@lines, line => "{line.night.date}", @columns)

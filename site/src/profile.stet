@@ -1,5 +1,5 @@
 // A trip's huts, drawn at their altitudes.
-import ../../share/hiking { Hut, Trip, find_hut, hut_name }
+import ../../share/hiking { Hut, Walk, find_hut, hut_name }
 import ./dates
 import ./trail { Trail }
 
@@ -13,21 +13,21 @@ const lowest_y = 135
 const max_nights = 8
 
 // A phone gets the plain trail, and so does a trip that's long or has a hut with no altitude.
-pub view Profile(trip: Trip, huts: List<Hut>) {
-  live altitudes = trip.huts.filter_map(id => find_hut(huts, id)?.altitude).map(it => Int(it))
-  live is_drawable = 2 <= trip.huts.size <= max_nights and @altitudes.size == trip.huts.size
+pub view Profile(walk: Walk, huts: List<Hut>) {
+  live altitudes = walk.huts.filter_map(id => find_hut(huts, id)?.altitude).map(it => Int(it))
+  live is_drawable = 2 <= walk.huts.size <= max_nights and @altitudes.size == walk.huts.size
 
   if @is_drawable {
-    <figure class="profile wide-only" style.max-width="{trip.huts.size * 16}rem">
+    <figure class="profile wide-only" style.max-width="{walk.huts.size * 16}rem">
       <Ridgeline altitudes={@altitudes}/>
       <figcaption>
-        for at, id in trip.huts key at {
-          <div><strong>{hut_name(huts, id)}</strong><small>{dates.night_of(trip, at)}</small></div>
+        for at, id in walk.huts key at {
+          <div><strong>{hut_name(huts, id)}</strong><small>{dates.night_of(walk, at)}</small></div>
         }
       </figcaption>
     </figure>
   }
-  <div class.narrow-only={@is_drawable}><Trail trip={trip} huts={huts}/></div>
+  <div class.narrow-only={@is_drawable}><Trail walk={walk} huts={huts}/></div>
 }
 
 view Ridgeline(altitudes: List<Int>) {

@@ -2,24 +2,24 @@
 import calls
 import icons { Icon }
 import widgets/dialog
-import ../../share/hiking { Outcome, Party, Trip }
+import ../../share/hiking { Outcome, Party, Walk }
 import ../../src/results
 import ../../src/seasons { SeasonInfo }
 import ../../src/standings { Standing }
 import ./profile { Profile }
-import ./trail { Trail, TripCard, choice_name, trip_summary }
+import ./trail { TripCard, choice_name, walk_summary }
 
 pub view Result(season: SeasonInfo, party: Party, standing: Standing) {
-  <div class="card stack next-step" class.unlucky={standing.outcome is not :awarded(_)}>
+  <div class="card stack next-step" class.unlucky={standing.outcome is not :awarded(_, _)}>
     match standing.outcome {
-      :awarded(choice) => <Awarded
+      :awarded(choice, delay) => <Awarded
         season={season}
-        trip={party.trips[choice]}
+        walk={party.trips[choice].walk(delay)}
         choice={choice}
         size={party.size}
       />
       :waiting => <Waiting standing={standing}/>
-      :declined(_) => <hgroup>
+      :declined(_, _) => <hgroup>
         <h2>"You declined your trip"</h2><p>"Thank you for freeing its bunks."</p>
       </hgroup>
       :left => <hgroup>
@@ -47,35 +47,35 @@ pub view Result(season: SeasonInfo, party: Party, standing: Standing) {
   <h2>"What you asked for"</h2>
   for choice, trip in party.trips key choice {
     <TripCard trip={trip} choice={choice} huts={season.huts}>
-      <span class="badge" class.success={standing.outcome == :awarded(choice)}>
-        {verdict(standing, choice, is_closed: trip.closed_night(season.huts) is not none)}
+      <span class="badge" class.success={standing.outcome is :awarded(won, _) and won == choice}>
+        {verdict(standing, choice, is_closed: trip.walk(0).closed_night(season.huts) is not none)}
       </span>
     </TripCard>
   }
 }
 
 pub view OutcomeBadge(outcome: Outcome) {
-  <span class="badge" class.success={outcome is :awarded(_)} class.warning={outcome is :waiting}>
+  <span class="badge" class.success={outcome is :awarded(_, _)} class.warning={outcome is :waiting}>
     {outcome_label(outcome)}
   </span>
 }
 
 pub fn outcome_label(outcome: Outcome) -> Text {
   match outcome {
-    :awarded(choice) => "Has {choice_name(choice)}"
+    :awarded(choice, _) => "Has {choice_name(choice)}"
     :waiting => "Waiting"
-    :declined(_) => "Declined"
+    :declined(_, _) => "Declined"
     :left => "Stopped waiting"
     :removed => "Removed by a warden"
   }
 }
 
-view Awarded(season: SeasonInfo, trip: Trip, choice: Int, size: Int) {
+view Awarded(season: SeasonInfo, walk: Walk, choice: Int, size: Int) {
   <hgroup>
     <h2>"You're going! You have your {choice_name(choice)}"</h2>
-    <p>"{trip_summary(trip)}, with {size.with_noun("bunk", "bunks")} on every night"</p>
+    <p>"{walk_summary(walk)}, with {size.with_noun("bunk", "bunks")} on every night"</p>
   </hgroup>
-  <Profile trip={trip} huts={season.huts}/>
+  <Profile walk={walk} huts={season.huts}/>
 }
 
 view Waiting(standing: Standing) {
@@ -116,9 +116,9 @@ view GiveUpButton(season_id: Text, outcome: Outcome) {
 
 fn verdict(standing: Standing, choice: Int, is_closed: Bool) -> Text {
   match standing.outcome {
-    :awarded(won) if won == choice => "Yours"
-    :declined(won) if won == choice => "Declined"
-    :awarded(won) | :declined(won) => if choice < won {
+    :awarded(won, _) if won == choice => "Yours"
+    :declined(won, _) if won == choice => "Declined"
+    :awarded(won, _) | :declined(won, _) => if choice < won {
       "Didn't fit at your turn"
     } else {
       "Not needed"

@@ -28,7 +28,7 @@ table marks_for(is_disabled: Bool, shares_mailbox: Bool) -> Text {
 
 fn line_for(entry: Entry, huts: [Hut]) -> Line {
   trip = entry.party.trips[
-    if entry.outcome is some(:awarded(choice) | :declined(choice)) { choice } else { 0 }
+    if entry.outcome is some(:awarded(choice, _) | :declined(choice, _)) { choice } else { 0 }
   ]
   Line {
     entry,
@@ -105,7 +105,7 @@ view EntryDialog(season: SeasonInfo, entry: Entry, on.close) {
       </hgroup>
       for choice, trip in entry.party.trips key choice {
         <TripCard trip={trip} choice={choice} huts={season.huts}>
-          if entry.outcome == some(:awarded(choice)) {
+          if entry.outcome is some(:awarded(won, _)) and won == choice {
             <span class="badge success">"Awarded"</span>
           }
         </TripCard>

@@ -1,5 +1,5 @@
 // How a trip is shown.
-import ../../share/hiking { Hut, Trip, hut_name }
+import ../../share/hiking { Hut, Trip, Walk, hut_name }
 import ./dates
 
 // `choice` counts from 0.
@@ -11,23 +11,25 @@ pub table choice_name(choice: Int) -> Text {
 }
 
 // As in "3 nights from Sat, Jul 10".
-pub fn trip_summary(trip: Trip) -> Text {
-  "{trip.huts.size.with_noun("night", "nights")} from {dates.day(trip.start)}"
+pub fn walk_summary(walk: Walk) -> Text {
+  "{walk.huts.size.with_noun("night", "nights")} from {dates.night_of(walk, 0)}"
 }
 
-// Says so if one of the trip's nights is closed.
-pub fn closed_notice(trip: Trip, huts: [Hut]) -> Text? {
-  at = try trip.closed_night(huts)
-  "{hut_name(huts, trip.huts[at])} is closed on {dates.night_of(trip, at)}."
+pub fn trip_summary(trip: Trip) -> Text { walk_summary(trip.walk(0)) }
+
+// Says so if one of the walk's nights is closed.
+pub fn closed_notice(walk: Walk, huts: [Hut]) -> Text? {
+  at = try walk.closed_night(huts)
+  "{hut_name(huts, walk.huts[at])} is closed on {dates.night_of(walk, at)}."
 }
 
 // A line with a stop for each night.
-pub view Trail(trip: Trip, huts: List<Hut>) {
+pub view Trail(walk: Walk, huts: List<Hut>) {
   <ol class="trail">
-    for at, id in trip.huts key at {
+    for at, id in walk.huts key at {
       <li>
         <span>{hut_name(huts, id)}</span>
-        <small>{dates.night_of(trip, at)}</small>
+        <small>{dates.night_of(walk, at)}</small>
       </li>
     }
   </ol>
@@ -41,7 +43,9 @@ pub view TripCard(trip: Trip, choice: Int, huts: List<Hut>, children: view()) {
       <span class="muted">{trip_summary(trip)}</span>
       <div class="row end">children()</div>
     </div>
-    <Trail trip={trip} huts={huts}/>
-    if closed_notice(trip, huts) is some(notice) { <span class="status warning">{notice}</span> }
+    <Trail walk={trip.walk(0)} huts={huts}/>
+    if closed_notice(trip.walk(0), huts) is some(notice) {
+      <span class="status warning">{notice}</span>
+    }
   </article>
 }

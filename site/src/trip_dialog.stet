@@ -24,7 +24,7 @@ pub view TripDialog(
   live problem = match @trip {
     some(planned) if others.has(planned) => some(Text("That trip is already on your list."))
     some(planned)
-      if not entered.has(planned) and closed_notice(planned, season.huts) is some(notice) =>
+      if not entered.has(planned) and closed_notice(planned.walk(0), season.huts) is some(notice) =>
         some(notice)
     some(planned) => trip_problem(planned, party_size, season.schedule, season.huts)
     none => none
@@ -64,7 +64,7 @@ pub view TripDialog(
         </div>
       </div>
       if @trip is some(trip) {
-        <div class="card"><Trail trip={trip} huts={season.huts}/></div>
+        <div class="card"><Trail walk={trip.walk(0)} huts={season.huts}/></div>
       } else {
         <p class="empty">"Your route will show here once it has a date and a hut."</p>
       }

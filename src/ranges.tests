@@ -1,0 +1,148 @@
+// Trips that have a range of start dates.
+import calls { Edit }
+import server/scenarios { checkpoint, kill, start }
+import ../share/calendar { Schedule }
+import ../share/hiking { Party, Trip }
+import ./account { joined, signed_in }
+import ./closures { Impact }
+import ./fixtures { date, july, party_of, summer, trip_between, trip_on }
+import ./main { play_staged }
+import ./nights
+import ./parties { enter }
+import ./results { standing }
+import ./seasons
+import ./staged { July, hut_a, hut_b, july_with }
+
+pub fn flexible_entries() -> July {
+  july_with([
+    ("p", [trip_on(10, [hut_a, hut_b])]),
+    ("q", [trip_between(10, 12, [hut_a, hut_b]), trip_on(20, [hut_a])]),
+    ("r", [trip_between(10, 11, [hut_a])]),
+  ])
+}
+
+// P gets July 10 and Q July 11, which leaves R waiting.
+pub fn flexible_draw() -> July {
+  season = flexible_entries()
+  season.draw()
+  expect season.outcomes() == [:awarded(0, 0), :awarded(0, 1), :waiting]
+  season
+}
+
+// The guests at that hut, for each night from July 10 through 13.
+fn guests_at(season: July, hut_id: Int) -> List<Text> {
+  [10, 11, 12, 13].map(day => {
+    guests = season.warden.send(Server.nights.guest_list(season.id, hut_id, july(day)))
+    guests.map(guest => copy guest.party).join(" ")
+  })
+}
+
+test "a party gets the earliest date that fits, and keeps it when an earlier one comes free"
+    with scenarios {
+  play_staged(() => {
+    season = flexible_draw()
+    expect guests_at(season, hut_b) == ["", "p", "q", ""]
+    season.give_up("p")
+    kill()
+    start([])
+    expect season.outcomes() == [:declined(0, 0), :awarded(0, 1), :awarded(0, 0)]
+    expect guests_at(season, hut_a) == ["r", "q", "", ""]
+  })
+}
+
+test "the chart counts first dates before the draw, and awarded ones after it" with scenarios {
+  play_staged(() => {
+    season = flexible_entries()
+    before = season.warden.send(Server.nights.chart(season.id))
+    expect before.nights[9..13].map(night => copy night.guests) == [[6, 0], [0, 4], [0, 0], [0, 0]]
+    season.draw()
+    after = season.warden.send(Server.nights.chart(season.id))
+    expect after.nights[9..13].map(night => copy night.guests) == [[2, 0], [2, 2], [0, 2], [0, 0]]
+  })
+}
+
+test "a closure goes by the awarded date, and can move a party to another in its range"
+    with scenarios {
+  play_staged(() => {
+    (season, since) = (flexible_draw(), checkpoint())
+    expect season.close(hut_b, 13, 13) == Impact {}
+    season.lift(hut_b, 13, 13)
+    expect season.outcomes() == [:awarded(0, 0), :awarded(0, 1), :waiting]
+    expect season.close(hut_b, 12, 12) == Impact { losing: [2] }
+    expect season.outcomes() == [:awarded(0, 0), :awarded(0, 2), :awarded(0, 1)]
+    expect season.news(since) == [[], [:rerouted], [:promoted]]
+  })
+}
+
+test "a trip hasn't begun until its awarded date, for a closure or a removal" with scenarios {
+  play_staged(() => {
+    var season = flexible_draw()
+    season.go_to(10)
+    expect season.close(hut_b, 11, 12) == Impact { losing: [2], walking: [1] }
+    season.go_to(12)
+    for name in ["p", "q"] { season.set_disabled(name, true) }
+    expect season.remove("p") fails e and e.message.contains("too late")
+    season.remove("q")
+  })
+}
+
+test "a new range has to lie within the season, and have a start that's open" with scenarios {
+  play_staged(() => {
+    (season, p, route) = (july_with([]), joined("p"), [hut_a, hut_b])
+    enter(joined("q"), season.id, party_of(2, [trip_between(28, 30, route)]))
+    season.remove("q")
+    season.close(hut_b, 11, 12)
+    for (trip, reason) in [
+      (trip_between(28, 31, route), "Not all of its nights are in the season."),
+      (
+        Trip { start: date("2027-06-30"), huts: route, max_delay: 3 },
+        "Not all of its nights are in the season.",
+      ),
+      (trip_between(10, 11, route), "Each start date from tomorrow on gives it a closed night."),
+    ] {
+      expect enter(p, season.id, party_of(2, [trip])) fails e and e.message == "Trip 1: {reason}"
+    }
+
+    enter(p, season.id, party_of(2, [trip_between(10, 12, route)]))
+    July { ..season, names: ["p"] }.draw()
+    expect season.outcomes() == [:awarded(0, 2)]
+  })
+}
+
+test "two trips may overlap, but not be identical" with scenarios {
+  play_staged(() => {
+    (season, p, wide) = (july_with([]), joined("p"), trip_between(10, 12, [hut_a]))
+    expect enter(p, season.id, party_of(2, [wide, wide])) fails e
+      and e.message == "Trip 2 is on your list twice."
+    enter(p, season.id, party_of(2, [trip_on(10, [hut_a]), wide, trip_between(10, 13, [hut_a])]))
+  })
+}
+
+test "a warden can't shorten the season so that a later start falls outside it" with scenarios {
+  play_staged(() => {
+    season = july_with([("p", [trip_between(10, 20, [hut_a])])])
+    shorter = Edit.of(summer(), Schedule { ..summer(), last_night: july(19) })
+    expect season.warden.send(Server.seasons.update(season.id, shorter)) fails e
+      and e.message.contains("leave out a trip")
+  })
+}
+
+test "a party waits while one start is ahead, and can decline through its awarded date"
+    with scenarios {
+  declined_on = each(11, 12)
+  play_staged(() => {
+    var season = july_with([
+      ("p", [trip_on(10, [hut_a, hut_a, hut_a])]),
+      ("q", [trip_between(10, 12, [hut_a])]),
+    ])
+    season.draw()
+    season.go_to(10)
+    told = standing(signed_in("q"), season.id)
+    expect told.outcome is :waiting and told.may_give_up and told.obstacles == [:no_room]
+    season.give_up("p")
+    expect season.outcomes()[1] == :awarded(0, 1)
+    season.go_to(declined_on)
+    expect (season.give_up("q") succeeds) == (declined_on == 11)
+    expect season.outcomes()[1] == if declined_on == 11 { :declined(0, 1) } else { :awarded(0, 1) }
+  })
+}
