@@ -90,7 +90,7 @@ test "a warden can't take away a hut, a night or a season that a party has asked
 
 // ## Through the page
 
-fn plan(tab: BrowserTab, start: Str, hut_names: [Str]) {
+pub fn plan(tab: BrowserTab, start: Str, hut_names: [Str]) {
   tab.click("Add a trip")
   tab.type("First night", start)
   for name in hut_names { tab.click("Sleep at {name}") }

@@ -1,5 +1,6 @@
 // Trips that have a range of start dates.
 import calls { Edit }
+import test_tabs { css }
 import server/scenarios { checkpoint, kill, start }
 import ../share/calendar { Schedule }
 import ../share/hiking { Party, Trip }
@@ -8,7 +9,7 @@ import ./closures { Impact }
 import ./fixtures { date, july, party_of, summer, trip_between, trip_on }
 import ./main { play_staged }
 import ./nights
-import ./parties { enter }
+import ./parties { enter, plan }
 import ./results { standing }
 import ./seasons
 import ./staged { July, hut_a, hut_b, july_with }
@@ -144,5 +145,115 @@ test "a party waits while one start is ahead, and can decline through its awarde
     season.go_to(declined_on)
     expect (season.give_up("q") succeeds) == (declined_on == 11)
     expect season.outcomes()[1] == if declined_on == 11 { :declined(0, 1) } else { :awarded(0, 1) }
+  })
+}
+
+// ## Through the page
+
+const latest = "Latest first night (optional)"
+
+test "a leader plans a range, which can't be backward, run past the season or have 32 dates"
+    with scenarios, test_tabs {
+  play_staged(() => {
+    (season, p) = (july_with([]), joined("p"))
+    tab = p.open_tab("/seasons/{season.id}/entry")
+    tab.type("Party's name", "p")
+    tab.type("People, including you", "2")
+    plan(tab, "2027-07-12", ["A", "B"])
+    tab.type(latest, "2027-07-11")
+    expect tab.is_visible("The latest first night can't come before the earliest.")
+    expect tab.is_disabled("Keep trip")
+    tab.type("First night", "2027-07-28")
+    tab.type(latest, "2027-07-31")
+    expect tab.is_visible("Not all of its nights are in the season.")
+    tab.type(latest, "2027-07-30")
+    tab.click("Keep trip")
+
+    longer = Schedule { ..summer(), last_night: date("2027-08-31") }
+    _ = season.warden.send(Server.seasons.update(season.id, Edit.of(summer(), longer)))
+    tab.reload()
+    plan(tab, "2027-07-01", ["A"])
+    tab.type(latest, "2027-08-01")
+    expect tab.is_visible("A trip can have up to 31 start dates.") and tab.is_disabled("Keep trip")
+    tab.type(latest, "2027-07-31")
+    tab.click("Keep trip")
+    tab.click("Change 1st choice")
+    expect tab.value(latest) == "2027-07-30"
+    tab.click("Keep trip")
+    tab.click("Save entry")
+
+    expect p.send(Server.parties.mine(season.id))?.trips
+      == some([trip_between(28, 30, [hut_a, hut_b]), trip_between(1, 31, [hut_a])])
+    expect tab.texts(css(".trip .muted")) == [
+      "2 nights from Wed, Jul 28 or any day through Fri, Jul 30",
+      "1 night from Thu, Jul 1 or any day through Sat, Jul 31",
+    ]
+    expect tab.texts(css(".trail small")) == ["Night 1", "Night 2", "Night 1"]
+  })
+}
+
+test "a leader can only plan a range with an open start, and sees how many are closed"
+    with scenarios, test_tabs {
+  play_staged(() => {
+    season = july_with([])
+    season.close(hut_b, 11, 12)
+    tab = joined("p").open_tab("/seasons/{season.id}/entry")
+    plan(tab, "2027-07-10", ["A", "B"])
+    tab.type(latest, "2027-07-11")
+    expect tab.is_visible("Each start date from tomorrow on gives it a closed night.")
+    tab.type(latest, "2027-07-12")
+    tab.click("Keep trip")
+    expect tab.texts(css(".trip .warning"))
+      == ["Closures rule out 2 of its 3 start dates. B is closed on Sun, Jul 11."]
+  })
+}
+
+test "a leader sees their range and the awarded date" with scenarios, test_tabs {
+  play_staged(() => {
+    season = flexible_draw()
+    season.close(hut_b, 13, 13)
+    tab = signed_in("q").open_tab("/seasons/{season.id}")
+    expect tab.is_visible("2 nights from Sun, Jul 11, with 2 bunks on every night")
+    expect tab.is_visible("2 nights from Sat, Jul 10 or any day through Mon, Jul 12")
+    expect tab.is_visible("Awarded from Sun, Jul 11") and tab.count(css(".trip .warning")) == 0
+    expect tab.texts(css(".trip .trail small")) == ["Sun, Jul 11", "Mon, Jul 12", "Tue, Jul 20"]
+  })
+}
+
+test "a waiting leader's range is only called closed once every start that's ahead is"
+    with scenarios, test_tabs {
+  (closed_on, verdict) = each((10, "Waiting for bunks"), (11, "Hut closed"))
+  play_staged(() => {
+    var season = flexible_draw()
+    season.go_to(10)
+    season.close(hut_a, closed_on, closed_on)
+    tab = signed_in("r").open_tab("/seasons/{season.id}")
+    expect tab.is_visible("You're on the waiting list")
+    expect tab.texts(css(".trip .badge")) == [verdict]
+  })
+}
+
+test "a warden sees each range and awarded date, in the list, the closing dialog and the chart"
+    with scenarios, test_tabs {
+  play_staged(() => {
+    season = flexible_draw()
+    tab = season.warden.open_tab("/seasons/{season.id}/parties")
+    starts = tab.texts(css("tbody td:nth-child(8)"))
+    expect starts[0] == "Jul 10, 2027" and starts[2] == "Jul 10 – Jul 11, 2027"
+    expect tab.texts(css("tbody td:nth-child(8) > *"))
+      == ["Jul 11, 2027", "Asked for Jul 10 – Jul 12, 2027"]
+    tab.click(css("tbody button", text: "q"))
+    expect tab.is_visible("Awarded from Sun, Jul 11")
+    tab.click("Close")
+
+    tab.click("Overview")
+    tab.click("Close B")
+    tab.type("First closed night", "2027-07-12")
+    tab.type("Last closed night", "2027-07-12")
+    expect tab.texts(css(".losing small"))
+      == ["Led by q (q@example.com) · 2 nights from Sun, Jul 11"]
+    tab.click("Close hut")
+    tab.click("Nights")
+    expect tab.texts(css("tbody td:nth-child(3)")) == ["–", "2 / 2", "Closed", "2 / 2"]
   })
 }

@@ -63,12 +63,12 @@ view EntryForm(season: SeasonInfo, party: Party?) {
     <hgroup>
       <h2>"Your trips, best first"</h2>
       <p>
-        "List up to {max_trips}, and drag to rank them. You'll get the first that fits, so only list trips that you'd gladly walk."
+        "List up to {max_trips}, and drag to rank them. You'll get the first that fits on any of its start dates, so only list trips that you'd gladly walk."
       </p>
     </hgroup>
     <Sortable
       items={@trips}
-      id={trip => (trip.start.day_number(), copy trip.huts)}
+      id={trip => (trip.start.day_number(), Int(trip.max_delay), copy trip.huts)}
       name={trip => trip_summary(trip)}
       label="Your trips"
       on.move={

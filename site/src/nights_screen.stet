@@ -44,7 +44,9 @@ view NightsScreen(
         <p>"Pick a hut's night to see its guest list."</p>
       } else {
         <h2>"Bunks asked for"</h2>
-        <p>"This counts each party's 1st choice. Red means more people than bunks."</p>
+        <p>
+          "This counts each party's 1st choice, on its first start date. Red means more people than bunks."
+        </p>
       }
     </hgroup>
     <label>

@@ -2,7 +2,7 @@
 import calls
 import icons { Icon }
 import widgets/dialog
-import ../../share/hiking { Outcome, Party, Walk }
+import ../../share/hiking { Outcome, Party, Walk, start_problem }
 import ../../src/results
 import ../../src/seasons { SeasonInfo }
 import ../../src/standings { Standing }
@@ -46,9 +46,13 @@ pub view Result(season: SeasonInfo, party: Party, standing: Standing) {
   </dl>
   <h2>"What you asked for"</h2>
   for choice, trip in party.trips key choice {
-    <TripCard trip={trip} choice={choice} huts={season.huts}>
+    <TripCard trip={trip} choice={choice} huts={season.huts} outcome={standing.outcome}>
       <span class="badge" class.success={standing.outcome is :awarded(won, _) and won == choice}>
-        {verdict(standing, choice, is_closed: trip.walk(0).closed_night(season.huts) is not none)}
+        {verdict(
+          standing,
+          choice,
+          is_closed: start_problem(trip, season.huts, season.today) is not none,
+        )}
       </span>
     </TripCard>
   }
@@ -83,7 +87,7 @@ view Waiting(standing: Standing) {
     if standing.may_give_up {
       <h2>"You're on the waiting list"</h2>
       <p>
-        "Each of your trips has a night that's full or closed. When bunks come free, the waiting parties get them in the drawn order, and we'll email you if one of yours fits."
+        "On every date that you could start, each of your trips has a night that's full or closed. When bunks come free, the waiting parties get them in the drawn order, and we'll email you if one of yours fits."
       </p>
     } else {
       <h2>"No trip came free in time"</h2>

@@ -6,16 +6,17 @@ import locale
 import time
 import extra/data_table { Column, DataTable, column }
 import widgets/dialog { Dialog }
-import ../../share/hiking { Hut, hut_name }
+import ../../share/hiking { Hut, Trip, hut_name }
 import ../../src/roster { Entry }
 import ../../src/seasons { SeasonInfo }
+import ./dates
 import ./result { OutcomeBadge, outcome_label }
 import ./season_layout { SeasonLayout }
 import ./trail { TripCard }
 
 // The table sorts and searches by these fields. The trip is the party's own, or else its first
-// choice.
-data Line { entry: Entry, marks: Text, status: Text, start: time.Date, route: Text }
+// choice, and `start` is the awarded date, or else that trip's first.
+data Line { entry: Entry, marks: Text, status: Text, trip: Trip, start: time.Date, route: Text }
 
 Line is fields.Fields
 
@@ -27,16 +28,24 @@ table marks_for(is_disabled: Bool, shares_mailbox: Bool) -> Text {
 }
 
 fn line_for(entry: Entry, huts: [Hut]) -> Line {
-  trip = entry.party.trips[
-    if entry.outcome is some(:awarded(choice, _) | :declined(choice, _)) { choice } else { 0 }
-  ]
+  (choice, delay) = match entry.outcome {
+    some(:awarded(won, days) | :declined(won, days)) => (Int(won), Int(days))
+    else => (0, 0)
+  }
+
+  trip = entry.party.trips[choice]
   Line {
     entry,
     marks: marks_for(entry.is_disabled, entry.shares_mailbox),
     status: entry.outcome.map(outcome_label) else "",
-    start: trip.start,
+    trip,
+    start: start_date(trip, delay),
     route: trip.huts.map(id => hut_name(huts, id)).join(" → "),
   }
+}
+
+fn start_date(trip: Trip, delay: Int) -> time.Date {
+  trip.start.plus_days(delay) else panic("an entered trip lies within its season")
 }
 
 fn columns_for(is_drawn: Bool) -> List<Column> {
@@ -82,13 +91,26 @@ view RosterScreen(id: Text) at "/seasons/{id}/parties" in SeasonLayout {
         </button>
         "marks" => if not line.marks.is_empty() { <span class="badge warning">{line.marks}</span> }
         "status" => if line.entry.outcome is some(outcome) { <OutcomeBadge outcome={outcome}/> }
-        "start" => "{locale.date(line.start)}"
+        "start" => <Starts line={line}/>
         else => "{@table.cell_text(line, field)}"
       }
     }
   </DataTable>
   if @entries.first_where(entry => entry.leader_id == @open_id) is some(entry) {
     <EntryDialog season={@season} entry={entry} on.close={@open_id = none}/>
+  }
+}
+
+view Starts(line: Line) {
+  live range = dates.span(line.trip.start, start_date(line.trip, line.trip.max_delay))
+
+  if line.trip.max_delay == 0 {
+    {locale.date(line.start)}
+  } else if line.entry.outcome is some(:awarded(_, _) | :declined(_, _)) {
+    <div>{locale.date(line.start)}</div>
+    <small class="muted">"Asked for {@range}"</small>
+  } else {
+    {@range}
   }
 }
 
@@ -104,7 +126,7 @@ view EntryDialog(season: SeasonInfo, entry: Entry, on.close) {
         </p>
       </hgroup>
       for choice, trip in entry.party.trips key choice {
-        <TripCard trip={trip} choice={choice} huts={season.huts}>
+        <TripCard trip={trip} choice={choice} huts={season.huts} outcome={entry.outcome}>
           if entry.outcome is some(:awarded(won, _)) and won == choice {
             <span class="badge success">"Awarded"</span>
           }

@@ -1,5 +1,5 @@
 // How a trip is shown.
-import ../../share/hiking { Hut, Trip, Walk, hut_name }
+import ../../share/hiking { Hut, Outcome, Trip, Walk, hut_name }
 import ./dates
 
 // `choice` counts from 0.
@@ -15,37 +15,75 @@ pub fn walk_summary(walk: Walk) -> Text {
   "{walk.huts.size.with_noun("night", "nights")} from {dates.night_of(walk, 0)}"
 }
 
-pub fn trip_summary(trip: Trip) -> Text { walk_summary(trip.walk(0)) }
+// The same, or for a range, "3 nights from Sat, Jul 10 or any day through Mon, Jul 12".
+pub fn trip_summary(trip: Trip) -> Text {
+  first = walk_summary(trip.walk(0))
+  if trip.max_delay == 0 { return first }
+  "{first} or any day through {dates.night_of(trip.walk(trip.max_delay), 0)}"
+}
 
 // Says so if one of the walk's nights is closed.
-pub fn closed_notice(walk: Walk, huts: [Hut]) -> Text? {
+fn closed_notice(walk: Walk, huts: [Hut]) -> Text? {
   at = try walk.closed_night(huts)
   "{hut_name(huts, walk.huts[at])} is closed on {dates.night_of(walk, at)}."
 }
 
-// A line with a stop for each night.
-pub view Trail(walk: Walk, huts: List<Hut>) {
+// Says so if some of the trip's start dates have a closed night.
+pub fn closed_starts_notice(trip: Trip, huts: [Hut]) -> Text? {
+  if trip.max_delay == 0 { return closed_notice(trip.walk(0), huts) }
+  notices = List
+    .filled_by(trip.max_delay + 1, delay => closed_notice(trip.walk(delay), huts))
+    .filter_map(notice => copy notice)
+  first = try notices.first()
+  "Closures rule out {notices.size} of its {trip.max_delay + 1} start dates. {first}"
+}
+
+// A line with a stop for each night. They're only numbered if the date isn't settled.
+pub view Trail(walk: Walk, huts: List<Hut>, has_dates: Bool = true) {
   <ol class="trail">
     for at, id in walk.huts key at {
       <li>
         <span>{hut_name(huts, id)}</span>
-        <small>{dates.night_of(walk, at)}</small>
+        <small>
+          if has_dates { {dates.night_of(walk, at)} } else { "Night {at + 1}" }
+        </small>
       </li>
     }
   </ol>
 }
 
 // One of a party's trips. `children` go at the end of its heading.
-pub view TripCard(trip: Trip, choice: Int, huts: List<Hut>, children: view()) {
+pub view TripCard(
+  trip: Trip,
+  choice: Int,
+  huts: List<Hut>,
+  outcome: Outcome? = none,
+  children: view(),
+) {
+  live awarded = match outcome {
+    some(:awarded(won, delay) | :declined(won, delay)) if won == choice => some(trip.walk(delay))
+    else => none
+  }
+
+  live notice = match @awarded {
+    some(walk) => closed_notice(walk, huts)
+    none => closed_starts_notice(trip, huts)
+  }
+
   <article class="card stack trip">
     <div class="row">
       <h3>{choice_name(choice)}</h3>
       <span class="muted">{trip_summary(trip)}</span>
       <div class="row end">children()</div>
     </div>
-    <Trail walk={trip.walk(0)} huts={huts}/>
-    if closed_notice(trip.walk(0), huts) is some(notice) {
-      <span class="status warning">{notice}</span>
+    if trip.max_delay > 0 and @awarded is some(walk) {
+      <strong>"Awarded from {dates.night_of(walk, 0)}"</strong>
     }
+    <Trail
+      walk={@awarded else trip.walk(0)}
+      huts={huts}
+      has_dates={trip.max_delay == 0 or @awarded is not none}
+    />
+    if @notice is some(notice) { <span class="status warning">{notice}</span> }
   </article>
 }

@@ -1,14 +1,16 @@
-// Where a leader plans one trip, by picking its date and then its huts in order.
+// Where a leader plans one trip, by picking its dates and then its huts in order.
 import icons { Icon }
 import time { Date }
 import widgets/dialog { AlertDialog }
-import ../../share/hiking { Route, Trip, max_trip_nights, trip_problem }
+import ../../share/hiking {
+  Delay, Route, Trip, max_start_dates, max_trip_nights, start_problem, trip_problem,
+}
 import ../../src/seasons { SeasonInfo }
 import ./dates
-import ./trail { Trail, closed_notice }
+import ./trail { Trail, closed_starts_notice }
 
-// It starts as a copy of `model`, and can't end up the same as one of `others`. It can only have a
-// closed night if it's one of those that are `entered` already.
+// It starts as a copy of `model`, and can't end up the same as one of `others`. It needs a start
+// that wouldn't be skipped, unless it's one of those that are `entered` already.
 pub view TripDialog(
   season: SeasonInfo,
   party_size: Int,
@@ -19,34 +21,51 @@ pub view TripDialog(
   on.close,
 ) {
   var start: Date? = model?.start
+  var last_start: Date? = if model is some(it) and it.max_delay > 0 {
+    it.start.plus_days(it.max_delay)
+  } else {
+    none
+  }
+
   var route: List<Int> = model?.huts else []
-  live trip = planned_trip(@start, @route)
-  live problem = match @trip {
+  live max_delay = days_between(@start, @last_start)
+  live trip = planned_trip(@start, @max_delay, @route)
+  live problem: Text? = match @trip {
     some(planned) if others.has(planned) => some(Text("That trip is already on your list."))
-    some(planned)
-      if not entered.has(planned) and closed_notice(planned.walk(0), season.huts) is some(notice) =>
-        some(notice)
-    some(planned) => trip_problem(planned, party_size, season.schedule, season.huts)
-    none => none
+    some(planned) => problem_with(planned, party_size, season, is_new: not entered.has(planned))
+    none => range_problem(@max_delay)
   }
 
   <AlertDialog aria-label="Plan a trip" class="wide-dialog" on.close={on.close()}>
     <form on.submit={if @trip is some(trip) { on.keep(trip) }}>
       <h2>"Plan a trip"</h2>
-      <label>
-        "First night"
-        <input
-          type="date"
-          aria-label="First night"
-          min="{season.schedule.first_night}"
-          max="{season.schedule.last_night}"
-          value={edit @start}
-          required
-        />
-        <small>
-          "The huts are open {dates.span(season.schedule.first_night, season.schedule.last_night)}."
-        </small>
-      </label>
+      <div class="field-pair">
+        <label>
+          "First night"
+          <input
+            type="date"
+            aria-label="First night"
+            min="{season.schedule.first_night}"
+            max="{season.schedule.last_night}"
+            value={edit @start}
+            required
+          />
+          <small>
+            "The huts are open {dates.span(season.schedule.first_night, season.schedule.last_night)}."
+          </small>
+        </label>
+        <label>
+          "Latest first night (optional)"
+          <input
+            type="date"
+            aria-label="Latest first night (optional)"
+            min="{season.schedule.first_night}"
+            max="{season.schedule.last_night}"
+            value={edit @last_start}
+          />
+          <small>"If you could start later, you'll get the earliest date that fits."</small>
+        </label>
+      </div>
       <div class="stack">
         <p>"Pick a hut for each night, in order. For a rest day, pick the same one twice."</p>
         <div class="hut-picker">
@@ -64,7 +83,9 @@ pub view TripDialog(
         </div>
       </div>
       if @trip is some(trip) {
-        <div class="card"><Trail walk={trip.walk(0)} huts={season.huts}/></div>
+        <div class="card">
+          <Trail walk={trip.walk(0)} huts={season.huts} has_dates={trip.max_delay == 0}/>
+        </div>
       } else {
         <p class="empty">"Your route will show here once it has a date and a hut."</p>
       }
@@ -87,6 +108,39 @@ pub view TripDialog(
   </AlertDialog>
 }
 
-fn planned_trip(start: Date?, route: List<Int>) -> Trip? {
-  Trip { start: try start, huts: try Route.of(route) }
+fn days_between(first: Date?, last: Date?) -> Int {
+  (some(from), some(to)) = (first, last) else return 0
+  to.day_number() - from.day_number()
+}
+
+fn planned_trip(start: Date?, max_delay: Int, route: List<Int>) -> Trip? {
+  Trip { start: try start, huts: try Route.of(route), max_delay: try Delay.of(max_delay) }
+}
+
+fn range_problem(max_delay: Int) -> Text? {
+  if max_delay < 0 {
+    return "The latest first night can't come before the earliest."
+  }
+
+  if max_delay >= max_start_dates {
+    return "A trip can have up to {max_start_dates} start dates."
+  }
+
+  none
+}
+
+fn problem_with(trip: Trip, party_size: Int, season: SeasonInfo, is_new: Bool) -> Text? {
+  if trip_problem(trip, party_size, season.schedule, season.huts) is some(problem) {
+    return problem
+  }
+
+  if not is_new { return none }
+  problem = try start_problem(trip, season.huts, season.today)
+
+  // The page can name the date that's closed, where the server only numbers the night.
+  if trip.max_delay == 0 and trip.starts_after(season.today) {
+    return closed_starts_notice(trip, season.huts)
+  }
+
+  problem
 }
