@@ -73,6 +73,8 @@ pub data Trip { start: Date, huts: Route, max_delay: Delay = 0 }
 // `day_number`.
 pub data Walk { first_night: Int, huts: Route }
 
+pub Walk is Json
+
 pub fn Trip.walk(self, delay: Int) -> Walk {
   Walk { first_night: @start.day_number() + delay, huts: @huts }
 }

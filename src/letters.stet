@@ -1,12 +1,13 @@
 // The emails that tell a leader what has happened to their party. Each is queued in the change that
-// causes it, so a crash or an outage can't lose it. The details stay behind the link.
+// causes it, so a crash or an outage can't lose it.
 import error
 import json { Json }
 import smtp
+import zone
 import server/jobs
 import server/mail
 import server/saved_state
-import ../share/hiking { Outcome }
+import ../share/hiking { Outcome, Walk, hut_name }
 import ./allotment { Place }
 import ./mail_settings
 import ./state { State, database }
@@ -16,12 +17,13 @@ pub table News | subject: Str                                  | text: Str {
   waitlisted   | "You're on the waiting list"                  | "None of your trips fitted in the draw."
   promoted     | "A trip has come free"                        | "Bunks came free, and one of your trips is now yours."
   removed      | "Your entry was removed"                      | "A warden has taken your party out of the draw."
-  rerouted     | "A hut has closed, and you have another trip" | "A hut has closed on one of your nights, so your trip was taken back. You now have another of your trips."
+  rerouted     | "A hut has closed, and you have another trip" | "A hut has closed on one of your nights, so your trip was taken back. You now have another of your trips or dates."
   displaced    | "A hut has closed, and you have no trip now"  | "A hut has closed on one of your nights, so your trip was taken back. You have no other trip now, and are waiting in your own place in the order."
   restored     | "A hut closed, but you have a trip again"     | "A hut closed on one of your nights, so your trip was taken back. Bunks have since come free, and one of your trips is now yours."
 }
 
-data Letter { leader_id: Text, season_id: Text, news: News }
+// `walk` is the trip that the letter awards.
+data Letter { leader_id: Text, season_id: Text, news: News, walk: Walk? = none }
 
 Letter is Json { is_saved = true }
 
@@ -34,11 +36,17 @@ Outbox is jobs.Queue {
 
 // This replaces any of the leader's letters about the season that's still unsent, since jobs run in
 // any order and old news mustn't arrive last.
-pub inline fn queue(edit tx: saved_state.Tx, season_id: Str, leader_id: Str, news: News) {
+pub inline fn queue(
+  edit tx: saved_state.Tx,
+  season_id: Str,
+  leader_id: Str,
+  news: News,
+  walk: Walk?,
+) {
   owner: Text = "{season_id}/{leader_id}"
   told: News = if news is :promoted and has_unsent_loss(tx, owner) { :restored } else { news }
   Outbox {}.remove_for(edit tx, owner)
-  Outbox {}.add(edit tx, owner, Letter { leader_id, season_id, news: told })
+  Outbox {}.add(edit tx, owner, Letter { leader_id, season_id, news: told, walk })
 }
 
 // A leader who never heard that their trip was taken back could still set out on it.
@@ -48,13 +56,13 @@ fn has_unsent_loss(tx: saved_state.Tx, owner: Str) -> Bool {
   unsent?.value.news == :displaced
 }
 
-pub data Notice { leader_id: Text, news: News }
+pub data Notice { leader_id: Text, news: News, walk: Walk? }
 
 // What the leaders have to be told of a change to a draw, in the drawn order.
 pub spec fn notices_due(before: [Place], after: [Place]) -> [Notice] {
   range_list(0, before.size).flat_map(i => {
     if i < after.size and news_of(before[i].outcome, after[i].outcome) is some(news) {
-      [Notice { leader_id: before[i].leader_id, news }]
+      [Notice { leader_id: before[i].leader_id, news, walk: after[i].held_walk() }]
     } else {
       []
     }
@@ -88,7 +96,7 @@ pub fn notices_between(before: [Place], after: [Place]) -> List<Notice> {
   var notices = List<Notice>()
   for at, place in before {
     if at < after.size and news_of(place.outcome, after[at].outcome) is some(news) {
-      notices.push(Notice { leader_id: place.leader_id, news })
+      notices.push(Notice { leader_id: place.leader_id, news, walk: after[at].held_walk() })
     }
   }
 
@@ -98,19 +106,22 @@ pub fn notices_between(before: [Place], after: [Place]) -> List<Notice> {
 pub fn queue_all(edit tx: saved_state.Tx, season_id: Str, notices: [Notice]) {
   claim has_told_just(notices, season_id)
 
-  for notice in notices { queue(edit tx, season_id, notice.leader_id, notice.news) }
+  for notice in notices {
+    queue(edit tx, season_id, notice.leader_id, notice.news, notice.walk)
+  }
 }
 
-pub spec fn has_queued(season_id: Str, leader_id: Str, news: News) -> Bool {
-  any queue(_, season, leader, told) returned _ {
-    season == season_id and leader == leader_id and told == news
+pub spec fn has_queued(season_id: Str, leader_id: Str, news: News, walk: Walk?) -> Bool {
+  any queue(_, season, leader, told, named) returned _ {
+    season == season_id and leader == leader_id and told == news and named == walk
   }
 }
 
 // Whether each of these notices has been queued, and nothing else has.
 pub spec fn has_told_just(notices: [Notice], season_id: Str) -> Bool {
-  queue.calls.size == notices.size
-    and every notice in notices { has_queued(season_id, notice.leader_id, notice.news) }
+  queue.calls.size == notices.size and every notice in notices {
+    has_queued(season_id, notice.leader_id, notice.news, notice.walk)
+  }
 }
 
 // Whether each leader whose result changed has been told, and nobody else has.
@@ -132,12 +143,22 @@ fn send(letter: Letter) {
     smtp.Address.parse_international(leader.name) else fail jobs.give_up(error.other("bad address"))
   (mailer, site_url) = (mail_settings.mailer(), mail_settings.site_url())
   link: Href = "{site_url}/seasons/{letter.season_id}"
+  details = if letter.walk is some(walk) { details_of(walk, letter.season_id) } else { Text("") }
   message = smtp.Mail {
     sender: smtp.Mailbox { name: "Hut to Hut", address: mailer.sender },
     to: [smtp.Mailbox { name: "", address }],
     subject: letter.news.subject,
-    text: "{letter.news.text}\n\nSee where you stand:\n{link}\n",
+    text: "{letter.news.text}\n\n{details}See where you stand:\n{link}\n",
   }
 
   with mail.Transport = mailer.relay { jobs.require_sent(mail.try_send("", message)) }
+}
+
+// The names are looked up as the letter goes, since a hut can be renamed while it's held up.
+fn details_of(walk: Walk, season_id: Str) -> Text {
+  season = database.state().seasons.get(season_id) else panic("a drawn season is never deleted")
+  start = walk.date(0) else panic("an awarded trip lies within its season")
+  day = zone.format("%A %-d %B %Y", start.start_of_day())
+  huts = walk.huts.map(id => hut_name(season.huts, id)).join(", ")
+  "Season: {season.schedule.name}\nFirst night: {day}\nHuts, night by night: {huts}\n\n"
 }

@@ -8,6 +8,7 @@ import ./huts { resize }
 import ./lottery { draw_as_it_stands }
 import ./main { play, play_staged }
 import ./parties { enter }
+import ./ranges { flexible_entries }
 import ./results { Drawn, drawn_summer }
 import ./roster
 import ./seasons { open_summer }
@@ -17,6 +18,42 @@ pub fn news_for(name: Str, since: Checkpoint) -> List<News> {
   wait(5s)
   since.outgoing_calls("MAIL {name}@example.com")
     .filter_map(sent => News.all.first_where(news => sent.body.contains(news.text)))
+}
+
+// The lines of those letters that say which trip the party has.
+pub fn details_for(name: Str, since: Checkpoint) -> List<Text> {
+  wait(5s)
+  since.outgoing_calls("MAIL {name}@example.com")
+    .flat_map(sent => sent.body.lines().map(line => Text(line.trim())))
+    .filter(line => ["Season:", "First night:", "Huts"].any(label => line.starts_with(label)))
+}
+
+pub fn details(day_in_july: Str, huts: Str) -> List<Text> {
+  ["Season: Summer", "First night: {day_in_july} July 2027", "Huts, night by night: {huts}"]
+}
+
+test "each letter that awards a trip names the season, the start date and the huts" with scenarios {
+  play_staged(() => {
+    (season, before_draw) = (flexible_entries(), checkpoint())
+    season.draw()
+    expect season.names.map(name => details_for(name, before_draw))
+      == [details("Saturday 10", "A, B"), details("Sunday 11", "A, B"), []]
+
+    before_closing = checkpoint()
+    season.close(hut_b, 12, 12)
+    expect season.names.map(name => details_for(name, before_closing))
+      == [[], details("Monday 12", "A, B"), details("Sunday 11", "A")]
+
+    before_loss = checkpoint()
+    season.close(hut_b, 11, 11)
+    expect news_for("p", before_loss) == [:displaced] and details_for("p", before_loss).is_empty()
+  })
+}
+
+test "a letter that an earlier release queued can still be read" {
+  saved = `{"leader_id":"ann","season_id":"summer","news":"won"}`
+  expect json.decode_saved<Letter>(saved)
+    == Letter { leader_id: "ann", season_id: "summer", news: :won }
 }
 
 test "each leader hears their result, and only the lucky one hears of freed bunks" with scenarios {
@@ -139,6 +176,7 @@ test "a letter that replaces held-up news of a closure still says that a hut clo
     set_peer("smtp", :ok)
     wait(10m)
     expect season.news(since) == [[:restored], [:promoted], [:promoted]]
+    expect details_for("p", since) == details("Tuesday 20", "A, B")
   })
 }
 

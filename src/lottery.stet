@@ -82,11 +82,11 @@ fn queue_results(edit tx: Tx, season_id: Str, places: [Place]) {
 
   for place in places {
     news: letters.News = if place.outcome is :awarded(_, _) { :won } else { :waitlisted }
-    letters.queue(edit tx, season_id, place.leader_id, news)
+    letters.queue(edit tx, season_id, place.leader_id, news, place.held_walk())
   }
 }
 
-// Whether each leader has been sent one letter, which says whether they won.
+// Whether each leader has been sent one letter, which says whether they won, and what.
 spec fn has_told_results(places: [Place], season_id: Str) -> Bool {
   letters.queue.calls.size == places.size
     and every place in places { has_told_result(place, season_id) }
@@ -94,5 +94,5 @@ spec fn has_told_results(places: [Place], season_id: Str) -> Bool {
 
 spec fn has_told_result(place: Place, season_id: Str) -> Bool {
   news: letters.News = if place.outcome is :awarded(_, _) { :won } else { :waitlisted }
-  letters.has_queued(season_id, place.leader_id, news)
+  letters.has_queued(season_id, place.leader_id, news, place.held_walk())
 }

@@ -115,7 +115,7 @@ export mutation remove(
   seen.check_unchanged(listed.first_where(it => it.leader_id == leader_id) else return)
   if not db.draws.has(season_id) {
     db.parties.remove((season_id, leader_id))
-    return letters.queue(edit tx, season_id, leader_id, :removed)
+    return letters.queue(edit tx, season_id, leader_id, :removed, none)
   }
 
   if not is_disabled(tx.members, leader_id) {

@@ -7,7 +7,7 @@ import ./account { joined, signed_in }
 import ./closures { HutClosure, Impact, close_huts }
 import ./fixtures { closed, party_of, trip_between }
 import ./huts { resize, resize_together }
-import ./letters { News, news_for }
+import ./letters { News, details_for, news_for }
 import ./lottery { draw_as_it_stands }
 import ./main { play }
 import ./parties { enter }
@@ -63,6 +63,12 @@ fn Wish.bookings(self) -> List<Booking> {
 fn Walker.booking(self) -> Booking? {
   :awarded(choice, delay) = @outcome else return none
   @entrant.wishes[choice].bookings()[delay]
+}
+
+// What a letter has to say of the trip.
+fn Booking.details(self) -> List<Text> {
+  weekday = ["Thursday", "Friday", "Saturday", "Sunday", "Monday"][@day - 1]
+  letters.details("{weekday} {@day}", @huts.map(hut => ["Lake", "Pass"][hut - 1]).join(", "))
 }
 
 fn Model.sleepers(self, hut: Int, night: Int) -> Int {
@@ -284,6 +290,7 @@ test "a season on the server agrees with a plain model" (entrants: [Entrant; 5],
       expect standing(leaders[turn], id) == model.standing(turn)
       news: News = if winners.has(walker.name) { :won } else { :waitlisted }
       expect news_for(walker.name, before_draw) == [news]
+      expect details_for(walker.name, before_draw) == (walker.booking()?.details() else [])
     }
 
     // At the end each party gives up in turn, so that every run tries declines.
@@ -303,6 +310,9 @@ test "a season on the server agrees with a plain model" (entrants: [Entrant; 5],
         }
 
         expect news_for(walker.name, since) == news
+        if promoted.has(walker.name) {
+          expect details_for(walker.name, since) == walker.booking()?.details()
+        }
       }
     }
   })
