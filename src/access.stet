@@ -109,6 +109,24 @@ pub fn give_up_own_place(edit db: State, user: User, season_id: Str, today: Date
   notices
 }
 
+// Saves new trips for the leader's waiting party, in its entry and in its place. Returns what has
+// to be told.
+pub fn change_own_trips(
+  edit db: State,
+  user: User,
+  season_id: Str,
+  party: Party,
+  today: Date,
+) -> List<Notice> {
+  stored = db.draws.get(season_id) else panic("a waiting party is in a draw")
+  var draw = copy open_draw(stored)
+  draw.change_trips(user.id, party.trips, season(db, user, season_id).huts, today)
+  notices = notices_between(open_draw(stored).places, draw.places)
+  db.parties.put((season_id, user.id), Private(user.id, party))
+  db.draws.put(season_id, Private(season_id, draw))
+  notices
+}
+
 fn open_draw(stored: Private<Draw>) -> read Draw {
   from stored
 

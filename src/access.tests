@@ -3,8 +3,9 @@ import server/access_test { Customer }
 import server/scenarios { TestClient, anonymous }
 import server/two_worlds
 import ../share/calendar { Schedule }
-import ../share/hiking { Outcome, Trip }
+import ../share/hiking { Closure, Outcome, Party, Trip }
 import ./account { joined, signed_in }
+import ./closures { close_huts }
 import ./fixtures { date, lake, party_of, pass, ridge, summer, three_huts, trip_on }
 import ./lottery { Terms, draw_order }
 import ./main { play }
@@ -66,15 +67,39 @@ test "a leader can't tell what another party asked for, or what it won" with sce
   })
 }
 
-// Gives the leader a trip in a later season, and returns that season's id.
-fn win_a_trip(leader: TestClient, warden: TestClient, name: Str) -> Text {
+// Publishes a season of one night, and returns its id and its schedule.
+fn later_season(warden: TestClient) -> (Text, Schedule) {
   night = date("{2027 + warden.send(Server.seasons.list()).size}-07-01")
   schedule = Schedule { ..summer(), first_night: night, last_night: night }
   id = warden.send(Server.seasons.create(schedule))
   warden.send(Server.seasons.publish(id))
-  enter(leader, id, party_of(2, [Trip { start: night, huts: [lake] }], name: name))
+  (id, schedule)
+}
+
+fn party_at(hut_id: Int, schedule: Schedule, name: Str) -> Party {
+  party_of(2, [Trip { start: schedule.first_night, huts: [hut_id] }], name: name)
+}
+
+// Gives the leader a trip in a later season, and returns that season's id.
+fn win_a_trip(leader: TestClient, warden: TestClient, name: Str) -> Text {
+  (id, schedule) = later_season(warden)
+  enter(leader, id, party_at(lake, schedule, name))
   warden.send(Server.lottery.draw(id, Seen.of(Terms { schedule, huts: three_huts() })))
   id
+}
+
+// The leader waits at first, since the only hut that they asked for is closed.
+fn change_trips_while_waiting(leader: TestClient, warden: TestClient, name: Str) {
+  (id, schedule) = later_season(warden)
+  enter(leader, id, party_at(lake, schedule, name))
+  var huts = three_huts()
+  huts[0].closures = [
+    Closure { first_night: schedule.first_night, last_night: schedule.last_night },
+  ]
+  _ = close_huts(warden, id, [lake], huts[0].closures[0])
+  warden.send(Server.lottery.draw(id, Seen.of(Terms { schedule, huts })))
+  change = Edit<Party?>.of(party_at(lake, schedule, name), party_at(pass, schedule, name))
+  _ = leader.send(Server.parties.change_trips(id, change))
 }
 
 fn play_with_summer(scene: fn()) {
@@ -99,6 +124,7 @@ fn set_up_users(name: Str) -> Customer {
     (invited("clerk-{name}", :warden), invited("left-{name}", :warden))
   won_season = win_a_trip(user, admin, name)
   user.send(Server.results.give_up(won_season, Seen.of(Outcome.awarded(0, 0))))
+  change_trips_while_waiting(user, admin, name)
   admin.send(Server.people.invite("new-{name}", "new-{name}@example.com", :leader))
   season_id = copy user.send(Server.seasons.list()).reversed()[0].id
   enter(user, season_id, party_of(2, [trip_on(5, [lake, pass]), trip_on(6, [lake])], name: name))

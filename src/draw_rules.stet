@@ -10,11 +10,30 @@ fn opened<T>(stored: Private<T>) -> read T {
   stored.read(private_rows.read_as(stored.owner)) else panic("its owner can read a row")
 }
 
-pub fn has_same_order(before: Draw, after: Draw) -> Bool {
+// Whether only the outcomes have changed.
+pub spec fn has_same_order(before: Draw, after: Draw) -> Bool {
   if after.drawn_at != before.drawn_at or after.places.size != before.places.size { return false }
   every i in 0..before.places.size {
     after.places[i].leader_id == before.places[i].leader_id
       and after.places[i].party == before.places[i].party
+  }
+}
+
+// Whether each party still has its place, its name and its size.
+pub fn keeps_each_place(before: Draw, after: Draw) -> Bool {
+  if after.drawn_at != before.drawn_at or after.places.size != before.places.size { return false }
+  every i in 0..before.places.size {
+    (earlier, place) = (before.places[i], after.places[i])
+    place.leader_id == earlier.leader_id
+      and place.party.name == earlier.party.name
+      and place.party.size == earlier.party.size
+  }
+}
+
+pub fn changes_only_own_trips(before: [Place], after: [Place], user_id: Str) -> Bool {
+  every i in 0..min(before.size, after.size) {
+    after[i].party.trips == before[i].party.trips
+      or (before[i].leader_id == user_id and before[i].outcome is :waiting)
   }
 }
 

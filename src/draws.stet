@@ -1,7 +1,7 @@
 // A season's drawn order, and what happens to it afterward.
 import sha256
 import time { Date }
-import ../share/hiking { Hut, Outcome, Party, Stay, adds_a_closure }
+import ../share/hiking { Hut, Outcome, Party, Ranking, Stay, adds_a_closure }
 import ./allotment { Place, allot, guests, is_within_bunks }
 import ./fairness { all_waiting, is_fair_change, is_fair_start }
 import ./standings { can_give_up }
@@ -123,6 +123,15 @@ pub fn Draw.remove(edit self, at: Size, huts: [Hut], today: Date) {
   }
 
   @take_out(at, :removed, huts, today)
+}
+
+// Gives the leader's waiting party other trips, and offers them at its turn.
+pub fn Draw.change_trips(edit self, leader_id: Str, trips: Ranking, huts: [Hut], today: Date) {
+  at = @places.find_where(place => place.leader_id == leader_id)
+    else panic("the leader has a place")
+  if @places[at].outcome is not :waiting { panic("the party is waiting") }
+  @places[at].party.trips = trips
+  @places = allot(@places, huts, today)
 }
 
 fn Draw.take_out(edit self, at: Size, outcome: Outcome, huts: [Hut], today: Date) {

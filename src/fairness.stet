@@ -30,7 +30,7 @@ pub spec fn all_waiting(places: [Place]) -> [Place] {
 }
 
 // The places as they were `before`, except that those who are out `after` or are shut out
-// hold nothing.
+// hold nothing, and those who are waiting have the trips that they ask for `after`.
 pub spec fn with_bunks_freed(
   before: [Place],
   after: [Place],
@@ -43,6 +43,8 @@ pub spec fn with_bunks_freed(
       after[i]
     } else if before[i].is_shut_out(earlier, huts, today) {
       Place { ..before[i], outcome: :waiting }
+    } else if i < after.size and before[i].outcome is :waiting {
+      Place { ..before[i], party: after[i].party }
     } else {
       before[i]
     }
@@ -70,6 +72,8 @@ pub fn changes_fairly(
       after[at]
     } else if is_closing and before[at].loses_its_trip(earlier, huts, today) {
       Place { ..before[at], outcome: :waiting }
+    } else if at < after.size and before[at].outcome is :waiting {
+      Place { ..before[at], party: after[at].party }
     } else {
       before[at]
     }

@@ -7,7 +7,7 @@ import zone
 import server/jobs
 import server/mail
 import server/saved_state
-import ../share/hiking { Outcome, Walk, hut_name }
+import ../share/hiking { Walk, hut_name }
 import ./allotment { Place }
 import ./mail_settings
 import ./state { State, database }
@@ -19,7 +19,8 @@ pub table News | subject: Str                                  | text: Str {
   removed      | "Your entry was removed"                      | "A warden has taken your party out of the draw."
   rerouted     | "A hut has closed, and you have another trip" | "A hut has closed on one of your nights, so your trip was taken back. You now have another of your trips or dates."
   displaced    | "A hut has closed, and you have no trip now"  | "A hut has closed on one of your nights, so your trip was taken back. You have no other trip now, and are waiting in your own place in the order."
-  restored     | "A hut closed, but you have a trip again"     | "A hut closed on one of your nights, so your trip was taken back. Bunks have since come free, and one of your trips is now yours."
+  restored     | "A hut closed, but you have a trip again"     | "A hut closed on one of your nights, so your trip was taken back. One of your trips has since fitted, and is now yours."
+  refitted     | "One of your new trips is yours"              | "You changed your trips, and one of them fits."
 }
 
 // `walk` is the trip that the letter awards.
@@ -44,7 +45,12 @@ pub inline fn queue(
   walk: Walk?,
 ) {
   owner: Text = "{season_id}/{leader_id}"
-  told: News = if news is :promoted and has_unsent_loss(tx, owner) { :restored } else { news }
+  told: News = if news is :promoted | :refitted and has_unsent_loss(tx, owner) {
+    :restored
+  } else {
+    news
+  }
+
   Outbox {}.remove_for(edit tx, owner)
   Outbox {}.add(edit tx, owner, Letter { leader_id, season_id, news: told, walk })
 }
@@ -61,7 +67,7 @@ pub data Notice { leader_id: Text, news: News, walk: Walk? }
 // What the leaders have to be told of a change to a draw, in the drawn order.
 pub spec fn notices_due(before: [Place], after: [Place]) -> [Notice] {
   range_list(0, before.size).flat_map(i => {
-    if i < after.size and news_of(before[i].outcome, after[i].outcome) is some(news) {
+    if i < after.size and news_of(before[i], after[i]) is some(news) {
       [Notice { leader_id: before[i].leader_id, news, walk: after[i].held_walk() }]
     } else {
       []
@@ -69,18 +75,22 @@ pub spec fn notices_due(before: [Place], after: [Place]) -> [Notice] {
   })
 }
 
-fn news_of(before: Outcome, after: Outcome) -> News? {
+fn news_of(earlier: Place, place: Place) -> News? {
   // Both the code and its claims call this, so only these claims would notice a mistake in it.
-  claim (result == :promoted) == (before is :waiting and after is :awarded(_, _))
+  spec before = earlier.outcome
+  spec after = place.outcome
+  claim (result is some(:promoted | :refitted)) == (before is :waiting and after is :awarded(_, _))
+  claim if result == :promoted { place.party == earlier.party }
+  claim if result == :refitted { place.party != earlier.party }
   claim (result == :rerouted)
     == (before is :awarded(_, _) and after is :awarded(_, _) and after != before)
   claim (result == :displaced) == (before is :awarded(_, _) and after is :waiting)
   claim (result == :removed) == (after is :removed and after != before)
-  claim result is none | some(:promoted | :rerouted | :displaced | :removed)
+  claim result is none | some(:promoted | :refitted | :rerouted | :displaced | :removed)
 
-  if after == before { return none }
-  match (before, after) {
-    (:waiting, :awarded(_, _)) => :promoted
+  if place.outcome == earlier.outcome { return none }
+  match (earlier.outcome, place.outcome) {
+    (:waiting, :awarded(_, _)) => if place.party == earlier.party { :promoted } else { :refitted }
     (:awarded(_, _), :awarded(_, _)) => :rerouted
     (:awarded(_, _), :waiting) => :displaced
 
@@ -95,7 +105,7 @@ pub fn notices_between(before: [Place], after: [Place]) -> List<Notice> {
 
   var notices = List<Notice>()
   for at, place in before {
-    if at < after.size and news_of(place.outcome, after[at].outcome) is some(news) {
+    if at < after.size and news_of(place, after[at]) is some(news) {
       notices.push(Notice { leader_id: place.leader_id, news, walk: after[at].held_walk() })
     }
   }

@@ -23,6 +23,7 @@ claim never uses private_rows.read_as except [
   access.read_own,
   access.own_standing,
   access.give_up_own_place,
+  access.change_own_trips,
   access.read_as_warden,
   state.State.rules,
   state.State.invariants,

@@ -1,10 +1,12 @@
 // How a leader enters a party, and changes or withdraws it.
 import calls { Edit, Seen }
 import time { Date }
-import server/backend { Now, ServerZone, User }
+import server/backend { Now, ServerZone, Tx, User }
 import server/private_rows { Private }
-import ../share/hiking { Party, Trip, start_problem, trip_problem }
+import ../share/hiking { Outcome, Party, Trip, start_problem, trip_problem }
 import ./access
+import ./letters
+import ./local_date
 import ./seasons { SeasonInfo }
 import ./state { State }
 
@@ -38,6 +40,44 @@ export mutation withdraw(user: User, edit db: State, season_id: Text, seen: Seen
   db.parties.remove((season_id, user.id))
 }
 
+// After the draw, this is how a waiting party asks for other trips.
+// allow(mass-assignment): the name and the size are only compared.
+export mutation change_trips(
+  user: User,
+  edit db: State,
+  edit tx: Tx,
+  zone: ServerZone,
+  season_id: Text,
+  change: Edit<Party?>,
+) -> Party? {
+  today = local_date.at(tx.now, zone)
+  standing = access.own_standing(db, user, season_id, today)
+    else fail calls.not_found("You have no place in that draw.")
+  check_is_waiting(standing.outcome)
+  saved = access.own_party(db, user, season_id) else panic("each place has an entry")
+  party = change.over(saved) else fail calls.invalid("Tell us about your party and its trips.")
+  if party.name != saved.name or party.size != saved.size {
+    fail calls.invalid("The order has been drawn, so your party's name and size are fixed.")
+  }
+
+  season = seasons.describe(db, season_id, access.season(db, user, season_id), today)
+  check_trips(season, party, saved.trips)
+  notices = access.change_own_trips(edit db, user, season_id, party, today)
+  letters.queue_all(edit tx, season_id, notices)
+  party
+}
+
+fn check_is_waiting(outcome: Outcome) {
+  match outcome {
+    :waiting => {}
+    :awarded(_, _) => fail calls.invalid(
+      "Your party has a trip now. It keeps that one, and its trips can't be changed."
+    )
+    :declined(_, _) | :left | :removed =>
+      fail calls.invalid("Your party is out of this season's lottery.")
+  }
+}
+
 fn open_season(db: State, user: User, id: Str, today: Date) -> SeasonInfo {
   season = seasons.describe(db, id, access.season(db, user, id), today)
   match season.stage {
@@ -48,7 +88,8 @@ fn open_season(db: State, user: User, id: Str, today: Date) -> SeasonInfo {
   }
 }
 
-// A trip that was `entered` before its hut closed may stay, since the closure may be lifted.
+// A trip that was `entered` before its hut closed may stay, since the closure may be lifted. So may
+// one that has passed.
 fn check_trips(season: SeasonInfo, party: Party, entered: [Trip]) {
   claim if succeeds { party.is_within(season.schedule) }
   claim if succeeds { state.adds_no_closed_trip(party, entered, season.huts) }

@@ -1,9 +1,9 @@
 // For scenes that need a certain order, and so run in `play_staged`. Their July has two huts, A and
 // B, of 2 bunks each. Every party has 2 people, and the same name as its leader.
-import calls { Seen }
+import calls { Edit, Seen }
 import sha256
 import server/scenarios { Checkpoint, TestClient, checkpoint, kill, start, wait }
-import ../share/hiking { HutDetails, Outcome, Ranking }
+import ../share/hiking { HutDetails, Outcome, Party, Ranking }
 import ./account { joined, signed_in }
 import ./closures { HutClosure, Impact, close_huts }
 import ./people
@@ -63,6 +63,12 @@ pub fn July.sign_in_again(edit self) { @warden = signed_in("admin") }
 pub fn July.give_up(self, name: Str) {
   seen = @entry(name).outcome else panic("there's been no draw")
   signed_in(name).send(Server.results.give_up(@id, Seen.of(seen)))
+}
+
+pub fn July.change_trips(self, name: Str, trips: Ranking) {
+  saved = copy @entry(name).party
+  change = Edit<Party?>.of(saved, Party { ..saved, trips })
+  _ = signed_in(name).send(Server.parties.change_trips(@id, change))
 }
 
 // Returns what the warden was shown first.

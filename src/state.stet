@@ -86,9 +86,16 @@ pub State is saved_state.Stored {
     )
     proved require kept_only_own_party
 
-    are_fixed = parties.all_changes(before.parties, (key, _, _) => not orders.has(key.0))
-    kept_are_fixed = tx.keeps_rule("entries don't change after the draw", are_fixed)
-    proved require kept_are_fixed
+    follow_places = parties.all_changes(before.parties, (key, _, entry) => {
+      draw = orders.get(key.0) else return true
+      party = opened(entry else return false)
+      before.draws.has(key.0)
+        and opened(draw).places.any(place => place.leader_id == key.1 and place.party == party)
+    })
+
+    kept_follow_places =
+      tx.keeps_rule("after the draw, an entry only changes along with its place", follow_places)
+    proved require kept_follow_places
 
     are_open = parties.all_changes(before.parties, (key, old_entry, entry) => {
       party = opened(entry else return true)
@@ -101,12 +108,21 @@ pub State is saved_state.Stored {
 
     is_drawn_once = orders.all_changes(before.draws, (_, old_draw, new_draw) => {
       first = old_draw else return is_warden
-      new_draw is some(later) and has_same_order(opened(first), opened(later))
+      new_draw is some(later) and keeps_each_place(opened(first), opened(later))
     })
 
     kept_is_drawn_once =
       tx.keeps_rule("a warden draws the order once, and it never changes", is_drawn_once)
     proved require kept_is_drawn_once
+
+    only_own_trips = orders.all_changes(before.draws, (_, old_draw, new_draw) => {
+      (some(first), some(later)) = (old_draw, new_draw) else return true
+      changes_only_own_trips(opened(first).places, opened(later).places, tx.user_id)
+    })
+
+    kept_only_own_trips =
+      tx.keeps_rule("only its leader changes a party's trips, while it's waiting", only_own_trips)
+    proved require kept_only_own_trips
 
     has_cause = orders.all_changes(before.draws, (id, old_draw, new_draw) => {
       (some(first), some(later)) = (old_draw, new_draw) else return true

@@ -112,12 +112,17 @@ test "only its leader changes a party, though a warden can remove it" {
   expect broken_rule(before, "bo", db => db.parties.remove(anns)) == rule
 }
 
-test "entries don't change after the draw" {
+test "after the draw, an entry only changes along with its place" {
+  rule = "after the draw, an entry only changes along with its place"
+  bos: (Text, Text) = ("summer", "bo")
+  other = Private("bo", party_of(6, [trip_on(9, [lake])]))
+  expect broken_rule(with_draw(), "bo", db => db.parties.put(bos, other)) == rule
+  expect broken_rule(with_draw(), each("bo", "warden"), db => db.parties.remove(bos)) == rule
   expect broken_rule(
     with_draw(),
     "cy",
     db => db.parties.put(("summer", "cy"), Private("cy", six_at_lake())),
-  ) == "entries don't change after the draw"
+  ) == rule
 }
 
 test "a warden draws the order once, and it never changes" {
@@ -254,6 +259,41 @@ test "declined bunks have to go to the first waiting party" {
     order: List<(Str, Outcome)> = [("ann", :declined(0, 0)), ("bo", second), ("cy", third)]
     expect broken_rule(before, "ann", db => set_order(edit db, order)) == rule
   }
+}
+
+// Gives the place at that position another party, both in the order and in its entry.
+fn replace_party(edit db: State, at: Int, party: Party, outcome: Outcome) {
+  var draw = copy opened(db.draws.get("summer") else panic("it's drawn"))
+  leader_id = copy draw.places[at].leader_id
+  draw.places[at] = Place { ..draw.places[at], party, outcome }
+  db.parties.put(("summer", leader_id), Private(leader_id, party))
+  db.draws.put("summer", Private("summer", draw))
+}
+
+test "a waiting party's leader can change its trips but nothing else, and gets one that fits" {
+  free = party_of(6, [trip_on(9, [lake])])
+  fixed = "a warden draws the order once, and it never changes"
+  cases: List<(Party, Outcome, Str?)> = [
+    (free, :awarded(0, 0), none),
+    (free, :waiting, in_order),
+    (Party { ..free, size: 4 }, :awarded(0, 0), fixed),
+    (Party { ..free, name: "Goats" }, :awarded(0, 0), fixed),
+  ]
+  for (party, outcome, rule) in cases {
+    expect broken_rule(with_draw(), "bo", db => replace_party(edit db, 1, party, outcome)) == rule
+  }
+}
+
+test "only its leader changes a party's trips, while it's waiting" {
+  rule = "only its leader changes a party's trips, while it's waiting"
+  (before, free) = (with_draw(), party_of(6, [trip_on(9, [lake])]))
+  expect broken_rule(before, "ann", db => replace_party(edit db, 0, free, :awarded(0, 0))) == rule
+
+  // Bo's entry already has the new trips, so that it's only his place that someone else changes.
+  var prepared = with_draw()
+  prepared.parties.put(("summer", "bo"), Private("bo", free))
+  other = each("ann", "warden")
+  expect broken_rule(prepared, other, db => replace_party(edit db, 1, free, :awarded(0, 0))) == rule
 }
 
 fn enlarge_lake(edit db: State) {
