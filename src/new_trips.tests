@@ -1,6 +1,7 @@
 // A waiting party's change of trips.
 import calls { Edit }
 import tasks
+import test_tabs { becomes_true, css }
 import server/scenarios { checkpoint, kill, set_peer, start, wait }
 import ../share/hiking { Outcome, Party, Ranking }
 import ./account { joined, signed_in }
@@ -164,5 +165,67 @@ test "a letter about new trips that replaces held-up news of a closure still giv
     wait(10m)
     expect season.news(since) == [[:restored], [], []]
     expect details_for("p", since) == details("Tuesday 20", "A")
+  })
+}
+
+// ## Through the page
+
+test "a waiting leader is told to try wider dates, and gets a trip by doing so"
+    with scenarios, test_tabs {
+  play_staged(() => {
+    season = three_rivals()
+    tab = signed_in("r").open_tab("/seasons/{season.id}")
+    expect tab.has_text(css(".next-step"), "Wider dates give you a better chance.")
+    tab.click("Change trips")
+    expect not tab.is_visible("Party's name") and not tab.is_visible("People, including you")
+    tab.click("Change 1st choice")
+    tab.type("Latest first night (optional)", "2027-07-15")
+    tab.click("Keep trip")
+    tab.click("Save trips")
+    expect tab.is_visible("1 night from Sun, Jul 11, with 2 bunks on every night")
+    expect tab.texts(css(".stats dd")) == ["2 people", "3 of 3"]
+    expect not tab.is_visible("Change trips")
+    tab.visit("/seasons/{season.id}/trips")
+    expect tab.is_visible("Only a party that's waiting can change its trips.")
+  })
+}
+
+test "a leader who is editing when a trip comes free is told, and can't save"
+    with scenarios, test_tabs {
+  play_staged(() => {
+    season = three_rivals()
+    tab = signed_in("q").open_tab("/seasons/{season.id}/trips")
+    tab.click("Copy 1st choice")
+    tab.click("Keep trip")
+    tab.click("Remove 1st choice")
+    season.give_up("p")
+    expect becomes_true(10s, () => tab.is_visible("See your trip"))
+    tab.click("Save trips")
+    expect tab.is_visible(has_a_trip)
+    tab.click("See your trip")
+    expect tab.is_visible("1 night from Sat, Jul 10, with 2 bunks on every night")
+  })
+}
+
+test "a leader whose trips have passed can plan later ones, until the season's last night"
+    with scenarios, test_tabs {
+  play_staged(() => {
+    var season = three_rivals()
+    season.go_to(12)
+    tab = signed_in("r").open_tab("/seasons/{season.id}")
+    expect tab.is_visible("No trip came free in time")
+    tab.click("Change trips")
+    tab.click("Change 1st choice")
+    tab.type("First night", "2027-07-12")
+    expect tab.is_visible("It has to start tomorrow or later.") and tab.is_disabled("Keep trip")
+    tab.type("Latest first night (optional)", "2027-07-14")
+    tab.click("Keep trip")
+    tab.click("Save trips")
+    expect tab.is_visible("Awarded from Tue, Jul 13")
+    tab.close()
+
+    season.go_to(31)
+    last = signed_in("q").open_tab("/seasons/{season.id}")
+    expect last.is_visible("No trip came free in time") and not last.is_visible("Change trips")
   })
 }

@@ -7,6 +7,7 @@ import extra/sortable { Sortable }
 import widgets/toasts
 import ../../share/hiking { Hut, Party, Trip, max_trips }
 import ../../src/parties
+import ../../src/results
 import ../../src/seasons { SeasonInfo }
 import ./hut_list { ClosedHuts }
 import ./layout { Field }
@@ -19,7 +20,7 @@ view EntryScreen(id: Text) at "/seasons/{id}/entry" in SeasonLayout {
   live party = await Server.parties.mine(id)
 
   if @season.stage is :open {
-    <EntryForm season={@season} party={@party}/>
+    <EntryForm season={@season} party={@party} purpose={:entering}/>
     <ClosedHuts huts={@season.huts}/>
   } else {
     <p class="empty">"This season isn't taking entries."</p>
@@ -27,10 +28,42 @@ view EntryScreen(id: Text) at "/seasons/{id}/entry" in SeasonLayout {
   }
 }
 
+view NewTripsScreen(id: Text) at "/seasons/{id}/trips" in SeasonLayout {
+  live season = await Server.seasons.get(id)
+  live party = await Server.parties.mine(id)
+  live standing = await Server.results.mine(id)
+  live is_waiting = @standing?.outcome is some(:waiting)
+
+  // The form stays if a trip comes free meanwhile, so that the leader is told what has happened.
+  var was_waiting = @is_waiting
+
+  if @is_waiting or @was_waiting {
+    if @standing?.outcome is some(:awarded(_, _)) {
+      <p class="alert success" role="status">
+        <span>"Your party has a trip now. " <a href="/seasons/{id}">"See your trip"</a></span>
+      </p>
+    } else if @is_waiting {
+      <p class="alert">
+        "You keep your place in the order, and stop waiting for any trip that you take off the list. If one fits, it's yours as soon as you save."
+      </p>
+    }
+    <EntryForm season={@season} party={@party} purpose={:changing_trips}/>
+    <ClosedHuts huts={@season.huts}/>
+  } else {
+    <p class="empty">"Only a party that's waiting can change its trips."</p>
+    <a href="/seasons/{id}">"Back to the season"</a>
+  }
+}
+
+table Purpose    | button: Str  | toast: Str {
+  entering       | "Save entry" | "Your entry is saved."
+  changing_trips | "Save trips" | "Your trips are saved."
+}
+
 // The trip that's open in the dialog. It either replaces the one at a position, or is added last.
 data Planning { model: Trip? = none, replaces: Int? = none }
 
-view EntryForm(season: SeasonInfo, party: Party?) {
+view EntryForm(season: SeasonInfo, party: Party?, purpose: Purpose) {
   var draft = Draft.of(party)
   var planning: Planning? = none
   live trips = @draft.trips.filter_map(trip => trip.value())
@@ -51,15 +84,21 @@ view EntryForm(season: SeasonInfo, party: Party?) {
     edits={edit @draft}
     key={season.id}
     on.submit={
-      await Server.parties.save(season.id, form)
-      toasts.show("Your entry is saved.", kind: :success)
+      match purpose {
+        :entering => await Server.parties.save(season.id, form)
+        :changing_trips => await Server.parties.change_trips(season.id, form)
+      }
+
+      toasts.show(purpose.toast, kind: :success)
       router.push("/seasons/{season.id}")
     }
   >
-    <div class="field-pair short-form">
-      <Field label="Party's name" value={edit @draft.name} required/>
-      <Field label="People, including you" type="number" value={edit @draft.size} required/>
-    </div>
+    if purpose is not :changing_trips {
+      <div class="field-pair short-form">
+        <Field label="Party's name" value={edit @draft.name} required/>
+        <Field label="People, including you" type="number" value={edit @draft.size} required/>
+      </div>
+    }
     <hgroup>
       <h2>"Your trips, best first"</h2>
       <p>
@@ -105,7 +144,7 @@ view EntryForm(season: SeasonInfo, party: Party?) {
       >
         "Cancel"
       </button>
-      <button class="primary">"Save entry"</button>
+      <button class="primary">{purpose.button}</button>
     </footer>
   </form>
   if @planning is some(planning) {

@@ -2,7 +2,7 @@
 import calls
 import icons { Icon }
 import widgets/dialog
-import ../../share/hiking { Outcome, Party, Walk, start_problem }
+import ../../share/hiking { Outcome, Party, Walk, max_start_dates, start_problem }
 import ../../src/results
 import ../../src/seasons { SeasonInfo }
 import ../../src/standings { Standing }
@@ -18,7 +18,7 @@ pub view Result(season: SeasonInfo, party: Party, standing: Standing) {
         choice={choice}
         size={party.size}
       />
-      :waiting => <Waiting standing={standing}/>
+      :waiting => <Waiting season={season} standing={standing}/>
       :declined(_, _) => <hgroup>
         <h2>"You declined your trip"</h2><p>"Thank you for freeing its bunks."</p>
       </hgroup>
@@ -82,7 +82,9 @@ view Awarded(season: SeasonInfo, walk: Walk, choice: Int, size: Int) {
   <Profile walk={walk} huts={season.huts}/>
 }
 
-view Waiting(standing: Standing) {
+view Waiting(season: SeasonInfo, standing: Standing) {
+  live has_nights_left = season.today < season.schedule.last_night
+
   <hgroup>
     if standing.may_give_up {
       <h2>"You're on the waiting list"</h2>
@@ -91,9 +93,21 @@ view Waiting(standing: Standing) {
       </p>
     } else {
       <h2>"No trip came free in time"</h2>
-      <p>"We're sorry, and hope to see you another season."</p>
+      <p>
+        if @has_nights_left {
+          "It's too late for each of your start dates, but you still have your place in the order."
+        } else {
+          "We're sorry, and hope to see you another season."
+        }
+      </p>
     }
   </hgroup>
+  if @has_nights_left {
+    <p>
+      "Wider dates give you a better chance. A trip can have up to {max_start_dates} start dates, and if one fits, it's yours at once."
+    </p>
+    <a class="button primary" href="/seasons/{season.id}/trips">"Change trips"</a>
+  }
 }
 
 view GiveUpButton(season_id: Text, outcome: Outcome) {

@@ -28,7 +28,7 @@ pub view SeasonLayout(id: Text, children: view()) at "/seasons/{id}" in Shell {
       <a href="/seasons/{id}/nights" aria-current={if @screen == "nights" { "page" }}>
         "Nights"
       </a>
-      <a href="/seasons/{id}" aria-current={if @screen == "entry" { "page" }}>
+      <a href="/seasons/{id}" aria-current={if @screen is "entry" | "trips" { "page" }}>
         "My party"
       </a>
     </nav>
