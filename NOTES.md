@@ -35,6 +35,7 @@ Each says what the app does today.
 - Entries are taken through their last day, which comes before the season's first night. An entry can be withdrawn until the draw.
 - "Today" is the date in the server's time zone.
 - A trip is only awarded from tomorrow or later. It can be declined through its awarded start date.
+- Giving up is refused if the leader's screen shows another result, trip or date than the party has now.
 - A waiting party that doesn't fit is passed over and keeps its place, so a smaller one behind it may get a trip first.
 - A season has up to 366 nights and 100 huts, and a hut has from 1 to 999 bunks. A new season starts with the huts of the latest one, but not their closures.
 - Only wardens see a season until it's published, which takes at least one hut. The draw takes at least one party.

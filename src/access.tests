@@ -3,7 +3,7 @@ import server/access_test { Customer }
 import server/scenarios { TestClient, anonymous }
 import server/two_worlds
 import ../share/calendar { Schedule }
-import ../share/hiking { Closure, Outcome, Party, Trip }
+import ../share/hiking { Closure, Party, Trip }
 import ./account { joined, signed_in }
 import ./closures { close_huts }
 import ./fixtures { date, lake, party_of, pass, ridge, summer, three_huts, trip_on }
@@ -12,7 +12,7 @@ import ./main { play }
 import ./parties { enter }
 import ./people { invited }
 import ./privacy { pry }
-import ./results
+import ./results { Stake }
 import ./seasons { open_summer }
 
 // This fails if a leader can see or change what's another's, or use what's only for wardens. It
@@ -80,12 +80,13 @@ fn party_at(hut_id: Int, schedule: Schedule, name: Str) -> Party {
   party_of(2, [Trip { start: schedule.first_night, huts: [hut_id] }], name: name)
 }
 
-// Gives the leader a trip in a later season, and returns that season's id.
-fn win_a_trip(leader: TestClient, warden: TestClient, name: Str) -> Text {
+fn win_and_decline(leader: TestClient, warden: TestClient, name: Str) {
   (id, schedule) = later_season(warden)
-  enter(leader, id, party_at(lake, schedule, name))
+  party = party_at(lake, schedule, name)
+  enter(leader, id, party)
   warden.send(Server.lottery.draw(id, Seen.of(Terms { schedule, huts: three_huts() })))
-  id
+  won = Stake { outcome: :awarded(0, 0), walk: party.trips[0].walk(0) }
+  leader.send(Server.results.give_up(id, Seen.of(won)))
 }
 
 // The leader waits at first, since the only hut that they asked for is closed.
@@ -122,8 +123,7 @@ fn set_up_users(name: Str) -> Customer {
   expect signed_out.post("/_calls/sign_out", "").status() == 204
   ((clerk, _), (leaver, leaver_id)) =
     (invited("clerk-{name}", :warden), invited("left-{name}", :warden))
-  won_season = win_a_trip(user, admin, name)
-  user.send(Server.results.give_up(won_season, Seen.of(Outcome.awarded(0, 0))))
+  win_and_decline(user, admin, name)
   change_trips_while_waiting(user, admin, name)
   admin.send(Server.people.invite("new-{name}", "new-{name}@example.com", :leader))
   season_id = copy user.send(Server.seasons.list()).reversed()[0].id

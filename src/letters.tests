@@ -9,7 +9,7 @@ import ./lottery { draw_as_it_stands }
 import ./main { play, play_staged }
 import ./parties { enter }
 import ./ranges { flexible_entries }
-import ./results { Drawn, drawn_summer }
+import ./results { Drawn, drawn_summer, give_up_seeing }
 import ./roster
 import ./seasons { open_summer }
 import ./staged { hut_b, usual_draw }
@@ -110,7 +110,7 @@ test "a large party's decline is news to each of the small ones that take its bu
     wait(5s)
 
     since = checkpoint()
-    ann.send(Server.results.give_up(id, Seen.of(Outcome.awarded(0, 0))))
+    give_up_seeing(ann, id, :awarded(0, 0))
     expect ["ann", "bo", "cy", "di"].map(name => news_for(name, since))
       == [[], [:promoted], [:promoted], []]
   })

@@ -170,6 +170,22 @@ test "a letter about new trips that replaces held-up news of a closure still giv
 
 // ## Through the page
 
+test "a leader who is asked about declining one trip doesn't decline a later one in its place"
+    with scenarios, test_tabs {
+  play_staged(() => {
+    season = three_rivals()
+    tab = signed_in("p").open_tab("/seasons/{season.id}")
+    tab.click("Decline this trip")
+    tab.set_network(:offline)
+    season.close(hut_a, 10, 10)
+    season.change_trips("p", a_on(20))
+    tab.set_network(:ok)
+    tab.click("Give it up")
+    wait(1m)
+    expect season.outcomes()[0] == :awarded(0, 0)
+  })
+}
+
 test "a waiting leader is told to try wider dates, and gets a trip by doing so"
     with scenarios, test_tabs {
   play_staged(() => {

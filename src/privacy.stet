@@ -5,12 +5,12 @@ import error
 import time { Date }
 import server/backend { Now, ServerZone, Tx, User }
 import server/private_rows { Private }
-import ../share/hiking { Outcome, Party }
+import ../share/hiking { Party }
 import ./account
 import ./allotment { Place }
 import ./draws { Draw }
 import ./parties
-import ./results
+import ./results { Stake }
 import ./seasons { SeasonInfo }
 import ./standings { Standing, describes, still_waits }
 import ./state { State }
@@ -186,7 +186,7 @@ pub fn another_draw_changes_no_refusal(
   user: User,
   zone: ServerZone,
   season_id: Text,
-  seen: Seen<Outcome>,
+  seen: Seen<Stake>,
   other: Private<Draw>,
 ) -> ProofOnly<Bool> fails nothing {
   claim result
@@ -210,7 +210,7 @@ pub fn giving_up_reveals_nothing(
   user: User,
   zone: ServerZone,
   season_id: Text,
-  seen: Seen<Outcome>,
+  seen: Seen<Stake>,
   other: Private<Draw>,
   later: Now,
 ) -> ProofOnly<Bool> fails nothing {
@@ -236,7 +236,7 @@ fn give_up(
   user: User,
   zone: ServerZone,
   season_id: Text,
-  seen: Seen<Outcome>,
+  seen: Seen<Stake>,
 ) -> Reply {
   reply_of(() => {
     results.give_up(user, edit db, edit tx, zone, season_id, seen)

@@ -12,7 +12,7 @@ import ./main { play }
 import ./nights
 import ./parties { enter }
 import ./reset
-import ./results { standing }
+import ./results { give_up_seeing, standing }
 import ./seasons { open_summer }
 
 // Makes the calls that two_worlds can't find all the arguments for. It compares the replies.
@@ -56,8 +56,7 @@ test "a waiting leader can't tell which night is full, who fills it or by how mu
     draw_with_small_pass(warden, id, 3)
     expect standing(bo, id).outcome is :waiting
     pry([copy bo, anonymous()], id)
-    expect bo.send(Server.results.give_up(id, Seen.of(Outcome.awarded(0, 0)))) fails e
-      and e.message.contains("changed")
+    expect give_up_seeing(bo, id, :awarded(0, 0)) fails e and e.message.contains("changed")
   })
 }
 
@@ -89,7 +88,7 @@ test "a leader who declines can't tell whether a party ahead was waiting for tho
     // order.
     expect standing(ann, id).position < 3 and standing(ann, id).outcome is :waiting
     (last, freed_day) = if standing(bo, id).position == 3 { (copy bo, 5) } else { (copy cy, 9) }
-    last.send(Server.results.give_up(id, Seen.of(Outcome.awarded(0, 0))))
+    give_up_seeing(last, id, :awarded(0, 0))
     is_wanted = ann.send(Server.parties.mine(id))?.trips == some([trip_on(freed_day, [pass])])
     expect standing(ann, id).outcome == if is_wanted { :awarded(0, 0) } else { :waiting }
     pry([bo, cy], id)

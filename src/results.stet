@@ -1,7 +1,7 @@
 // What a leader got in the draw, and how they give it up.
 import calls { Seen }
 import server/backend { Now, ServerZone, Tx, User }
-import ../share/hiking { Outcome }
+import ../share/hiking { Outcome, Walk }
 import ./access
 import ./draws { has_given_up }
 import ./letters
@@ -13,6 +13,9 @@ export query mine(user: User, db: State, now: Now, zone: ServerZone, season_id: 
   access.own_standing(db, user, season_id, zone.to_local(now).date)
 }
 
+// What a leader gives up. The outcome alone wouldn't say, since a party's trips can change.
+pub data Stake { outcome: Outcome, walk: Walk? }
+
 // Declines the leader's trip, or takes them off the waiting list. `seen` keeps someone who meant to
 // stop waiting from declining a trip that has just come free.
 export mutation give_up(
@@ -21,7 +24,7 @@ export mutation give_up(
   edit tx: Tx,
   zone: ServerZone,
   season_id: Text,
-  seen: Seen<Outcome>,
+  seen: Seen<Stake>,
 ) {
   spec before = (old db).places_in(season_id)
 
@@ -29,7 +32,7 @@ export mutation give_up(
   claim if before.first_where(place => place.leader_id == user.id) is some(own)
       and (old db).seasons.row(season_id)?.is_published == true
       and standings.can_give_up(own, zone.to_local(tx.now).date)
-      and seen.check_unchanged(own.outcome) succeeds {
+      and seen.check_unchanged(Stake { outcome: own.outcome, walk: own.held_walk() }) succeeds {
     succeeds
   }
 
@@ -45,7 +48,7 @@ export mutation give_up(
     else fail calls.not_found("You have no place in that draw.")
   if standing.outcome.is_final() { return }
   seen.check_unchanged(
-    standing.outcome,
+    Stake { outcome: standing.outcome, walk: standing.walk },
     message: "Your result has changed. Have another look first.",
   )
   if not standing.may_give_up {

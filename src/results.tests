@@ -45,13 +45,17 @@ pub fn standing(leader: TestClient, id: Str) -> Standing {
   leader.send(Server.results.mine(id)) else panic("they have no place")
 }
 
+// Gives up from a screen that shows that outcome, and if it's an award, the trip that's held now.
+pub fn give_up_seeing(leader: TestClient, id: Str, outcome: Outcome) {
+  walk = if outcome is :awarded(_, _) { leader.send(Server.results.mine(id))?.walk } else { none }
+  leader.send(Server.results.give_up(id, Seen.of(Stake { outcome, walk })))
+}
+
 pub fn Drawn.outcomes(self) -> List<Outcome> {
   @leaders.map(leader => standing(leader, @id).outcome)
 }
 
-pub fn Drawn.give_up(self, at: Int, seen: Outcome) {
-  @leaders[at].send(Server.results.give_up(@id, Seen.of(seen)))
-}
+pub fn Drawn.give_up(self, at: Int, seen: Outcome) { give_up_seeing(@leaders[at], @id, seen) }
 
 pub fn Drawn.resize_pass(self, bunks: Bunks) { resize(@warden, @id, pass, bunks) }
 
@@ -112,8 +116,7 @@ test "neither a stranger nor a warden has a trip to see or decline" with scenari
     drawn = drawn_summer()
     for other in [joined("eve"), copy drawn.warden] {
       expect other.send(Server.results.mine(drawn.id)) is none
-      expect other.send(Server.results.give_up(drawn.id, Seen.of(Outcome.awarded(0, 0)))) fails e
-        and e.kind is :not_found
+      expect give_up_seeing(other, drawn.id, :awarded(0, 0)) fails e and e.kind is :not_found
     }
 
     expect drawn.outcomes() == [:awarded(0, 0), :awarded(1, 0), :waiting, :waiting]

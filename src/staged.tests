@@ -7,7 +7,7 @@ import ../share/hiking { HutDetails, Outcome, Party, Ranking }
 import ./account { joined, signed_in }
 import ./closures { HutClosure, Impact, close_huts }
 import ./people
-import ./results
+import ./results { give_up_seeing }
 import ./fixtures { closed, july, party_of, summer, trip_on }
 import ./letters { News, news_for }
 import ./lottery { draw_as_it_stands }
@@ -62,7 +62,7 @@ pub fn July.sign_in_again(edit self) { @warden = signed_in("admin") }
 
 pub fn July.give_up(self, name: Str) {
   seen = @entry(name).outcome else panic("there's been no draw")
-  signed_in(name).send(Server.results.give_up(@id, Seen.of(seen)))
+  give_up_seeing(signed_in(name), @id, seen)
 }
 
 pub fn July.change_trips(self, name: Str, trips: Ranking) {

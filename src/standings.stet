@@ -1,12 +1,13 @@
 // All that a leader is told about a draw. None of it comes from another party's trips. Even the
 // nights that are full would show where and when the others sleep.
 import time { Date }
-import ../share/hiking { Outcome, Trip }
+import ../share/hiking { Outcome, Trip, Walk }
 import ./allotment { Place }
 
 pub data Standing {
   position: Int,  // The first party's is 1.
   outcome: Outcome,
+  walk: Walk?,  // This is the trip that the party holds.
 
   // This is 0 unless the party is still waiting. Otherwise a leader could decline, and see from the
   // count that a party ahead had asked for one of their nights. It includes parties whose trips
@@ -28,6 +29,7 @@ pub spec fn describes(standing: Standing?, places: [Place], leader_id: Str, toda
   own = places[at]
   told.position == at + 1
     and told.outcome == own.outcome
+    and told.walk == own.held_walk()
     and told.waiting_ahead
       == (if still_waits(own, today) { waiting_count(places[..at]) } else { 0 })
     and told.may_give_up == can_give_up(own, today)
@@ -69,6 +71,7 @@ pub fn standing_of(places: [Place], leader_id: Str, today: Date) -> Standing? {
   Standing {
     position: at + 1,
     outcome: own.outcome,
+    walk: own.held_walk(),
     waiting_ahead: if has_hope(own, today) {
       places[..at].count(place => place.outcome is :waiting)
     } else {

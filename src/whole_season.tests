@@ -2,10 +2,10 @@
 // After each step, it compares what each leader is shown and who has been sent a letter.
 import calls { Seen }
 import server/scenarios { TestClient, checkpoint, day, kill, start, wait }
-import ../share/hiking { Delay, Outcome, Party, Ranking, Route }
+import ../share/hiking { Delay, Outcome, Party, Ranking, Route, Walk }
 import ./account { joined, signed_in }
 import ./closures { HutClosure, Impact, close_huts }
-import ./fixtures { closed, party_of, trip_between }
+import ./fixtures { closed, july, party_of, trip_between }
 import ./huts { resize, resize_together }
 import ./letters { News, details_for, news_for }
 import ./lottery { draw_as_it_stands }
@@ -13,7 +13,7 @@ import ./main { play }
 import ./parties { enter }
 import ./people
 import ./roster
-import ./results { standing }
+import ./results { give_up_seeing, standing }
 import ./seasons { open_summer }
 import ./standings { Obstacle, Standing }
 
@@ -154,6 +154,8 @@ fn Model.standing(self, turn: Int) -> Standing {
   Standing {
     position: turn + 1,
     outcome: walker.outcome,
+    walk: walker.booking()
+      .map(it => Walk { first_night: july(it.day).day_number(), huts: as_route(it.huts) }),
     waiting_ahead: @order[..turn].count(other => is_hoping and other.outcome is :waiting),
     may_give_up: is_hoping or (walker.booking() is some(booking) and booking.day >= @today),
     obstacles: if walker.outcome is :waiting {
@@ -173,13 +175,11 @@ fn without_repeat(entrant: Entrant) -> Entrant {
   }
 }
 
+fn as_route(huts: [HutId]) -> Route { Route(huts.map(id => Int(id))) }
+
 fn as_party(entrant: Entrant) -> Party {
   trips = entrant.wishes.map(
-    wish => trip_between(
-      wish.day,
-      wish.day + wish.date_count - 1,
-      Route(wish.huts.map(id => Int(id))),
-    )
+    wish => trip_between(wish.day, wish.day + wish.date_count - 1, as_route(wish.huts))
   )
   party_of(entrant.size, Ranking(trips))
 }
@@ -207,7 +207,7 @@ fn take_step(
   match step {
     :give_up(turn) => {
       (seen, may_give_up) = (copy model.order[turn].outcome, model.standing(turn).may_give_up)
-      is_accepted = leaders[turn].send(Server.results.give_up(id, Seen.of(seen))) succeeds
+      is_accepted = give_up_seeing(leaders[turn], id, seen) succeeds
       expect is_accepted == (may_give_up or seen is :declined(_, _) | :left | :removed)
       if may_give_up {
         model.order[turn].outcome = if seen is :awarded(choice, delay) {

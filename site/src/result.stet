@@ -3,7 +3,7 @@ import calls
 import icons { Icon }
 import widgets/dialog
 import ../../share/hiking { Outcome, Party, Walk, max_start_dates, start_problem }
-import ../../src/results
+import ../../src/results { Stake }
 import ../../src/seasons { SeasonInfo }
 import ../../src/standings { Standing }
 import ./profile { Profile }
@@ -31,7 +31,10 @@ pub view Result(season: SeasonInfo, party: Party, standing: Standing) {
       </hgroup>
     }
     if standing.may_give_up {
-      <GiveUpButton season_id={season.id} outcome={standing.outcome}/>
+      <GiveUpButton
+        season_id={season.id}
+        stake={Stake { outcome: standing.outcome, walk: standing.walk }}
+      />
     }
   </div>
   <dl class="stats">
@@ -110,9 +113,13 @@ view Waiting(season: SeasonInfo, standing: Standing) {
   }
 }
 
-view GiveUpButton(season_id: Text, outcome: Outcome) {
-  live decision = calls.deciding_on(outcome)
-  live label = if outcome is :waiting { "Leave the waiting list" } else { "Decline this trip" }
+view GiveUpButton(season_id: Text, stake: Stake) {
+  live decision = calls.deciding_on(stake)
+  live label = if stake.outcome is :waiting {
+    "Leave the waiting list"
+  } else {
+    "Decline this trip"
+  }
 
   <button
     on.click={
