@@ -127,6 +127,24 @@ pub fn change_own_trips(
   notices
 }
 
+// Saves the entry of a leader who has no party in the season, and gives it the next place. Returns
+// what has to be told.
+pub fn add_own_late_party(
+  edit db: State,
+  user: User,
+  season_id: Str,
+  party: Party,
+  today: Date,
+) -> List<Notice> {
+  stored = db.draws.get(season_id) else panic("late entries only open after the draw")
+  var draw = copy open_draw(stored)
+  draw.add_late(user.id, party, season(db, user, season_id).huts, today)
+  notices = notices_between(open_draw(stored).places, draw.places)
+  db.parties.insert((season_id, user.id), Private(user.id, party))
+  db.draws.put(season_id, Private(season_id, draw))
+  notices
+}
+
 fn open_draw(stored: Private<Draw>) -> read Draw {
   from stored
 

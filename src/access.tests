@@ -103,6 +103,16 @@ fn change_trips_while_waiting(leader: TestClient, warden: TestClient, name: Str)
   _ = leader.send(Server.parties.change_trips(id, change))
 }
 
+fn enter_late(leader: TestClient, warden: TestClient, name: Str) {
+  (id, schedule) = later_season(warden)
+  enter(joined("early-{name}"), id, party_at(lake, schedule, "Early"))
+  warden.send(Server.lottery.draw(id, Seen.of(Terms { schedule, huts: three_huts() })))
+  warden.send(Server.seasons.set_late_entries(id, true))
+  _ = leader.send(
+    Server.parties.enter_late(id, Edit<Party?>.of(none, party_at(lake, schedule, name)))
+  )
+}
+
 fn play_with_summer(scene: fn()) {
   play(() => {
     _ = open_summer(signed_in("admin"))
@@ -125,6 +135,7 @@ fn set_up_users(name: Str) -> Customer {
     (invited("clerk-{name}", :warden), invited("left-{name}", :warden))
   win_and_decline(user, admin, name)
   change_trips_while_waiting(user, admin, name)
+  enter_late(user, admin, name)
   admin.send(Server.people.invite("new-{name}", "new-{name}@example.com", :leader))
   season_id = copy user.send(Server.seasons.list()).reversed()[0].id
   enter(user, season_id, party_of(2, [trip_on(5, [lake, pass]), trip_on(6, [lake])], name: name))
@@ -135,7 +146,7 @@ fn set_up_users(name: Str) -> Customer {
       "/_calls/people/*", "/_calls/huts/*", "/_calls/nights/*", "/_calls/roster/*",
       "/_calls/closures/*", "/_calls/lottery/*", "/_calls/seasons/managed",
       "/_calls/seasons/create", "/_calls/seasons/update", "/_calls/seasons/publish",
-      "/_calls/seasons/delete",
+      "/_calls/seasons/delete", "/_calls/seasons/set_late_entries",
     ],
     refused: [(signed_out, "/_calls/account/my_name"), (clerk, only_for_admins)],
     leavers: [(leaver, admin.new_call(Server.people.set_disabled(leaver_id, true)))],

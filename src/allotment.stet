@@ -10,7 +10,7 @@ import ./occupancy { Occupancy }
 // A party's place in the order. An award is only a position in the party's own list of trips, and
 // one in that trip's range. So there's no way to write down part of a trip, a date that wasn't
 // asked for, or bunks for part of a party.
-pub data Place { leader_id: Text, party: Party, outcome: Outcome = :waiting }
+pub data Place { leader_id: Text, party: Party, outcome: Outcome = :waiting, is_late: Bool = false }
   where outcome.is_among(party.trips)
 
 pub Place is store.Row {
@@ -112,6 +112,7 @@ spec fn got_its_best(
 pub spec fn is_kept(before: Place, after: Place) -> Bool {
   after.leader_id == before.leader_id
     and after.party == before.party
+    and after.is_late == before.is_late
     and (after.outcome == before.outcome
       or (before.outcome is :waiting and after.outcome is :awarded(_, _)))
 }

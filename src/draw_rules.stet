@@ -16,18 +16,25 @@ pub spec fn has_same_order(before: Draw, after: Draw) -> Bool {
   every i in 0..before.places.size {
     after.places[i].leader_id == before.places[i].leader_id
       and after.places[i].party == before.places[i].party
+      and after.places[i].is_late == before.places[i].is_late
   }
 }
 
 // Whether each party still has its place, its name and its size.
 pub fn keeps_each_place(before: Draw, after: Draw) -> Bool {
-  if after.drawn_at != before.drawn_at or after.places.size != before.places.size { return false }
+  if after.drawn_at != before.drawn_at or after.places.size < before.places.size { return false }
   every i in 0..before.places.size {
     (earlier, place) = (before.places[i], after.places[i])
     place.leader_id == earlier.leader_id
       and place.party.name == earlier.party.name
       and place.party.size == earlier.party.size
+      and place.is_late == earlier.is_late
   }
+}
+
+// Whether any place that's new at the back is this user's, and is marked as late.
+fn adds_only_own_party(before: [Place], after: [Place], user_id: Str) -> Bool {
+  every i in before.size..after.size { after[i].leader_id == user_id and after[i].is_late }
 }
 
 pub fn changes_only_own_trips(before: [Place], after: [Place], user_id: Str) -> Bool {

@@ -134,6 +134,12 @@ pub fn Draw.change_trips(edit self, leader_id: Str, trips: Ranking, huts: [Hut],
   @places = allot(@places, huts, today)
 }
 
+// Puts a party at the back of the order, and offers it the bunks that are left.
+pub fn Draw.add_late(edit self, leader_id: Str, party: Party, huts: [Hut], today: Date) {
+  @places.push(Place { leader_id, party, is_late: true })
+  @places = allot(@places, huts, today)
+}
+
 fn Draw.take_out(edit self, at: Size, outcome: Outcome, huts: [Hut], today: Date) {
   @places[at].outcome = outcome
   @places = allot(@places, huts, today)

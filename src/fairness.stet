@@ -29,8 +29,9 @@ pub spec fn all_waiting(places: [Place]) -> [Place] {
   places.map(place => Place { ..place, outcome: :waiting })
 }
 
-// The places as they were `before`, except that those who are out `after` or are shut out
-// hold nothing, and those who are waiting have the trips that they ask for `after`.
+// The places as they were `before`, except that those who are out `after` or are shut out hold
+// nothing, those who are waiting have the trips that they ask for `after`, and any who have entered
+// late are waiting at the back.
 pub spec fn with_bunks_freed(
   before: [Place],
   after: [Place],
@@ -38,8 +39,10 @@ pub spec fn with_bunks_freed(
   huts: [Hut],
   today: Date,
 ) -> [Place] {
-  range_list(0, before.size).map(i => {
-    if i < after.size and after[i].outcome is :declined(_, _) | :left | :removed {
+  range_list(0, max(before.size, after.size)).map(i => {
+    if i >= before.size {
+      Place { ..after[i], outcome: :waiting }
+    } else if i < after.size and after[i].outcome is :declined(_, _) | :left | :removed {
       after[i]
     } else if before[i].is_shut_out(earlier, huts, today) {
       Place { ..before[i], outcome: :waiting }
@@ -67,8 +70,10 @@ pub fn changes_fairly(
   claim result == is_fair_change(before, after, earlier, huts, today)
 
   is_closing = adds_a_closure(earlier, huts)
-  released = List.filled_by(before.size, at => {
-    if after.get(at) is some(place) and place.outcome.is_final() {
+  released = List.filled_by(max(before.size, after.size), at => {
+    if at >= before.size {
+      Place { ..after[at], outcome: :waiting }
+    } else if after.get(at) is some(place) and place.outcome.is_final() {
       after[at]
     } else if is_closing and before[at].loses_its_trip(earlier, huts, today) {
       Place { ..before[at], outcome: :waiting }

@@ -21,6 +21,8 @@ pub table News | subject: Str                                  | text: Str {
   displaced    | "A hut has closed, and you have no trip now"  | "A hut has closed on one of your nights, so your trip was taken back. You have no other trip now, and are waiting in your own place in the order."
   restored     | "A hut closed, but you have a trip again"     | "A hut closed on one of your nights, so your trip was taken back. One of your trips has since fitted, and is now yours."
   refitted     | "One of your new trips is yours"              | "You changed your trips, and one of them fits."
+  won_late     | "You have a trip"                             | "Your late entry is in, and your party has one of its trips."
+  waits_late   | "You're on the waiting list"                  | "Your late entry is in, but none of your trips fits at the moment."
 }
 
 // `walk` is the trip that the letter awards.
@@ -66,13 +68,21 @@ pub data Notice { leader_id: Text, news: News, walk: Walk? }
 
 // What the leaders have to be told of a change to a draw, in the drawn order.
 pub spec fn notices_due(before: [Place], after: [Place]) -> [Notice] {
-  range_list(0, before.size).flat_map(i => {
-    if i < after.size and news_of(before[i], after[i]) is some(news) {
-      [Notice { leader_id: before[i].leader_id, news, walk: after[i].held_walk() }]
+  range_list(0, after.size).flat_map(i => {
+    if news_at(before, after, i) is some(news) {
+      [Notice { leader_id: after[i].leader_id, news, walk: after[i].held_walk() }]
     } else {
       []
     }
   })
+}
+
+// A party that had no place before has just entered late, and is told either way.
+fn news_at(before: [Place], after: [Place], at: Int) -> News? {
+  require 0 <= at < after.size
+
+  if at < before.size { return news_of(before[at], after[at]) }
+  if after[at].outcome is :awarded(_, _) { :won_late } else { :waits_late }
 }
 
 fn news_of(earlier: Place, place: Place) -> News? {
@@ -104,9 +114,9 @@ pub fn notices_between(before: [Place], after: [Place]) -> List<Notice> {
   claim result == notices_due(before, after)
 
   var notices = List<Notice>()
-  for at, place in before {
-    if at < after.size and news_of(place, after[at]) is some(news) {
-      notices.push(Notice { leader_id: place.leader_id, news, walk: after[at].held_walk() })
+  for at, place in after {
+    if news_at(before, after, at) is some(news) {
+      notices.push(Notice { leader_id: place.leader_id, news, walk: place.held_walk() })
     }
   }
 

@@ -67,6 +67,31 @@ export mutation change_trips(
   party
 }
 
+// This is apart from `save`, so that a form that was opened before the draw can't put a party at
+// the back without its leader having been told.
+// allow(mass-assignment): every field of a Party is its leader's to set.
+export mutation enter_late(
+  user: User,
+  edit db: State,
+  edit tx: Tx,
+  zone: ServerZone,
+  season_id: Text,
+  change: Edit<Party?>,
+) -> Party? {
+  today = local_date.at(tx.now, zone)
+  season = seasons.describe(db, season_id, access.season(db, user, season_id), today)
+  if not season.takes_late_entries { fail calls.invalid("Late entries are shut.") }
+  if access.own_party(db, user, season_id) is not none {
+    fail calls.invalid("You've already entered a party in this season.")
+  }
+
+  party = change.over(none) else fail calls.invalid("Tell us about your party and its trips.")
+  check_trips(season, party, [])
+  notices = access.add_own_late_party(edit db, user, season_id, party, today)
+  letters.queue_all(edit tx, season_id, notices)
+  party
+}
+
 fn check_is_waiting(outcome: Outcome) {
   match outcome {
     :waiting => {}

@@ -25,6 +25,7 @@ pub data Entry {
   party: Party,
   position: Int? = none,
   outcome: Outcome? = none,
+  is_late: Bool = false,
   may_remove: Bool = true,
 }
 
@@ -53,7 +54,13 @@ fn entries(
       place = draw.places[at]
       entered = entry(db, accounts, place.leader_id, place.party)
       may_remove = entered.is_disabled and is_in_time(place, today)
-      Entry { ..entered, position: at + 1, outcome: place.outcome, may_remove }
+      Entry {
+        ..entered,
+        position: at + 1,
+        outcome: place.outcome,
+        is_late: place.is_late,
+        may_remove,
+      }
     })
   }
 

@@ -12,6 +12,7 @@ pub data SeasonInfo {
   schedule: Schedule,
   huts: List<Hut>,
   stage: Stage,
+  takes_late_entries: Bool,
   party_count: Int,
   today: Date,  // at the huts, which a leader's own clock may not agree with
 }
@@ -22,6 +23,7 @@ pub fn describe(db: State, id: Str, season: Season, today: Date) -> SeasonInfo {
     schedule: season.schedule,
     huts: season.huts,
     stage: if db.draws.has(id) { :drawn } else { stage_before_draw(season, today) },
+    takes_late_entries: season.takes_late_entries,
     party_count: db.parties.count_under(id),
     today,
   }
@@ -112,6 +114,12 @@ export mutation publish(
 
   check_not_past(season.schedule.last_entry_day, zone.to_local(now).date)
   db.seasons.put(season_id, Season { ..season, is_published: true })
+}
+
+export mutation set_late_entries(warden: Staff, edit db: State, season_id: Text, are_open: Bool) {
+  season = access.managed_season(db, warden, season_id)
+  if not db.draws.has(season_id) { fail calls.invalid("Late entries come after the draw.") }
+  db.seasons.put(season_id, Season { ..season, takes_late_entries: are_open })
 }
 
 export mutation delete(

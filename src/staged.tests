@@ -71,6 +71,16 @@ pub fn July.change_trips(self, name: Str, trips: Ranking) {
   _ = signed_in(name).send(Server.parties.change_trips(@id, change))
 }
 
+pub fn July.set_late_entries(self, are_open: Bool) {
+  @warden.send(Server.seasons.set_late_entries(@id, are_open))
+}
+
+// The leader needs an account already.
+pub fn July.enter_late(self, name: Str, trips: Ranking) {
+  change = Edit<Party?>.of(none, party_of(2, trips, name: name))
+  _ = signed_in(name).send(Server.parties.enter_late(@id, change))
+}
+
 // Returns what the warden was shown first.
 pub fn July.close(self, hut_id: Int, first: Int, last: Int) -> ignorable Impact {
   close_huts(@warden, @id, [hut_id], closed(first, last))

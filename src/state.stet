@@ -25,6 +25,7 @@ pub data Season {
   huts: List<Hut> = [],
   next_hut_id: Int = 1,  // An id isn't used twice, since an open screen may still have it.
   is_published: Bool = false,
+  takes_late_entries: Bool = false,
 }
 
 pub type State {
@@ -112,8 +113,22 @@ pub State is saved_state.Stored {
     })
 
     kept_is_drawn_once =
-      tx.keeps_rule("a warden draws the order once, and it never changes", is_drawn_once)
+      tx.keeps_rule("a warden draws the order once, and no place ever changes", is_drawn_once)
     proved require kept_is_drawn_once
+
+    only_when_open = orders.all_changes(before.draws, (id, old_draw, new_draw) => {
+      (some(first), some(later)) = (old_draw, new_draw) else return true
+      (earlier, places) = (opened(first).places, opened(later).places)
+      places.size <= earlier.size
+        or (before.seasons.get(id)?.takes_late_entries == true
+          and adds_only_own_party(earlier, places, tx.user_id))
+    })
+
+    kept_only_when_open = tx.keeps_rule(
+      "only its leader enters a party late, while late entries are open",
+      only_when_open,
+    )
+    proved require kept_only_when_open
 
     only_own_trips = orders.all_changes(before.draws, (_, old_draw, new_draw) => {
       (some(first), some(later)) = (old_draw, new_draw) else return true

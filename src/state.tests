@@ -125,8 +125,8 @@ test "after the draw, an entry only changes along with its place" {
   ) == rule
 }
 
-test "a warden draws the order once, and it never changes" {
-  rule = "a warden draws the order once, and it never changes"
+test "a warden draws the order once, and no place ever changes" {
+  rule = "a warden draws the order once, and no place ever changes"
   expect broken_rule(with_parties(), "warden", draw_fairly) is none
   expect broken_rule(with_parties(), "ann", draw_fairly) == rule
   expect broken_rule(with_draw(), "warden", db => db.draws.remove("summer")) == rule
@@ -272,7 +272,7 @@ fn replace_party(edit db: State, at: Int, party: Party, outcome: Outcome) {
 
 test "a waiting party's leader can change its trips but nothing else, and gets one that fits" {
   free = party_of(6, [trip_on(9, [lake])])
-  fixed = "a warden draws the order once, and it never changes"
+  fixed = "a warden draws the order once, and no place ever changes"
   cases: List<(Party, Outcome, Str?)> = [
     (free, :awarded(0, 0), none),
     (free, :waiting, in_order),
@@ -294,6 +294,49 @@ test "only its leader changes a party's trips, while it's waiting" {
   prepared.parties.put(("summer", "bo"), Private("bo", free))
   other = each("ann", "warden")
   expect broken_rule(prepared, other, db => replace_party(edit db, 1, free, :awarded(0, 0))) == rule
+}
+
+fn with_late_entries() -> State {
+  var db = with_draw()
+  _ = db.seasons.update("summer", season => { season.takes_late_entries = true })
+  db
+}
+
+fn add_place(edit db: State, at: Int, place: Place) {
+  var draw = copy opened(db.draws.get("summer") else panic("it's drawn"))
+  draw.places.insert(at, place)
+  db.parties.put(("summer", place.leader_id), Private(place.leader_id, place.party))
+  db.draws.put("summer", Private("summer", draw))
+}
+
+fn late_cy() -> Place {
+  Place { leader_id: "cy", party: six_at_lake(), is_late: true }
+}
+
+test "only its leader enters a party late, while late entries are open" {
+  rule = "only its leader enters a party late, while late entries are open"
+  (open, unmarked) = (with_late_entries(), Place { ..late_cy(), is_late: false })
+  expect broken_rule(open, "cy", db => add_place(edit db, 2, late_cy())) is none
+  expect broken_rule(with_draw(), "cy", db => add_place(edit db, 2, late_cy())) == rule
+  expect broken_rule(open, "cy", db => add_place(edit db, 2, unmarked)) == rule
+
+  // Cy's entry is there already, so that it's only the place that someone else adds.
+  var prepared = with_late_entries()
+  prepared.parties.put(("summer", "cy"), Private("cy", six_at_lake()))
+  expect broken_rule(prepared, each("bo", "warden"), db => add_place(edit db, 2, late_cy())) == rule
+}
+
+test "a late party joins the back, once, and has to be given a trip that fits" {
+  before = with_late_entries()
+  expect broken_rule(before, "cy", db => add_place(edit db, each(0, 1), late_cy()))
+    == "a warden draws the order once, and no place ever changes"
+  expect broken_rule(before, "bo", db => add_place(edit db, 2, Place {
+    ..late_cy(),
+    leader_id: "bo",
+  })) == "every party that entered has one place in the order"
+
+  fitting = Place { ..late_cy(), party: party_of(4, [trip_on(5, [lake])]) }
+  expect broken_rule(before, "cy", db => add_place(edit db, 2, fitting)) == in_order
 }
 
 fn enlarge_lake(edit db: State) {

@@ -1,0 +1,117 @@
+// Parties that enter after the draw.
+import tasks
+import server/scenarios { checkpoint, kill, start }
+import ../share/hiking { Ranking }
+import ./account { joined, signed_in }
+import ./fixtures { party_of, trip_between, trip_on }
+import ./letters { details, details_for, news_for }
+import ./main { play_staged }
+import ./parties { enter }
+import ./results { standing }
+import ./seasons
+import ./staged { July, hut_a, hut_b, july_with }
+
+fn tenth_at(hut_id: Int) -> Ranking { [trip_on(10, [hut_id])] }
+
+// P wins A on July 10, and Q waits for it. The `latecomers` have accounts, but haven't entered.
+fn two_rivals(latecomers: [Str]) -> July {
+  season = july_with([("p", tenth_at(hut_a)), ("q", tenth_at(hut_a))])
+  season.draw()
+  for name in latecomers { _ = joined(name) }
+  season
+}
+
+const shut = "Late entries are shut."
+const once_only = "You've already entered a party in this season."
+
+test "late parties join the back while a warden lets them, and are then like any other"
+    with scenarios {
+  play_staged(() => {
+    (season, since) = (two_rivals(["s", "t", "u"]), checkpoint())
+    expect signed_in("s").send(Server.seasons.set_late_entries(season.id, true)) fails e
+      and e.kind is :forbidden
+    expect season.enter_late("s", tenth_at(hut_a)) fails e and e.message == shut
+    season.set_late_entries(true)
+    season.enter_late("s", tenth_at(hut_a))
+    season.enter_late("t", tenth_at(hut_b))
+    (s, t) = (standing(signed_in("s"), season.id), standing(signed_in("t"), season.id))
+    expect s.outcome is :waiting and s.position == 3 and s.waiting_ahead == 1
+    expect t.outcome == :awarded(0, 0) and t.position == 4
+    expect ["p", "q", "s", "t"].map(name => news_for(name, since))
+      == [[], [], [:waits_late], [:won_late]]
+    expect details_for("t", since) == details("Saturday 10", "B")
+
+    season.give_up("p")
+    expect season.outcomes() == [:declined(0, 0), :awarded(0, 0), :waiting, :awarded(0, 0)]
+    expect season.enter_late("p", [trip_on(20, [hut_a])]) fails e and e.message == once_only
+
+    season.set_late_entries(false)
+    expect season.enter_late("u", [trip_on(20, [hut_a])]) fails e and e.message == shut
+    season.change_trips("s", [trip_on(20, [hut_a])])
+    kill()
+    start([])
+    expect season.outcomes()[2] == :awarded(0, 0)
+    expect season.entries().map(it => (copy it.leader, it.is_late))
+      == [("p", false), ("q", false), ("s", true), ("t", true)]
+  })
+}
+
+test "late entries can't open before the draw, or be made by the usual form" with scenarios {
+  play_staged(() => {
+    (season, s) = (july_with([("p", tenth_at(hut_a))]), joined("s"))
+    expect season.set_late_entries(true) fails e
+      and e.message == "Late entries come after the draw."
+    expect season.enter_late("s", tenth_at(hut_b)) fails e and e.message == shut
+    season.draw()
+    season.set_late_entries(true)
+    expect enter(s, season.id, party_of(2, tenth_at(hut_b))) fails e
+      and e.message == "The order has been drawn, so entries are closed."
+  })
+}
+
+test "a late entry follows the rules for entering trips" with scenarios {
+  play_staged(() => {
+    var season = two_rivals(["s"])
+    season.set_late_entries(true)
+    season.go_to(12)
+    season.close(hut_b, 13, 13)
+    for (trip, reason) in [
+      (trip_on(12, [hut_b]), "Trip 1: It has to start tomorrow or later."),
+      (trip_on(13, [hut_b]), "Trip 1: B is closed on night 1."),
+      (trip_between(29, 31, [hut_a, hut_a]), "Trip 1: Not all of its nights are in the season."),
+    ] {
+      expect season.enter_late("s", [trip]) fails e and e.message == reason
+    }
+
+    season.enter_late("s", [trip_between(11, 15, [hut_b])])
+    expect season.outcomes() == [:awarded(0, 0), :waiting, :awarded(0, 3)]
+  })
+}
+
+test "a late party's mailbox is checked, and a removed party's leader can't enter again"
+    with scenarios {
+  play_staged(() => {
+    season = two_rivals(["q+1"])
+    season.set_late_entries(true)
+    season.enter_late("q+1", tenth_at(hut_b))
+    expect season.entries().map(it => it.shares_mailbox) == [false, true, true]
+    season.set_disabled("q+1", true)
+    season.remove("q+1")
+    season.set_disabled("q+1", false)
+    for name in ["q", "q+1"] {
+      expect season.enter_late(name, tenth_at(hut_b)) fails e and e.message == once_only
+    }
+  })
+}
+
+test "leaders who enter late at once get a place each, and the first gets the last bunks"
+    with scenarios {
+  play_staged(() => {
+    season = two_rivals(["s", "t"])
+    season.set_late_entries(true)
+    refused = tasks.map(["s", "t", "s"], name => season.enter_late(name, tenth_at(hut_b)) fails _)
+    expect refused.count(it => it) == 1
+    expect season.outcomes() == [:awarded(0, 0), :waiting, :awarded(0, 0), :waiting]
+    expect season.entries().map(it => copy it.leader).sorted() == ["p", "q", "s", "t"]
+  })
+}
