@@ -1,12 +1,14 @@
 // Parties that enter after the draw.
 import tasks
+import test_tabs { becomes_true, css }
 import server/scenarios { checkpoint, kill, start }
+import ../share/calendar { Schedule }
 import ../share/hiking { Ranking }
 import ./account { joined, signed_in }
-import ./fixtures { party_of, trip_between, trip_on }
+import ./fixtures { date, party_of, summer, trip_between, trip_on }
 import ./letters { details, details_for, news_for }
 import ./main { play_staged }
-import ./parties { enter }
+import ./parties { enter, plan }
 import ./results { standing }
 import ./seasons
 import ./staged { July, hut_a, hut_b, july_with }
@@ -113,5 +115,65 @@ test "leaders who enter late at once get a place each, and the first gets the la
     expect refused.count(it => it) == 1
     expect season.outcomes() == [:awarded(0, 0), :waiting, :awarded(0, 0), :waiting]
     expect season.entries().map(it => copy it.leader).sorted() == ["p", "q", "s", "t"]
+  })
+}
+
+test "a new season's late entries are shut, though the latest one's are open" with scenarios {
+  play_staged(() => {
+    (season, night) = (two_rivals([]), date("2028-07-01"))
+    season.set_late_entries(true)
+    schedule = Schedule { ..summer(), first_night: night, last_night: night }
+    next_id = season.warden.send(Server.seasons.create(schedule))
+    expect not season.warden.send(Server.seasons.get(next_id)).takes_late_entries
+  })
+}
+
+// ## Through the page
+
+test "a warden opens late entries, a leader is told that they join the back, and they're marked"
+    with scenarios, test_tabs {
+  play_staged(() => {
+    season = two_rivals(["q+1"])
+    tab = signed_in("q+1").open_tab("/seasons/{season.id}/late")
+    expect tab.is_visible("This season isn't taking late entries.")
+    tab.click("Back to the season")
+    expect not tab.is_visible("Enter late")
+
+    desk = season.warden.open_tab("/seasons/{season.id}/manage")
+    desk.click("Open late entries")
+    expect becomes_true(10s, () => tab.is_visible("Enter late"))
+    expect tab.texts(css(".stage")) == ["Taking late entries"]
+    tab.click("Enter late")
+    expect tab.has_text(css(".alert"), "your party joins the back, behind 2 parties.")
+    tab.type("Party's name", "Owls")
+    tab.type("People, including you", "2")
+    plan(tab, "2027-07-10", ["A"])
+    tab.click("Keep trip")
+    tab.click("Join the back")
+    expect tab.is_visible("You're on the waiting list")
+    expect tab.texts(css(".stats dd")) == ["2 people", "3 of 3", "1 party"]
+    tab.visit("/seasons/{season.id}/late")
+    expect tab.is_visible(once_only)
+
+    desk.click("Shut late entries")
+    expect desk.texts(css(".stage")) == ["Drawn"] and desk.is_visible("Open late entries")
+    desk.click("Parties")
+    expect desk.texts(css("tbody td:nth-child(5)")) == ["", "Same mailbox", "Late, same mailbox"]
+  })
+}
+
+test "a leader who is still typing when late entries are shut is refused"
+    with scenarios, test_tabs {
+  play_staged(() => {
+    season = two_rivals(["s"])
+    season.set_late_entries(true)
+    tab = signed_in("s").open_tab("/seasons/{season.id}/late")
+    tab.type("Party's name", "Owls")
+    tab.type("People, including you", "2")
+    plan(tab, "2027-07-10", ["B"])
+    tab.click("Keep trip")
+    season.set_late_entries(false)
+    tab.click("Join the back")
+    expect tab.is_visible(shut) and season.entries().size == 2
   })
 }

@@ -28,6 +28,32 @@ view EntryScreen(id: Text) at "/seasons/{id}/entry" in SeasonLayout {
   }
 }
 
+view LateEntryScreen(id: Text) at "/seasons/{id}/late" in SeasonLayout {
+  live season = await Server.seasons.get(id)
+  live party = await Server.parties.mine(id)
+  live may_enter = @season.takes_late_entries and @party is none
+
+  // The form stays once the party is in, since its save has yet to lead on to the result.
+  var could_enter = @may_enter
+
+  if @may_enter or @could_enter {
+    <p class="alert">
+      "The order has been drawn, so your party joins the back, behind {@season.party_count.with_noun("party", "parties")}. If one of your trips fits, it's yours at once, and otherwise you wait. Your party's name and size can't be changed afterward."
+    </p>
+    <EntryForm season={@season} party={none} purpose={:entering_late}/>
+    <ClosedHuts huts={@season.huts}/>
+  } else {
+    <p class="empty">
+      if @party is none {
+        "This season isn't taking late entries."
+      } else {
+        "You've already entered a party in this season."
+      }
+    </p>
+    <a href="/seasons/{id}">"Back to the season"</a>
+  }
+}
+
 view NewTripsScreen(id: Text) at "/seasons/{id}/trips" in SeasonLayout {
   live season = await Server.seasons.get(id)
   live party = await Server.parties.mine(id)
@@ -55,9 +81,10 @@ view NewTripsScreen(id: Text) at "/seasons/{id}/trips" in SeasonLayout {
   }
 }
 
-table Purpose    | button: Str  | toast: Str {
-  entering       | "Save entry" | "Your entry is saved."
-  changing_trips | "Save trips" | "Your trips are saved."
+table Purpose    | button: Str     | toast: Str {
+  entering       | "Save entry"    | "Your entry is saved."
+  entering_late  | "Join the back" | "Your late entry is in."
+  changing_trips | "Save trips"    | "Your trips are saved."
 }
 
 // The trip that's open in the dialog. It either replaces the one at a position, or is added last.
@@ -86,6 +113,7 @@ view EntryForm(season: SeasonInfo, party: Party?, purpose: Purpose) {
     on.submit={
       match purpose {
         :entering => await Server.parties.save(season.id, form)
+        :entering_late => await Server.parties.enter_late(season.id, form)
         :changing_trips => await Server.parties.change_trips(season.id, form)
       }
 

@@ -22,7 +22,7 @@ view ManageScreen(id: Text) at "/seasons/{id}/manage" in SeasonLayout {
         season={@season}
         marked={@entries.count(entry => entry.shares_mailbox)}
       />
-      :drawn => <Drawn/>
+      :drawn => <Drawn season={@season}/>
     }
   </div>
   if not @entries.is_empty() {
@@ -80,11 +80,24 @@ fn warning(season: SeasonInfo) -> Text {
   "Leaders have been told that they can enter through {last_day}, and drawing now ends that early. {finality}"
 }
 
-view Drawn() {
+view Drawn(season: SeasonInfo) {
   <h2>"The order is drawn"</h2>
   <p>
     "When bunks come free, as when a leader declines or you add some, the waiting parties get them in that same order."
   </p>
+  if season.takes_late_entries {
+    <p>
+      "Late entries are open. Each joins the back of the order, and gets a trip at once if one fits."
+    </p>
+    <button on.click={await Server.seasons.set_late_entries(season.id, false)}>
+      "Shut late entries"
+    </button>
+  } else {
+    <p>"Late entries are shut, so the waiting parties can try other trips first."</p>
+    <button on.click={await Server.seasons.set_late_entries(season.id, true)}>
+      "Open late entries"
+    </button>
+  }
 }
 
 view Totals(entries: List<Entry>, is_drawn: Bool) {

@@ -36,6 +36,14 @@ view NotEntered(season: SeasonInfo) {
       </p>
       <a class="button primary" href="/seasons/{season.id}/entry">"Enter a party"</a>
     </div>
+  } else if season.takes_late_entries {
+    <div class="card stack next-step">
+      <h2>"Late entries are open"</h2>
+      <p>
+        "The order has been drawn, so your party would join the back. You'll get every night of one of your trips at once, or a place on the waiting list."
+      </p>
+      <a class="button primary" href="/seasons/{season.id}/late">"Enter late"</a>
+    </div>
   } else {
     <p class="empty">"You have no party in this season, and it isn't taking entries."</p>
   }

@@ -20,11 +20,15 @@ data Line { entry: Entry, marks: Text, status: Text, trip: Trip, start: time.Dat
 
 Line is fields.Fields
 
-table marks_for(is_disabled: Bool, shares_mailbox: Bool) -> Text {
-  false | false => ""
-  true  | false => "Leader disabled"
-  false | true  => "Same mailbox"
-  true  | true  => "Leader disabled, same mailbox"
+table marks_for(is_late: Bool, is_disabled: Bool, shares_mailbox: Bool) -> Text {
+  false | false | false => ""
+  false | true  | false => "Leader disabled"
+  false | false | true  => "Same mailbox"
+  false | true  | true  => "Leader disabled, same mailbox"
+  true  | false | false => "Late"
+  true  | true  | false => "Late, leader disabled"
+  true  | false | true  => "Late, same mailbox"
+  true  | true  | true  => "Late, leader disabled, same mailbox"
 }
 
 fn line_for(entry: Entry, huts: [Hut]) -> Line {
@@ -36,7 +40,7 @@ fn line_for(entry: Entry, huts: [Hut]) -> Line {
   trip = entry.party.trips[choice]
   Line {
     entry,
-    marks: marks_for(entry.is_disabled, entry.shares_mailbox),
+    marks: marks_for(entry.is_late, entry.is_disabled, entry.shares_mailbox),
     status: entry.outcome.map(outcome_label) else "",
     trip,
     start: start_date(trip, delay),

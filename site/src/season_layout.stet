@@ -1,7 +1,6 @@
 // What goes around a season's screens.
 import locale
 import router
-import ../../share/calendar { Stage }
 import ../../src/account
 import ../../src/seasons { SeasonInfo }
 import ./dates
@@ -15,7 +14,7 @@ pub view SeasonLayout(id: Text, children: view()) at "/seasons/{id}" in Shell {
   <title>"{@season.schedule.name} · Hut to Hut"</title>
   <header>
     <hgroup><h1>{@season.schedule.name}</h1><p>{summary(@season)}</p></hgroup>
-    <StageBadge stage={@season.stage}/>
+    <StageBadge season={@season}/>
   </header>
   if @is_warden {
     <nav class="season-nav" aria-label="This season">
@@ -28,7 +27,7 @@ pub view SeasonLayout(id: Text, children: view()) at "/seasons/{id}" in Shell {
       <a href="/seasons/{id}/nights" aria-current={if @screen == "nights" { "page" }}>
         "Nights"
       </a>
-      <a href="/seasons/{id}" aria-current={if @screen is "entry" | "trips" { "page" }}>
+      <a href="/seasons/{id}" aria-current={if @screen is "entry" | "late" | "trips" { "page" }}>
         "My party"
       </a>
     </nav>
@@ -44,8 +43,12 @@ pub fn summary(season: SeasonInfo) -> Text {
   "{facts} · Enter by {locale.date(schedule.last_entry_day)}"
 }
 
-pub view StageBadge(stage: Stage) {
-  <span class="badge stage" class.success={stage is :open} class.warning={stage is :closed}>
-    {stage.label}
+pub view StageBadge(season: SeasonInfo) {
+  <span
+    class="badge stage"
+    class.success={season.stage is :open or season.takes_late_entries}
+    class.warning={season.stage is :closed}
+  >
+    if season.takes_late_entries { "Taking late entries" } else { {season.stage.label} }
   </span>
 }

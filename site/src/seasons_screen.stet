@@ -59,7 +59,7 @@ view SeasonCard(season: SeasonInfo, is_warden: Bool) {
       <span>"Your party: " <strong>{party.name}</strong></span>
     }
     if @standing is some(some(standing)) { <OutcomeBadge outcome={standing.outcome}/> }
-    <StageBadge stage={season.stage}/>
+    <StageBadge season={season}/>
     <Icon name={icons.chevron_right}/>
   </article>
 }
