@@ -2,17 +2,17 @@
 // of a midnight, in one zone where UTC is still on the day before, and one where it's on the next.
 import tasks
 import server/scenarios { TestClient, day, set_disk_fault, start, wait }
-import ../share/hiking { Outcome }
+import ../share/hiking { Outcome, Trip }
 import ./account { joined, signed_in }
 import ./closures { Impact }
-import ./fixtures { july, lake, party_of, trip_on }
+import ./fixtures { july, lake, party_of, trip_between, trip_on }
 import ./huts { resize, resize_together }
 import ./lottery { draw_order }
 import ./main { play, play_staged }
 import ./parties { enter }
 import ./results { drawn_summer }
 import ./seasons { open_summer }
-import ./staged { hut_a, hut_b, usual_draw, usual_entries }
+import ./staged { July, hut_a, hut_b, usual_draw, usual_entries }
 
 table Region | setting: Str | hours_ahead: Int {
   japan      | "TZ=JST-9"   | 9
@@ -172,4 +172,33 @@ test "an absent leader's party can be removed until its first day ends" with sce
 
     expect season.entry("p").outcome == if has_begun { :awarded(0, 0) } else { :removed }
   })
+}
+
+test "a waiting or late party can ask for a trip late on its eve, and not early on its day"
+    with scenarios {
+  set_time_limit(5m)
+  (region, has_begun, is_late) =
+    (each(Region.japan, Region.hawaii), each(false, true), each(false, true))
+  play_staged(() => {
+    start([Text(region.setting)])
+    var season = usual_draw()
+    season.set_late_entries(true)
+    _ = joined("s")
+    region.wait_for_july(20, has_begun)
+    season.sign_in_again()
+    if has_begun {
+      expect ask_for(season, is_late, trip_on(20, [hut_a])) fails e
+        and e.message == "Trip 1: It has to start tomorrow or later."
+    } else {
+      ask_for(season, is_late, trip_on(20, [hut_a]))
+      expect season.entry(if is_late { "s" } else { "q" }).outcome == :awarded(0, 0)
+    }
+
+    season.change_trips("r", [trip_between(19, 21, [hut_b])])
+    expect season.entry("r").outcome == :awarded(0, if has_begun { 2 } else { 1 })
+  })
+}
+
+fn ask_for(season: July, is_late: Bool, trip: Trip) {
+  if is_late { season.enter_late("s", [trip]) } else { season.change_trips("q", [trip]) }
 }

@@ -5,7 +5,7 @@ import server/scenarios { TestClient, anonymous, checkpoint }
 import server/two_worlds
 import ../share/hiking { Bunks, Outcome, Party, bunks_by_hut }
 import ./account { joined, mailed_code, signed_in }
-import ./fixtures { july, lake, party_of, pass, ridge, three_huts, trip_on }
+import ./fixtures { july, lake, party_of, pass, ridge, three_huts, trip_between, trip_on }
 import ./huts { resize }
 import ./lottery { draw_as_it_stands, summer_terms }
 import ./main { play }
@@ -91,6 +91,34 @@ test "a leader who declines can't tell whether a party ahead was waiting for tho
     give_up_seeing(last, id, :awarded(0, 0))
     is_wanted = ann.send(Server.parties.mine(id))?.trips == some([trip_on(freed_day, [pass])])
     expect standing(ann, id).outcome == if is_wanted { :awarded(0, 0) } else { :waiting }
+    pry([bo, cy], id)
+  })
+}
+
+test "changing trips or entering late doesn't show who fills the nights that didn't fit"
+    with scenarios {
+  set_time_limit(5m)
+  two_worlds.run(play, worlds => {
+    (warden, ann, bo, cy) = (signed_in("admin"), joined("ann"), joined("bo"), joined("cy"))
+    id = open_summer(warden)
+    marmots = Edit<Party?>.of(none, party_of(2, [trip_on(5, [pass, pass])]))
+    goats = Edit<Party?>.of(none, party_of(3, [trip_between(6, 9, [pass, lake])], name: "Goats"))
+    _ = worlds.secretly_either(
+      owner: ann,
+      outsiders: [copy bo, copy cy],
+      () => ann.post_call(Server.parties.save(id, marmots)),
+      () => ann.post_call(Server.parties.save(id, goats)),
+    )
+    owls = party_of(4, [trip_on(6, [pass])], name: "Owls")
+    enter(bo, id, owls)
+    draw_with_small_pass(warden, id, 3)
+    warden.send(Server.seasons.set_late_entries(id, true))
+
+    wider = Party { ..owls, trips: [trip_between(5, 6, [pass, pass])] }
+    _ = bo.send(Server.parties.change_trips(id, Edit<Party?>.of(owls, wider)))
+    late = party_of(4, [trip_between(5, 9, [pass, pass])], name: "Hares")
+    _ = cy.send(Server.parties.enter_late(id, Edit<Party?>.of(none, late)))
+    expect standing(bo, id).outcome is :waiting and standing(cy, id).outcome == :awarded(0, 2)
     pry([bo, cy], id)
   })
 }

@@ -1,6 +1,6 @@
 // Plays generated seasons on the real server and on a plain model, which shares no code with it.
 // After each step, it compares what each leader is shown and who has been sent a letter.
-import calls { Seen }
+import calls { Edit, Seen }
 import server/scenarios { TestClient, checkpoint, day, kill, start, wait }
 import ../share/hiking { Delay, Outcome, Party, Ranking, Route, Walk }
 import ./account { joined, signed_in }
@@ -24,7 +24,8 @@ type Short<T> = List<T> where 1 <= it.size <= 2
 data Wish { day: Few, date_count: Few, huts: Short<HutId> }
 data Entrant { size: Few, wishes: Short<Wish> }
 
-type Turn = Int where 0 <= it < 5
+// A turn wraps around the order, which can grow.
+type Turn = Int where 0 <= it < 7
 type Capacity = Int where 1 <= it <= 8
 
 data Shutdown { hut: HutId, first: Few, is_two_nights: Bool }
@@ -36,6 +37,8 @@ type Step =
   | close(Shutdown, is_both_huts: Bool)
   | lift_oldest(count: Few)
   | remove(Turn, is_disabled: Bool)
+  | change_trips(Turn, Short<Wish>, prefers_waiting: Bool)
+  | enter_late(Entrant, is_open: Bool)
   | next_day
   | crash
 
@@ -49,6 +52,7 @@ data Model {
   bunks: List<Int> = [3, 3],
   shutdowns: List<Shutdown> = [],
   today: Int = 0,
+  late_tries: Int = 0,
 }
 
 const nights: List<Int> = [1, 2, 3, 4, 5, 6]
@@ -113,16 +117,25 @@ fn Model.close(edit self, shutdowns: [Shutdown]) -> Impact {
   impact
 }
 
-fn Model.can_award(self, booking: Booking, size: Int) -> Bool {
-  if booking.day <= @today or @shutdowns.any(it => not it.days_in(booking).is_empty()) {
-    return false
-  }
+fn Model.skips(self, booking: Booking) -> Bool {
+  booking.day <= @today or @shutdowns.any(it => not it.days_in(booking).is_empty())
+}
 
+fn Model.can_award(self, booking: Booking, size: Int) -> Bool {
+  if @skips(booking) { return false }
   for night, hut in booking.huts {
     if @sleepers(hut, booking.day + night) + size > @bunks[hut - 1] { return false }
   }
 
   true
+}
+
+// Whether the rules for entering trips allow these, if the party has the `entered` ones already.
+fn Model.accepts(self, entrant: Entrant, entered: [Wish]) -> Bool {
+  entrant.wishes.all(wish => {
+    wish.huts.all(hut => entrant.size <= @bunks[hut - 1])
+      and (entered.has(wish) or not wish.bookings().all(it => @skips(it)))
+  })
 }
 
 // Returns the names of those who got a trip.
@@ -185,7 +198,7 @@ fn as_party(entrant: Entrant) -> Party {
 }
 
 // The leader is enabled again afterward, so that the test can go on asking what they see.
-fn try_removing(warden: TestClient, id: Str, turn: Turn, is_disabled: Bool) -> Bool {
+fn try_removing(warden: TestClient, id: Str, turn: Int, is_disabled: Bool) -> Bool {
   leader_id = copy warden.send(Server.roster.list(id))[turn].leader_id
   warden.send(Server.people.set_disabled(leader_id, is_disabled))
   seen = Seen.of(warden.send(Server.roster.list(id))[turn])
@@ -205,7 +218,8 @@ fn take_step(
   edit leaders: List<TestClient>,
 ) -> List<Int> {
   match step {
-    :give_up(turn) => {
+    :give_up(chosen) => {
+      turn = chosen % model.order.size
       (seen, may_give_up) = (copy model.order[turn].outcome, model.standing(turn).may_give_up)
       is_accepted = give_up_seeing(leaders[turn], id, seen) succeeds
       expect is_accepted == (may_give_up or seen is :declined(_, _) | :left | :removed)
@@ -245,11 +259,40 @@ fn take_step(
       warden.send(Server.closures.lift(id, lifted))
       model.shutdowns.remove_range(0, count)
     }
-    :remove(turn, is_disabled) => {
+    :remove(chosen, is_disabled) => {
+      turn = chosen % model.order.size
       may_remove = is_disabled and model.standing(turn).may_give_up
       expect try_removing(warden, id, turn, is_disabled) == may_remove
       if may_remove { model.order[turn].outcome = :removed }
       if is_disabled { leaders[turn] = signed_in(model.order[turn].name) }
+    }
+    :change_trips(chosen, wishes, prefers_waiting) => {
+      waiting =
+        List.filled_by(model.order.size, at => at).filter(at => model.order[at].outcome is :waiting)
+      turn = if prefers_waiting and not waiting.is_empty() {
+        waiting[chosen % waiting.size]
+      } else {
+        chosen % model.order.size
+      }
+
+      walker = copy model.order[turn]
+      wanted = without_repeat(Entrant { ..walker.entrant, wishes })
+      may_change = walker.outcome is :waiting and model.accepts(wanted, walker.entrant.wishes)
+      change = Edit<Party?>.of(as_party(walker.entrant), as_party(wanted))
+      expect (leaders[turn].send(Server.parties.change_trips(id, change)) succeeds) == may_change
+      if may_change { model.order[turn].entrant = wanted }
+    }
+    :enter_late(entrant, is_open) => {
+      warden.send(Server.seasons.set_late_entries(id, is_open))
+      walker = Walker { name: "late{model.late_tries}", entrant: without_repeat(entrant) }
+      model.late_tries += 1
+      (leader, entry) = (joined(walker.name), Edit<Party?>.of(none, as_party(walker.entrant)))
+      may_enter = is_open and model.accepts(walker.entrant, [])
+      expect (leader.send(Server.parties.enter_late(id, entry)) succeeds) == may_enter
+      if may_enter {
+        model.order.push(walker)
+        leaders.push(leader)
+      }
     }
     :next_day => {
       wait(day)
@@ -293,9 +336,9 @@ test "a season on the server agrees with a plain model" (entrants: [Entrant; 5],
       expect details_for(walker.name, before_draw) == (walker.booking()?.details() else [])
     }
 
-    // At the end each party gives up in turn, so that every run tries declines.
+    // At the end the first five parties give up in turn, so that every run tries declines.
     for step in steps + List.filled_by(5, turn => Step.give_up(Turn(turn))) {
-      since = checkpoint()
+      (since, earlier) = (checkpoint(), copy model.order)
       shut_out = take_step(edit model, step, id, warden, edit leaders)
       promoted = model.serve()
       huts = warden.send(Server.seasons.get(id)).huts
@@ -303,7 +346,10 @@ test "a season on the server agrees with a plain model" (entrants: [Entrant; 5],
       for turn, walker in model.order {
         expect standing(leaders[turn], id) == model.standing(turn)
         news: List<News> = match (shut_out.has(turn + 1), promoted.has(walker.name)) {
+          (_, false) if turn >= earlier.size => [:waits_late]
+          (_, true) if turn >= earlier.size => [:won_late]
           (false, false) => []
+          (false, true) if walker.entrant != earlier[turn].entrant => [:refitted]
           (false, true) => [:promoted]
           (true, false) => [:displaced]
           (true, true) => [:rerouted]
