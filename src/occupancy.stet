@@ -34,7 +34,6 @@ pub spec fn Occupancy.admits(self, walk: Walk, size: Int, huts: [Hut], today: Da
   }
 }
 
-// This tries all the start dates together, night by night, so that each hut is only looked up once.
 pub fn Occupancy.earliest_start(
   self,
   trip: Trip,
@@ -50,22 +49,49 @@ pub fn Occupancy.earliest_start(
     if @admits(trip.walk(delay), size, huts, today) { result is some(found) and found <= delay }
   }
 
-  start = trip.start.day_number()
   var delays = List<Delay>()
   for delay in 0..=trip.max_delay {
-    if today.day_number() < start + delay { delays.push(delay) }
+    if today.day_number() < trip.start.day_number() + delay { delays.push(delay) }
   }
 
-  for at, hut_id in trip.huts {
-    if delays.is_empty() { return none }
-    (bunks, closures) = (bunks_in(huts, hut_id), closures_at(huts, hut_id))
-    delays.retain(delay => {
-      night = start + delay + at
-      @at(Stay { hut_id, night }) <= bunks - size and not closures.any(it => it.has_night(night))
+  @keep_starts_with_room(edit delays, trip, size, huts)
+  keep_open_starts(edit delays, trip, huts)
+  delays.min()
+}
+
+// These two try all the start dates together, night by night, so that each hut is looked up once.
+fn Occupancy.keep_starts_with_room(
+  self,
+  edit delays: List<Delay>,
+  trip: Trip,
+  size: PartySize,
+  huts: [Hut],
+) {
+  claim every delay: Delay {
+    delays.has(delay) == ((old delays).has(delay) and every stay: Stay {
+      if trip.walk(delay).includes(stay) { @at(stay) + size <= bunks_in(huts, stay.hut_id) }
     })
   }
 
-  delays.min()
+  start = trip.start.day_number()
+  for at, hut_id in trip.huts {
+    if delays.is_empty() { return }
+    bunks = bunks_in(huts, hut_id)
+    delays.retain(delay => @at(Stay { hut_id, night: start + delay + at }) <= bunks - size)
+  }
+}
+
+fn keep_open_starts(edit delays: List<Delay>, trip: Trip, huts: [Hut]) {
+  claim every delay: Delay {
+    delays.has(delay) == ((old delays).has(delay) and trip.walk(delay).is_open(huts))
+  }
+
+  start = trip.start.day_number()
+  for at, hut_id in trip.huts {
+    if delays.is_empty() { return }
+    closures = closures_at(huts, hut_id)
+    delays.retain(delay => not closures.any(closure => closure.has_night(start + delay + at)))
+  }
 }
 
 // Finds a night on which a hut has more guests than bunks.
