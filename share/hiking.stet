@@ -75,7 +75,10 @@ pub data Walk { first_night: Int, huts: Route }
 
 pub Walk is Json
 
-pub fn Trip.walk(self, delay: Int) -> Walk {
+pub fn Trip.walk(self, delay: Delay) -> Walk {
+  // Both the code and its claims call this, so only this claim would notice a mistake in it.
+  claim result.first_night - @start.day_number() == delay and result.huts == @huts
+
   Walk { first_night: @start.day_number() + delay, huts: @huts }
 }
 
@@ -215,6 +218,17 @@ pub fn trip_problem(trip: Trip, size: Int, schedule: Schedule, huts: [Hut]) -> T
   }
 
   none
+}
+
+// Whether one of the trip's start dates gives it no closed night.
+pub fn Trip.has_open_start(self, huts: [Hut]) -> Bool {
+  claim result == any delay in 0..=@max_delay { @walk(delay).is_open(huts) }
+
+  for delay in 0..=@max_delay {
+    if @walk(delay).closed_night(huts) is none { return true }
+  }
+
+  false
 }
 
 // Says why the trip can't be newly entered, if each of its start dates would be skipped.

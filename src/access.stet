@@ -5,11 +5,11 @@ import time { Date }
 import server/backend { Staff, User }
 import server/private_rows { Private }
 import ../share/hiking { Party }
-import ./draws { Draw, has_given_up }
+import ./draws { Draw, has_changed_trips, has_entered_late, has_given_up }
 import ./letters { Notice, notices_between, notices_due }
 import ./roles { Role }
 import ./standings { Standing }
-import ./state { Season, State, is_served_on, keeps_the_order }
+import ./state { Season, State, is_served_on, keeps_the_order, saves_own_party }
 
 // ## Seasons
 
@@ -57,7 +57,7 @@ pub fn own_party(db: State, user: User, season_id: Str) -> Party? {
 
 // All of a season's parties, each with its leader's id.
 pub fn parties(db: State, warden: Staff, season_id: Str) -> List<(Text, Party)> {
-  claim every entry in result { db.has_entry(season_id, entry.1) }
+  claim every entry in result { db.has_entry(season_id, entry.0, entry.1) }
 
   db.parties.all()
     .under(season_id)
@@ -118,9 +118,20 @@ pub fn change_own_trips(
   party: Party,
   today: Date,
 ) -> List<Notice> {
+  spec before = (old db).places_in(season_id)
+  claim if season(old db, user, season_id) succeeds { succeeds }
+  claim identical(db.seasons, old db.seasons)
+  claim if succeeds and (old db).is_within_bunks(season_id) { db.is_within_bunks(season_id) }
+  claim if succeeds {
+    saves_own_party(old db, db, season_id, user.id, party)
+      and has_changed_trips(before, db.places_in(season_id), user.id, party)
+      and is_served_on(today, old db, db, season_id)
+      and result == notices_due(before, db.places_in(season_id))
+  }
+
   stored = db.draws.get(season_id) else panic("a waiting party is in a draw")
   var draw = copy open_draw(stored)
-  draw.change_trips(user.id, party.trips, season(db, user, season_id).huts, today)
+  draw.change_trips(user.id, party, season(db, user, season_id).huts, today)
   notices = notices_between(open_draw(stored).places, draw.places)
   db.parties.put((season_id, user.id), Private(user.id, party))
   db.draws.put(season_id, Private(season_id, draw))
@@ -136,6 +147,18 @@ pub fn add_own_late_party(
   party: Party,
   today: Date,
 ) -> List<Notice> {
+  claim if succeeds { not (old db).parties.has((season_id, user.id)) }
+  spec before = (old db).places_in(season_id)
+  claim if season(old db, user, season_id) succeeds { succeeds }
+  claim identical(db.seasons, old db.seasons)
+  claim if succeeds and (old db).is_within_bunks(season_id) { db.is_within_bunks(season_id) }
+  claim if succeeds {
+    saves_own_party(old db, db, season_id, user.id, party)
+      and has_entered_late(before, db.places_in(season_id), user.id, party)
+      and is_served_on(today, old db, db, season_id)
+      and result == notices_due(before, db.places_in(season_id))
+  }
+
   stored = db.draws.get(season_id) else panic("late entries only open after the draw")
   var draw = copy open_draw(stored)
   draw.add_late(user.id, party, season(db, user, season_id).huts, today)

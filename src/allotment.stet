@@ -40,6 +40,13 @@ fn OutcomeV1.on_first_date(self) -> Outcome {
 }
 
 pub fn Place.held_walk(self) -> Walk? {
+  // Nobody is sent on a route, or from a date, that they didn't ask for.
+  claim if result is some(walk) {
+    any trip in @party.trips {
+      walk.huts == trip.huts and 0 <= walk.first_night - trip.start.day_number() <= trip.max_delay
+    }
+  }
+
   if @outcome is :awarded(choice, delay) { @party.trips[choice].walk(delay) } else { none }
 }
 
@@ -54,6 +61,8 @@ pub spec fn guests(places: [Place], stay: Stay) -> Int {
 }
 
 pub spec fn is_within_bunks(places: [Place], huts: [Hut]) -> Bool {
+  opaque
+
   every stay: Stay { guests(places, stay) <= bunks_in(huts, stay.hut_id) }
 }
 
@@ -225,6 +234,21 @@ pub fn follows_the_order(before: [Place], after: [Place], huts: [Hut], today: Da
 }
 
 fn best_outcome(party: Party, taken: Occupancy, huts: [Hut], today: Date) -> Outcome {
+  claim result is :waiting | :awarded(_, _) and result.is_among(party.trips)
+  claim if result is :awarded(choice, delay) {
+    taken.admits(party.trips[choice].walk(delay), party.size, huts, today)
+  }
+
+  // Nothing better would have fitted.
+  claim every other, trip in party.trips {
+    every sooner in 0..=trip.max_delay {
+      if taken.admits(trip.walk(sooner), party.size, huts, today) {
+        result is :awarded(choice, delay)
+          and (choice < other or (choice == other and delay <= sooner))
+      }
+    }
+  }
+
   for choice, trip in party.trips {
     if taken.earliest_start(trip, party.size, huts, today) is some(delay) {
       return :awarded(choice, delay)

@@ -127,6 +127,8 @@ fn keeps_enough_bunks(before: State, after: State, season_id: Str) -> Bool {
 
 // Whether a change on this day has served the season's waiting parties in order.
 pub spec fn is_served_on(today: Date, before: State, after: State, season_id: Str) -> Bool {
+  opaque
+
   season = after.seasons.row(season_id) else return true
   draw = after.draws.row(season_id) else return true
   if before.draws.row(season_id) is some(earlier) {
@@ -194,6 +196,26 @@ pub spec fn keeps_the_order(before: State, after: State, season_id: Str, user_id
       (none, none) => true
       else => false
     }
+}
+
+// Whether nothing has changed but this season's draw, in which each party has kept its place, and
+// the user's own entry, which is now `party`.
+pub spec fn saves_own_party(
+  before: State,
+  after: State,
+  season_id: Str,
+  user_id: Str,
+  party: Party,
+) -> Bool {
+  key: (Text, Text) = (season_id, user_id)
+  identical(after.names, before.names)
+    and after.parties.differs_only_at(before.parties, key)
+    and after.parties.row(key) is some(entry)
+    and entry.owner == user_id
+    and opened(entry) == party
+    and after.draws.differs_only_at(before.draws, season_id)
+    and (before.draws.row(season_id), after.draws.row(season_id)) is (some(first), some(later))
+    and keeps_each_place(opened(first), opened(later))
 }
 
 // `State.rules` asks `is_served_on` of every change to a draw or to its huts. So whoever has a

@@ -1,11 +1,11 @@
 // A season's drawn order, and what happens to it afterward.
 import sha256
 import time { Date }
-import ../share/hiking { Hut, Outcome, Party, Ranking, Stay, adds_a_closure }
-import ./allotment { Place, allot, guests, is_within_bunks }
+import ../share/hiking { Hut, Outcome, Party, Stay, adds_a_closure }
+import ./allotment { Place, allot, guests, is_kept, is_within_bunks }
 import ./fairness { all_waiting, is_fair_change, is_fair_start }
 import ./standings { can_give_up }
-import ./state { has_same_order, loses_only_for_cause, removes_nobody }
+import ./state { has_same_order, keeps_each_place, loses_only_for_cause, removes_nobody }
 
 pub data Draw { drawn_at: Moment, places: List<Place> }
 
@@ -25,6 +25,36 @@ pub spec fn has_removed(before: [Place], after: [Place], leader_id: Str, today: 
   after.size == before.size and can_give_up(before[own], today) and every i in 0..before.size {
     (after[i].outcome is :removed) == (i == own or before[i].outcome is :removed)
   }
+}
+
+// Whether this leader's party has become `party` in its own place. Every other is as it was, though
+// one that was waiting may have got a trip.
+pub spec fn has_changed_trips(
+  before: [Place],
+  after: [Place],
+  leader_id: Str,
+  party: Party,
+) -> Bool {
+  after.size == before.size and every i in 0..before.size {
+    if before[i].leader_id == leader_id {
+      before[i].outcome is :waiting
+        and is_kept(Place { ..before[i], party, outcome: :waiting }, after[i])
+    } else {
+      is_kept(before[i], after[i])
+    }
+  }
+}
+
+// The same for a party that has joined the back.
+pub spec fn has_entered_late(
+  before: [Place],
+  after: [Place],
+  leader_id: Str,
+  party: Party,
+) -> Bool {
+  after.size == before.size + 1
+    and is_kept(Place { leader_id, party, is_late: true }, after[before.size])
+    and every i in 0..before.size { is_kept(before[i], after[i]) }
 }
 
 // Whether the order comes from the seed and the leaders' ids, and from nothing that a party
@@ -126,16 +156,35 @@ pub fn Draw.remove(edit self, at: Size, huts: [Hut], today: Date) {
 }
 
 // Gives the leader's waiting party other trips, and offers them at its turn.
-pub fn Draw.change_trips(edit self, leader_id: Str, trips: Ranking, huts: [Hut], today: Date) {
-  at = @places.find_where(place => place.leader_id == leader_id)
-    else panic("the leader has a place")
-  if @places[at].outcome is not :waiting { panic("the party is waiting") }
-  @places[at].party.trips = trips
-  @places = allot(@places, huts, today)
+pub fn Draw.change_trips(edit self, leader_id: Str, party: Party, huts: [Hut], today: Date) {
+  require @places.all(place => {
+    place.leader_id != leader_id
+      or (place.outcome is :waiting
+        and place.party.name == party.name
+        and place.party.size == party.size)
+  })
+
+  claim if is_within_bunks(old @places, huts) { is_within_bunks(@places, huts) }
+  claim keeps_each_place(old self, self)
+    and has_changed_trips(old @places, @places, leader_id, party)
+  claim is_fair_change(old @places, @places, huts, huts, today)
+
+  asking = @places.map(place => if place.leader_id == leader_id {
+    Place { ..place, party }
+  } else {
+    copy place
+  })
+
+  @places = allot(asking, huts, today)
 }
 
 // Puts a party at the back of the order, and offers it the bunks that are left.
 pub fn Draw.add_late(edit self, leader_id: Str, party: Party, huts: [Hut], today: Date) {
+  claim if is_within_bunks(old @places, huts) { is_within_bunks(@places, huts) }
+  claim keeps_each_place(old self, self)
+    and has_entered_late(old @places, @places, leader_id, party)
+  claim is_fair_change(old @places, @places, huts, huts, today)
+
   @places.push(Place { leader_id, party, is_late: true })
   @places = allot(@places, huts, today)
 }

@@ -68,6 +68,8 @@ pub data Notice { leader_id: Text, news: News, walk: Walk? }
 
 // What the leaders have to be told of a change to a draw, in the drawn order.
 pub spec fn notices_due(before: [Place], after: [Place]) -> [Notice] {
+  opaque
+
   range_list(0, after.size).flat_map(i => {
     if news_at(before, after, i) is some(news) {
       [Notice { leader_id: after[i].leader_id, news, walk: after[i].held_walk() }]
@@ -80,6 +82,8 @@ pub spec fn notices_due(before: [Place], after: [Place]) -> [Notice] {
 // A party that had no place before has just entered late, and is told either way.
 fn news_at(before: [Place], after: [Place], at: Int) -> News? {
   require 0 <= at < after.size
+  claim (result is some(:won_late | :waits_late)) == (at >= before.size)
+  claim (result == :won_late) == (at >= before.size and after[at].outcome is :awarded(_, _))
 
   if at < before.size { return news_of(before[at], after[at]) }
   if after[at].outcome is :awarded(_, _) { :won_late } else { :waits_late }

@@ -60,7 +60,7 @@ fn Drawing.add_order(self, edit db: State, warden: Staff, now: Moment, today: Da
       and follows_seed(result, @seed)
       and db.is_within_bunks(@season_id)
       and is_served_on(today, old db, db, @season_id)
-      and every place in result { db.has_entry(@season_id, place.party) }
+      and every place in result { db.has_entry(@season_id, place.leader_id, place.party) }
   }
 
   season = access.managed_season(db, warden, @season_id)

@@ -51,6 +51,10 @@ pub fn Occupancy.earliest_start(
 
   var delays = List<Delay>()
   for delay in 0..=trip.max_delay {
+    invariant every other: Delay {
+      delays.has(other) == (other < delay and today.day_number() < trip.walk(other).first_night)
+    }
+
     if today.day_number() < trip.start.day_number() + delay { delays.push(delay) }
   }
 
@@ -68,13 +72,23 @@ fn Occupancy.keep_starts_with_room(
   huts: [Hut],
 ) {
   claim every delay: Delay {
-    delays.has(delay) == ((old delays).has(delay) and every stay: Stay {
-      if trip.walk(delay).includes(stay) { @at(stay) + size <= bunks_in(huts, stay.hut_id) }
-    })
+    delays.has(delay)
+      == ((old delays).has(delay) and every stay: Stay {
+        if trip.walk(delay).includes(stay) { @at(stay) + size <= bunks_in(huts, stay.hut_id) }
+      })
   }
 
   start = trip.start.day_number()
   for at, hut_id in trip.huts {
+    invariant every delay: Delay {
+      delays.has(delay)
+        == ((old delays).has(delay) and every stay: Stay {
+          if trip.walk(delay).includes(stay) and stay.night < start + delay + at {
+            @at(stay) + size <= bunks_in(huts, stay.hut_id)
+          }
+        })
+    }
+
     if delays.is_empty() { return }
     bunks = bunks_in(huts, hut_id)
     delays.retain(delay => @at(Stay { hut_id, night: start + delay + at }) <= bunks - size)
@@ -88,6 +102,15 @@ fn keep_open_starts(edit delays: List<Delay>, trip: Trip, huts: [Hut]) {
 
   start = trip.start.day_number()
   for at, hut_id in trip.huts {
+    invariant every delay: Delay {
+      delays.has(delay)
+        == ((old delays).has(delay) and every stay: Stay {
+          if trip.walk(delay).includes(stay) and stay.night < start + delay + at {
+            not is_closed(huts, stay)
+          }
+        })
+    }
+
     if delays.is_empty() { return }
     closures = closures_at(huts, hut_id)
     delays.retain(delay => not closures.any(closure => closure.has_night(start + delay + at)))

@@ -5,10 +5,11 @@ import server/backend { Now, ServerZone, Tx, User }
 import server/private_rows { Private }
 import ../share/hiking { Outcome, Party, Trip, start_problem, trip_problem }
 import ./access
+import ./draws { has_changed_trips, has_entered_late }
 import ./letters
 import ./local_date
 import ./seasons { SeasonInfo }
-import ./state { State }
+import ./state { State, is_served_on }
 
 export query mine(user: User, db: State, season_id: Text) -> Party? {
   access.own_party(db, user, season_id)
@@ -50,6 +51,17 @@ export mutation change_trips(
   season_id: Text,
   change: Edit<Party?>,
 ) -> Party? {
+  claim if succeeds {
+    result is some(party)
+      and has_changed_trips((old db).places_in(season_id), db.places_in(season_id), user.id, party)
+  }
+
+  claim if succeeds {
+    is_served_on(zone.to_local(tx.now).date, old db, db, season_id)
+  }
+
+  claim if succeeds { letters.has_told_changes(old db, db, season_id) }
+
   today = local_date.at(tx.now, zone)
   standing = access.own_standing(db, user, season_id, today)
     else fail calls.not_found("You have no place in that draw.")
@@ -64,6 +76,9 @@ export mutation change_trips(
   check_trips(season, party, saved.trips)
   notices = access.change_own_trips(edit db, user, season_id, party, today)
   letters.queue_all(edit tx, season_id, notices)
+
+  // This is the form that `State.rules` needs.
+  prove state.is_served_at(tx.now, old db, db, season_id)
   party
 }
 
@@ -78,6 +93,17 @@ export mutation enter_late(
   season_id: Text,
   change: Edit<Party?>,
 ) -> Party? {
+  claim if succeeds {
+    result is some(party)
+      and has_entered_late((old db).places_in(season_id), db.places_in(season_id), user.id, party)
+  }
+
+  claim if succeeds {
+    is_served_on(zone.to_local(tx.now).date, old db, db, season_id)
+  }
+
+  claim if succeeds { letters.has_told_changes(old db, db, season_id) }
+
   today = local_date.at(tx.now, zone)
   season = seasons.describe(db, season_id, access.season(db, user, season_id), today)
   if not season.takes_late_entries { fail calls.invalid("Late entries are shut.") }
@@ -89,6 +115,9 @@ export mutation enter_late(
   check_trips(season, party, [])
   notices = access.add_own_late_party(edit db, user, season_id, party, today)
   letters.queue_all(edit tx, season_id, notices)
+
+  // This is the form that `State.rules` needs.
+  prove state.is_served_at(tx.now, old db, db, season_id)
   party
 }
 
@@ -118,6 +147,11 @@ fn open_season(db: State, user: User, id: Str, today: Date) -> SeasonInfo {
 fn check_trips(season: SeasonInfo, party: Party, entered: [Trip]) {
   claim if succeeds { party.is_within(season.schedule) }
   claim if succeeds { state.adds_no_closed_trip(party, entered, season.huts) }
+  claim if succeeds {
+    every trip in party.trips {
+      entered.has(trip) or start_problem(trip, season.huts, season.today) is none
+    }
+  }
 
   for at, trip in party.trips {
     if trip_problem(trip, party.size, season.schedule, season.huts) is some(problem) {

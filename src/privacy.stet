@@ -243,3 +243,47 @@ fn give_up(
     Reply.done
   })
 }
+
+pub type Request = new_trips(Edit<Party?>) | late_entry(Edit<Party?>)
+
+fn request_bunks(
+  edit db: State,
+  edit tx: Tx,
+  user: User,
+  zone: ServerZone,
+  season_id: Text,
+  request: Request,
+) -> Reply {
+  reply_of(() => Reply.party(match request {
+    :new_trips(change) => parties.change_trips(user, edit db, edit tx, zone, season_id, change)
+    :late_entry(change) => parties.enter_late(user, edit db, edit tx, zone, season_id, change)
+  }))
+}
+
+// Changing trips or entering late gets the same reply, whatever another party entered and whichever
+// bunks are free. So all that the leader learns by it comes from the queries above.
+pub fn asking_for_bunks_reveals_nothing(
+  edit db: State,
+  edit tx: Tx,
+  edit other_tx: Tx,
+  user: User,
+  zone: ServerZone,
+  season_id: Text,
+  request: Request,
+  other_draw: Private<Draw>,
+  key: (Text, Text),
+  other_entry: Private<Party>,
+) -> ProofOnly<Bool> fails nothing {
+  claim result
+
+  if not db.draws.has(season_id) or tx.now != other_tx.now { return proof_only(true) }
+  var altered = copy db
+
+  // allow(lost-edit): the second world is only compared.
+  altered.draws.put(season_id, other_draw)
+  if key.1 != user.id and db.parties.has(key) { altered.parties.put(key, other_entry) }
+  spec are_alike = draws_look_alike(db, altered, season_id, user, zone.to_local(tx.now).date)
+  first = request_bunks(edit db, edit tx, user, zone, season_id, request)
+  second = request_bunks(edit altered, edit other_tx, user, zone, season_id, request)
+  proof_only(if are_alike { first == second })
+}

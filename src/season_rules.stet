@@ -49,15 +49,18 @@ spec fn State.entries_are_in_season(self) -> Bool {
   }
 }
 
-pub spec fn State.has_entry(self, season_id: Str, party: Party) -> Bool {
+pub spec fn State.has_entry(self, season_id: Str, leader_id: Str, party: Party) -> Bool {
   any key: (Text, Text) {
-    key.0 == season_id and @parties.row(key) is some(entry) and opened(entry) == party
+    key.0 == season_id
+      and @parties.row(key) is some(entry)
+      and entry.owner == leader_id
+      and opened(entry) == party
   }
 }
 
 pub spec fn State.places_are_entries(self) -> Bool {
   every id: Text {
-    every place in @places_in(id) { @has_entry(id, place.party) }
+    every place in @places_in(id) { @has_entry(id, place.leader_id, place.party) }
   }
 }
 

@@ -242,10 +242,7 @@ pub State is saved_state.Stored {
 }
 
 pub fn adds_no_closed_trip(party: Party, entered: [Trip], huts: [Hut]) -> Bool {
-  party.trips.all(trip => {
-    entered.has(trip)
-      or any delay in 0..=trip.max_delay { trip.walk(delay).closed_night(huts) is none }
-  })
+  party.trips.all(trip => entered.has(trip) or trip.has_open_start(huts))
 }
 
 // Finds a season, other than the one with this id, that has one of the schedule's nights.
