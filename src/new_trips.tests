@@ -195,7 +195,7 @@ test "a waiting leader is told to try wider dates, and gets a trip by doing so"
     tab.click("Change trips")
     expect not tab.is_visible("Party's name") and not tab.is_visible("People, including you")
     tab.click("Change 1st choice")
-    tab.type("Latest first night (optional)", "2027-07-15")
+    tab.type("Latest first night", "2027-07-15")
     tab.click("Keep trip")
     tab.click("Save trips")
     expect tab.is_visible("1 night from Sun, Jul 11, with 2 bunks on every night")
@@ -234,7 +234,7 @@ test "a leader whose trips have passed can plan later ones, until the season's l
     tab.click("Change 1st choice")
     tab.type("First night", "2027-07-12")
     expect tab.is_visible("It has to start tomorrow or later.") and tab.is_disabled("Keep trip")
-    tab.type("Latest first night (optional)", "2027-07-14")
+    tab.type("Latest first night", "2027-07-14")
     tab.click("Keep trip")
     tab.click("Save trips")
     expect tab.is_visible("Awarded from Tue, Jul 13")

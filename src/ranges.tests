@@ -110,6 +110,18 @@ test "a new range has to lie within the season, and have a start that's open" wi
   })
 }
 
+test "the server refuses a range that's backward or has 32 dates, whatever the page does"
+    with scenarios {
+  (max_delay, status) = each((-1, 400), (31, 400), (30, 200))
+  play_staged(() => {
+    (season, p) = (july_with([]), joined("p"))
+    trip = `{"start":"2027-07-01","huts":[1],"max_delay":DELAY}`.replace("DELAY", "{max_delay}")
+    body = `{"season_id":"ID","change":{"was":null,"now":{"name":"p","size":2,"trips":[TRIP]}}}`
+    reply = p.post("/_calls/parties/save", body.replace("TRIP", trip).replace("ID", season.id))
+    expect reply.status() == status
+  })
+}
+
 test "two trips may overlap, but not be identical" with scenarios {
   play_staged(() => {
     (season, p, wide) = (july_with([]), joined("p"), trip_between(10, 12, [hut_a]))
@@ -150,7 +162,7 @@ test "a party waits while one start is ahead, and can decline through its awarde
 
 // ## Through the page
 
-const latest = "Latest first night (optional)"
+const latest = "Latest first night"
 
 test "a leader plans a range, which can't be backward, run past the season or have 32 dates"
     with scenarios, test_tabs {

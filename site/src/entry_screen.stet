@@ -70,7 +70,7 @@ view NewTripsScreen(id: Text) at "/seasons/{id}/trips" in SeasonLayout {
       </p>
     } else if @is_waiting {
       <p class="alert">
-        "You keep your place in the order, and stop waiting for any trip that you take off the list. If one fits, it's yours as soon as you save."
+        "You keep your place in the order, and stop waiting for any trip that you take off the list. If one that you list fits, it's yours as soon as you save."
       </p>
     }
     <EntryForm season={@season} party={@party} purpose={:changing_trips}/>

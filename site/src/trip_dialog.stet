@@ -55,15 +55,15 @@ pub view TripDialog(
           </small>
         </label>
         <label>
-          "Latest first night (optional)"
+          "Latest first night"
           <input
             type="date"
-            aria-label="Latest first night (optional)"
+            aria-label="Latest first night"
             min="{season.schedule.first_night}"
             max="{season.schedule.last_night}"
             value={edit @last_start}
           />
-          <small>"If you could start later, you'll get the earliest date that fits."</small>
+          <small>"Optional. You'll get the earliest date that fits."</small>
         </label>
       </div>
       <div class="stack">
