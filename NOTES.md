@@ -42,7 +42,7 @@ Each says what the app does today.
 - A season that has entries can't be deleted, a hut that an entry names can't be removed, and a season's dates can't leave out an entered trip.
 - After the draw, a season's dates and its list of huts are fixed, but a hut can still be edited, and its guests aren't told of a new name. Added bunks go to the waiting parties, and bunks that are in use can't be taken away.
 - A warden can save several huts' bunks as one change, with one offer afterward. If any number is refused, nothing is saved.
-- A leader gets an email with their result at the draw, when a trip comes free for them, and if a warden removes their entry. Each that awards a trip names the season, the start date and the huts. If it can't be sent, it's tried about every ten minutes until it goes, or until newer news of that season replaces it. A disabled account's emails are dropped, which is how to stop trying a dead address.
+- A leader gets an email with their result at the draw, when a trip comes free for them, and if a warden removes their entry. Each that awards a trip names the season, the start date and the huts, unless an earlier release queued it. If an email can't be sent, it's tried about every ten minutes until it goes, or until newer news of that season replaces it. A disabled account's emails are dropped, which is how to stop trying a dead address.
 
 ### Flexible dates
 - A trip has from 1 to 31 consecutive start dates. Those before tomorrow, and those that would give it a closed night, are skipped.
