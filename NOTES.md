@@ -2,14 +2,15 @@
 
 ## Open questions
 Each says what the app does today.
-- **Should a leader whose entry a warden removed before the draw be able to enter late?** They can, since they have no party in the season. The wardens' list checks their mailbox again, and disabling the account keeps them out.
-- **Should there be a limit on how often a leader changes trips?** There's none, as the ticket asks. So a patient leader can try many trips, and in a very large season each try holds up other changes (README.md has the times).
+- **What should happen when a party that holds a trip grows, and there's no room?** The ticket doesn't say. The save is refused and the party keeps its trip, since no hut may be overfilled and nobody may lose a trip that way.
+- **Is it all right that a leader can find out how far their party could grow?** The refusal names no hut, night or count. But by trying numbers they can work out how many bunks are spare on their trip's fullest night, and for a one-night trip they know which night that is. Only refusing all growth would hide it.
+- **May a party grow on its start date if one of its nights was closed that day?** It can't, since that would give out bunks on a closed night. It can still shrink.
 
 ## Rules that always hold
 ### Who may see and do what
 - A **visitor** can only join, sign in or reset a password.
-- A **leader** is anyone with an account. They see the published seasons, their huts and the huts' closures. They enter, change and withdraw their own party, and see and decline their own trip.
-- A leader never sees another party or its trips. They learn only how many parties there are, and their own place and result. While they wait, they also learn how many ahead of them are on the waiting list, counting those whose trips have all begun. They aren't told which nights are full. Changing trips or entering late tells them nothing more, though their result shows whether the trips that they tried fitted.
+- A **leader** is anyone with an account. They see the published seasons, their huts and the huts' closures. They enter, change and withdraw their own party, and see and decline their own trip. Only they change its number of people.
+- A leader never sees another party or its trips. They learn only how many parties there are, and their own place and result. While they wait, they also learn how many ahead of them are on the waiting list, counting those whose trips have all begun. They aren't told which nights are full. Changing trips or entering late tells them nothing more, though their result shows whether the trips that they tried fitted. Changing the number of people also tells them whether the trip that they hold has room for that number, and nothing else.
 - A **warden** also sets up seasons and huts, closes huts, draws the order, opens and shuts late entries, and sees every party. Before the draw they can remove an entry, such as a duplicate. Afterward they can only remove a party whose leader is disabled. They can't change an entry.
 - Wardens are trusted. They may lead a party, set the bunks after seeing the entries, and draw before the last day for entries after a warning. The draw ends the entries, apart from late ones.
 - An **admin** is a warden who also gives out roles.
@@ -18,10 +19,11 @@ Each says what the app does today.
 - A party gets every night of one of its trips, from one date in that trip's range, for all its members, or nothing.
 - No hut has more guests than bunks on any night.
 - A season's order is drawn once. No party's place ever changes, a late party is behind all who entered before it, and a drawn season is never deleted.
-- Every party that entered has exactly one place in the order, and its name and size don't change after the draw. Nor do its trips, unless its own leader changes them while it's waiting.
+- Every party that entered has exactly one place in the order, and its name doesn't change after the draw. Nor do its trips, unless its own leader changes them while it's waiting, or its size, unless they change that while it's waiting or holds a trip.
 - In that order, each party gets the best of its trips that still fits on any of its start dates, on the earliest that fits.
 - However bunks come free, they're offered to the waiting parties in that same order. Nobody moves up from a fallback, or to an earlier date.
-- Changing trips or entering late takes nothing from another party.
+- Changing trips, changing the number of people or entering late takes nothing from another party.
+- Changing the number of people never changes any party's place, and a refused change leaves everything as it was.
 - Lifting a closure gives no trip back out of turn. A party that lost one only gets it again if it's still waiting, and the trip still fits at its turn. So a closure that's made by mistake can't always be undone.
 - A decline is final. The party leaves that season's lottery, and doesn't wait for its other trips.
 - No party is awarded a closed night, or keeps one in a trip that hadn't begun when the hut was closed.
@@ -52,13 +54,21 @@ Each says what the app does today.
 - Leaders and wardens see the range, and the awarded date. A party is shown as waiting until the last start of all its trips has come.
 
 ### New trips while waiting
-- A waiting party's leader can change its trips as often as they like, even if they have all passed, and whether or not late entries are open. The rules for entering trips apply.
+- A waiting party's leader can change its trips as often as they like, with no limit, even if they have all passed, and whether or not late entries are open. The rules for entering trips apply.
 - If one fits, it's awarded at once, with an email. Otherwise there's no email.
 - A party that holds a trip, has given up or was removed can't change its trips. So if a trip comes free while its leader is editing, the save is refused and the party keeps that trip.
 
+### The number of people after the draw
+- A leader can set it to any number from 1 to 99, as often as they like, while the party is waiting, even if its trips have all passed, or while it holds a trip, through the awarded start date. That includes a late party, whether or not late entries are open. One that has given up or was removed can't.
+- The party keeps its place, its name, its list of trips, and any trip and date that it holds. From then on it counts at its new size everywhere.
+- A party that holds a trip can only grow if each of that trip's nights is open and has the extra bunks free. It can always shrink, and the bunks that it frees are offered to the waiting parties. It doesn't move up from a fallback.
+- Trips that it doesn't hold never block a change, so a waiting party can outgrow a hut on its list. It then has to drop that trip to save any new ones.
+- A waiting party that now fits gets its trip at once, at its turn. Whoever gets a trip is emailed, and there's no other email.
+- A save is refused, with a reason, if the screen showed another number than the party has now. Saving the same number changes nothing.
+
 ### Late entries
 - They start shut. After the draw, a warden can open and shut them any number of times, and nobody is emailed about that.
-- While they're open, a leader with no party in the season can enter, after being told that they join the back. One whose party declined, stopped waiting or was removed after the draw still has a party.
+- While they're open, a leader with no party in the season can enter, after being told that they join the back. That includes one whose entry a warden removed before the draw. One whose party declined, stopped waiting or was removed after the draw still has a party.
 - A late party takes the next place, gets a trip at once or waits, and is emailed either way. From then on it's like any other, so it can't be withdrawn. The wardens' list marks it as late.
 
 ### Closures
