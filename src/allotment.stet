@@ -4,7 +4,7 @@ part allotment_proofs
 
 import time { Date }
 import server/store
-import ../share/hiking { Hut, Outcome, Party, Stay, Trip, Walk, bunks_in, is_closed }
+import ../share/hiking { Hut, Outcome, Party, PartySize, Stay, Trip, Walk, bunks_in, is_closed }
 import ./occupancy { Occupancy }
 
 // A party's place in the order. An award is only a position in the party's own list of trips, and
@@ -48,6 +48,14 @@ pub fn Place.held_walk(self) -> Walk? {
   }
 
   if @outcome is :awarded(choice, delay) { @party.trips[choice].walk(delay) } else { none }
+}
+
+pub fn Place.with_size(self, size: PartySize) -> Place {
+  // Both the code and its claims call this, so only this claim would notice a mistake in it.
+  claim result.party.size == size
+    and Place { ..result, party: Party { ..result.party, size: @party.size } } == self
+
+  Place { ..self, party: Party { ..@party, size } }
 }
 
 // How many of the party's people sleep at that hut on that night.

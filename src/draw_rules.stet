@@ -20,14 +20,13 @@ pub spec fn has_same_order(before: Draw, after: Draw) -> Bool {
   }
 }
 
-// Whether each party still has its place, its name and its size.
+// Whether each party still has its place and its name.
 pub fn keeps_each_place(before: Draw, after: Draw) -> Bool {
   if after.drawn_at != before.drawn_at or after.places.size < before.places.size { return false }
   every i in 0..before.places.size {
     (earlier, place) = (before.places[i], after.places[i])
     place.leader_id == earlier.leader_id
       and place.party.name == earlier.party.name
-      and place.party.size == earlier.party.size
       and place.is_late == earlier.is_late
   }
 }
@@ -41,6 +40,21 @@ pub fn changes_only_own_trips(before: [Place], after: [Place], user_id: Str) -> 
   every i in 0..min(before.size, after.size) {
     after[i].party.trips == before[i].party.trips
       or (before[i].leader_id == user_id and before[i].outcome is :waiting)
+  }
+}
+
+pub fn changes_only_own_size(before: [Place], after: [Place], user_id: Str) -> Bool {
+  every i in 0..min(before.size, after.size) {
+    after[i].party.size == before[i].party.size
+      or (before[i].leader_id == user_id and not before[i].outcome.is_final())
+  }
+}
+
+// A trip that has begun keeps a night that's then closed, so a party can hold one.
+pub fn grows_only_on_open_nights(before: [Place], after: [Place], huts: [Hut]) -> Bool {
+  every i in 0..min(before.size, after.size) {
+    after[i].party.size <= before[i].party.size
+      or not (after[i].held_walk() is some(walk) and walk.closed_night(huts) is not none)
   }
 }
 
@@ -218,9 +232,9 @@ pub spec fn saves_own_party(
     and keeps_each_place(opened(first), opened(later))
 }
 
-// `State.rules` asks `is_served_on` of every change to a draw or to its huts. So whoever has a
-// closed night afterward had that same trip before, and if the change closed that night, they had
-// already set out.
+// `State.rules` asks the first two requirements of every change to a draw or to its huts. So
+// whoever has a closed night afterward had that same trip before, for at least as many people, and
+// if the change closed that night, they had already set out.
 pub proof fn nobody_is_sent_to_a_closed_hut(
   today: Date,
   before: State,
@@ -230,11 +244,18 @@ pub proof fn nobody_is_sent_to_a_closed_hut(
   stay: Stay,
 ) {
   require is_served_on(today, before, after, season_id)
+  require grows_only_on_open_nights(
+    before.places_in(season_id),
+    after.places_in(season_id),
+    after.huts_in(season_id),
+  )
   require is_closed(after.huts_in(season_id), stay)
   claim if after.places_in(season_id).get(at) is some(place)
       and place.held_walk() is some(walk)
       and walk.includes(stay) {
-    before.places_in(season_id).get(at) == place
+    before.places_in(season_id).get(at) is some(earlier)
+      and earlier.with_size(place.party.size) == place
+      and place.party.size <= earlier.party.size
       and (walk.first_night <= today.day_number() or is_closed(before.huts_in(season_id), stay))
   }
 }

@@ -38,6 +38,7 @@ pub spec fn has_changed_trips(
   after.size == before.size and every i in 0..before.size {
     if before[i].leader_id == leader_id {
       before[i].outcome is :waiting
+        and before[i].party.size == party.size
         and is_kept(Place { ..before[i], party, outcome: :waiting }, after[i])
     } else {
       is_kept(before[i], after[i])

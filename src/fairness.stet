@@ -30,8 +30,8 @@ pub spec fn all_waiting(places: [Place]) -> [Place] {
 }
 
 // The places as they were `before`, except that those who are out `after` or are shut out hold
-// nothing, those who are waiting have the trips that they ask for `after`, and any who have entered
-// late are waiting at the back.
+// nothing, those who are waiting have the trips that they ask for `after`, each party has the size
+// that it has `after`, and any who have entered late are waiting at the back.
 pub spec fn with_bunks_freed(
   before: [Place],
   after: [Place],
@@ -48,6 +48,8 @@ pub spec fn with_bunks_freed(
       Place { ..before[i], outcome: :waiting }
     } else if i < after.size and before[i].outcome is :waiting {
       Place { ..before[i], party: after[i].party }
+    } else if i < after.size {
+      before[i].with_size(after[i].party.size)
     } else {
       before[i]
     }
@@ -79,6 +81,8 @@ pub fn changes_fairly(
       Place { ..before[at], outcome: :waiting }
     } else if at < after.size and before[at].outcome is :waiting {
       Place { ..before[at], party: after[at].party }
+    } else if at < after.size {
+      before[at].with_size(after[at].party.size)
     } else {
       before[at]
     }

@@ -139,6 +139,25 @@ pub State is saved_state.Stored {
       tx.keeps_rule("only its leader changes a party's trips, while it's waiting", only_own_trips)
     proved require kept_only_own_trips
 
+    only_own_size = orders.all_changes(before.draws, (_, old_draw, new_draw) => {
+      (some(first), some(later)) = (old_draw, new_draw) else return true
+      changes_only_own_size(opened(first).places, opened(later).places, tx.user_id)
+    })
+
+    kept_only_own_size = tx.keeps_rule(
+      "only its leader changes a party's size, while it's waiting or holds a trip",
+      only_own_size,
+    )
+    proved require kept_only_own_size
+
+    grows_if_open = orders.all_changes(before.draws, (id, old_draw, new_draw) => {
+      (some(first), some(later)) = (old_draw, new_draw) else return true
+      grows_only_on_open_nights(opened(first).places, opened(later).places, after.huts_in(id))
+    })
+
+    kept_grows_if_open = tx.keeps_rule("no party grows on a closed night", grows_if_open)
+    proved require kept_grows_if_open
+
     has_cause = orders.all_changes(before.draws, (id, old_draw, new_draw) => {
       (some(first), some(later)) = (old_draw, new_draw) else return true
       loses_only_for_cause(

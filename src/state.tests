@@ -1,6 +1,6 @@
 // These tests break each rule on purpose. The mutations never do, so nothing else would notice if a
 // rule were weakened or removed.
-import ../share/hiking { Delay, Trip }
+import ../share/hiking { Delay, PartySize, Trip }
 import ./fixtures { closed, date, july, lake, party_of, summer, three_huts, trip_between, trip_on }
 
 fn with_season() -> State {
@@ -270,13 +270,13 @@ fn replace_party(edit db: State, at: Int, party: Party, outcome: Outcome) {
   db.draws.put("summer", Private("summer", draw))
 }
 
-test "a waiting party's leader can change its trips but nothing else, and gets one that fits" {
+test "a waiting party's leader can change its trips but not its name, and gets one that fits" {
   free = party_of(6, [trip_on(9, [lake])])
   fixed = "a warden draws the order once, and no place ever changes"
   cases: List<(Party, Outcome, Str?)> = [
     (free, :awarded(0, 0), none),
     (free, :waiting, in_order),
-    (Party { ..free, size: 4 }, :awarded(0, 0), fixed),
+    (Party { ..free, size: 4 }, :awarded(0, 0), none),
     (Party { ..free, name: "Goats" }, :awarded(0, 0), fixed),
   ]
   for (party, outcome, rule) in cases {
@@ -395,4 +395,63 @@ test "a new trip has a start with no closed night" {
   flexible = party_of(2, [trip_between(5, 6, [lake])])
   expect broken_rule(before, "cy", db => db.parties.put(("summer", "cy"), Private("cy", flexible)))
     is none
+}
+
+fn at_lake(size: PartySize) -> Party { Party { ..six_at_lake(), size } }
+
+test "only its leader changes a party's size, while it's waiting or holds a trip" {
+  rule = "only its leader changes a party's size, while it's waiting or holds a trip"
+  (at, leader, outcome) = each((0, "ann", Outcome.awarded(0, 0)), (1, "bo", Outcome.waiting))
+  expect broken_rule(with_draw(), leader, db => replace_party(edit db, at, at_lake(5), outcome))
+    is none
+
+  // The entry already has the new size, so that it's only the place that someone else changes.
+  var prepared = with_draw()
+  prepared.parties.put(("summer", leader), Private(leader, at_lake(5)))
+  other = each("cy", "warden")
+  expect broken_rule(prepared, other, db => replace_party(edit db, at, at_lake(5), outcome)) == rule
+
+  for ending in [Outcome.declined(0, 0), Outcome.left, Outcome.removed] {
+    var out = with_parties()
+    set_order(edit out, [("ann", ending), ("bo", :awarded(0, 0))])
+    expect broken_rule(out, "ann", db => replace_party(edit db, 0, at_lake(5), ending)) == rule
+  }
+}
+
+test "a new size can't overfill a hut or cost a trip, and whoever then fits has to be served" {
+  cases: List<(PartySize, Outcome, Outcome, Str?)> = [
+    (10, :awarded(0, 0), :waiting, none),
+    (11, :awarded(0, 0), :waiting, "no hut has more guests than bunks"),
+    (11, :waiting, :awarded(0, 0), for_cause),
+    (4, :awarded(0, 0), :awarded(0, 0), none),
+    (4, :awarded(0, 0), :waiting, in_order),
+  ]
+  for (size, ann, bo, rule) in cases {
+    expect broken_rule(with_draw(), "ann", db => {
+      replace_party(edit db, 0, at_lake(size), ann)
+      set_outcome(edit db, 1, bo)
+    }) == rule
+  }
+
+  expect broken_rule(with_draw(), "bo", db => replace_party(edit db, 1, at_lake(4), :waiting))
+    == in_order
+}
+
+fn set_outcome(edit db: State, at: Int, outcome: Outcome) {
+  var draw = copy opened(db.draws.get("summer") else panic("it's drawn"))
+  draw.places[at].outcome = outcome
+  db.draws.put("summer", Private("summer", draw))
+}
+
+test "no party grows on a closed night" {
+  var before = with_draw()
+  close_lake(edit before, 5)
+  cases: List<(PartySize, Str?)> = [(5, none), (7, "no party grows on a closed night")]
+  for (size, rule) in cases {
+    expect broken_rule(
+      before,
+      "ann",
+      db => replace_party(edit db, 0, at_lake(size), :awarded(0, 0)),
+    ) == rule
+  }
 }
