@@ -3,7 +3,7 @@ import server/access_test { Customer }
 import server/scenarios { TestClient, anonymous }
 import server/two_worlds
 import ../share/calendar { Schedule }
-import ../share/hiking { Closure, Party, Trip }
+import ../share/hiking { Closure, Party, PartySize, Trip }
 import ./account { joined, signed_in }
 import ./closures { close_huts }
 import ./fixtures { date, lake, party_of, pass, ridge, summer, three_huts, trip_on }
@@ -11,7 +11,7 @@ import ./lottery { Terms, draw_order }
 import ./main { play }
 import ./parties { enter }
 import ./people { invited }
-import ./privacy { pry }
+import ./privacy { growing, pry }
 import ./results { Stake }
 import ./seasons { open_summer }
 
@@ -50,21 +50,25 @@ test "only wardens can tell what a leader's email address is" with scenarios {
 test "a leader can't tell what another party asked for, or what it won" with scenarios {
   set_time_limit(5m)
   is_drawn = each(false, true)
-  two_worlds.run(play, worlds => {
-    (warden, ann, bo) = (signed_in("admin"), joined("ann"), joined("bo"))
-    id = open_summer(warden)
-    marmots = Edit<Party?>.of(none, party_of(2, [trip_on(5, [lake, pass])]))
-    goats = Edit<Party?>.of(none, party_of(5, [trip_on(9, [ridge])], name: "Goats"))
-    _ = worlds.secretly_either(
-      owner: ann,
-      outsiders: [copy bo, anonymous()],
-      () => ann.post_call(Server.parties.save(id, marmots)),
-      () => ann.post_call(Server.parties.save(id, goats)),
-    )
-    enter(bo, id, party_of(2, [trip_on(5, [lake, pass])], name: "Owls"))
-    if is_drawn { draw_order(warden, id) }
-    pry([bo, anonymous()], id)
-  })
+  two_worlds.run(
+    play,
+    worlds => {
+      (warden, ann, bo) = (signed_in("admin"), joined("ann"), joined("bo"))
+      id = open_summer(warden)
+      marmots = Edit<Party?>.of(none, party_of(2, [trip_on(5, [lake, pass])]))
+      goats = Edit<Party?>.of(none, party_of(5, [trip_on(9, [ridge])], name: "Goats"))
+      _ = worlds.secretly_either(
+        owner: ann,
+        outsiders: [copy bo, anonymous()],
+        () => ann.post_call(Server.parties.save(id, marmots)),
+        () => ann.post_call(Server.parties.save(id, goats)),
+      )
+      enter(bo, id, party_of(2, [trip_on(5, [lake, pass])], name: "Owls"))
+      if is_drawn { draw_order(warden, id) }
+      pry([bo, anonymous()], id)
+    },
+    except: if is_drawn { [growing] } else { [] },
+  )
 }
 
 // Publishes a season of one night, and returns its id and its schedule.
@@ -103,7 +107,7 @@ fn change_trips_while_waiting(leader: TestClient, warden: TestClient, name: Str)
   _ = leader.send(Server.parties.change_trips(id, change))
 }
 
-fn enter_late(leader: TestClient, warden: TestClient, name: Str) {
+fn enter_late_and_grow(leader: TestClient, warden: TestClient, name: Str) {
   (id, schedule) = later_season(warden)
   enter(joined("early-{name}"), id, party_at(lake, schedule, "Early"))
   warden.send(Server.lottery.draw(id, Seen.of(Terms { schedule, huts: three_huts() })))
@@ -111,6 +115,7 @@ fn enter_late(leader: TestClient, warden: TestClient, name: Str) {
   _ = leader.send(
     Server.parties.enter_late(id, Edit<Party?>.of(none, party_at(lake, schedule, name)))
   )
+  _ = leader.send(Server.parties.change_size(id, Edit<PartySize>.of(2, 3)))
 }
 
 fn play_with_summer(scene: fn()) {
@@ -135,7 +140,7 @@ fn set_up_users(name: Str) -> Customer {
     (invited("clerk-{name}", :warden), invited("left-{name}", :warden))
   win_and_decline(user, admin, name)
   change_trips_while_waiting(user, admin, name)
-  enter_late(user, admin, name)
+  enter_late_and_grow(user, admin, name)
   admin.send(Server.people.invite("new-{name}", "new-{name}@example.com", :leader))
   season_id = copy user.send(Server.seasons.list()).reversed()[0].id
   enter(user, season_id, party_of(2, [trip_on(5, [lake, pass]), trip_on(6, [lake])], name: name))

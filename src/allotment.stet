@@ -180,6 +180,24 @@ pub fn Place.loses_its_trip(self, earlier: [Hut], huts: [Hut], today: Date) -> B
   today.day_number() < walk.first_night and walk.has_newly_closed_night(earlier, huts)
 }
 
+// Whether the trip that this party holds, if any, has bunks for it at that size. The party is one of
+// the `places`.
+pub spec fn Place.has_room_for(self, size: Int, places: [Place], huts: [Hut]) -> Bool {
+  walk = @held_walk() else return true
+  size <= @party.size or every stay: Stay {
+    if walk.includes(stay) {
+      guests(places, stay) - @party.size + size <= bunks_in(huts, stay.hut_id)
+    }
+  }
+}
+
+pub fn Place.finds_room_for(self, size: PartySize, places: [Place], huts: [Hut]) -> Bool {
+  claim result == @has_room_for(size, places, huts)
+
+  walk = @held_walk() else return true
+  size <= @party.size or occupancy_of(places).has_spare_bunks(walk, size - @party.size, huts)
+}
+
 pub fn occupancy_of(places: [Place]) -> Occupancy {
   claim every stay: Stay { result.at(stay) == guests(places, stay) }
 

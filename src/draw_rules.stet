@@ -127,6 +127,13 @@ pub spec fn State.is_within_bunks(self, season_id: Str) -> Bool {
     and allotment.is_within_bunks(opened(draw).places, season.huts)
 }
 
+// Whether the leader's party could have that size without overfilling a hut.
+pub spec fn State.has_room_for(self, season_id: Str, leader_id: Str, size: Int) -> Bool {
+  places = @places_in(season_id)
+  at = places.find_where(place => place.leader_id == leader_id) else return true
+  places[at].has_room_for(size, places, @huts_in(season_id))
+}
+
 fn State.has_enough_bunks(self, season_id: Str) -> Bool {
   claim result == @is_within_bunks(season_id)
 

@@ -1,7 +1,7 @@
 // A season's drawn order, and what happens to it afterward.
 import sha256
 import time { Date }
-import ../share/hiking { Hut, Outcome, Party, Stay, adds_a_closure }
+import ../share/hiking { Hut, Outcome, Party, PartySize, Stay, adds_a_closure }
 import ./allotment { Place, allot, guests, is_kept, is_within_bunks }
 import ./fairness { all_waiting, is_fair_change, is_fair_start }
 import ./standings { can_give_up }
@@ -56,6 +56,22 @@ pub spec fn has_entered_late(
   after.size == before.size + 1
     and is_kept(Place { leader_id, party, is_late: true }, after[before.size])
     and every i in 0..before.size { is_kept(before[i], after[i]) }
+}
+
+// The same for a party that now has that size, and has kept any trip that it held.
+pub spec fn has_changed_size(
+  before: [Place],
+  after: [Place],
+  leader_id: Str,
+  size: PartySize,
+) -> Bool {
+  after.size == before.size and every i in 0..before.size {
+    if before[i].leader_id == leader_id {
+      is_kept(before[i].with_size(size), after[i])
+    } else {
+      is_kept(before[i], after[i])
+    }
+  }
 }
 
 // Whether the order comes from the seed and the leaders' ids, and from nothing that a party
@@ -177,6 +193,20 @@ pub fn Draw.change_trips(edit self, leader_id: Str, party: Party, huts: [Hut], t
   })
 
   @places = allot(asking, huts, today)
+}
+
+// Gives the party in that position another size, and then offers the bunks that are free.
+pub fn Draw.change_size(edit self, at: Size, size: PartySize, huts: [Hut], today: Date) {
+  require at < @places.size and not @places[at].outcome.is_final()
+  require every i in 0..@places.size { i == at or @places[i].leader_id != @places[at].leader_id }
+  proved require @places[at].has_room_for(size, @places, huts)
+  claim if is_within_bunks(old @places, huts) { is_within_bunks(@places, huts) }
+  claim keeps_each_place(old self, self)
+    and has_changed_size(old @places, @places, (old @places)[at].leader_id, size)
+  claim is_fair_change(old @places, @places, huts, huts, today)
+
+  @places[at].party.size = size
+  @places = allot(@places, huts, today)
 }
 
 // Puts a party at the back of the order, and offers it the bunks that are left.

@@ -23,6 +23,7 @@ pub table News | subject: Str                                  | text: Str {
   refitted     | "One of your new trips is yours"              | "You changed your trips, and one of them fits."
   won_late     | "You have a trip"                             | "Your late entry is in, and your party has one of its trips."
   waits_late   | "You're on the waiting list"                  | "Your late entry is in, but none of your trips fits at the moment."
+  resized      | "One of your trips now fits"                  | "With your new number of people, one of your trips fits, and is now yours."
 }
 
 // `walk` is the trip that the letter awards.
@@ -47,7 +48,7 @@ pub inline fn queue(
   walk: Walk?,
 ) {
   owner: Text = "{season_id}/{leader_id}"
-  told: News = if news is :promoted | :refitted and has_unsent_loss(tx, owner) {
+  told: News = if news is :promoted | :refitted | :resized and has_unsent_loss(tx, owner) {
     :restored
   } else {
     news
@@ -93,17 +94,23 @@ fn news_of(earlier: Place, place: Place) -> News? {
   // Both the code and its claims call this, so only these claims would notice a mistake in it.
   spec before = earlier.outcome
   spec after = place.outcome
-  claim (result is some(:promoted | :refitted)) == (before is :waiting and after is :awarded(_, _))
+  claim (result is some(:promoted | :refitted | :resized))
+    == (before is :waiting and after is :awarded(_, _))
   claim if result == :promoted { place.party == earlier.party }
-  claim if result == :refitted { place.party != earlier.party }
+  claim if result == :refitted {
+    place.party != earlier.party and place.party.size == earlier.party.size
+  }
+
+  claim if result == :resized { place.party.size != earlier.party.size }
   claim (result == :rerouted)
     == (before is :awarded(_, _) and after is :awarded(_, _) and after != before)
   claim (result == :displaced) == (before is :awarded(_, _) and after is :waiting)
   claim (result == :removed) == (after is :removed and after != before)
-  claim result is none | some(:promoted | :refitted | :rerouted | :displaced | :removed)
+  claim result is none | some(:promoted | :refitted | :resized | :rerouted | :displaced | :removed)
 
   if place.outcome == earlier.outcome { return none }
   match (earlier.outcome, place.outcome) {
+    (:waiting, :awarded(_, _)) if place.party.size != earlier.party.size => :resized
     (:waiting, :awarded(_, _)) => if place.party == earlier.party { :promoted } else { :refitted }
     (:awarded(_, _), :awarded(_, _)) => :rerouted
     (:awarded(_, _), :waiting) => :displaced

@@ -24,6 +24,7 @@ claim never uses private_rows.read_as except [
   access.own_standing,
   access.give_up_own_place,
   access.change_own_trips,
+  access.change_own_size,
   access.add_own_late_party,
   access.read_as_warden,
   state.State.rules,

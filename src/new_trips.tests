@@ -86,12 +86,16 @@ test "new trips follow the rules for entering, though a passed or closed one may
   })
 }
 
-test "a party's name and size stay, and an old screen can't undo a newer change" with scenarios {
+test "new trips can't bring another name or size, and an old screen can't undo a newer change"
+    with scenarios {
   play_staged(() => {
     (season, q, saved) = (three_rivals(), signed_in("q"), party_of(2, a_on(10), name: "q"))
-    for wanted in [Party { ..saved, size: 1 }, Party { ..saved, name: "Goats" }] {
+    for (wanted, reason) in [
+      (Party { ..saved, size: 1 }, "Change the number of people by itself"),
+      (Party { ..saved, name: "Goats" }, "your party's name is fixed"),
+    ] {
       expect q.send(Server.parties.change_trips(season.id, Edit<Party?>.of(saved, wanted))) fails e
-        and e.message.contains("name and size are fixed")
+        and e.message.contains(reason)
     }
 
     season.change_trips("q", [trip_on(10, [hut_a, hut_b])])

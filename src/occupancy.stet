@@ -117,6 +117,18 @@ fn keep_open_starts(edit delays: List<Delay>, trip: Trip, huts: [Hut]) {
   }
 }
 
+pub fn Occupancy.has_spare_bunks(self, walk: Walk, count: Int, huts: [Hut]) -> Bool {
+  claim result == every stay: Stay {
+    if walk.includes(stay) { @at(stay) + count <= bunks_in(huts, stay.hut_id) }
+  }
+
+  for at, hut_id in walk.huts {
+    if @at(walk.stay(at)) + count > bunks_in(huts, hut_id) { return false }
+  }
+
+  true
+}
+
 // Finds a night on which a hut has more guests than bunks.
 pub fn Occupancy.overfilled_stay(self, huts: [Hut]) -> Stay? {
   claim (result is none) == every stay: Stay { @at(stay) <= bunks_in(huts, stay.hut_id) }

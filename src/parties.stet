@@ -3,9 +3,9 @@ import calls { Edit, Seen }
 import time { Date }
 import server/backend { Now, ServerZone, Tx, User }
 import server/private_rows { Private }
-import ../share/hiking { Outcome, Party, Trip, start_problem, trip_problem }
+import ../share/hiking { Hut, Outcome, Party, PartySize, Trip, Walk, hut_name, start_problem, trip_problem }
 import ./access
-import ./draws { has_changed_trips, has_entered_late }
+import ./draws { has_changed_size, has_changed_trips, has_entered_late }
 import ./letters
 import ./local_date
 import ./seasons { SeasonInfo }
@@ -68,8 +68,12 @@ export mutation change_trips(
   check_is_waiting(standing.outcome)
   saved = access.own_party(db, user, season_id) else panic("each place has an entry")
   party = change.over(saved) else fail calls.invalid("Tell us about your party and its trips.")
-  if party.name != saved.name or party.size != saved.size {
-    fail calls.invalid("The order has been drawn, so your party's name and size are fixed.")
+  if party.name != saved.name {
+    fail calls.invalid("The order has been drawn, so your party's name is fixed.")
+  }
+
+  if party.size != saved.size {
+    fail calls.invalid("Change the number of people by itself, on your party's screen.")
   }
 
   season = seasons.describe(db, season_id, access.season(db, user, season_id), today)
@@ -80,6 +84,45 @@ export mutation change_trips(
   // This is the form that `State.rules` needs.
   prove state.is_served_at(tx.now, old db, db, season_id)
   party
+}
+
+// After the draw, this is how a leader corrects the number of people.
+export mutation change_size(
+  user: User,
+  edit db: State,
+  edit tx: Tx,
+  zone: ServerZone,
+  season_id: Text,
+  change: Edit<PartySize>,
+) -> PartySize {
+  today = local_date.at(tx.now, zone)
+  standing = access.own_standing(db, user, season_id, today)
+    else fail calls.not_found("You have no place in that draw.")
+  if standing.outcome.is_final() { fail calls.invalid(is_out) }
+  if standing.outcome is :awarded(_, _) and not standing.may_give_up {
+    fail calls.invalid("It's too late for that, since the first night has passed.")
+  }
+
+  saved = access.own_party(db, user, season_id) else panic("each place has an entry")
+  size = change.over(saved.size)
+  if size == saved.size { return size }
+  if size > saved.size and standing.walk is some(walk) {
+    check_is_open(walk, access.season(db, user, season_id).huts)
+  }
+
+  notices = access.change_own_size(edit db, user, season_id, Party { ..saved, size }, today)
+  letters.queue_all(edit tx, season_id, notices)
+
+  // This is the form that `State.rules` needs.
+  prove state.is_served_at(tx.now, old db, db, season_id)
+  size
+}
+
+// A party keeps a night that's closed on its start date, but nobody more can have a bunk there.
+fn check_is_open(walk: Walk, huts: [Hut]) {
+  at = walk.closed_night(huts) else return
+  name = hut_name(huts, walk.huts[at])
+  fail calls.invalid("{name} is closed on night {at + 1}, so nobody can be added to your trip.")
 }
 
 // This is apart from `save`, so that a form that was opened before the draw can't put a party at
@@ -121,14 +164,15 @@ export mutation enter_late(
   party
 }
 
+const is_out = "Your party is out of this season's lottery."
+
 fn check_is_waiting(outcome: Outcome) {
   match outcome {
     :waiting => {}
     :awarded(_, _) => fail calls.invalid(
       "Your party has a trip now. It keeps that one, and its trips can't be changed."
     )
-    :declined(_, _) | :left | :removed =>
-      fail calls.invalid("Your party is out of this season's lottery.")
+    :declined(_, _) | :left | :removed => fail calls.invalid(is_out)
   }
 }
 

@@ -3,7 +3,7 @@
 import calls { Edit, Seen }
 import server/scenarios { TestClient, anonymous, checkpoint }
 import server/two_worlds
-import ../share/hiking { Bunks, Outcome, Party, bunks_by_hut }
+import ../share/hiking { Bunks, Outcome, Party, PartySize, bunks_by_hut }
 import ./account { joined, mailed_code, signed_in }
 import ./fixtures { july, lake, party_of, pass, ridge, three_huts, trip_between, trip_on }
 import ./huts { resize }
@@ -14,6 +14,10 @@ import ./parties { enter }
 import ./reset
 import ./results { give_up_seeing, standing }
 import ./seasons { open_summer }
+
+// This call has to tell a leader whether their own trip has room for more people. So it's left out
+// of a scene whose worlds differ in that, and the last scene here checks that it tells no more.
+pub const growing = "POST /_calls/parties/change_size"
 
 // Makes the calls that two_worlds can't find all the arguments for. It compares the replies.
 pub fn pry(outsiders: [TestClient], season_id: Str) {
@@ -38,26 +42,30 @@ pub fn pry(outsiders: [TestClient], season_id: Str) {
 
 test "a waiting leader can't tell which night is full, who fills it or by how much" with scenarios {
   set_time_limit(5m)
-  two_worlds.run(play, worlds => {
-    (warden, ann, bo) = (signed_in("admin"), joined("ann"), joined("bo"))
-    id = open_summer(warden)
-    marmots = Edit<Party?>.of(none, party_of(2, [trip_on(5, [lake, pass])]))
-    goats = Edit<Party?>.of(
-      none,
-      party_of(3, [trip_on(7, [pass, lake]), trip_on(9, [ridge])], name: "Goats"),
-    )
-    _ = worlds.secretly_either(
-      owner: ann,
-      outsiders: [copy bo, anonymous()],
-      () => ann.post_call(Server.parties.save(id, marmots)),
-      () => ann.post_call(Server.parties.save(id, goats)),
-    )
-    enter(bo, id, party_of(4, [trip_on(5, [lake, pass, pass, ridge])], name: "Owls"))
-    draw_with_small_pass(warden, id, 3)
-    expect standing(bo, id).outcome is :waiting
-    pry([copy bo, anonymous()], id)
-    expect give_up_seeing(bo, id, :awarded(0, 0)) fails e and e.message.contains("changed")
-  })
+  two_worlds.run(
+    play,
+    worlds => {
+      (warden, ann, bo) = (signed_in("admin"), joined("ann"), joined("bo"))
+      id = open_summer(warden)
+      marmots = Edit<Party?>.of(none, party_of(2, [trip_on(5, [lake, pass])]))
+      goats = Edit<Party?>.of(
+        none,
+        party_of(3, [trip_on(7, [pass, lake]), trip_on(9, [ridge])], name: "Goats"),
+      )
+      _ = worlds.secretly_either(
+        owner: ann,
+        outsiders: [copy bo, anonymous()],
+        () => ann.post_call(Server.parties.save(id, marmots)),
+        () => ann.post_call(Server.parties.save(id, goats)),
+      )
+      enter(bo, id, party_of(4, [trip_on(5, [lake, pass, pass, ridge])], name: "Owls"))
+      draw_with_small_pass(warden, id, 3)
+      expect standing(bo, id).outcome is :waiting
+      pry([copy bo, anonymous()], id)
+      expect give_up_seeing(bo, id, :awarded(0, 0)) fails e and e.message.contains("changed")
+    },
+    except: [growing],
+  )
 }
 
 // Whatever the order, a party that's larger than this has to wait.
@@ -98,27 +106,56 @@ test "a leader who declines can't tell whether a party ahead was waiting for tho
 test "changing trips or entering late doesn't show who fills the nights that didn't fit"
     with scenarios {
   set_time_limit(5m)
+  two_worlds.run(
+    play,
+    worlds => {
+      (warden, ann, bo, cy) = (signed_in("admin"), joined("ann"), joined("bo"), joined("cy"))
+      id = open_summer(warden)
+      marmots = Edit<Party?>.of(none, party_of(2, [trip_on(5, [pass, pass])]))
+      goats = Edit<Party?>.of(none, party_of(3, [trip_between(6, 9, [pass, lake])], name: "Goats"))
+      _ = worlds.secretly_either(
+        owner: ann,
+        outsiders: [copy bo, copy cy],
+        () => ann.post_call(Server.parties.save(id, marmots)),
+        () => ann.post_call(Server.parties.save(id, goats)),
+      )
+      owls = party_of(4, [trip_on(6, [pass])], name: "Owls")
+      enter(bo, id, owls)
+      draw_with_small_pass(warden, id, 3)
+      warden.send(Server.seasons.set_late_entries(id, true))
+
+      wider = Party { ..owls, trips: [trip_between(5, 6, [pass, pass])] }
+      _ = bo.send(Server.parties.change_trips(id, Edit<Party?>.of(owls, wider)))
+      late = party_of(4, [trip_between(5, 9, [pass, pass])], name: "Hares")
+      _ = cy.send(Server.parties.enter_late(id, Edit<Party?>.of(none, late)))
+      expect standing(bo, id).outcome is :waiting and standing(cy, id).outcome == :awarded(0, 2)
+      pry([bo, cy], id)
+    },
+    except: [growing],
+  )
+}
+
+test "a leader whose party can't grow isn't told which night is full, or who fills it"
+    with scenarios {
+  set_time_limit(5m)
   two_worlds.run(play, worlds => {
-    (warden, ann, bo, cy) = (signed_in("admin"), joined("ann"), joined("bo"), joined("cy"))
+    (warden, ann, bo) = (signed_in("admin"), joined("ann"), joined("bo"))
     id = open_summer(warden)
-    marmots = Edit<Party?>.of(none, party_of(2, [trip_on(5, [pass, pass])]))
-    goats = Edit<Party?>.of(none, party_of(3, [trip_between(6, 9, [pass, lake])], name: "Goats"))
+
+    // Either way, the fullest of Bo's nights has one bunk to spare.
+    marmots = Edit<Party?>.of(none, party_of(1, [trip_on(5, [pass])]))
+    goats = Edit<Party?>.of(none, party_of(3, [trip_on(6, [ridge, lake])], name: "Goats"))
     _ = worlds.secretly_either(
       owner: ann,
-      outsiders: [copy bo, copy cy],
+      outsiders: [copy bo, anonymous()],
       () => ann.post_call(Server.parties.save(id, marmots)),
       () => ann.post_call(Server.parties.save(id, goats)),
     )
-    owls = party_of(4, [trip_on(6, [pass])], name: "Owls")
-    enter(bo, id, owls)
-    draw_with_small_pass(warden, id, 3)
-    warden.send(Server.seasons.set_late_entries(id, true))
-
-    wider = Party { ..owls, trips: [trip_between(5, 6, [pass, pass])] }
-    _ = bo.send(Server.parties.change_trips(id, Edit<Party?>.of(owls, wider)))
-    late = party_of(4, [trip_between(5, 9, [pass, pass])], name: "Hares")
-    _ = cy.send(Server.parties.enter_late(id, Edit<Party?>.of(none, late)))
-    expect standing(bo, id).outcome is :waiting and standing(cy, id).outcome == :awarded(0, 2)
-    pry([bo, cy], id)
+    enter(bo, id, party_of(2, [trip_on(5, [pass, ridge])], name: "Owls"))
+    draw_as_it_stands(warden, id)
+    expect bo.send(Server.parties.change_size(id, Edit<PartySize>.of(2, 4))) fails e
+      and e.message.contains("doesn't have room")
+    expect bo.send(Server.parties.change_size(id, Edit<PartySize>.of(2, 3))) == 3
+    pry([bo, anonymous()], id)
   })
 }

@@ -1,9 +1,10 @@
 // For scenes that need a certain order, and so run in `play_staged`. Their July has two huts, A and
-// B, of 2 bunks each. Every party has 2 people, and the same name as its leader.
+// B. Unless a scene says otherwise, each has 2 bunks, and every party has 2 people. A party has the
+// same name as its leader.
 import calls { Edit, Seen }
 import sha256
 import server/scenarios { Checkpoint, TestClient, checkpoint, kill, start, wait }
-import ../share/hiking { HutDetails, Outcome, Party, Ranking }
+import ../share/hiking { Bunks, HutDetails, Outcome, Party, PartySize, Ranking }
 import ./account { joined, signed_in }
 import ./closures { HutClosure, Impact, close_huts }
 import ./people
@@ -23,13 +24,17 @@ pub const hut_b = 2
 pub data July { id: Text, warden: TestClient, names: List<Text> }
 
 pub fn july_with(entries: [(Text, Ranking)]) -> July {
+  july_of(2, entries.map(((name, trips)) => party_of(2, trips, name: name)))
+}
+
+pub fn july_of(bunks: Bunks, entered: [Party]) -> July {
   warden = signed_in("admin")
   id = warden.send(Server.seasons.create(summer()))
-  warden.send(Server.huts.add(id, HutDetails { name: "A", bunks: 2 }))
-  warden.send(Server.huts.add(id, HutDetails { name: "B", bunks: 2 }))
+  warden.send(Server.huts.add(id, HutDetails { name: "A", bunks }))
+  warden.send(Server.huts.add(id, HutDetails { name: "B", bunks }))
   warden.send(Server.seasons.publish(id))
-  for (name, trips) in entries { enter(joined(name), id, party_of(2, trips, name: name)) }
-  July { id, warden, names: entries.map(it => copy it.0) }
+  for party in entered { enter(joined(party.name), id, party) }
+  July { id, warden, names: entered.map(party => Text(party.name)) }
 }
 
 // Finds a seed that gives the order, and has the server use it for this one call.
@@ -69,6 +74,11 @@ pub fn July.change_trips(self, name: Str, trips: Ranking) {
   saved = copy @entry(name).party
   change = Edit<Party?>.of(saved, Party { ..saved, trips })
   _ = signed_in(name).send(Server.parties.change_trips(@id, change))
+}
+
+pub fn July.change_size(self, name: Str, size: PartySize) {
+  change = Edit<PartySize>.of(@entry(name).party.size, size)
+  _ = signed_in(name).send(Server.parties.change_size(@id, change))
 }
 
 pub fn July.set_late_entries(self, are_open: Bool) {

@@ -1,0 +1,167 @@
+// A leader's change to the number of people after the draw.
+import calls { Edit }
+import server/scenarios { checkpoint, kill, start }
+import ../share/hiking { Party, PartySize, Ranking }
+import ./account { joined, signed_in }
+import ./fixtures { july, party_of, trip_on }
+import ./main { play_staged }
+import ./nights
+import ./parties
+import ./staged { July, hut_a, hut_b, july_of }
+
+fn a_on(day_in_july: Int) -> Ranking { [trip_on(day_in_july, [hut_a])] }
+
+fn four_on_two_nights() -> Party {
+  party_of(4, [trip_on(10, [hut_a, hut_b]), trip_on(20, [hut_b])], name: "p")
+}
+
+// Both huts have 6 bunks, and the parties are drawn in the order given.
+fn drawn_with(entered: [Party]) -> July {
+  season = july_of(6, entered)
+  season.draw()
+  season
+}
+
+fn sizes(season: July) -> List<Int> { season.entries().map(it => Int(it.party.size)) }
+
+// What the chart says of that night, and the size of each party on its guest list.
+fn guests_at(season: July, hut_id: Int, day_in_july: Int) -> (Int, List<Int>) {
+  chart = season.warden.send(Server.nights.chart(season.id))
+  listed = season.warden.send(Server.nights.guest_list(season.id, hut_id, july(day_in_july)))
+  (chart.nights[day_in_july - 1].guests[hut_id - 1], listed.map(guest => guest.size))
+}
+
+const too_late = "It's too late for that, since the first night has passed."
+const is_out = "Your party is out of this season's lottery."
+
+test "a smaller party keeps its trip and its place, and counts at its new size" with scenarios {
+  play_staged(() => {
+    (season, since) = (drawn_with([four_on_two_nights()]), checkpoint())
+    season.change_size("p", 3)
+    for _ in 0..2 {
+      smaller = Party { ..four_on_two_nights(), size: 3 }
+      expect signed_in("p").send(Server.parties.mine(season.id)) == smaller
+      entry = season.entry("p")
+      expect entry.party == smaller and entry.position == 1 and entry.outcome == :awarded(0, 0)
+      expect guests_at(season, hut_a, 10) == (3, [3]) and guests_at(season, hut_b, 11) == (3, [3])
+      expect season.news(since) == [[]]
+      kill()
+      start([])
+    }
+  })
+}
+
+test "a larger party counts at its new size, and takes that to its fallback" with scenarios {
+  play_staged(() => {
+    (season, since) = (drawn_with([four_on_two_nights()]), checkpoint())
+    season.change_size("p", 5)
+    expect guests_at(season, hut_a, 10) == (5, [5]) and guests_at(season, hut_b, 11) == (5, [5])
+    before = season.entries()
+    for size in [0, 100] {
+      body = "\{\"season_id\":\"{season.id}\",\"change\":\{\"was\":5,\"now\":{size}}}"
+      reply = signed_in("p").post("/_calls/parties/change_size", body)
+      expect reply.status() == 400 and reply.body.contains("Enter from 1 to 99 people.")
+    }
+
+    season.change_size("p", 5)
+    expect season.entries() == before and season.news(since) == [[]]
+
+    season.close(hut_a, 10, 10)
+    expect season.outcomes() == [:awarded(1, 0)] and guests_at(season, hut_b, 20) == (5, [5])
+  })
+}
+
+test "the number can be changed through the trip's start date" with scenarios {
+  play_staged(() => {
+    var season = drawn_with([four_on_two_nights()])
+    season.go_to(10)
+    season.change_size("p", 3)
+    season.go_to(11)
+    expect season.change_size("p", 2) fails e and e.message == too_late
+    expect sizes(season) == [3]
+  })
+}
+
+test "an old screen can't change the number, and nor can a warden or another leader"
+    with scenarios {
+  play_staged(() => {
+    season = drawn_with([four_on_two_nights()])
+    season.change_size("p", 3)
+    sizes_tried: List<PartySize> = [2, 3, 4]
+    for size in sizes_tried {
+      stale = Edit<PartySize>.of(4, size)
+      expect signed_in("p").send(Server.parties.change_size(season.id, stale)) fails e
+        and e.message.contains("has changed since you saw it")
+    }
+
+    for other in [copy season.warden, joined("eve")] {
+      expect other.send(Server.parties.change_size(season.id, Edit<PartySize>.of(3, 2))) fails e
+        and e.kind is :not_found
+    }
+
+    expect sizes(season) == [3]
+  })
+}
+
+test "a waiting party keeps its place, and later gets a trip at its new size" with scenarios {
+  play_staged(() => {
+    season = drawn_with([party_of(6, a_on(10), name: "p"), party_of(4, a_on(10), name: "q")])
+    since = checkpoint()
+    season.change_size("q", 2)
+    expect season.entry("q").position == 2 and season.outcomes() == [:awarded(0, 0), :waiting]
+    expect season.news(since) == [[], []]
+
+    season.give_up("p")
+    expect season.outcomes()[1] == :awarded(0, 0) and guests_at(season, hut_a, 10) == (2, [2])
+    expect season.change_size("p", 5) fails e and e.message == is_out
+    expect sizes(season) == [6, 2]
+  })
+}
+
+test "a late party can change its number once late entries are shut, and is still marked as late"
+    with scenarios {
+  play_staged(() => {
+    season = drawn_with([party_of(4, a_on(10), name: "p")])
+    season.set_late_entries(true)
+    _ = joined("s")
+    season.enter_late("s", [trip_on(20, [hut_b])])
+    season.set_late_entries(false)
+    season.change_size("s", 3)
+    entry = season.entry("s")
+    expect entry.party.size == 3 and entry.position == 2 and entry.is_late
+    expect entry.outcome == :awarded(0, 0) and sizes(season) == [4, 3]
+  })
+}
+
+// ## What the ticket's cases leave out
+
+const no_room = "Your trip doesn't have room for that many people on every night."
+
+test "a party can grow into the last bunk but no further, and a refusal changes nothing"
+    with scenarios {
+  play_staged(() => {
+    season = drawn_with([four_on_two_nights(), party_of(1, [trip_on(11, [hut_b])], name: "q")])
+    (before, since) = (season.entries(), checkpoint())
+
+    // Its fallback has room for 6, and no hut has room for 7.
+    expect season.change_size("p", 6) fails e and e.message == no_room
+    expect season.change_size("p", 7) fails e and e.message == no_room
+    expect season.entries() == before and season.news(since) == [[], []]
+    expect signed_in("p").send(Server.parties.mine(season.id)) == four_on_two_nights()
+
+    season.change_size("p", 5)
+    expect guests_at(season, hut_b, 11) == (6, [5, 1])
+  })
+}
+
+test "a party can't grow on a night that closed after it set out, but can shrink" with scenarios {
+  play_staged(() => {
+    var season = drawn_with([four_on_two_nights()])
+    season.go_to(10)
+    season.close(hut_b, 11, 11)
+    expect season.change_size("p", 5) fails e
+      and e.message == "B is closed on night 2, so nobody can be added to your trip."
+    season.change_size("p", 3)
+    expect season.outcomes() == [:awarded(0, 0)] and sizes(season) == [3]
+  })
+}
