@@ -202,3 +202,23 @@ test "a waiting or late party can ask for a trip late on its eve, and not early 
 fn ask_for(season: July, is_late: Bool, trip: Trip) {
   if is_late { season.enter_late("s", [trip]) } else { season.change_trips("q", [trip]) }
 }
+
+test "the number of people can be changed until the trip's first day ends" with scenarios {
+  (region, has_begun) = (each(Region.japan, Region.hawaii), each(false, true))
+  play_staged(() => {
+    start([Text(region.setting)])
+    var season = usual_draw()
+    region.wait_for_july(11, has_begun)
+    season.sign_in_again()
+
+    // R only needs B on July 11, where P's second night is.
+    season.change_size("r", 1)
+    if has_begun {
+      expect season.change_size("p", 1) fails e and e.message.contains("too late")
+    } else {
+      season.change_size("p", 1)
+    }
+
+    expect season.entry("r").outcome == if has_begun { :waiting } else { :awarded(0, 0) }
+  })
+}

@@ -1,9 +1,11 @@
 // A leader's change to the number of people after the draw.
 import calls { Edit }
-import server/scenarios { checkpoint, kill, start }
+import tasks
+import server/scenarios { checkpoint, kill, set_peer, start, wait }
 import ../share/hiking { Party, PartySize, Ranking }
 import ./account { joined, signed_in }
 import ./fixtures { july, party_of, trip_on }
+import ./letters { details, details_for }
 import ./main { play_staged }
 import ./nights
 import ./parties
@@ -163,5 +165,100 @@ test "a party can't grow on a night that closed after it set out, but can shrink
       and e.message == "B is closed on night 2, so nobody can be added to your trip."
     season.change_size("p", 3)
     expect season.outcomes() == [:awarded(0, 0)] and sizes(season) == [3]
+  })
+}
+
+// P fills A on July 10, and Q and then R wait for it.
+fn full_with_two_waiting() -> July {
+  drawn_with([
+    party_of(6, a_on(10), name: "p"),
+    party_of(3, a_on(10), name: "q"),
+    party_of(2, a_on(10), name: "r"),
+  ])
+}
+
+test "bunks that a party frees go to the waiting parties in order, and can't be taken back"
+    with scenarios {
+  play_staged(() => {
+    (season, since) = (full_with_two_waiting(), checkpoint())
+    season.change_size("p", 3)
+    expect season.outcomes() == [:awarded(0, 0), :awarded(0, 0), :waiting]
+    expect season.news(since) == [[], [:promoted], []]
+    expect season.change_size("p", 4) fails e and e.message == no_room
+  })
+}
+
+test "a waiting party that now fits gets its trip at once, and is told why" with scenarios {
+  play_staged(() => {
+    (season, since) = (full_with_two_waiting(), checkpoint())
+    season.change_size("p", 5)
+    season.change_size("r", 1)
+    expect season.outcomes() == [:awarded(0, 0), :waiting, :awarded(0, 0)]
+    expect season.news(since) == [[], [], [:resized]]
+    expect details_for("r", since) == details("Saturday 10", "A")
+  })
+}
+
+test "a letter about a new size that replaces held-up news of a closure still gives that news"
+    with scenarios {
+  play_staged(() => {
+    season = drawn_with([four_on_two_nights(), party_of(3, [trip_on(20, [hut_b])], name: "q")])
+    since = checkpoint()
+    set_peer("smtp", :down)
+    season.close(hut_a, 10, 10)
+    wait(1m)
+    season.change_size("p", 3)
+    set_peer("smtp", :ok)
+    wait(10m)
+    expect season.news(since) == [[:restored], []]
+  })
+}
+
+test "trips that a party doesn't hold never block a change, and it doesn't move up to one"
+    with scenarios {
+  play_staged(() => {
+    var season = drawn_with([
+      party_of(4, a_on(10), name: "p"),
+      party_of(4, [trip_on(10, [hut_a]), trip_on(20, [hut_b])], name: "q"),
+      party_of(4, a_on(10), name: "r"),
+    ])
+    season.change_size("q", 2)
+    season.change_size("r", 99)
+    expect season.outcomes() == [:awarded(0, 0), :awarded(1, 0), :waiting]
+
+    // Now Q's 1st choice and R's only trip have passed, and are closed too.
+    season.go_to(12)
+    season.close(hut_a, 10, 10)
+    season.change_size("q", 6)
+    season.change_size("r", 1)
+    expect season.outcomes() == [:awarded(0, 0), :awarded(1, 0), :waiting]
+    expect sizes(season) == [4, 6, 1]
+  })
+}
+
+test "the number can't be changed this way before the draw, or once a party is out" with scenarios {
+  play_staged(() => {
+    season = july_of(6, ["p", "q", "r"].map(name => party_of(6, a_on(10), name: Text(name))))
+    expect season.change_size("p", 3) fails e and e.kind is :not_found
+    season.draw()
+    season.set_disabled("r", true)
+    season.remove("r")
+    season.set_disabled("r", false)
+    for name in ["q", "p"] { season.give_up(name) }
+    expect season.outcomes() == [:declined(0, 0), :left, :removed]
+    for name in season.names {
+      expect season.change_size(name, 3) fails e and e.message == is_out
+    }
+  })
+}
+
+test "when two leaders add people at once, only one gets the last bunks" with scenarios {
+  play_staged(() => {
+    season = drawn_with([party_of(2, a_on(10), name: "p"), party_of(2, a_on(10), name: "q")])
+    (p_grew, q_grew) = tasks.all(
+      () => season.change_size("p", 4) succeeds,
+      () => season.change_size("q", 4) succeeds,
+    )
+    expect p_grew != q_grew and sizes(season) == if p_grew { [4, 2] } else { [2, 4] }
   })
 }

@@ -2,7 +2,7 @@
 // After each step, it compares what each leader is shown and who has been sent a letter.
 import calls { Edit, Seen }
 import server/scenarios { TestClient, checkpoint, day, kill, start, wait }
-import ../share/hiking { Delay, Outcome, Party, Ranking, Route, Walk }
+import ../share/hiking { Delay, Outcome, Party, PartySize, Ranking, Route, Walk }
 import ./account { joined, signed_in }
 import ./closures { HutClosure, Impact, close_huts }
 import ./fixtures { closed, july, party_of, trip_between }
@@ -38,6 +38,7 @@ type Step =
   | lift_oldest(count: Few)
   | remove(Turn, is_disabled: Bool)
   | change_trips(Turn, Short<Wish>, prefers_waiting: Bool)
+  | change_size(Turn, Few)
   | enter_late(Entrant, is_open: Bool)
   | next_day
   | crash
@@ -136,6 +137,18 @@ fn Model.accepts(self, entrant: Entrant, entered: [Wish]) -> Bool {
     wish.huts.all(hut => entrant.size <= @bunks[hut - 1])
       and (entered.has(wish) or not wish.bookings().all(it => @skips(it)))
   })
+}
+
+fn Model.may_change_size(self, walker: Walker, size: Int) -> Bool {
+  booking = walker.booking() else return walker.outcome is :waiting
+  if booking.day < @today { return false }
+  added = size - walker.entrant.size
+  if added <= 0 { return true }
+  for night, hut in booking.huts {
+    if @sleepers(hut, booking.day + night) + added > @bunks[hut - 1] { return false }
+  }
+
+  @shutdowns.all(it => it.days_in(booking).is_empty())
 }
 
 // Returns the names of those who got a trip.
@@ -282,6 +295,13 @@ fn take_step(
       expect (leaders[turn].send(Server.parties.change_trips(id, change)) succeeds) == may_change
       if may_change { model.order[turn].entrant = wanted }
     }
+    :change_size(chosen, size) => {
+      turn = chosen % model.order.size
+      may_change = model.may_change_size(model.order[turn], size)
+      change = Edit<PartySize>.of(model.order[turn].entrant.size, size)
+      expect (leaders[turn].send(Server.parties.change_size(id, change)) succeeds) == may_change
+      if may_change { model.order[turn].entrant.size = size }
+    }
     :enter_late(entrant, is_open) => {
       warden.send(Server.seasons.set_late_entries(id, is_open))
       walker = Walker { name: "late{model.late_tries}", entrant: without_repeat(entrant) }
@@ -343,12 +363,15 @@ test "a season on the server agrees with a plain model" (entrants: [Entrant; 5],
       promoted = model.serve()
       huts = warden.send(Server.seasons.get(id)).huts
       expect huts[..2].map(hut => Int(hut.details.bunks)) == model.bunks
+      listed = warden.send(Server.roster.list(id))
+      expect listed.map(it => copy it.party) == model.order.map(it => as_party(it.entrant))
       for turn, walker in model.order {
         expect standing(leaders[turn], id) == model.standing(turn)
         news: List<News> = match (shut_out.has(turn + 1), promoted.has(walker.name)) {
           (_, false) if turn >= earlier.size => [:waits_late]
           (_, true) if turn >= earlier.size => [:won_late]
           (false, false) => []
+          (false, true) if walker.entrant.size != earlier[turn].entrant.size => [:resized]
           (false, true) if walker.entrant != earlier[turn].entrant => [:refitted]
           (false, true) => [:promoted]
           (true, false) => [:displaced]
