@@ -180,8 +180,8 @@ pub fn Place.loses_its_trip(self, earlier: [Hut], huts: [Hut], today: Date) -> B
   today.day_number() < walk.first_night and walk.has_newly_closed_night(earlier, huts)
 }
 
-// Whether the trip that this party holds, if any, has bunks for it at that size. The party is one of
-// the `places`.
+// Whether the trip that this party holds, if any, has bunks for it at that size. The party is one
+// of the `places`.
 pub spec fn Place.has_room_for(self, size: Int, places: [Place], huts: [Hut]) -> Bool {
   walk = @held_walk() else return true
   size <= @party.size or every stay: Stay {

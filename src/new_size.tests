@@ -1,6 +1,7 @@
 // A leader's change to the number of people after the draw.
 import calls { Edit }
 import tasks
+import test_tabs { BrowserTab, becomes_true, css }
 import server/scenarios { checkpoint, kill, set_peer, start, wait }
 import ../share/hiking { Party, PartySize, Ranking }
 import ./account { joined, signed_in }
@@ -260,5 +261,115 @@ test "when two leaders add people at once, only one gets the last bunks" with sc
       () => season.change_size("q", 4) succeeds,
     )
     expect p_grew != q_grew and sizes(season) == if p_grew { [4, 2] } else { [2, 4] }
+  })
+}
+
+// ## Through the page
+
+const change_button = "Change number of people"
+
+fn start_typing(tab: BrowserTab, size: Str) {
+  tab.click(change_button)
+  tab.type("People, including you", size)
+}
+
+test "a leader saves a new number, and it shows on their screen and the wardens'"
+    with scenarios, test_tabs {
+  play_staged(() => {
+    season = drawn_with([four_on_two_nights()])
+    tab = signed_in("p").open_tab("/seasons/{season.id}")
+    tab.click(change_button)
+    expect tab.value("People, including you") == "4"
+    for (size, reason) in [
+      ("0", "Enter from 1 to 99 people."),
+      ("100", "Enter from 1 to 99 people."),
+      ("7", no_room),
+    ] {
+      tab.type("People, including you", size)
+      tab.click("Save")
+      expect tab.has_text(css("dialog"), reason)
+    }
+
+    tab.type("People, including you", "3")
+    tab.click("Save")
+    expect tab.count(css("dialog")) == 0 and tab.texts(css(".stats dd")) == ["3 people", "1 of 1"]
+    expect tab.is_visible("2 nights from Sat, Jul 10, with 3 bunks on every night")
+
+    desk = season.warden.open_tab("/seasons/{season.id}/nights")
+    expect desk.texts(css(".fill")) == ["3 / 6", "–", "–", "3 / 6"]
+    desk.click("B on Sun, Jul 11: 3 of 6")
+    expect desk.texts(css("dialog tbody td")) == ["p", "p", "3", "A", "Ends here"]
+  })
+}
+
+test "a second screen that showed the old number is refused, whether or not it has caught up"
+    with scenarios, test_tabs {
+  is_behind = each(false, true)
+  play_staged(() => {
+    (season, p) = (drawn_with([four_on_two_nights()]), signed_in("p"))
+    first = p.open_tab("/seasons/{season.id}")
+    second = p.open_tab("/seasons/{season.id}", browser: "phone")
+    start_typing(second, "2")
+    if is_behind { second.set_network(:offline) }
+    start_typing(first, "3")
+    first.click("Save")
+    wait(2s)
+    second.click("Save")
+    second.set_network(:ok)
+    wait(1m)
+    expect sizes(season) == [3] and second.has_text(css("dialog"), "changed")
+  })
+}
+
+test "a waiting leader gets a trip by saving a smaller number" with scenarios, test_tabs {
+  play_staged(() => {
+    season = drawn_with([party_of(4, a_on(10), name: "p"), party_of(4, a_on(10), name: "q")])
+    tab = signed_in("q").open_tab("/seasons/{season.id}")
+    start_typing(tab, "2")
+    tab.click("Save")
+    expect tab.is_visible("1 night from Sat, Jul 10, with 2 bunks on every night")
+  })
+}
+
+test "the button stays while a party waits, and goes once its trip has begun or it's out"
+    with scenarios, test_tabs {
+  play_staged(() => {
+    var season = full_with_two_waiting()
+    tab = signed_in("r").open_tab("/seasons/{season.id}")
+    start_typing(tab, "1")
+    season.give_up("r")
+    expect becomes_true(10s, () => tab.screen().contains("You left the waiting list"))
+    tab.click("Save")
+    expect tab.has_text(css("dialog"), is_out)
+    tab.click("Cancel")
+    expect not tab.is_visible(change_button)
+    tab.close()
+
+    for day_in_july in [10, 11] {
+      season.go_to(day_in_july)
+      for name in ["p", "q"] {
+        later = signed_in(name).open_tab("/seasons/{season.id}")
+        expect later.is_visible(change_button) == (name == "q" or day_in_july == 10)
+        later.close()
+      }
+    }
+  })
+}
+
+test "unsaved trips can still be saved once the number has changed" with scenarios, test_tabs {
+  has_left = each(false, true)
+  play_staged(() => {
+    season = full_with_two_waiting()
+    tab = signed_in("q").open_tab("/seasons/{season.id}/trips")
+    tab.click("Copy 1st choice")
+    tab.click("Keep trip")
+    wait(5s)
+    if has_left { tab.visit("/seasons/{season.id}") }
+    season.change_size("q", 4)
+    if has_left { tab.visit("/seasons/{season.id}/trips") }
+    wait(5s)
+    tab.click("Save trips")
+    if not has_left { tab.click("Save trips") }
+    expect tab.is_visible("1 night from Sun, Jul 11, with 4 bunks on every night")
   })
 }

@@ -3,7 +3,9 @@ import calls { Edit, Seen }
 import time { Date }
 import server/backend { Now, ServerZone, Tx, User }
 import server/private_rows { Private }
-import ../share/hiking { Hut, Outcome, Party, PartySize, Trip, Walk, hut_name, start_problem, trip_problem }
+import ../share/hiking {
+  Hut, Outcome, Party, PartySize, Trip, Walk, hut_name, start_problem, trip_problem,
+}
 import ./access
 import ./draws { has_changed_size, has_changed_trips, has_entered_late }
 import ./letters

@@ -38,7 +38,7 @@ view LateEntryScreen(id: Text) at "/seasons/{id}/late" in SeasonLayout {
 
   if @may_enter or @could_enter {
     <p class="alert">
-      "The order has been drawn, so your party joins the back, behind {@season.party_count.with_noun("party", "parties")}. If one of your trips fits, it's yours at once, and otherwise you wait. Your party's name and size can't be changed afterward."
+      "The order has been drawn, so your party joins the back, behind {@season.party_count.with_noun("party", "parties")}. If one of your trips fits, it's yours at once, and otherwise you wait. Your party's name can't be changed afterward."
     </p>
     <EntryForm season={@season} party={none} purpose={:entering_late}/>
     <ClosedHuts huts={@season.huts}/>

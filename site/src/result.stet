@@ -6,6 +6,7 @@ import ../../share/hiking { Outcome, Party, Walk, max_start_dates, start_problem
 import ../../src/results { Stake }
 import ../../src/seasons { SeasonInfo }
 import ../../src/standings { Standing }
+import ./party_size { ChangeSizeButton }
 import ./profile { Profile }
 import ./trail { TripCard, choice_name, walk_summary }
 
@@ -30,6 +31,7 @@ pub view Result(season: SeasonInfo, party: Party, standing: Standing) {
         <p>"It has no trip, and isn't on the waiting list."</p>
       </hgroup>
     }
+    <ChangeSizeButton season_id={season.id} size={party.size} standing={standing}/>
     if standing.may_give_up {
       <GiveUpButton
         season_id={season.id}
