@@ -4,7 +4,7 @@ import calls
 import time { Date }
 import server/backend { Staff, User }
 import server/private_rows { Private }
-import ../share/hiking { Party }
+import ../share/hiking { Party, PartySize }
 import ./draws { Draw, has_changed_size, has_changed_trips, has_entered_late, has_given_up }
 import ./letters { Notice, notices_between, notices_due }
 import ./roles { Role }
@@ -138,44 +138,44 @@ pub fn change_own_trips(
   notices
 }
 
-// Saves the leader's party at its new size, in its entry and in its place. Returns what has to be
-// told.
+// Gives the leader's `saved` party a new size, in its entry and in its place. Returns what has to
+// be told, or none if its trip has no room.
 pub fn change_own_size(
   edit db: State,
   user: User,
   season_id: Str,
-  party: Party,
+  saved: Party,
+  size: PartySize,
   today: Date,
-) -> List<Notice> {
+) -> List<Notice>? {
   spec before = (old db).places_in(season_id)
-  claim if season(old db, user, season_id) succeeds {
-    succeeds == (old db).has_room_for(season_id, user.id, party.size)
+  claim if season(old db, user, season_id) succeeds { succeeds }
+  claim if succeeds {
+    (result is not none) == (old db).has_room_for(season_id, user.id, size)
   }
 
-  claim if fails { identical(db, old db) }
+  claim if fails or result is none { identical(db, old db) }
   claim identical(db.seasons, old db.seasons)
   claim if succeeds and (old db).is_within_bunks(season_id) { db.is_within_bunks(season_id) }
-  claim if succeeds {
-    saves_own_party(old db, db, season_id, user.id, party)
-      and has_changed_size(before, db.places_in(season_id), user.id, party.size)
+  claim if succeeds and result is some(told) {
+    saves_own_party(old db, db, season_id, user.id, Party { ..saved, size })
+      and has_changed_size(before, db.places_in(season_id), user.id, size)
       and is_served_on(today, old db, db, season_id)
-      and result == notices_due(before, db.places_in(season_id))
+      and told == notices_due(before, db.places_in(season_id))
+      and before.find_where(place => place.leader_id == user.id) is some(own)
+      and before[own].party == saved
+      and every i in 0..before.size { i == own or before[i].leader_id != user.id }
   }
 
   stored = db.draws.get(season_id) else panic("a party that has a place is in a draw")
   var draw = copy open_draw(stored)
   huts = season(db, user, season_id).huts
   at = draw.places.find_where(place => place.leader_id == user.id) else panic("it has a place")
-  if draw.places[at].with_size(party.size).party != party { panic("each place has its entry") }
-
-  // Naming the night, the hut or the bunks that are left would show where the others sleep.
-  if not draw.places[at].finds_room_for(party.size, draw.places, huts) {
-    fail calls.invalid("Your trip doesn't have room for that many people on every night.")
-  }
-
-  draw.change_size(at, party.size, huts, today)
+  if draw.places[at].party != saved { panic("a place agrees with its entry") }
+  if not draw.places[at].finds_room_for(size, draw.places, huts) { return none }
+  draw.change_size(at, size, huts, today)
   notices = notices_between(open_draw(stored).places, draw.places)
-  db.parties.put((season_id, user.id), Private(user.id, party))
+  db.parties.put((season_id, user.id), Private(user.id, Party { ..saved, size }))
   db.draws.put(season_id, Private(season_id, draw))
   notices
 }

@@ -54,7 +54,7 @@ pub fn changes_only_own_size(before: [Place], after: [Place], user_id: Str) -> B
 pub fn grows_only_on_open_nights(before: [Place], after: [Place], huts: [Hut]) -> Bool {
   every i in 0..min(before.size, after.size) {
     after[i].party.size <= before[i].party.size
-      or not (after[i].held_walk() is some(walk) and walk.closed_night(huts) is not none)
+      or not (before[i].held_walk() is some(walk) and walk.closed_night(huts) is not none)
   }
 }
 
@@ -129,6 +129,8 @@ pub spec fn State.is_within_bunks(self, season_id: Str) -> Bool {
 
 // Whether the leader's party could have that size without overfilling a hut.
 pub spec fn State.has_room_for(self, season_id: Str, leader_id: Str, size: Int) -> Bool {
+  opaque
+
   places = @places_in(season_id)
   at = places.find_where(place => place.leader_id == leader_id) else return true
   places[at].has_room_for(size, places, @huts_in(season_id))

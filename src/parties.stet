@@ -11,6 +11,7 @@ import ./draws { has_changed_size, has_changed_trips, has_entered_late }
 import ./letters
 import ./local_date
 import ./seasons { SeasonInfo }
+import ./standings
 import ./state { State, is_served_on }
 
 export query mine(user: User, db: State, season_id: Text) -> Party? {
@@ -97,6 +98,28 @@ export mutation change_size(
   season_id: Text,
   change: Edit<PartySize>,
 ) -> PartySize {
+  spec before = (old db).places_in(season_id)
+  spec own = before.first_where(place => place.leader_id == user.id)
+  spec day = zone.to_local((old tx).now).date
+
+  // The party is still in time, and its leader was looking at the number that it had.
+  claim if succeeds {
+    own is some(place)
+      and (place.outcome is :waiting or standings.can_give_up(place, day))
+      and access.own_party(old db, user, season_id) is some(entry)
+      and change.over(entry.size) succeeds
+      and result == change.over(entry.size)
+      and access.own_party(db, user, season_id) == Party { ..entry, size: result }
+  }
+
+  claim if fails { identical(db, old db) }
+  claim if succeeds and own?.party.size == result { identical(db, old db) }
+  claim if succeeds { letters.has_told_changes(old db, db, season_id) }
+  claim if succeeds and not identical(db, old db) {
+    has_changed_size(before, db.places_in(season_id), user.id, result)
+      and is_served_on(day, old db, db, season_id)
+  }
+
   today = local_date.at(tx.now, zone)
   standing = access.own_standing(db, user, season_id, today)
     else fail calls.not_found("You have no place in that draw.")
@@ -108,11 +131,12 @@ export mutation change_size(
   saved = access.own_party(db, user, season_id) else panic("each place has an entry")
   size = change.over(saved.size)
   if size == saved.size { return size }
-  if size > saved.size and standing.walk is some(walk) {
-    check_is_open(walk, access.season(db, user, season_id).huts)
-  }
+  huts = access.season(db, user, season_id).huts
+  if size > saved.size and standing.walk is some(walk) { check_is_open(walk, huts) }
 
-  notices = access.change_own_size(edit db, user, season_id, Party { ..saved, size }, today)
+  // Naming the night, the hut or the bunks that are left would show where the others sleep.
+  notices = access.change_own_size(edit db, user, season_id, saved, size, today)
+    else fail calls.invalid("Your trip doesn't have room for that many people on every night.")
   letters.queue_all(edit tx, season_id, notices)
 
   // This is the form that `State.rules` needs.
@@ -122,6 +146,8 @@ export mutation change_size(
 
 // A party keeps a night that's closed on its start date, but nobody more can have a bunk there.
 fn check_is_open(walk: Walk, huts: [Hut]) {
+  claim succeeds == walk.is_open(huts)
+
   at = walk.closed_night(huts) else return
   name = hut_name(huts, walk.huts[at])
   fail calls.invalid("{name} is closed on night {at + 1}, so nobody can be added to your trip.")

@@ -5,7 +5,8 @@ import error
 import time { Date }
 import server/backend { Now, ServerZone, Tx, User }
 import server/private_rows { Private }
-import ../share/hiking { Party }
+import ../share/hiking { Party, PartySize }
+import ./access
 import ./account
 import ./allotment { Place }
 import ./draws { Draw }
@@ -29,6 +30,7 @@ type Reply =
   | season(SeasonInfo)
   | party(Party?)
   | standing(Standing?)
+  | size(PartySize)
   | done
   | refused(CallError)
   | broken(error.Error)
@@ -285,5 +287,53 @@ pub fn asking_for_bunks_reveals_nothing(
   spec are_alike = draws_look_alike(db, altered, season_id, user, zone.to_local(tx.now).date)
   first = request_bunks(edit db, edit tx, user, zone, season_id, request)
   second = request_bunks(edit altered, edit other_tx, user, zone, season_id, request)
+  proof_only(if are_alike { first == second })
+}
+
+fn change_size(
+  edit db: State,
+  edit tx: Tx,
+  user: User,
+  zone: ServerZone,
+  season_id: Text,
+  change: Edit<PartySize>,
+) -> Reply {
+  reply_of(() => Reply.size(parties.change_size(user, edit db, edit tx, zone, season_id, change)))
+}
+
+// The reply to a new number of people shows whether the trip that the party holds has room for that
+// number. It doesn't show which night is full, who fills it, or anything else about another party.
+pub fn a_new_size_only_reveals_whether_it_fits(
+  edit db: State,
+  edit tx: Tx,
+  edit other_tx: Tx,
+  user: User,
+  zone: ServerZone,
+  season_id: Text,
+  seen: PartySize,
+  size: PartySize,
+  other_draw: Private<Draw>,
+  key: (Text, Text),
+  other_entry: Private<Party>,
+) -> ProofOnly<Bool> fails nothing {
+  claim result
+
+  if not db.draws.has(season_id) or tx.now != other_tx.now { return proof_only(true) }
+  var altered = copy db
+
+  // allow(lost-edit): the second world is only compared.
+  altered.draws.put(season_id, other_draw)
+  if key.1 != user.id and db.parties.has(key) { altered.parties.put(key, other_entry) }
+  spec today = zone.to_local(tx.now).date
+  spec are_alike = draws_look_alike(db, altered, season_id, user, today)
+    and db.has_room_for(season_id, user.id, size) == altered.has_room_for(season_id, user.id, size)
+  prove if are_alike {
+    access.own_standing(db, user, season_id, today)
+      == access.own_standing(altered, user, season_id, today)
+  }
+
+  prove access.own_party(db, user, season_id) == access.own_party(altered, user, season_id)
+  first = change_size(edit db, edit tx, user, zone, season_id, Edit.of(seen, size))
+  second = change_size(edit altered, edit other_tx, user, zone, season_id, Edit.of(seen, size))
   proof_only(if are_alike { first == second })
 }

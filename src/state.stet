@@ -234,8 +234,10 @@ pub State is saved_state.Stored {
     proved require kept_are_apart
 
     // Either an entry or a change to its season could leave a trip outside.
-    are_in_season = after.parties.all_changes(before.parties, (key, _, entry) => {
-      after.has_nights_for(key.0, opened(entry else return true))
+    are_in_season = after.parties.all_changes(before.parties, (key, old_entry, entry) => {
+      party = opened(entry else return true)
+      (old_entry is some(earlier) and opened(earlier).trips == party.trips)
+        or after.has_nights_for(key.0, party)
     })
       and after.seasons.all_changes(before.seasons, (id, earlier, changed) => {
         earlier is none
