@@ -10,7 +10,7 @@ Each says what the app does today.
 ### Who may see and do what
 - A **visitor** can only join, sign in or reset a password.
 - A **leader** is anyone with an account. They see the published seasons, their huts and the huts' closures. They enter, change and withdraw their own party, and see and decline their own trip. Only they change its number of people.
-- A leader never sees another party or its trips. They learn only how many parties there are, and their own place and result. While they wait, they also learn how many ahead of them are on the waiting list, counting those whose trips have all begun. They aren't told which nights are full. Changing trips or entering late tells them nothing more, though their result shows whether the trips that they tried fitted. Changing the number of people also tells them whether the trip that they hold has room for that number, and nothing else.
+- A leader never sees another party or its trips. They learn only how many parties there are, and their own place and result. While they wait, they also learn how many ahead of them are on the waiting list, counting those whose trips have all begun. They aren't told which nights are full. Changing trips or entering late tells them nothing more, though their result shows whether the trips that they tried fitted. Changing the number of people also tells them whether the trip that they hold has room for that number, and their result shows whether a waiting party fits at it.
 - A **warden** also sets up seasons and huts, closes huts, draws the order, opens and shuts late entries, and sees every party. Before the draw they can remove an entry, such as a duplicate. Afterward they can only remove a party whose leader is disabled. They can't change an entry.
 - Wardens are trusted. They may lead a party, set the bunks after seeing the entries, and draw before the last day for entries after a warning. The draw ends the entries, apart from late ones.
 - An **admin** is a warden who also gives out roles.

@@ -1,8 +1,8 @@
 # Hut to Hut
 
-A lottery for scarce mountain bunks that awards whole walking trips. Wardens set up a season's huts, and each party's leader ranks a few trips, each with up to 31 start dates. The order is drawn once, and each party gets its best trip that still fits, on the earliest date that does. Declined bunks go to the waiting parties in that same order, who are told by email. A waiting party can ask for other trips. Wardens can open late entries, which join the back of the order, close huts for some nights, and remove a party whose leader is disabled. They also get a chart of each hut's nights, and guest lists to print.
+A lottery for scarce mountain bunks that awards whole walking trips. Wardens set up a season's huts, and each party's leader ranks a few trips, each with up to 31 start dates. The order is drawn once, and each party gets its best trip that still fits, on the earliest date that does. Declined bunks go to the waiting parties in that same order, who are told by email. A waiting party can ask for other trips, and a leader can change the number of people after the draw. Wardens can open late entries, which join the back of the order, close huts for some nights, and remove a party whose leader is disabled. They also get a chart of each hut's nights, and guest lists to print.
 
-Leaders aren't shown which bunks are free. But by trying trips, while waiting or in a late entry, a leader can learn that those didn't fit.
+Leaders aren't shown which bunks are free. But by trying trips, while waiting or in a late entry, a leader can learn that those didn't fit. By trying numbers of people, they can learn the largest that fits, and so how many bunks are spare on a trip's fullest night.
 
 The wardens' list marks entries that come from one mailbox, such as ann@ and ann+1@example.com. One person's separate mailboxes can't be detected.
 
@@ -19,16 +19,17 @@ NOTES.md has all the rules, and the open questions.
 - No change gives a hut more guests than bunks on any night. Bunks are counted season by season, but no two seasons share a night, and every entered trip lies within its own, from each of its start dates.
 - Going down the order, each waiting party gets the best of its trips that fits, on the earliest of its start dates that does. A start fits if it's still ahead, and every night from it is open and has room for all the party's members. So no change leaves a party waiting beside free bunks, and nobody in a new draw is out. It judges each change by itself, with the bunks that the huts have then.
 - Closing a night takes back each trip that has it and hasn't begun, going by the awarded date, and that party then waits in its own place. This rule and the one above aren't given the time zone, so they only know the date to within a day.
-- A newly entered trip has a start date that gives it no closed night.
-- Only a warden draws an order, and it's never deleted. No party's place, name or size changes afterward. A party is only added at the back, marked as late, by its own leader while late entries are open.
+- A newly entered trip has a start date that gives it no closed night, and a party that holds a closed night doesn't grow.
+- Only a warden draws an order, and it's never deleted. No party's place or name changes afterward. A party is only added at the back, marked as late, by its own leader while late entries are open.
 - Nobody loses a trip, its date or a place on the waiting list, unless their own leader gives it up, the change closes one of that trip's nights, or a warden removes the party while its leader is disabled. Giving up and being removed are final.
-- Only its leader changes an entry, though a warden can delete it before the draw. After the draw only its trips change, and only while the party is waiting.
+- Only its leader changes an entry, though a warden can delete it before the draw. After the draw its trips only change while the party is waiting, and its size only while it's waiting or holds a trip.
 - Only a warden changes a season, its huts or their closures, or opens and shuts late entries.
 
-**Proved of the draw, a decline, a removal after the draw, a change of trips, a late entry, editing a hut, changing several huts' bunks, closing and lifting,** but not of a mutation that's added later:
+**Proved of the draw, a decline, a removal after the draw, a change of trips or of size, a late entry, editing a hut, changing several huts' bunks, closing and lifting,** but not of a mutation that's added later:
 - Each goes by the exact date in the server's time zone, and only awards trips that start after it. A closure takes back just the trips that start after it, and a party is only removed while its leader could have given up.
 - Several huts' bunks, several closed huts or several lifted closures get one offer between them.
 - A change of trips or a late entry leaves every other party its place, its list of trips and any trip and date that it holds.
+- A change of size does the same for every party, including its own, and changes no other party's size. It's only accepted while the party is waiting or through its start date, and if the screen showed the number that's saved. One that's refused, or that saves the same number, changes nothing.
 - The draw sorts the parties by a hash of fresh random bytes and each leader's id, and by nothing that they entered.
 - The draw queues one letter for each leader, which says whether they won. The rest queue one for each party that got a trip, lost one to a closure, entered late or was removed, and no others. After a closure, it says whether the party has another trip. Each that awards a trip is queued with that trip's huts and date. Writing those out is only tested.
 - In a published season, a leader who gives up in time isn't refused, unless their screen is out of date. Their party is then out.
@@ -38,13 +39,14 @@ NOTES.md has all the rules, and the open questions.
 - Of a draw, they learn only their own place and result, and while they wait, how many ahead of them are waiting too. Their own result still shows whether others took bunks that they wanted, and they can try as many trips as they like.
 - Giving up tells them nothing more, whoever gets their bunks.
 - The reply to a change of trips or a late entry doesn't depend on which bunks are free. The leader then sees just the place, result and counts above.
+- The reply to a change of size also shows whether the trip that the party holds has room for that number, and nothing else about the others.
 - This leaves out timing, mail, the signal that refreshes a page, and the calls for joining and signing in. It trusts sign-in to say who is calling.
 
 The proofs assume that Stet's store works as documented, and don't cover rows that another release saved. A new release tests those as it starts, against the first rule above and the one on places below.
 
-**Checked at run time:** before a draw is saved, that every party that entered has exactly one place in it, and before a change of trips, that the entry and its place agree. The shuffle is proved to lose and repeat nobody, but not that it's handed every entry. Each change that can award a trip also checks that the local date is within a day of UTC's.
+**Checked at run time:** before a draw is saved, that every party that entered has exactly one place in it, and before a change of trips or of size, that the entry and its place agree. The shuffle is proved to lose and repeat nobody, but not that it's handed every entry. Each change that can award a trip also checks that the local date is within a day of UTC's.
 
-**Only tested:** that leaders are refused the wardens' calls, that the calls outside src/privacy.stet give nothing away, that a valid entry, late entry, change of trips, draw, removal, closure or change to a hut is accepted, that a closure lies within its season, whom a warden is shown before closing, which entries are marked, that the orders come up evenly, that an entry after the last day or a decline after the start is refused, that a new trip needs a start from tomorrow on, that late entries start shut, that letters are delivered, that a newer one replaces one that's unsent and keeps its news of a closure, that an entry that's removed before the draw gets one, the other rules in NOTES.md, and all that the page shows. Generated seasons are also played on the server, against a plain model and through trouble with the mail. Parties and draws are private rows, and the compiler checks which functions can open them.
+**Only tested:** that leaders are refused the wardens' calls, that the calls outside src/privacy.stet give nothing away, that a valid entry, late entry, change of trips or of size, draw, removal, closure or change to a hut is accepted, that a closure lies within its season, whom a warden is shown before closing, which entries are marked, that the orders come up evenly, that an entry after the last day or a decline after the start is refused, that a new trip needs a start from tomorrow on, that late entries start shut, that letters are delivered, that a newer one replaces one that's unsent and keeps its news of a closure, that an entry that's removed before the draw gets one, the other rules in NOTES.md, and all that the page shows. Generated seasons are also played on the server, against a plain model and through trouble with the mail. Parties and draws are private rows, and the compiler checks which functions can open them.
 
 Two letters that are on their way at the same moment can still arrive in either order.
 
@@ -65,11 +67,12 @@ A season has been tried with 366 nights, 100 huts and 10,000 parties, each with 
 | The draw | 0.6 s | 1.3 s |
 | A decline, a removal or a change to the bunks | 0.5 s | 1.6 s |
 | A late entry or a change of trips | 0.3 s | 1.7 s |
+| A change of size | 0.4 s | 1.3 s |
 | Closing or reopening from 1 to 100 huts | 0.7 s | 2 s |
 
 Once the season has begun, a change can take longer in the hours when the huts' date isn't UTC's, since the rules may then test it against three dates. The slowest took 3.6 s.
 
-Seasons that were saved before trips had ranges open with the same results. Take a backup before upgrading, since the earlier release can't read what this one saves.
+Seasons that were saved before trips had ranges open with the same results. Take a backup before upgrading, since an earlier release can't read all that this one saves.
 
 Stet's pages are experimental, and `stet doc KNOWN.pages` lists their known bugs.
 
