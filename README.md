@@ -15,38 +15,49 @@ Open http://127.0.0.1:8081, sign in with those, add a season and its huts, and p
 ## What's proved and what's tested
 NOTES.md has all the rules, and the open questions.
 
+The proofs are about the server. All that the page shows and sends is only tested.
+
 **Proved of every change that the server can make,** and checked again before each is saved:
-- No change gives a hut more guests than bunks on any night. Bunks are counted season by season, but no two seasons share a night, and every entered trip lies within its own, from each of its start dates.
-- Going down the order, each waiting party gets the best of its trips that fits, on the earliest of its start dates that does. A start fits if it's still ahead, and every night from it is open and has room for all the party's members. So no change leaves a party waiting beside free bunks, and nobody in a new draw is out. It judges each change by itself, with the bunks that the huts have then.
-- Closing a night takes back each trip that has it and hasn't begun, going by the awarded date, and that party then waits in its own place. This rule and the one above aren't given the time zone, so they only know the date to within a day.
+- No hut gets more guests than bunks on any night. No two seasons share a night, and every entered trip lies within its own season, so a second season can't give out the same bunks.
+- Going down the order, each waiting party gets the best of its trips that fits, on the earliest start date that does. A start fits if it's still ahead, and every night from it is open and has room for the whole party. So no change leaves a party waiting for a trip that fits.
+- Closing a night takes back each awarded trip that has that night and hasn't begun. Its party waits again in its own place.
 - A newly entered trip has a start date that gives it no closed night, and a party that holds a closed night doesn't grow.
 - Only a warden draws an order, and it's never deleted. No party's place or name changes afterward. A party is only added at the back, marked as late, by its own leader while late entries are open.
-- Nobody loses a trip, its date or a place on the waiting list, unless their own leader gives it up, the change closes one of that trip's nights, or a warden removes the party while its leader is disabled. Giving up and being removed are final.
+- Nobody loses a trip, its date or a place on the waiting list, unless their own leader gives it up, one of that trip's nights is closed, or a warden removes the party while its leader is disabled. Giving up and being removed are final.
 - Only its leader changes an entry, though a warden can delete it before the draw. After the draw its trips only change while the party is waiting, and its size only while it's waiting or holds a trip.
 - Only a warden changes a season, its huts or their closures, or opens and shuts late entries.
 
-**Proved of the draw, a decline, a removal after the draw, a change of trips or of size, a late entry, editing a hut, changing several huts' bunks, closing and lifting,** but not of a mutation that's added later:
-- Each goes by the exact date in the server's time zone, and only awards trips that start after it. A closure takes back just the trips that start after it, and a party is only removed while its leader could have given up.
-- Several huts' bunks, several closed huts or several lifted closures get one offer between them.
+In that list, "still ahead" and "hasn't begun" are only proved to within a day. The next list has the exact date.
+
+**Proved of each kind of change that can award a trip,** but not of a kind that's added later. They are the draw, giving up, a removal after the draw, a change of trips or of size, a late entry, editing huts or their bunks, and closing or reopening them.
+- Each goes by today's date in the server's time zone. It only awards trips that start tomorrow or later, and a closure takes back just those.
+- A party is only removed while its leader could still have given up.
+- When a warden changes, closes or reopens several huts together, the bunks are offered once, after all of it.
 - A change of trips or a late entry leaves every other party its place, its list of trips and any trip and date that it holds.
-- A change of size does the same for every party, including its own, and changes no other party's size. It's only accepted while the party is waiting or through its start date, and if the screen showed the number that's saved. One that's refused, or that saves the same number, changes nothing.
+- A change of size does the same for every party, including its own, and changes no other party's size. One that's refused, or that saves the same number, changes nothing.
+- A change of size is only accepted while the party is waiting or through its trip's start date, and if the number that the leader started from is still the party's.
 - The draw sorts the parties by a hash of fresh random bytes and each leader's id, and by nothing that they entered.
-- The draw queues one letter for each leader, which says whether they won. The rest queue one for each party that got a trip, lost one to a closure, entered late or was removed, and no others. After a closure, it says whether the party has another trip. Each that awards a trip is queued with that trip's huts and date. Writing those out is only tested.
+- The draw picks the right news for each leader's email: whether they won, and which trip and date. Sending it, and all other emails, are only tested.
 - In a published season, a leader who gives up in time isn't refused, unless their screen is out of date. Their party is then out.
 
 **Proved of what a leader is told,** by the calls that src/privacy.stet lists:
-- No answer or refusal depends on what another party entered, except by way of the draw. A leader can tell how many parties there are.
+- No answer or refusal depends on another party's name, size or trips, except by way of the draw. A leader can tell how many parties there are.
 - Of a draw, they learn only their own place and result, and while they wait, how many ahead of them are waiting too. Their own result still shows whether others took bunks that they wanted, and they can try as many trips as they like.
-- Giving up tells them nothing more, whoever gets their bunks.
-- The reply to a change of trips or a late entry doesn't depend on which bunks are free. The leader then sees just the place, result and counts above.
+- Giving up tells them nothing more, whoever gets their bunks. Nor does the reply to a change of trips or a late entry.
 - The reply to a change of size also shows whether the trip that the party holds has room for that number, and nothing else about the others.
-- This leaves out timing, mail, the signal that refreshes a page, and the calls for joining and signing in. It trusts sign-in to say who is calling.
 
-The proofs assume that Stet's store works as documented, and don't cover rows that another release saved. A new release tests those as it starts, against the first rule above and the one on places below.
+Those don't cover who else has entered, or other people's own names and addresses. They also leave out timing, mail, the signal that refreshes a page, and the calls for joining and signing in.
 
-**Checked at run time:** before a draw is saved, that every party that entered has exactly one place in it, and before a change of trips or of size, that the entry and its place agree. The shuffle is proved to lose and repeat nobody, but not that it's handed every entry. Each change that can award a trip also checks that the local date is within a day of UTC's.
+The proofs trust sign-in to say who is calling, and Stet's store to work as documented. They don't cover rows that another release saved. As it starts, a new release checks those for overfilled huts, seasons that overlap, trips outside their season and parties without a place.
 
-**Only tested:** that leaders are refused the wardens' calls, that the calls outside src/privacy.stet give nothing away, that a valid entry, late entry, change of trips or of size, draw, removal, closure or change to a hut is accepted, that a closure lies within its season, whom a warden is shown before closing, which entries are marked, that the orders come up evenly, that an entry after the last day or a decline after the start is refused, that a new trip needs a start from tomorrow on, that late entries start shut, that letters are delivered, that a newer one replaces one that's unsent and keeps its news of a closure, that an entry that's removed before the draw gets one, the other rules in NOTES.md, and all that the page shows. Generated seasons are also played on the server, against a plain model and through trouble with the mail. Parties and draws are private rows, and the compiler checks which functions can open them.
+**Checked on every call, but not proved:** that each party that entered has exactly one place in the order, that its entry agrees with that place, and that the local date is within a day of UTC's.
+
+**Only tested:**
+- **Email.** That a leader is emailed when their party gets a trip after the draw, loses one to a closure, enters late or is removed, and that nobody else is. Also, for every email, that it's saved, worded rightly and delivered, and that newer news replaces an unsent one without losing word of a closure.
+- **Entries and changes.** That a valid one is accepted, and that an entry is saved as its leader sent it. That an entry after the last day, a decline after the start, a new trip with no start from tomorrow on and a closure outside its season are refused. That late entries start shut.
+- **What wardens see.** The chart, the guest lists, the list of parties and its marks, and who will lose a trip to a closure.
+- **Access.** That leaders are refused the wardens' calls, and that the calls outside src/privacy.stet give nothing away. Parties and draws are private rows, and the compiler checks which functions can open them.
+- **The rest.** That every order is equally likely, and the other rules in NOTES.md. Generated seasons are also played on the server, against a plain model and through trouble with the mail.
 
 Two letters that are on their way at the same moment can still arrive in either order.
 
