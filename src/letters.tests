@@ -1,5 +1,5 @@
 import calls { Seen }
-import server/scenarios { Checkpoint, PeerResponse, checkpoint, day, kill, set_peer, start, wait }
+import server/scenarios { Checkpoint, OutgoingCall, PeerResponse, checkpoint, day, kill, set_peer, start, wait }
 import ../share/calendar { Schedule }
 import ../share/hiking { Outcome, Trip }
 import ./account { joined, signed_in }
@@ -16,8 +16,11 @@ import ./staged { hut_b, usual_draw }
 
 pub fn news_for(name: Str, since: Checkpoint) -> List<News> {
   wait(5s)
-  since.outgoing_calls("MAIL {name}@example.com")
-    .filter_map(sent => News.all.first_where(news => sent.body.contains(news.text)))
+  since.outgoing_calls("MAIL {name}@example.com").filter_map(news_in)
+}
+
+pub fn news_in(sent: OutgoingCall) -> News? {
+  News.all.first_where(news => sent.body.contains(news.text))
 }
 
 // The lines of those letters that say which trip the party has.
