@@ -1,11 +1,12 @@
 // What reaches a leader, and in which order, when their letters are held up.
-import server/scenarios { Checkpoint, checkpoint, now, set_peer, wait }
+import server/scenarios { Checkpoint, OutgoingCall, checkpoint, now, set_peer, wait }
 import ./account { joined }
-import ./fixtures { party_of, trip_on }
+import ./fixtures { closed, party_of, trip_on }
 import ./letters { News, news_in }
 import ./lottery { draw_as_it_stands }
 import ./main { play }
-import ./staged { hut_a, hut_b, july_of }
+import ./seasons
+import ./staged { July, hut_a, hut_b, july_of, usual_entries }
 
 // The fake relay lists a letter as soon as it's offered, so this keeps track of when it accepts.
 data Relay { start: Checkpoint, delays: List<Delay> = [] }
@@ -18,15 +19,16 @@ fn Relay.take_time(edit self, time: Duration) {
 }
 
 // What the relay has accepted for this leader so far, in that order.
-fn Relay.accepted(self, name: Str) -> List<News> {
+fn Relay.accepted(self, name: Str) -> List<OutgoingCall> {
+  @offered(name).filter(sent => @accepts_at(sent) <= now()).sorted_by(sent => @accepts_at(sent))
+}
+
+fn Relay.offered(self, name: Str) -> List<OutgoingCall> {
   @start.outgoing_calls("MAIL {name}@example.com")
-    .map(sent => {
-      delay = @delays.last_where(it => it.since <= sent.at)?.time else 0s
-      (sent.at + delay.ms(), news_in(sent))
-    })
-    .filter(((at, _)) => at <= now())
-    .sorted_by(((at, _)) => at)
-    .filter_map(((_, news)) => news)
+}
+
+fn Relay.accepts_at(self, sent: OutgoingCall) -> Int {
+  sent.at + (@delays.last_where(it => it.since <= sent.at)?.time else 0s).ms()
 }
 
 // The fake relay can't be slow for one address, so R enters just after the draw.
@@ -45,8 +47,73 @@ test "news of a closure waits for its leader's slow letter, and nobody else's do
     season.close(hut_a, 10, 10)
     season.close(hut_b, 15, 15)
     wait(2s)
-    expect relay.accepted("r") == [:won_late, :displaced]
+    expect relay.accepted("r").filter_map(news_in) == [:won_late, :displaced]
     wait(10s)
-    expect relay.accepted("p") == [:won, :displaced]
+    expect relay.accepted("p").filter_map(news_in) == [:won, :displaced]
+  })
+}
+
+// Between them, these nights can take each of the usual entries' trips.
+table Night | hut_id: Int | day: Int {
+  first     | hut_a       | 10
+  second    | hut_b       | 11
+  fallback  | hut_a       | 20
+}
+
+fn close_or_lift(season: July, night: Night) {
+  hut = copy season.warden.send(Server.seasons.get(season.id)).huts[night.hut_id - 1]
+  if hut.closures.has(closed(night.day, night.day)) {
+    season.lift(night.hut_id, night.day, night.day)
+  } else {
+    season.close(night.hut_id, night.day, night.day)
+  }
+}
+
+// The day in July on which the leader's party sets out, if it has a trip.
+fn start_day(season: July, name: Str) -> Int? {
+  entry = season.entry(name)
+  some(:awarded(choice, delay)) = entry.outcome else return none
+  entry.party.trips[choice].start.day + delay
+}
+
+fn start_day_in(sent: OutgoingCall) -> Int? {
+  line = try sent.body.lines().first_where(it => it.starts_with("First night:"))
+  line.words().list()[3].to_int()
+}
+
+// The slowest is longer than a job's usual limit of a minute.
+table Pace | time: Duration {
+  slow     | 20s
+  quick    | 0s
+  crawling | 4m
+}
+
+data Round { pace: Pace, night: Night, is_soon: Bool }
+type Rounds = List<Round> where 3 <= it.size <= 8
+
+test "however long the relay takes, a leader's letters keep their order, and the last is true" (
+  at_draw: Pace,
+  rounds: Rounds,
+) with scenarios {
+  set_time_limit(5m)
+  play(() => {
+    season = usual_entries()
+    var relay = Relay { start: checkpoint() }
+    relay.take_time(at_draw.time)
+    draw_as_it_stands(season.warden, season.id)
+    for round in rounds {
+      wait(if round.is_soon { 2s } else { 90s })
+      relay.take_time(round.pace.time)
+      close_or_lift(season, round.night)
+    }
+
+    wait(1s)
+    relay.take_time(0s)
+    wait(30m)
+    for name in season.names {
+      accepted = relay.accepted(name)
+      expect accepted == relay.offered(name)
+      expect start_day_in(accepted[accepted.size - 1]) == start_day(season, name)
+    }
   })
 }
