@@ -30,6 +30,9 @@ Each says what the app does today.
 - A party loses its trip only by its leader's decline, a closure on that trip, or removal while its leader is disabled. It never keeps part of one. It keeps its place on the waiting list until its leader gives it up, or it's removed in that same way.
 - No two seasons share a night, and every entered trip lies within its own season, from each of its start dates. So a second season can't give out the same bunks again.
 
+### Email
+- The relay is given a leader's emails about a season one at a time, in order. A slow one doesn't hold up other leaders'.
+
 ## Other rules
 - A leader has one party in a season, of up to 99 people. It ranks up to 5 different trips, each of up to 30 nights within the season. A trip may stay at a hut twice.
 - An entry is refused if it names a hut with fewer bunks than the party has people.

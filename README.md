@@ -53,13 +53,16 @@ The proofs trust sign-in to say who is calling, and Stet's store to work as docu
 **Checked on every call, but not proved:** that each party that entered has exactly one place in the order, that its entry agrees with that place, and that the local date is within a day of UTC's.
 
 **Only tested:**
-- **Email.** That a leader is emailed when their party gets a trip after the draw, loses one to a closure, enters late or is removed, and that nobody else is. Also, for every email, that it's saved, worded rightly and delivered, and that newer news replaces an unsent one without losing word of a closure.
+- **Email.** That a leader is emailed when their party gets a trip after the draw, loses one to a closure, enters late or is removed, and that nobody else is. Also, for every email, that it's saved, worded rightly and accepted by the relay in order, and that newer news replaces an unsent one without losing word of a closure.
 - **Entries and changes.** That a valid one is accepted, and that an entry is saved as its leader sent it. That an entry after the last day, a decline after the start, a new trip with no start from tomorrow on and a closure outside its season are refused. That late entries start shut.
 - **What wardens see.** The chart, the guest lists, the list of parties and its marks, and who will lose a trip to a closure.
 - **Access.** That leaders are refused the wardens' calls, and that the calls outside src/privacy.stet give nothing away. Parties and draws are private rows, and the compiler checks which functions can open them.
 - **The rest.** That every order is equally likely, and the other rules in NOTES.md. Generated seasons are also played on the server, against a plain model and through trouble with the mail.
 
-Two letters that are on their way at the same moment can still arrive in either order.
+A leader's next email about a season waits until the relay has answered for the one before. These things stay beyond our control:
+- Once the relay has accepted two emails, it or the leader's mailbox can still delay, lose or reorder them. Each links to the party's screen, which is always right.
+- If the relay's answer is lost, it may still accept that email, twice or after a newer one. That takes a broken connection, ten minutes of silence, or the server stopping before the answer comes.
+- Up to eight emails go at once. So one slow email holds up no other leader's, but eight do.
 
 ## Where things are
 - src/allotment.stet decides who gets which trip. Start there.

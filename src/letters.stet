@@ -38,8 +38,8 @@ Outbox is jobs.Queue {
   Value = Letter
 }
 
-// This replaces any of the leader's letters about the season that's still unsent, since jobs run in
-// any order and old news mustn't arrive last.
+// This replaces any of the leader's letters about the season that's still unsent, since old news
+// mustn't arrive last.
 pub inline fn queue(
   edit tx: saved_state.Tx,
   season_id: Str,
@@ -163,7 +163,8 @@ pub spec fn has_told_changes(before: State, after: State, season_id: Str) -> Boo
 // Sends what's queued until the server stops. It never gives up, since a refusal may only mean a
 // full mailbox, and a party that isn't told would hold bunks without knowing it.
 pub fn send_all() {
-  options = jobs.Options { give_up: :not_ever }
+  // A letter that's on its way can't be called back, so the one that replaces it has to wait.
+  options = jobs.Options { give_up: :not_ever, max_concurrent_per_owner: 1 }
   Outbox {}.run_calls(database, :one_peer, job => send(job.value), options: options)
 }
 

@@ -1,5 +1,7 @@
 import calls { Seen }
-import server/scenarios { Checkpoint, OutgoingCall, PeerResponse, checkpoint, day, kill, set_peer, start, wait }
+import server/scenarios {
+  Checkpoint, OutgoingCall, PeerResponse, checkpoint, day, kill, set_peer, start, wait,
+}
 import ../share/calendar { Schedule }
 import ../share/hiking { Outcome, Trip }
 import ./account { joined, signed_in }
