@@ -1,8 +1,10 @@
 // What reaches a leader, and in which order, when their letters are held up.
-import server/scenarios { Checkpoint, OutgoingCall, checkpoint, now, set_peer, wait }
+import server/scenarios {
+  Checkpoint, OutgoingCall, checkpoint, day, kill, now, set_peer, start, wait,
+}
 import ./account { joined }
-import ./fixtures { closed, party_of, trip_on }
-import ./letters { News, news_in }
+import ./fixtures { closed, july, party_of, trip_on }
+import ./letters { News, details, details_for, news_for, news_in }
 import ./lottery { draw_as_it_stands }
 import ./main { play }
 import ./seasons
@@ -115,5 +117,52 @@ test "however long the relay takes, a leader's letters keep their order, and the
       expect accepted == relay.offered(name)
       expect start_day_in(accepted[accepted.size - 1]) == start_day(season, name)
     }
+  })
+}
+
+// ## Disabled leaders
+
+// P holds A on 10 July, has B on 20 July to fall back on, and is disabled.
+fn with_p_disabled() -> July {
+  season = july_of(6, [party_of(2, [trip_on(10, [hut_a]), trip_on(20, [hut_b])], name: "p")])
+  draw_as_it_stands(season.warden, season.id)
+  wait(5s)
+  season.set_disabled("p", true)
+  season
+}
+
+test "a leader hears of a closure once they're enabled again, and only once" with scenarios {
+  play(() => {
+    (season, since) = (with_p_disabled(), checkpoint())
+    season.close(hut_a, 10, 10)
+    wait(5s)
+    kill()
+    start([])
+    wait(day)
+    expect since.outgoing_calls("MAIL").is_empty()
+
+    season.set_disabled("p", false)
+    expect news_for("p", since) == [:rerouted]
+    expect details_for("p", since) == details("Tuesday 20", "B")
+    for is_disabled in [true, false] { season.set_disabled("p", is_disabled) }
+    wait(1h)
+    expect news_for("p", since) == [:rerouted]
+  })
+}
+
+test "a leader who missed several letters gets one, unless the season has ended" with scenarios {
+  (days_after_july, is_sent) = each((-40, true), (0, true), (1, false))
+  play(() => {
+    var season = with_p_disabled()
+    since = checkpoint()
+    season.close(hut_b, 20, 20)
+    season.close(hut_a, 10, 10)
+    season.lift(hut_b, 20, 20)
+    wait(july(31).start_of_day() + day * days_after_july + 12h - Clock.now())
+    season.sign_in_again()
+    season.set_disabled("p", false)
+    wait(1h)
+    expect news_for("p", since) == if is_sent { [:restored] } else { [] }
+    expect details_for("p", since) == if is_sent { details("Tuesday 20", "B") } else { [] }
   })
 }
