@@ -1,12 +1,14 @@
 // What reaches a leader, and in which order, when their letters are held up.
+import tasks
 import server/scenarios {
-  Checkpoint, OutgoingCall, checkpoint, day, kill, now, set_peer, start, wait,
+  Checkpoint, OutgoingCall, checkpoint, day, kill, now, set_disk_fault, set_peer, start, wait,
 }
 import ./account { joined }
 import ./fixtures { closed, july, party_of, trip_on }
 import ./letters { News, details, details_for, news_for, news_in }
 import ./lottery { draw_as_it_stands }
 import ./main { play }
+import ./people
 import ./seasons
 import ./staged { July, hut_a, hut_b, july_of, usual_entries }
 
@@ -90,7 +92,8 @@ table Pace | time: Duration {
   crawling | 4m
 }
 
-data Round { pace: Pace, night: Night, is_soon: Bool }
+type Turn = Int where 0 <= it < 3
+data Round { pace: Pace, night: Night, is_soon: Bool, disabled: Turn? }
 type Rounds = List<Round> where 3 <= it.size <= 8
 
 test "however long the relay takes, a leader's letters keep their order, and the last is true" (
@@ -106,9 +109,11 @@ test "however long the relay takes, a leader's letters keep their order, and the
     for round in rounds {
       wait(if round.is_soon { 2s } else { 90s })
       relay.take_time(round.pace.time)
+      for turn, name in season.names { season.set_disabled(name, round.disabled == turn) }
       close_or_lift(season, round.night)
     }
 
+    for name in season.names { season.set_disabled(name, false) }
     wait(1s)
     relay.take_time(0s)
     wait(30m)
@@ -164,5 +169,110 @@ test "a leader who missed several letters gets one, unless the season has ended"
     wait(1h)
     expect news_for("p", since) == if is_sent { [:restored] } else { [] }
     expect details_for("p", since) == if is_sent { details("Tuesday 20", "B") } else { [] }
+  })
+}
+
+// A model of one leader's mail. `owed` is the news that they haven't had yet.
+data Mailbox { name: Text, is_disabled: Bool, start_day: Int?, owed: News? }
+
+fn Mailbox.follow(edit self, start_day: Int?) {
+  if start_day == @start_day { return }
+  @owed = match (@start_day, start_day) {
+    (_, none) => :displaced
+    (some(_), _) => :rerouted
+    (none, _) => if @owed == :displaced { :restored } else { :promoted }
+  }
+
+  @start_day = start_day
+}
+
+type Step = change(Night) | switch_account(Turn) | switch_relay | crash
+type Steps = List<Step> where 6 <= it.size <= 16
+
+test "a leader is sent just their latest news, as soon as they're enabled and the relay is up" (
+  disabled_at_draw: [Bool; 3],
+  steps: Steps,
+) with scenarios {
+  set_time_limit(5m)
+  play(() => {
+    season = usual_entries()
+    for turn, name in season.names { season.set_disabled(name, disabled_at_draw[turn]) }
+    var since = checkpoint(), is_down = false
+    draw_as_it_stands(season.warden, season.id)
+    var mailboxes = List.filled_by(3, turn => {
+      (name, is_disabled) = (season.names[turn], disabled_at_draw[turn])
+      won = start_day(season, name)
+      Mailbox {
+        name,
+        is_disabled,
+        start_day: won,
+        owed: if won is none { :waitlisted } else { :won },
+      }
+    })
+
+    check_mail(edit mailboxes, since, is_down)
+
+    // Each account is switched twice at the end, so that every leader is enabled at some point.
+    for step in steps + List.filled_by(6, at => Step.switch_account(Turn(at / 2))) {
+      since = checkpoint()
+      match step {
+        :change(night) => close_or_lift(season, night)
+        :switch_account(turn) => {
+          edit mailbox = mailboxes[turn]
+          mailbox.is_disabled = not mailbox.is_disabled
+          season.set_disabled(mailbox.name, mailbox.is_disabled)
+        }
+        :switch_relay => {
+          is_down = not is_down
+          set_peer("smtp", if is_down { :down } else { :ok }, optional: true)
+          if not is_down { wait(15m) }
+        }
+        :crash => {
+          kill()
+          start([])
+        }
+      }
+
+      for edit mailbox in mailboxes { mailbox.follow(start_day(season, mailbox.name)) }
+      check_mail(edit mailboxes, since, is_down)
+    }
+  })
+}
+
+fn check_mail(edit mailboxes: List<Mailbox>, since: Checkpoint, is_down: Bool) {
+  wait(5s)
+  for edit mailbox in mailboxes {
+    sent = since.outgoing_calls("MAIL {mailbox.name}@example.com")
+    if not is_down and not mailbox.is_disabled and mailbox.owed.take() is some(news) {
+      expect sent.map(it => (news_in(it), start_day_in(it))) == [(news, mailbox.start_day)]
+    } else {
+      expect sent.is_empty()
+    }
+  }
+}
+
+// The slow disk leaves time for the enabling to come between any two steps of a letter's way.
+test "a leader who's enabled just as a trip comes free gets one letter, with all that they missed"
+    with scenarios {
+  (delay, has_missed_loss) = (each(10ms, 40ms, 60ms, 90ms, 110ms, 300ms), each(true, false))
+  play(() => {
+    season = with_p_disabled()
+    enabling = Server.people.set_disabled(season.entry("p").leader_id, false)
+    season.set_disabled("p", has_missed_loss)
+    season.close(hut_b, 20, 20)
+    season.close(hut_a, 10, 10)
+    wait(5s)
+    season.set_disabled("p", true)
+    since = checkpoint()
+    set_disk_fault(:slow(50ms))
+    _ = tasks.all(
+      () => season.lift(hut_b, 20, 20),
+      () => {
+        wait(delay)
+        season.warden.send(enabling)
+      },
+    )
+
+    expect news_for("p", since) == if has_missed_loss { [:restored] } else { [:promoted] }
   })
 }
