@@ -32,6 +32,8 @@ Each says what the app does today.
 
 ### Email
 - The relay is given a leader's emails about a season one at a time, in order. A slow one doesn't hold up other leaders'.
+- Once their emails have gone, an enabled leader's last one about a season never gives them a trip that a closure took back. The one exception is a season that ended while they were disabled.
+- No email about a season is sent or tried while its leader is disabled, though one that's already with the relay can't be called back.
 
 ## Other rules
 - A leader has one party in a season, of up to 99 people. It ranks up to 5 different trips, each of up to 30 nights within the season. A trip may stay at a hut twice.
@@ -47,7 +49,7 @@ Each says what the app does today.
 - A season that has entries can't be deleted, a hut that an entry names can't be removed, and a season's dates can't leave out an entered trip.
 - After the draw, a season's dates and its list of huts are fixed, but a hut can still be edited, and its guests aren't told of a new name. Added bunks go to the waiting parties, and bunks that are in use can't be taken away.
 - A warden can save several huts' bunks as one change, with one offer afterward. If any number is refused, nothing is saved.
-- A leader gets an email with their result at the draw, when a trip comes free for them, and if a warden removes their entry. Each that awards a trip names the season, the start date and the huts, unless an earlier release queued it. If an email can't be sent, it's tried about every ten minutes until it goes, or until newer news of that season replaces it. A disabled account's emails are dropped, which is how to stop trying a dead address.
+- A leader gets an email with their result at the draw, when a trip comes free for them, and if a warden removes their entry. Each that awards a trip names the season, the start date and the huts, unless an earlier release queued it. If an email can't be sent, it's tried about every ten minutes until it goes, or until newer news of that season replaces it.
 
 ### Flexible dates
 - A trip has from 1 to 31 consecutive start dates. Those before tomorrow, and those that would give it a closed night, are skipped.
@@ -86,6 +88,7 @@ Each says what the app does today.
 
 ### Disabled leaders
 - A disabled leader's party stays in and may still win, and the wardens' list marks it.
+- Their emails are held, so disabling an account is how to stop trying a dead address. Once enabled, they get one for each season in which they missed any, unless its last night has passed or it was deleted. It says what it would have said after a mail outage.
 - After the draw, a warden can remove it for as long as its leader could have given up. That works as a decline does, is final, and is shown as a warden's removal.
 
 ### Second entries

@@ -53,7 +53,7 @@ The proofs trust sign-in to say who is calling, and Stet's store to work as docu
 **Checked on every call, but not proved:** that each party that entered has exactly one place in the order, that its entry agrees with that place, and that the local date is within a day of UTC's.
 
 **Only tested:**
-- **Email.** That a leader is emailed when their party gets a trip after the draw, loses one to a closure, enters late or is removed, and that nobody else is. Also, for every email, that it's saved, worded rightly and accepted by the relay in order, and that newer news replaces an unsent one without losing word of a closure.
+- **Email.** That a leader is emailed when their party gets a trip after the draw, loses one to a closure, enters late or is removed, and that nobody else is. Also, for every email, that it's saved, worded rightly and accepted by the relay in order, and that newer news replaces an unsent one without losing word of a closure. That a disabled leader's emails are held, and sent once they're enabled.
 - **Entries and changes.** That a valid one is accepted, and that an entry is saved as its leader sent it. That an entry after the last day, a decline after the start, a new trip with no start from tomorrow on and a closure outside its season are refused. That late entries start shut.
 - **What wardens see.** The chart, the guest lists, the list of parties and its marks, and who will lose a trip to a closure.
 - **Access.** That leaders are refused the wardens' calls, and that the calls outside src/privacy.stet give nothing away. Parties and draws are private rows, and the compiler checks which functions can open them.

@@ -1,13 +1,17 @@
 // What reaches a leader, and in which order, when their letters are held up.
+import calls { Seen }
 import tasks
 import server/scenarios {
   Checkpoint, OutgoingCall, checkpoint, day, kill, now, set_disk_fault, set_peer, start, wait,
 }
-import ./account { joined }
-import ./fixtures { closed, july, party_of, trip_on }
+import ../share/calendar { Schedule }
+import ../share/hiking { Trip }
+import ./account { joined, signed_in }
+import ./fixtures { closed, date, july, party_of, summer, trip_on }
 import ./letters { News, details, details_for, news_for, news_in }
 import ./lottery { draw_as_it_stands }
 import ./main { play }
+import ./parties { enter }
 import ./people
 import ./seasons
 import ./staged { July, hut_a, hut_b, july_of, usual_entries }
@@ -172,6 +176,47 @@ test "a leader who missed several letters gets one, unless the season has ended"
   })
 }
 
+test "a leader gets a letter for each season that they missed news of, and that hasn't ended"
+    with scenarios {
+  is_august = each(false, true)
+  play(() => {
+    var season = july_of(6, [party_of(2, [trip_on(10, [hut_a])], name: "p")])
+    night = date("2028-07-01")
+    schedule = Schedule { ..summer(), first_night: night, last_night: night }
+    next_id = season.warden.send(Server.seasons.create(schedule))
+    season.warden.send(Server.seasons.publish(next_id))
+    enter(signed_in("p"), next_id, party_of(2, [Trip { start: night, huts: [hut_a] }]))
+    season.set_disabled("p", true)
+    since = checkpoint()
+    season.close(hut_a, 10, 10)
+    for id in [season.id, next_id] { draw_as_it_stands(season.warden, id) }
+    if is_august { wait(date("2027-08-01").start_of_day() - Clock.now()) }
+    season.sign_in_again()
+    season.set_disabled("p", false)
+    expect news_for("p", since).sorted_by(news => Int(news))
+      == if is_august { [:won] } else { [:won, :waitlisted] }
+  })
+}
+
+test "a leader whose entry was removed is told once they're enabled, unless the season is gone"
+    with scenarios {
+  is_deleted = each(false, true)
+  play(() => {
+    season = july_of(6, [party_of(2, [trip_on(10, [hut_a])], name: "p")])
+    (warden, since) = (season.warden, checkpoint())
+    enabling = Server.people.set_disabled(season.entry("p").leader_id, false)
+    season.set_disabled("p", true)
+    season.remove("p")
+    expect news_for("p", since).is_empty()
+    if is_deleted {
+      warden.send(Server.seasons.delete(Seen.of(warden.send(Server.seasons.get(season.id)))))
+    }
+
+    warden.send(enabling)
+    expect news_for("p", since) == if is_deleted { [] } else { [:removed] }
+  })
+}
+
 // A model of one leader's mail. `owed` is the news that they haven't had yet.
 data Mailbox { name: Text, is_disabled: Bool, start_day: Int?, owed: News? }
 
@@ -251,7 +296,7 @@ fn check_mail(edit mailboxes: List<Mailbox>, since: Checkpoint, is_down: Bool) {
   }
 }
 
-// The slow disk leaves time for the enabling to come between any two steps of a letter's way.
+// The slow disk leaves time for the enabling to come while the new letter is still in the queue.
 test "a leader who's enabled just as a trip comes free gets one letter, with all that they missed"
     with scenarios {
   (delay, has_missed_loss) = (each(10ms, 40ms, 60ms, 90ms, 110ms, 300ms), each(true, false))

@@ -3,14 +3,16 @@
 import error
 import json { Json }
 import smtp
+import time { Date }
 import zone
 import server/jobs
 import server/mail
 import server/saved_state
+import server/store
 import ../share/hiking { Walk, hut_name }
 import ./allotment { Place }
 import ./mail_settings
-import ./state { State, database }
+import ./state { State, database, is_disabled }
 
 pub table News | subject: Str                                  | text: Str {
   won          | "You have a trip"                             | "The order has been drawn, and your party has one of its trips."
@@ -26,10 +28,11 @@ pub table News | subject: Str                                  | text: Str {
   resized      | "One of your trips now fits"                  | "With your new number of people, one of your trips fits, and is now yours."
 }
 
-// `walk` is the trip that the letter awards.
-data Letter { leader_id: Text, season_id: Text, news: News, walk: Walk? = none }
+// `walk` is the trip that the letter awards. Only this module can read one.
+pub type Letter { leader_id: Text, season_id: Text, news: News, walk: Walk? = none }
 
 Letter is Json { is_saved = true }
+pub Letter is store.Row
 
 data Outbox {}
 
@@ -47,22 +50,32 @@ pub inline fn queue(
   news: News,
   walk: Walk?,
 ) {
-  owner: Text = "{season_id}/{leader_id}"
-  told: News = if news is :promoted | :refitted | :resized and has_unsent_loss(tx, owner) {
-    :restored
-  } else {
-    news
-  }
+  letter = Letter { leader_id, season_id, news, walk }
+  post(edit tx, letter.replacing(unsent_like(tx, letter)))
+}
 
-  Outbox {}.remove_for(edit tx, owner)
-  Outbox {}.add(edit tx, owner, Letter { leader_id, season_id, news: told, walk })
+fn Letter.owner(self) -> Text { "{@season_id}/{@leader_id}" }
+
+inline fn post(edit tx: saved_state.Tx, letter: Letter) {
+  Outbox {}.remove_for(edit tx, letter.owner())
+  Outbox {}.add(edit tx, letter.owner(), letter)
+}
+
+// The queue's letter to the same leader about the same season.
+fn unsent_like(tx: saved_state.Tx, letter: Letter) -> Letter? {
+  // Only a later release could have saved a letter that can't be read, and it's replaced anyway.
+  // allow(mass-assignment): the server wrote it.
+  unsent = Outbox {}.first_for(tx, letter.owner()) catch _ { return none }
+  unsent?.value
 }
 
 // A leader who never heard that their trip was taken back could still set out on it.
-fn has_unsent_loss(tx: saved_state.Tx, owner: Str) -> Bool {
-  // Only a later release could have saved a letter that can't be read, and it's replaced anyway.
-  unsent = Outbox {}.first_for(tx, owner) catch _ { return false }
-  unsent?.value.news == :displaced
+fn Letter.replacing(self, unsent: Letter?) -> Letter {
+  if @news is :promoted | :refitted | :resized and unsent?.news == :displaced {
+    Letter { ..self, news: :restored }
+  } else {
+    self
+  }
 }
 
 pub data Notice { leader_id: Text, news: News, walk: Walk? }
@@ -114,8 +127,6 @@ fn news_of(earlier: Place, place: Place) -> News? {
     (:waiting, :awarded(_, _)) => if place.party == earlier.party { :promoted } else { :refitted }
     (:awarded(_, _), :awarded(_, _)) => :rerouted
     (:awarded(_, _), :waiting) => :displaced
-
-    // A disabled leader isn't sent this, but it replaces any older news that's still unsent.
     (_, :removed) => :removed
     else => none
   }
@@ -165,12 +176,16 @@ pub spec fn has_told_changes(before: State, after: State, season_id: Str) -> Boo
 pub fn send_all() {
   // A letter that's on its way can't be called back, so the one that replaces it has to wait.
   options = jobs.Options { give_up: :not_ever, max_concurrent_per_owner: 1 }
-  Outbox {}.run_calls(database, :one_peer, job => send(job.value), options: options)
+
+  // allow(mass-assignment): the server wrote these letters.
+  Outbox {}.run(database, :one_peer, job => send(job.value), hold_if_needed, options: options)
 }
 
-fn send(letter: Letter) {
-  leader = database.members().get(letter.leader_id) else return
-  if leader.disabled { return }
+type Fate = done | leader_disabled
+
+fn send(letter: Letter) -> Fate {
+  leader = database.members().get(letter.leader_id) else return :done
+  if leader.disabled { return :leader_disabled }
   address =
     smtp.Address.parse_international(leader.name) else fail jobs.give_up(error.other("bad address"))
   (mailer, site_url) = (mail_settings.mailer(), mail_settings.site_url())
@@ -184,6 +199,32 @@ fn send(letter: Letter) {
   }
 
   with mail.Transport = mailer.relay { jobs.require_sent(mail.try_send("", message)) }
+  :done
+}
+
+// A disabled leader's letter waits outside the queue, so that nothing keeps trying it.
+fn hold_if_needed(edit db: State, edit tx: saved_state.Tx, letter: Letter, fate: Fate) {
+  if fate is :done { return }
+
+  // They may have been enabled since `send` looked.
+  if not is_disabled(tx.members, letter.leader_id) {
+    return Outbox {}.add(edit tx, letter.owner(), letter)
+  }
+
+  key = (letter.leader_id, letter.season_id)
+  db.held_letters.put(key, letter.replacing(db.held_letters.get(key)))
+}
+
+// Queues what a leader missed while they were disabled. Call it in the change that enables them.
+pub fn release_held(edit db: State, edit tx: saved_state.Tx, leader_id: Str, today: Date) {
+  for held in db.held_letters.all().under(leader_id).values() {
+    db.held_letters.remove((leader_id, held.season_id))
+    season = db.seasons.get(held.season_id) else continue
+    if season.schedule.last_night < today { continue }
+
+    // One that's still in the queue is newer.
+    post(edit tx, unsent_like(tx, held)?.replacing(held) else held)
+  }
 }
 
 // The names are looked up as the letter goes, since a hut can be renamed while it's held up.

@@ -61,6 +61,14 @@ test "a letter that an earlier release queued can still be read" {
     == Letter { leader_id: "ann", season_id: "summer", news: :won }
 }
 
+// A scene can't land a change between `send` and this.
+test "a letter goes back in the queue if its leader was enabled just before it would be held" {
+  letter = Letter { leader_id: "ann", season_id: "summer", news: :displaced }
+  var db = State {}, tx = saved_state.fake_tx("", Moment.epoch(), 0)
+  hold_if_needed(edit db, edit tx, letter, :leader_disabled)
+  expect unsent_like(tx, letter) == letter and db.held_letters.size() == 0
+}
+
 test "each leader hears their result, and only the lucky one hears of freed bunks" with scenarios {
   play(() => {
     before_draw = checkpoint()

@@ -4,12 +4,13 @@
 //
 // Nothing here sets a password or an address, since whoever can do that can sign in as anyone, and
 // read what's private to them. People choose their own passwords, by a link that's mailed to them.
-import server/backend { After, Staff, Tx }
+import server/backend { After, ServerZone, Staff, Tx }
 import server/members
 import server/password_reset
 import ./account
 import ./account { UserName }
 import ./account_mail
+import ./letters
 import ./roles
 import ./roles { Role }
 import ./state { database, State }
@@ -82,8 +83,9 @@ export mutation set_role(staff: Staff, edit _db: State, edit tx: Tx, id: Text, r
 // For someone who has left. They're signed out and can't sign in, and their rows stay.
 export mutation set_disabled(
   staff: Staff,
-  edit _db: State,
+  edit db: State,
   edit tx: Tx,
+  zone: ServerZone,
   id: Text,
   is_disabled: Bool,
 ) {
@@ -91,5 +93,6 @@ export mutation set_disabled(
     members.disable(edit tx, id, members.as_staff(staff), database)
   } else {
     members.enable(edit tx, id, members.as_staff(staff), database)
+    letters.release_held(edit db, edit tx, id, zone.to_local(tx.now).date)
   }
 }

@@ -18,6 +18,7 @@ pub data Stake { outcome: Outcome, walk: Walk? }
 
 // Declines the leader's trip, or takes them off the waiting list. `seen` keeps someone who meant to
 // stop waiting from declining a trip that has just come free.
+// allow(mass-assignment): `seen` is only compared.
 export mutation give_up(
   user: User,
   edit db: State,

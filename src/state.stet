@@ -13,6 +13,7 @@ import ../share/calendar { Schedule }
 import ../share/hiking { Hut, Outcome, Party, Stay, Trip, bunks_in, is_closed }
 import ./allotment { Place, guests }
 import ./draws { Draw }
+import ./letters { Letter }
 import ./local_date
 import ./roles { Role }
 
@@ -38,6 +39,9 @@ pub type State {
 
   // By season. A draw holds every party's trips, so its owner is the season, and not any user.
   pub draws: store.Table<Text, Private<Draw>> = store.Table(),
+
+  // By leader and season. Each is the latest letter that a disabled leader has missed.
+  pub held_letters: store.Table<(Text, Text), Letter> = store.Table(),
 }
 
 pub State is store.Tables
@@ -62,7 +66,7 @@ pub State is saved_state.Stored {
   // This runs after every change, whichever mutation, job or sign-up made it. If a rule is broken,
   // nothing is saved. state.tests breaks each one on purpose.
   fn rules(before: State, after: State, edit tx: saved_state.Tx) {
-    State { names, seasons, parties, draws: orders } = after
+    State { names, seasons, parties, draws: orders, held_letters: _ } = after
     is_warden = tx.role >= Role.warden.rank()
 
     only_own_name = names.all_changes(before.names, (member_id, _, _) => member_id == tx.user_id)

@@ -370,6 +370,8 @@ test "a season on the server agrees with a plain model" (entrants: [Entrant; 5],
         news: List<News> = match (shut_out.has(turn + 1), promoted.has(walker.name)) {
           (_, false) if turn >= earlier.size => [:waits_late]
           (_, true) if turn >= earlier.size => [:won_late]
+          (false, false)
+            if walker.outcome is :removed and earlier[turn].outcome is not :removed => [:removed]
           (false, false) => []
           (false, true) if walker.entrant.size != earlier[turn].entrant.size => [:resized]
           (false, true) if walker.entrant != earlier[turn].entrant => [:refitted]
