@@ -1,10 +1,10 @@
 // What a waiting leader is told of a trip that has a hut with too few bunks for their party.
 import test_tabs { BrowserTab, css }
 import server/scenarios { checkpoint }
-import ../share/hiking { Ranking }
+import ../share/hiking { Ranking, Route }
 import ./account { signed_in }
-import ./fixtures { party_of, trip_on }
-import ./huts { resize }
+import ./fixtures { party_of, trip_between, trip_on }
+import ./huts { resize, resize_together }
 import ./letters { news_for }
 import ./main { play_staged }
 import ./staged { hut_a, hut_b, july_of }
@@ -51,5 +51,71 @@ test "when a warden lowers a hut's bunks, only the trips that it's too small for
     tab = signed_in("q").open_tab("/seasons/{season.id}")
     expect verdicts(tab) == ["This trip can't be awarded. A has only 3 bunks.", "Waiting for bunks"]
     expect tab.has_text(css(".next-step"), "Wider dates") and not tab.screen().contains(other_huts)
+  })
+}
+
+// Others hold 3 bunks at both huts on all these nights, so the party never fits.
+type HutId = Int where 1 <= it <= 2
+type Day = Int where 11 <= it <= 13
+type Capacity = Int where 3 <= it <= 6
+type Headcount = Int where 4 <= it <= 7
+type Today = Int where 10 <= it <= 13
+data Wish { day: Day, has_two_dates: Bool, first_hut: HutId, second_hut: HutId? }
+type Wishes = List<Wish> where 1 <= it.size <= 3
+
+fn Wish.last_day(self) -> Int {
+  if @has_two_dates { @day + 1 } else { @day }
+}
+
+fn Wish.route(self) -> Route {
+  if @second_hut is some(second) { [@first_hut, second] } else { [@first_hut] }
+}
+
+test "a waiting leader is told what really stands in each trip's way, and what could help" (
+  drawn_wishes: Wishes,
+  bunks: [Capacity; 2],
+  size: Headcount,
+  today: Today,
+  closed_hut: HutId?,
+) with scenarios, test_tabs {
+  set_time_limit(5m)
+  play_staged(() => {
+    var wishes = List<Wish>()
+    for wish in drawn_wishes {
+      if not wishes.has(wish) { wishes.push(wish) }
+    }
+
+    trips = wishes.map(wish => trip_between(wish.day, wish.last_day(), wish.route()))
+    var season = july_of(6, [
+      party_of(3, [trip_on(10, Route(List.filled(6, hut_a)))], name: "p"),
+      party_of(3, [trip_on(10, Route(List.filled(6, hut_b)))], name: "r"),
+      party_of(4, Ranking(trips), name: "q"),
+    ])
+
+    season.draw()
+    season.go_to(today)
+    season.change_size("q", size)
+    resize_together(season.warden, season.id, [bunks[0], bunks[1]])
+    if closed_hut is some(hut) { season.close(hut, 11, 15) }
+
+    expected: List<Text> = wishes.map(wish => {
+      if wish.last_day() <= today { return Text("Too late now") }
+      if wish.route().first_where(hut => bunks[hut - 1] < size) is some(hut) {
+        return "This trip can't be awarded. {["A", "B"][hut - 1]} has only {bunks[hut - 1]} bunks."
+      }
+
+      if wish.route().any(hut => closed_hut == hut) { "Hut closed" } else { "Waiting for bunks" }
+    })
+
+    tab = signed_in("q").open_tab("/seasons/{season.id}")
+    expect verdicts(tab) == expected
+
+    ahead = expected.count(it => it != "Too late now")
+    outgrown = expected.count(it => it.contains("has only"))
+    advice = copy tab.texts(css(".next-step"))[0]
+    expect advice.contains(other_huts) == (ahead > 0 and outgrown == ahead)
+    expect advice.contains("Wider dates") != advice.contains(other_huts)
+    expect advice.contains("full or closed") == (outgrown < ahead)
+    expect advice.contains("each of your trips has a night") == (ahead > 0 and outgrown == 0)
   })
 }
