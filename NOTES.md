@@ -68,6 +68,7 @@ Each says what the app does today.
 - The party keeps its place, its name, its list of trips, and any trip and date that it holds. From then on it counts at its new size everywhere.
 - A party that holds a trip can only grow if each of that trip's nights is open and has the extra bunks free. It can always shrink, and the bunks that it frees are offered to the waiting parties. It doesn't move up from a fallback.
 - Trips that it doesn't hold never block a change, so a waiting party can outgrow a hut on its list. It then has to drop that trip to save any new ones.
+- A waiting party's trip that's still ahead says so if one of its huts has too few bunks for the party, even if it's closed too, whether the party grew or a warden lowered the bunks. If that's true of every trip that's still ahead, the leader is advised to try other huts or fewer people, and not wider dates.
 - A waiting party that now fits gets its trip at once, at its turn. Whoever gets a trip is emailed, and there's no other email.
 - A save is refused, with a reason, if the screen showed another number than the party has now. Saving the same number changes nothing.
 

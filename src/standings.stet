@@ -100,8 +100,9 @@ fn has_hope(place: Place, today: Date) -> Bool {
   place.outcome is :waiting and place.party.trips.any(trip => trip.starts_after(today))
 }
 
-// No party is left waiting beside free bunks, so a start that's still ahead can only lack room, or
-// have a night that's closed. The page tells those apart, since anyone may see the closures.
+// No party is left waiting beside free bunks, so a start that's still ahead can only have a night
+// that's full or closed, or a hut that's too small. The page tells those apart, since anyone may
+// see the huts and their closures.
 fn obstacle_to(trip: Trip, today: Date) -> Obstacle {
   if trip.starts_after(today) { :no_room } else { :too_late }
 }

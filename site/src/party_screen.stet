@@ -9,7 +9,7 @@ import ../../src/seasons { SeasonInfo }
 import ./hut_list { ClosedHuts, hut_facts }
 import ./result { Result }
 import ./season_layout { SeasonLayout }
-import ./trail { TripCard }
+import ./trail { CannotBeAwarded, TripCard }
 
 view PartyScreen(id: Text) at "/seasons/{id}" in SeasonLayout {
   live season = await Server.seasons.get(id)
@@ -94,7 +94,7 @@ view Entered(season: SeasonInfo, party: Party) {
     <TripCard trip={trip} choice={choice} huts={season.huts}>
       // A warden may have taken bunks away since the party entered.
       if trip_problem(trip, party.size, season.schedule, season.huts) is some(problem) {
-        <span class="status warning">"This trip can't be awarded. {problem}"</span>
+        <CannotBeAwarded problem={problem}/>
       }
     </TripCard>
   }

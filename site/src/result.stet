@@ -2,13 +2,13 @@
 import calls
 import icons { Icon }
 import widgets/dialog
-import ../../share/hiking { Outcome, Party, Walk, max_start_dates, start_problem }
+import ../../share/hiking { Outcome, Party, Walk, max_start_dates, start_problem, trip_problem }
 import ../../src/results { Stake }
 import ../../src/seasons { SeasonInfo }
 import ../../src/standings { Standing }
 import ./party_size { ChangeSizeButton }
 import ./profile { Profile }
-import ./trail { TripCard, choice_name, walk_summary }
+import ./trail { CannotBeAwarded, TripCard, choice_name, walk_summary }
 
 pub view Result(season: SeasonInfo, party: Party, standing: Standing) {
   <div class="card stack next-step" class.unlucky={standing.outcome is not :awarded(_, _)}>
@@ -19,7 +19,7 @@ pub view Result(season: SeasonInfo, party: Party, standing: Standing) {
         choice={choice}
         size={party.size}
       />
-      :waiting => <Waiting season={season} standing={standing}/>
+      :waiting => <Waiting season={season} party={party} standing={standing}/>
       :declined(_, _) => <hgroup>
         <h2>"You declined your trip"</h2><p>"Thank you for freeing its bunks."</p>
       </hgroup>
@@ -52,15 +52,25 @@ pub view Result(season: SeasonInfo, party: Party, standing: Standing) {
   <h2>"What you asked for"</h2>
   for choice, trip in party.trips key choice {
     <TripCard trip={trip} choice={choice} huts={season.huts} outcome={standing.outcome}>
-      <span class="badge" class.success={standing.outcome is :awarded(won, _) and won == choice}>
-        {verdict(
-          standing,
-          choice,
-          is_closed: start_problem(trip, season.huts, season.today) is not none,
-        )}
-      </span>
+      if hut_problem(season, party, standing, choice) is some(problem) {
+        <CannotBeAwarded problem={problem}/>
+      } else {
+        <span class="badge" class.success={standing.outcome is :awarded(won, _) and won == choice}>
+          {verdict(
+            standing,
+            choice,
+            is_closed: start_problem(trip, season.huts, season.today) is not none,
+          )}
+        </span>
+      }
     </TripCard>
   }
+}
+
+// Says so if the party is still waiting for this trip, but is too large for one of its huts.
+fn hut_problem(season: SeasonInfo, party: Party, standing: Standing, choice: Int) -> Text? {
+  if standing.obstacles.get(choice) is not some(:no_room) { return none }
+  trip_problem(party.trips[choice], party.size, season.schedule, season.huts)
 }
 
 pub view OutcomeBadge(outcome: Outcome) {
@@ -87,14 +97,28 @@ view Awarded(season: SeasonInfo, walk: Walk, choice: Int, size: Int) {
   <Profile walk={walk} huts={season.huts}/>
 }
 
-view Waiting(season: SeasonInfo, standing: Standing) {
+view Waiting(season: SeasonInfo, party: Party, standing: Standing) {
   live has_nights_left = season.today < season.schedule.last_night
+  live outgrown = List
+    .filled_by(party.trips.size, choice => hut_problem(season, party, standing, choice))
+    .count(problem => problem is not none)
+  live has_outgrown_all =
+    @outgrown > 0 and @outgrown == standing.obstacles.count(obstacle => obstacle is :no_room)
 
   <hgroup>
     if standing.may_give_up {
       <h2>"You're on the waiting list"</h2>
       <p>
-        "On every date that you could start, each of your trips has a night that's full or closed. When bunks come free, the waiting parties get them in the drawn order, and we'll email you if one of yours fits."
+        if @has_outgrown_all {
+          "Each trip that you could still start has a hut with too few bunks for your party."
+        } else {
+          if @outgrown > 0 {
+            "Your party is too large for some of your trips. On every date that you could start, each of the others has a night that's full or closed. "
+          } else {
+            "On every date that you could start, each of your trips has a night that's full or closed. "
+          }
+          "When bunks come free, the waiting parties get them in the drawn order, and we'll email you if one of yours fits."
+        }
       </p>
     } else {
       <h2>"No trip came free in time"</h2>
@@ -109,7 +133,11 @@ view Waiting(season: SeasonInfo, standing: Standing) {
   </hgroup>
   if @has_nights_left {
     <p>
-      "Wider dates give you a better chance. A trip can have up to {max_start_dates} start dates, and if one fits, it's yours at once."
+      if @has_outgrown_all {
+        "Try other huts, or fewer people. You keep your place, and if a trip then fits, it's yours at once."
+      } else {
+        "Wider dates give you a better chance. A trip can have up to {max_start_dates} start dates, and if one fits, it's yours at once."
+      }
     </p>
     <a class="button primary" href="/seasons/{season.id}/trips">"Change trips"</a>
   }

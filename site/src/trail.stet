@@ -52,6 +52,10 @@ pub view Trail(walk: Walk, huts: List<Hut>, has_dates: Bool = true) {
   </ol>
 }
 
+pub view CannotBeAwarded(problem: Str) {
+  <span class="status warning">"This trip can't be awarded. {problem}"</span>
+}
+
 // One of a party's trips. `children` go at the end of its heading.
 pub view TripCard(
   trip: Trip,
