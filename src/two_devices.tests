@@ -1,11 +1,13 @@
 // A leader changes one trip, while another of their devices saves the list.
+import calls { Edit }
 import test_tabs { BrowserTab, css }
 import server/scenarios { wait }
-import ../share/hiking { Ranking, Route, Trip }
+import ../share/hiking { Party, Ranking, Route, Trip }
 import ./account { joined, signed_in }
 import ./fixtures { party_of, trip_on }
 import ./lottery { draw_as_it_stands }
 import ./main { play }
+import ./parties
 import ./staged { July, hut_a, hut_b, july_of }
 
 fn a_on(day: Int) -> Trip { trip_on(day, [hut_a]) }
@@ -60,5 +62,79 @@ test "a change to a trip that another device has removed is refused" with scenar
     first.click(if first.is_enabled("Keep trip") { "Keep trip" } else { "Discard" })
     save(first)
     expect season.entry("p").party.trips == [a_on(10), a_on(12)]
+  })
+}
+
+type Position = Int where 0 <= it < 3
+type Elsewhere = remove(Position) | move(Position) | change(Position) | add(Position)
+
+// When the other device saves. The first hears of it at once, unless it's offline.
+type Timing = while_open | while_open_offline | after_keeping | before_reload
+
+fn Elsewhere.applied(self, saved: [Trip]) -> Ranking {
+  var trips: List<Trip> = saved
+  match self {
+    :remove(at) => _ = trips.remove(at)
+    :move(at) => {
+      moved = trips.remove(at)
+      trips.insert((at + 1) % 3, moved)
+    }
+    :change(at) => trips[at] = a_on(14)
+    :add(at) => trips.insert(at, a_on(15))
+  }
+
+  Ranking(trips)
+}
+
+fn save_elsewhere(season: July, is_waiting: Bool, trips: Ranking) {
+  if is_waiting { return season.change_trips("p", trips) }
+  saved = copy season.entry("p").party
+  change = Edit<Party?>.of(saved, Party { ..saved, trips })
+  _ = signed_in("p").send(Server.parties.save(season.id, change))
+}
+
+test "whatever another device saves, a change goes to the trip that was opened, or is refused" (
+  opened: Position,
+  elsewhere: Elsewhere,
+  timing: Timing,
+) with scenarios, test_tabs {
+  set_time_limit(5m)
+
+  // Both screens have the same form, and each run needs Chromium, so they share the cases.
+  is_waiting = opened == 1
+  play(() => {
+    season = with_three_trips(is_waiting)
+    before = copy season.entry("p").party.trips
+    theirs = elsewhere.applied(before)
+    tab = open_form(season, is_waiting, "pc")
+    tab.click("Change {["1st", "2nd", "3rd"][opened]} choice")
+    tab.click("Sleep at B")
+    if timing is :after_keeping | :before_reload { tab.click("Keep trip") }
+    if timing is :while_open_offline { tab.set_network(:offline, optional: true) }
+    save_elsewhere(season, is_waiting, theirs)
+    wait(5s)
+
+    var is_told = false
+    match timing {
+      :while_open | :while_open_offline => {
+        is_told = tab.is_disabled("Keep trip") and tab.count(css("dialog [role=alert]")) == 1
+        tab.click(if is_told { "Discard" } else { "Keep trip" })
+        tab.set_network(:ok)
+      }
+      :after_keeping => {}
+      :before_reload => tab.reload()
+    }
+
+    is_told = is_told or tab.screen().contains("couldn't be put back")
+    save(tab)
+    is_told = is_told or tab.is_visible("Keep mine")
+
+    // A list that was already changed here clashes with theirs. Otherwise only a trip that has gone
+    // is refused.
+    is_there = theirs.has(before[opened])
+    expect is_told == (timing is not :while_open or not is_there)
+    changed = Trip { ..before[opened], huts: [hut_a, hut_b] }
+    expect season.entry("p").party.trips
+      == theirs.map(trip => if trip == before[opened] and not is_told { changed } else { trip })
   })
 }
