@@ -22,6 +22,7 @@ Each says what the app does today.
 - Every party that entered has exactly one place in the order, and its name doesn't change after the draw. Nor do its trips, unless its own leader changes them while it's waiting, or its size, unless they change that while it's waiting or holds a trip.
 - In that order, each party gets the best of its trips that still fits on any of its start dates, on the earliest that fits.
 - However bunks come free, they're offered to the waiting parties in that same order. Nobody moves up from a fallback, or to an earlier date.
+- Changing one trip never changes or drops another.
 - Changing trips, changing the number of people or entering late takes nothing from another party.
 - Changing the number of people never changes any party's place, and a refused change leaves everything as it was.
 - Lifting a closure gives no trip back out of turn. A party that lost one only gets it again if it's still waiting, and the trip still fits at its turn. So a closure that's made by mistake can't always be undone.
@@ -39,6 +40,7 @@ Each says what the app does today.
 - A leader has one party in a season, of up to 99 people. It ranks up to 5 different trips, each of up to 30 nights within the season. A trip may stay at a hut twice.
 - An entry is refused if it names a hut with fewer bunks than the party has people.
 - An unsaved entry is kept on the leader's device, for their account alone, until they save or cancel it. A trip is part of it once they've pressed Keep trip.
+- A change goes to the trip that was opened, wherever another device has since moved it in the list. If that trip was changed or removed there, the change is refused. If both devices have changed the list, the later save is refused until the leader picks one of the two lists, whole.
 - Entries are taken through their last day, which comes before the season's first night. An entry can be withdrawn until the draw.
 - "Today" is the date in the server's time zone.
 - A trip is only awarded from tomorrow or later. It can be declined through its awarded start date.

@@ -59,7 +59,9 @@ test "a change to a trip that another device has removed is refused" with scenar
     first.click("Sleep at B")
     second.click("Remove 2nd choice")
     save(second)
-    first.click(if first.is_enabled("Keep trip") { "Keep trip" } else { "Discard" })
+    expect first.has_text(css("dialog [role=alert]"), "changed or removed on another device")
+    expect first.is_disabled("Keep trip")
+    first.click("Discard")
     save(first)
     expect season.entry("p").party.trips == [a_on(10), a_on(12)]
   })
@@ -125,7 +127,6 @@ test "whatever another device saves, a change goes to the trip that was opened, 
       :before_reload => tab.reload()
     }
 
-    is_told = is_told or tab.screen().contains("couldn't be put back")
     save(tab)
     is_told = is_told or tab.is_visible("Keep mine")
 

@@ -87,16 +87,19 @@ table Purpose    | button: Str     | toast: Str {
   changing_trips | "Save trips"    | "Your trips are saved."
 }
 
-// The trip that's open in the dialog. It either replaces the one at a position, or is added last.
-data Planning { model: Trip? = none, replaces: Int? = none }
+// The trip that's open in the dialog. It either replaces one, or is added last. A position wouldn't
+// say which, since the list follows what another device saves.
+data Planning { model: Trip? = none, replaces: Trip? = none }
 
 view EntryForm(season: SeasonInfo, party: Party?, purpose: Purpose) {
   var draft = Draft.of(party)
   var planning: Planning? = none
   live trips = @draft.trips.filter_map(trip => trip.value())
 
-  fn keep(trip: Trip, replaces: Int?) {
-    if replaces is some(at) and at < @draft.trips.size {
+  fn keep(trip: Trip, replaces: Trip?) {
+    if replaces is some(opened) {
+      // If it has gone, the dialog stays open and says so.
+      at = @draft.trips.find_where(listed => listed.value() == opened) else return
       @draft.trips[at].set(trip)
     } else {
       @draft.trips.push(Draft.of(trip))
@@ -150,7 +153,7 @@ view EntryForm(season: SeasonInfo, party: Party?, purpose: Purpose) {
           choice={at}
           huts={season.huts}
           may_copy={@trips.size < max_trips}
-          on.change={@planning = Planning { model: trip, replaces: at }}
+          on.change={@planning = Planning { model: trip, replaces: trip }}
           on.duplicate={@planning = Planning { model: a_day_later(trip) }}
           on.remove={_ = @draft.trips.remove(at)}
         />
@@ -180,8 +183,9 @@ view EntryForm(season: SeasonInfo, party: Party?, purpose: Purpose) {
       season={season}
       party_size={@draft.size.value() else 1}
       model={planning.model}
-      others={@trips.filter(trip => planning.replaces is none or planning.model != trip)}
+      others={@trips.filter(trip => planning.replaces != trip)}
       entered={party?.trips else []}
+      is_gone={planning.replaces is some(opened) and not @trips.has(opened)}
       on.keep={keep(value, planning.replaces)}
       on.close={@planning = none}
     />

@@ -9,14 +9,19 @@ import ../../src/seasons { SeasonInfo }
 import ./dates
 import ./trail { Trail, closed_starts_notice }
 
+const gone_notice =
+  "This trip was changed or removed on another device, so your change can't be kept. Discard it to see your list."
+
 // It starts as a copy of `model`, and can't end up the same as one of `others`. It needs a start
-// that wouldn't be skipped, unless it's one of those that are `entered` already.
+// that wouldn't be skipped, unless it's one of those that are `entered` already. `is_gone` says
+// that the trip that it would replace is no longer listed.
 pub view TripDialog(
   season: SeasonInfo,
   party_size: Int,
   model: Trip?,
   others: List<Trip>,
   entered: List<Trip>,
+  is_gone: Bool,
   on.keep: Trip,
   on.close,
 ) {
@@ -31,6 +36,7 @@ pub view TripDialog(
   live max_delay = days_between(@start, @last_start)
   live trip = planned_trip(@start, @max_delay, @route)
   live problem: Text? = match @trip {
+    _ if is_gone => some(Text(gone_notice))
     some(planned) if others.has(planned) => some(Text("That trip is already on your list."))
     some(planned) => problem_with(planned, party_size, season, is_new: not entered.has(planned))
     none => range_problem(@max_delay)
