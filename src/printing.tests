@@ -1,0 +1,46 @@
+// Guest lists on paper.
+import test_tabs { BrowserTab, css }
+import server/scenarios
+import ../share/calendar { Name }
+import ../share/hiking { HutDetails }
+import ./fixtures { party_of, trip_on }
+import ./huts
+import ./lottery { draw_as_it_stands }
+import ./main { play }
+import ./parties { enter }
+import ./people { invited }
+import ./staged { hut_a, july_of }
+
+// In pixels, between Chromium's usual margins.
+const a4_width = 717
+
+// Prints the list for A on 10 July. If `hut` is given, the second party comes from it and goes
+// back.
+fn check_printout(party: Name, leader: Text, hut: Name?) {
+  season = july_of(6, [party_of(4, [trip_on(10, [hut_a])], name: "Marmots")])
+  season.warden.send(Server.huts.add(season.id, HutDetails { name: hut else "C", bunks: 6 }))
+  trip = if hut is none { trip_on(10, [hut_a]) } else { trip_on(9, [3, hut_a, 3]) }
+  enter(invited("zed", full_name: leader).0, season.id, party_of(1, [trip], name: party))
+  draw_as_it_stands(season.warden, season.id)
+
+  tab = season.warden.open_tab("/seasons/{season.id}/nights")
+  tab.click("A on Sat, Jul 10: 5 of 6")
+  tab.resize(a4_width, 1_000)
+  tab.set_printing(true)
+  expect tab.texts(css("dialog th")) == ["Party", "Leader", "People", "Coming from", "Going to"]
+  rows = tab.texts(css("dialog td")).chunks(5).map(row => row.join(" | "))
+  expect rows.size == 2 and rows.has("Marmots | Marmots | 4 | Starts here | Ends here")
+  expect rows.has("{party} | {leader} | 1 | {hut else "Starts here"} | {hut else "Ends here"}")
+  check_is_on_paper(tab)
+}
+
+fn check_is_on_paper(tab: BrowserTab) {
+  parts = css("dialog h2, dialog th, dialog td")
+  for box in tab.bounding_boxes(parts) { expect 0 <= box.x and box.x + box.width <= F64(a4_width) }
+  expect not tab.overflows_horizontally(parts)
+}
+
+test "long names leave all five columns on a printed guest list" with scenarios, test_tabs {
+  hut: Name? = each(none, some(Name("W" + "O".repeat(59))))
+  play(() => check_printout("W" + "O".repeat(59), "Zed" + "o".repeat(97), hut))
+}
