@@ -32,6 +32,15 @@ fn check_printout(party: Name, leader: Text, hut: Name?) {
   expect rows.size == 2 and rows.has("Marmots | Marmots | 4 | Starts here | Ends here")
   expect rows.has("{party} | {leader} | 1 | {hut else "Starts here"} | {hut else "Ends here"}")
   check_is_on_paper(tab)
+
+  // That hut's own list has its name as the heading.
+  name = hut else return
+  tab.set_printing(false)
+  tab.click("Close")
+  tab.click(css("tbody tr:first-child button.fill"))
+  tab.set_printing(true)
+  expect tab.texts(css("dialog h2")) == [name]
+  check_is_on_paper(tab)
 }
 
 fn check_is_on_paper(tab: BrowserTab) {
@@ -43,4 +52,33 @@ fn check_is_on_paper(tab: BrowserTab) {
 test "long names leave all five columns on a printed guest list" with scenarios, test_tabs {
   hut: Name? = each(none, some(Name("W" + "O".repeat(59))))
   play(() => check_printout("W" + "O".repeat(59), "Zed" + "o".repeat(97), hut))
+}
+
+// What a name can be made of. They differ in width, in direction and in where a line may break.
+table Filler | text: Str {
+  wide       | "W"
+  words      | "Wide word"
+  unbroken   | "W\u{A0}W\u{2060}"
+  chinese    | "山"
+  arabic     | "جبل"
+  emoji      | "🏔"
+  widest     | "\u{FDFD}"
+}
+
+fn Filler.name(self, length: Int) -> Text {
+  @text.repeat(length).chars.list()[..length - 1].map(char => Text("{char}")).join("") + "x"
+}
+
+type LongOne = party | leader | hut | all
+
+test "any names that are accepted print whole" (filler: Filler, long: LongOne)
+    with scenarios, test_tabs {
+  set_time_limit(5m)
+  play(
+    () => check_printout(
+      Name(filler.name(if long is :party | :all { 60 } else { 2 })),
+      filler.name(if long is :leader | :all { 100 } else { 2 }),
+      Name(filler.name(if long is :hut | :all { 60 } else { 2 })),
+    )
+  )
 }
