@@ -50,6 +50,7 @@ Each says what the app does today.
 - Only wardens see a season until it's published, which takes at least one hut. The draw takes at least one party.
 - A season that has entries can't be deleted, a hut that an entry names can't be removed, and a season's dates can't leave out an entered trip.
 - After the draw, a season's dates and its list of huts are fixed, but a hut can still be edited, and its guests aren't told of a new name. Added bunks go to the waiting parties, and bunks that are in use can't be taken away.
+- A guest list prints all five of its columns, whole, on upright A4, whatever the names. A long one runs on over several lines.
 - A warden can save several huts' bunks as one change, with one offer afterward. If any number is refused, nothing is saved.
 - A leader gets an email with their result at the draw, when a trip comes free for them, and if a warden removes their entry. Each that awards a trip names the season, the start date and the huts, unless an earlier release queued it. If an email can't be sent, it's tried about every ten minutes until it goes, or until newer news of that season replaces it.
 

@@ -54,3 +54,11 @@ fieldset[name=code] { display: contents }
 
 td .link { display: inline-flex; align-items: center; gap: 0.5rem; min-width: 1.5rem; vertical-align: middle; white-space: nowrap }
 @media print { dialog footer, .next-step button { display: none } }
+
+/* Paper can't scroll, so the columns share its width and a long name breaks wherever it has to. */
+@media print {
+  .guest-list table { table-layout: fixed; width: 100% }
+  .guest-list th:nth-child(3) { width: 4.5rem }
+  .guest-list :is(th, td) { padding-inline: 0.4rem }
+  .guest-list :is(h2, th, td) { white-space: normal; overflow-wrap: anywhere }
+}

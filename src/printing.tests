@@ -30,7 +30,9 @@ fn check_printout(party: Name, leader: Text, hut: Name?) {
   expect tab.texts(css("dialog th")) == ["Party", "Leader", "People", "Coming from", "Going to"]
   rows = tab.texts(css("dialog td")).chunks(5).map(row => row.join(" | "))
   expect rows.size == 2 and rows.has("Marmots | Marmots | 4 | Starts here | Ends here")
-  expect rows.has("{party} | {leader} | 1 | {hut else "Starts here"} | {hut else "Ends here"}")
+  expect rows.has(
+    as_read("{party} | {leader} | 1 | {hut else "Starts here"} | {hut else "Ends here"}")
+  )
   check_is_on_paper(tab)
 
   // That hut's own list has its name as the heading.
@@ -39,9 +41,12 @@ fn check_printout(party: Name, leader: Text, hut: Name?) {
   tab.click("Close")
   tab.click(css("tbody tr:first-child button.fill"))
   tab.set_printing(true)
-  expect tab.texts(css("dialog h2")) == [name]
+  expect tab.texts(css("dialog h2")) == [as_read(name)]
   check_is_on_paper(tab)
 }
+
+// A test's tab reads a no-break space as a plain one.
+fn as_read(text: Str) -> Text { text.replace("\u{A0}", " ") }
 
 fn check_is_on_paper(tab: BrowserTab) {
   parts = css("dialog h2, dialog th, dialog td")

@@ -34,7 +34,7 @@ pub view GuestList(season_id: Text, hut: Hut, date: Date, chart: Chart, on.close
   live one_page = Query { page_size: max(1, @lines?.size else 0) }
   live table = data_table.table(@lines, line => line.id, @columns, @one_page)
 
-  <Dialog aria-label="Guest list" class="wide-dialog" on.close={on.close()}>
+  <Dialog aria-label="Guest list" class="wide-dialog guest-list" on.close={on.close()}>
     <div class="stack">
       <hgroup>
         <h2>{hut.details.name}</h2>
