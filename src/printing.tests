@@ -52,6 +52,9 @@ fn check_is_on_paper(tab: BrowserTab) {
   parts = css("dialog h2, dialog th, dialog td")
   for box in tab.bounding_boxes(parts) { expect 0 <= box.x and box.x + box.width <= F64(a4_width) }
   expect not tab.overflows_horizontally(parts)
+
+  // Otherwise a browser shrinks the printout to fit.
+  expect not tab.overflows_horizontally(css("html"))
 }
 
 test "long names leave all five columns on a printed guest list" with scenarios, test_tabs {
