@@ -59,6 +59,9 @@ td .link { display: inline-flex; align-items: center; gap: 0.5rem; min-width: 1.
 @media print {
   .guest-list table { table-layout: fixed; width: 100% }
   .guest-list th:nth-child(3) { width: 4.5rem }
+  .guest-list tr { break-inside: avoid }
   .guest-list :is(th, td) { padding-inline: 0.4rem }
   .guest-list :is(h2, th, td) { white-space: normal; overflow-wrap: anywhere }
+  /* The chart isn't printed with the list, but its width would still shrink the page. */
+  main:has(.guest-list) { overflow-x: clip }
 }
