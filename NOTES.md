@@ -2,15 +2,14 @@
 
 ## Open questions
 Each says what the app does today.
-- **What should happen when a party that holds a trip grows, and there's no room?** The ticket doesn't say. The save is refused and the party keeps its trip, since no hut may be overfilled and nobody may lose a trip that way.
-- **Is it all right that a leader can find out how far their party could grow?** The refusal names no hut, night or count. But by trying numbers they can work out how many bunks are spare on their trip's fullest night, and for a one-night trip they know which night that is. Only refusing all growth would hide it.
-- **May a party grow on its start date if one of its nights was closed that day?** It can't, since that would give out bunks on a closed night. It can still shrink.
+- **Should a leader whose two devices have both changed the list of trips be shown the other list?** The later save is refused, and offers Keep mine or Use theirs. Keep mine saves the list that's on the screen, so it also undoes what the other device did to other trips. That's taken as the leader's own choice.
+- **Should a newer email wait longer if the relay's answer to the last one was lost,** as in a crash? It doesn't wait, since nothing says when or whether the relay will accept the older one. So in that case alone the relay may accept old news last.
 
 ## Rules that always hold
 ### Who may see and do what
 - A **visitor** can only join, sign in or reset a password.
 - A **leader** is anyone with an account. They see the published seasons, their huts and the huts' closures. They enter, change and withdraw their own party, and see and decline their own trip. Only they change its number of people.
-- A leader never sees another party or its trips. They learn only how many parties there are, and their own place and result. While they wait, they also learn how many ahead of them are on the waiting list, counting those whose trips have all begun. They aren't told which nights are full. Changing trips or entering late tells them nothing more, though their result shows whether the trips that they tried fitted. Changing the number of people also tells them whether the trip that they hold has room for that number, and their result shows whether a waiting party fits at it.
+- A leader never sees another party or its trips. They learn only how many parties there are, and their own place and result. While they wait, they also learn how many ahead of them are on the waiting list, counting those whose trips have all begun. They aren't told which nights are full. Changing trips or entering late tells them nothing more, though their result shows whether the trips that they tried fitted. Changing the number of people also tells them whether the trip that they hold has room for that number, and their result shows whether a waiting party fits at it. So they may learn by trying how far they could grow.
 - A **warden** also sets up seasons and huts, closes huts, draws the order, opens and shuts late entries, and sees every party. Before the draw they can remove an entry, such as a duplicate. Afterward they can only remove a party whose leader is disabled. They can't change an entry.
 - Wardens are trusted. They may lead a party, set the bunks after seeing the entries, and draw before the last day for entries after a warning. The draw ends the entries, apart from late ones.
 - An **admin** is a warden who also gives out roles.
@@ -33,7 +32,7 @@ Each says what the app does today.
 
 ### Email
 - The relay is given a leader's emails about a season one at a time, in order. A slow one doesn't hold up other leaders'.
-- Once their emails have gone, an enabled leader's last one about a season never gives them a trip that a closure took back. The one exception is a season that ended while they were disabled.
+- Once their emails have gone, an enabled leader's last one about a season never gives them a trip that a closure took back, unless the season ended while they were disabled. README.md lists what's beyond our control.
 - No email about a season is sent or tried while its leader is disabled, though one that's already with the relay can't be called back.
 
 ## Other rules
@@ -49,17 +48,18 @@ Each says what the app does today.
 - A season has up to 366 nights and 100 huts, and a hut has from 1 to 999 bunks. A new season starts with the huts of the latest one, but not their closures.
 - Only wardens see a season until it's published, which takes at least one hut. The draw takes at least one party.
 - A season that has entries can't be deleted, a hut that an entry names can't be removed, and a season's dates can't leave out an entered trip.
-- After the draw, a season's dates and its list of huts are fixed, but a hut can still be edited, and its guests aren't told of a new name. Added bunks go to the waiting parties, and bunks that are in use can't be taken away.
+- After the draw, a season's dates and its list of huts are fixed, but a hut can still be edited, and its guests aren't told of a new name. Added bunks go to the waiting parties, and bunks that are in use can't be taken away. Nights that have passed count for that too.
 - A guest list prints all five of its columns, whole, on upright A4, whatever the names. A long one runs on over several lines.
 - A warden can save several huts' bunks as one change, with one offer afterward. If any number is refused, nothing is saved.
-- A leader gets an email with their result at the draw, when a trip comes free for them, and if a warden removes their entry. Each that awards a trip names the season, the start date and the huts, unless an earlier release queued it. If an email can't be sent, it's tried about every ten minutes until it goes, or until newer news of that season replaces it.
+- A leader gets an email with their result at the draw, when a trip comes free for them, and if a warden removes their entry. Each that awards a trip names the season, the start date and the huts, unless an earlier release queued it. If an email can't be sent, it's tried about every ten minutes until it goes, or until newer news of that season replaces it. It still goes if its leader has since declined, or entered again before the draw.
 
 ### Flexible dates
 - A trip has from 1 to 31 consecutive start dates. Those before tomorrow, and those that would give it a closed night, are skipped.
 - A new trip needs one start that wouldn't be skipped. One that's entered already may stay while its leader changes the rest, and changing its range makes it a new one.
 - Two of a party's trips may overlap, but can't have both the same huts and the same range.
 - Declines, removals, closures, charts and guest lists go by the awarded date. Before the draw, the chart and its lists count each first choice on its first date, even if that's closed.
-- Leaders and wardens see the range, and the awarded date. A party is shown as waiting until the last start of all its trips has come.
+- Leaders and wardens see the range, and the awarded date.
+- Once the last start of all a waiting party's trips has come, its own screen says that no trip came free in time. Lists and counts still say "Waiting", since it keeps its place.
 
 ### New trips while waiting
 - A waiting party's leader can change its trips as often as they like, with no limit, even if they have all passed, and whether or not late entries are open. The rules for entering trips apply.
@@ -69,7 +69,8 @@ Each says what the app does today.
 ### The number of people after the draw
 - A leader can set it to any number from 1 to 99, as often as they like, while the party is waiting, even if its trips have all passed, or while it holds a trip, through the awarded start date. That includes a late party, whether or not late entries are open. One that has given up or was removed can't.
 - The party keeps its place, its name, its list of trips, and any trip and date that it holds. From then on it counts at its new size everywhere.
-- A party that holds a trip can only grow if each of that trip's nights is open and has the extra bunks free. It can always shrink, and the bunks that it frees are offered to the waiting parties. It doesn't move up from a fallback.
+- A party that holds a trip can only grow if each of that trip's nights is open and has the extra bunks free. Otherwise it's refused and keeps its trip, and the refusal doesn't say which night is full. It can always shrink, even on a closed night, and the bunks that it frees are offered to the waiting parties. It doesn't move up from a fallback.
+- It may grow into free bunks that fit no waiting party, even one that's ahead of it.
 - Trips that it doesn't hold never block a change, so a waiting party can outgrow a hut on its list. It then has to drop that trip to save any new ones.
 - A waiting party's trip that's still ahead says so if one of its huts has too few bunks for the party, even if it's closed too, whether the party grew or a warden lowered the bunks. If that's true of every trip that's still ahead, the leader is advised to try other huts or fewer people, and not wider dates.
 - A waiting party that now fits gets its trip at once, at its turn. Whoever gets a trip is emailed, and there's no other email.
@@ -97,5 +98,6 @@ Each says what the app does today.
 
 ### Second entries
 - The wardens' list shows each leader's address. It marks entries whose addresses match once case is ignored, along with any "+" and what follows it before the "@". A warden is told how many are marked when they confirm the draw.
+- Two spellings of one domain, such as bücher.example and xn--bcher-kva.example, aren't marked.
 - Nothing is refused for that, and leaders are told nothing of it.
 - A party that a warden has removed doesn't count as a match. One that has declined or stopped waiting does, since it had a place.

@@ -54,13 +54,13 @@ The proofs trust sign-in to say who is calling, and Stet's store to work as docu
 
 **Only tested:**
 - **Email.** That a leader is emailed when their party gets a trip after the draw, loses one to a closure, enters late or is removed, and that nobody else is. Also, for every email, that it's saved, worded rightly and accepted by the relay in order, and that newer news replaces an unsent one without losing word of a closure. That a disabled leader's emails are held, and sent once they're enabled.
-- **Entries and changes.** That a valid one is accepted, and that an entry is saved as its leader sent it. That an entry after the last day, a decline after the start, a new trip with no start from tomorrow on and a closure outside its season are refused. That late entries start shut.
-- **What wardens see.** The chart, the guest lists, the list of parties and its marks, and who will lose a trip to a closure.
+- **Entries and changes.** That a valid one is accepted, and that an entry is saved as its leader sent it. That an entry after the last day, a decline after the start, a new trip with no start from tomorrow on and a closure outside its season are refused. That late entries start shut. That changing one trip leaves the others alone, whatever another device saves meanwhile, and that a waiting leader is told of a hut that's too small.
+- **What wardens see.** The chart, the guest lists, the list of parties and its marks, and who will lose a trip to a closure. That a guest list fits on A4, in Chromium.
 - **Access.** That leaders are refused the wardens' calls, and that the calls outside src/privacy.stet give nothing away. Parties and draws are private rows, and the compiler checks which functions can open them.
 - **The rest.** That every order is equally likely, and the other rules in NOTES.md. Generated seasons are also played on the server, against a plain model and through trouble with the mail.
 
 A leader's next email about a season waits until the relay has answered for the one before. These things stay beyond our control:
-- Once the relay has accepted two emails, it or the leader's mailbox can still delay, lose or reorder them. Each links to the party's screen, which is always right.
+- Once the relay has accepted two emails, it or the leader's mailbox can still delay, lose or reorder them. Each links to the party's screen, which shows where it stands now.
 - If the relay's answer is lost, it may still accept that email, twice or after a newer one. That takes a broken connection, ten minutes of silence, or the server stopping before the answer comes.
 - Up to eight emails go at once. So one slow email holds up no other leader's, but eight do.
 
@@ -86,6 +86,8 @@ A season has been tried with 366 nights, 100 huts and 10,000 parties, each with 
 
 Once the season has begun, a change can take longer in the hours when the huts' date isn't UTC's, since the rules may then test it against three dates. The slowest took 3.6 s.
 
+**Many closures can make a season of that size too slow to change.** A change that needs over 10 s of CPU time is refused, and saves nothing. With ten closures at each hut, closing a hut that every trip used was refused in that way, so its parties kept their trips. With 40, so was the draw. With trips of 2 to 8 nights, both took about a second or less.
+
 Seasons that were saved before trips had ranges open with the same results. Take a backup before upgrading, since an earlier release can't read all that this one saves.
 
 Stet's pages are experimental, and `stet doc KNOWN.pages` lists their known bugs.
@@ -93,7 +95,7 @@ Stet's pages are experimental, and `stet doc KNOWN.pages` lists their known bugs
 For a hosting service, run `stet release --verify --target x86_64-linux-gnu` and then `stet deploy docker`, which adds a Dockerfile and out/backup. Ship everything in out/, and give it these settings. `stet doc DEPLOY BACKUPS` has the rest.
 - HOST=0.0.0.0 serves other machines, and PORT is 8080 by default. HOSTS lists the names that people call it by, separated by commas, such as notes.example.com or a router's nas.lan or nas.fritz.box. The server refuses any other, apart from an address or a local name such as localhost.
 - STET_BEHIND_PROXY=https says that a proxy in front of it handles TLS. With no proxy, as on a local network, set it to `none`. Passwords and cookies then travel unencrypted.
-- DATA is the folder that it saves in, which has to be on a disk that lasts. After the first start, set DATA_THERE=1, so that it won't start empty if that disk is missing. Back it up with `out/backup --from FOLDER --to NEW_FOLDER`, and never with cp. Take a backup straight after a draw, since restoring an earlier one would let the order be drawn again.
+- DATA is the folder that it saves in, which has to be on a disk that lasts. After the first start, set DATA_THERE=1, so that it won't start empty if that disk is missing. Back it up with `out/backup --from FOLDER --to NEW_FOLDER`, and never with cp. Take a backup straight after a draw, since restoring an earlier one would let the order be drawn again. **Restoring any backup silently undoes the declines and awards that came after it.** A party can get back a trip that it declined, while one that was emailed those bunks is waiting again, and neither is told. So back up often, and contact the leaders yourself after a restore.
 - ADMIN_EMAIL and ADMIN_PASSWORD add an admin. Use an address that's yours, since its mail can reset the password. If no admin can sign in, a new address adds another.
 - TZ is the huts' time zone, such as Europe/Zurich. It decides when a day ends.
 - SMTP is the mail relay's HOST:PORT, and SMTP_LOGIN is user:password@HOST if it needs a login. MAIL_FROM is the sender's address, and SITE_URL is where a mail's links lead.
