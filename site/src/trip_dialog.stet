@@ -9,8 +9,7 @@ import ../../src/seasons { SeasonInfo }
 import ./dates
 import ./trail { Trail, closed_starts_notice }
 
-const gone_notice =
-  "This trip was changed or removed on another device, so your change can't be kept. Discard it to see your list."
+const gone_notice = "This trip was changed or removed on another device, so your change can't be kept. Discard it to see your list."
 
 // It starts as a copy of `model`, and can't end up the same as one of `others`. It needs a start
 // that wouldn't be skipped, unless it's one of those that are `entered` already. `is_gone` says
