@@ -5,15 +5,15 @@ import server/two_worlds
 import ../share/calendar { Schedule }
 import ../share/hiking { Closure, Party, PartySize, Trip }
 import ./account { joined, signed_in }
-import ./closures { close_huts }
 import ./fixtures { date, lake, party_of, pass, ridge, summer, three_huts, trip_on }
-import ./lottery { Terms, draw_order }
+import ./lottery { Terms }
 import ./main { play }
-import ./parties { enter }
+import ./parties
 import ./people { invited }
-import ./privacy { growing, pry }
+import ./prying { growing, pry }
 import ./results { Stake }
-import ./seasons { open_summer }
+import ./seasons
+import ./steps { close_huts, draw_order, enter, open_summer }
 
 // This fails if a leader can see or change what's another's, or use what's only for wardens. It
 // finds each export by itself.

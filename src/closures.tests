@@ -1,21 +1,16 @@
 import calls { Edit }
 import tasks
 import test_tabs { css }
-import server/scenarios { TestClient, checkpoint, kill, start, wait }
+import server/scenarios { checkpoint, kill, start, wait }
 import ../share/calendar { Schedule }
+import ../share/hiking { Party }
 import ./account { joined, signed_in }
 import ./fixtures { closed, date, july, party_of, summer, trip_on }
 import ./main { play_staged }
-import ../share/hiking { Party }
-import ./parties { enter }
+import ./parties
 import ./seasons
 import ./staged { July, hut_a, hut_b, july_with, p_trips, usual_draw }
-
-pub fn close_huts(warden: TestClient, season_id: Str, hut_ids: [Int], closure: Closure) -> Impact {
-  shown = warden.send(Server.closures.impact(season_id, hut_ids, closure))
-  warden.send(Server.closures.close(season_id, hut_ids, closure, Seen.of(shown)))
-  shown
-}
+import ./steps { close_huts, enter }
 
 test "a closure moves a party to its fallback, where it stays when the closure is lifted"
     with scenarios {

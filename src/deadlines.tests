@@ -5,14 +5,12 @@ import server/scenarios { TestClient, day, set_disk_fault, start, wait }
 import ../share/hiking { Outcome, Trip }
 import ./account { joined, signed_in }
 import ./closures { Impact }
-import ./fixtures { july, lake, party_of, trip_between, trip_on }
-import ./huts { resize, resize_together }
-import ./lottery { draw_order }
+import ./fixtures { july, lake, party_of, summer_terms, trip_between, trip_on }
+import ./lottery
 import ./main { play, play_staged }
-import ./parties { enter }
 import ./results { drawn_summer }
-import ./seasons { open_summer }
 import ./staged { July, hut_a, hut_b, usual_draw, usual_entries }
+import ./steps { draw_order, enter, open_summer, resize, resize_together }
 
 table Region | setting: Str | hours_ahead: Int {
   japan      | "TZ=JST-9"   | 9
@@ -65,7 +63,7 @@ test "a draw that's asked for before midnight and saved after it goes by the new
       () => resize(warden, id, lake, 10),
       () => {
         wait(200ms)
-        draw_order(warden, id)
+        warden.send(Server.lottery.draw(id, summer_terms()))
       },
     )
     set_disk_fault(:ok)

@@ -8,13 +8,13 @@ import ../share/calendar { Schedule }
 import ../share/hiking { Trip }
 import ./account { joined, signed_in }
 import ./fixtures { closed, date, july, party_of, summer, trip_on }
-import ./letters { News, details, details_for, news_for, news_in }
-import ./lottery { draw_as_it_stands }
+import ./inbox { details, details_for, news_for, news_in }
+import ./letters { News }
 import ./main { play }
-import ./parties { enter }
 import ./people
 import ./seasons
 import ./staged { July, hut_a, hut_b, july_of, usual_entries }
+import ./steps { draw_order, enter }
 
 // The fake relay lists a letter as soon as it's offered, so this keeps track of when it accepts.
 data Relay { start: Checkpoint, delays: List<Delay> = [] }
@@ -46,7 +46,7 @@ test "news of a closure waits for its leader's slow letter, and nobody else's do
     _ = joined("r")
     var relay = Relay { start: checkpoint() }
     relay.take_time(20s)
-    draw_as_it_stands(season.warden, season.id)
+    draw_order(season.warden, season.id)
     wait(1s)
     relay.take_time(0s)
     season.set_late_entries(true)
@@ -109,7 +109,7 @@ test "however long the relay takes, a leader's letters keep their order, and the
     season = usual_entries()
     var relay = Relay { start: checkpoint() }
     relay.take_time(at_draw.time)
-    draw_as_it_stands(season.warden, season.id)
+    draw_order(season.warden, season.id)
     for round in rounds {
       wait(if round.is_soon { 2s } else { 90s })
       relay.take_time(round.pace.time)
@@ -134,7 +134,7 @@ test "however long the relay takes, a leader's letters keep their order, and the
 // P holds A on 10 July, has B on 20 July to fall back on, and is disabled.
 fn with_p_disabled() -> July {
   season = july_of(6, [party_of(2, [trip_on(10, [hut_a]), trip_on(20, [hut_b])], name: "p")])
-  draw_as_it_stands(season.warden, season.id)
+  draw_order(season.warden, season.id)
   wait(5s)
   season.set_disabled("p", true)
   season
@@ -189,7 +189,7 @@ test "a leader gets a letter for each season that they missed news of, and that 
     season.set_disabled("p", true)
     since = checkpoint()
     season.close(hut_a, 10, 10)
-    for id in [season.id, next_id] { draw_as_it_stands(season.warden, id) }
+    for id in [season.id, next_id] { draw_order(season.warden, id) }
     if is_august { wait(date("2027-08-01").start_of_day() - Clock.now()) }
     season.sign_in_again()
     season.set_disabled("p", false)
@@ -243,7 +243,7 @@ test "a leader is sent just their latest news, as soon as they're enabled and th
     season = usual_entries()
     for turn, name in season.names { season.set_disabled(name, disabled_at_draw[turn]) }
     var since = checkpoint(), is_down = false
-    draw_as_it_stands(season.warden, season.id)
+    draw_order(season.warden, season.id)
     var mailboxes = List.filled_by(3, turn => {
       (name, is_disabled) = (season.names[turn], disabled_at_draw[turn])
       won = start_day(season, name)

@@ -1,7 +1,9 @@
-// What the tests share. A scene starts on 2027-03-01.
+// The dates, huts and parties that the tests share. A scene starts on 2027-03-01.
+import calls { Seen }
 import time { Date }
 import ../share/calendar { Name, Schedule }
 import ../share/hiking { Closure, Delay, Hut, HutDetails, Party, PartySize, Ranking, Route, Trip }
+import ./lottery { Terms }
 
 pub fn date(text: Str) -> Date { Date.parse(text) else panic("that isn't a date") }
 pub fn july(day: Int) -> Date { Date.of(2027, 7, day) else panic("that isn't in July") }
@@ -26,6 +28,9 @@ pub fn three_huts() -> List<Hut> {
     Hut { id: ridge, details: HutDetails { name: "Ridge", bunks: 6, altitude: 2_200 } },
   ]
 }
+
+// What a warden sees of Summer with those three huts.
+pub fn summer_terms() -> Seen<Terms> { Seen.of(Terms { schedule: summer(), huts: three_huts() }) }
 
 pub fn trip_on(day_in_july: Int, huts: Route) -> Trip { Trip { start: july(day_in_july), huts } }
 

@@ -1,26 +1,12 @@
 import test_tabs { css }
-import server/scenarios { TestClient, checkpoint }
-import ../share/hiking { Bunks, find_hut }
+import server/scenarios { checkpoint }
+import ../share/hiking { Bunks }
 import ./account { signed_in }
 import ./fixtures { lake, ridge, summer, three_huts, trip_on }
 import ./main { play, play_staged }
-import ./seasons { open_summer }
+import ./seasons
 import ./staged { July, hut_a, hut_b, july_with }
-
-pub fn resize(warden: TestClient, season_id: Str, hut_id: Int, bunks: Bunks) {
-  season = warden.send(Server.seasons.get(season_id))
-  details = find_hut(season.huts, hut_id) else panic("there's no such hut")
-  change = Edit.of(details, HutDetails { ..details, bunks })
-  _ = warden.send(Server.huts.update(season_id, hut_id, change))
-}
-
-// Sets the bunks of the season's first huts.
-pub fn resize_together(warden: TestClient, season_id: Str, bunks: [Bunks]) {
-  saved = bunks_by_hut(warden.send(Server.seasons.get(season_id)).huts)
-  var wanted = copy saved
-  for at, count in bunks { wanted[at].bunks = count }
-  _ = warden.send(Server.huts.set_bunks(season_id, Edit.of(saved, wanted)))
-}
+import ./steps { open_summer, resize, resize_together }
 
 // S has both huts. P waits for both, and Q, behind it, for A alone.
 fn two_waiting() -> July {

@@ -6,12 +6,11 @@ import ../share/calendar { Schedule }
 import ../share/hiking { Ranking }
 import ./account { joined, signed_in }
 import ./fixtures { date, party_of, summer, trip_between, trip_on }
-import ./letters { details, details_for, news_for }
+import ./inbox { details, details_for, news_for }
 import ./main { play_staged }
-import ./parties { enter, plan }
-import ./results { standing }
 import ./seasons
 import ./staged { July, hut_a, hut_b, july_with }
+import ./steps { enter, plan, standing }
 
 fn tenth_at(hut_id: Int) -> Ranking { [trip_on(10, [hut_id])] }
 

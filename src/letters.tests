@@ -1,41 +1,17 @@
 import calls { Seen }
-import server/scenarios {
-  Checkpoint, OutgoingCall, PeerResponse, checkpoint, day, kill, set_peer, start, wait,
-}
+import server/scenarios { PeerResponse, checkpoint, day, kill, set_peer, start, wait }
 import ../share/calendar { Schedule }
-import ../share/hiking { Outcome, Trip }
+import ../share/hiking { Trip }
 import ./account { joined, signed_in }
 import ./fixtures { date, lake, party_of, pass, ridge, summer, trip_on }
-import ./huts { resize }
-import ./lottery { draw_as_it_stands }
+import ./inbox { details, details_for, news_for }
 import ./main { play, play_staged }
-import ./parties { enter }
 import ./ranges { flexible_entries }
-import ./results { Drawn, drawn_summer, give_up_seeing }
+import ./results { Drawn, drawn_summer }
 import ./roster
-import ./seasons { open_summer }
+import ./seasons
 import ./staged { hut_b, usual_draw }
-
-pub fn news_for(name: Str, since: Checkpoint) -> List<News> {
-  wait(5s)
-  since.outgoing_calls("MAIL {name}@example.com").filter_map(news_in)
-}
-
-pub fn news_in(sent: OutgoingCall) -> News? {
-  News.all.first_where(news => sent.body.contains(news.text))
-}
-
-// The lines of those letters that say which trip the party has.
-pub fn details_for(name: Str, since: Checkpoint) -> List<Text> {
-  wait(5s)
-  since.outgoing_calls("MAIL {name}@example.com")
-    .flat_map(sent => sent.body.lines().map(line => Text(line.trim())))
-    .filter(line => ["Season:", "First night:", "Huts"].any(label => line.starts_with(label)))
-}
-
-pub fn details(day_in_july: Str, huts: Str) -> List<Text> {
-  ["Season: Summer", "First night: {day_in_july} July 2027", "Huts, night by night: {huts}"]
-}
+import ./steps { draw_order, enter, give_up_seeing, open_summer, resize }
 
 test "each letter that awards a trip names the season, the start date and the huts" with scenarios {
   play_staged(() => {
@@ -118,7 +94,7 @@ test "a large party's decline is news to each of the small ones that take its bu
 
     // Whatever the order, Ann's party is the only one that fits at the draw.
     for hut_id in [pass, ridge] { resize(warden, id, hut_id, 1) }
-    draw_as_it_stands(warden, id)
+    draw_order(warden, id)
     resize(warden, id, pass, 4)
     wait(5s)
 
@@ -205,7 +181,7 @@ test "news of one season doesn't replace a held-up letter about another" with sc
     enter(ann, next_id, party_of(2, [Trip { start: night, huts: [lake] }]))
     since = checkpoint()
     set_peer("smtp", :down)
-    for id in [summer_id, next_id] { draw_as_it_stands(warden, id) }
+    for id in [summer_id, next_id] { draw_order(warden, id) }
     wait(1m)
     set_peer("smtp", :ok)
     wait(10m)

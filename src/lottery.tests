@@ -1,28 +1,16 @@
 import tasks
 import test_tabs { becomes_true, css }
-import server/scenarios { TestClient, kill, start }
+import server/scenarios { kill, start }
 import ../share/hiking { HutDetails, Party, Trip }
 import ./account { joined, signed_in }
-import ./fixtures { date, lake, party_of, pass, summer, three_huts, trip_on }
+import ./fixtures { date, lake, party_of, pass, summer, summer_terms, three_huts, trip_on }
 import ./huts
 import ./main { play }
-import ./parties { enter }
+import ./parties
 import ./people { invited }
 import ./results
-import ./seasons { open_summer }
-
-pub fn summer_terms() -> Seen<Terms> { Seen.of(Terms { schedule: summer(), huts: three_huts() }) }
-
-pub fn draw_order(warden: TestClient, season_id: Str) {
-  warden.send(Server.lottery.draw(season_id, summer_terms()))
-}
-
-// For a season whose dates or huts aren't the usual ones.
-pub fn draw_as_it_stands(warden: TestClient, season_id: Str) {
-  season = warden.send(Server.seasons.get(season_id))
-  terms = Terms { schedule: season.schedule, huts: season.huts }
-  warden.send(Server.lottery.draw(season_id, Seen.of(terms)))
-}
+import ./seasons
+import ./steps { draw_order, enter, open_summer }
 
 fn trio() -> Party { party_of(3, [trip_on(5, [lake, pass])]) }
 
@@ -34,7 +22,8 @@ test "a draw takes a warden, a party, and the huts that the warden saw" with sce
     enter(ann, id, trio())
     expect draw_order(ann, id) fails e and e.kind is :forbidden
     warden.send(Server.huts.remove(id, Seen.of(three_huts()[2])))
-    expect draw_order(warden, id) fails e and e.message.contains("changed")
+    expect warden.send(Server.lottery.draw(id, summer_terms())) fails e
+      and e.message.contains("changed")
   })
 }
 
@@ -44,7 +33,8 @@ test "the order is drawn once, though two wardens try at once, and again after a
     wardens = [signed_in("admin"), invited("wu", :warden).0]
     id = open_summer(wardens[0])
     enter(joined("ann"), id, trio())
-    refused = tasks.map(wardens, warden => draw_order(warden, id) fails _)
+    drawing = Server.lottery.draw(id, summer_terms())
+    refused = tasks.map(wardens, warden => warden.send(drawing) fails _)
     expect refused.count(it => it) == 1
     kill()
     start([])

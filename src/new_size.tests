@@ -6,7 +6,7 @@ import server/scenarios { checkpoint, kill, set_peer, start, wait }
 import ../share/hiking { Party, PartySize, Ranking }
 import ./account { joined, signed_in }
 import ./fixtures { july, party_of, trip_on }
-import ./letters { details, details_for }
+import ./inbox { details, details_for }
 import ./main { play_staged }
 import ./nights
 import ./parties

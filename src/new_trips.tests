@@ -6,7 +6,7 @@ import server/scenarios { checkpoint, kill, set_peer, start, wait }
 import ../share/hiking { Outcome, Party, Ranking }
 import ./account { joined, signed_in }
 import ./fixtures { party_of, trip_between, trip_on }
-import ./letters { details, details_for }
+import ./inbox { details, details_for }
 import ./main { play_staged }
 import ./parties
 import ./staged { July, hut_a, hut_b, july_with }

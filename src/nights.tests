@@ -3,10 +3,9 @@ import server/scenarios
 import ./account { joined, signed_in }
 import ./fixtures { july, lake, party_of, pass, ridge, trip_on }
 import ./main { play, play_staged }
-import ./parties { enter }
 import ./results { drawn_summer }
-import ./seasons { open_summer }
 import ./staged { hut_a, hut_b, usual_draw }
+import ./steps { enter, open_summer }
 
 test "before the draw, the chart adds up first choices" with scenarios, test_tabs {
   play(() => {

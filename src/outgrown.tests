@@ -4,10 +4,10 @@ import server/scenarios { checkpoint }
 import ../share/hiking { Ranking, Route }
 import ./account { signed_in }
 import ./fixtures { party_of, trip_between, trip_on }
-import ./huts { resize, resize_together }
-import ./letters { news_for }
+import ./inbox { news_for }
 import ./main { play_staged }
 import ./staged { hut_a, hut_b, july_of }
+import ./steps { resize, resize_together }
 
 const other_huts = "Try other huts, or fewer people."
 

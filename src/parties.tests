@@ -1,15 +1,12 @@
-import test_tabs { BrowserTab, css }
-import server/scenarios { TestClient, day, wait }
+import test_tabs { css }
+import server/scenarios { day, wait }
+import ../share/hiking { Trip }
 import ./account { joined, signed_in }
 import ./fixtures { date, july, lake, party_of, pass, ridge, summer, three_huts, trip_on }
 import ./huts
 import ./main { play }
-import ./seasons { open_summer }
-import ../share/hiking { Trip }
-
-pub fn enter(leader: TestClient, season_id: Str, party: Party) {
-  _ = leader.send(Server.parties.save(season_id, Edit<Party?>.of(none, party)))
-}
+import ./seasons
+import ./steps { enter, open_summer, plan }
 
 fn pair() -> Party { party_of(2, [trip_on(5, [lake, pass])]) }
 
@@ -89,12 +86,6 @@ test "a warden can't take away a hut, a night or a season that a party has asked
 }
 
 // ## Through the page
-
-pub fn plan(tab: BrowserTab, start: Str, hut_names: [Str]) {
-  tab.click("Add a trip")
-  tab.type("First night", start)
-  for name in hut_names { tab.click("Sleep at {name}") }
-}
 
 test "a leader plans a trip and a fallback, enters, and withdraws" with scenarios, test_tabs {
   play(() => {

@@ -5,11 +5,10 @@ import ../share/calendar { Name }
 import ../share/hiking { HutDetails }
 import ./fixtures { party_of, trip_on }
 import ./huts
-import ./lottery { draw_as_it_stands }
 import ./main { play }
-import ./parties { enter }
 import ./people { invited }
 import ./staged { hut_a, july_of }
+import ./steps { draw_order, enter }
 
 // In pixels, between Chromium's usual margins.
 const a4_width = 717
@@ -21,7 +20,7 @@ fn check_printout(party: Name, leader: Text, hut: Name?) {
   season.warden.send(Server.huts.add(season.id, HutDetails { name: hut else "C", bunks: 6 }))
   trip = if hut is none { trip_on(10, [hut_a]) } else { trip_on(9, [3, hut_a, 3]) }
   enter(invited("zed", full_name: leader).0, season.id, party_of(1, [trip], name: party))
-  draw_as_it_stands(season.warden, season.id)
+  draw_order(season.warden, season.id)
 
   tab = season.warden.open_tab("/seasons/{season.id}/nights")
   tab.click("A on Sat, Jul 10: 5 of 6")

@@ -1,44 +1,16 @@
 // What a leader can tell of other parties after the draw. Each scene is played in two worlds that
 // differ only in Ann's party, and fails if any route then sends an outsider something different.
-import calls { Edit, Seen }
-import server/scenarios { TestClient, anonymous, checkpoint }
+import calls { Edit }
+import server/scenarios { TestClient, anonymous }
 import server/two_worlds
-import ../share/hiking { Bunks, Outcome, Party, PartySize, bunks_by_hut }
-import ./account { joined, mailed_code, signed_in }
-import ./fixtures { july, lake, party_of, pass, ridge, three_huts, trip_between, trip_on }
-import ./huts { resize }
-import ./lottery { draw_as_it_stands, summer_terms }
+import ../share/hiking { Bunks, Party, PartySize }
+import ./account { joined, signed_in }
+import ./fixtures { lake, party_of, pass, ridge, trip_between, trip_on }
 import ./main { play }
-import ./nights
-import ./parties { enter }
-import ./reset
-import ./results { give_up_seeing, standing }
-import ./seasons { open_summer }
-
-// This call has to tell a leader whether their own trip has room for more people. So it's left out
-// of a scene whose worlds differ in that, and the last scene here checks that it tells no more.
-pub const growing = "POST /_calls/parties/change_size"
-
-// Makes the calls that two_worlds can't find all the arguments for. It compares the replies.
-pub fn pry(outsiders: [TestClient], season_id: Str) {
-  for outsider in outsiders {
-    for hut_id in [lake, pass, ridge] {
-      for day in [5, 6, 9] {
-        _ = outsider.post_call(Server.nights.guest_list(season_id, hut_id, july(day)))
-      }
-    }
-
-    _ = outsider.post_call(Server.lottery.draw(season_id, summer_terms()))
-    bunks = bunks_by_hut(three_huts())
-    _ = outsider.post_call(Server.huts.set_bunks(season_id, Edit.of(bunks, bunks)))
-  }
-
-  // A new password signs its owner out, so this is for an account that nothing else uses.
-  _ = joined("eve")
-  since = checkpoint()
-  outsiders[0].send(Server.reset.send_link("eve@example.com"))
-  outsiders[0].send(Server.reset.set_password(mailed_code("eve", since), "another-password"))
-}
+import ./parties
+import ./prying { growing, pry }
+import ./seasons
+import ./steps { draw_order, enter, give_up_seeing, open_summer, resize, standing }
 
 test "a waiting leader can't tell which night is full, who fills it or by how much" with scenarios {
   set_time_limit(5m)
@@ -71,7 +43,7 @@ test "a waiting leader can't tell which night is full, who fills it or by how mu
 // Whatever the order, a party that's larger than this has to wait.
 fn draw_with_small_pass(warden: TestClient, season_id: Str, bunks: Bunks) {
   resize(warden, season_id, pass, bunks)
-  draw_as_it_stands(warden, season_id)
+  draw_order(warden, season_id)
   resize(warden, season_id, pass, 4)
 }
 
@@ -152,7 +124,7 @@ test "a leader whose party can't grow isn't told which night is full, or who fil
       () => ann.post_call(Server.parties.save(id, goats)),
     )
     enter(bo, id, party_of(2, [trip_on(5, [pass, ridge])], name: "Owls"))
-    draw_as_it_stands(warden, id)
+    draw_order(warden, id)
     expect bo.send(Server.parties.change_size(id, Edit<PartySize>.of(2, 4))) fails e
       and e.message.contains("doesn't have room")
     expect bo.send(Server.parties.change_size(id, Edit<PartySize>.of(2, 3))) == 3

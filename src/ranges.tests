@@ -9,10 +9,10 @@ import ./closures { Impact }
 import ./fixtures { date, july, party_of, summer, trip_between, trip_on }
 import ./main { play_staged }
 import ./nights
-import ./parties { enter, plan }
-import ./results { standing }
+import ./parties
 import ./seasons
 import ./staged { July, hut_a, hut_b, july_with }
+import ./steps { enter, plan, standing }
 
 pub fn flexible_entries() -> July {
   july_with([

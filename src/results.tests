@@ -9,11 +9,8 @@ import ./account { joined, signed_in }
 import ./allotment { Place }
 import ./draws { Draw }
 import ./fixtures { july, lake, party_of, pass, ridge, trip_on }
-import ./huts { resize }
-import ./lottery { draw_order }
 import ./main { play }
-import ./parties { enter }
-import ./seasons { open_summer }
+import ./steps { draw_order, enter, give_up_seeing, open_summer, resize, standing }
 
 // A season after its draw. `names` and `leaders` are in the drawn order.
 pub data Drawn { id: Text, warden: TestClient, names: List<Text>, leaders: List<TestClient> }
@@ -39,16 +36,6 @@ fn rival(leader_name: Str) -> Party {
     [trip_on(5, [lake, pass, ridge]), trip_on(7, [lake, pass])],
     name: "Team {leader_name}",
   )
-}
-
-pub fn standing(leader: TestClient, id: Str) -> Standing {
-  leader.send(Server.results.mine(id)) else panic("they have no place")
-}
-
-// Gives up from a screen that shows that outcome, and if it's an award, the trip that's held now.
-pub fn give_up_seeing(leader: TestClient, id: Str, outcome: Outcome) {
-  walk = if outcome is :awarded(_, _) { leader.send(Server.results.mine(id))?.walk } else { none }
-  leader.send(Server.results.give_up(id, Seen.of(Stake { outcome, walk })))
 }
 
 pub fn Drawn.outcomes(self) -> List<Outcome> {

@@ -6,10 +6,10 @@ import ../share/hiking { Ranking }
 import ./account { joined, signed_in }
 import ./fixtures { lake, party_of, pass, trip_on }
 import ./main { play, play_staged }
-import ./parties { enter }
+import ./parties
 import ./results { drawn_summer }
-import ./seasons { open_summer }
 import ./staged { hut_a, july_with, usual_draw, usual_entries }
+import ./steps { enter, open_summer }
 
 test "a warden looks at an entry and removes it, which a leader can't do"
     with scenarios, test_tabs {

@@ -1,17 +1,10 @@
 import test_tabs { css }
-import server/scenarios { TestClient, anonymous, day, wait }
+import server/scenarios { anonymous, day, wait }
 import ./account { joined, signed_in }
 import ./fixtures { date, july, summer, three_huts }
 import ./huts
 import ./main { play }
-
-// Publishes Summer with its three huts, and returns its id.
-pub fn open_summer(warden: TestClient) -> Text {
-  id = warden.send(Server.seasons.create(summer()))
-  for hut in three_huts() { warden.send(Server.huts.add(id, hut.details)) }
-  warden.send(Server.seasons.publish(id))
-  id
-}
+import ./steps { open_summer }
 
 fn autumn() -> Schedule {
   Schedule {

@@ -3,19 +3,19 @@
 // same name as its leader.
 import calls { Edit, Seen }
 import sha256
-import server/scenarios { Checkpoint, TestClient, checkpoint, kill, start, wait }
+import server/scenarios { Checkpoint, TestClient, kill, start, wait }
 import ../share/hiking { Bunks, HutDetails, Outcome, Party, PartySize, Ranking }
 import ./account { joined, signed_in }
-import ./closures { HutClosure, Impact, close_huts }
-import ./people
-import ./results { give_up_seeing }
+import ./closures { HutClosure, Impact }
 import ./fixtures { closed, july, party_of, summer, trip_on }
-import ./letters { News, news_for }
-import ./lottery { draw_as_it_stands }
-import ./parties { enter }
+import ./huts
+import ./inbox { news_for }
+import ./letters { News }
+import ./parties
+import ./people
 import ./roster { Entry }
 import ./seasons
-import ./huts
+import ./steps { close_huts, draw_order, enter, give_up_seeing }
 
 pub const hut_a = 1
 pub const hut_b = 2
@@ -45,7 +45,7 @@ pub fn July.draw(self) {
       .first_where(tried => ids.sorted_by(id => sha256.hmac_bytes(tried, id)) == ids)
     else panic("no seed gives that order")
   restart_with("SEED={seed}")
-  draw_as_it_stands(@warden, @id)
+  draw_order(@warden, @id)
   wait(5s)  // The results go out.
   restart_with("SEED=")
   expect @entries().map(it => copy it.leader) == @names

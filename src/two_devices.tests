@@ -5,10 +5,10 @@ import server/scenarios { wait }
 import ../share/hiking { Party, Ranking, Route, Trip }
 import ./account { joined, signed_in }
 import ./fixtures { party_of, trip_on }
-import ./lottery { draw_as_it_stands }
 import ./main { play }
 import ./parties
 import ./staged { July, hut_a, hut_b, july_of }
+import ./steps { draw_order }
 
 fn a_on(day: Int) -> Trip { trip_on(day, [hut_a]) }
 
@@ -17,7 +17,7 @@ fn with_three_trips(is_waiting: Bool) -> July {
   trips: Ranking = [a_on(10), a_on(11), a_on(12)]
   if not is_waiting { return july_of(6, [party_of(2, trips, name: "p")]) }
   season = july_of(6, [party_of(6, [trip_on(10, Route(List.filled(9, hut_a)))], name: "o")])
-  draw_as_it_stands(season.warden, season.id)
+  draw_order(season.warden, season.id)
   season.set_late_entries(true)
   _ = joined("p")
   season.enter_late("p", trips)

@@ -4,18 +4,19 @@ import calls { Edit, Seen }
 import server/scenarios { TestClient, checkpoint, day, kill, start, wait }
 import ../share/hiking { Delay, Outcome, Party, PartySize, Ranking, Route, Walk }
 import ./account { joined, signed_in }
-import ./closures { HutClosure, Impact, close_huts }
+import ./closures { HutClosure, Impact }
 import ./fixtures { closed, july, party_of, trip_between }
-import ./huts { resize, resize_together }
-import ./letters { News, details_for, news_for }
-import ./lottery { draw_as_it_stands }
+import ./inbox { details, details_for, news_for }
+import ./letters { News }
 import ./main { play }
-import ./parties { enter }
+import ./parties
 import ./people
 import ./roster
-import ./results { give_up_seeing, standing }
-import ./seasons { open_summer }
+import ./seasons
 import ./standings { Obstacle, Standing }
+import ./steps {
+  close_huts, draw_order, enter, give_up_seeing, open_summer, resize, resize_together, standing,
+}
 
 // Five parties crowd into two small huts on the first nights of July, so that most of them clash.
 type Few = Int where 1 <= it <= 3
@@ -73,7 +74,7 @@ fn Walker.booking(self) -> Booking? {
 // What a letter has to say of the trip.
 fn Booking.details(self) -> List<Text> {
   weekday = ["Thursday", "Friday", "Saturday", "Sunday", "Monday"][@day - 1]
-  letters.details("{weekday} {@day}", @huts.map(hut => ["Lake", "Pass"][hut - 1]).join(", "))
+  details("{weekday} {@day}", @huts.map(hut => ["Lake", "Pass"][hut - 1]).join(", "))
 }
 
 fn Model.sleepers(self, hut: Int, night: Int) -> Int {
@@ -342,7 +343,7 @@ test "a season on the server agrees with a plain model" (entrants: [Entrant; 5],
     warden = signed_in("admin")
     for hut in 1..=2 { resize(warden, id, hut, 3) }
     before_draw = checkpoint()
-    draw_as_it_stands(warden, id)
+    draw_order(warden, id)
 
     // The order is all that the model takes from the server.
     positions = Map.of(entered, it => (copy it.name, standing(signed_in(it.name), id).position))
