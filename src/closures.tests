@@ -301,7 +301,7 @@ test "a leader sees the closures and their closed trips, and can't plan another"
     season = july_with([("p", p_trips())])
     season.close(hut_b, 25, 25)
     season.close(hut_b, 11, 12)
-    tab = signed_in("p").open_tab("/seasons/{season.id}")
+    tab = season.open_tab("p")
     expect tab.texts(css(".closed-huts strong")) == ["B"]
     expect tab.texts(css(".closed-huts small")) == ["Jul 11 – Jul 12, 2027 · Jul 25, 2027"]
     expect tab.texts(css(".trip .warning")) == ["B is closed on Sun, Jul 11."]
@@ -320,7 +320,7 @@ test "a waiting leader sees that their hut is closed" with scenarios, test_tabs 
   play_staged(() => {
     season = usual_draw()
     season.close(hut_b, 11, 12)
-    tab = signed_in("r").open_tab("/seasons/{season.id}")
+    tab = season.open_tab("r")
     expect tab.is_visible("You're on the waiting list")
     expect tab.texts(css(".trip .badge")) == ["Hut closed"]
     expect tab.texts(css(".trip .warning")) == ["B is closed on Sun, Jul 11."]

@@ -5,11 +5,11 @@ import server/scenarios { TestClient, day, set_disk_fault, start, wait }
 import ../share/hiking { Outcome, Trip }
 import ./account { joined, signed_in }
 import ./closures { Impact }
-import ./fixtures { july, lake, party_of, summer_terms, trip_between, trip_on }
+import ./fixtures { july, lake, party_of, pass, summer_terms, trip_between, trip_on }
 import ./lottery
 import ./main { play, play_staged }
-import ./results { drawn_summer }
-import ./staged { July, hut_a, hut_b, usual_draw, usual_entries }
+import ./results
+import ./staged { July, hut_a, hut_b, rival_draw, usual_draw, usual_entries }
 import ./steps { draw_order, enter, open_summer, resize, resize_together }
 
 table Region | setting: Str | hours_ahead: Int {
@@ -74,47 +74,47 @@ test "a draw that's asked for before midnight and saved after it goes by the new
 test "a trip that's declined on its eve is passed on, and one declined on its day isn't"
     with scenarios {
   (region, has_begun) = (each(Region.japan, Region.hawaii), each(false, true))
-  play(() => {
+  play_staged(() => {
     start([Text(region.setting)])
-    var drawn = drawn_summer()
+    var season = rival_draw()
     region.wait_for_july(5, has_begun)
-    drawn.sign_in_again()
-    obstacles = drawn.leaders[2].send(Server.results.mine(drawn.id))?.obstacles
-    expect obstacles == some([if has_begun { :too_late } else { :no_room }, :no_room])
-    drawn.give_up(0, :awarded(0, 0))
+    season.sign_in_again()
+    obstacles = season.standing("cy").obstacles
+    expect obstacles == [if has_begun { :too_late } else { :no_room }, :no_room]
+    season.give_up("ann")
     heir: Outcome = if has_begun { :waiting } else { :awarded(0, 0) }
-    expect drawn.outcomes() == [:declined(0, 0), :awarded(1, 0), heir, :waiting]
+    expect season.outcomes() == [:declined(0, 0), :awarded(1, 0), heir, :waiting]
   })
 }
 
 test "a trip can be declined until its first day ends" with scenarios {
   (region, has_begun) = (each(Region.japan, Region.hawaii), each(false, true))
-  play(() => {
+  play_staged(() => {
     start([Text(region.setting)])
-    var drawn = drawn_summer()
+    var season = rival_draw()
     region.wait_for_july(6, has_begun)
-    drawn.sign_in_again()
+    season.sign_in_again()
     if has_begun {
-      expect drawn.give_up(0, :awarded(0, 0)) fails e and e.message.contains("too late")
+      expect season.give_up("ann") fails e and e.message.contains("too late")
     } else {
-      drawn.give_up(0, :awarded(0, 0))
+      season.give_up("ann")
     }
 
     own: Outcome = if has_begun { :awarded(0, 0) } else { :declined(0, 0) }
-    expect drawn.outcomes() == [own, :awarded(1, 0), :waiting, :waiting]
+    expect season.outcomes() == [own, :awarded(1, 0), :waiting, :waiting]
   })
 }
 
 test "bunks that are added in mid-season only go to trips that start tomorrow or later"
     with scenarios {
   (region, has_begun) = (each(Region.japan, Region.hawaii), each(false, true))
-  play(() => {
+  play_staged(() => {
     start([Text(region.setting)])
-    var drawn = drawn_summer()
+    var season = rival_draw()
     region.wait_for_july(5, has_begun)
-    drawn.sign_in_again()
-    drawn.resize_pass(6)
-    expect drawn.outcomes()[2..]
+    season.sign_in_again()
+    season.resize(pass, 6)
+    expect season.outcomes()[2..]
       == if has_begun { [:awarded(1, 0), :waiting] } else { [:awarded(0, 0), :awarded(1, 0)] }
   })
 }

@@ -10,7 +10,7 @@ import ./inbox { details, details_for, news_for }
 import ./main { play_staged }
 import ./seasons
 import ./staged { July, hut_a, hut_b, july_with }
-import ./steps { enter, plan, standing }
+import ./steps { enter, plan }
 
 fn tenth_at(hut_id: Int) -> Ranking { [trip_on(10, [hut_id])] }
 
@@ -35,7 +35,7 @@ test "late parties join the back while a warden lets them, and are then like any
     season.set_late_entries(true)
     season.enter_late("s", tenth_at(hut_a))
     season.enter_late("t", tenth_at(hut_b))
-    (s, t) = (standing(signed_in("s"), season.id), standing(signed_in("t"), season.id))
+    (s, t) = (season.standing("s"), season.standing("t"))
     expect s.outcome is :waiting and s.position == 3 and s.waiting_ahead == 1
     expect t.outcome == :awarded(0, 0) and t.position == 4
     expect ["p", "q", "s", "t"].map(name => news_for(name, since))

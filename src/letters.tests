@@ -6,11 +6,9 @@ import ./account { joined, signed_in }
 import ./fixtures { date, lake, party_of, pass, ridge, summer, trip_on }
 import ./inbox { details, details_for, news_for }
 import ./main { play, play_staged }
-import ./ranges { flexible_entries }
-import ./results { Drawn, drawn_summer }
 import ./roster
 import ./seasons
-import ./staged { hut_b, usual_draw }
+import ./staged { July, flexible_entries, hut_b, rival_draw, rival_entries, usual_draw }
 import ./steps { draw_order, enter, give_up_seeing, open_summer, resize }
 
 test "each letter that awards a trip names the season, the start date and the huts" with scenarios {
@@ -46,37 +44,36 @@ test "a letter goes back in the queue if its leader was enabled just before it w
 }
 
 test "each leader hears their result, and only the lucky one hears of freed bunks" with scenarios {
-  play(() => {
+  play_staged(() => {
     before_draw = checkpoint()
-    drawn = drawn_summer()
-    expect drawn.names.map(name => news_for(name, before_draw))
-      == [[:won], [:won], [:waitlisted], [:waitlisted]]
+    season = rival_draw()
+    expect season.news(before_draw) == [[:won], [:won], [:waitlisted], [:waitlisted]]
 
     before_decline = checkpoint()
-    drawn.give_up(0, :awarded(0, 0))
-    expect drawn.names.map(name => news_for(name, before_decline)) == [[], [], [:promoted], []]
+    season.give_up("ann")
+    expect season.news(before_decline) == [[], [], [:promoted], []]
 
     before_growth = checkpoint()
-    drawn.resize_pass(6)
-    expect drawn.names.map(name => news_for(name, before_growth)) == [[], [], [], [:promoted]]
+    season.resize(pass, 6)
+    expect season.news(before_growth) == [[], [], [], [:promoted]]
   })
 }
 
 test "when one change gives several parties a trip, each hears once, even after an outage"
     with scenarios {
-  play(() => {
-    drawn = drawn_summer()
+  play_staged(() => {
+    season = rival_draw()
     wait(5s)
     set_peer("smtp", :down)
-    drawn.resize_pass(6)
-    drawn.resize_pass(7)  // This gives nobody anything new.
+    season.resize(pass, 6)
+    season.resize(pass, 7)  // This gives nobody anything new.
     wait(1m)
     kill()
     since = checkpoint()
     set_peer("smtp", :ok)
     start([])
     wait(10m)
-    expect drawn.names.map(name => news_for(name, since)) == [[], [], [:promoted], [:promoted]]
+    expect season.news(since) == [[], [], [:promoted], [:promoted]]
   })
 }
 
@@ -127,29 +124,32 @@ test "a removed party's leader is told, even after an outage and a restart" with
 test "a leader hears of a freed trip, however long the relay is down or refuses mail"
     with scenarios {
   trouble = each(PeerResponse.down, PeerResponse.status(552))
-  play(() => {
-    drawn = drawn_summer()
+  play_staged(() => {
+    season = rival_draw()
     wait(5s)
     set_peer("smtp", trouble)
-    drawn.give_up(0, :awarded(0, 0))
+    season.give_up("ann")
     wait(day * 4)
     since = checkpoint()
     set_peer("smtp", :ok)
     wait(1h)
-    expect news_for(drawn.names[2], since) == [:promoted]
+    expect news_for("cy", since) == [:promoted]
   })
 }
 
 test "a letter that was held up doesn't tell a party with a trip that it's waiting" with scenarios {
   play(() => {
     since = checkpoint()
-    drawn = drawn_summer(relay: :down)
+    season = rival_entries()
+    set_peer("smtp", :down)
+    draw_order(season.warden, season.id)
+    order = season.order()
     wait(33m)
     set_peer("smtp", :ok)
-    drawn.give_up(0, :awarded(0, 0))
+    season.give_up(order[0])
     wait(1h)
-    expect news_for(drawn.names[2], since).last() == :promoted
-    expect news_for(drawn.names[3], since) == [:waitlisted]
+    expect news_for(order[2], since).last() == :promoted
+    expect news_for(order[3], since) == [:waitlisted]
   })
 }
 
@@ -202,7 +202,7 @@ table Relay.response(self) -> PeerResponse {
   :refusing => :status(552)
 }
 
-fn play_round(drawn: Drawn, round: Round) {
+fn play_round(season: July, round: Round) {
   wait(match round.pause {
     :minutes => 2m
     :half_hour => 33m
@@ -211,8 +211,8 @@ fn play_round(drawn: Drawn, round: Round) {
 
   set_peer("smtp", round.relay.response(), optional: true)
   match round.event {
-    :give_up(turn) => drawn.give_up(turn, drawn.outcomes()[turn])
-    :add_bunks => drawn.resize_pass(6)
+    :give_up(turn) => season.give_up(season.order()[turn])
+    :add_bunks => season.resize(pass, 6)
     :crash => {
       kill()
       start([])
@@ -227,12 +227,14 @@ test "once the relay works again, each leader's last letter says where they stan
   set_time_limit(5m)
   play(() => {
     since = checkpoint()
-    drawn = drawn_summer(relay: at_draw.response())
-    for round in rounds { play_round(drawn, round) }
+    season = rival_entries()
+    set_peer("smtp", at_draw.response())
+    draw_order(season.warden, season.id)
+    for round in rounds { play_round(season, round) }
     set_peer("smtp", :ok)
     wait(1h)
-    for turn, outcome in drawn.outcomes() {
-      heard = news_for(drawn.names[turn], since)
+    for turn, outcome in season.outcomes() {
+      heard = news_for(season.order()[turn], since)
       match outcome {
         :awarded(_, _) => expect heard.last() == if turn < 2 { :won } else { :promoted }
         :waiting => expect heard.last() == :waitlisted

@@ -277,7 +277,7 @@ test "a leader saves a new number, and it shows on their screen and the wardens'
     with scenarios, test_tabs {
   play_staged(() => {
     season = drawn_with([four_on_two_nights()])
-    tab = signed_in("p").open_tab("/seasons/{season.id}")
+    tab = season.open_tab("p")
     tab.click(change_button)
     expect tab.value("People, including you") == "4"
     for (size, reason) in [
@@ -324,7 +324,7 @@ test "a second screen that showed the old number is refused, whether or not it h
 test "a waiting leader gets a trip by saving a smaller number" with scenarios, test_tabs {
   play_staged(() => {
     season = drawn_with([party_of(4, a_on(10), name: "p"), party_of(4, a_on(10), name: "q")])
-    tab = signed_in("q").open_tab("/seasons/{season.id}")
+    tab = season.open_tab("q")
     start_typing(tab, "2")
     tab.click("Save")
     expect tab.is_visible("1 night from Sat, Jul 10, with 2 bunks on every night")
@@ -335,7 +335,7 @@ test "the button stays while a party waits, and goes once its trip has begun or 
     with scenarios, test_tabs {
   play_staged(() => {
     var season = full_with_two_waiting()
-    tab = signed_in("r").open_tab("/seasons/{season.id}")
+    tab = season.open_tab("r")
     start_typing(tab, "1")
     season.give_up("r")
     expect becomes_true(10s, () => tab.screen().contains("You left the waiting list"))
@@ -348,7 +348,7 @@ test "the button stays while a party waits, and goes once its trip has begun or 
     for day_in_july in [10, 11] {
       season.go_to(day_in_july)
       for name in ["p", "q"] {
-        later = signed_in(name).open_tab("/seasons/{season.id}")
+        later = season.open_tab(name)
         expect later.is_visible(change_button) == (name == "q" or day_in_july == 10)
         later.close()
       }

@@ -178,7 +178,7 @@ test "a leader who is asked about declining one trip doesn't decline a later one
     with scenarios, test_tabs {
   play_staged(() => {
     season = three_rivals()
-    tab = signed_in("p").open_tab("/seasons/{season.id}")
+    tab = season.open_tab("p")
     tab.click("Decline this trip")
     tab.set_network(:offline)
     season.close(hut_a, 10, 10)
@@ -194,7 +194,7 @@ test "a waiting leader is told to try wider dates, and gets a trip by doing so"
     with scenarios, test_tabs {
   play_staged(() => {
     season = three_rivals()
-    tab = signed_in("r").open_tab("/seasons/{season.id}")
+    tab = season.open_tab("r")
     expect tab.has_text(css(".next-step"), "Wider dates give you a better chance.")
     tab.click("Change trips")
     expect not tab.is_visible("Party's name") and not tab.is_visible("People, including you")
@@ -232,7 +232,7 @@ test "a leader whose trips have passed can plan later ones, until the season's l
   play_staged(() => {
     var season = three_rivals()
     season.go_to(12)
-    tab = signed_in("r").open_tab("/seasons/{season.id}")
+    tab = season.open_tab("r")
     expect tab.is_visible("No trip came free in time")
     tab.click("Change trips")
     tab.click("Change 1st choice")
@@ -245,7 +245,7 @@ test "a leader whose trips have passed can plan later ones, until the season's l
     tab.close()
 
     season.go_to(31)
-    last = signed_in("q").open_tab("/seasons/{season.id}")
+    last = season.open_tab("q")
     expect last.is_visible("No trip came free in time") and not last.is_visible("Change trips")
   })
 }

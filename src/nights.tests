@@ -3,8 +3,7 @@ import server/scenarios
 import ./account { joined, signed_in }
 import ./fixtures { july, lake, party_of, pass, ridge, trip_on }
 import ./main { play, play_staged }
-import ./results { drawn_summer }
-import ./staged { hut_a, hut_b, usual_draw }
+import ./staged { hut_a, hut_b, rival_draw, usual_draw }
 import ./steps { enter, open_summer }
 
 test "before the draw, the chart adds up first choices" with scenarios, test_tabs {
@@ -25,22 +24,21 @@ test "before the draw, the chart adds up first choices" with scenarios, test_tab
 
 test "after the draw, the chart and the guest lists have just the trips that are held"
     with scenarios, test_tabs {
-  play(() => {
-    drawn = drawn_summer()
-    drawn.give_up(0, :awarded(0, 0))
-    drawn.resize_pass(3)
-    tab = drawn.warden.open_tab("/seasons/{drawn.id}/nights")
+  play_staged(() => {
+    season = rival_draw()
+    season.give_up("ann")
+    season.resize(pass, 3)
+    tab = season.warden.open_tab("/seasons/{season.id}/nights")
     expect tab.texts(css("tbody td:nth-child(2)")) == ["3 / 10", "–", "3 / 10", "–"]
     expect tab.texts(css("tbody td:nth-child(3)")) == ["–", "3 / 3", "–", "3 / 3"]
     expect tab.texts(css("tbody td:nth-child(4)")) == ["–", "–", "3 / 6", "–"]
     expect tab.count(css(".full")) == 2
 
-    name = drawn.names[2]
     tab.click("Pass on Tue, Jul 6: 3 of 3")
-    expect tab.texts(css("dialog tbody td")) == ["Team {name}", name, "3", "Lake", "Ridge"]
+    expect tab.texts(css("dialog tbody td")) == ["Team cy", "cy", "3", "Lake", "Ridge"]
     tab.click("Close")
     tab.click("Lake on Mon, Jul 5: 3 of 10")
-    expect tab.texts(css("dialog tbody td")) == ["Team {name}", name, "3", "Starts here", "Pass"]
+    expect tab.texts(css("dialog tbody td")) == ["Team cy", "cy", "3", "Starts here", "Pass"]
   })
 }
 

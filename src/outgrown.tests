@@ -2,12 +2,11 @@
 import test_tabs { BrowserTab, css }
 import server/scenarios { checkpoint }
 import ../share/hiking { Ranking, Route }
-import ./account { signed_in }
 import ./fixtures { party_of, trip_between, trip_on }
 import ./inbox { news_for }
 import ./main { play_staged }
 import ./staged { hut_a, hut_b, july_of }
-import ./steps { resize, resize_together }
+import ./steps { resize_together }
 
 const other_huts = "Try other huts, or fewer people."
 
@@ -22,7 +21,7 @@ test "a waiting party that has outgrown its only hut is told so, and keeps its p
     season.draw()
     season.change_size("q", 7)
     season.give_up("p")
-    tab = signed_in("q").open_tab("/seasons/{season.id}")
+    tab = season.open_tab("q")
     expect verdicts(tab) == ["This trip can't be awarded. A has only 6 bunks."]
     expect tab.has_text(css(".next-step"), other_huts)
     for untrue in ["Waiting for bunks", "full or closed", "Wider dates"] {
@@ -33,7 +32,7 @@ test "a waiting party that has outgrown its only hut is told so, and keeps its p
     expect tab.is_visible("Change trips") and tab.is_visible("Change number of people")
 
     since = checkpoint()
-    resize(season.warden, season.id, hut_a, 7)
+    season.resize(hut_a, 7)
     expect season.outcomes()[1] == :awarded(0, 0) and news_for("q", since) == [:promoted]
   })
 }
@@ -47,8 +46,8 @@ test "when a warden lowers a hut's bunks, only the trips that it's too small for
     ])
 
     season.draw()
-    resize(season.warden, season.id, hut_a, 3)
-    tab = signed_in("q").open_tab("/seasons/{season.id}")
+    season.resize(hut_a, 3)
+    tab = season.open_tab("q")
     expect verdicts(tab) == ["This trip can't be awarded. A has only 3 bunks.", "Waiting for bunks"]
     expect tab.has_text(css(".next-step"), "Wider dates") and not tab.screen().contains(other_huts)
   })
@@ -107,7 +106,7 @@ test "a waiting leader is told what really stands in each trip's way, and what c
       if wish.route().any(hut => closed_hut == hut) { "Hut closed" } else { "Waiting for bunks" }
     })
 
-    tab = signed_in("q").open_tab("/seasons/{season.id}")
+    tab = season.open_tab("q")
     expect verdicts(tab) == expected
 
     ahead = expected.count(it => it != "Too late now")

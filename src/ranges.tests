@@ -4,26 +4,18 @@ import test_tabs { css }
 import server/scenarios { checkpoint, kill, start }
 import ../share/calendar { Schedule }
 import ../share/hiking { Party, Trip }
-import ./account { joined, signed_in }
+import ./account { joined }
 import ./closures { Impact }
 import ./fixtures { date, july, party_of, summer, trip_between, trip_on }
 import ./main { play_staged }
 import ./nights
 import ./parties
 import ./seasons
-import ./staged { July, hut_a, hut_b, july_with }
-import ./steps { enter, plan, standing }
-
-pub fn flexible_entries() -> July {
-  july_with([
-    ("p", [trip_on(10, [hut_a, hut_b])]),
-    ("q", [trip_between(10, 12, [hut_a, hut_b]), trip_on(20, [hut_a])]),
-    ("r", [trip_between(10, 11, [hut_a])]),
-  ])
-}
+import ./staged { July, flexible_entries, hut_a, hut_b, july_with }
+import ./steps { enter, plan }
 
 // P gets July 10 and Q July 11, which leaves R waiting.
-pub fn flexible_draw() -> July {
+fn flexible_draw() -> July {
   season = flexible_entries()
   season.draw()
   expect season.outcomes() == [:awarded(0, 0), :awarded(0, 1), :waiting]
@@ -150,7 +142,7 @@ test "a party waits while one start is ahead, and can decline through its awarde
     ])
     season.draw()
     season.go_to(10)
-    told = standing(signed_in("q"), season.id)
+    told = season.standing("q")
     expect told.outcome is :waiting and told.may_give_up and told.obstacles == [:no_room]
     season.give_up("p")
     expect season.outcomes()[1] == :awarded(0, 1)
@@ -224,7 +216,7 @@ test "a leader sees their range and the awarded date" with scenarios, test_tabs 
   play_staged(() => {
     season = flexible_draw()
     season.close(hut_b, 13, 13)
-    tab = signed_in("q").open_tab("/seasons/{season.id}")
+    tab = season.open_tab("q")
     expect tab.is_visible("2 nights from Sun, Jul 11, with 2 bunks on every night")
     expect tab.is_visible("2 nights from Sat, Jul 10 or any day through Mon, Jul 12")
     expect tab.is_visible("Awarded from Sun, Jul 11") and tab.count(css(".trip .warning")) == 0
@@ -239,7 +231,7 @@ test "a waiting leader's range is only called closed once every start that's ahe
     var season = flexible_draw()
     season.go_to(10)
     season.close(hut_a, closed_on, closed_on)
-    tab = signed_in("r").open_tab("/seasons/{season.id}")
+    tab = season.open_tab("r")
     expect tab.is_visible("You're on the waiting list")
     expect tab.texts(css(".trip .badge")) == [verdict]
   })

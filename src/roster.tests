@@ -7,8 +7,7 @@ import ./account { joined, signed_in }
 import ./fixtures { lake, party_of, pass, trip_on }
 import ./main { play, play_staged }
 import ./parties
-import ./results { drawn_summer }
-import ./staged { hut_a, july_with, usual_draw, usual_entries }
+import ./staged { hut_a, july_with, rival_draw, usual_draw, usual_entries }
 import ./steps { enter, open_summer }
 
 test "a warden looks at an entry and removes it, which a leader can't do"
@@ -49,24 +48,24 @@ test "a warden can click on an entry whose name is invisible" with scenarios, te
 
 test "after the draw, a warden sees the order and each result, but can't remove just anyone"
     with scenarios, test_tabs {
-  play(() => {
-    drawn = drawn_summer()
-    drawn.give_up(0, :awarded(0, 0))
-    tab = drawn.warden.open_tab("/seasons/{drawn.id}/parties")
+  play_staged(() => {
+    season = rival_draw()
+    season.give_up("ann")
+    tab = season.warden.open_tab("/seasons/{season.id}/parties")
     expect tab.texts(css("tbody td:nth-child(1)")) == ["1", "2", "3", "4"]
-    expect tab.texts(css("tbody td:nth-child(3)")) == drawn.names
+    expect tab.texts(css("tbody td:nth-child(3)")) == season.names
     expect tab.texts(css("tbody .badge"))
       == ["Declined", "Has 2nd choice", "Has 1st choice", "Waiting"]
     expect tab.texts(css("tbody td:nth-child(8)"))[1..3] == ["Jul 7, 2027", "Jul 5, 2027"]
 
-    last = copy drawn.warden.send(Server.roster.list(drawn.id))[3]
-    expect drawn.warden.send(Server.roster.remove(drawn.id, Seen.of(last))) fails e
+    last = copy season.warden.send(Server.roster.list(season.id))[3]
+    expect season.warden.send(Server.roster.remove(season.id, Seen.of(last))) fails e
       and e.message == "After the draw, a party can only be removed if its leader is disabled."
 
     tab.click("Overview")
     expect tab.texts(css(".stats dt")) == ["Parties", "Hikers", "Have a trip", "Waiting"]
     expect tab.texts(css(".stats dd")) == ["4", "12", "2", "1 with their 1st choice", "1"]
-    drawn.resize_pass(6)
+    season.resize(pass, 6)
     tab.reload()
     expect tab.texts(css(".stats dd")) == ["4", "12", "3", "2 with their 1st choice", "0"]
   })
@@ -134,7 +133,7 @@ test "a warden removes an absent leader's party, and the leader later sees that"
 
     season.set_disabled("p", false)
     season.give_up("p")  // This changes nothing.
-    own = signed_in("p").open_tab("/seasons/{season.id}")
+    own = season.open_tab("p")
     expect own.is_visible("A warden removed your party")
     expect own.is_visible("It has no trip, and isn't on the waiting list.")
     expect own.texts(css(".trip .badge")) == ["Removed", "Removed"]

@@ -1,13 +1,13 @@
-// For scenes that need a certain order, and so run in `play_staged`. Their July has two huts, A and
-// B. Unless a scene says otherwise, each has 2 bunks, and every party has 2 people. A party has the
-// same name as its leader.
+// How a scene plays a season: `July` enters the parties, draws them in the order that the scene
+// chose, and then acts as the warden or as any leader, by name.
 import calls { Edit, Seen }
 import sha256
+import test_tabs { BrowserTab }
 import server/scenarios { Checkpoint, TestClient, kill, start, wait }
 import ../share/hiking { Bunks, HutDetails, Outcome, Party, PartySize, Ranking }
 import ./account { joined, signed_in }
 import ./closures { HutClosure, Impact }
-import ./fixtures { closed, july, party_of, summer, trip_on }
+import ./fixtures { closed, july, lake, party_of, pass, ridge, summer, trip_between, trip_on }
 import ./huts
 import ./inbox { news_for }
 import ./letters { News }
@@ -15,7 +15,8 @@ import ./parties
 import ./people
 import ./roster { Entry }
 import ./seasons
-import ./steps { close_huts, draw_order, enter, give_up_seeing }
+import ./standings { Standing }
+import ./steps { close_huts, draw_order, enter, give_up_seeing, open_summer, resize, standing }
 
 pub const hut_a = 1
 pub const hut_b = 2
@@ -23,10 +24,7 @@ pub const hut_b = 2
 // `names` are in the order that the draw will give them.
 pub data July { id: Text, warden: TestClient, names: List<Text> }
 
-pub fn july_with(entries: [(Text, Ranking)]) -> July {
-  july_of(2, entries.map(((name, trips)) => party_of(2, trips, name: name)))
-}
-
+// A season with two huts, A and B, which isn't drawn yet. Each party has its leader's name.
 pub fn july_of(bunks: Bunks, entered: [Party]) -> July {
   warden = signed_in("admin")
   id = warden.send(Server.seasons.create(summer()))
@@ -37,7 +35,13 @@ pub fn july_of(bunks: Bunks, entered: [Party]) -> July {
   July { id, warden, names: entered.map(party => Text(party.name)) }
 }
 
-// Finds a seed that gives the order, and has the server use it for this one call.
+// The same, with 2 bunks in each hut and 2 people in each party.
+pub fn july_with(entries: [(Text, Ranking)]) -> July {
+  july_of(2, entries.map(((name, trips)) => party_of(2, trips, name: name)))
+}
+
+// Finds a seed that gives the order, and restarts the server to use it for this one call. A scene
+// that can't have a restart there calls `draw_order`, and takes whichever order comes.
 pub fn July.draw(self) {
   ids = @names.map(name => copy @entry(name).leader_id)
   seed = List
@@ -48,7 +52,7 @@ pub fn July.draw(self) {
   draw_order(@warden, @id)
   wait(5s)  // The results go out.
   restart_with("SEED=")
-  expect @entries().map(it => copy it.leader) == @names
+  expect @order() == @names
 }
 
 fn restart_with(setting: Text) {
@@ -65,9 +69,10 @@ pub fn July.go_to(edit self, day_in_july: Int) {
 // Sessions end during a long wait.
 pub fn July.sign_in_again(edit self) { @warden = signed_in("admin") }
 
-pub fn July.give_up(self, name: Str) {
-  seen = @entry(name).outcome else panic("there's been no draw")
-  give_up_seeing(signed_in(name), @id, seen)
+// The leader's screen shows the party's outcome, unless `seen` gives another.
+pub fn July.give_up(self, name: Str, seen: Outcome? = none) {
+  outcome = seen else @entry(name).outcome else panic("there's been no draw")
+  give_up_seeing(signed_in(name), @id, outcome)
 }
 
 pub fn July.change_trips(self, name: Str, trips: Ranking) {
@@ -90,6 +95,8 @@ pub fn July.enter_late(self, name: Str, trips: Ranking) {
   change = Edit<Party?>.of(none, party_of(2, trips, name: name))
   _ = signed_in(name).send(Server.parties.enter_late(@id, change))
 }
+
+pub fn July.resize(self, hut_id: Int, bunks: Bunks) { resize(@warden, @id, hut_id, bunks) }
 
 // Returns what the warden was shown first.
 pub fn July.close(self, hut_id: Int, first: Int, last: Int) -> ignorable Impact {
@@ -114,11 +121,29 @@ pub fn July.entry(self, name: Str) -> Entry {
   @entries().first_where(it => it.leader == name) else panic("they haven't entered")
 }
 
-pub fn July.outcomes(self) -> List<Outcome> { @entries().filter_map(it => it.outcome) }
+// The leaders' names, in the order that was drawn.
+pub fn July.order(self) -> List<Text> { @entries().map(it => copy it.leader) }
+
+// The outcomes on the wardens' list. Each leader who can sign in has to be told the same.
+pub fn July.outcomes(self) -> List<Outcome> {
+  listed = @entries()
+  for entry in listed {
+    if not entry.is_disabled { expect @standing(entry.leader).outcome == entry.outcome }
+  }
+
+  listed.filter_map(it => it.outcome)
+}
+
+pub fn July.standing(self, name: Str) -> Standing { standing(signed_in(name), @id) }
+
+// The leader's own screen for the season.
+pub fn July.open_tab(self, name: Str) -> BrowserTab { signed_in(name).open_tab("/seasons/{@id}") }
 
 pub fn July.news(self, since: Checkpoint) -> List<List<News>> {
   @names.map(name => news_for(name, since))
 }
+
+// ## Seasons that several files use
 
 pub fn p_trips() -> Ranking { [trip_on(10, [hut_a, hut_b]), trip_on(20, [hut_a, hut_b])] }
 
@@ -131,5 +156,36 @@ pub fn usual_draw() -> July {
   season = usual_entries()
   season.draw()
   expect season.outcomes() == [:awarded(0, 0), :waiting, :waiting]
+  season
+}
+
+pub fn flexible_entries() -> July {
+  july_with([
+    ("p", [trip_on(10, [hut_a, hut_b])]),
+    ("q", [trip_between(10, 12, [hut_a, hut_b]), trip_on(20, [hut_a])]),
+    ("r", [trip_between(10, 11, [hut_a])]),
+  ])
+}
+
+pub fn rival(leader_name: Str) -> Party {
+  party_of(
+    3,
+    [trip_on(5, [lake, pass, ridge]), trip_on(7, [lake, pass])],
+    name: "Team {leader_name}",
+  )
+}
+
+// Four parties of three all want the same two trips, through Lake, Pass and Ridge.
+pub fn rival_entries() -> July {
+  warden = signed_in("admin")
+  season = July { id: open_summer(warden), warden, names: ["ann", "bo", "cy", "di"] }
+  for name in season.names { enter(joined(name), season.id, rival(name)) }
+  season
+}
+
+// Pass only has room for one party a night, so Ann and Bo get a trip each, and Cy and Di wait.
+pub fn rival_draw() -> July {
+  season = rival_entries()
+  season.draw()
   season
 }
