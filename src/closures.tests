@@ -6,7 +6,7 @@ import ../share/calendar { Schedule }
 import ../share/hiking { Party }
 import ./account { joined, signed_in }
 import ./fixtures { closed, date, july, party_of, summer, trip_on }
-import ./main { play_staged }
+import ./main { play }
 import ./parties
 import ./seasons
 import ./staged { July, hut_a, hut_b, july_with, p_trips, usual_draw }
@@ -14,7 +14,7 @@ import ./steps { close_huts, enter }
 
 test "a closure moves a party to its fallback, where it stays when the closure is lifted"
     with scenarios {
-  play_staged(() => {
+  play(() => {
     season = usual_draw()
     before_closing = checkpoint()
     expect season.close(hut_b, 11, 12) == Impact { losing: [1] }
@@ -31,7 +31,7 @@ test "a closure moves a party to its fallback, where it stays when the closure i
 }
 
 test "a party whose trips are all closed waits in its own place" with scenarios {
-  play_staged(() => {
+  play(() => {
     season = usual_draw()
     since = checkpoint()
     season.close(hut_b, 11, 21)
@@ -44,7 +44,7 @@ test "a party whose trips are all closed waits in its own place" with scenarios 
 }
 
 test "a closure leaves alone a trip that it misses, and one that has begun" with scenarios {
-  play_staged(() => {
+  play(() => {
     var season = usual_draw()
     since = checkpoint()
     expect season.close(hut_b, 12, 13) == Impact {}
@@ -58,7 +58,7 @@ test "a closure leaves alone a trip that it misses, and one that has begun" with
 }
 
 test "a party is walking toward tonight's hut, but not toward last night's" with scenarios {
-  play_staged(() => {
+  play(() => {
     var season = usual_draw()
     season.go_to(11)
     expect season.close(hut_a, 1, 31) == Impact {}
@@ -67,7 +67,7 @@ test "a party is walking toward tonight's hut, but not toward last night's" with
 }
 
 test "a hut can be closed before the draw, by a warden, for nights of the season" with scenarios {
-  play_staged(() => {
+  play(() => {
     season = july_with([("p", p_trips())])
     try_closing = Server.closures.close(season.id, [hut_b], closed(11, 11), Seen.of(Impact {}))
     expect signed_in("p").send(try_closing) fails e and e.kind is :forbidden
@@ -91,7 +91,7 @@ test "a hut can be closed before the draw, by a warden, for nights of the season
 }
 
 test "a closed trip can't be newly entered, but one that's entered can stay" with scenarios {
-  play_staged(() => {
+  play(() => {
     season = july_with([("p", p_trips())])
     season.close(hut_b, 11, 11)
     expect enter(joined("r"), season.id, party_of(2, [trip_on(11, [hut_b])])) fails e
@@ -108,7 +108,7 @@ test "a closed trip can't be newly entered, but one that's entered can stay" wit
 }
 
 test "a night stays closed until each closure on it is lifted" with scenarios {
-  play_staged(() => {
+  play(() => {
     season = usual_draw()
     for (first, last) in [(11, 12), (9, 11), (11, 12)] { season.close(hut_b, first, last) }
     season.lift(hut_b, 11, 12)
@@ -119,7 +119,7 @@ test "a night stays closed until each closure on it is lifted" with scenarios {
 }
 
 test "a warden can't take a trip from a party that they weren't shown" with scenarios {
-  play_staged(() => {
+  play(() => {
     season = usual_draw()
     shown = season.warden.send(Server.closures.impact(season.id, [hut_b], closed(11, 11)))
     season.give_up("p")
@@ -131,7 +131,7 @@ test "a warden can't take a trip from a party that they weren't shown" with scen
 
 test "if a leader declines while a warden closes the hut, nobody ends up going there"
     with scenarios {
-  play_staged(() => {
+  play(() => {
     season = usual_draw()
     tasks.all(
       () => {
@@ -147,7 +147,7 @@ test "if a leader declines while a warden closes the hut, nobody ends up going t
 }
 
 test "a new season has the latest one's huts, but not its closures" with scenarios {
-  play_staged(() => {
+  play(() => {
     season = july_with([])
     season.close(hut_b, 11, 11)
     night = date("2028-07-01")
@@ -170,7 +170,7 @@ fn before_the_storm() -> July {
 }
 
 test "huts that are closed together get one offer, and each leader one letter" with scenarios {
-  play_staged(() => {
+  play(() => {
     (season, since) = (before_the_storm(), checkpoint())
     expect close_huts(season.warden, season.id, [hut_a, hut_b], closed(10, 11))
       == Impact { losing: [1, 2] }
@@ -180,7 +180,7 @@ test "huts that are closed together get one offer, and each leader one letter" w
 }
 
 test "nothing is closed unless the list of huts has some, and each is the season's" with scenarios {
-  play_staged(() => {
+  play(() => {
     season = july_with([])
     cases: List<(List<Int>, Text)> = [
       ([], "Pick at least one hut."),
@@ -198,7 +198,7 @@ test "nothing is closed unless the list of huts has some, and each is the season
 }
 
 test "lifting a closure doesn't give a trip back if its bunks have gone to another" with scenarios {
-  play_staged(() => {
+  play(() => {
     season = july_with([("p", [trip_on(10, [hut_a, hut_b])]), ("q", [trip_on(10, [hut_a])])])
     season.draw()
     season.close(hut_b, 11, 11)
@@ -211,7 +211,7 @@ test "lifting a closure doesn't give a trip back if its bunks have gone to anoth
 
 test "a warden picks a second hut, is shown both parties, and closes the two"
     with scenarios, test_tabs {
-  play_staged(() => {
+  play(() => {
     season = before_the_storm()
     tab = season.warden.open_tab("/seasons/{season.id}/manage")
     tab.click("Close B")
@@ -230,7 +230,7 @@ test "a warden picks a second hut, is shown both parties, and closes the two"
 
 test "a warden sees who will lose a trip, closes the hut, and lifts the closure"
     with scenarios, test_tabs {
-  play_staged(() => {
+  play(() => {
     season = usual_draw()
     (tab, since) = (season.warden.open_tab("/seasons/{season.id}/manage"), checkpoint())
     tab.click("Close B")
@@ -256,7 +256,7 @@ test "a warden sees who will lose a trip, closes the hut, and lifts the closure"
 
 test "closures that are lifted together go to the first party that waits for them"
     with scenarios, test_tabs {
-  play_staged(() => {
+  play(() => {
     season = july_with([("p", [trip_on(10, [hut_a, hut_b])]), ("q", [trip_on(10, [hut_a])])])
     season.close(hut_a, 10, 11)
     season.close(hut_b, 10, 11)
@@ -274,7 +274,7 @@ test "closures that are lifted together go to the first party that waits for the
 
 test "a warden sees who is already walking, and is stopped if the parties change"
     with scenarios, test_tabs {
-  play_staged(() => {
+  play(() => {
     var season = usual_draw()
     season.go_to(10)
     tab = season.warden.open_tab("/seasons/{season.id}/manage")
@@ -297,7 +297,7 @@ test "a warden sees who is already walking, and is stopped if the parties change
 
 test "a leader sees the closures and their closed trips, and can't plan another"
     with scenarios, test_tabs {
-  play_staged(() => {
+  play(() => {
     season = july_with([("p", p_trips())])
     season.close(hut_b, 25, 25)
     season.close(hut_b, 11, 12)
@@ -317,7 +317,7 @@ test "a leader sees the closures and their closed trips, and can't plan another"
 }
 
 test "a waiting leader sees that their hut is closed" with scenarios, test_tabs {
-  play_staged(() => {
+  play(() => {
     season = usual_draw()
     season.close(hut_b, 11, 12)
     tab = season.open_tab("r")

@@ -7,7 +7,7 @@ import ./account { joined, signed_in }
 import ./closures { Impact }
 import ./fixtures { july, lake, party_of, pass, summer_terms, trip_between, trip_on }
 import ./lottery
-import ./main { play, play_staged }
+import ./main { play }
 import ./results
 import ./staged { July, hut_a, hut_b, rival_draw, usual_draw, usual_entries }
 import ./steps { draw_order, enter, open_summer, resize, resize_together }
@@ -74,7 +74,7 @@ test "a draw that's asked for before midnight and saved after it goes by the new
 test "a trip that's declined on its eve is passed on, and one declined on its day isn't"
     with scenarios {
   (region, has_begun) = (each(Region.japan, Region.hawaii), each(false, true))
-  play_staged(() => {
+  play(() => {
     start([Text(region.setting)])
     var season = rival_draw()
     region.wait_for_july(5, has_begun)
@@ -89,7 +89,7 @@ test "a trip that's declined on its eve is passed on, and one declined on its da
 
 test "a trip can be declined until its first day ends" with scenarios {
   (region, has_begun) = (each(Region.japan, Region.hawaii), each(false, true))
-  play_staged(() => {
+  play(() => {
     start([Text(region.setting)])
     var season = rival_draw()
     region.wait_for_july(6, has_begun)
@@ -108,7 +108,7 @@ test "a trip can be declined until its first day ends" with scenarios {
 test "bunks that are added in mid-season only go to trips that start tomorrow or later"
     with scenarios {
   (region, has_begun) = (each(Region.japan, Region.hawaii), each(false, true))
-  play_staged(() => {
+  play(() => {
     start([Text(region.setting)])
     var season = rival_draw()
     region.wait_for_july(5, has_begun)
@@ -127,7 +127,7 @@ test "however bunks come free, a trip is awarded late on its eve, and not early 
   release =
     each(Release.bunks_added, Release.party_removed, Release.hut_closed, Release.closure_lifted)
   (region, has_begun) = (each(Region.japan, Region.hawaii), each(false, true))
-  play_staged(() => {
+  play(() => {
     start([Text(region.setting)])
     var season = usual_entries()
     if release is :closure_lifted { season.close(hut_a, 10, 10) }
@@ -155,7 +155,7 @@ test "however bunks come free, a trip is awarded late on its eve, and not early 
 
 test "an absent leader's party can be removed until its first day ends" with scenarios {
   (region, has_begun) = (each(Region.japan, Region.hawaii), each(false, true))
-  play_staged(() => {
+  play(() => {
     start([Text(region.setting)])
     var season = usual_draw()
     season.set_disabled("p", true)
@@ -177,7 +177,7 @@ test "a waiting or late party can ask for a trip late on its eve, and not early 
   set_time_limit(5m)
   (region, has_begun, is_late) =
     (each(Region.japan, Region.hawaii), each(false, true), each(false, true))
-  play_staged(() => {
+  play(() => {
     start([Text(region.setting)])
     var season = usual_draw()
     season.set_late_entries(true)
@@ -203,7 +203,7 @@ fn ask_for(season: July, is_late: Bool, trip: Trip) {
 
 test "the number of people can be changed until the trip's first day ends" with scenarios {
   (region, has_begun) = (each(Region.japan, Region.hawaii), each(false, true))
-  play_staged(() => {
+  play(() => {
     start([Text(region.setting)])
     var season = usual_draw()
     region.wait_for_july(11, has_begun)

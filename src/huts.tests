@@ -3,7 +3,7 @@ import server/scenarios { checkpoint }
 import ../share/hiking { Bunks }
 import ./account { signed_in }
 import ./fixtures { lake, ridge, summer, three_huts, trip_on }
-import ./main { play, play_staged }
+import ./main { play }
 import ./seasons
 import ./staged { July, hut_a, hut_b, july_with }
 import ./steps { open_summer, resize, resize_together }
@@ -17,7 +17,7 @@ fn two_waiting() -> July {
 }
 
 test "bunks that are added at two huts go to the first party that waits for them" with scenarios {
-  play_staged(() => {
+  play(() => {
     season = two_waiting()
     since = checkpoint()
     resize_together(season.warden, season.id, [4, 4])
@@ -28,7 +28,7 @@ test "bunks that are added at two huts go to the first party that waits for them
 
 test "a warden is told why to change bunks together, and a refused number saves nothing"
     with scenarios, test_tabs {
-  play_staged(() => {
+  play(() => {
     season = two_waiting()
     tab = season.warden.open_tab("/seasons/{season.id}/manage")
     tab.click("Edit A")

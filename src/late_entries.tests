@@ -7,7 +7,7 @@ import ../share/hiking { Ranking }
 import ./account { joined, signed_in }
 import ./fixtures { date, party_of, summer, trip_between, trip_on }
 import ./inbox { details, details_for, news_for }
-import ./main { play_staged }
+import ./main { play }
 import ./seasons
 import ./staged { July, hut_a, hut_b, july_with }
 import ./steps { enter, plan }
@@ -27,7 +27,7 @@ const once_only = "You've already entered a party in this season."
 
 test "late parties join the back while a warden lets them, and are then like any other"
     with scenarios {
-  play_staged(() => {
+  play(() => {
     (season, since) = (two_rivals(["s", "t", "u"]), checkpoint())
     expect signed_in("s").send(Server.seasons.set_late_entries(season.id, true)) fails e
       and e.kind is :forbidden
@@ -58,7 +58,7 @@ test "late parties join the back while a warden lets them, and are then like any
 }
 
 test "late entries can't open before the draw, or be made by the usual form" with scenarios {
-  play_staged(() => {
+  play(() => {
     (season, s) = (july_with([("p", tenth_at(hut_a))]), joined("s"))
     expect season.set_late_entries(true) fails e
       and e.message == "Late entries come after the draw."
@@ -71,7 +71,7 @@ test "late entries can't open before the draw, or be made by the usual form" wit
 }
 
 test "a late entry follows the rules for entering trips" with scenarios {
-  play_staged(() => {
+  play(() => {
     var season = two_rivals(["s"])
     season.set_late_entries(true)
     season.go_to(12)
@@ -91,7 +91,7 @@ test "a late entry follows the rules for entering trips" with scenarios {
 
 test "a late party's mailbox is checked, and a removed party's leader can't enter again"
     with scenarios {
-  play_staged(() => {
+  play(() => {
     season = two_rivals(["q+1"])
     season.set_late_entries(true)
     season.enter_late("q+1", tenth_at(hut_b))
@@ -107,7 +107,7 @@ test "a late party's mailbox is checked, and a removed party's leader can't ente
 
 test "leaders who enter late at once get a place each, and the first gets the last bunks"
     with scenarios {
-  play_staged(() => {
+  play(() => {
     season = two_rivals(["s", "t"])
     season.set_late_entries(true)
     refused = tasks.map(["s", "t", "s"], name => season.enter_late(name, tenth_at(hut_b)) fails _)
@@ -118,7 +118,7 @@ test "leaders who enter late at once get a place each, and the first gets the la
 }
 
 test "a new season's late entries are shut, though the latest one's are open" with scenarios {
-  play_staged(() => {
+  play(() => {
     (season, night) = (two_rivals([]), date("2028-07-01"))
     season.set_late_entries(true)
     schedule = Schedule { ..summer(), first_night: night, last_night: night }
@@ -131,7 +131,7 @@ test "a new season's late entries are shut, though the latest one's are open" wi
 
 test "a warden opens late entries, a leader is told that they join the back, and they're marked"
     with scenarios, test_tabs {
-  play_staged(() => {
+  play(() => {
     season = two_rivals(["q+1"])
     tab = signed_in("q+1").open_tab("/seasons/{season.id}/late")
     expect tab.is_visible("This season isn't taking late entries.")
@@ -163,7 +163,7 @@ test "a warden opens late entries, a leader is told that they join the back, and
 
 test "a leader who is still typing when late entries are shut is refused"
     with scenarios, test_tabs {
-  play_staged(() => {
+  play(() => {
     season = two_rivals(["s"])
     season.set_late_entries(true)
     tab = signed_in("s").open_tab("/seasons/{season.id}/late")

@@ -5,14 +5,14 @@ import ../share/hiking { Trip }
 import ./account { joined, signed_in }
 import ./fixtures { date, lake, party_of, pass, ridge, summer, trip_on }
 import ./inbox { details, details_for, news_for }
-import ./main { play, play_staged }
+import ./main { play }
 import ./roster
 import ./seasons
 import ./staged { July, flexible_entries, hut_b, rival_draw, rival_entries, usual_draw }
 import ./steps { draw_order, enter, give_up_seeing, open_summer, resize }
 
 test "each letter that awards a trip names the season, the start date and the huts" with scenarios {
-  play_staged(() => {
+  play(() => {
     (season, before_draw) = (flexible_entries(), checkpoint())
     season.draw()
     expect season.names.map(name => details_for(name, before_draw))
@@ -44,7 +44,7 @@ test "a letter goes back in the queue if its leader was enabled just before it w
 }
 
 test "each leader hears their result, and only the lucky one hears of freed bunks" with scenarios {
-  play_staged(() => {
+  play(() => {
     before_draw = checkpoint()
     season = rival_draw()
     expect season.news(before_draw) == [[:won], [:won], [:waitlisted], [:waitlisted]]
@@ -61,7 +61,7 @@ test "each leader hears their result, and only the lucky one hears of freed bunk
 
 test "when one change gives several parties a trip, each hears once, even after an outage"
     with scenarios {
-  play_staged(() => {
+  play(() => {
     season = rival_draw()
     wait(5s)
     set_peer("smtp", :down)
@@ -124,7 +124,7 @@ test "a removed party's leader is told, even after an outage and a restart" with
 test "a leader hears of a freed trip, however long the relay is down or refuses mail"
     with scenarios {
   trouble = each(PeerResponse.down, PeerResponse.status(552))
-  play_staged(() => {
+  play(() => {
     season = rival_draw()
     wait(5s)
     set_peer("smtp", trouble)
@@ -155,7 +155,7 @@ test "a letter that was held up doesn't tell a party with a trip that it's waiti
 
 test "a letter that replaces held-up news of a closure still says that a hut closed"
     with scenarios {
-  play_staged(() => {
+  play(() => {
     season = usual_draw()
     since = checkpoint()
     set_peer("smtp", :down)

@@ -3,7 +3,9 @@ import server/scenarios
 import ./account { joined }  // so that stet eval has it
 
 // Starts the server and runs a scene.
-pub fn play(scene: fn()) { scenarios.run(main, settings: usual_settings(), scene) }
+pub fn play(scene: fn()) {
+  scenarios.run(main_with_seed, settings: usual_settings(), scene)
+}
 
 // Put any settings that the server needs here, as in "LIMIT=5".
 fn usual_settings() -> List<Text> {
@@ -16,12 +18,8 @@ fn usual_settings() -> List<Text> {
   ]
 }
 
-// The same, but the setting SEED takes the place of the server's random bytes, so that the scene
-// can choose the order. staged.tests does that.
-pub fn play_staged(scene: fn()) {
-  scenarios.run(main_with_seed, settings: usual_settings(), scene)
-}
-
+// The setting SEED takes the place of the server's random bytes, so that `July.draw` in
+// staged.tests can choose the order.
 fn main_with_seed() -> u8 {
   seed = Env.get("SEED") else ""
   if seed.is_empty() { return main() }

@@ -7,7 +7,7 @@ import ../share/hiking { Party, PartySize, Ranking }
 import ./account { joined, signed_in }
 import ./fixtures { july, party_of, trip_on }
 import ./inbox { details, details_for }
-import ./main { play_staged }
+import ./main { play }
 import ./nights
 import ./parties
 import ./staged { July, hut_a, hut_b, july_of }
@@ -38,7 +38,7 @@ const too_late = "It's too late for that, since the first night has passed."
 const is_out = "Your party is out of this season's lottery."
 
 test "a smaller party keeps its trip and its place, and counts at its new size" with scenarios {
-  play_staged(() => {
+  play(() => {
     (season, since) = (drawn_with([four_on_two_nights()]), checkpoint())
     season.change_size("p", 3)
     for _ in 0..2 {
@@ -55,7 +55,7 @@ test "a smaller party keeps its trip and its place, and counts at its new size" 
 }
 
 test "a larger party counts at its new size, and takes that to its fallback" with scenarios {
-  play_staged(() => {
+  play(() => {
     (season, since) = (drawn_with([four_on_two_nights()]), checkpoint())
     season.change_size("p", 5)
     expect guests_at(season, hut_a, 10) == (5, [5]) and guests_at(season, hut_b, 11) == (5, [5])
@@ -75,7 +75,7 @@ test "a larger party counts at its new size, and takes that to its fallback" wit
 }
 
 test "the number can be changed through the trip's start date" with scenarios {
-  play_staged(() => {
+  play(() => {
     var season = drawn_with([four_on_two_nights()])
     season.go_to(10)
     season.change_size("p", 3)
@@ -87,7 +87,7 @@ test "the number can be changed through the trip's start date" with scenarios {
 
 test "an old screen can't change the number, and nor can a warden or another leader"
     with scenarios {
-  play_staged(() => {
+  play(() => {
     season = drawn_with([four_on_two_nights()])
     season.change_size("p", 3)
     sizes_tried: List<PartySize> = [2, 3, 4]
@@ -107,7 +107,7 @@ test "an old screen can't change the number, and nor can a warden or another lea
 }
 
 test "a waiting party keeps its place, and later gets a trip at its new size" with scenarios {
-  play_staged(() => {
+  play(() => {
     season = drawn_with([party_of(6, a_on(10), name: "p"), party_of(4, a_on(10), name: "q")])
     since = checkpoint()
     season.change_size("q", 2)
@@ -123,7 +123,7 @@ test "a waiting party keeps its place, and later gets a trip at its new size" wi
 
 test "a late party can change its number once late entries are shut, and is still marked as late"
     with scenarios {
-  play_staged(() => {
+  play(() => {
     season = drawn_with([party_of(4, a_on(10), name: "p")])
     season.set_late_entries(true)
     _ = joined("s")
@@ -142,7 +142,7 @@ const no_room = "Your trip doesn't have room for that many people on every night
 
 test "a party can grow into the last bunk but no further, and a refusal changes nothing"
     with scenarios {
-  play_staged(() => {
+  play(() => {
     season = drawn_with([four_on_two_nights(), party_of(1, [trip_on(11, [hut_b])], name: "q")])
     (before, since) = (season.entries(), checkpoint())
 
@@ -158,7 +158,7 @@ test "a party can grow into the last bunk but no further, and a refusal changes 
 }
 
 test "a party can't grow on a night that closed after it set out, but can shrink" with scenarios {
-  play_staged(() => {
+  play(() => {
     var season = drawn_with([four_on_two_nights()])
     season.go_to(10)
     season.close(hut_b, 11, 11)
@@ -180,7 +180,7 @@ fn full_with_two_waiting() -> July {
 
 test "bunks that a party frees go to the waiting parties in order, and can't be taken back"
     with scenarios {
-  play_staged(() => {
+  play(() => {
     (season, since) = (full_with_two_waiting(), checkpoint())
     season.change_size("p", 3)
     expect season.outcomes() == [:awarded(0, 0), :awarded(0, 0), :waiting]
@@ -190,7 +190,7 @@ test "bunks that a party frees go to the waiting parties in order, and can't be 
 }
 
 test "a waiting party that now fits gets its trip at once, and is told why" with scenarios {
-  play_staged(() => {
+  play(() => {
     (season, since) = (full_with_two_waiting(), checkpoint())
     season.change_size("p", 5)
     season.change_size("r", 1)
@@ -202,7 +202,7 @@ test "a waiting party that now fits gets its trip at once, and is told why" with
 
 test "a letter about a new size that replaces held-up news of a closure still gives that news"
     with scenarios {
-  play_staged(() => {
+  play(() => {
     season = drawn_with([four_on_two_nights(), party_of(3, [trip_on(20, [hut_b])], name: "q")])
     since = checkpoint()
     set_peer("smtp", :down)
@@ -217,7 +217,7 @@ test "a letter about a new size that replaces held-up news of a closure still gi
 
 test "trips that a party doesn't hold never block a change, and it doesn't move up to one"
     with scenarios {
-  play_staged(() => {
+  play(() => {
     var season = drawn_with([
       party_of(4, a_on(10), name: "p"),
       party_of(4, [trip_on(10, [hut_a]), trip_on(20, [hut_b])], name: "q"),
@@ -238,7 +238,7 @@ test "trips that a party doesn't hold never block a change, and it doesn't move 
 }
 
 test "the number can't be changed this way before the draw, or once a party is out" with scenarios {
-  play_staged(() => {
+  play(() => {
     season = july_of(6, ["p", "q", "r"].map(name => party_of(6, a_on(10), name: Text(name))))
     expect season.change_size("p", 3) fails e and e.kind is :not_found
     season.draw()
@@ -254,7 +254,7 @@ test "the number can't be changed this way before the draw, or once a party is o
 }
 
 test "when two leaders add people at once, only one gets the last bunks" with scenarios {
-  play_staged(() => {
+  play(() => {
     season = drawn_with([party_of(2, a_on(10), name: "p"), party_of(2, a_on(10), name: "q")])
     (p_grew, q_grew) = tasks.all(
       () => season.change_size("p", 4) succeeds,
@@ -275,7 +275,7 @@ fn start_typing(tab: BrowserTab, size: Str) {
 
 test "a leader saves a new number, and it shows on their screen and the wardens'"
     with scenarios, test_tabs {
-  play_staged(() => {
+  play(() => {
     season = drawn_with([four_on_two_nights()])
     tab = season.open_tab("p")
     tab.click(change_button)
@@ -305,7 +305,7 @@ test "a leader saves a new number, and it shows on their screen and the wardens'
 test "a second screen that showed the old number is refused, whether or not it has caught up"
     with scenarios, test_tabs {
   is_behind = each(false, true)
-  play_staged(() => {
+  play(() => {
     (season, p) = (drawn_with([four_on_two_nights()]), signed_in("p"))
     first = p.open_tab("/seasons/{season.id}")
     second = p.open_tab("/seasons/{season.id}", browser: "phone")
@@ -322,7 +322,7 @@ test "a second screen that showed the old number is refused, whether or not it h
 }
 
 test "a waiting leader gets a trip by saving a smaller number" with scenarios, test_tabs {
-  play_staged(() => {
+  play(() => {
     season = drawn_with([party_of(4, a_on(10), name: "p"), party_of(4, a_on(10), name: "q")])
     tab = season.open_tab("q")
     start_typing(tab, "2")
@@ -333,7 +333,7 @@ test "a waiting leader gets a trip by saving a smaller number" with scenarios, t
 
 test "the button stays while a party waits, and goes once its trip has begun or it's out"
     with scenarios, test_tabs {
-  play_staged(() => {
+  play(() => {
     var season = full_with_two_waiting()
     tab = season.open_tab("r")
     start_typing(tab, "1")
@@ -358,7 +358,7 @@ test "the button stays while a party waits, and goes once its trip has begun or 
 
 test "unsaved trips can still be saved once the number has changed" with scenarios, test_tabs {
   has_left = each(false, true)
-  play_staged(() => {
+  play(() => {
     season = full_with_two_waiting()
     tab = signed_in("q").open_tab("/seasons/{season.id}/trips")
     tab.click("Copy 1st choice")

@@ -7,7 +7,7 @@ import ../share/hiking { Outcome, Party, Ranking }
 import ./account { joined, signed_in }
 import ./fixtures { party_of, trip_between, trip_on }
 import ./inbox { details, details_for }
-import ./main { play_staged }
+import ./main { play }
 import ./parties
 import ./staged { July, hut_a, hut_b, july_with }
 
@@ -24,7 +24,7 @@ const has_a_trip = "Your party has a trip now. It keeps that one, and its trips 
 
 test "new trips are awarded at once if they fit, and otherwise wait in the same place"
     with scenarios {
-  play_staged(() => {
+  play(() => {
     (season, since) = (three_rivals(), checkpoint())
     expect season.change_trips("p", a_on(20)) fails e and e.message == has_a_trip
     season.change_trips("r", [trip_between(10, 15, [hut_a])])
@@ -48,7 +48,7 @@ test "new trips are awarded at once if they fit, and otherwise wait in the same 
 
 test "a trip that came free is kept, and a party whose trips have passed can ask for later ones"
     with scenarios {
-  play_staged(() => {
+  play(() => {
     var season = three_rivals()
     season.give_up("p")
     expect season.change_trips("q", a_on(20)) fails e and e.message == has_a_trip
@@ -64,7 +64,7 @@ test "a trip that came free is kept, and a party whose trips have passed can ask
 
 test "new trips follow the rules for entering, though a passed or closed one may stay"
     with scenarios {
-  play_staged(() => {
+  play(() => {
     var season = three_rivals()
     season.go_to(12)
     season.close(hut_b, 13, 14)
@@ -88,7 +88,7 @@ test "new trips follow the rules for entering, though a passed or closed one may
 
 test "new trips can't bring another name or size, and an old screen can't undo a newer change"
     with scenarios {
-  play_staged(() => {
+  play(() => {
     (season, q, saved) = (three_rivals(), signed_in("q"), party_of(2, a_on(10), name: "q"))
     for (wanted, reason) in [
       (Party { ..saved, size: 1 }, "Change the number of people by itself"),
@@ -109,7 +109,7 @@ test "new trips can't bring another name or size, and an old screen can't undo a
 
 test "a party that has declined, stopped waiting or been removed can't change its trips"
     with scenarios {
-  play_staged(() => {
+  play(() => {
     season = three_rivals()
     season.set_disabled("r", true)
     season.remove("r")
@@ -125,7 +125,7 @@ test "a party that has declined, stopped waiting or been removed can't change it
 
 test "when two leaders ask for the last bunks at once, one gets them and the other waits"
     with scenarios {
-  play_staged(() => {
+  play(() => {
     season = three_rivals()
     tasks.all(() => season.change_trips("q", a_on(20)), () => season.change_trips("r", a_on(20)))
     outcomes = season.outcomes()
@@ -137,7 +137,7 @@ test "when two leaders ask for the last bunks at once, one gets them and the oth
 test "a change that races a decline either keeps the freed trip or leaves it to the next party"
     with scenarios {
   delay = each(0ms, 1s)
-  play_staged(() => {
+  play(() => {
     season = three_rivals()
     (is_saved, _) = tasks.all(
       () => {
@@ -159,7 +159,7 @@ test "a change that races a decline either keeps the freed trip or leaves it to 
 
 test "a letter about new trips that replaces held-up news of a closure still gives that news"
     with scenarios {
-  play_staged(() => {
+  play(() => {
     (season, since) = (three_rivals(), checkpoint())
     set_peer("smtp", :down)
     season.close(hut_a, 10, 10)
@@ -176,7 +176,7 @@ test "a letter about new trips that replaces held-up news of a closure still giv
 
 test "a leader who is asked about declining one trip doesn't decline a later one in its place"
     with scenarios, test_tabs {
-  play_staged(() => {
+  play(() => {
     season = three_rivals()
     tab = season.open_tab("p")
     tab.click("Decline this trip")
@@ -192,7 +192,7 @@ test "a leader who is asked about declining one trip doesn't decline a later one
 
 test "a waiting leader is told to try wider dates, and gets a trip by doing so"
     with scenarios, test_tabs {
-  play_staged(() => {
+  play(() => {
     season = three_rivals()
     tab = season.open_tab("r")
     expect tab.has_text(css(".next-step"), "Wider dates give you a better chance.")
@@ -212,7 +212,7 @@ test "a waiting leader is told to try wider dates, and gets a trip by doing so"
 
 test "a leader who is editing when a trip comes free is told, and can't save"
     with scenarios, test_tabs {
-  play_staged(() => {
+  play(() => {
     season = three_rivals()
     tab = signed_in("q").open_tab("/seasons/{season.id}/trips")
     tab.click("Copy 1st choice")
@@ -229,7 +229,7 @@ test "a leader who is editing when a trip comes free is told, and can't save"
 
 test "a leader whose trips have passed can plan later ones, until the season's last night"
     with scenarios, test_tabs {
-  play_staged(() => {
+  play(() => {
     var season = three_rivals()
     season.go_to(12)
     tab = season.open_tab("r")

@@ -2,7 +2,7 @@ import test_tabs { css }
 import server/scenarios
 import ./account { joined, signed_in }
 import ./fixtures { july, lake, party_of, pass, ridge, trip_on }
-import ./main { play, play_staged }
+import ./main { play }
 import ./staged { hut_a, hut_b, rival_draw, usual_draw }
 import ./steps { enter, open_summer }
 
@@ -24,7 +24,7 @@ test "before the draw, the chart adds up first choices" with scenarios, test_tab
 
 test "after the draw, the chart and the guest lists have just the trips that are held"
     with scenarios, test_tabs {
-  play_staged(() => {
+  play(() => {
     season = rival_draw()
     season.give_up("ann")
     season.resize(pass, 3)
@@ -44,7 +44,7 @@ test "after the draw, the chart and the guest lists have just the trips that are
 
 test "the chart marks each closed night, with any guests who had set out"
     with scenarios, test_tabs {
-  play_staged(() => {
+  play(() => {
     var season = usual_draw()
     season.go_to(10)
     season.close(hut_b, 11, 12)

@@ -4,7 +4,7 @@ import server/scenarios { checkpoint }
 import ../share/hiking { Ranking, Route }
 import ./fixtures { party_of, trip_between, trip_on }
 import ./inbox { news_for }
-import ./main { play_staged }
+import ./main { play }
 import ./staged { hut_a, hut_b, july_of }
 import ./steps { resize_together }
 
@@ -15,7 +15,7 @@ fn verdicts(tab: BrowserTab) -> List<Text> { tab.texts(css(".trip .end")) }
 
 test "a waiting party that has outgrown its only hut is told so, and keeps its place"
     with scenarios, test_tabs {
-  play_staged(() => {
+  play(() => {
     trips: Ranking = [trip_on(10, [hut_a])]
     season = july_of(6, [party_of(6, trips, name: "p"), party_of(4, trips, name: "q")])
     season.draw()
@@ -39,7 +39,7 @@ test "a waiting party that has outgrown its only hut is told so, and keeps its p
 
 test "when a warden lowers a hut's bunks, only the trips that it's too small for say so"
     with scenarios, test_tabs {
-  play_staged(() => {
+  play(() => {
     season = july_of(6, [
       party_of(3, [trip_on(10, [hut_a, hut_b])], name: "p"),
       party_of(4, [trip_on(10, [hut_a]), trip_on(11, [hut_b])], name: "q"),
@@ -78,7 +78,7 @@ test "a waiting leader is told what really stands in each trip's way, and what c
   closed_hut: HutId?,
 ) with scenarios, test_tabs {
   set_time_limit(5m)
-  play_staged(() => {
+  play(() => {
     var wishes = List<Wish>()
     for wish in drawn_wishes {
       if not wishes.has(wish) { wishes.push(wish) }

@@ -7,7 +7,7 @@ import ../share/hiking { Party, Trip }
 import ./account { joined }
 import ./closures { Impact }
 import ./fixtures { date, july, party_of, summer, trip_between, trip_on }
-import ./main { play_staged }
+import ./main { play }
 import ./nights
 import ./parties
 import ./seasons
@@ -32,7 +32,7 @@ fn guests_at(season: July, hut_id: Int) -> List<Text> {
 
 test "a party gets the earliest date that fits, and keeps it when an earlier one comes free"
     with scenarios {
-  play_staged(() => {
+  play(() => {
     season = flexible_draw()
     expect guests_at(season, hut_b) == ["", "p", "q", ""]
     season.give_up("p")
@@ -44,7 +44,7 @@ test "a party gets the earliest date that fits, and keeps it when an earlier one
 }
 
 test "the chart counts first dates before the draw, and awarded ones after it" with scenarios {
-  play_staged(() => {
+  play(() => {
     season = flexible_entries()
     before = season.warden.send(Server.nights.chart(season.id))
     expect before.nights[9..13].map(night => copy night.guests) == [[6, 0], [0, 4], [0, 0], [0, 0]]
@@ -56,7 +56,7 @@ test "the chart counts first dates before the draw, and awarded ones after it" w
 
 test "a closure goes by the awarded date, and can move a party to another in its range"
     with scenarios {
-  play_staged(() => {
+  play(() => {
     (season, since) = (flexible_draw(), checkpoint())
     expect season.close(hut_b, 13, 13) == Impact {}
     season.lift(hut_b, 13, 13)
@@ -68,7 +68,7 @@ test "a closure goes by the awarded date, and can move a party to another in its
 }
 
 test "a trip hasn't begun until its awarded date, for a closure or a removal" with scenarios {
-  play_staged(() => {
+  play(() => {
     var season = flexible_draw()
     season.go_to(10)
     expect season.close(hut_b, 11, 12) == Impact { losing: [2], walking: [1] }
@@ -80,7 +80,7 @@ test "a trip hasn't begun until its awarded date, for a closure or a removal" wi
 }
 
 test "a new range has to lie within the season, and have a start that's open" with scenarios {
-  play_staged(() => {
+  play(() => {
     (season, p, route) = (july_with([]), joined("p"), [hut_a, hut_b])
     enter(joined("q"), season.id, party_of(2, [trip_between(28, 30, route)]))
     season.remove("q")
@@ -105,7 +105,7 @@ test "a new range has to lie within the season, and have a start that's open" wi
 test "the server refuses a range that's backward or has 32 dates, whatever the page does"
     with scenarios {
   (max_delay, status) = each((-1, 400), (31, 400), (30, 200))
-  play_staged(() => {
+  play(() => {
     (season, p) = (july_with([]), joined("p"))
     trip = `{"start":"2027-07-01","huts":[1],"max_delay":DELAY}`.replace("DELAY", "{max_delay}")
     body = `{"season_id":"ID","change":{"was":null,"now":{"name":"p","size":2,"trips":[TRIP]}}}`
@@ -115,7 +115,7 @@ test "the server refuses a range that's backward or has 32 dates, whatever the p
 }
 
 test "two trips may overlap, but not be identical" with scenarios {
-  play_staged(() => {
+  play(() => {
     (season, p, wide) = (july_with([]), joined("p"), trip_between(10, 12, [hut_a]))
     expect enter(p, season.id, party_of(2, [wide, wide])) fails e
       and e.message == "Trip 2 is on your list twice."
@@ -124,7 +124,7 @@ test "two trips may overlap, but not be identical" with scenarios {
 }
 
 test "a warden can't shorten the season so that a later start falls outside it" with scenarios {
-  play_staged(() => {
+  play(() => {
     season = july_with([("p", [trip_between(10, 20, [hut_a])])])
     shorter = Edit.of(summer(), Schedule { ..summer(), last_night: july(19) })
     expect season.warden.send(Server.seasons.update(season.id, shorter)) fails e
@@ -135,7 +135,7 @@ test "a warden can't shorten the season so that a later start falls outside it" 
 test "a party waits while one start is ahead, and can decline through its awarded date"
     with scenarios {
   declined_on = each(11, 12)
-  play_staged(() => {
+  play(() => {
     var season = july_with([
       ("p", [trip_on(10, [hut_a, hut_a, hut_a])]),
       ("q", [trip_between(10, 12, [hut_a])]),
@@ -158,7 +158,7 @@ const latest = "Latest first night"
 
 test "a leader plans a range, which can't be backward, run past the season or have 32 dates"
     with scenarios, test_tabs {
-  play_staged(() => {
+  play(() => {
     (season, p) = (july_with([]), joined("p"))
     tab = p.open_tab("/seasons/{season.id}/entry")
     tab.type("Party's name", "p")
@@ -198,7 +198,7 @@ test "a leader plans a range, which can't be backward, run past the season or ha
 
 test "a leader can only plan a range with an open start, and sees how many are closed"
     with scenarios, test_tabs {
-  play_staged(() => {
+  play(() => {
     season = july_with([])
     season.close(hut_b, 11, 12)
     tab = joined("p").open_tab("/seasons/{season.id}/entry")
@@ -213,7 +213,7 @@ test "a leader can only plan a range with an open start, and sees how many are c
 }
 
 test "a leader sees their range and the awarded date" with scenarios, test_tabs {
-  play_staged(() => {
+  play(() => {
     season = flexible_draw()
     season.close(hut_b, 13, 13)
     tab = season.open_tab("q")
@@ -227,7 +227,7 @@ test "a leader sees their range and the awarded date" with scenarios, test_tabs 
 test "a waiting leader's range is only called closed once every start that's ahead is"
     with scenarios, test_tabs {
   (closed_on, verdict) = each((10, "Waiting for bunks"), (11, "Hut closed"))
-  play_staged(() => {
+  play(() => {
     var season = flexible_draw()
     season.go_to(10)
     season.close(hut_a, closed_on, closed_on)
@@ -239,7 +239,7 @@ test "a waiting leader's range is only called closed once every start that's ahe
 
 test "a warden sees each range and awarded date, in the list, the closing dialog and the chart"
     with scenarios, test_tabs {
-  play_staged(() => {
+  play(() => {
     season = flexible_draw()
     tab = season.warden.open_tab("/seasons/{season.id}/parties")
     starts = tab.texts(css("tbody td:nth-child(8)"))

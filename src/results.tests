@@ -8,12 +8,12 @@ import ./account { joined, signed_in }
 import ./allotment { Place }
 import ./draws { Draw }
 import ./fixtures { july, pass }
-import ./main { play_staged }
+import ./main { play }
 import ./staged { rival, rival_draw }
 import ./steps { give_up_seeing }
 
 test "a declined trip goes to the first waiting party, and lasts through a restart" with scenarios {
-  play_staged(() => {
+  play(() => {
     season = rival_draw()
     expect season.outcomes() == [:awarded(0, 0), :awarded(1, 0), :waiting, :waiting]
     season.give_up("ann")
@@ -25,7 +25,7 @@ test "a declined trip goes to the first waiting party, and lasts through a resta
 }
 
 test "a party that has left the waiting list is passed over" with scenarios {
-  play_staged(() => {
+  play(() => {
     season = rival_draw()
     season.give_up("cy")
     expect season.standing("di").waiting_ahead == 0
@@ -35,7 +35,7 @@ test "a party that has left the waiting list is passed over" with scenarios {
 }
 
 test "when two leaders decline at once, each trip is passed on once" with scenarios {
-  play_staged(() => {
+  play(() => {
     season = rival_draw()
     (ann, bo) = (signed_in("ann"), signed_in("bo"))
     tasks.all(
@@ -49,7 +49,7 @@ test "when two leaders decline at once, each trip is passed on once" with scenar
 }
 
 test "an old screen's wish to stop waiting doesn't decline a new trip" with scenarios {
-  play_staged(() => {
+  play(() => {
     season = rival_draw()
     season.give_up("ann")
     expect season.give_up("cy", seen: :waiting) fails e
@@ -59,7 +59,7 @@ test "an old screen's wish to stop waiting doesn't decline a new trip" with scen
 }
 
 test "neither a stranger nor a warden has a trip to see or decline" with scenarios {
-  play_staged(() => {
+  play(() => {
     season = rival_draw()
     for other in [joined("eve"), copy season.warden] {
       expect other.send(Server.results.mine(season.id)) is none
@@ -71,7 +71,7 @@ test "neither a stranger nor a warden has a trip to see or decline" with scenari
 }
 
 test "added bunks go to the waiting parties, and awarded ones can't be taken away" with scenarios {
-  play_staged(() => {
+  play(() => {
     season = rival_draw()
     expect season.resize(pass, 2) fails e and e.message.contains("have been awarded")
     season.resize(pass, 3)
@@ -84,7 +84,7 @@ test "added bunks go to the waiting parties, and awarded ones can't be taken awa
 
 test "a trip can be declined on its first day, too late to pass on, but not after that"
     with scenarios {
-  play_staged(() => {
+  play(() => {
     var season = rival_draw()
     season.go_to(7)
     expect season.give_up("ann") fails e and e.message.contains("too late")
@@ -114,7 +114,7 @@ test "looking up one leader's result doesn't copy the other parties" {
 
 test "a leader sees the fallback that they won, and declines it though the reply is lost"
     with scenarios, test_tabs {
-  play_staged(() => {
+  play(() => {
     season = rival_draw()
     tab = signed_in("bo").open_tab("/")
     expect tab.is_visible("Has 2nd choice")
@@ -134,7 +134,7 @@ test "a leader sees the fallback that they won, and declines it though the reply
 
 test "a waiting leader sees that they wait for bunks, and then the trip that comes free"
     with scenarios, test_tabs {
-  play_staged(() => {
+  play(() => {
     season = rival_draw()
     tab = season.open_tab("cy")
     expect tab.texts(css(".stats dd")) == ["3 people", "3 of 4", "0 parties"]
@@ -152,7 +152,7 @@ test "a waiting leader sees that they wait for bunks, and then the trip that com
 
 test "a leader can leave the waiting list, and is told when waiting is over"
     with scenarios, test_tabs {
-  play_staged(() => {
+  play(() => {
     var season = rival_draw()
     tab = season.open_tab("di")
     expect tab.texts(css(".stats dd")) == ["3 people", "4 of 4", "1 party"]
@@ -171,7 +171,7 @@ test "a leader can leave the waiting list, and is told when waiting is over"
 
 test "a trip that comes free while a leader is asked about leaving isn't given up"
     with scenarios, test_tabs {
-  play_staged(() => {
+  play(() => {
     season = rival_draw()
     tab = season.open_tab("cy")
     tab.click("Leave the waiting list")

@@ -5,7 +5,7 @@ import ../share/calendar { Name }
 import ../share/hiking { Ranking }
 import ./account { joined, signed_in }
 import ./fixtures { lake, party_of, pass, trip_on }
-import ./main { play, play_staged }
+import ./main { play }
 import ./parties
 import ./staged { hut_a, july_with, rival_draw, usual_draw, usual_entries }
 import ./steps { enter, open_summer }
@@ -48,7 +48,7 @@ test "a warden can click on an entry whose name is invisible" with scenarios, te
 
 test "after the draw, a warden sees the order and each result, but can't remove just anyone"
     with scenarios, test_tabs {
-  play_staged(() => {
+  play(() => {
     season = rival_draw()
     season.give_up("ann")
     tab = season.warden.open_tab("/seasons/{season.id}/parties")
@@ -75,7 +75,7 @@ test "after the draw, a warden sees the order and each result, but can't remove 
 
 test "a party can be removed after the draw once its leader is disabled, and its bunks are offered"
     with scenarios {
-  play_staged(() => {
+  play(() => {
     season = usual_draw()
     expect season.remove("p") fails e and e.kind is :invalid
     season.set_disabled("p", true)
@@ -90,7 +90,7 @@ test "a party can be removed after the draw once its leader is disabled, and its
 }
 
 test "a disabled leader's party can still win, and is marked" with scenarios {
-  play_staged(() => {
+  play(() => {
     season = usual_entries()
     season.set_disabled("p", true)
     expect season.names.map(name => season.entry(name).is_disabled) == [true, false, false]
@@ -102,7 +102,7 @@ test "a disabled leader's party can still win, and is marked" with scenarios {
 
 test "a party isn't removed once it has declined, or its leader has been enabled again"
     with scenarios {
-  play_staged(() => {
+  play(() => {
     season = usual_draw()
     season.set_disabled("p", true)
     removal = Server.roster.remove(season.id, Seen.of(season.entry("p")))
@@ -118,7 +118,7 @@ test "a party isn't removed once it has declined, or its leader has been enabled
 
 test "a warden removes an absent leader's party, and the leader later sees that"
     with scenarios, test_tabs {
-  play_staged(() => {
+  play(() => {
     season = usual_draw()
     tab = season.warden.open_tab("/seasons/{season.id}/parties")
     tab.click(css("tbody button", text: "p"))
@@ -175,7 +175,7 @@ test "a warden is shown the entries that share a mailbox, and is reminded at the
 }
 
 test "after the draw, a second entry stays marked until a warden removes it" with scenarios {
-  play_staged(() => {
+  play(() => {
     season = july_with([("ann", one_night()), ("ann+1", one_night())])
     season.draw()
     season.set_disabled("ann+1", true)
