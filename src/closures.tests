@@ -5,11 +5,11 @@ import server/scenarios { checkpoint, kill, start, wait }
 import ../share/calendar { Schedule }
 import ../share/hiking { Party }
 import ./account { joined, signed_in }
-import ./fixtures { closed, date, july, party_of, summer, trip_on }
+import ./fixtures { a_on, b_on, closed, date, hut_a, hut_b, july, party_of, summer, trip_on }
 import ./main { play }
 import ./parties
 import ./seasons
-import ./staged { July, hut_a, hut_b, july_with, p_trips, usual_draw }
+import ./staged { July, july_with, p_trips, usual_draw }
 import ./steps { close_huts, enter }
 
 test "a closure moves a party to its fallback, where it stays when the closure is lifted"
@@ -94,7 +94,7 @@ test "a closed trip can't be newly entered, but one that's entered can stay" wit
   play(() => {
     season = july_with([("p", p_trips())])
     season.close(hut_b, 11, 11)
-    expect enter(joined("r"), season.id, party_of(2, [trip_on(11, [hut_b])])) fails e
+    expect enter(joined("r"), season.id, party_of(2, [b_on(11)])) fails e
       and e.message == "Trip 1: B is closed on night 1."
 
     (p, entered) = (signed_in("p"), copy season.entry("p").party)
@@ -160,10 +160,7 @@ test "a new season has the latest one's huts, but not its closures" with scenari
 
 // If A were closed by itself, P would get B for July 10, and Q would take July 20 ahead of it.
 fn before_the_storm() -> July {
-  season = july_with([
-    ("p", [trip_on(10, [hut_a]), trip_on(10, [hut_b]), trip_on(20, [hut_a])]),
-    ("q", [trip_on(11, [hut_a]), trip_on(20, [hut_a])]),
-  ])
+  season = july_with([("p", [a_on(10), b_on(10), a_on(20)]), ("q", [a_on(11), a_on(20)])])
   season.draw()
   expect season.outcomes() == [:awarded(0, 0), :awarded(0, 0)]
   season
@@ -199,7 +196,7 @@ test "nothing is closed unless the list of huts has some, and each is the season
 
 test "lifting a closure doesn't give a trip back if its bunks have gone to another" with scenarios {
   play(() => {
-    season = july_with([("p", [trip_on(10, [hut_a, hut_b])]), ("q", [trip_on(10, [hut_a])])])
+    season = july_with([("p", [trip_on(10, [hut_a, hut_b])]), ("q", [a_on(10)])])
     season.draw()
     season.close(hut_b, 11, 11)
     season.lift(hut_b, 11, 11)
@@ -257,7 +254,7 @@ test "a warden sees who will lose a trip, closes the hut, and lifts the closure"
 test "closures that are lifted together go to the first party that waits for them"
     with scenarios, test_tabs {
   play(() => {
-    season = july_with([("p", [trip_on(10, [hut_a, hut_b])]), ("q", [trip_on(10, [hut_a])])])
+    season = july_with([("p", [trip_on(10, [hut_a, hut_b])]), ("q", [a_on(10)])])
     season.close(hut_a, 10, 11)
     season.close(hut_b, 10, 11)
     season.close(hut_b, 30, 30)

@@ -5,11 +5,13 @@ import server/scenarios { TestClient, day, set_disk_fault, start, wait }
 import ../share/hiking { Outcome, Trip }
 import ./account { joined, signed_in }
 import ./closures { Impact }
-import ./fixtures { july, lake, party_of, pass, summer_terms, trip_between, trip_on }
+import ./fixtures {
+  a_on, hut_a, hut_b, july, lake, party_of, pass, summer_terms, trip_between, trip_on,
+}
 import ./lottery
 import ./main { play }
 import ./results
-import ./staged { July, hut_a, hut_b, rival_draw, usual_draw, usual_entries }
+import ./staged { July, rival_draw, usual_draw, usual_entries }
 import ./steps { draw_order, enter, open_summer, resize, resize_together }
 
 table Region | setting: Str | hours_ahead: Int {
@@ -185,10 +187,10 @@ test "a waiting or late party can ask for a trip late on its eve, and not early 
     region.wait_for_july(20, has_begun)
     season.sign_in_again()
     if has_begun {
-      expect ask_for(season, is_late, trip_on(20, [hut_a])) fails e
+      expect ask_for(season, is_late, a_on(20)) fails e
         and e.message == "Trip 1: It has to start tomorrow or later."
     } else {
-      ask_for(season, is_late, trip_on(20, [hut_a]))
+      ask_for(season, is_late, a_on(20))
       expect season.entry(if is_late { "s" } else { "q" }).outcome == :awarded(0, 0)
     }
 

@@ -7,50 +7,50 @@ import server/scenarios {
 import ../share/calendar { Schedule }
 import ../share/hiking { Trip }
 import ./account { joined, signed_in }
-import ./fixtures { closed, date, july, party_of, summer, trip_on }
+import ./fixtures { a_on, b_on, closed, date, hut_a, hut_b, july, party_of, summer }
 import ./inbox { details, details_for, news_for, news_in }
 import ./letters { News }
 import ./main { play }
 import ./people
 import ./seasons
-import ./staged { July, hut_a, hut_b, july_of, usual_entries }
+import ./staged { July, july_of, usual_entries }
 import ./steps { draw_order, enter }
 
 // The fake relay lists a letter as soon as it's offered, so this keeps track of when it accepts.
-data Relay { start: Checkpoint, delays: List<Delay> = [] }
-data Delay { since: Int, time: Duration }
+data TimedRelay { start: Checkpoint, slowdowns: List<Slowdown> = [] }
+data Slowdown { since: Int, time: Duration }
 
 // From now on, the relay takes that long over each letter that it's offered.
-fn Relay.take_time(edit self, time: Duration) {
+fn TimedRelay.take_time(edit self, time: Duration) {
   set_peer("smtp", if time == 0s { :ok } else { :slow(time) }, optional: true)
-  @delays.push(Delay { since: now(), time })
+  @slowdowns.push(Slowdown { since: now(), time })
 }
 
 // What the relay has accepted for this leader so far, in that order.
-fn Relay.accepted(self, name: Str) -> List<OutgoingCall> {
+fn TimedRelay.accepted(self, name: Str) -> List<OutgoingCall> {
   @offered(name).filter(sent => @accepts_at(sent) <= now()).sorted_by(sent => @accepts_at(sent))
 }
 
-fn Relay.offered(self, name: Str) -> List<OutgoingCall> {
+fn TimedRelay.offered(self, name: Str) -> List<OutgoingCall> {
   @start.outgoing_calls("MAIL {name}@example.com")
 }
 
-fn Relay.accepts_at(self, sent: OutgoingCall) -> Int {
-  sent.at + (@delays.last_where(it => it.since <= sent.at)?.time else 0s).ms()
+fn TimedRelay.accepts_at(self, sent: OutgoingCall) -> Int {
+  sent.at + (@slowdowns.last_where(it => it.since <= sent.at)?.time else 0s).ms()
 }
 
 // The fake relay can't be slow for one address, so R enters just after the draw.
 test "news of a closure waits for its leader's slow letter, and nobody else's does" with scenarios {
   play(() => {
-    season = july_of(6, [party_of(2, [trip_on(10, [hut_a])], name: "p")])
+    season = july_of(6, [party_of(2, [a_on(10)], name: "p")])
     _ = joined("r")
-    var relay = Relay { start: checkpoint() }
+    var relay = TimedRelay { start: checkpoint() }
     relay.take_time(20s)
     draw_order(season.warden, season.id)
     wait(1s)
     relay.take_time(0s)
     season.set_late_entries(true)
-    season.enter_late("r", [trip_on(15, [hut_b])])
+    season.enter_late("r", [b_on(15)])
     wait(9s)
     season.close(hut_a, 10, 10)
     season.close(hut_b, 15, 15)
@@ -107,7 +107,7 @@ test "however long the relay takes, a leader's letters keep their order, and the
   set_time_limit(5m)
   play(() => {
     season = usual_entries()
-    var relay = Relay { start: checkpoint() }
+    var relay = TimedRelay { start: checkpoint() }
     relay.take_time(at_draw.time)
     draw_order(season.warden, season.id)
     for round in rounds {
@@ -133,7 +133,7 @@ test "however long the relay takes, a leader's letters keep their order, and the
 
 // P holds A on 10 July, has B on 20 July to fall back on, and is disabled.
 fn with_p_disabled() -> July {
-  season = july_of(6, [party_of(2, [trip_on(10, [hut_a]), trip_on(20, [hut_b])], name: "p")])
+  season = july_of(6, [party_of(2, [a_on(10), b_on(20)], name: "p")])
   draw_order(season.warden, season.id)
   wait(5s)
   season.set_disabled("p", true)
@@ -180,7 +180,7 @@ test "a leader gets a letter for each season that they missed news of, and that 
     with scenarios {
   is_august = each(false, true)
   play(() => {
-    var season = july_of(6, [party_of(2, [trip_on(10, [hut_a])], name: "p")])
+    var season = july_of(6, [party_of(2, [a_on(10)], name: "p")])
     night = date("2028-07-01")
     schedule = Schedule { ..summer(), first_night: night, last_night: night }
     next_id = season.warden.send(Server.seasons.create(schedule))
@@ -202,7 +202,7 @@ test "a leader whose entry was removed is told once they're enabled, unless the 
     with scenarios {
   is_deleted = each(false, true)
   play(() => {
-    season = july_of(6, [party_of(2, [trip_on(10, [hut_a])], name: "p")])
+    season = july_of(6, [party_of(2, [a_on(10)], name: "p")])
     (warden, since) = (season.warden, checkpoint())
     enabling = Server.people.set_disabled(season.entry("p").leader_id, false)
     season.set_disabled("p", true)

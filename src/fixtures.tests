@@ -39,6 +39,14 @@ pub fn trip_between(first: Int, last: Int, huts: Route) -> Trip {
   Trip { start: july(first), huts, max_delay: Delay(last - first) }
 }
 
+// The huts of a season from `july_of` in staged.tests.
+pub const hut_a = 1
+pub const hut_b = 2
+
+// A trip of one night at that hut.
+pub fn a_on(day_in_july: Int) -> Trip { trip_on(day_in_july, [hut_a]) }
+pub fn b_on(day_in_july: Int) -> Trip { trip_on(day_in_july, [hut_b]) }
+
 pub fn party_of(size: PartySize, trips: Ranking, name: Name = "Marmots") -> Party {
   Party { name, size, trips }
 }

@@ -2,16 +2,16 @@ import test_tabs { css }
 import server/scenarios { checkpoint }
 import ../share/hiking { Bunks }
 import ./account { signed_in }
-import ./fixtures { lake, ridge, summer, three_huts, trip_on }
+import ./fixtures { a_on, hut_a, hut_b, lake, ridge, summer, three_huts, trip_on }
 import ./main { play }
 import ./seasons
-import ./staged { July, hut_a, hut_b, july_with }
+import ./staged { July, july_with }
 import ./steps { open_summer, resize, resize_together }
 
 // S has both huts. P waits for both, and Q, behind it, for A alone.
 fn two_waiting() -> July {
   both = trip_on(10, [hut_a, hut_b])
-  season = july_with([("s", [both]), ("p", [both]), ("q", [trip_on(10, [hut_a])])])
+  season = july_with([("s", [both]), ("p", [both]), ("q", [a_on(10)])])
   season.draw()
   season
 }

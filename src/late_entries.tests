@@ -3,20 +3,17 @@ import tasks
 import test_tabs { becomes_true, css }
 import server/scenarios { checkpoint, kill, start }
 import ../share/calendar { Schedule }
-import ../share/hiking { Ranking }
 import ./account { joined, signed_in }
-import ./fixtures { date, party_of, summer, trip_between, trip_on }
+import ./fixtures { a_on, b_on, date, hut_a, hut_b, party_of, summer, trip_between }
 import ./inbox { details, details_for, news_for }
 import ./main { play }
 import ./seasons
-import ./staged { July, hut_a, hut_b, july_with }
+import ./staged { July, july_with }
 import ./steps { enter, plan }
-
-fn tenth_at(hut_id: Int) -> Ranking { [trip_on(10, [hut_id])] }
 
 // P wins A on July 10, and Q waits for it. The `latecomers` have accounts, but haven't entered.
 fn two_rivals(latecomers: [Str]) -> July {
-  season = july_with([("p", tenth_at(hut_a)), ("q", tenth_at(hut_a))])
+  season = july_with([("p", [a_on(10)]), ("q", [a_on(10)])])
   season.draw()
   for name in latecomers { _ = joined(name) }
   season
@@ -31,10 +28,10 @@ test "late parties join the back while a warden lets them, and are then like any
     (season, since) = (two_rivals(["s", "t", "u"]), checkpoint())
     expect signed_in("s").send(Server.seasons.set_late_entries(season.id, true)) fails e
       and e.kind is :forbidden
-    expect season.enter_late("s", tenth_at(hut_a)) fails e and e.message == shut
+    expect season.enter_late("s", [a_on(10)]) fails e and e.message == shut
     season.set_late_entries(true)
-    season.enter_late("s", tenth_at(hut_a))
-    season.enter_late("t", tenth_at(hut_b))
+    season.enter_late("s", [a_on(10)])
+    season.enter_late("t", [b_on(10)])
     (s, t) = (season.standing("s"), season.standing("t"))
     expect s.outcome is :waiting and s.position == 3 and s.waiting_ahead == 1
     expect t.outcome == :awarded(0, 0) and t.position == 4
@@ -44,11 +41,11 @@ test "late parties join the back while a warden lets them, and are then like any
 
     season.give_up("p")
     expect season.outcomes() == [:declined(0, 0), :awarded(0, 0), :waiting, :awarded(0, 0)]
-    expect season.enter_late("p", [trip_on(20, [hut_a])]) fails e and e.message == once_only
+    expect season.enter_late("p", [a_on(20)]) fails e and e.message == once_only
 
     season.set_late_entries(false)
-    expect season.enter_late("u", [trip_on(20, [hut_a])]) fails e and e.message == shut
-    season.change_trips("s", [trip_on(20, [hut_a])])
+    expect season.enter_late("u", [a_on(20)]) fails e and e.message == shut
+    season.change_trips("s", [a_on(20)])
     kill()
     start([])
     expect season.outcomes()[2] == :awarded(0, 0)
@@ -59,13 +56,13 @@ test "late parties join the back while a warden lets them, and are then like any
 
 test "late entries can't open before the draw, or be made by the usual form" with scenarios {
   play(() => {
-    (season, s) = (july_with([("p", tenth_at(hut_a))]), joined("s"))
+    (season, s) = (july_with([("p", [a_on(10)])]), joined("s"))
     expect season.set_late_entries(true) fails e
       and e.message == "Late entries come after the draw."
-    expect season.enter_late("s", tenth_at(hut_b)) fails e and e.message == shut
+    expect season.enter_late("s", [b_on(10)]) fails e and e.message == shut
     season.draw()
     season.set_late_entries(true)
-    expect enter(s, season.id, party_of(2, tenth_at(hut_b))) fails e
+    expect enter(s, season.id, party_of(2, [b_on(10)])) fails e
       and e.message == "The order has been drawn, so entries are closed."
   })
 }
@@ -77,8 +74,8 @@ test "a late entry follows the rules for entering trips" with scenarios {
     season.go_to(12)
     season.close(hut_b, 13, 13)
     for (trip, reason) in [
-      (trip_on(12, [hut_b]), "Trip 1: It has to start tomorrow or later."),
-      (trip_on(13, [hut_b]), "Trip 1: B is closed on night 1."),
+      (b_on(12), "Trip 1: It has to start tomorrow or later."),
+      (b_on(13), "Trip 1: B is closed on night 1."),
       (trip_between(29, 31, [hut_a, hut_a]), "Trip 1: Not all of its nights are in the season."),
     ] {
       expect season.enter_late("s", [trip]) fails e and e.message == reason
@@ -94,13 +91,13 @@ test "a late party's mailbox is checked, and a removed party's leader can't ente
   play(() => {
     season = two_rivals(["q+1"])
     season.set_late_entries(true)
-    season.enter_late("q+1", tenth_at(hut_b))
+    season.enter_late("q+1", [b_on(10)])
     expect season.entries().map(it => it.shares_mailbox) == [false, true, true]
     season.set_disabled("q+1", true)
     season.remove("q+1")
     season.set_disabled("q+1", false)
     for name in ["q", "q+1"] {
-      expect season.enter_late(name, tenth_at(hut_b)) fails e and e.message == once_only
+      expect season.enter_late(name, [b_on(10)]) fails e and e.message == once_only
     }
   })
 }
@@ -110,7 +107,7 @@ test "leaders who enter late at once get a place each, and the first gets the la
   play(() => {
     season = two_rivals(["s", "t"])
     season.set_late_entries(true)
-    refused = tasks.map(["s", "t", "s"], name => season.enter_late(name, tenth_at(hut_b)) fails _)
+    refused = tasks.map(["s", "t", "s"], name => season.enter_late(name, [b_on(10)]) fails _)
     expect refused.count(it => it) == 1
     expect season.outcomes() == [:awarded(0, 0), :waiting, :awarded(0, 0), :waiting]
     expect season.entries().map(it => copy it.leader).sorted() == ["p", "q", "s", "t"]

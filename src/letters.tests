@@ -3,12 +3,12 @@ import server/scenarios { PeerResponse, checkpoint, day, kill, set_peer, start, 
 import ../share/calendar { Schedule }
 import ../share/hiking { Trip }
 import ./account { joined, signed_in }
-import ./fixtures { date, lake, party_of, pass, ridge, summer, trip_on }
+import ./fixtures { date, hut_b, lake, party_of, pass, ridge, summer, trip_on }
 import ./inbox { details, details_for, news_for }
 import ./main { play }
 import ./roster
 import ./seasons
-import ./staged { July, flexible_entries, hut_b, rival_draw, rival_entries, usual_draw }
+import ./staged { July, flexible_entries, rival_draw, rival_entries, usual_draw }
 import ./steps { draw_order, enter, give_up_seeing, open_summer, resize }
 
 test "each letter that awards a trip names the season, the start date and the huts" with scenarios {
@@ -190,13 +190,13 @@ test "news of one season doesn't replace a held-up letter about another" with sc
 }
 
 type Turn = Int where 0 <= it < 4
-type Relay = working | down | refusing
+type RelayHealth = working | down | refusing
 type Pause = minutes | half_hour | days
 type Event = give_up(Turn) | add_bunks | crash
-data Round { relay: Relay, pause: Pause, event: Event }
+data Round { relay: RelayHealth, pause: Pause, event: Event }
 type Rounds = List<Round> where 1 <= it.size <= 4
 
-table Relay.response(self) -> PeerResponse {
+table RelayHealth.response(self) -> PeerResponse {
   :working  => :ok
   :down     => :down
   :refusing => :status(552)
@@ -221,7 +221,7 @@ fn play_round(season: July, round: Round) {
 }
 
 test "once the relay works again, each leader's last letter says where they stand" (
-  at_draw: Relay,
+  at_draw: RelayHealth,
   rounds: Rounds,
 ) with scenarios {
   set_time_limit(5m)

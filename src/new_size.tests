@@ -3,32 +3,23 @@ import calls { Edit }
 import tasks
 import test_tabs { BrowserTab, becomes_true, css }
 import server/scenarios { checkpoint, kill, set_peer, start, wait }
-import ../share/hiking { Party, PartySize, Ranking }
+import ../share/hiking { Party, PartySize }
 import ./account { joined, signed_in }
-import ./fixtures { july, party_of, trip_on }
+import ./fixtures { a_on, b_on, hut_a, hut_b, july, party_of, trip_on }
 import ./inbox { details, details_for }
 import ./main { play }
 import ./nights
 import ./parties
-import ./staged { July, hut_a, hut_b, july_of }
-
-fn a_on(day_in_july: Int) -> Ranking { [trip_on(day_in_july, [hut_a])] }
+import ./staged { July, drawn_with, july_of }
 
 fn four_on_two_nights() -> Party {
-  party_of(4, [trip_on(10, [hut_a, hut_b]), trip_on(20, [hut_b])], name: "p")
-}
-
-// Both huts have 6 bunks, and the parties are drawn in the order given.
-fn drawn_with(entered: [Party]) -> July {
-  season = july_of(6, entered)
-  season.draw()
-  season
+  party_of(4, [trip_on(10, [hut_a, hut_b]), b_on(20)], name: "p")
 }
 
 fn sizes(season: July) -> List<Int> { season.entries().map(it => Int(it.party.size)) }
 
 // What the chart says of that night, and the size of each party on its guest list.
-fn guests_at(season: July, hut_id: Int, day_in_july: Int) -> (Int, List<Int>) {
+fn headcounts_at(season: July, hut_id: Int, day_in_july: Int) -> (Int, List<Int>) {
   chart = season.warden.send(Server.nights.chart(season.id))
   listed = season.warden.send(Server.nights.guest_list(season.id, hut_id, july(day_in_july)))
   (chart.nights[day_in_july - 1].guests[hut_id - 1], listed.map(guest => guest.size))
@@ -46,7 +37,8 @@ test "a smaller party keeps its trip and its place, and counts at its new size" 
       expect signed_in("p").send(Server.parties.mine(season.id)) == smaller
       entry = season.entry("p")
       expect entry.party == smaller and entry.position == 1 and entry.outcome == :awarded(0, 0)
-      expect guests_at(season, hut_a, 10) == (3, [3]) and guests_at(season, hut_b, 11) == (3, [3])
+      expect headcounts_at(season, hut_a, 10) == (3, [3])
+        and headcounts_at(season, hut_b, 11) == (3, [3])
       expect season.news(since) == [[]]
       kill()
       start([])
@@ -58,7 +50,8 @@ test "a larger party counts at its new size, and takes that to its fallback" wit
   play(() => {
     (season, since) = (drawn_with([four_on_two_nights()]), checkpoint())
     season.change_size("p", 5)
-    expect guests_at(season, hut_a, 10) == (5, [5]) and guests_at(season, hut_b, 11) == (5, [5])
+    expect headcounts_at(season, hut_a, 10) == (5, [5])
+      and headcounts_at(season, hut_b, 11) == (5, [5])
     before = season.entries()
     for size in [0, 100] {
       body = "\{\"season_id\":\"{season.id}\",\"change\":\{\"was\":5,\"now\":{size}}}"
@@ -70,7 +63,7 @@ test "a larger party counts at its new size, and takes that to its fallback" wit
     expect season.entries() == before and season.news(since) == [[]]
 
     season.close(hut_a, 10, 10)
-    expect season.outcomes() == [:awarded(1, 0)] and guests_at(season, hut_b, 20) == (5, [5])
+    expect season.outcomes() == [:awarded(1, 0)] and headcounts_at(season, hut_b, 20) == (5, [5])
   })
 }
 
@@ -108,14 +101,14 @@ test "an old screen can't change the number, and nor can a warden or another lea
 
 test "a waiting party keeps its place, and later gets a trip at its new size" with scenarios {
   play(() => {
-    season = drawn_with([party_of(6, a_on(10), name: "p"), party_of(4, a_on(10), name: "q")])
+    season = drawn_with([party_of(6, [a_on(10)], name: "p"), party_of(4, [a_on(10)], name: "q")])
     since = checkpoint()
     season.change_size("q", 2)
     expect season.entry("q").position == 2 and season.outcomes() == [:awarded(0, 0), :waiting]
     expect season.news(since) == [[], []]
 
     season.give_up("p")
-    expect season.outcomes()[1] == :awarded(0, 0) and guests_at(season, hut_a, 10) == (2, [2])
+    expect season.outcomes()[1] == :awarded(0, 0) and headcounts_at(season, hut_a, 10) == (2, [2])
     expect season.change_size("p", 5) fails e and e.message == is_out
     expect sizes(season) == [6, 2]
   })
@@ -124,10 +117,10 @@ test "a waiting party keeps its place, and later gets a trip at its new size" wi
 test "a late party can change its number once late entries are shut, and is still marked as late"
     with scenarios {
   play(() => {
-    season = drawn_with([party_of(4, a_on(10), name: "p")])
+    season = drawn_with([party_of(4, [a_on(10)], name: "p")])
     season.set_late_entries(true)
     _ = joined("s")
-    season.enter_late("s", [trip_on(20, [hut_b])])
+    season.enter_late("s", [b_on(20)])
     season.set_late_entries(false)
     season.change_size("s", 3)
     entry = season.entry("s")
@@ -143,7 +136,7 @@ const no_room = "Your trip doesn't have room for that many people on every night
 test "a party can grow into the last bunk but no further, and a refusal changes nothing"
     with scenarios {
   play(() => {
-    season = drawn_with([four_on_two_nights(), party_of(1, [trip_on(11, [hut_b])], name: "q")])
+    season = drawn_with([four_on_two_nights(), party_of(1, [b_on(11)], name: "q")])
     (before, since) = (season.entries(), checkpoint())
 
     // Its fallback has room for 6, and no hut has room for 7.
@@ -153,7 +146,7 @@ test "a party can grow into the last bunk but no further, and a refusal changes 
     expect signed_in("p").send(Server.parties.mine(season.id)) == four_on_two_nights()
 
     season.change_size("p", 5)
-    expect guests_at(season, hut_b, 11) == (6, [5, 1])
+    expect headcounts_at(season, hut_b, 11) == (6, [5, 1])
   })
 }
 
@@ -172,9 +165,9 @@ test "a party can't grow on a night that closed after it set out, but can shrink
 // P fills A on July 10, and Q and then R wait for it.
 fn full_with_two_waiting() -> July {
   drawn_with([
-    party_of(6, a_on(10), name: "p"),
-    party_of(3, a_on(10), name: "q"),
-    party_of(2, a_on(10), name: "r"),
+    party_of(6, [a_on(10)], name: "p"),
+    party_of(3, [a_on(10)], name: "q"),
+    party_of(2, [a_on(10)], name: "r"),
   ])
 }
 
@@ -203,7 +196,7 @@ test "a waiting party that now fits gets its trip at once, and is told why" with
 test "a letter about a new size that replaces held-up news of a closure still gives that news"
     with scenarios {
   play(() => {
-    season = drawn_with([four_on_two_nights(), party_of(3, [trip_on(20, [hut_b])], name: "q")])
+    season = drawn_with([four_on_two_nights(), party_of(3, [b_on(20)], name: "q")])
     since = checkpoint()
     set_peer("smtp", :down)
     season.close(hut_a, 10, 10)
@@ -219,9 +212,9 @@ test "trips that a party doesn't hold never block a change, and it doesn't move 
     with scenarios {
   play(() => {
     var season = drawn_with([
-      party_of(4, a_on(10), name: "p"),
-      party_of(4, [trip_on(10, [hut_a]), trip_on(20, [hut_b])], name: "q"),
-      party_of(4, a_on(10), name: "r"),
+      party_of(4, [a_on(10)], name: "p"),
+      party_of(4, [a_on(10), b_on(20)], name: "q"),
+      party_of(4, [a_on(10)], name: "r"),
     ])
     season.change_size("q", 2)
     season.change_size("r", 99)
@@ -239,7 +232,7 @@ test "trips that a party doesn't hold never block a change, and it doesn't move 
 
 test "the number can't be changed this way before the draw, or once a party is out" with scenarios {
   play(() => {
-    season = july_of(6, ["p", "q", "r"].map(name => party_of(6, a_on(10), name: Text(name))))
+    season = july_of(6, ["p", "q", "r"].map(name => party_of(6, [a_on(10)], name: Text(name))))
     expect season.change_size("p", 3) fails e and e.kind is :not_found
     season.draw()
     season.set_disabled("r", true)
@@ -255,7 +248,7 @@ test "the number can't be changed this way before the draw, or once a party is o
 
 test "when two leaders add people at once, only one gets the last bunks" with scenarios {
   play(() => {
-    season = drawn_with([party_of(2, a_on(10), name: "p"), party_of(2, a_on(10), name: "q")])
+    season = drawn_with([party_of(2, [a_on(10)], name: "p"), party_of(2, [a_on(10)], name: "q")])
     (p_grew, q_grew) = tasks.all(
       () => season.change_size("p", 4) succeeds,
       () => season.change_size("q", 4) succeeds,
@@ -323,7 +316,7 @@ test "a second screen that showed the old number is refused, whether or not it h
 
 test "a waiting leader gets a trip by saving a smaller number" with scenarios, test_tabs {
   play(() => {
-    season = drawn_with([party_of(4, a_on(10), name: "p"), party_of(4, a_on(10), name: "q")])
+    season = drawn_with([party_of(4, [a_on(10)], name: "p"), party_of(4, [a_on(10)], name: "q")])
     tab = season.open_tab("q")
     start_typing(tab, "2")
     tab.click("Save")

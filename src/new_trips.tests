@@ -3,19 +3,17 @@ import calls { Edit }
 import tasks
 import test_tabs { becomes_true, css }
 import server/scenarios { checkpoint, kill, set_peer, start, wait }
-import ../share/hiking { Outcome, Party, Ranking }
+import ../share/hiking { Outcome, Party }
 import ./account { joined, signed_in }
-import ./fixtures { party_of, trip_between, trip_on }
+import ./fixtures { a_on, b_on, hut_a, hut_b, party_of, trip_between, trip_on }
 import ./inbox { details, details_for }
 import ./main { play }
 import ./parties
-import ./staged { July, hut_a, hut_b, july_with }
-
-fn a_on(day_in_july: Int) -> Ranking { [trip_on(day_in_july, [hut_a])] }
+import ./staged { July, july_with }
 
 // All three ask for A on July 10, which P wins.
 fn three_rivals() -> July {
-  season = july_with([("p", a_on(10)), ("q", a_on(10)), ("r", a_on(10))])
+  season = july_with([("p", [a_on(10)]), ("q", [a_on(10)]), ("r", [a_on(10)])])
   season.draw()
   season
 }
@@ -26,17 +24,17 @@ test "new trips are awarded at once if they fit, and otherwise wait in the same 
     with scenarios {
   play(() => {
     (season, since) = (three_rivals(), checkpoint())
-    expect season.change_trips("p", a_on(20)) fails e and e.message == has_a_trip
+    expect season.change_trips("p", [a_on(20)]) fails e and e.message == has_a_trip
     season.change_trips("r", [trip_between(10, 15, [hut_a])])
     expect season.outcomes() == [:awarded(0, 0), :waiting, :awarded(0, 1)]
-    season.change_trips("q", a_on(11))
+    season.change_trips("q", [a_on(11)])
     kill()
     start([])
     expect season.outcomes() == [:awarded(0, 0), :waiting, :awarded(0, 1)]
     expect season.entries().map(it => copy it.leader) == ["p", "q", "r"]
     expect season.news(since) == [[], [], [:refitted]]
     expect details_for("r", since) == details("Sunday 11", "A")
-    expect signed_in("q").send(Server.parties.mine(season.id))?.trips == a_on(11)
+    expect signed_in("q").send(Server.parties.mine(season.id))?.trips == [a_on(11)]
 
     season.give_up("p")
     expect season.outcomes()[1] == :waiting
@@ -51,11 +49,11 @@ test "a trip that came free is kept, and a party whose trips have passed can ask
   play(() => {
     var season = three_rivals()
     season.give_up("p")
-    expect season.change_trips("q", a_on(20)) fails e and e.message == has_a_trip
-    expect season.entry("q").party.trips == a_on(10) and season.outcomes()[1] == :awarded(0, 0)
+    expect season.change_trips("q", [a_on(20)]) fails e and e.message == has_a_trip
+    expect season.entry("q").party.trips == [a_on(10)] and season.outcomes()[1] == :awarded(0, 0)
 
     season.go_to(12)
-    expect season.change_trips("r", a_on(12)) fails e
+    expect season.change_trips("r", [a_on(12)]) fails e
       and e.message == "Trip 1: It has to start tomorrow or later."
     season.change_trips("r", [trip_between(12, 14, [hut_a])])
     expect season.outcomes()[2] == :awarded(0, 1)
@@ -69,19 +67,19 @@ test "new trips follow the rules for entering, though a passed or closed one may
     season.go_to(12)
     season.close(hut_b, 13, 14)
     for (trip, reason) in [
-      (trip_on(13, [hut_b]), "Trip 2: B is closed on night 1."),
+      (b_on(13), "Trip 2: B is closed on night 1."),
       (
         trip_between(11, 14, [hut_b]),
         "Trip 2: Each start date from tomorrow on gives it a closed night.",
       ),
       (trip_on(31, [hut_a, hut_a]), "Trip 2: Not all of its nights are in the season."),
       (trip_on(20, [9]), "Trip 2: One of its huts has been removed."),
-      (trip_on(10, [hut_a]), "Trip 2 is on your list twice."),
+      (a_on(10), "Trip 2 is on your list twice."),
     ] {
-      expect season.change_trips("q", [trip_on(10, [hut_a]), trip]) fails e and e.message == reason
+      expect season.change_trips("q", [a_on(10), trip]) fails e and e.message == reason
     }
 
-    season.change_trips("q", [trip_on(10, [hut_a]), trip_between(11, 15, [hut_b])])
+    season.change_trips("q", [a_on(10), trip_between(11, 15, [hut_b])])
     expect season.outcomes()[1] == :awarded(1, 4)
   })
 }
@@ -89,7 +87,7 @@ test "new trips follow the rules for entering, though a passed or closed one may
 test "new trips can't bring another name or size, and an old screen can't undo a newer change"
     with scenarios {
   play(() => {
-    (season, q, saved) = (three_rivals(), signed_in("q"), party_of(2, a_on(10), name: "q"))
+    (season, q, saved) = (three_rivals(), signed_in("q"), party_of(2, [a_on(10)], name: "q"))
     for (wanted, reason) in [
       (Party { ..saved, size: 1 }, "Change the number of people by itself"),
       (Party { ..saved, name: "Goats" }, "your party's name is fixed"),
@@ -99,7 +97,7 @@ test "new trips can't bring another name or size, and an old screen can't undo a
     }
 
     season.change_trips("q", [trip_on(10, [hut_a, hut_b])])
-    stale = Edit<Party?>.of(saved, Party { ..saved, trips: a_on(20) })
+    stale = Edit<Party?>.of(saved, Party { ..saved, trips: [a_on(20)] })
     expect q.send(Server.parties.change_trips(season.id, stale)) fails e
       and e.message.contains("changed")
     expect joined("eve").send(Server.parties.change_trips(season.id, stale)) fails e
@@ -117,7 +115,7 @@ test "a party that has declined, stopped waiting or been removed can't change it
     for name in ["q", "p"] { season.give_up(name) }
     expect season.outcomes() == [:declined(0, 0), :left, :removed]
     for name in season.names {
-      expect season.change_trips(name, a_on(20)) fails e
+      expect season.change_trips(name, [a_on(20)]) fails e
         and e.message == "Your party is out of this season's lottery."
     }
   })
@@ -127,7 +125,10 @@ test "when two leaders ask for the last bunks at once, one gets them and the oth
     with scenarios {
   play(() => {
     season = three_rivals()
-    tasks.all(() => season.change_trips("q", a_on(20)), () => season.change_trips("r", a_on(20)))
+    tasks.all(
+      () => season.change_trips("q", [a_on(20)]),
+      () => season.change_trips("r", [a_on(20)]),
+    )
     outcomes = season.outcomes()
     expect outcomes[0] == :awarded(0, 0)
     expect outcomes[1..].has(:awarded(0, 0)) and outcomes[1..].has(:waiting)
@@ -142,7 +143,7 @@ test "a change that races a decline either keeps the freed trip or leaves it to 
     (is_saved, _) = tasks.all(
       () => {
         wait(delay)
-        season.change_trips("q", a_on(20)) succeeds
+        season.change_trips("q", [a_on(20)]) succeeds
       },
       () => {
         wait(500ms - delay / 2)
@@ -151,7 +152,7 @@ test "a change that races a decline either keeps the freed trip or leaves it to 
     )
 
     expect is_saved == (delay == 0ms)
-    expect season.entry("q").party.trips == a_on(if is_saved { 20 } else { 10 })
+    expect season.entry("q").party.trips == [a_on(if is_saved { 20 } else { 10 })]
     last: Outcome = if is_saved { :awarded(0, 0) } else { :waiting }
     expect season.outcomes() == [:declined(0, 0), :awarded(0, 0), last]
   })
@@ -164,7 +165,7 @@ test "a letter about new trips that replaces held-up news of a closure still giv
     set_peer("smtp", :down)
     season.close(hut_a, 10, 10)
     wait(1m)
-    season.change_trips("p", a_on(20))
+    season.change_trips("p", [a_on(20)])
     set_peer("smtp", :ok)
     wait(10m)
     expect season.news(since) == [[:restored], [], []]
@@ -182,7 +183,7 @@ test "a leader who is asked about declining one trip doesn't decline a later one
     tab.click("Decline this trip")
     tab.set_network(:offline)
     season.close(hut_a, 10, 10)
-    season.change_trips("p", a_on(20))
+    season.change_trips("p", [a_on(20)])
     tab.set_network(:ok)
     tab.click("Give it up")
     wait(1m)

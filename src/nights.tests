@@ -1,9 +1,9 @@
 import test_tabs { css }
 import server/scenarios
 import ./account { joined, signed_in }
-import ./fixtures { july, lake, party_of, pass, ridge, trip_on }
+import ./fixtures { hut_a, hut_b, july, lake, party_of, pass, ridge, trip_on }
 import ./main { play }
-import ./staged { hut_a, hut_b, rival_draw, usual_draw }
+import ./staged { rival_draw, usual_draw }
 import ./steps { enter, open_summer }
 
 test "before the draw, the chart adds up first choices" with scenarios, test_tabs {

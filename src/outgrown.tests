@@ -2,10 +2,10 @@
 import test_tabs { BrowserTab, css }
 import server/scenarios { checkpoint }
 import ../share/hiking { Ranking, Route }
-import ./fixtures { party_of, trip_between, trip_on }
+import ./fixtures { a_on, b_on, hut_a, hut_b, party_of, trip_between, trip_on }
 import ./inbox { news_for }
 import ./main { play }
-import ./staged { hut_a, hut_b, july_of }
+import ./staged { july_of }
 import ./steps { resize_together }
 
 const other_huts = "Try other huts, or fewer people."
@@ -16,7 +16,7 @@ fn verdicts(tab: BrowserTab) -> List<Text> { tab.texts(css(".trip .end")) }
 test "a waiting party that has outgrown its only hut is told so, and keeps its place"
     with scenarios, test_tabs {
   play(() => {
-    trips: Ranking = [trip_on(10, [hut_a])]
+    trips: Ranking = [a_on(10)]
     season = july_of(6, [party_of(6, trips, name: "p"), party_of(4, trips, name: "q")])
     season.draw()
     season.change_size("q", 7)
@@ -42,7 +42,7 @@ test "when a warden lowers a hut's bunks, only the trips that it's too small for
   play(() => {
     season = july_of(6, [
       party_of(3, [trip_on(10, [hut_a, hut_b])], name: "p"),
-      party_of(4, [trip_on(10, [hut_a]), trip_on(11, [hut_b])], name: "q"),
+      party_of(4, [a_on(10), b_on(11)], name: "q"),
     ])
 
     season.draw()

@@ -3,11 +3,11 @@ import test_tabs { BrowserTab, css }
 import server/scenarios
 import ../share/calendar { Name }
 import ../share/hiking { HutDetails }
-import ./fixtures { party_of, trip_on }
+import ./fixtures { a_on, hut_a, party_of, trip_on }
 import ./huts
 import ./main { play }
 import ./people { invited }
-import ./staged { hut_a, july_of }
+import ./staged { july_of }
 import ./steps { draw_order, enter }
 
 // In pixels, between Chromium's usual margins.
@@ -16,9 +16,9 @@ const a4_width = 717
 // Prints the list for A on 10 July. If `hut` is given, the second party comes from it and goes
 // back.
 fn check_printout(party: Name, leader: Text, hut: Name?) {
-  season = july_of(6, [party_of(4, [trip_on(10, [hut_a])], name: "Marmots")])
+  season = july_of(6, [party_of(4, [a_on(10)], name: "Marmots")])
   season.warden.send(Server.huts.add(season.id, HutDetails { name: hut else "C", bunks: 6 }))
-  trip = if hut is none { trip_on(10, [hut_a]) } else { trip_on(9, [3, hut_a, 3]) }
+  trip = if hut is none { a_on(10) } else { trip_on(9, [3, hut_a, 3]) }
   enter(invited("zed", full_name: leader).0, season.id, party_of(1, [trip], name: party))
   draw_order(season.warden, season.id)
 

@@ -6,12 +6,12 @@ import ../share/calendar { Schedule }
 import ../share/hiking { Party, Trip }
 import ./account { joined }
 import ./closures { Impact }
-import ./fixtures { date, july, party_of, summer, trip_between, trip_on }
+import ./fixtures { a_on, date, hut_a, hut_b, july, party_of, summer, trip_between, trip_on }
 import ./main { play }
 import ./nights
 import ./parties
 import ./seasons
-import ./staged { July, flexible_entries, hut_a, hut_b, july_with }
+import ./staged { July, flexible_entries, july_with }
 import ./steps { enter, plan }
 
 // P gets July 10 and Q July 11, which leaves R waiting.
@@ -22,8 +22,8 @@ fn flexible_draw() -> July {
   season
 }
 
-// The guests at that hut, for each night from July 10 through 13.
-fn guests_at(season: July, hut_id: Int) -> List<Text> {
+// The parties at that hut, for each night from July 10 through 13.
+fn party_names_at(season: July, hut_id: Int) -> List<Text> {
   [10, 11, 12, 13].map(day => {
     guests = season.warden.send(Server.nights.guest_list(season.id, hut_id, july(day)))
     guests.map(guest => copy guest.party).join(" ")
@@ -34,12 +34,12 @@ test "a party gets the earliest date that fits, and keeps it when an earlier one
     with scenarios {
   play(() => {
     season = flexible_draw()
-    expect guests_at(season, hut_b) == ["", "p", "q", ""]
+    expect party_names_at(season, hut_b) == ["", "p", "q", ""]
     season.give_up("p")
     kill()
     start([])
     expect season.outcomes() == [:declined(0, 0), :awarded(0, 1), :awarded(0, 0)]
-    expect guests_at(season, hut_a) == ["r", "q", "", ""]
+    expect party_names_at(season, hut_a) == ["r", "q", "", ""]
   })
 }
 
@@ -119,7 +119,7 @@ test "two trips may overlap, but not be identical" with scenarios {
     (season, p, wide) = (july_with([]), joined("p"), trip_between(10, 12, [hut_a]))
     expect enter(p, season.id, party_of(2, [wide, wide])) fails e
       and e.message == "Trip 2 is on your list twice."
-    enter(p, season.id, party_of(2, [trip_on(10, [hut_a]), wide, trip_between(10, 13, [hut_a])]))
+    enter(p, season.id, party_of(2, [a_on(10), wide, trip_between(10, 13, [hut_a])]))
   })
 }
 

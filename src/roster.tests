@@ -2,12 +2,11 @@ import tasks
 import test_tabs { BrowserTab, css }
 import server/scenarios { becomes_true, checkpoint }
 import ../share/calendar { Name }
-import ../share/hiking { Ranking }
 import ./account { joined, signed_in }
-import ./fixtures { lake, party_of, pass, trip_on }
+import ./fixtures { a_on, lake, party_of, pass, trip_on }
 import ./main { play }
 import ./parties
-import ./staged { hut_a, july_with, rival_draw, usual_draw, usual_entries }
+import ./staged { july_with, rival_draw, usual_draw, usual_entries }
 import ./steps { enter, open_summer }
 
 test "a warden looks at an entry and removes it, which a leader can't do"
@@ -143,8 +142,6 @@ test "a warden removes an absent leader's party, and the leader later sees that"
 
 // ## Second entries
 
-fn one_night() -> Ranking { [trip_on(10, [hut_a])] }
-
 fn addresses_and_marks(tab: BrowserTab) -> List<(Text, Text)> {
   (addresses, marks) = (tab.texts(css("td:nth-child(3)")), tab.texts(css("td:nth-child(4)")))
   List.filled_by(addresses.size, at => (copy addresses[at], copy marks[at])).sorted()
@@ -154,7 +151,7 @@ test "a warden is shown the entries that share a mailbox, and is reminded at the
     with scenarios, test_tabs {
   play(() => {
     names: List<Text> = ["ann", "ann+1", "anna", "ann@example.org"]
-    season = july_with(names.map(name => (copy name, one_night())))
+    season = july_with(names.map(name => (copy name, [a_on(10)])))
     tab = season.warden.open_tab("/seasons/{season.id}/parties")
     expect addresses_and_marks(tab) == [
       ("ann+1@example.com", "Same mailbox"),
@@ -176,7 +173,7 @@ test "a warden is shown the entries that share a mailbox, and is reminded at the
 
 test "after the draw, a second entry stays marked until a warden removes it" with scenarios {
   play(() => {
-    season = july_with([("ann", one_night()), ("ann+1", one_night())])
+    season = july_with([("ann", [a_on(10)]), ("ann+1", [a_on(10)])])
     season.draw()
     season.set_disabled("ann+1", true)
     expect season.entries().map(it => it.shares_mailbox) == [true, true]
@@ -187,7 +184,7 @@ test "after the draw, a second entry stays marked until a warden removes it" wit
 
 test "two wardens who each remove a different twin at once leave one in" with scenarios {
   play(() => {
-    season = july_with([("ann", one_night()), ("ann+1", one_night())])
+    season = july_with([("ann", [a_on(10)]), ("ann+1", [a_on(10)])])
     refused = tasks.map(season.entries(), seen => {
       season.warden.send(Server.roster.remove(season.id, Seen.of(seen))) fails _
     })
@@ -217,7 +214,7 @@ test "an entry is marked just if another comes from its mailbox, however it's sp
       spellings[at].address(if is_repeat or spellings[at].is_tagged { "+{at}+x" } else { "" })
     })
 
-    season = july_with(names.map(name => (copy name, one_night())))
+    season = july_with(names.map(name => (copy name, [a_on(10)])))
     for at, spelling in spellings {
       count = spellings.count(other => other.mailbox == spelling.mailbox)
       expect season.entry(names[at]).shares_mailbox == (count > 1)

@@ -7,7 +7,10 @@ import server/scenarios { Checkpoint, TestClient, kill, start, wait }
 import ../share/hiking { Bunks, HutDetails, Outcome, Party, PartySize, Ranking }
 import ./account { joined, signed_in }
 import ./closures { HutClosure, Impact }
-import ./fixtures { closed, july, lake, party_of, pass, ridge, summer, trip_between, trip_on }
+import ./fixtures {
+  a_on, b_on, closed, hut_a, hut_b, july, lake, party_of, pass, ridge, summer, trip_between,
+  trip_on,
+}
 import ./huts
 import ./inbox { news_for }
 import ./letters { News }
@@ -17,9 +20,6 @@ import ./roster { Entry }
 import ./seasons
 import ./standings { Standing }
 import ./steps { close_huts, draw_order, enter, give_up_seeing, open_summer, resize, standing }
-
-pub const hut_a = 1
-pub const hut_b = 2
 
 // `names` are in the order that the draw will give them.
 pub data July { id: Text, warden: TestClient, names: List<Text> }
@@ -38,6 +38,13 @@ pub fn july_of(bunks: Bunks, entered: [Party]) -> July {
 // The same, with 2 bunks in each hut and 2 people in each party.
 pub fn july_with(entries: [(Text, Ranking)]) -> July {
   july_of(2, entries.map(((name, trips)) => party_of(2, trips, name: name)))
+}
+
+// The huts have 6 bunks each, and the parties are drawn in the order given.
+pub fn drawn_with(entered: [Party]) -> July {
+  season = july_of(6, entered)
+  season.draw()
+  season
 }
 
 // Finds a seed that gives the order, and restarts the server to use it for this one call. A scene
@@ -148,7 +155,7 @@ pub fn July.news(self, since: Checkpoint) -> List<List<News>> {
 pub fn p_trips() -> Ranking { [trip_on(10, [hut_a, hut_b]), trip_on(20, [hut_a, hut_b])] }
 
 pub fn usual_entries() -> July {
-  july_with([("p", p_trips()), ("q", [trip_on(10, [hut_a])]), ("r", [trip_on(11, [hut_b])])])
+  july_with([("p", p_trips()), ("q", [a_on(10)]), ("r", [b_on(11)])])
 }
 
 // P wins its first choice, which leaves Q waiting for A and R for B.
@@ -162,7 +169,7 @@ pub fn usual_draw() -> July {
 pub fn flexible_entries() -> July {
   july_with([
     ("p", [trip_on(10, [hut_a, hut_b])]),
-    ("q", [trip_between(10, 12, [hut_a, hut_b]), trip_on(20, [hut_a])]),
+    ("q", [trip_between(10, 12, [hut_a, hut_b]), a_on(20)]),
     ("r", [trip_between(10, 11, [hut_a])]),
   ])
 }

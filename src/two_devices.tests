@@ -4,13 +4,11 @@ import test_tabs { BrowserTab, css }
 import server/scenarios { wait }
 import ../share/hiking { Party, Ranking, Route, Trip }
 import ./account { joined, signed_in }
-import ./fixtures { party_of, trip_on }
+import ./fixtures { a_on, hut_a, hut_b, party_of, trip_on }
 import ./main { play }
 import ./parties
-import ./staged { July, hut_a, hut_b, july_of }
+import ./staged { July, july_of }
 import ./steps { draw_order }
-
-fn a_on(day: Int) -> Trip { trip_on(day, [hut_a]) }
 
 // P's trips are A on 10, 11 and 12 July. If it's waiting, that's because another party fills A.
 fn with_three_trips(is_waiting: Bool) -> July {
