@@ -1,14 +1,15 @@
 // What reaches a leader, and in which order, when their letters are held up.
-import calls { Seen }
+import calls { Edit, Seen }
 import tasks
 import server/scenarios {
   Checkpoint, OutgoingCall, checkpoint, day, kill, now, set_disk_fault, set_peer, start, wait,
 }
 import ../share/calendar { Schedule }
-import ../share/hiking { Trip }
+import ../share/hiking { HutDetails, Trip }
 import ./account { joined, signed_in }
 import ./fixtures { a_on, b_on, closed, date, hut_a, hut_b, july, party_of, summer }
-import ./inbox { details, details_for, news_for, news_in }
+import ./huts
+import ./inbox { details, details_for, news_for, news_in, subjects_since }
 import ./letters { News }
 import ./main { play }
 import ./people
@@ -156,6 +157,23 @@ test "a leader hears of a closure once they're enabled again, and only once" wit
     for is_disabled in [true, false] { season.set_disabled("p", is_disabled) }
     wait(1h)
     expect news_for("p", since) == [:rerouted]
+  })
+}
+
+test "a held letter gives a hut the name that it has when the letter goes" with scenarios {
+  play(() => {
+    var season = with_p_disabled()
+    season.go_to_date("2027-06-15")
+    since = checkpoint()
+    season.close(hut_a, 10, 10)
+    wait(5s)
+    b = HutDetails { name: "B", bunks: 6 }
+    renaming = Edit.of(b, HutDetails { ..b, name: "Birch" })
+    _ = season.warden.send(Server.huts.update(season.id, hut_b, renaming))
+    season.set_disabled("p", false)
+    expect subjects_since(since) == ["A hut has closed, and you have another trip"]
+    expect news_for("p", since) == [:rerouted]
+    expect details_for("p", since) == details("Tuesday 20", "Birch")
   })
 }
 

@@ -11,7 +11,13 @@ pub fn news_in(sent: OutgoingCall) -> News? {
   News.all.first_where(news => sent.body.contains(news.text))
 }
 
-// The lines of those letters that say which trip the party has.
+// The subject of every mail that has gone to anyone.
+pub fn subjects_since(since: Checkpoint) -> List<Text> {
+  wait(5s)
+  since.outgoing_calls("MAIL").map(sent => sent.header("subject"))
+}
+
+// The lines of their letters that say which trip the party has.
 pub fn details_for(name: Str, since: Checkpoint) -> List<Text> {
   wait(5s)
   since.outgoing_calls("MAIL {name}@example.com")

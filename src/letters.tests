@@ -3,12 +3,12 @@ import server/scenarios { PeerResponse, checkpoint, day, kill, set_peer, start, 
 import ../share/calendar { Schedule }
 import ../share/hiking { Trip }
 import ./account { joined, signed_in }
-import ./fixtures { date, hut_b, lake, party_of, pass, ridge, summer, trip_on }
-import ./inbox { details, details_for, news_for }
+import ./fixtures { a_on, date, hut_b, lake, party_of, pass, ridge, summer, trip_on }
+import ./inbox { details, details_for, news_for, subjects_since }
 import ./main { play }
 import ./roster
 import ./seasons
-import ./staged { July, flexible_entries, rival_draw, rival_entries, usual_draw }
+import ./staged { July, drawn_with, flexible_entries, rival_draw, rival_entries, usual_draw }
 import ./steps { draw_order, enter, give_up_seeing, open_summer, resize }
 
 test "each letter that awards a trip names the season, the start date and the huts" with scenarios {
@@ -166,6 +166,23 @@ test "a letter that replaces held-up news of a closure still says that a hut clo
     wait(10m)
     expect season.news(since) == [[:restored], [:promoted], [:promoted]]
     expect details_for("p", since) == details("Tuesday 20", "A, B")
+  })
+}
+
+test "a held-up letter still goes though its leader has since declined the trip" with scenarios {
+  play(() => {
+    var season = drawn_with(["p", "q"].map(name => party_of(6, [a_on(10)], name: Text(name))))
+    season.go_to_date("2027-06-15")
+    since = checkpoint()
+    set_peer("smtp", :down)
+    for name in season.names { season.give_up(name) }
+    wait(1m)
+    set_peer("smtp", :ok)
+    wait(1h)
+    expect subjects_since(since) == ["A trip has come free"]
+    expect season.news(since) == [[], [:promoted]]
+    expect details_for("q", since) == details("Saturday 10", "A")
+    expect season.outcomes() == [:declined(0, 0), :declined(0, 0)]
   })
 }
 

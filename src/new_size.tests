@@ -6,7 +6,7 @@ import server/scenarios { checkpoint, kill, set_peer, start, wait }
 import ../share/hiking { Party, PartySize }
 import ./account { joined, signed_in }
 import ./fixtures { a_on, b_on, hut_a, hut_b, july, party_of, trip_on }
-import ./inbox { details, details_for }
+import ./inbox { details, details_for, subjects_since }
 import ./main { play }
 import ./nights
 import ./parties
@@ -129,7 +129,7 @@ test "a late party can change its number once late entries are shut, and is stil
   })
 }
 
-// ## What the ticket's cases leave out
+// ## Room on the trip, and the parties that wait
 
 const no_room = "Your trip doesn't have room for that many people on every night."
 
@@ -179,6 +179,28 @@ test "bunks that a party frees go to the waiting parties in order, and can't be 
     expect season.outcomes() == [:awarded(0, 0), :awarded(0, 0), :waiting]
     expect season.news(since) == [[], [:promoted], []]
     expect season.change_size("p", 4) fails e and e.message == no_room
+  })
+}
+
+test "a party can grow past one that waits ahead of it, which is only emailed once it fits"
+    with scenarios {
+  play(() => {
+    var season = drawn_with([
+      party_of(3, [a_on(10)], name: "p"),
+      party_of(4, [a_on(10)], name: "q"),
+      party_of(1, [a_on(10)], name: "r"),
+    ])
+    season.go_to_date("2027-06-15")
+    since = checkpoint()
+    season.change_size("r", 3)
+    season.change_size("p", 1)
+    expect sizes(season) == [1, 4, 3]
+    expect season.outcomes() == [:awarded(0, 0), :waiting, :awarded(0, 0)]
+
+    season.give_up("r")
+    expect season.outcomes() == [:awarded(0, 0), :awarded(0, 0), :declined(0, 0)]
+    expect season.news(since) == [[], [:promoted], []]
+    expect subjects_since(since) == ["A trip has come free"]
   })
 }
 

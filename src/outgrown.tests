@@ -5,7 +5,7 @@ import ../share/hiking { Ranking, Route }
 import ./fixtures { a_on, b_on, hut_a, hut_b, party_of, trip_between, trip_on }
 import ./inbox { news_for }
 import ./main { play }
-import ./staged { july_of }
+import ./staged { drawn_with, july_of }
 import ./steps { resize_together }
 
 const other_huts = "Try other huts, or fewer people."
@@ -49,6 +49,29 @@ test "when a warden lowers a hut's bunks, only the trips that it's too small for
     season.resize(hut_a, 3)
     tab = season.open_tab("q")
     expect verdicts(tab) == ["This trip can't be awarded. A has only 3 bunks.", "Waiting for bunks"]
+    expect tab.has_text(css(".next-step"), "Wider dates") and not tab.screen().contains(other_huts)
+  })
+}
+
+test "each of a waiting party's trips can have a different thing in its way"
+    with scenarios, test_tabs {
+  play(() => {
+    var season = drawn_with([
+      party_of(3, [trip_on(10, [hut_b, hut_a, hut_b, hut_b])], name: "p"),
+      party_of(4, [b_on(10), a_on(11), b_on(12), b_on(13)], name: "q"),
+    ])
+
+    season.go_to(10)
+    season.resize(hut_a, 3)
+    season.close(hut_b, 12, 12)
+    tab = season.open_tab("q")
+    expect verdicts(tab) == [
+      "Too late now",
+      "This trip can't be awarded. A has only 3 bunks.",
+      "Hut closed",
+      "Waiting for bunks",
+    ]
+    expect tab.has_text(css(".next-step"), "Your party is too large for some of your trips.")
     expect tab.has_text(css(".next-step"), "Wider dates") and not tab.screen().contains(other_huts)
   })
 }

@@ -7,9 +7,9 @@ import server/scenarios { day, kill, start, wait }
 import ./account { joined, signed_in }
 import ./allotment { Place }
 import ./draws { Draw }
-import ./fixtures { july, pass }
+import ./fixtures { a_on, hut_b, july, party_of, pass, trip_between }
 import ./main { play }
-import ./staged { rival, rival_draw }
+import ./staged { drawn_with, rival, rival_draw }
 import ./steps { give_up_seeing }
 
 test "a declined trip goes to the first waiting party, and lasts through a restart" with scenarios {
@@ -179,5 +179,56 @@ test "a trip that comes free while a leader is asked about leaving isn't given u
     wait(5s)
     tab.click("Give it up")
     expect season.outcomes() == [:declined(0, 0), :awarded(1, 0), :awarded(0, 0), :waiting]
+  })
+}
+
+test "leaders who have given up still see what became of each trip, and so do the wardens"
+    with scenarios, test_tabs {
+  play(() => {
+    var season = drawn_with([
+      party_of(6, [a_on(10)], name: "p"),
+      party_of(2, [a_on(10), trip_between(11, 13, [hut_b]), a_on(20)], name: "q"),
+      party_of(2, [a_on(10)], name: "r"),
+    ])
+    season.go_to_date("2027-06-15")
+    for name in ["q", "r"] { season.give_up(name) }
+
+    q = season.open_tab("q")
+    expect q.texts(css(".trip .badge")) == ["Didn't fit at your turn", "Declined", "Not needed"]
+    expect q.texts(css(".trip > strong")) == ["Awarded from Sun, Jul 11"]
+    expect q.texts(css(".trip"))[1].contains("Awarded from") and q.count(css(".trip .success")) == 0
+    expect season.open_tab("r").texts(css(".trip .badge")) == ["Given up"]
+
+    desk = season.warden.open_tab("/seasons/{season.id}/parties")
+    expect desk.texts(css("tbody td:nth-child(7)"))
+      == ["Has 1st choice", "Declined", "Stopped waiting"]
+    expect desk.texts(css("tbody tr:nth-child(2) td:nth-child(8) > *"))
+      == ["Jul 11, 2027", "Asked for Jul 11 – Jul 13, 2027"]
+
+    // Only a trip that's still held is marked as awarded.
+    for (name, badges) in [("p", 1), ("q", 0)] {
+      desk.click(css("tbody button", text: name))
+      expect desk.count(css("dialog .trip .badge")) == badges
+      desk.click("Close")
+    }
+  })
+}
+
+test "after the season, a waiting leader is told that it's over, but still counts as waiting"
+    with scenarios, test_tabs {
+  play(() => {
+    var season =
+      drawn_with([party_of(6, [a_on(10)], name: "p"), party_of(2, [a_on(10)], name: "q")])
+    season.go_to_date("2027-08-02")
+    tab = season.open_tab("q")
+    expect tab.is_visible("No trip came free in time")
+    expect tab.is_visible("We're sorry, and hope to see you another season.")
+    expect not tab.is_visible("Change trips") and not tab.is_visible("Waiting ahead of you")
+
+    desk = season.warden.open_tab("/seasons/{season.id}/parties")
+    expect desk.texts(css("tbody td:nth-child(7)")) == ["Has 1st choice", "Waiting"]
+    desk.click("Overview")
+    expect desk.texts(css(".stats dt")).last() == "Waiting"
+    expect desk.texts(css(".stats dd")).last() == "1"
   })
 }

@@ -6,7 +6,7 @@ import ./account { joined, signed_in }
 import ./fixtures { a_on, lake, party_of, pass, trip_on }
 import ./main { play }
 import ./parties
-import ./staged { july_with, rival_draw, usual_draw, usual_entries }
+import ./staged { drawn_with, july_with, rival_draw, usual_draw, usual_entries }
 import ./steps { enter, open_summer }
 
 test "a warden looks at an entry and removes it, which a leader can't do"
@@ -179,6 +179,26 @@ test "after the draw, a second entry stays marked until a warden removes it" wit
     expect season.entries().map(it => it.shares_mailbox) == [true, true]
     season.remove("ann+1")
     expect season.entries().map(it => it.shares_mailbox) == [false, false]
+  })
+}
+
+test "a party's marks are listed together" with scenarios, test_tabs {
+  play(() => {
+    var season = drawn_with([party_of(2, [a_on(10)], name: "p")])
+    season.go_to_date("2027-06-15")
+    season.set_late_entries(true)
+    for name in ["p+1", "q"] {
+      _ = joined(name)
+      season.enter_late(name, [a_on(10)])
+    }
+
+    for name in ["p", "p+1", "q"] { season.set_disabled(name, true) }
+    tab = season.warden.open_tab("/seasons/{season.id}/parties")
+    expect tab.texts(css("tbody td:nth-child(5)")) == [
+      "Leader disabled, same mailbox",
+      "Late, leader disabled, same mailbox",
+      "Late, leader disabled",
+    ]
   })
 }
 

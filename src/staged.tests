@@ -8,7 +8,7 @@ import ../share/hiking { Bunks, HutDetails, Outcome, Party, PartySize, Ranking }
 import ./account { joined, signed_in }
 import ./closures { HutClosure, Impact }
 import ./fixtures {
-  a_on, b_on, closed, hut_a, hut_b, july, lake, party_of, pass, ridge, summer, trip_between,
+  a_on, b_on, closed, date, hut_a, hut_b, july, lake, party_of, pass, ridge, summer, trip_between,
   trip_on,
 }
 import ./huts
@@ -68,8 +68,11 @@ fn restart_with(setting: Text) {
 }
 
 // Moves the clock on to noon, UTC, on that day.
-pub fn July.go_to(edit self, day_in_july: Int) {
-  wait(july(day_in_july).start_of_day() + 12h - Clock.now())
+pub fn July.go_to(edit self, day_in_july: Int) { @go_to_date("{july(day_in_july)}") }
+
+// The same for any date, such as "2027-06-15".
+pub fn July.go_to_date(edit self, text: Str) {
+  wait(date(text).start_of_day() + 12h - Clock.now())
   @sign_in_again()
 }
 

@@ -2,11 +2,13 @@
 import calls { Edit }
 import test_tabs { BrowserTab, css }
 import server/scenarios { wait }
+import ../share/calendar { Schedule }
 import ../share/hiking { Party, Ranking, Route, Trip }
 import ./account { joined, signed_in }
-import ./fixtures { a_on, hut_a, hut_b, party_of, trip_on }
+import ./fixtures { a_on, date, hut_a, hut_b, party_of, summer, trip_on }
 import ./main { play }
 import ./parties
+import ./seasons
 import ./staged { July, july_of }
 import ./steps { draw_order }
 
@@ -62,6 +64,28 @@ test "a change to a trip that another device has removed is refused" with scenar
     first.click("Discard")
     save(first)
     expect season.entry("p").party.trips == [a_on(10), a_on(12)]
+  })
+}
+
+test "when both devices have changed the list, Keep mine saves the whole list that's on the screen"
+    with scenarios, test_tabs {
+  play(() => {
+    var season = with_three_trips(false)
+    longer = Edit.of(summer(), Schedule { ..summer(), last_entry_day: date("2027-06-30") })
+    _ = season.warden.send(Server.seasons.update(season.id, longer))
+    season.go_to_date("2027-06-15")
+    (first, second) = (open_form(season, false, "pc"), open_form(season, false, "phone"))
+    first.click("Change 2nd choice")
+    first.click("Sleep at B")
+    first.click("Keep trip")
+    second.click("Remove 1st choice")
+    save(second)
+    save(first)
+    expect season.entry("p").party.trips == [a_on(11), a_on(12)]
+
+    first.click("Keep mine")
+    save(first)
+    expect season.entry("p").party.trips == [a_on(10), trip_on(11, [hut_a, hut_b]), a_on(12)]
   })
 }
 
