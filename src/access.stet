@@ -9,7 +9,7 @@ import ./draws { Draw, has_changed_size, has_changed_trips, has_entered_late, ha
 import ./letters { Notice, notices_between, notices_due }
 import ./roles { Role }
 import ./standings { Standing }
-import ./state { Season, State, is_served_on, keeps_the_order, saves_own_party }
+import ./state { Season, State, is_served_on, saves_only_huts_and_outcomes, saves_own_party }
 
 // ## Seasons
 
@@ -90,7 +90,7 @@ pub fn give_up_own_place(edit db: State, user: User, season_id: Str, today: Date
   claim if season(old db, user, season_id) succeeds { succeeds }
   claim identical(db.seasons, old db.seasons)
   claim state.removes_nobody((old db).places_in(season_id), db.places_in(season_id))
-  claim if succeeds { keeps_the_order(old db, db, season_id, user.id) }
+  claim if succeeds { saves_only_huts_and_outcomes(old db, db, season_id, user.id) }
   claim if succeeds and (old db).is_within_bunks(season_id) { db.is_within_bunks(season_id) }
   claim if succeeds and (old db).places_in(season_id).any(place => place.leader_id == user.id) {
     has_given_up((old db).places_in(season_id), db.places_in(season_id), user.id)

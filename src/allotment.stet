@@ -1,5 +1,5 @@
-// The heart of the lottery: given an order, who gets which trip. The draw, a decline and a change
-// to the huts all end in the same call of `allot`.
+// The heart of the lottery: given an order, who gets which trip. Only `allot` awards one, and the
+// draw and every later change to it, in draws.stet, end by calling that.
 part allotment_proofs
 
 import time { Date }

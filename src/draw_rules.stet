@@ -4,22 +4,6 @@ part of state
 
 import ./fairness
 
-fn opened<T>(stored: Private<T>) -> read T {
-  from stored
-
-  stored.read(private_rows.read_as(stored.owner)) else panic("its owner can read a row")
-}
-
-// Whether only the outcomes have changed.
-pub spec fn has_same_order(before: Draw, after: Draw) -> Bool {
-  if after.drawn_at != before.drawn_at or after.places.size != before.places.size { return false }
-  every i in 0..before.places.size {
-    after.places[i].leader_id == before.places[i].leader_id
-      and after.places[i].party == before.places[i].party
-      and after.places[i].is_late == before.places[i].is_late
-  }
-}
-
 // Whether each party still has its place and its name.
 pub fn keeps_each_place(before: Draw, after: Draw) -> Bool {
   if after.drawn_at != before.drawn_at or after.places.size < before.places.size { return false }
@@ -85,10 +69,6 @@ table may_become(before: Outcome, after: Outcome, is_own: Bool) -> Bool {
   _                          | _               | _    => false
 }
 
-pub fn is_disabled(accounts: members.Members, user_id: Str) -> Bool {
-  accounts.get(user_id)?.disabled == true
-}
-
 // Whether each party that the change removed has a leader who's disabled.
 fn removes_only_absent(before: [Place], after: [Place], accounts: members.Members) -> Bool {
   every i in 0..min(before.size, after.size) {
@@ -112,13 +92,6 @@ fn State.has_each_entry_once(self, season_id: Str, draw: Draw) -> Bool {
       @parties.get((season_id, place.leader_id)) is some(entry) and opened(entry) == place.party
     })
 }
-
-// The season's order, which is empty until it's drawn.
-pub spec fn State.places_in(self, season_id: Str) -> [Place] {
-  if @draws.row(season_id) is some(draw) { opened(draw).places } else { [] }
-}
-
-pub fn State.huts_in(self, season_id: Str) -> List<Hut> { @seasons.get(season_id)?.huts else [] }
 
 // Whether no hut is overfilled on any night of the season.
 pub spec fn State.is_within_bunks(self, season_id: Str) -> Bool {
@@ -206,7 +179,12 @@ fn serves_in_order(now: Moment, before: State, after: State, season_id: Str) -> 
 
 // Whether nothing has changed but this season's huts and the outcomes in its draw, and each loss
 // has its cause.
-pub spec fn keeps_the_order(before: State, after: State, season_id: Str, user_id: Str) -> Bool {
+pub spec fn saves_only_huts_and_outcomes(
+  before: State,
+  after: State,
+  season_id: Str,
+  user_id: Str,
+) -> Bool {
   (earlier, huts) = (before.huts_in(season_id), after.huts_in(season_id))
   identical(after.names, before.names)
     and identical(after.parties, before.parties)
@@ -214,7 +192,7 @@ pub spec fn keeps_the_order(before: State, after: State, season_id: Str, user_id
     and after.seasons.row(season_id)?.schedule == before.seasons.row(season_id)?.schedule
     and after.draws.differs_only_at(before.draws, season_id)
     and match (before.draws.row(season_id), after.draws.row(season_id)) {
-      (some(first), some(later)) => has_same_order(opened(first), opened(later))
+      (some(first), some(later)) => changes_only_outcomes(opened(first), opened(later))
         and loses_only_for_cause(opened(first), opened(later), user_id, earlier, huts)
       (none, none) => true
       else => false

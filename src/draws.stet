@@ -5,9 +5,19 @@ import ../share/hiking { Hut, Outcome, Party, PartySize, Stay, adds_a_closure }
 import ./allotment { Place, allot, guests, is_kept, is_within_bunks }
 import ./fairness { all_waiting, is_fair_change, is_fair_start }
 import ./standings { can_give_up }
-import ./state { has_same_order, keeps_each_place, loses_only_for_cause, removes_nobody }
+import ./state { keeps_each_place, loses_only_for_cause, removes_nobody }
 
 pub data Draw { drawn_at: Moment, places: List<Place> }
+
+// Whether the same parties are in the same places, so that only their outcomes can differ.
+pub spec fn changes_only_outcomes(before: Draw, after: Draw) -> Bool {
+  if after.drawn_at != before.drawn_at or after.places.size != before.places.size { return false }
+  every i in 0..before.places.size {
+    after.places[i].leader_id == before.places[i].leader_id
+      and after.places[i].party == before.places[i].party
+      and after.places[i].is_late == before.places[i].is_late
+  }
+}
 
 // Whether the leader has the same position, but has declined their trip or left the waiting list.
 pub spec fn has_given_up(before: [Place], after: [Place], leader_id: Str) -> Bool {
@@ -124,7 +134,7 @@ fn shuffled(places: [Place], seed: [u8]) -> List<Place> {
 // that are free.
 pub fn Draw.follow_huts(edit self, earlier: [Hut], huts: [Hut], today: Date) {
   claim if is_within_bunks(old @places, huts) { is_within_bunks(@places, huts) }
-  claim has_same_order(old self, self) and removes_nobody(old @places, @places)
+  claim changes_only_outcomes(old self, self) and removes_nobody(old @places, @places)
   claim every user_id: Text { loses_only_for_cause(old self, self, user_id, earlier, huts) }
   claim is_fair_change(old @places, @places, earlier, huts, today)
 
@@ -143,7 +153,7 @@ pub fn Draw.follow_huts(edit self, earlier: [Hut], huts: [Hut], today: Date) {
 // Takes the leader's party out of the lottery, and offers any bunks that it had.
 pub fn Draw.give_up(edit self, leader_id: Str, huts: [Hut], today: Date) {
   claim if is_within_bunks(old @places, huts) { is_within_bunks(@places, huts) }
-  claim has_same_order(old self, self)
+  claim changes_only_outcomes(old self, self)
     and loses_only_for_cause(old self, self, leader_id, huts, huts)
   claim removes_nobody(old @places, @places)
 
@@ -163,7 +173,8 @@ pub fn Draw.give_up(edit self, leader_id: Str, huts: [Hut], today: Date) {
 pub fn Draw.remove(edit self, at: Size, huts: [Hut], today: Date) {
   require at < @places.size and not @places[at].outcome.is_final()
   claim if is_within_bunks(old @places, huts) { is_within_bunks(@places, huts) }
-  claim has_same_order(old self, self) and is_fair_change(old @places, @places, huts, huts, today)
+  claim changes_only_outcomes(old self, self)
+    and is_fair_change(old @places, @places, huts, huts, today)
   claim every user_id: Text { loses_only_for_cause(old self, self, user_id, huts, huts) }
   claim every i in 0..@places.size {
     (@places[i].outcome is :removed) == (i == at or (old @places)[i].outcome is :removed)

@@ -10,7 +10,7 @@ import ./allotment
 import ./draws { Draw }
 import ./letters { Notice, notices_between, notices_due }
 import ./local_date
-import ./state { Season, State, is_served_on, keeps_the_order }
+import ./state { Season, State, is_served_on, saves_only_huts_and_outcomes }
 
 const max_huts = 100
 
@@ -123,7 +123,7 @@ fn apply_huts(
       and db.is_within_bunks(season_id)
       and state.removes_nobody((old db).places_in(season_id), db.places_in(season_id))
       and is_served_on(today, old db, db, season_id)
-      and every user_id: Text { keeps_the_order(old db, db, season_id, user_id) }
+      and every user_id: Text { saves_only_huts_and_outcomes(old db, db, season_id, user_id) }
   }
 
   claim if succeeds {

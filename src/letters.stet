@@ -10,9 +10,10 @@ import server/mail
 import server/saved_state
 import server/store
 import ../share/hiking { Walk, hut_name }
+import ./account { is_disabled }
 import ./allotment { Place }
 import ./mail_settings
-import ./state { State, database, is_disabled }
+import ./state { State, database }
 
 pub table News | subject: Str                                  | text: Str {
   won          | "You have a trip"                             | "The order has been drawn, and your party has one of its trips."

@@ -8,12 +8,12 @@ import server/members { Members }
 import server/private_rows { Private }
 import ../share/hiking { Outcome, Party }
 import ./access
-import ./account
+import ./account { is_disabled }
 import ./draws { has_removed }
 import ./letters { Notice, notices_between, notices_due }
 import ./local_date
 import ./standings { is_in_time }
-import ./state { database, State, is_disabled, is_served_on, keeps_the_order }
+import ./state { database, State, is_served_on, saves_only_huts_and_outcomes }
 
 // `position` and `outcome` are none until the draw.
 pub data Entry {
@@ -151,7 +151,7 @@ fn remove_from_draw(
     has_removed(before, db.places_in(season_id), leader_id, today)
       and is_served_on(today, old db, db, season_id)
       and result == notices_due(before, db.places_in(season_id))
-      and every user_id: Text { keeps_the_order(old db, db, season_id, user_id) }
+      and every user_id: Text { saves_only_huts_and_outcomes(old db, db, season_id, user_id) }
   }
 
   earlier = access.whole_draw(db, warden, season_id) else fail calls.not_found()

@@ -11,8 +11,9 @@ import server/saved_state
 import server/store
 import ../share/calendar { Schedule }
 import ../share/hiking { Hut, Outcome, Party, Stay, Trip, bunks_in, is_closed }
+import ./account { is_disabled }
 import ./allotment { Place, guests }
-import ./draws { Draw }
+import ./draws { Draw, changes_only_outcomes }
 import ./letters { Letter }
 import ./local_date
 import ./roles { Role }
@@ -268,6 +269,21 @@ pub State is saved_state.Stored {
 
 pub fn adds_no_closed_trip(party: Party, entered: [Trip], huts: [Hut]) -> Bool {
   party.trips.all(trip => entered.has(trip) or trip.has_open_start(huts))
+}
+
+// ## Reading the rows
+
+fn opened<T>(stored: Private<T>) -> read T {
+  from stored
+
+  stored.read(private_rows.read_as(stored.owner)) else panic("its owner can read a row")
+}
+
+pub fn State.huts_in(self, season_id: Str) -> List<Hut> { @seasons.get(season_id)?.huts else [] }
+
+// The season's order, which is empty until it's drawn.
+pub spec fn State.places_in(self, season_id: Str) -> [Place] {
+  if @draws.row(season_id) is some(draw) { opened(draw).places } else { [] }
 }
 
 // Finds a season, other than the one with this id, that has one of the schedule's nights.
