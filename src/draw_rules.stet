@@ -177,48 +177,6 @@ fn serves_in_order(now: Moment, before: State, after: State, season_id: Str) -> 
     or serves_on(yesterday, before, after, season_id)
 }
 
-// Whether nothing has changed but this season's huts and the outcomes in its draw, and each loss
-// has its cause.
-pub spec fn saves_only_huts_and_outcomes(
-  before: State,
-  after: State,
-  season_id: Str,
-  user_id: Str,
-) -> Bool {
-  (earlier, huts) = (before.huts_in(season_id), after.huts_in(season_id))
-  identical(after.names, before.names)
-    and identical(after.parties, before.parties)
-    and after.seasons.differs_only_at(before.seasons, season_id)
-    and after.seasons.row(season_id)?.schedule == before.seasons.row(season_id)?.schedule
-    and after.draws.differs_only_at(before.draws, season_id)
-    and match (before.draws.row(season_id), after.draws.row(season_id)) {
-      (some(first), some(later)) => changes_only_outcomes(opened(first), opened(later))
-        and loses_only_for_cause(opened(first), opened(later), user_id, earlier, huts)
-      (none, none) => true
-      else => false
-    }
-}
-
-// Whether nothing has changed but this season's draw, in which each party has kept its place, and
-// the user's own entry, which is now `party`.
-pub spec fn saves_own_party(
-  before: State,
-  after: State,
-  season_id: Str,
-  user_id: Str,
-  party: Party,
-) -> Bool {
-  key: (Text, Text) = (season_id, user_id)
-  identical(after.names, before.names)
-    and after.parties.differs_only_at(before.parties, key)
-    and after.parties.row(key) is some(entry)
-    and entry.owner == user_id
-    and opened(entry) == party
-    and after.draws.differs_only_at(before.draws, season_id)
-    and (before.draws.row(season_id), after.draws.row(season_id)) is (some(first), some(later))
-    and keeps_each_place(opened(first), opened(later))
-}
-
 // `State.rules` asks the first two requirements of every change to a draw or to its huts. So
 // whoever has a closed night afterward had that same trip before, for at least as many people, and
 // if the change closed that night, they had already set out.

@@ -1,16 +1,14 @@
 // How wardens keep a season's huts and bunks.
 import calls { Edit, Seen }
-import time { Date }
 import unicode
 import server/backend { ServerZone, Staff, Tx }
-import server/private_rows { Private }
-import ../share/hiking { Hut, HutBunks, HutDetails, bunks_by_hut, hut_name }
+import ../share/hiking { Hut, HutBunks, HutDetails, bunks_by_hut }
 import ./access
 import ./allotment
-import ./draws { Draw }
-import ./letters { Notice, notices_between, notices_due }
+import ./draw_changes
+import ./letters
 import ./local_date
-import ./state { Season, State, is_served_on, saves_only_huts_and_outcomes }
+import ./state { Season, State, is_served_on }
 
 const max_huts = 100
 
@@ -102,43 +100,11 @@ pub fn save_huts(
 
   claim if succeeds { db.huts_in(season_id) == huts }
 
-  notices = apply_huts(edit db, warden, season_id, huts, local_date.at(tx.now, zone))
+  notices = draw_changes.set_huts(edit db, warden, season_id, huts, local_date.at(tx.now, zone))
   letters.queue_all(edit tx, season_id, notices)
 
   // This is the form that `State.rules` needs.
   prove state.is_served_at(tx.now, old db, db, season_id)
-}
-
-// After the draw, this refuses to take away bunks that are in use, and returns what the leaders
-// have to be told.
-fn apply_huts(
-  edit db: State,
-  warden: Staff,
-  season_id: Str,
-  huts: List<Hut>,
-  today: Date,
-) -> List<Notice> {
-  claim if succeeds {
-    db.huts_in(season_id) == huts
-      and db.is_within_bunks(season_id)
-      and state.removes_nobody((old db).places_in(season_id), db.places_in(season_id))
-      and is_served_on(today, old db, db, season_id)
-      and every user_id: Text { saves_only_huts_and_outcomes(old db, db, season_id, user_id) }
-  }
-
-  claim if succeeds {
-    result == notices_due((old db).places_in(season_id), db.places_in(season_id))
-  }
-
-  earlier = access.managed_season(db, warden, season_id)
-  db.seasons.put(season_id, Season { ..earlier, huts })
-  before = access.whole_draw(db, warden, season_id) else return []
-  check_bunks_suffice(before, huts)
-  var draw = copy before
-  draw.follow_huts(earlier.huts, huts, today)
-  notices = notices_between(before.places, draw.places)
-  db.draws.put(season_id, Private(season_id, draw))
-  notices
 }
 
 fn edit_hut(edit season: Season, hut_id: Int, change: Edit<HutDetails>) -> HutDetails {
@@ -161,17 +127,6 @@ export mutation remove(warden: Staff, edit db: State, season_id: Text, seen: See
   }
 
   db.seasons.put(season_id, season)
-}
-
-fn check_bunks_suffice(draw: Draw, huts: [Hut]) {
-  claim succeeds == allotment.is_within_bunks(draw.places, huts)
-
-  stay = allotment.occupancy_of(draw.places).overfilled_stay(huts) else return
-  name = hut_name(huts, stay.hut_id)
-  fail calls.invalid(
-    "On some nights, more bunks than that have been awarded at {name}.",
-    field: "bunks",
-  )
 }
 
 pub fn position_of(season: Season, hut_id: Int) -> Size {

@@ -13,6 +13,7 @@ import server/http
 import server/private_rows
 import server/saved_state
 import ./access
+import ./draw_changes
 import ./people
 import ./privacy
 import ./routes
@@ -22,11 +23,11 @@ import ./state { database }
 claim never uses private_rows.read_as except [
   access.read_own,
   access.own_standing,
-  access.give_up_own_place,
-  access.change_own_trips,
-  access.change_own_size,
-  access.add_own_late_party,
   access.read_as_warden,
+  draw_changes.give_up,
+  draw_changes.change_trips,
+  draw_changes.change_size,
+  draw_changes.enter_late,
   state.State.rules,
   state.State.invariants,
 ]

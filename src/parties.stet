@@ -7,6 +7,7 @@ import ../share/hiking {
   Hut, Outcome, Party, PartySize, Trip, Walk, hut_name, start_problem, trip_problem,
 }
 import ./access
+import ./draw_changes
 import ./draws { has_changed_size, has_changed_trips, has_entered_late }
 import ./letters
 import ./local_date
@@ -81,7 +82,7 @@ export mutation change_trips(
 
   season = seasons.describe(db, season_id, access.season(db, user, season_id), today)
   check_trips(season, party, saved.trips)
-  notices = access.change_own_trips(edit db, user, season_id, party, today)
+  notices = draw_changes.change_trips(edit db, user, season_id, party, today)
   letters.queue_all(edit tx, season_id, notices)
 
   // This is the form that `State.rules` needs.
@@ -135,7 +136,7 @@ export mutation change_size(
   if size > saved.size and standing.walk is some(walk) { check_is_open(walk, huts) }
 
   // Naming the night, the hut or the bunks that are left would show where the others sleep.
-  notices = access.change_own_size(edit db, user, season_id, saved, size, today)
+  notices = draw_changes.change_size(edit db, user, season_id, saved, size, today)
     else fail calls.invalid("Your trip doesn't have room for that many people on every night.")
   letters.queue_all(edit tx, season_id, notices)
 
@@ -184,7 +185,7 @@ export mutation enter_late(
 
   party = change.over(none) else fail calls.invalid("Tell us about your party and its trips.")
   check_trips(season, party, [])
-  notices = access.add_own_late_party(edit db, user, season_id, party, today)
+  notices = draw_changes.enter_late(edit db, user, season_id, party, today)
   letters.queue_all(edit tx, season_id, notices)
 
   // This is the form that `State.rules` needs.

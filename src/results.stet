@@ -3,6 +3,7 @@ import calls { Seen }
 import server/backend { Now, ServerZone, Tx, User }
 import ../share/hiking { Outcome, Walk }
 import ./access
+import ./draw_changes
 import ./draws { has_given_up }
 import ./letters
 import ./local_date
@@ -56,7 +57,7 @@ export mutation give_up(
     fail calls.invalid("It's too late for that, since the first night has passed.")
   }
 
-  notices = access.give_up_own_place(edit db, user, season_id, today)
+  notices = draw_changes.give_up(edit db, user, season_id, today)
   letters.queue_all(edit tx, season_id, notices)
 
   // This is the form that `State.rules` needs.

@@ -5,15 +5,15 @@ import unicode
 import server/backend { Now, ServerZone, Staff, Tx }
 import server/http
 import server/members { Members }
-import server/private_rows { Private }
 import ../share/hiking { Outcome, Party }
 import ./access
 import ./account { is_disabled }
+import ./draw_changes
 import ./draws { has_removed }
-import ./letters { Notice, notices_between, notices_due }
+import ./letters
 import ./local_date
 import ./standings { is_in_time }
-import ./state { database, State, is_served_on, saves_only_huts_and_outcomes }
+import ./state { database, State, is_served_on }
 
 // `position` and `outcome` are none until the draw.
 pub data Entry {
@@ -129,40 +129,9 @@ export mutation remove(
     fail calls.invalid("After the draw, a party can only be removed if its leader is disabled.")
   }
 
-  notices = remove_from_draw(edit db, warden, season_id, leader_id, today)
+  notices = draw_changes.remove(edit db, warden, season_id, leader_id, today)
   letters.queue_all(edit tx, season_id, notices)
 
   // This is the form that `State.rules` needs.
   prove state.is_served_at(tx.now, old db, db, season_id)
-}
-
-// Returns what the leaders have to be told.
-fn remove_from_draw(
-  edit db: State,
-  warden: Staff,
-  season_id: Str,
-  leader_id: Str,
-  today: Date,
-) -> List<Notice> {
-  spec before = (old db).places_in(season_id)
-  claim identical(db.seasons, old db.seasons)
-  claim if succeeds and (old db).is_within_bunks(season_id) { db.is_within_bunks(season_id) }
-  claim if succeeds {
-    has_removed(before, db.places_in(season_id), leader_id, today)
-      and is_served_on(today, old db, db, season_id)
-      and result == notices_due(before, db.places_in(season_id))
-      and every user_id: Text { saves_only_huts_and_outcomes(old db, db, season_id, user_id) }
-  }
-
-  earlier = access.whole_draw(db, warden, season_id) else fail calls.not_found()
-  at = earlier.places.find_where(place => place.leader_id == leader_id) else fail calls.not_found()
-  if not is_in_time(earlier.places[at], today) {
-    fail calls.invalid("It's too late for that, since its leader could no longer give it up.")
-  }
-
-  var draw = copy earlier
-  draw.remove(at, access.managed_season(db, warden, season_id).huts, today)
-  notices = notices_between(earlier.places, draw.places)
-  db.draws.put(season_id, Private(season_id, draw))
-  notices
 }

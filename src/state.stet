@@ -13,7 +13,7 @@ import ../share/calendar { Schedule }
 import ../share/hiking { Hut, Outcome, Party, Stay, Trip, bunks_in, is_closed }
 import ./account { is_disabled }
 import ./allotment { Place, guests }
-import ./draws { Draw, changes_only_outcomes }
+import ./draws { Draw }
 import ./letters { Letter }
 import ./local_date
 import ./roles { Role }
@@ -273,7 +273,9 @@ pub fn adds_no_closed_trip(party: Party, entered: [Trip], huts: [Hut]) -> Bool {
 
 // ## Reading the rows
 
-fn opened<T>(stored: Private<T>) -> read T {
+// Looks inside anyone's row. The compiler refuses any call that doesn't come by way of a function
+// that main.stet lists.
+pub fn opened<T>(stored: Private<T>) -> read T {
   from stored
 
   stored.read(private_rows.read_as(stored.owner)) else panic("its owner can read a row")
