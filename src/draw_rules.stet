@@ -1,8 +1,30 @@
-// What `State.rules` and `State.invariants` ask of a draw. These only answer yes or no, and the
-// mutations only use them in claims.
+// The rules in `State.rules` and `State.invariants` on draws, each with what it's built from. They
+// only say whether a change keeps a rule, and other modules only use them in claims.
 part of state
 
 import ./fairness
+
+// Whether `holds` is true of each draw that the change edits. It's given the season's id, and the
+// draw as it was and as it is.
+inline fn all_edited_draws(
+  before: State,
+  after: State,
+  holds: fn(Str, Draw, Draw) -> Bool,
+) -> Bool {
+  after.draws.all_changes(before.draws, (id, old_draw, new_draw) => {
+    (some(earlier), some(later)) = (old_draw, new_draw) else return true
+    holds(id, opened(earlier), opened(later))
+  })
+}
+
+// ## Places
+
+fn order_is_drawn_once(before: State, after: State, is_warden: Bool) -> Bool {
+  after.draws.all_changes(before.draws, (_, old_draw, new_draw) => {
+    earlier = old_draw else return is_warden
+    new_draw is some(later) and keeps_each_place(opened(earlier), opened(later))
+  })
+}
 
 // Whether each party still has its place and its name.
 pub fn keeps_each_place(before: Draw, after: Draw) -> Bool {
@@ -15,23 +37,51 @@ pub fn keeps_each_place(before: Draw, after: Draw) -> Bool {
   }
 }
 
-// Whether any place that's new at the back is this user's, and is marked as late.
-fn adds_only_own_party(before: [Place], after: [Place], user_id: Str) -> Bool {
-  every i in before.size..after.size { after[i].leader_id == user_id and after[i].is_late }
+fn only_leaders_enter_late(before: State, after: State, user_id: Str) -> Bool {
+  all_edited_draws(before, after, (id, earlier, later) => {
+    later.places.size <= earlier.places.size
+      or (before.seasons.get(id)?.takes_late_entries == true
+        and every i in earlier.places.size..later.places.size {
+          later.places[i].leader_id == user_id and later.places[i].is_late
+        })
+  })
 }
 
-pub fn changes_only_own_trips(before: [Place], after: [Place], user_id: Str) -> Bool {
-  every i in 0..min(before.size, after.size) {
-    after[i].party.trips == before[i].party.trips
-      or (before[i].leader_id == user_id and before[i].outcome is :waiting)
-  }
+fn State.has_each_entry_once(self, season_id: Str, draw: Draw) -> Bool {
+  leaders = Set.of(draw.places.map(place => copy place.leader_id))
+  leaders.size == draw.places.size
+    and leaders.size == @parties.count_under(season_id)
+    and draw.places.all(place => {
+      @parties.get((season_id, place.leader_id)) is some(entry) and opened(entry) == place.party
+    })
 }
 
-pub fn changes_only_own_size(before: [Place], after: [Place], user_id: Str) -> Bool {
-  every i in 0..min(before.size, after.size) {
-    after[i].party.size == before[i].party.size
-      or (before[i].leader_id == user_id and not before[i].outcome.is_final())
-  }
+// ## Trips and sizes
+
+fn only_leaders_change_trips(before: State, after: State, user_id: Str) -> Bool {
+  all_edited_draws(before, after, (_, earlier, later) => {
+    every i in 0..min(earlier.places.size, later.places.size) {
+      place = earlier.places[i]
+      later.places[i].party.trips == place.party.trips
+        or (place.leader_id == user_id and place.outcome is :waiting)
+    }
+  })
+}
+
+fn only_leaders_change_sizes(before: State, after: State, user_id: Str) -> Bool {
+  all_edited_draws(before, after, (_, earlier, later) => {
+    every i in 0..min(earlier.places.size, later.places.size) {
+      place = earlier.places[i]
+      later.places[i].party.size == place.party.size
+        or (place.leader_id == user_id and not place.outcome.is_final())
+    }
+  })
+}
+
+fn growth_is_on_open_nights(before: State, after: State) -> Bool {
+  all_edited_draws(before, after, (id, earlier, later) => {
+    grows_only_on_open_nights(earlier.places, later.places, after.huts_in(id))
+  })
 }
 
 // A trip that has begun keeps a night that's then closed, so a party can hold one.
@@ -40,6 +90,14 @@ pub fn grows_only_on_open_nights(before: [Place], after: [Place], huts: [Hut]) -
     after[i].party.size <= before[i].party.size
       or not (before[i].held_walk() is some(walk) and walk.closed_night(huts) is not none)
   }
+}
+
+// ## Losing a trip or a place
+
+fn losses_have_a_cause(before: State, after: State, user_id: Str) -> Bool {
+  all_edited_draws(before, after, (id, earlier, later) => {
+    loses_only_for_cause(earlier, later, user_id, before.huts_in(id), after.huts_in(id))
+  })
 }
 
 // Whether each party that lost its trip or its place gave it up, was removed, or had one of its
@@ -69,6 +127,24 @@ table may_become(before: Outcome, after: Outcome, is_own: Bool) -> Bool {
   _                          | _               | _    => false
 }
 
+fn only_the_absent_are_removed(
+  before: State,
+  after: State,
+  is_warden: Bool,
+  accounts: members.Members,
+) -> Bool {
+  all_edited_draws(before, after, (_, earlier, later) => {
+    removes_nobody(earlier.places, later.places)
+      or (is_warden and removes_only_absent(earlier.places, later.places, accounts))
+  })
+}
+
+pub fn removes_nobody(before: [Place], after: [Place]) -> Bool {
+  every i in 0..min(before.size, after.size) {
+    after[i].outcome is not :removed or before[i].outcome is :removed
+  }
+}
+
 // Whether each party that the change removed has a leader who's disabled.
 fn removes_only_absent(before: [Place], after: [Place], accounts: members.Members) -> Bool {
   every i in 0..min(before.size, after.size) {
@@ -78,35 +154,20 @@ fn removes_only_absent(before: [Place], after: [Place], accounts: members.Member
   }
 }
 
-pub fn removes_nobody(before: [Place], after: [Place]) -> Bool {
-  every i in 0..min(before.size, after.size) {
-    after[i].outcome is not :removed or before[i].outcome is :removed
-  }
+// ## Bunks
+
+// A proof starts from any rows at all, so this lets off a season that was overfilled already.
+// `State.invariants` doesn't.
+fn no_hut_is_overfilled(before: State, after: State) -> Bool {
+  after.draws.all_changes(before.draws, (id, _, _) => keeps_enough_bunks(before, after, id))
+    and after.seasons.all_changes(
+      before.seasons,
+      (id, _, _) => keeps_enough_bunks(before, after, id),
+    )
 }
 
-fn State.has_each_entry_once(self, season_id: Str, draw: Draw) -> Bool {
-  leaders = Set.of(draw.places.map(place => copy place.leader_id))
-  leaders.size == draw.places.size
-    and leaders.size == @parties.count_under(season_id)
-    and draw.places.all(place => {
-      @parties.get((season_id, place.leader_id)) is some(entry) and opened(entry) == place.party
-    })
-}
-
-// Whether no hut is overfilled on any night of the season.
-pub spec fn State.is_within_bunks(self, season_id: Str) -> Bool {
-  draw = @draws.row(season_id) else return true
-  @seasons.row(season_id) is some(season)
-    and allotment.is_within_bunks(opened(draw).places, season.huts)
-}
-
-// Whether the leader's party could have that size without overfilling a hut.
-pub spec fn State.has_room_for(self, season_id: Str, leader_id: Str, size: Int) -> Bool {
-  opaque
-
-  places = @places_in(season_id)
-  at = places.find_where(place => place.leader_id == leader_id) else return true
-  places[at].has_room_for(size, places, @huts_in(season_id))
+fn keeps_enough_bunks(before: State, after: State, season_id: Str) -> Bool {
+  after.has_enough_bunks(season_id) or not before.has_enough_bunks(season_id)
 }
 
 fn State.has_enough_bunks(self, season_id: Str) -> Bool {
@@ -117,8 +178,24 @@ fn State.has_enough_bunks(self, season_id: Str) -> Bool {
   allotment.occupancy_of(opened(draw).places).overfilled_stay(season.huts) is none
 }
 
-fn keeps_enough_bunks(before: State, after: State, season_id: Str) -> Bool {
-  after.has_enough_bunks(season_id) or not before.has_enough_bunks(season_id)
+// Whether no hut is overfilled on any night of the season.
+pub spec fn State.is_within_bunks(self, season_id: Str) -> Bool {
+  draw = @draws.row(season_id) else return true
+  @seasons.row(season_id) is some(season)
+    and allotment.is_within_bunks(opened(draw).places, season.huts)
+}
+
+// ## Serving the waiting parties
+
+// Added bunks have to be offered too, and closed nights taken back, so a change to the huts counts
+// even if the draw is left alone.
+fn parties_are_served_in_order(before: State, after: State, now: Moment) -> Bool {
+  after.draws.all_changes(before.draws, (id, _, _) => serves_in_order(now, before, after, id))
+    and after.seasons.all_changes(before.seasons, (id, old_season, season) => {
+      old_season is none
+        or season?.huts == old_season?.huts
+        or serves_in_order(now, before, after, id)
+    })
 }
 
 // Whether a change on this day has served the season's waiting parties in order.
@@ -158,7 +235,9 @@ fn serves_on(today: Date, before: State, after: State, season_id: Str) -> Bool {
   }
 }
 
-// The same for a change at this time, in whichever time zone.
+// The same for a change at this time, in whichever time zone, since `State.rules` isn't told the
+// zone. A mutation knows the date, and claims `is_served_on`. The prover doesn't get from that to
+// this by itself, so each mutation that can award a trip ends with a step that proves this.
 pub spec fn is_served_at(now: Moment, before: State, after: State, season_id: Str) -> Bool {
   any today: Date {
     local_date.is_possible(today, now) and is_served_on(today, before, after, season_id)

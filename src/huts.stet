@@ -103,7 +103,6 @@ pub fn save_huts(
   notices = draw_changes.set_huts(edit db, warden, season_id, huts, local_date.at(tx.now, zone))
   letters.queue_all(edit tx, season_id, notices)
 
-  // This is the form that `State.rules` needs.
   prove state.is_served_at(tx.now, old db, db, season_id)
 }
 

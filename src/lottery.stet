@@ -45,7 +45,6 @@ Drawing is backend.Change {
     places = @add_order(edit db, warden, tx.now, local_date.at(tx.now, @zone))
     queue_results(edit tx, @season_id, places)
 
-    // This is the form that `State.rules` needs.
     prove state.is_served_at(tx.now, old db, db, @season_id)
   }
 }

@@ -85,7 +85,6 @@ export mutation change_trips(
   notices = draw_changes.change_trips(edit db, user, season_id, party, today)
   letters.queue_all(edit tx, season_id, notices)
 
-  // This is the form that `State.rules` needs.
   prove state.is_served_at(tx.now, old db, db, season_id)
   party
 }
@@ -140,7 +139,6 @@ export mutation change_size(
     else fail calls.invalid("Your trip doesn't have room for that many people on every night.")
   letters.queue_all(edit tx, season_id, notices)
 
-  // This is the form that `State.rules` needs.
   prove state.is_served_at(tx.now, old db, db, season_id)
   size
 }
@@ -188,7 +186,6 @@ export mutation enter_late(
   notices = draw_changes.enter_late(edit db, user, season_id, party, today)
   letters.queue_all(edit tx, season_id, notices)
 
-  // This is the form that `State.rules` needs.
   prove state.is_served_at(tx.now, old db, db, season_id)
   party
 }

@@ -60,6 +60,5 @@ export mutation give_up(
   notices = draw_changes.give_up(edit db, user, season_id, today)
   letters.queue_all(edit tx, season_id, notices)
 
-  // This is the form that `State.rules` needs.
   prove state.is_served_at(tx.now, old db, db, season_id)
 }

@@ -132,6 +132,5 @@ export mutation remove(
   notices = draw_changes.remove(edit db, warden, season_id, leader_id, today)
   letters.queue_all(edit tx, season_id, notices)
 
-  // This is the form that `State.rules` needs.
   prove state.is_served_at(tx.now, old db, db, season_id)
 }

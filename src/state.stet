@@ -1,6 +1,7 @@
 // What the server saves, and the rules that it follows. Rows are held in memory, and each change is
 // synced to a log on disk before the reply is sent.
 part draw_rules
+part entry_rules
 part season_rules
 
 import calls
@@ -65,159 +66,95 @@ pub State is saved_state.Stored {
   staff_role = Role.warden.rank()  // The lowest rank for an export that takes `Staff`.
 
   // This runs after every change, whichever mutation, job or sign-up made it. If a rule is broken,
-  // nothing is saved. state.tests breaks each one on purpose.
+  // nothing is saved. entry_rules.stet and draw_rules.stet test the rules, in this order, and
+  // state.tests breaks each one on purpose.
+  //
+  // A proved rule takes two statements, here and in `invariants`. `keeps_rule` tests it as the
+  // server runs, and `proved require` has the prover show that no change can break it. They can't
+  // be one, since what's inside a `proved require` never runs.
   fn rules(before: State, after: State, edit tx: saved_state.Tx) {
-    State { names, seasons, parties, draws: orders, held_letters: _ } = after
-    is_warden = tx.role >= Role.warden.rank()
+    // A new table won't compile until it's listed here, as a reminder to give it rules.
+    State { names: _, seasons: _, parties: _, draws: _, held_letters: _ } = after
+    (user_id, is_warden) = (copy tx.user_id, tx.role >= Role.warden.rank())
 
-    only_own_name = names.all_changes(before.names, (member_id, _, _) => member_id == tx.user_id)
-    tx.guard_rule("only a warden can set someone else's name", only_own_name or is_warden)
+    tx.guard_rule(
+      "only a warden can set someone else's name",
+      is_warden or only_own_name_changes(before, after, user_id),
+    )
 
-    only_wardens = seasons.all_changes(before.seasons, (_, _, _) => is_warden)
-    kept_only_wardens = tx.keeps_rule("only a warden can change a season", only_wardens)
-    proved require kept_only_wardens
+    kept_seasons = tx.keeps_rule(
+      "only a warden can change a season",
+      only_wardens_change_seasons(before, after, is_warden),
+    )
+    proved require kept_seasons
 
-    only_own_party = parties.all_changes(before.parties, (key, _, party) => {
-      is_leader = key.1 == tx.user_id
-      if party is some(saved) {
-        is_leader and saved.owner == tx.user_id
-      } else {
-        is_leader or is_warden
-      }
-    })
-
-    kept_only_own_party = tx.keeps_rule(
+    kept_parties = tx.keeps_rule(
       "only its leader changes a party, though a warden can remove it",
-      only_own_party,
+      only_leaders_change_entries(before, after, user_id, is_warden),
     )
-    proved require kept_only_own_party
+    proved require kept_parties
 
-    follow_places = parties.all_changes(before.parties, (key, _, entry) => {
-      draw = orders.get(key.0) else return true
-      party = opened(entry else return false)
-      before.draws.has(key.0)
-        and opened(draw).places.any(place => place.leader_id == key.1 and place.party == party)
-    })
+    kept_entries = tx.keeps_rule(
+      "after the draw, an entry only changes along with its place",
+      entries_follow_places(before, after),
+    )
+    proved require kept_entries
 
-    kept_follow_places =
-      tx.keeps_rule("after the draw, an entry only changes along with its place", follow_places)
-    proved require kept_follow_places
+    kept_new_trips = tx.keeps_rule(
+      "a new trip has a start with no closed night",
+      new_trips_are_open(before, after),
+    )
+    proved require kept_new_trips
 
-    are_open = parties.all_changes(before.parties, (key, old_entry, entry) => {
-      party = opened(entry else return true)
-      entered: List<Trip> = if old_entry is some(earlier) { opened(earlier).trips } else { [] }
-      adds_no_closed_trip(party, entered, after.huts_in(key.0))
-    })
+    kept_order = tx.keeps_rule(
+      "a warden draws the order once, and no place ever changes",
+      order_is_drawn_once(before, after, is_warden),
+    )
+    proved require kept_order
 
-    kept_are_open = tx.keeps_rule("a new trip has a start with no closed night", are_open)
-    proved require kept_are_open
-
-    is_drawn_once = orders.all_changes(before.draws, (_, old_draw, new_draw) => {
-      first = old_draw else return is_warden
-      new_draw is some(later) and keeps_each_place(opened(first), opened(later))
-    })
-
-    kept_is_drawn_once =
-      tx.keeps_rule("a warden draws the order once, and no place ever changes", is_drawn_once)
-    proved require kept_is_drawn_once
-
-    only_when_open = orders.all_changes(before.draws, (id, old_draw, new_draw) => {
-      (some(first), some(later)) = (old_draw, new_draw) else return true
-      (earlier, places) = (opened(first).places, opened(later).places)
-      places.size <= earlier.size
-        or (before.seasons.get(id)?.takes_late_entries == true
-          and adds_only_own_party(earlier, places, tx.user_id))
-    })
-
-    kept_only_when_open = tx.keeps_rule(
+    kept_late_entries = tx.keeps_rule(
       "only its leader enters a party late, while late entries are open",
-      only_when_open,
+      only_leaders_enter_late(before, after, user_id),
     )
-    proved require kept_only_when_open
+    proved require kept_late_entries
 
-    only_own_trips = orders.all_changes(before.draws, (_, old_draw, new_draw) => {
-      (some(first), some(later)) = (old_draw, new_draw) else return true
-      changes_only_own_trips(opened(first).places, opened(later).places, tx.user_id)
-    })
+    kept_trips = tx.keeps_rule(
+      "only its leader changes a party's trips, while it's waiting",
+      only_leaders_change_trips(before, after, user_id),
+    )
+    proved require kept_trips
 
-    kept_only_own_trips =
-      tx.keeps_rule("only its leader changes a party's trips, while it's waiting", only_own_trips)
-    proved require kept_only_own_trips
-
-    only_own_size = orders.all_changes(before.draws, (_, old_draw, new_draw) => {
-      (some(first), some(later)) = (old_draw, new_draw) else return true
-      changes_only_own_size(opened(first).places, opened(later).places, tx.user_id)
-    })
-
-    kept_only_own_size = tx.keeps_rule(
+    kept_sizes = tx.keeps_rule(
       "only its leader changes a party's size, while it's waiting or holds a trip",
-      only_own_size,
+      only_leaders_change_sizes(before, after, user_id),
     )
-    proved require kept_only_own_size
+    proved require kept_sizes
 
-    grows_if_open = orders.all_changes(before.draws, (id, old_draw, new_draw) => {
-      (some(first), some(later)) = (old_draw, new_draw) else return true
-      grows_only_on_open_nights(opened(first).places, opened(later).places, after.huts_in(id))
-    })
+    kept_growth =
+      tx.keeps_rule("no party grows on a closed night", growth_is_on_open_nights(before, after))
+    proved require kept_growth
 
-    kept_grows_if_open = tx.keeps_rule("no party grows on a closed night", grows_if_open)
-    proved require kept_grows_if_open
-
-    has_cause = orders.all_changes(before.draws, (id, old_draw, new_draw) => {
-      (some(first), some(later)) = (old_draw, new_draw) else return true
-      loses_only_for_cause(
-        opened(first),
-        opened(later),
-        tx.user_id,
-        before.huts_in(id),
-        after.huts_in(id),
-      )
-    })
-
-    kept_has_cause = tx.keeps_rule(
+    kept_losses = tx.keeps_rule(
       "a trip or a place is only lost to its leader's choice, a closure or a removal",
-      has_cause,
+      losses_have_a_cause(before, after, user_id),
     )
-    proved require kept_has_cause
+    proved require kept_losses
 
-    only_absent = orders.all_changes(before.draws, (_, old_draw, new_draw) => {
-      (some(first), some(later)) = (old_draw, new_draw) else return true
-      (earlier, places) = (opened(first).places, opened(later).places)
-      removes_nobody(earlier, places)
-        or (is_warden and removes_only_absent(earlier, places, tx.members))
-    })
-
-    kept_only_absent = tx.keeps_rule(
+    kept_removals = tx.keeps_rule(
       "only a warden removes a party, and only while its leader is disabled",
-      only_absent,
+      only_the_absent_are_removed(before, after, is_warden, tx.members),
     )
-    proved require kept_only_absent
+    proved require kept_removals
 
-    // A proof starts from any rows at all, so this is the part of the invariant below that's
-    // proved.
-    never_overfills = orders.all_changes(
-      before.draws,
-      (id, _, _) => keeps_enough_bunks(before, after, id),
-    ) and seasons.all_changes(before.seasons, (id, _, _) => keeps_enough_bunks(before, after, id))
-    kept_never_overfills = tx.keeps_rule("no hut has more guests than bunks", never_overfills)
-    proved require kept_never_overfills
+    kept_bunks =
+      tx.keeps_rule("no hut has more guests than bunks", no_hut_is_overfilled(before, after))
+    proved require kept_bunks
 
-    // Added bunks have to be offered too, and closed nights taken back, so a change to the huts
-    // counts even if the draw is left alone.
-    now = tx.now
-    is_fair = orders.all_changes(
-      before.draws,
-      (id, _, _) => serves_in_order(now, before, after, id),
+    kept_turns = tx.keeps_rule(
+      "in the drawn order, each waiting party gets its best trip that fits",
+      parties_are_served_in_order(before, after, tx.now),
     )
-      and seasons.all_changes(before.seasons, (id, old_season, season) => {
-        old_season is none
-          or season?.huts == old_season?.huts
-          or serves_in_order(now, before, after, id)
-      })
-
-    kept_is_fair =
-      tx.keeps_rule("in the drawn order, each waiting party gets its best trip that fits", is_fair)
-    proved require kept_is_fair
+    proved require kept_turns
 
     // `invariants` tests the rows that changed. These prove that all the rows stay valid.
     if not tx.skips_proof {
@@ -267,10 +204,6 @@ pub State is saved_state.Stored {
   }
 }
 
-pub fn adds_no_closed_trip(party: Party, entered: [Trip], huts: [Hut]) -> Bool {
-  party.trips.all(trip => entered.has(trip) or trip.has_open_start(huts))
-}
-
 // ## Reading the rows
 
 // Looks inside anyone's row. The compiler refuses any call that doesn't come by way of a function
@@ -286,6 +219,15 @@ pub fn State.huts_in(self, season_id: Str) -> List<Hut> { @seasons.get(season_id
 // The season's order, which is empty until it's drawn.
 pub spec fn State.places_in(self, season_id: Str) -> [Place] {
   if @draws.row(season_id) is some(draw) { opened(draw).places } else { [] }
+}
+
+// Whether the leader's party could have that size without overfilling a hut.
+pub spec fn State.has_room_for(self, season_id: Str, leader_id: Str, size: Int) -> Bool {
+  opaque
+
+  places = @places_in(season_id)
+  at = places.find_where(place => place.leader_id == leader_id) else return true
+  places[at].has_room_for(size, places, @huts_in(season_id))
 }
 
 // Finds a season, other than the one with this id, that has one of the schedule's nights.
