@@ -10,8 +10,8 @@ import ./account { joined, signed_in }
 import ./fixtures { a_on, b_on, closed, date, hut_a, hut_b, july, party_of, summer }
 import ./huts
 import ./inbox { details, details_for, news_for, news_in, subjects_since }
-import ./letters { News }
 import ./main { play }
+import ./news { News }
 import ./people
 import ./seasons
 import ./staged { July, july_of, usual_entries }

@@ -11,7 +11,7 @@ import ./draws {
   Draw, changes_only_outcomes, has_changed_size, has_changed_trips, has_entered_late, has_given_up,
   has_removed,
 }
-import ./letters { Notice, notices_between, notices_due }
+import ./news { Notice, notices_between, notices_due }
 import ./standings { is_in_time }
 import ./state {
   Season, State, is_served_on, keeps_each_place, loses_only_for_cause, opened, removes_nobody,

@@ -1,6 +1,7 @@
 // Reads the letters that a scene's server has sent.
 import server/scenarios { Checkpoint, OutgoingCall, wait }
-import ./letters { News }
+import ./mailing { text_of }
+import ./news { News }
 
 pub fn news_for(name: Str, since: Checkpoint) -> List<News> {
   wait(5s)
@@ -8,7 +9,7 @@ pub fn news_for(name: Str, since: Checkpoint) -> List<News> {
 }
 
 pub fn news_in(sent: OutgoingCall) -> News? {
-  News.all.first_where(news => sent.body.contains(news.text))
+  News.all.first_where(news => sent.body.contains(text_of(news)))
 }
 
 // The subject of every mail that has gone to anyone.

@@ -40,10 +40,12 @@ Drawing is backend.Change {
     }
 
     claim if succeeds { follows_seed(db.places_in(@season_id), @seed) }
-    claim if succeeds { has_told_results(db.places_in(@season_id), @season_id) }
+    claim if succeeds {
+      letters.has_told_results(db.places_in(@season_id), @season_id)
+    }
 
     places = @add_order(edit db, warden, tx.now, local_date.at(tx.now, @zone))
-    queue_results(edit tx, @season_id, places)
+    letters.queue_results(edit tx, @season_id, places)
 
     prove state.is_served_at(tx.now, old db, db, @season_id)
   }
@@ -74,24 +76,4 @@ fn Drawing.add_order(self, edit db: State, warden: Staff, now: Moment, today: Da
   drawn = Draw(entries, @seed, season.huts, now, today)
   db.draws.insert(@season_id, Private(@season_id, drawn))
   drawn.places
-}
-
-fn queue_results(edit tx: Tx, season_id: Str, places: [Place]) {
-  claim has_told_results(places, season_id)
-
-  for place in places {
-    news: letters.News = if place.outcome is :awarded(_, _) { :won } else { :waitlisted }
-    letters.queue(edit tx, season_id, place.leader_id, news, place.held_walk())
-  }
-}
-
-// Whether each leader has been sent one letter, which says whether they won, and what.
-spec fn has_told_results(places: [Place], season_id: Str) -> Bool {
-  letters.queue.calls.size == places.size
-    and every place in places { has_told_result(place, season_id) }
-}
-
-spec fn has_told_result(place: Place, season_id: Str) -> Bool {
-  news: letters.News = if place.outcome is :awarded(_, _) { :won } else { :waitlisted }
-  letters.has_queued(season_id, place.leader_id, news, place.held_walk())
 }

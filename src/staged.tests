@@ -13,7 +13,7 @@ import ./fixtures {
 }
 import ./huts
 import ./inbox { news_for }
-import ./letters { News }
+import ./news { News }
 import ./parties
 import ./people
 import ./roster { Entry }

@@ -7,8 +7,8 @@ import ./account { joined, signed_in }
 import ./closures { HutClosure, Impact }
 import ./fixtures { closed, july, party_of, trip_between }
 import ./inbox { details, details_for, news_for }
-import ./letters { News }
 import ./main { play }
+import ./news { News }
 import ./parties
 import ./people
 import ./roster
