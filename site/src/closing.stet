@@ -8,6 +8,7 @@ import ../../share/hiking { Closure, Hut, closure_problem }
 import ../../src/closures { HutClosure, Impact }
 import ../../src/roster { Entry }
 import ../../src/seasons { SeasonInfo }
+import ./award { award_of }
 import ./dates
 import ./trail { walk_summary }
 
@@ -134,13 +135,12 @@ view Parties(places: List<Int>, entries: List<Entry>, children: view(), ...div) 
     <ul class="list">
       for place in places {
         entry = entries.get(place - 1) else continue
-        some(:awarded(choice, delay)) = entry.outcome else continue
+        award = award_of(entry.party, entry.outcome) else continue
+        if not award.is_held { continue }
         <li>
           <div>
             <strong>{entry.party.name}</strong>
-            <small>
-              "Led by {entry.leader} ({entry.email}) · {walk_summary(entry.party.trips[choice].walk(delay))}"
-            </small>
+            <small>"Led by {entry.leader} ({entry.email}) · {walk_summary(award.walk)}"</small>
           </div>
         </li>
       }

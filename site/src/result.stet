@@ -2,23 +2,23 @@
 import calls
 import icons { Icon }
 import widgets/dialog
-import ../../share/hiking { Outcome, Party, Walk, max_start_dates, start_problem, trip_problem }
+import ../../share/hiking { Outcome, Party, max_start_dates, start_problem, trip_problem }
 import ../../src/results { Stake }
 import ../../src/seasons { SeasonInfo }
 import ../../src/standings { Standing }
+import ./award { Award, award_of }
 import ./party_size { ChangeSizeButton }
 import ./profile { Profile }
 import ./trail { CannotBeAwarded, TripCard, choice_name, walk_summary }
 
 pub view Result(season: SeasonInfo, party: Party, standing: Standing) {
+  live award = award_of(party, standing.outcome)
+
   <div class="card stack next-step" class.unlucky={standing.outcome is not :awarded(_, _)}>
     match standing.outcome {
-      :awarded(choice, delay) => <Awarded
-        season={season}
-        walk={party.trips[choice].walk(delay)}
-        choice={choice}
-        size={party.size}
-      />
+      :awarded(_, _) => if @award is some(award) {
+        <Awarded season={season} award={award} size={party.size}/>
+      }
       :waiting => <Waiting season={season} party={party} standing={standing}/>
       :declined(_, _) => <hgroup>
         <h2>"You declined your trip"</h2><p>"Thank you for freeing its bunks."</p>
@@ -51,11 +51,11 @@ pub view Result(season: SeasonInfo, party: Party, standing: Standing) {
   </dl>
   <h2>"What you asked for"</h2>
   for choice, trip in party.trips key choice {
-    <TripCard trip={trip} choice={choice} huts={season.huts} outcome={standing.outcome}>
+    <TripCard trip={trip} choice={choice} huts={season.huts} award={@award}>
       if hut_problem(season, party, standing, choice) is some(problem) {
         <CannotBeAwarded problem={problem}/>
       } else {
-        <span class="badge" class.success={standing.outcome is :awarded(won, _) and won == choice}>
+        <span class="badge" class.success={@award?.holds(choice) == true}>
           {verdict(
             standing,
             choice,
@@ -89,12 +89,12 @@ pub fn outcome_label(outcome: Outcome) -> Text {
   }
 }
 
-view Awarded(season: SeasonInfo, walk: Walk, choice: Int, size: Int) {
+view Awarded(season: SeasonInfo, award: Award, size: Int) {
   <hgroup>
-    <h2>"You're going! You have your {choice_name(choice)}"</h2>
-    <p>"{walk_summary(walk)}, with {size.with_noun("bunk", "bunks")} on every night"</p>
+    <h2>"You're going! You have your {choice_name(award.choice)}"</h2>
+    <p>"{walk_summary(award.walk)}, with {size.with_noun("bunk", "bunks")} on every night"</p>
   </hgroup>
-  <Profile walk={walk} huts={season.huts}/>
+  <Profile walk={award.walk} huts={season.huts}/>
 }
 
 view Waiting(season: SeasonInfo, party: Party, standing: Standing) {

@@ -6,9 +6,10 @@ import locale
 import time
 import extra/data_table { Column, DataTable, column }
 import widgets/dialog { Dialog }
-import ../../share/hiking { Hut, Trip, hut_name }
+import ../../share/hiking { Hut, Trip, Walk, hut_name }
 import ../../src/roster { Entry }
 import ../../src/seasons { SeasonInfo }
+import ./award { award_of }
 import ./dates
 import ./result { OutcomeBadge, outcome_label }
 import ./season_layout { SeasonLayout }
@@ -16,40 +17,44 @@ import ./trail { TripCard }
 
 // The table sorts and searches by these fields. The trip is the party's own, or else its first
 // choice, and `start` is the awarded date, or else that trip's first.
-data Line { entry: Entry, marks: Text, status: Text, trip: Trip, start: time.Date, route: Text }
+data Line {
+  entry: Entry,
+  marks: Text,
+  status: Text,
+  trip: Trip,
+  start: time.Date,
+  is_awarded: Bool,
+  route: Text,
+}
 
 Line is fields.Fields
 
-table marks_for(is_late: Bool, is_disabled: Bool, shares_mailbox: Bool) -> Text {
-  false | false | false => ""
-  false | true  | false => "Leader disabled"
-  false | false | true  => "Same mailbox"
-  false | true  | true  => "Leader disabled, same mailbox"
-  true  | false | false => "Late"
-  true  | true  | false => "Late, leader disabled"
-  true  | false | true  => "Late, same mailbox"
-  true  | true  | true  => "Late, leader disabled, same mailbox"
+// As in "Late, same mailbox".
+fn marks_for(is_late: Bool, is_disabled: Bool, shares_mailbox: Bool) -> Text {
+  var marks = List<Text>()
+  if is_late { marks.push("late") }
+  if is_disabled { marks.push("leader disabled") }
+  if shares_mailbox { marks.push("same mailbox") }
+  text = marks.join(", ")
+  if text.is_empty() { text } else { text[..1].upper_ascii() + text[1..] }
 }
 
 fn line_for(entry: Entry, huts: [Hut]) -> Line {
-  (choice, delay) = match entry.outcome {
-    some(:awarded(won, days) | :declined(won, days)) => (Int(won), Int(days))
-    else => (0, 0)
-  }
-
-  trip = entry.party.trips[choice]
+  award = award_of(entry.party, entry.outcome)
+  trip = entry.party.trips[award?.choice else 0]
   Line {
     entry,
     marks: marks_for(entry.is_late, entry.is_disabled, entry.shares_mailbox),
     status: entry.outcome.map(outcome_label) else "",
     trip,
-    start: start_date(trip, delay),
+    start: if award is some(won) { start_of(won.walk) } else { trip.start },
+    is_awarded: award is not none,
     route: trip.huts.map(id => hut_name(huts, id)).join(" → "),
   }
 }
 
-fn start_date(trip: Trip, delay: Int) -> time.Date {
-  trip.start.plus_days(delay) else panic("an entered trip lies within its season")
+fn start_of(walk: Walk) -> time.Date {
+  walk.date(0) else panic("an entered trip lies within its season")
 }
 
 fn columns_for(is_drawn: Bool) -> List<Column> {
@@ -106,11 +111,11 @@ view RosterScreen(id: Text) at "/seasons/{id}/parties" in SeasonLayout {
 }
 
 view Starts(line: Line) {
-  live range = dates.span(line.trip.start, start_date(line.trip, line.trip.max_delay))
+  live range = dates.span(line.trip.start, start_of(line.trip.walk(line.trip.max_delay)))
 
   if line.trip.max_delay == 0 {
     {locale.date(line.start)}
-  } else if line.entry.outcome is some(:awarded(_, _) | :declined(_, _)) {
+  } else if line.is_awarded {
     <div>{locale.date(line.start)}</div>
     <small class="muted">"Asked for {@range}"</small>
   } else {
@@ -120,6 +125,7 @@ view Starts(line: Line) {
 
 view EntryDialog(season: SeasonInfo, entry: Entry, on.close) {
   live decision = calls.deciding_on(entry)
+  live award = award_of(entry.party, entry.outcome)
 
   <Dialog aria-label="A party's entry" class="wide-dialog" on.close={on.close()}>
     <div class="stack">
@@ -130,8 +136,8 @@ view EntryDialog(season: SeasonInfo, entry: Entry, on.close) {
         </p>
       </hgroup>
       for choice, trip in entry.party.trips key choice {
-        <TripCard trip={trip} choice={choice} huts={season.huts} outcome={entry.outcome}>
-          if entry.outcome is some(:awarded(won, _)) and won == choice {
+        <TripCard trip={trip} choice={choice} huts={season.huts} award={@award}>
+          if @award?.holds(choice) == true {
             <span class="badge success">"Awarded"</span>
           }
         </TripCard>

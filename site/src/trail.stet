@@ -1,5 +1,6 @@
 // How a trip is shown.
-import ../../share/hiking { Hut, Outcome, Trip, Walk, hut_name }
+import ../../share/hiking { Hut, Trip, Walk, hut_name }
+import ./award { Award }
 import ./dates
 
 // `choice` counts from 0.
@@ -56,19 +57,16 @@ pub view CannotBeAwarded(problem: Str) {
   <span class="status warning">"This trip can't be awarded. {problem}"</span>
 }
 
-// One of a party's trips. `children` go at the end of its heading.
+// One of a party's trips. `award` is the party's, which may be for another of them. `children` go
+// at the end of its heading.
 pub view TripCard(
   trip: Trip,
   choice: Int,
   huts: List<Hut>,
-  outcome: Outcome? = none,
+  award: Award? = none,
   children: view(),
 ) {
-  live awarded = match outcome {
-    some(:awarded(won, delay) | :declined(won, delay)) if won == choice => some(trip.walk(delay))
-    else => none
-  }
-
+  live awarded = if award?.choice == choice { award?.walk } else { none }
   live notice = match @awarded {
     some(walk) => closed_notice(walk, huts)
     none => closed_starts_notice(trip, huts)
