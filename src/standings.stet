@@ -17,7 +17,7 @@ pub data Standing {
   obstacles: List<Obstacle>,  // There's one for each trip, while the party is waiting.
 }
 
-// Why a waiting party can't have a trip now.
+// Why a waiting party can't have a trip now. `no_room` only means that a start is still ahead.
 pub type Obstacle = too_late | no_room
 
 // Whether the standing is the truth about this leader's place, and is none only if they have none.
@@ -101,8 +101,8 @@ fn has_hope(place: Place, today: Date) -> Bool {
 }
 
 // No party is left waiting beside free bunks, so a start that's still ahead can only have a night
-// that's full or closed, or a hut that's too small. The page tells those apart, since anyone may
-// see the huts and their closures.
+// that's full or closed, or a hut that's too small. The page's `holdups_of` tells those apart,
+// since anyone may see the huts and their closures.
 fn obstacle_to(trip: Trip, today: Date) -> Obstacle {
   if trip.starts_after(today) { :no_room } else { :too_late }
 }

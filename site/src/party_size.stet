@@ -5,14 +5,15 @@ import widgets/dialog { Dialog }
 import widgets/toasts
 import ../../share/hiking { PartySize }
 import ../../src/parties
+import ../../src/seasons { SeasonInfo }
 import ../../src/standings { Standing }
 import ./layout { Field }
 
-pub view ChangeSizeButton(season_id: Text, size: PartySize, standing: Standing) {
+pub view ChangeSizeButton(season: SeasonInfo, size: PartySize, standing: Standing) {
+  live is_in_time = standing.walk is some(walk) and season.today.day_number() <= walk.first_night
   var is_editing = false
 
-  // A trip's leader can do this for as long as they could decline it.
-  if standing.outcome is :waiting or standing.may_give_up {
+  if standing.outcome is :waiting or @is_in_time {
     <button on.click={@is_editing = true}>
       <Icon name={icons.users}/>"Change number of people"
     </button>
@@ -21,7 +22,7 @@ pub view ChangeSizeButton(season_id: Text, size: PartySize, standing: Standing) 
   // The form stays if it becomes too late meanwhile, so that the leader is told why.
   if @is_editing {
     <SizeEditor
-      season_id={season_id}
+      season_id={season.id}
       size={size}
       has_trip={standing.walk is not none}
       on.close={@is_editing = false}
