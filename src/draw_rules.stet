@@ -239,6 +239,8 @@ fn serves_on(today: Date, before: State, after: State, season_id: Str) -> Bool {
 // zone. A mutation knows the date, and claims `is_served_on`. The prover doesn't get from that to
 // this by itself, so each mutation that can award a trip ends with a step that proves this.
 pub spec fn is_served_at(now: Moment, before: State, after: State, season_id: Str) -> Bool {
+  opaque
+
   any today: Date {
     local_date.is_possible(today, now) and is_served_on(today, before, after, season_id)
   }

@@ -1,6 +1,6 @@
 // What a fair draw is, and a fair change to one. The claims use the spec functions, and
-// `State.rules` runs the tests below them before it saves a draw. A spec function is never built, so
-// each test has to repeat one, and is proved to agree with it.
+// `State.rules` runs the tests below them before it saves a draw. A spec function is never built,
+// so each test has to repeat one, and is proved to agree with it.
 import time { Date }
 import ../share/hiking { Hut, adds_a_closure }
 import ./allotment { Place, follows_the_order, is_served_in_order }

@@ -115,6 +115,13 @@ export mutation remove(
       and is_served_on(today, old db, db, season_id)
   }
 
+  // This has three ways to end, so the proof of `State.rules` needs one claim that covers them all.
+  claim identical(db.seasons, old db.seasons)
+  claim if succeeds and not identical(db.draws, old db.draws) {
+    db.draws.differs_only_at(old db.draws, season_id)
+      and state.is_served_at(tx.now, old db, db, season_id)
+  }
+
   claim if succeeds and was_drawn { letters.has_told_changes(old db, db, season_id) }
 
   (leader_id, today) = (seen.value.leader_id, local_date.at(tx.now, zone))
