@@ -114,7 +114,7 @@ For a hosting service, run `stet release --verify --target x86_64-linux-gnu` and
 Take a backup before upgrading, since an earlier release can't read all that this one saves. Seasons that were saved before trips had ranges open with the same results.
 
 ### How large a season can be
-A season has been tried with 366 nights, 100 huts and 10,000 parties, each with 5 trips of 30 nights and 31 start dates. In the slow case nearly all of them wait, and every start fails only on its last night. Other changes wait meanwhile.
+A season has been tried with 366 nights, 100 huts and 10,000 parties, each with 5 trips of 30 nights and 31 start dates. In the slow case nearly all of them wait, and every start fails only on its last night. While one of these changes runs, others have to wait.
 
 | Change | All get a trip | The slow case |
 |-|-|-|
